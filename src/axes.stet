@@ -1,0 +1,81 @@
+// The machine's five axes, their positions and their travel.
+//
+// A position is a whole number of counts, as on a machine's control. That makes each comparison
+// with a limit exact, and what's judged is just what's printed.
+
+// A count is 0.0001 of the unit of length on a slide, and 0.0001 degrees on a table axis.
+pub const counts_per_unit = 10_000
+pub const half_turn = 180 * counts_per_unit
+pub const full_turn = 360 * counts_per_unit
+
+pub type Axis = x | y | z | tilt | turn
+
+// Where the five axes are at the end of one move. An endless rotary table may wind a long way.
+pub data Pose { x: i32, y: i32, z: i32, tilt: i32, turn: Int }
+
+pub fn Pose.at(self, axis: Axis) -> Int {
+  match axis {
+    :x => @x
+    :y => @y
+    :z => @z
+    :tilt => @tilt
+    :turn => @turn
+  }
+}
+
+// The positions from `low` to `high`, with both ends.
+pub data Span { low: i32, high: i32 } where low <= high
+
+pub fn Span.has(self, position: Int) -> Bool { @low <= position <= @high }
+
+// `turn` is none for a rotary table that turns without end.
+pub data Travel { x: Span, y: Span, z: Span, tilt: Span, turn: Span? }
+
+pub fn Travel.of(self, axis: Axis) -> Span? {
+  match axis {
+    :x => @x
+    :y => @y
+    :z => @z
+    :tilt => @tilt
+    :turn => @turn
+  }
+}
+
+// Says that a pose is within all five limits, without the help of the code that tests it.
+pub spec fn is_within(pose: Pose, travel: Travel) -> Bool {
+  travel.x.low <= pose.x <= travel.x.high
+    and travel.y.low <= pose.y <= travel.y.high
+    and travel.z.low <= pose.z <= travel.z.high
+    and travel.tilt.low <= pose.tilt <= travel.tilt.high
+    and (if travel.turn is some(turn) { turn.low <= pose.turn <= turn.high } else { true })
+}
+
+pub fn Travel.allows(self, pose: Pose) -> Bool {
+  claim result == is_within(pose, self)
+
+  @x.has(pose.x)
+    and @y.has(pose.y)
+    and @z.has(pose.z)
+    and @tilt.has(pose.tilt)
+    and (if @turn is some(turn) { turn.has(pose.turn) } else { true })
+}
+
+// Returns the index of the first pose that's beyond a limit.
+pub fn Travel.first_beyond(self, poses: [Pose]) -> Int? {
+  claim (result is none) == every pose in poses { is_within(pose, self) }
+  claim if result is some(at) {
+    0 <= at < poses.size
+      and not is_within(poses[at], self)
+      and every earlier in 0..at { is_within(poses[earlier], self) }
+  }
+
+  poses.find_where(pose => not @allows(pose))
+}
+
+type FourPlaces = Decimal(4)
+
+// Writes counts as a length or as degrees, such as -12.5000.
+pub fn counts_text(counts: Int) -> Text { FourPlaces.units(counts).text() }
+
+// Reads a length or an angle as counts. Returns none unless it's a whole number of them.
+pub fn read_counts(text: Str) -> Int? { (try FourPlaces.read(text)).units }
