@@ -1,5 +1,5 @@
 // The job file, which describes the machine, its tools and the spots where the part could go.
-import vectors { Vec3 }
+import vectors { Vec3, vec3 }
 import ./axes { Axis, Span, Travel, counts_per_unit, half_turn }
 import ./words { BadLine, Mistake }
 
@@ -7,6 +7,11 @@ import ./words { BadLine, Mistake }
 pub table TiltAxis | letter: Str {
   a                | "A"
   b                | "B"
+}
+
+// An A table is a B table that stands a quarter turn round, so the geometry is only written for B.
+pub inline fn TiltAxis.as_b_table(self, v: Vec3<F64>) -> Vec3<F64> {
+  if self is :a { vec3(-v.y, v.x, v.z) } else { v }
 }
 
 // Each pivot is a point on that axis, in machine coordinates, with both table angles at 0.

@@ -1,0 +1,44 @@
+import vectors { Vec3, vec3 }
+import ./samples
+
+fn in_degrees(machine: Machine, directions: [Vec3<F64>]) -> List<(F64, F64)> {
+  leans = of_moves(directions.map(direction => samples.move(Vec3.zero(), direction)), machine)
+  List.filled_by(directions.size, at => (F64(leans.tilts[at]) / 1e4, F64(leans.headings[at]) / 1e4))
+}
+
+fn angles(tilt_axis: TiltAxis, i: F64, j: F64, k: F64) -> (F64, F64) {
+  in_degrees(samples.machine(tilt_axis), [vec3(i, j, k)])[0]
+}
+
+// By ISO 841, a positive A leans the cutter toward the part's -Y, and a positive B toward its +X.
+test "the angles have the standard signs" {
+  expect angles(:a, 0.0, -1.0, 1.0) == (45.0, 0.0)
+  expect angles(:a, 1.0, 0.0, 0.0) == (90.0, 90.0)
+  expect angles(:a, 1.0, 1.0, 1.0) == (54.7356, 135.0)
+  expect angles(:b, 1.0, 0.0, 1.0) == (45.0, 0.0)
+  expect angles(:b, 0.0, -1.0, -1.0) == (135.0, -90.0)
+  expect angles(:b, 0.0, 0.0, -1.0) == (180.0, 0.0)
+}
+
+test "C stays put while the cutter is upright, and starts where it's first needed" {
+  nearly_up = vec3(-1e-9, 1e-9, 1.0)
+  path = [nearly_up, vec3(0.0, 1.0, 1.0), nearly_up, vec3(1.0, 0.0, 0.0), vec3(0.0, 1e-9, -1.0)]
+  expect in_degrees(samples.machine(:b), path)
+    == [(0.0, 90.0), (45.0, 90.0), (0.0, 90.0), (90.0, 0.0), (180.0, 0.0)]
+}
+
+test "a path that never tilts rests as near to C 0 as it can" {
+  var machine = samples.machine(:a)
+  machine.travel.turn = samples.span(200, 250)
+  expect in_degrees(machine, [vec3(0.0, 0.0, 1.0)]) == [(0.0, -160.0)]
+}
+
+test "every move of a long path is measured" {
+  path = List.filled_by(700, at => {
+    radians = (F64(at + 1) / 4.0).to_radians()
+    vec3(0.0, radians.sin(), radians.cos())
+  })
+
+  expect in_degrees(samples.machine(:b), path)
+    == List.filled_by(700, at => (F64(at + 1) / 4.0, 90.0))
+}

@@ -1,0 +1,30 @@
+// Machines and paths that several modules' tests use.
+import vectors { Vec3, vec3 }
+import ./axes { Span, Travel }
+import ./job { Machine, TiltAxis }
+import ./toolpath { Move }
+
+// Takes whole units or degrees.
+pub fn span(low: Int, high: Int) -> Span {
+  Span { low: i32(low * 10_000), high: i32(high * 10_000) }
+}
+
+// Its two axes don't meet, so that a pivot that's left out shows.
+pub fn machine(tilt_axis: TiltAxis) -> Machine {
+  Machine {
+    tilt_axis,
+    tilt_pivot: vec3(1.0, 2.0, -300.0),
+    turn_pivot: vec3(4.0, 8.0, -320.0),
+    travel: Travel {
+      x: span(-250, 250),
+      y: span(-200, 200),
+      z: span(-400, 0),
+      tilt: span(-120, 60),
+      turn: span(-200, 200),
+    },
+  }
+}
+
+pub fn move(tip: Vec3<F64>, direction: Vec3<F64>) -> Move {
+  Move { tip, direction: direction.normalize_or_zero(), tool_length: 100.0, line: 1 }
+}

@@ -1,0 +1,74 @@
+// Trigonometry for vector loops. Nothing here calls a library or skips work, so a loop that inlines
+// it can run a point in each lane. Angles are in counts.
+import arrays
+import math { pi }
+import ./axes { half_turn }
+
+const counts_per_radian = F64(half_turn) / pi
+const quarter_turn = F64(half_turn) / 2.0
+const tan_eighth_pi = 0.41421356237309503
+
+// Taylor series in the square of the argument. Each is cut off where its next term is below 2e-11
+// for the arc tangent, up to tan(pi/8), and below 2e-15 for the others, up to pi/4.
+const arc_tangent_terms = arrays.map(
+  [1.0, -3.0, 5.0, -7.0, 9.0, -11.0, 13.0, -15.0, 17.0, -19.0, 21.0, -23.0],
+  divisor => 1.0 / divisor,
+)
+
+const sine_terms = arrays.map(
+  [1.0, -6.0, 120.0, -5040.0, 362880.0, -39916800.0, 6227020800.0, -1307674368000.0],
+  divisor => 1.0 / divisor,
+)
+
+const cosine_terms = arrays.map(
+  [1.0, -2.0, 24.0, -720.0, 40320.0, -3628800.0, 479001600.0, -87178291200.0],
+  divisor => 1.0 / divisor,
+)
+
+inline fn series<n>(terms: [F64; n], square: F64) -> F64 {
+  var sum = terms[n - 1]
+  for k in reverse 0..n - 1 { sum = sum.mul_add(square, terms[k]) }
+  sum
+}
+
+// Returns the angle from the x axis to the point, up to half a turn either way, or 0 for the
+// origin.
+pub inline fn angle_of(x: F64, y: F64) -> F64 {
+  is_steep = y.abs() > x.abs()
+  short = if is_steep { x.abs() } else { y.abs() }
+  long = if is_steep { y.abs() } else { x.abs() }
+
+  // Past 22.5 degrees, measure from the diagonal, so that the series converges quickly.
+  is_near_diagonal = short > tan_eighth_pi * long
+  rise = if is_near_diagonal { short - long } else { short }
+  run = if is_near_diagonal { short + long } else { long }
+  slope = rise / (if run == 0.0 { 1.0 } else { run })
+  base = if is_near_diagonal { quarter_turn / 2.0 } else { 0.0 }
+  in_octant = (slope * series(arc_tangent_terms, slope * slope)).mul_add(counts_per_radian, base)
+
+  in_quadrant = if is_steep { quarter_turn - in_octant } else { in_octant }
+  in_half = if x < 0.0 { F64(half_turn) - in_quadrant } else { in_quadrant }
+  if y < 0.0 { -in_half } else { in_half }
+}
+
+// Takes an angle of up to half a turn either way. Right angles give exact answers.
+pub inline fn sine_and_cosine(angle: F64) -> (F64, F64) {
+  quarters = angle.mul_add(1.0 / quarter_turn, 0.5).floor()
+  rest = quarters.mul_add(-quarter_turn, angle) * (1.0 / counts_per_radian)
+  sine = rest * series(sine_terms, rest * rest)
+  cosine = series(cosine_terms, rest * rest)
+
+  // `quarters` is from -2 to 2.
+  is_odd = quarters.abs() == 1.0
+  sign = if quarters == 0.0 { 1.0 } else { -1.0 }
+  (
+    if is_odd { quarters * cosine } else { sign * sine },
+    if is_odd { -quarters * sine } else { sign * cosine },
+  )
+}
+
+// Rounds to the nearest count. The clamp is only there because it's the conversion that vectorizes:
+// no angle comes near it, and `words.max_length` keeps every slide under half of it.
+pub inline fn nearest_count(counts: F64) -> i32 {
+  i32((counts + 0.5).floor().to_int_clamped(-2_000_000_000, 2_000_000_000))
+}

@@ -1,0 +1,31 @@
+test "all the way round, the answers are the library's" {
+  for counts in -half_turn..=half_turn by 250 {
+    radians = F64(counts) * pi / 1_800_000.0
+    (sine, cosine) = sine_and_cosine(F64(counts))
+    expect (sine - radians.sin()).abs() < 1e-14 and (cosine - radians.cos()).abs() < 1e-14
+    expect (angle_of(3.0 * radians.cos(), 3.0 * radians.sin()) - F64(counts)).abs() < 1e-4
+  }
+}
+
+test "right angles are exact" {
+  expect sine_and_cosine(0.0) == (0.0, 1.0)
+  expect sine_and_cosine(900_000.0) == (1.0, 0.0)
+  expect sine_and_cosine(-900_000.0) == (-1.0, 0.0)
+  expect sine_and_cosine(1_800_000.0) == (0.0, -1.0)
+  expect sine_and_cosine(-1_800_000.0) == (0.0, -1.0)
+}
+
+test "the origin, tiny numbers and a negative zero have angles" {
+  expect angle_of(0.0, 0.0) == 0.0
+  expect angle_of(1e-320, 0.0) == 0.0
+  expect angle_of(0.0, -1e-320) == -900_000.0
+  expect angle_of(-1.0, -0.0) == 1_800_000.0
+  expect angle_of(-2.0, 2.0) == 1_350_000.0
+}
+
+test nearest_count {
+  0.49          => 0
+  -0.49         => 0
+  -0.51         => -1
+  899_999_999.6 => 900_000_000
+}
