@@ -14,6 +14,10 @@ pub inline fn TiltAxis.as_b_table(self, v: Vec3<F64>) -> Vec3<F64> {
   if self is :a { vec3(-v.y, v.x, v.z) } else { v }
 }
 
+pub inline fn TiltAxis.from_b_table(self, v: Vec3<F64>) -> Vec3<F64> {
+  if self is :a { vec3(v.y, -v.x, v.z) } else { v }
+}
+
 // Each pivot is a point on that axis, in machine coordinates, with both table angles at 0.
 pub data Machine {
   tilt_axis: TiltAxis,

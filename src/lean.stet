@@ -1,14 +1,17 @@
 // Turns each cutter direction into the table angles that point it up at the spindle.
-//
-// These are the angles for positive tilt. The other way negates the tilt, and adds half a turn to
-// C.
 import ./axes { Span, full_turn, half_turn }
 import ./job { Machine, TiltAxis }
 import ./toolpath { Move }
 import ./trig
 
-// The table's angles for each move, in counts. A tilt is from 0 to half a turn. A heading is C with
-// its whole turns left out, so it's up to half a turn either way.
+// The two ways of tilting. Negating the tilt and adding half a turn to C gives the same direction.
+pub table Way | sign: i32 | turn_offset: i32 {
+  positive    | 1         | 0
+  negative    | -1        | half_turn
+}
+
+// The table's angles for each move, in counts, for positive tilt. A tilt is from 0 to half a turn.
+// A heading is C with its whole turns left out, so it's up to half a turn either way.
 pub data Leans { tilts: List<i32>, headings: List<i32> } where tilts.size == headings.size
 
 const batch_size = 256

@@ -1,0 +1,37 @@
+import vectors { Vec3, vec3 }
+import ./axes
+import ./job { TiltAxis }
+import ./samples
+
+// Converts the tip (10, 20, 30) with the part at (100, 0, 50), which is (110, 20, 80) from the C
+// pivot. That is at (4, 8, -320), the tilt pivot is at (1, 2, -300), and the tool is 100 long.
+fn converted(tilt_axis: TiltAxis, way: Way, i: Int, j: Int, k: Int) -> Text {
+  moves = [samples.move(vec3(10.0, 20.0, 30.0), vec3(F64(i), F64(j), F64(k)))]
+  setup = Setup { spot: Spot { name: "vise", offset: vec3(100.0, 0.0, 50.0) }, way }
+  pose = Converter.new(samples.machine(tilt_axis), moves).poses(setup, 0, 1)[0]
+  axes.Axis.all.map(axis => "{F64(pose.at(axis)) / 1e4}").join(" ")
+}
+
+// These were worked out by hand.
+test converted {
+  :a, :positive, 0, 0, 1  => "114 28 -140 0 0"
+  :a, :negative, 0, 0, 1  => "-106 -12 -140 0 180"
+  :a, :positive, 0, -1, 0 => "114 62 -226 90 0"
+  :a, :negative, 0, 1, 0  => "114 -58 -174 -90 0"
+  :a, :positive, 1, 0, 0  => "24 62 -96 90 90"
+  :a, :negative, 1, 0, 0  => "-16 -58 -84 -90 -90"
+  :b, :positive, 1, 0, 0  => "-59 28 -87 90 0"
+  :b, :negative, 1, 0, 0  => "61 -12 -93 -90 180"
+  :b, :positive, 0, 1, 0  => "-59 -102 -177 90 90"
+}
+
+test "a move's pose doesn't depend on where its batch starts" {
+  moves = List.filled_by(600, n => {
+    samples.move(vec3(F64(n), 1.0, 2.0), vec3(F64(n).cos(), F64(n).sin(), 1.0))
+  })
+
+  converter = Converter.new(samples.machine(:a), moves)
+  setup = Setup { spot: Spot { name: "middle", offset: Vec3.zero() }, way: :negative }
+  expect converter.poses(setup, 0, 600)
+    == List.filled_by(600, n => converter.poses(setup, n, n + 1)[0])
+}
