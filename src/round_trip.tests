@@ -1,0 +1,64 @@
+import random
+import ./convert { Converter, Setup }
+import ./job { TiltAxis }
+import ./lean { Way }
+import ./samples
+
+// Favors the ends of the range and the numbers near 0, where a conversion is likeliest to slip.
+fn awkward(edit rng: random.Rng, size: F64) -> F64 {
+  sign = if rng.below(2) == 0 { size } else { -size }
+  match rng.below(6) {
+    0 => 0.0
+    1 => sign
+    2 => sign * rng.float() * 2e-6
+    else => sign * rng.float()
+  }
+}
+
+fn awkward_vector(edit rng: random.Rng, size: F64) -> Vec3<F64> {
+  vec3(awkward(edit rng, size), awkward(edit rng, size), awkward(edit rng, size))
+}
+
+test "converting back gives the path, up to the largest lengths allowed" (
+  seed: u32,
+  tilt_axis: TiltAxis,
+  way: Way,
+  is_endless: Bool,
+) {
+  var rng = random.new(seed), machine = samples.machine(tilt_axis), moves = List<Move>()
+  machine.tilt_pivot = awkward_vector(edit rng, 10_000.0)
+  machine.turn_pivot = awkward_vector(edit rng, 10_000.0)
+  if is_endless { machine.travel.turn = none }
+  spot = Spot { name: "far", offset: awkward_vector(edit rng, 10_000.0) }
+  for line in 1..=300 {
+    moves.push(Move {
+      tip: awkward_vector(edit rng, 10_000.0),
+      direction: awkward_vector(edit rng, 1.0).normalize() else up,
+      tool_length: awkward(edit rng, 10_000.0).abs(),
+      line,
+    })
+  }
+
+  poses = Converter.new(machine, moves).poses(Setup { spot, way }, 0, moves.size)
+  drift = worst_drift(machine, spot, moves, poses)
+  expect drift.tip <= 0.000087 and drift.direction <= 0.000071
+}
+
+test "a pose that's two counts off on any axis is noticed" {
+  machine = samples.machine(:a)
+  spot = Spot { name: "middle", offset: Vec3.zero() }
+  moves = List.filled(40, samples.move(Vec3.zero(), vec3(1.0, 0.0, 0.0)))
+  var poses = Converter.new(machine, moves).poses(Setup { spot, way: :positive }, 0, 40)
+  expect worst_drift(machine, spot, moves, poses).is_tolerable()
+
+  edit pose = poses[each(0, 17, 39)]
+  match each(axes.Axis.all) {
+    :x => pose.x += 2
+    :y => pose.y += 2
+    :z => pose.z += 2
+    :tilt => pose.tilt += 2
+    :turn => pose.turn += 2
+  }
+
+  expect not worst_drift(machine, spot, moves, poses).is_tolerable()
+}
