@@ -28,6 +28,19 @@ pub data Span { low: i32, high: i32 } where low <= high
 
 pub fn Span.has(self, position: Int) -> Bool { @low <= position <= @high }
 
+fn Span.room_around(self, used: Span) -> Int { min(Int(used.low) - @low, Int(@high) - used.high) }
+
+fn Span.joined(self, other: Span) -> Span {
+  Span { low: min(@low, other.low), high: max(@high, other.high) }
+}
+
+// The part of each slide that some moves use.
+pub data Reach { x: Span, y: Span, z: Span }
+
+pub fn Reach.joined(self, other: Reach) -> Reach {
+  Reach { x: @x.joined(other.x), y: @y.joined(other.y), z: @z.joined(other.z) }
+}
+
 // `turn` is none for a rotary table that turns without end.
 pub data Travel { x: Span, y: Span, z: Span, tilt: Span, turn: Span? }
 
@@ -53,11 +66,22 @@ pub spec fn is_within(pose: Pose, travel: Travel) -> Bool {
 pub fn Travel.allows(self, pose: Pose) -> Bool {
   claim result == is_within(pose, self)
 
-  @x.has(pose.x)
-    and @y.has(pose.y)
-    and @z.has(pose.z)
-    and @tilt.has(pose.tilt)
-    and (if @turn is some(turn) { turn.has(pose.turn) } else { true })
+  @x.has(pose.x) and @y.has(pose.y) and @z.has(pose.z) and @allows_angles(pose.tilt, pose.turn)
+}
+
+pub fn Travel.allows_angles(self, tilt: i32, turn: Int) -> Bool {
+  @tilt.has(tilt) and (if @turn is some(span) { span.has(turn) } else { true })
+}
+
+// Returns how close X, Y and Z come to their nearer limits. A slide that passes one has less
+// than 0.
+pub fn Travel.rooms(self, reach: Reach) -> [Int; 3] {
+  [@x.room_around(reach.x), @y.room_around(reach.y), @z.room_around(reach.z)]
+}
+
+pub fn Travel.room(self, reach: Reach) -> Int {
+  [x, y, z] = @rooms(reach)
+  min(x, min(y, z))
 }
 
 // Returns the index of the first pose that's beyond a limit.

@@ -3,7 +3,7 @@
 // The slides are worked out from the table's angles as they were rounded, so that rounding an angle
 // doesn't move the cutter's tip, however far the part is from the pivots.
 import vectors { Vec3, vec3 }
-import ./axes { Pose, counts_per_unit }
+import ./axes { Pose, Reach, Span, counts_per_unit }
 import ./job { Machine, Spot, TiltAxis }
 import ./lean { Way }
 import ./toolpath { Move }
@@ -49,6 +49,7 @@ pub simd fn Batch.of(moves: [Move], tilts: [i32], headings: [i32], tilt_axis: Ti
 
 // What's the same about a setup in every move, in a B table's coordinates.
 pub type Placement {
+  pub readonly way: Way,
   tilt_axis: TiltAxis,
   sign: F64,
   spot: Vec3<F64>,
@@ -58,6 +59,7 @@ pub type Placement {
 
 pub fn Placement.new(machine: Machine, spot: Spot, way: Way) -> Placement {
   Placement {
+    way,
     tilt_axis: machine.tilt_axis,
     sign: F64(way.sign),
     spot: machine.tilt_axis.as_b_table(spot.offset),
@@ -106,3 +108,47 @@ pub simd fn Batch.place(self, placement: Placement, edit poses: [Pose]) {
 
   for at, edit pose in poses { (pose.x, pose.y, pose.z) = (xs[at], ys[at], zs[at]) }
 }
+
+const lanes = 4
+
+// Returns the extremes of what `place` would give. Rounding keeps numbers in order, so only the
+// extremes have to be rounded, and nothing is stored.
+pub simd fn Batch.reach(self, placement: Placement) -> Reach {
+  var lows = [[F64.infinity(); lanes]; 3], highs = [[-F64.infinity(); lanes]; 3]
+  for start in 0..batch_size by lanes {
+    var noses = [[0.0; lanes]; 3]
+    for k in 0..lanes {
+      nose = @nose(start + k, placement)
+      (noses[0][k], noses[1][k], noses[2][k]) = (nose.x, nose.y, nose.z)
+    }
+
+    for slide in 0..3 {
+      for k in 0..lanes {
+        lows[slide][k] = lower(noses[slide][k], lows[slide][k])
+        highs[slide][k] = higher(noses[slide][k], highs[slide][k])
+      }
+    }
+  }
+
+  // On an A table one slide is negated, so either corner may have its low end.
+  near = placement.in_counts(vec3(lowest(lows[0]), lowest(lows[1]), lowest(lows[2])))
+  far = placement.in_counts(vec3(highest(highs[0]), highest(highs[1]), highest(highs[2])))
+  Reach { x: between(near[0], far[0]), y: between(near[1], far[1]), z: between(near[2], far[2]) }
+}
+
+// Each is one instruction, unlike `min` and `max`, which also look for NaNs.
+inline fn lower(a: F64, b: F64) -> F64 {
+  if a < b { a } else { b }
+}
+
+inline fn higher(a: F64, b: F64) -> F64 {
+  if a > b { a } else { b }
+}
+
+inline fn lowest(row: [F64; lanes]) -> F64 { lower(lower(row[0], row[1]), lower(row[2], row[3])) }
+
+inline fn highest(row: [F64; lanes]) -> F64 {
+  higher(higher(row[0], row[1]), higher(row[2], row[3]))
+}
+
+inline fn between(a: i32, b: i32) -> Span { Span { low: min(a, b), high: max(a, b) } }
