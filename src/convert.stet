@@ -3,6 +3,7 @@ import ./axes { Pose }
 import ./job { Machine, Spot }
 import ./lean { Leans, Way }
 import ./slides { Batch, Placement, batch_size }
+import ./swings
 import ./toolpath { Move }
 import ./winding
 
@@ -26,6 +27,11 @@ pub fn Converter.new(machine: Machine, moves: [Move]) -> Converter {
 pub fn Converter.tilt(self, way: Way, at: Int) -> i32 { way.sign * @leans.tilts[at] }
 
 pub fn Converter.turn(self, way: Way, at: Int) -> Int { @turns[Int(way)][at] }
+
+// Returns the index of each abrupt move. Negating every tilt wouldn't change which they are.
+pub fn Converter.swings(self, way: Way, max_swing: Int) -> List<Int> {
+  swings.find(@leans.tilts, @turns[Int(way)], max_swing)
+}
 
 pub fn Converter.batch(self, start: Int, end: Int) -> Batch {
   Batch.of(

@@ -35,3 +35,15 @@ test "a move's pose doesn't depend on where its batch starts" {
   expect converter.poses(setup, 0, 600)
     == List.filled_by(600, n => converter.poses(setup, n, n + 1)[0])
 }
+
+test "passing close by upright swings C, and so does unwinding it" {
+  directions = [(0.1, 0.001), (0.0, 0.001), (-0.1, 0.001), (-0.1, -0.03), (-0.1, -0.06)]
+  moves = directions.map(((i, j)) => samples.move(Vec3.zero(), vec3(i, j, 1.0)))
+  var machine = samples.machine(:b)
+  machine.travel.turn = samples.span(-10, 350)
+  converter = Converter.new(machine, moves)
+  expect converter.swings(:positive, 300_000) == [1, 2]
+
+  // This way C goes from 181 to 270, and would then pass 350.
+  expect converter.swings(:negative, 1_000_000) == [2]
+}
