@@ -1,0 +1,84 @@
+// Chooses the setup to recommend, and checks it again in full before anyone is told to use it.
+import ./axes { Pose, Reach, Travel, is_within }
+import ./convert { Converter, Setup }
+import ./round_trip { Drift }
+import ./survey { Verdict }
+
+// Says that each slide stays at least `gap` counts from both of its limits.
+spec fn keeps_clear(reach: Reach, travel: Travel, gap: Int) -> Bool {
+  travel.x.low + gap <= reach.x.low
+    and reach.x.high + gap <= travel.x.high
+    and travel.y.low + gap <= reach.y.low
+    and reach.y.high + gap <= travel.y.high
+    and travel.z.low + gap <= reach.z.low
+    and reach.z.high + gap <= travel.z.high
+}
+
+// The higher rank is better. It has the slides' rooms from least to most, and then fewer swings.
+fn rank(verdict: Verdict, travel: Travel, swing_counts: [Size; 2]) -> (Int, Int, Int, Int) {
+  [x, y, z] = travel.rooms(verdict.reach)
+  (least, most) = (min(x, min(y, z)), max(x, max(y, z)))
+  (least, x + y + z - least - most, most, -swing_counts[Int(verdict.setup.way)])
+}
+
+// Returns the index of the best setup that fits, or the first of them if there's a tie.
+// `swing_counts` has a count for each way of tilting.
+pub fn best(verdicts: [Verdict], travel: Travel, swing_counts: [Size; 2]) -> Int? {
+  claim (result is none) == every verdict in verdicts { verdict.offence is not none }
+  claim if result is some(at) { 0 <= at < verdicts.size and verdicts[at].offence is none }
+
+  // Whatever gap another setup that fits would leave, the chosen one leaves too.
+  claim if result is some(at) {
+    every other in verdicts {
+      every gap: Int {
+        if other.offence is none and keeps_clear(other.reach, travel, gap) {
+          keeps_clear(verdicts[at].reach, travel, gap)
+        }
+      }
+    }
+  }
+
+  var leader: Int? = none
+  for at, verdict in verdicts {
+    invariant (leader is none) == every seen in 0..at { verdicts[seen].offence is not none }
+    invariant if leader is some(ahead) {
+      0 <= ahead < at and verdicts[ahead].offence is none and every seen in 0..at {
+        if verdicts[seen].offence is none {
+          travel.room(verdicts[seen].reach) <= travel.room(verdicts[ahead].reach)
+        }
+      }
+    }
+
+    if verdict.offence is not none { continue }
+    if leader is some(ahead)
+        and rank(verdict, travel, swing_counts) <= rank(verdicts[ahead], travel, swing_counts) {
+      continue
+    }
+
+    leader = at
+  }
+
+  leader
+}
+
+// A setup that may be recommended, with a pose for each move. Only `Plan.checked` can make one.
+pub type Plan {
+  pub readonly setup: Setup,
+  pub readonly poses: List<Pose>,
+  pub readonly drift: Drift,
+}
+
+// Converts the whole path for a setup that the survey passed. A panic here means a bug in the
+// vector code, and is better than a wrong recommendation.
+pub fn Plan.checked(converter: Converter, setup: Setup) -> Plan {
+  claim result.poses.size == converter.moves.size
+  claim every pose in result.poses { is_within(pose, converter.machine.travel) }
+
+  poses = converter.poses(setup, 0, converter.moves.size)
+  travel = converter.machine.travel
+  if travel.first_beyond(poses) is not none { panic("the survey passed a setup that doesn't fit") }
+
+  drift = round_trip.worst_drift(converter.machine, setup.spot, converter.moves, poses)
+  if not drift.is_tolerable() { panic("the axis positions don't reproduce the path") }
+  Plan { setup, poses, drift }
+}

@@ -1,0 +1,46 @@
+import sim
+import tasks
+import vectors { Vec3, vec3 }
+import ./job { Spot }
+import ./lean { Way }
+import ./samples { span }
+import ./survey { Offence }
+
+const travel = samples.machine(:a).travel
+const middle = Spot { name: "middle", offset: Vec3.zero() }
+
+// A setup that fits, with this much room on X, Y and Z.
+fn fitting(x: Int, y: Int, z: Int, way: Way = :positive) -> Verdict {
+  reach = Reach { x: span(0, 250 - x), y: span(y - 200, 0), z: span(-200, -z) }
+  Verdict { setup: Setup { spot: middle, way }, reach, offence: none }
+}
+
+fn rejected() -> Verdict {
+  pose = Pose { x: 0, y: 0, z: 0, tilt: 1_800_000, turn: 0 }
+  Verdict { ..fitting(99, 99, 99), offence: Offence { at: 0, pose } }
+}
+
+test "the tightest slide decides, among the setups that fit" {
+  expect best([fitting(90, 90, 9), rejected(), fitting(10, 10, 10)], travel, [0, 0]) == 2
+  expect best([rejected(), fitting(0, 0, 0)], travel, [0, 0]) == 1
+  expect best([rejected()], travel, [0, 0]) is none
+}
+
+test "a tie goes to the other slides, then to fewer swings, then to the first" {
+  expect best([fitting(5, 10, 90), fitting(11, 5, 11)], travel, [0, 0]) == 1
+  expect best([fitting(5, 10, 11), fitting(12, 5, 10, :negative)], travel, [0, 9]) == 1
+  expect best([fitting(5, 6, 7), fitting(7, 6, 5, :negative)], travel, [2, 1]) == 1
+  expect best([fitting(5, 6, 7), fitting(7, 6, 5, :negative)], travel, [1, 1]) == 0
+}
+
+test "there's no plan for a setup that doesn't fit" {
+  moves = [0.0, 247.0].map(x => samples.move(vec3(x, 0.0, 0.0), vec3(0.0, 0.0, 1.0)))
+  converter = Converter.new(samples.machine(:a), moves)
+  expect Plan.checked(converter, Setup { spot: middle, way: :negative }).poses.size == 2
+
+  sim.allow_panics(1)
+  expect tasks.isolated(() => Plan.checked(converter, Setup {
+    spot: middle,
+    way: :positive,
+  })) fails tasks.StopReport { .. }
+}
