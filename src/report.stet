@@ -1,0 +1,90 @@
+// Words a study for the machinist.
+import unicode
+import ./axes { Axis, counts_text }
+import ./job { Job, Machine }
+import ./round_trip { tolerance }
+import ./study { Recommendation, Study }
+import ./survey { Offence, Verdict }
+import ./toolpath { Move }
+
+pub fn text(job: Job, moves: [Move], study: Study) -> Text {
+  setups = setup_table(job.machine, moves, study)
+  chosen = study.recommendation else return "No setup fits.\n\n{setups}"
+  [headline(job.machine, chosen), setups, swing_list(job, moves, chosen)].join("\n")
+}
+
+fn headline(machine: Machine, chosen: Recommendation) -> Text {
+  setup = chosen.plan.setup
+  drift = chosen.plan.drift
+  """
+    Clamp the part at {setup.spot.name}, and use {setup.way.name} tilt.
+    Every path point is within travel, and the slides have {counts_text(machine.travel.room(chosen.verdict.reach))} to spare.
+    Converted back, the tip is within {drift_text(drift.tip)} of the path (tolerance {tolerance.tip}),
+    and the direction within {drift_text(drift.direction)} degrees (tolerance {tolerance.direction}).
+
+    """
+}
+
+// Rounds up, so that "within" is true.
+fn drift_text(drift: F64) -> Text { ((drift * 1e6).ceil() / 1e6).to_fixed(6) }
+
+fn setup_table(machine: Machine, moves: [Move], study: Study) -> Text {
+  var rows: List<List<Text>> = [["Spot", "Tilt", "X room", "Y room", "Z room", "Verdict"]]
+  for verdict in study.verdicts {
+    [x, y, z] = machine.travel.rooms(verdict.reach)
+    outcome = if verdict.offence is some(offence) {
+      rejection(machine, moves, offence)
+    } else if study.recommendation?.plan.setup == verdict.setup {
+      "recommended"
+    } else {
+      "fits"
+    }
+
+    rows.push([
+      verdict.setup.spot.name,
+      verdict.setup.way.name,
+      counts_text(x),
+      counts_text(y),
+      counts_text(z),
+      outcome,
+    ])
+  }
+
+  unicode.format_table(rows, [:left, :left, :right, :right, :right, :left])
+}
+
+fn rejection(machine: Machine, moves: [Move], offence: Offence) -> Text {
+  var reasons = List<Text>()
+  for axis in Axis.all {
+    limits = machine.travel.of(axis) else continue
+    position = offence.pose.at(axis)
+    if limits.has(position) { continue }
+
+    (side, limit) = if position < limits.low {
+      ("below", limits.low)
+    } else {
+      ("above", limits.high)
+    }
+
+    reasons.push("{machine.letter(axis)} {counts_text(position)} is {side} {counts_text(limit)}")
+  }
+
+  "rejected at {move_name(moves, offence.at)}: {reasons.join(", ")}"
+}
+
+fn move_name(moves: [Move], at: Int) -> Text { "move {at + 1} (line {moves[at].line})" }
+
+fn swing_list(job: Job, moves: [Move], chosen: Recommendation) -> Text {
+  count = chosen.swings.size
+  var list = "Swings of more than {counts_text(job.max_swing)} degrees in one move: {count}\n"
+  for at in chosen.swings {
+    changes = [Axis.tilt, :turn].map(axis => {
+      from = counts_text(chosen.plan.poses[at - 1].at(axis))
+      "{job.machine.letter(axis)} {from} to {counts_text(chosen.plan.poses[at].at(axis))}"
+    })
+
+    list.add("  {move_name(moves, at)}: {changes.join(", ")}\n")
+  }
+
+  list
+}
