@@ -1,5 +1,7 @@
 // These tests run the real main on a simulated machine.
-import server/scenarios { CommandResult, run_command, start_command, write_file }
+import server/scenarios {
+  CommandResult, check_all_or_nothing, read_file, run_command, start_command, write_file,
+}
 
 const bracket_job: [u8] = embed "../example/bracket.job"
 const bracket_path: [u8] = embed "../example/bracket.path"
@@ -71,6 +73,42 @@ test "a report that nobody gets isn't a success" with scenarios {
   with_tool(() => {
     process = start_command("job path")
     process.close_output()
-    expect process.wait_for_exit(1m) == 3
+    expect process.wait_for_exit(1m) == 141
+  })
+}
+
+test "--out gets the positions of the setup that's recommended" with scenarios {
+  with_tool(() => {
+    write_file("path", "tool face\n1 2 3 0 0 1\n# Tilt.\n1 2 3 0 -1 0\n")
+    report = run_command("job path --out o.csv --spot riser").stdout
+    expect report.starts_with("Clamp the part at riser, and use negative tilt.")
+    expect not report.contains("center")
+    expect read_file("o.csv") == """
+      move,line,X,Y,Z,A,C
+      1,2,-1.0000,-1.9500,-142.0000,0.0000,180.0000
+      2,4,-1.0000,-93.0000,-236.9500,-90.0000,180.0000
+
+      """
+  })
+}
+
+test "no positions are written for a setup that doesn't fit, or over an input" with scenarios {
+  with_tool(() => {
+    result = run_command("job path --tilt positive -o o.csv")
+    expect result.exit_code == 1 and not result.stdout.contains("negative")
+    expect result.stderr == "tiltcheck: o.csv wasn't written, since no setup fits\n"
+    expect read_file("o.csv") is none
+
+    expect run_command("job path -o ./path") == refused("--out would overwrite path")
+    expect run_command("job path -o job") == refused("--out would overwrite job")
+    expect run_command("job path --spot moon") == refused("job: there's no spot moon")
+    expect run_command("job path -o nowhere/o.csv").exit_code == 3
+  })
+}
+
+test "whatever fails, the positions are never half written" with scenarios {
+  with_tool(() => {
+    write_file("o.csv", "older")
+    check_all_or_nothing("job path -o o.csv")
   })
 }
