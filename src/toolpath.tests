@@ -37,3 +37,82 @@ test complaint {
   "tool 1\n10000.1 0 0 0 0 1" => "2: 10000.1 is beyond ±10000"
   "tool 1\n10000 0 0 0 0 1"   => "none"
 }
+
+// Reads one line after another.
+fn plain_parse(file: [u8], tool_lengths: Map<Text, F64>) -> List<Move> {
+  var moves = List<Move>(), line = 0
+
+  // If the job has only one tool, the path needn't name it.
+  var tool_length: F64? = if tool_lengths.size == 1 { tool_lengths.values()[0] } else { none }
+  for text in words.without_byte_order_mark(file).split('\n') {
+    line += 1
+    {
+      match words.split(text) {
+        [] => {}
+        ["tool", name] => {
+          tool_length = tool_lengths.get(name)
+            else fail BadLine { message: "the job file has no tool {name}" }
+        }
+        [x, y, z, i, j, k] => moves.push(Move {
+          tip: words.point(x, y, z),
+          direction: unit_direction(vec3(words.number(i), words.number(j), words.number(k))),
+          tool_length: tool_length else fail BadLine { message: "expected 'tool NAME' first" },
+          line,
+        })
+        else => fail BadLine { message: "expected 'X Y Z I J K' or 'tool NAME'" }
+      }
+    } catch e {
+      fail Mistake { line, message: e.message }
+    }
+  }
+
+  if moves.is_empty() { fail Mistake { line: none, message: "there are no moves" } }
+  moves
+}
+
+fn outcome(read: fn() -> List<Move> fails Mistake) -> Text {
+  "{read() catch e { return "{e.line else 0}: {e.message}" }}"
+}
+
+table Line    | text: Str {
+  move        | "1.25 -2 3e1 0 1 1"
+  indented    | " \t4 5 6 1 0 0\r"
+  with_note   | "7 8 9 0 0 -2#note"
+  first_tool  | "tool 1"
+  second_tool | "  tool 2 # finish"
+  note        | "# tool 1"
+  blank       | ""
+  spaces      | " \t\r\u{c}"
+}
+
+table BadText  | text: Str {
+  unknown_tool | "tool 3"
+  other_word   | "turn 1"
+  short        | "1 2 3 4 5"
+  long         | "1 2 3 4 5 6 7"
+  far          | "1 -10001 3 0 0 1"
+  aimless      | "1 2 3 0 0 0"
+  vertical_tab | "\u{b}"
+}
+
+test "wherever the pieces are cut, the moves and the first mistake are the plain reader's" (
+  good: List<Line>,
+  bad: List<(u8, BadText)>,
+  is_spoiled: Bool,
+  starts_with_tool: Bool,
+  piece_size: u8,
+) {
+  var lines = good.map(line => line.text)
+  if starts_with_tool { lines.insert(0, "tool 2") }
+  if is_spoiled {
+    for (at, line) in bad { lines.insert(Int(at) % (lines.size + 1), line.text) }
+  }
+
+  file = lines.join("\n")
+  expect outcome(() => parse(file, tools, piece_size)) == outcome(() => plain_parse(file, tools))
+}
+
+test "a line of any one byte is skipped only if the plain reader skips it" {
+  file = concat(["tool 1\n", [u8(each(0..256))], "\n1 2 3 0 0 1"])
+  expect outcome(() => parse(file, tools)) == outcome(() => plain_parse(file, tools))
+}
