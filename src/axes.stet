@@ -101,5 +101,15 @@ type FourPlaces = Decimal(4)
 // Writes counts as a length or as degrees, such as -12.5000.
 pub fn counts_text(counts: Int) -> Text { FourPlaces.units(counts).text() }
 
+// Adds what `counts_text` returns, without allocating.
+pub inline fn add_counts(edit out: List<u8>, counts: Int) {
+  if counts < 0 { out.push('-') }
+  out.extend_number(counts.abs() / counts_per_unit, 10)
+
+  // The leading 1 keeps the fraction's zeros, and then gives way to the point.
+  out.extend_number(counts_per_unit + counts.abs() % counts_per_unit, 10)
+  out[out.size - 5] = '.'
+}
+
 // Reads a length or an angle as counts. Returns none unless it's a whole number of them.
 pub fn read_counts(text: Str) -> Int? { (try FourPlaces.read(text)).units }

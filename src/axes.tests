@@ -36,3 +36,11 @@ test read_counts {
   "0.00001"  => none
   "ten"      => none
 }
+
+test "both writers agree, and what they write reads back" (large: i32, small: i16) {
+  counts = each(Int(large) * 1001, Int(small))
+  var out = copy "x".bytes
+  add_counts(edit out, counts)
+  expect out == "x{counts_text(counts)}".bytes
+  expect read_counts(counts_text(counts)) == counts
+}

@@ -1,4 +1,5 @@
 // Converts a path into all five axis positions, for any setup.
+import parallel
 import ./axes { Pose }
 import ./job { Machine, Spot }
 import ./lean { Leans, Way }
@@ -20,7 +21,8 @@ pub type Converter {
 
 pub fn Converter.new(machine: Machine, moves: [Move]) -> Converter {
   leans = lean.of_moves(moves, machine)
-  turns = Way.all.map(way => winding.wind(leans.headings, way.turn_offset, machine.travel.turn))
+  turns =
+    parallel.map(Way.all, way => winding.wind(leans.headings, way.turn_offset, machine.travel.turn))
   Converter { machine, moves, leans, turns }
 }
 
@@ -45,7 +47,7 @@ pub fn Converter.batch(self, start: Int, end: Int) -> Batch {
 // Returns the poses for the moves in `start..end`.
 pub fn Converter.poses(self, setup: Setup, start: Int, end: Int) -> List<Pose> {
   placement = Placement.new(@machine, setup.spot, setup.way)
-  var poses = List.filled_by(end - start, n => {
+  var poses = parallel.filled_by(end - start, n => {
     Pose { x: 0, y: 0, z: 0, tilt: @tilt(setup.way, start + n), turn: @turn(setup.way, start + n) }
   })
 
