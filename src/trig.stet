@@ -1,6 +1,5 @@
 // Trigonometry for vector loops. Nothing here calls a library or skips work, so a loop that inlines
 // it can run a point in each lane. Angles are in counts.
-import arrays
 import math { pi }
 import ./axes { half_turn }
 
@@ -10,20 +9,15 @@ const tan_eighth_pi = 0.41421356237309503
 
 // Taylor series in the square of the argument. Each is cut off where its next term is below 2e-11
 // for the arc tangent, up to tan(pi/8), and below 2e-15 for the others, up to pi/4.
-const arc_tangent_terms = arrays.map(
-  [1.0, -3.0, 5.0, -7.0, 9.0, -11.0, 13.0, -15.0, 17.0, -19.0, 21.0, -23.0],
-  divisor => 1.0 / divisor,
-)
+const arc_tangent_terms = reciprocals([1, -3, 5, -7, 9, -11, 13, -15, 17, -19, 21, -23])
+const sine_terms = reciprocals([1, -6, 120, -5040, 362880, -39916800, 6227020800, -1307674368000])
+const cosine_terms = reciprocals([1, -2, 24, -720, 40320, -3628800, 479001600, -87178291200])
 
-const sine_terms = arrays.map(
-  [1.0, -6.0, 120.0, -5040.0, 362880.0, -39916800.0, 6227020800.0, -1307674368000.0],
-  divisor => 1.0 / divisor,
-)
-
-const cosine_terms = arrays.map(
-  [1.0, -2.0, 24.0, -720.0, 40320.0, -3628800.0, 479001600.0, -87178291200.0],
-  divisor => 1.0 / divisor,
-)
+fn reciprocals<n>(divisors: [Int; n]) -> [F64; n] {
+  var terms = [0.0; n]
+  for k, divisor in divisors { terms[k] = 1.0 / F64(divisor) }
+  terms
+}
 
 inline fn series<n>(terms: [F64; n], square: F64) -> F64 {
   var sum = terms[n - 1]
