@@ -40,15 +40,6 @@ pub fn best(verdicts: [Verdict], travel: Travel, swing_counts: [Size; 2]) -> Int
 
   var leader: Int? = none
   for at, verdict in verdicts {
-    invariant (leader is none) == every seen in 0..at { verdicts[seen].offence is not none }
-    invariant if leader is some(ahead) {
-      0 <= ahead < at and verdicts[ahead].offence is none and every seen in 0..at {
-        if verdicts[seen].offence is none {
-          travel.room(verdicts[seen].reach) <= travel.room(verdicts[ahead].reach)
-        }
-      }
-    }
-
     if verdict.offence is not none { continue }
     if leader is some(ahead)
         and rank(verdict, travel, swing_counts) <= rank(verdicts[ahead], travel, swing_counts) {

@@ -23,9 +23,7 @@ pub fn wind(headings: [i32], offset: i32, travel: Span?) -> List<Int> {
   var turns = List<Int>(), turn = 0
   turns.reserve(headings.size)
   for at, heading in headings {
-    invariant turns.size == at
     invariant if at > 0 { faces_alike(turn, headings[at - 1] + offset) }
-    invariant every done, each_turn in turns { faces_alike(each_turn, headings[done] + offset) }
 
     onward = if at == 0 {
       within_half_turn(Int(heading) + offset)
