@@ -1,3 +1,5 @@
+import ./plain
+
 const tools: Map<Text, F64> = Map.of_pairs([("1", 100.0), ("2", 75.5)])
 const up = vec3(0.0, 0.0, 1.0)
 
@@ -38,36 +40,13 @@ test complaint {
   "tool 1\n10000 0 0 0 0 1"   => "none"
 }
 
-// Reads one line after another.
 fn plain_parse(file: [u8], tool_lengths: Map<Text, F64>) -> List<Move> {
-  var moves = List<Move>(), line = 0
-
-  // If the job has only one tool, the path needn't name it.
-  var tool_length: F64? = if tool_lengths.size == 1 { tool_lengths.values()[0] } else { none }
-  for text in words.without_byte_order_mark(file).split('\n') {
-    line += 1
-    {
-      match words.split(text) {
-        [] => {}
-        ["tool", name] => {
-          tool_length = tool_lengths.get(name)
-            else fail BadLine { message: "the job file has no tool {name}" }
-        }
-        [x, y, z, i, j, k] => moves.push(Move {
-          tip: words.point(x, y, z),
-          direction: unit_direction(vec3(words.number(i), words.number(j), words.number(k))),
-          tool_length: tool_length else fail BadLine { message: "expected 'tool NAME' first" },
-          line,
-        })
-        else => fail BadLine { message: "expected 'X Y Z I J K' or 'tool NAME'" }
-      }
-    } catch e {
-      fail Mistake { line, message: e.message }
-    }
-  }
-
-  if moves.is_empty() { fail Mistake { line: none, message: "there are no moves" } }
-  moves
+  plain.parse(file, tool_lengths).map(move => Move {
+    tip: move.tip,
+    direction: plain.unit(move.direction),
+    tool_length: move.tool_length,
+    line: move.line,
+  })
 }
 
 fn outcome(read: fn() -> List<Move> fails Mistake) -> Text {

@@ -1,0 +1,206 @@
+// The whole job done the plain way: one move after another, for one setup at a time, with every
+// number kept. The program has to give exactly these answers.
+import vectors { Vec3, vec3 }
+import ./axes { Axis, Pose, Span, Travel, full_turn, half_turn }
+import ./convert { Setup }
+import ./job { Machine, Spot }
+import ./trig
+import ./words { BadLine, Mistake }
+
+// `direction` is as the file gives it, so it may have any length.
+pub data Move { tip: Vec3<F64>, direction: Vec3<F64>, tool_length: F64, line: Int }
+
+pub fn parse(file: [u8], tool_lengths: Map<Text, F64>) -> List<Move> {
+  var moves = List<Move>(), line = 0
+
+  // If the job has only one tool, the path needn't name it.
+  var tool_length: F64? = if tool_lengths.size == 1 { tool_lengths.values()[0] } else { none }
+  for text in words.without_byte_order_mark(file).split('\n') {
+    line += 1
+    {
+      match words.split(text) {
+        [] => {}
+        ["tool", name] => {
+          tool_length = tool_lengths.get(name)
+            else fail BadLine { message: "the job file has no tool {name}" }
+        }
+        [x, y, z, i, j, k] => moves.push(Move {
+          tip: words.point(x, y, z),
+          direction: read_direction(i, j, k),
+          tool_length: tool_length else fail BadLine { message: "expected 'tool NAME' first" },
+          line,
+        })
+        else => fail BadLine { message: "expected 'X Y Z I J K' or 'tool NAME'" }
+      }
+    } catch e {
+      fail Mistake { line, message: e.message }
+    }
+  }
+
+  if moves.is_empty() { fail Mistake { line: none, message: "there are no moves" } }
+  moves
+}
+
+fn read_direction(i: Str, j: Str, k: Str) -> Vec3<F64> {
+  given = vec3(words.number(i), words.number(j), words.number(k))
+  if given.max_abs_component() == 0.0 { fail BadLine { message: "the direction is 0 0 0" } }
+  given
+}
+
+pub fn unit(given: Vec3<F64>) -> Vec3<F64> {
+  largest = given.max_abs_component()
+  scaled = vec3(given.x / largest, given.y / largest, given.z / largest)
+  scaled.scale(1.0 / scaled.length())
+}
+
+// Returns each move's tilt and heading, for positive tilt.
+pub fn leans(moves: [Move], machine: Machine) -> List<(i32, i32)> {
+  var angles = moves.map(move => {
+    Vec3 { x, y, z } = machine.tilt_axis.as_b_table(unit(move.direction))
+    tilt = trig.nearest_count(trig.angle_of(z, (x * x + y * y).sqrt()))
+    (tilt, trig.nearest_count(trig.angle_of(x, y)))
+  })
+
+  resting = Int(if machine.travel.turn is some(c) { i32(0).clamp(c.low, c.high) } else { 0 })
+  var held = angles.first_where(((tilt, _)) => 0 < tilt < half_turn)?.1
+    else i32((resting + half_turn).floor_mod(full_turn) - half_turn)
+  for edit angle in angles {
+    if 0 < angle.0 < half_turn { held = angle.1 } else { angle.1 = held }
+  }
+
+  angles
+}
+
+fn short_way(angle: Int) -> Int {
+  if angle.abs() <= half_turn {
+    angle
+  } else {
+    (angle + half_turn).floor_mod(full_turn) - half_turn
+  }
+}
+
+// Returns C for each move.
+pub fn wind(headings: [i32], offset: i32, travel: Span?) -> List<Int> {
+  var turns = List<Int>(), turn = short_way(Int(headings[0]) + offset)
+  for at, heading in headings {
+    if at > 0 { turn += short_way(Int(heading) - headings[at - 1]) }
+    if travel is some(span) and (at == 0 or not span.has(turn)) {
+      turn = longest_lasting(turn, headings[at..], span)
+    }
+
+    turns.push(turn)
+  }
+
+  turns
+}
+
+fn longest_lasting(start: Int, headings: [i32], travel: Span) -> Int {
+  middle = (Int(travel.low) + travel.high) / 2
+  var best = middle + short_way(start - middle)
+  var fewest = Int.min_value(), most = Int.max_value(), turn = start
+  for at, heading in headings {
+    if at > 0 { turn += short_way(Int(heading) - headings[at - 1]) }
+    fewest = max(fewest, -(turn - travel.low).floor_div(full_turn))
+    most = min(most, (travel.high - turn).floor_div(full_turn))
+    if fewest > most { break }
+    best = start + Int(0).clamp(fewest, most) * full_turn
+  }
+
+  best
+}
+
+pub fn poses(moves: [Move], machine: Machine, setup: Setup) -> List<Pose> {
+  angles = leans(moves, machine)
+  turns = wind(angles.map(angle => angle.1), setup.way.turn_offset, machine.travel.turn)
+  List.filled_by(moves.size, at => {
+    (tilt, heading) = angles[at]
+    counts = nose(moves[at], tilt, heading, machine, setup).scale(10_000.0)
+    Pose {
+      x: trig.nearest_count(counts.x),
+      y: trig.nearest_count(counts.y),
+      z: trig.nearest_count(counts.z),
+      tilt: setup.way.sign * tilt,
+      turn: turns[at],
+    }
+  })
+}
+
+// The order of these operations decides which way a position rounds at a tie.
+fn nose(move: Move, tilt: i32, heading: i32, machine: Machine, setup: Setup) -> Vec3<F64> {
+  tip = machine.tilt_axis.as_b_table(move.tip)
+  spot = machine.tilt_axis.as_b_table(setup.spot.offset)
+  tilt_pivot = machine.tilt_axis.as_b_table(machine.tilt_pivot)
+  turn_pivot = machine.tilt_axis.as_b_table(machine.turn_pivot)
+  (tilt_sine, cosine) = trig.sine_and_cosine(F64(tilt))
+  (heading_sine, heading_cosine) = trig.sine_and_cosine(F64(heading))
+
+  (x, y, sign) = (tip.x + spot.x, tip.y + spot.y, F64(setup.way.sign))
+  across = sign.mul_add(x.mul_add(heading_cosine, y * heading_sine), turn_pivot.x - tilt_pivot.x)
+  above = tip.z + (spot.z + turn_pivot.z - tilt_pivot.z)
+  sine = sign * tilt_sine
+  machine.tilt_axis.from_b_table(
+    vec3(
+      across.mul_add(cosine, above.mul_add(-sine, tilt_pivot.x)),
+      sign.mul_add(y.mul_add(heading_cosine, -x * heading_sine), turn_pivot.y),
+      across.mul_add(sine, above.mul_add(cosine, tilt_pivot.z + move.tool_length)),
+    )
+  )
+}
+
+pub fn rooms(all: [Pose], travel: Travel) -> [Int; 3] {
+  var least = [Int.max_value(); 3]
+  for pose in all {
+    for n, limits in [travel.x, travel.y, travel.z] {
+      position = pose.at(Axis.all[n])
+      least[n] = min(least[n], min(position - limits.low, limits.high - position))
+    }
+  }
+
+  least
+}
+
+pub fn first_offence(all: [Pose], travel: Travel) -> Int? {
+  all.find_where(pose => Axis.all.any(axis => {
+    travel.of(axis) is some(limits) and (pose.at(axis) < limits.low or pose.at(axis) > limits.high)
+  }))
+}
+
+pub fn swings(all: [Pose], max_swing: Int) -> List<Int> {
+  List.filled_by(all.size - 1, n => n + 1).filter(at => {
+    [Axis.tilt, :turn].any(axis => (all[at].at(axis) - all[at - 1].at(axis)).abs() > max_swing)
+  })
+}
+
+fn rotated(v: Vec3<F64>, axis: Vec3<F64>, counts: Int) -> Vec3<F64> {
+  radians = (F64(counts % full_turn) / 1e4).to_radians()
+  along = axis.scale(axis.dot(v))
+  along + (v - along).scale(radians.cos()) + axis.cross(v).scale(radians.sin())
+}
+
+// Returns the worst drift of the tip and of the direction, in millionths and rounded up.
+pub fn drift(moves: [Move], all: [Pose], machine: Machine, spot: Spot) -> (F64, F64) {
+  up = vec3(0.0, 0.0, 1.0)
+  tilt_axis = if machine.tilt_axis is :a { vec3(1.0, 0.0, 0.0) } else { vec3(0.0, 1.0, 0.0) }
+  var tip = 0.0, direction = 0.0
+  for at, pose in all {
+    move = moves[at]
+    on_machine = vec3(F64(pose.x) / 1e4, F64(pose.y) / 1e4, F64(pose.z) / 1e4 - move.tool_length)
+    on_cradle = machine.tilt_pivot + rotated(on_machine - machine.tilt_pivot, tilt_axis, pose.tilt)
+    on_part = rotated(on_cradle - machine.turn_pivot, up, pose.turn) - spot.offset
+    pointing = rotated(rotated(up, tilt_axis, pose.tilt), up, pose.turn)
+    tip = max(tip, (on_part - move.tip).length())
+    direction = max(direction, (pointing - unit(move.direction)).length().to_degrees())
+  }
+
+  ((tip * 1e6).ceil(), (direction * 1e6).ceil())
+}
+
+pub fn csv(moves: [Move], all: [Pose], machine: Machine) -> Text {
+  var text = "move,line,X,Y,Z,{machine.letter(:tilt)},C\n"
+  for at, pose in all {
+    cells = Axis.all.map(axis => axes.counts_text(pose.at(axis)))
+    text.add("{at + 1},{moves[at].line},{cells.join(",")}\n")
+  }
+
+  text
+}
