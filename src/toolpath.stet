@@ -1,6 +1,7 @@
 // The path file, which has a line for each move and for each change of tool.
 import parallel
 import vectors { Vec3, vec3 }
+import ./layout
 import ./words { BadLine, Mistake }
 
 // Where a move ends, in the part's coordinates. `direction` is a unit vector from the cutter's tip
@@ -77,8 +78,29 @@ fn summarize(piece: [u8], tool_lengths: Map<Text, F64>) -> Summary {
 }
 
 fn read_piece(piece: [u8], start: Place, tool_lengths: Map<Text, F64>, edit moves: [Move]) {
-  var line = start.line, tool_length = start.tool_length, count = 0
-  for text in piece.split('\n') {
+  var line = start.line, tool_length = start.tool_length, count = 0, at: Size = 0
+  var rows = [[0.0; 8]; 64]
+  while at < piece.size {
+    if tool_length is some(length) {
+      (usual, next) = layout.read_rows(piece, at, edit rows)
+      for row in rows[..usual] {
+        direction = unit_direction(vec3(row[3], row[4], row[5])) catch _ { panic("it isn't 0 0 0") }
+        moves[count] = Move {
+          tip: vec3(row[0], row[1], row[2]),
+          direction,
+          tool_length: length,
+          line,
+        }
+
+        (count, line) = (count + 1, line + 1)
+      }
+
+      at = next
+      if usual > 0 { continue }
+    }
+
+    text = piece[at..].cut('\n').0
+    at += text.size + 1
     {
       match kind_of(text) {
         :empty => {}
