@@ -1,6 +1,8 @@
 // Turns each cutter direction into the table angles that point it up at the spindle.
+import vectors { Vec3, vec3 }
 import ./axes { Span, full_turn, half_turn }
 import ./job { Machine, TiltAxis }
+import ./packed { Column, Count, batch_size, nearest_count }
 import ./toolpath { Move }
 import ./trig
 
@@ -14,34 +16,74 @@ pub table Way | sign: i32 | turn_offset: i32 {
 // A heading is C with its whole turns left out, so it's up to half a turn either way.
 pub data Leans { tilts: List<i32>, headings: List<i32> } where tilts.size == headings.size
 
-const batch_size = 256
-
 pub fn of_moves(moves: [Move], machine: Machine) -> Leans {
-  var tilts = List.filled(moves.size, i32(0)), headings = List.filled(moves.size, i32(0))
-  for start in 0..moves.size by batch_size {
-    end = min(start + batch_size, moves.size)
-    measure(moves[start..end], machine.tilt_axis, edit tilts[start..end], edit headings[start..end])
+  var tilts = List<i32>(), headings = List<i32>()
+  for batch in moves.chunks(batch_size) {
+    var directions = [[1.0; batch_size]; 3], angles = Angles {}
+    for at, move in batch {
+      direction = machine.tilt_axis.as_b_table(move.direction)
+      (directions[0][at], directions[1][at], directions[2][at]) =
+        (direction.x, direction.y, direction.z)
+    }
+
+    angles.measure(directions)
+    for at in 0..batch.size {
+      tilts.push(angles.tilts[at])
+      headings.push(angles.headings[at])
+    }
   }
 
   hold_free_headings(tilts, edit headings, resting_heading(machine.travel.turn))
   Leans { tilts, headings }
 }
 
-simd fn measure(moves: [Move], tilt_axis: TiltAxis, edit tilts: [i32], edit headings: [i32]) {
-  require moves.size <= batch_size, tilts.size == moves.size, headings.size == moves.size
+// I, J and K for each move of a batch, in a B table's coordinates. Each direction has been through
+// `in_range`.
+pub type Directions = [Column<F64>; 3]
 
-  var xs = [0.0; batch_size], ys = [0.0; batch_size], zs = [0.0; batch_size]
-  for at, move in moves {
-    direction = tilt_axis.as_b_table(move.direction)
-    (xs[at], ys[at], zs[at]) = (direction.x, direction.y, direction.z)
+// Scales a huge or a tiny direction so that its squares are in range. It stops far enough from 1
+// that the direction's `unit` doesn't change, even in its last bit.
+pub fn in_range(direction: Vec3<F64>) -> Vec3<F64> {
+  largest = direction.max_abs_component()
+  if largest > 1e120 { return in_range(direction.scale(F64.ldexp(1.0, -200))) }
+  if largest < 1e-100 { direction.scale(F64.ldexp(1.0, 700)) } else { direction }
+}
+
+pub inline fn unit(given: Vec3<F64>) -> Vec3<F64> {
+  largest = given.max_abs_component()
+  scaled = vec3(given.x / largest, given.y / largest, given.z / largest)
+  scaled.scale(1.0 / scaled.length())
+}
+
+pub type Angles {
+  pub tilts: Column<Count> = [0; batch_size],
+  pub headings: Column<Count> = [0; batch_size],
+}
+
+// The angles are those of the unit directions. Making those is slow, and moves an angle by only
+// about 1e-9 counts, so it's left out unless that could change a count.
+pub simd fn Angles.measure(edit self, directions: Directions) {
+  var doubts: u32 = 0
+  for at in 0..batch_size {
+    (tilt, heading) = angles_of(vec3(directions[0][at], directions[1][at], directions[2][at]))
+    (@tilts[at], @headings[at]) = (nearest_count(tilt), nearest_count(heading))
+    is_doubtful = is_near_tie(tilt) | is_near_tie(heading) | (heading == -F64(half_turn))
+    doubts |= if is_doubtful { 1 } else { 0 }
   }
 
-  for at in 0..moves.size {
-    sideways = (xs[at] * xs[at] + ys[at] * ys[at]).sqrt()
-    tilts[at] = trig.nearest_count(trig.angle_of(zs[at], sideways))
-    headings[at] = trig.nearest_count(trig.angle_of(xs[at], ys[at]))
+  if doubts == 0 { return }
+  for at in 0..batch_size {
+    (tilt, heading) = angles_of(unit(vec3(directions[0][at], directions[1][at], directions[2][at])))
+    (@tilts[at], @headings[at]) = (nearest_count(tilt), nearest_count(heading))
   }
 }
+
+inline fn angles_of(direction: Vec3<F64>) -> (F64, F64) {
+  Vec3 { x, y, z } = direction
+  (trig.angle_of(z, (x * x + y * y).sqrt()), trig.angle_of(x, y))
+}
+
+inline fn is_near_tie(counts: F64) -> Bool { (counts - (counts + 0.5).floor()).abs() > 0.499_999 }
 
 // With the cutter along the C axis any heading would do, and the measured one is only noise.
 fn is_heading_free(tilt: i32) -> Bool { tilt == 0 or tilt == half_turn }

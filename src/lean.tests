@@ -1,4 +1,7 @@
+import math { pi }
+import random
 import vectors { Vec3, vec3 }
+import ./plain
 import ./samples
 
 fn in_degrees(machine: Machine, directions: [Vec3<F64>]) -> List<(F64, F64)> {
@@ -41,4 +44,29 @@ test "every move of a long path is measured" {
 
   expect in_degrees(samples.machine(:b), path)
     == List.filled_by(700, at => (F64(at + 1) / 4.0, 90.0))
+}
+
+fn expect_plain_angles(direction: Vec3<F64>) {
+  var angles = Angles {}
+  Vec3 { x, y, z } = in_range(direction)
+  angles.measure([[x; batch_size], [y; batch_size], [z; batch_size]])
+  move = plain.Move { tip: Vec3.zero(), direction, tool_length: 0.0, line: 1 }
+  expect plain.leans([move], samples.machine(:b)) == [(angles.tilts[9], angles.headings[9])]
+}
+
+test "an angle at a tie rounds as the unit direction's does" (seed: u32) {
+  var rng = random.new(seed)
+  for _ in 0..10 {
+    (near, far) = ((F64(rng.below(50_000)) + 0.5) * pi / 1_800_000.0, 1.0 + rng.float())
+    length = 0.1 + rng.float()
+    for (tilt, heading) in [(near, far), (far, near)] {
+      direction = vec3(tilt.sin() * heading.cos(), tilt.sin() * heading.sin(), tilt.cos())
+      expect_plain_angles(direction.scale(length))
+    }
+  }
+}
+
+test "so does one whose direction is huge, or tiny, or both" {
+  size = each(1e-320, 1e-120, 1.0, 1e10, 1e130, 1e308)
+  expect_plain_angles(vec3(-size, each(-5e-324, -1e-200, -1e-16, 0.0), size))
 }

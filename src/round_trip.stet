@@ -4,8 +4,11 @@
 import parallel
 import vectors { Vec3, vec3 }
 import ./axes { Pose, counts_per_unit, full_turn }
+import ./extremes
 import ./job { Machine, Spot }
+import ./lean { Angles, Directions }
 import ./toolpath { Move }
+import ./trig
 
 // How far from the path some poses put the cutter, in units of length and in degrees.
 pub data Drift { tip: F64, direction: F64 }
@@ -51,7 +54,7 @@ fn drift_of(machine: Machine, spot: Spot, move: Move, pose: Pose) -> Drift {
   // For a small angle, the distance between two unit vectors is the angle in radians.
   Drift {
     tip: (on_part - move.tip).length(),
-    direction: (turn.apply(tilt.apply(up)) - move.direction).length().to_degrees(),
+    direction: (turn.apply(tilt.apply(up)) - lean.unit(move.direction)).length().to_degrees(),
   }
 }
 
@@ -67,4 +70,25 @@ pub fn worst_drift(machine: Machine, spot: Spot, moves: [Move], poses: [Pose]) -
     },
     (edit worst, take part) => { worst = worst.worst(part) },
   )
+}
+
+// Estimates the worst drift of a batch's directions, which is the same for every setup. It turns
+// each one as the table would, and sees how far that leaves it from straight up.
+pub simd fn estimate_direction_drift(directions: Directions, angles: Angles) -> F64 {
+  extremes
+    .highest(at => {
+      (x, y, z) = (directions[0][at], directions[1][at], directions[2][at])
+      (tilt_sine, tilt_cosine) = trig.sine_and_cosine(F64(angles.tilts[at]))
+      (heading_sine, heading_cosine) = trig.sine_and_cosine(F64(angles.headings[at]))
+      (outward, aside) = turned(x, y, -heading_sine, heading_cosine)
+      (upward, across) = turned(z, outward, -tilt_sine, tilt_cosine)
+      if upward > 0.0 { across.mul_add(across, aside * aside) / (upward * upward) } else { 1.0 }
+    })
+    .sqrt()
+    .to_degrees()
+}
+
+// Turns a point in a plane, from its first axis toward its second.
+inline fn turned(u: F64, v: F64, sine: F64, cosine: F64) -> (F64, F64) {
+  (u.mul_add(cosine, -v * sine), u.mul_add(sine, v * cosine))
 }

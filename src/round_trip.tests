@@ -62,3 +62,24 @@ test "a pose that's two counts off on any axis is noticed" {
 
   expect not worst_drift(machine, spot, moves, poses).is_tolerable()
 }
+
+test "a direction's drift is estimated closely, and a wrong angle is noticed" (seed: u32) {
+  var rng = random.new(seed), angles = Angles {}
+  direction = vec3(0.5 + rng.float(), rng.float() - 0.5, rng.float() - 0.5)
+  directions = [[direction.x; 256], [direction.y; 256], [direction.z; 256]]
+  angles.measure(directions)
+
+  pose = Pose { x: 0, y: 0, z: 0, tilt: angles.tilts[0], turn: angles.headings[0] }
+  move = Move { tip: Vec3.zero(), direction, tool_length: 0.0, line: 1 }
+  drift = drift_of(samples.machine(:b), Spot { name: "", offset: Vec3.zero() }, move, pose)
+  expect (estimate_direction_drift(directions, angles) - drift.direction).abs() < 1e-12
+
+  at = rng.below(256)
+  match rng.below(3) {
+    0 => angles.tilts[at] += 2
+    1 => angles.headings[at] += 3
+    else => angles.tilts[at] += 1_800_000
+  }
+
+  expect estimate_direction_drift(directions, angles) > tolerance.direction
+}

@@ -2,9 +2,10 @@
 import parallel
 import vectors { Vec3, vec3 }
 import ./layout
+import ./lean
 import ./words { BadLine, Mistake }
 
-// Where a move ends, in the part's coordinates. `direction` is a unit vector from the cutter's tip
+// Where a move ends, in the part's coordinates. `direction` points from the cutter's tip
 // toward the spindle, and `line` is the move's line in the file.
 pub data Move { tip: Vec3<F64>, direction: Vec3<F64>, tool_length: F64, line: Int }
 
@@ -84,7 +85,7 @@ fn read_piece(piece: [u8], start: Place, tool_lengths: Map<Text, F64>, edit move
     if tool_length is some(length) {
       (usual, next) = layout.read_rows(piece, at, edit rows)
       for row in rows[..usual] {
-        direction = unit_direction(vec3(row[3], row[4], row[5])) catch _ { panic("it isn't 0 0 0") }
+        direction = vec3(row[3], row[4], row[5])
         moves[count] = Move {
           tip: vec3(row[0], row[1], row[2]),
           direction,
@@ -109,7 +110,7 @@ fn read_piece(piece: [u8], start: Place, tool_lengths: Map<Text, F64>, edit move
           (tip, direction) = read_usual_move(text) else read_any_move(text)
           moves[count] = Move {
             tip,
-            direction: unit_direction(direction),
+            direction: usable_direction(direction),
             tool_length: tool_length else fail BadLine { message: "expected 'tool NAME' first" },
             line,
           }
@@ -151,11 +152,7 @@ inline fn read_usual_move(line: [u8]) -> (Vec3<F64>, Vec3<F64>)? {
   (tip, vec3(numbers[3], numbers[4], numbers[5]))
 }
 
-fn unit_direction(given: Vec3<F64>) -> Vec3<F64> {
-  largest = given.max_abs_component()
-  if largest == 0.0 { fail BadLine { message: "the direction is 0 0 0" } }
-
-  // Dividing first keeps the squares of a huge or a tiny vector in range.
-  scaled = vec3(given.x / largest, given.y / largest, given.z / largest)
-  scaled.scale(1.0 / scaled.length())
+fn usable_direction(given: Vec3<F64>) -> Vec3<F64> {
+  if given.max_abs_component() == 0.0 { fail BadLine { message: "the direction is 0 0 0" } }
+  lean.in_range(given)
 }

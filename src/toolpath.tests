@@ -18,7 +18,7 @@ test "a job's only tool needn't be named" {
 test "a direction may have any length" {
   scale = each("", "e-310", "e300")
   direction = parse("tool 1\n0 0 0 3{scale} 0 -4{scale}", tools)[0].direction
-  expect (direction - vec3(0.6, 0.0, -0.8)).length() < 1e-12
+  expect (lean.unit(direction) - vec3(0.6, 0.0, -0.8)).length() < 1e-12
 }
 
 fn complaint(file: Str) -> Text {
@@ -43,7 +43,7 @@ test complaint {
 fn plain_parse(file: [u8], tool_lengths: Map<Text, F64>) -> List<Move> {
   plain.parse(file, tool_lengths).map(move => Move {
     tip: move.tip,
-    direction: plain.unit(move.direction),
+    direction: lean.in_range(move.direction),
     tool_length: move.tool_length,
     line: move.line,
   })

@@ -1,0 +1,45 @@
+// The lowest and highest of some floats, in vector lanes. None of them may be a NaN.
+import ./packed { batch_size }
+
+pub const lanes = 8
+
+pub type InBatch = Int where 0 <= it < batch_size
+
+// Each is one instruction, unlike `min` and `max`, which also look for NaNs.
+inline fn lower(a: F64, b: F64) -> F64 {
+  if a < b { a } else { b }
+}
+
+inline fn higher(a: F64, b: F64) -> F64 {
+  if a > b { a } else { b }
+}
+
+// Covers the moves of a batch in `start..end`, and may go on to the next multiple of `lanes`.
+pub inline fn between(start: Int, end: Int, value_at: fn(InBatch) -> F64) -> (F64, F64) {
+  require 0 <= start < end <= batch_size
+
+  var lows = [F64.infinity(); lanes], highs = [-F64.infinity(); lanes]
+  for row in start / lanes..end.ceil_div(lanes) {
+    var values = [0.0; lanes]
+    for k in 0..lanes { values[k] = value_at(row * lanes + k) }
+    for k in 0..lanes { lows[k] = lower(values[k], lows[k]) }
+    for k in 0..lanes { highs[k] = higher(values[k], highs[k]) }
+  }
+
+  for k in 0..lanes / 2 {
+    (lows[k], highs[k]) = (lower(lows[k], lows[k + 4]), higher(highs[k], highs[k + 4]))
+  }
+
+  (
+    lower(lower(lows[0], lows[1]), lower(lows[2], lows[3])),
+    higher(higher(highs[0], highs[1]), higher(highs[2], highs[3])),
+  )
+}
+
+pub inline fn highest(value_at: fn(InBatch) -> F64) -> F64 { between(0, batch_size, value_at).1 }
+
+test "an extreme is found in any lane" {
+  odd = each(0..batch_size)
+  expect between(odd, odd + 1, at => if at == odd { -5.0 } else { 1.0 }) == (-5.0, 1.0)
+  expect highest(at => if at == odd { -1.0 } else { -2.0 }) == -1.0
+}
