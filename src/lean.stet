@@ -86,10 +86,29 @@ inline fn angles_of(direction: Vec3<F64>) -> (F64, F64) {
 inline fn is_near_tie(counts: F64) -> Bool { (counts - (counts + 0.5).floor()).abs() > 0.499_999 }
 
 // With the cutter along the C axis any heading would do, and the measured one is only noise.
-fn is_heading_free(tilt: i32) -> Bool { tilt == 0 or tilt == half_turn }
+fn is_heading_free(tilt: i32) -> Bool { (tilt == 0) | (tilt == half_turn) }
+
+// Keeps the table from turning for moves that don't need it to. Returns how many of those come
+// first. They get the heading of the move after them, until the batch before is known.
+pub inline fn Angles.hold_free_headings(edit self) -> Int {
+  var free: u32 = 0
+  for at in 0..batch_size {
+    free |= if is_heading_free(@tilts[at]) { 1 } else { 0 }
+  }
+
+  if free == 0 { return 0 }
+
+  leading = @tilts.find_where(tilt => not is_heading_free(tilt)) else batch_size
+  var held = @headings[min(leading, batch_size - 1)]
+  for at, tilt in @tilts {
+    if is_heading_free(tilt) { @headings[at] = held } else { held = @headings[at] }
+  }
+
+  leading
+}
 
 // The heading of a path that never tilts.
-fn resting_heading(travel: Span?) -> i32 {
+pub fn resting_heading(travel: Span?) -> i32 {
   turn = Int(if travel is some(span) { i32(0).clamp(span.low, span.high) } else { 0 })
   i32((turn + half_turn).floor_mod(full_turn) - half_turn)
 }

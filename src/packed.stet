@@ -22,28 +22,49 @@ const lanes = 16
 // Holds one bit for each move, though the bits of one bend are together in one lane.
 type Row = [u16; lanes]
 
-type Header { first: Count = 0, second: Count = 0, least_bend: i32 = 0, most_bend: i32 = 0 }
+// What's known of a column without unpacking it. No count is further than `stray` from the straight
+// line between the first and the last.
+pub type Outline {
+  pub readonly first: Count = 0,
+  pub readonly last: Count = 0,
+  pub readonly stray: i32 = 0,
+  second: Count = 0,
+  least_bend: i32 = 0,
+  most_bend: i32 = 0,
+}
+
+// No count is below this, though none may be as low.
+pub fn Outline.floor(self) -> Int { Int(min(@first, @last)) - @stray }
+
+pub fn Outline.ceiling(self) -> Int { Int(max(@first, @last)) + @stray }
+
+pub fn Outline.max_bend(self) -> Int { max(-Int(@least_bend), Int(@most_bend)) }
+
+// No step is longer than this. Each is within half a batch of bends of the average step.
+pub fn Outline.max_step(self) -> Int {
+  (Int(@last) - @first).abs().ceil_div(batch_size - 1) + @max_bend() * (batch_size / 2)
+}
 
 // How many bits each bend takes, which is also how many rows the column takes.
-fn Header.width(self) -> Int { (Int(@most_bend) - @least_bend).bit_width() }
+fn Outline.width(self) -> Int { (Int(@most_bend) - @least_bend).bit_width() }
 
-pub type Packed<n> { headers: [Header; n], rows: List<Row> }
+pub type Packed<n> { pub readonly outlines: [Outline; n], rows: List<Row> }
 
 pub simd fn Packed.of<n>(columns: [Column<Count>; n]) -> Packed<n> {
-  var headers = [Header {}; n], size = 0
+  var outlines = [Outline {}; n], size = 0
   for which in 0..n {
-    headers[which] = header_of(columns[which])
-    size += headers[which].width()
+    outlines[which] = outline_of(columns[which])
+    size += outlines[which].width()
   }
 
   var rows = List.filled(size, [u16(0); lanes]), start = 0
   for which in 0..n {
-    width = headers[which].width()
-    write_bends(columns[which], headers[which].least_bend, edit rows[start..start + width])
+    width = outlines[which].width()
+    write_bends(columns[which], outlines[which].least_bend, edit rows[start..start + width])
     start += width
   }
 
-  Packed { headers, rows }
+  Packed { outlines, rows }
 }
 
 inline fn bend(column: Column<Count>, at: Int) -> i32 {
@@ -67,7 +88,7 @@ inline fn bends_from(column: Column<Count>, start: Int) -> [i32; lanes] {
   bends
 }
 
-inline fn header_of(column: Column<Count>) -> Header {
+inline fn outline_of(column: Column<Count>) -> Outline {
   var least = bends_from(column, 0), most = copy least
   for start in lanes..batch_size by lanes {
     bends = bends_from(column, start)
@@ -79,7 +100,34 @@ inline fn header_of(column: Column<Count>) -> Header {
   var least_bend = i32.max_value(), most_bend = i32.min_value()
   for k in 0..lanes { least_bend = min(least_bend, least[k]) }
   for k in 0..lanes { most_bend = max(most_bend, most[k]) }
-  Header { first: column[0], second: column[1], least_bend, most_bend }
+  Outline {
+    first: column[0],
+    last: column[batch_size - 1],
+    stray: stray_of(column),
+    second: column[1],
+    least_bend,
+    most_bend,
+  }
+}
+
+inline fn stray_of(column: Column<Count>) -> i32 {
+  rise = F32(column[batch_size - 1] - column[0])
+  slope = rise * (1.0 / F32(batch_size - 1))
+  var furthest = [F32(0); lanes]
+  for start in 0..batch_size by lanes {
+    for k in 0..lanes {
+      off = (F32(column[start + k] - column[0]) - slope * (F32(start) + F32(k))).abs()
+      furthest[k] = if off > furthest[k] { off } else { furthest[k] }
+    }
+  }
+
+  // Floats that aren't negative are in the same order as their bits.
+  var bits: u32 = 0
+  for k in 0..lanes { bits = max(bits, furthest[k].bits()) }
+
+  // The millionths cover what an F32 rounds away.
+  stray = F64(F32.from_bits(bits))
+  i32((stray + 1e-6 * (stray + F64(rise.abs()))).ceil().to_int() else panic("counts are finite"))
 }
 
 // From here on the sums are modulo 2^32, which loses nothing, since each count fits in 32 bits.
@@ -146,13 +194,13 @@ inline fn running_sums(row: [i32; lanes], before: [i32; lanes]) -> [i32; lanes] 
 pub simd fn Packed.unpack<n>(self, which: Int, edit column: Column<i32>) {
   require 0 <= which < n
 
-  header = @headers[which]
-  start = @headers[..which].sum(earlier => earlier.width())
-  rows = @rows[start..start + header.width()]
+  outline = @outlines[which]
+  start = @outlines[..which].sum(earlier => earlier.width())
+  rows = @rows[start..start + outline.width()]
   (low_rows, high_rows) = (rows.first_items(16), rows[min(rows.size, 16)..].first_items(16))
   var steps = [i32(0); lanes], counts = [i32(0); lanes]
   for row in 0..batch_size / lanes {
-    var bends = [header.least_bend; lanes]
+    var bends = [outline.least_bend; lanes]
     if not low_rows.is_empty() {
       bits = read_bits(low_rows, row)
       for k in 0..lanes { bends[k] +%= i32.wrap(bits[k]) }
@@ -165,9 +213,9 @@ pub simd fn Packed.unpack<n>(self, which: Int, edit column: Column<i32>) {
 
     if row == 0 {
       // These two bends lead from a standstill at 0 to the first two counts.
-      second = header.second -% header.first -% header.first
+      second = outline.second -% outline.first -% outline.first
       for k in 0..lanes {
-        bends[k] = if k == 0 { header.first } else if k == 1 { second } else { bends[k] }
+        bends[k] = if k == 0 { outline.first } else if k == 1 { second } else { bends[k] }
       }
     }
 

@@ -6,6 +6,20 @@ fn expect_round_trip(columns: [Column<Count>; 3]) {
     var back = [i32(7); batch_size]
     stored.unpack(which, edit back)
     for at in 0..batch_size { expect back[at] == column[at] }
+    expect_true_outline(stored.outlines[which], column)
+  }
+}
+
+fn expect_true_outline(outline: Outline, column: Column<Count>) {
+  for at, count in column {
+    on_line = Int(outline.first) * (255 - at) + Int(outline.last) * at
+    expect (Int(count) * 255 - on_line).abs() <= Int(outline.stray) * 255
+    expect outline.floor() <= count <= outline.ceiling()
+    if at >= 1 {
+      expect (Int(count) - column[at - 1]).abs() <= outline.max_step()
+    }
+
+    if at >= 2 { expect Int(bend(column, at)).abs() <= outline.max_bend() }
   }
 }
 
@@ -15,7 +29,7 @@ fn column_of(count_at: fn(Int) -> Int) -> Column<Count> {
   column
 }
 
-test "columns of every width come back" (seed: u32) {
+test "columns of every width come back, and keep within their outlines" (seed: u32) {
   var rng = random.new(seed)
   for bits in 0..=28 {
     noise = column_of(_ => rng.below(1 << bits))

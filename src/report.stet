@@ -25,8 +25,7 @@ fn headline(machine: Machine, chosen: Recommendation) -> Text {
     """
 }
 
-// Rounds up, so that "within" is true.
-fn drift_text(drift: F64) -> Text { ((drift * 1e6).ceil() / 1e6).to_fixed(6) }
+fn drift_text(drift: F64) -> Text { (round_trip.millionths(drift) / 1e6).to_fixed(6) }
 
 fn setup_table(machine: Machine, moves: [Move], study: Study) -> Text {
   var rows: List<List<Text>> = [["Spot", "Tilt", "X room", "Y room", "Z room", "Verdict"]]

@@ -88,6 +88,17 @@ pub simd fn estimate_direction_drift(directions: Directions, angles: Angles) -> 
     .to_degrees()
 }
 
+// What the report gives for a drift. It rounds up, so that "within" is true.
+pub fn millionths(drift: F64) -> F64 { (drift * 1e6).ceil() }
+
+// An estimate is within about 1e-13 degrees of the plain code's answer, and this allows far more.
+const direction_error = 1e-11
+
+// Says whether the plain code might report another figure than this estimate's.
+pub fn is_direction_rough(estimate: F64) -> Bool {
+  millionths(estimate - direction_error) != millionths(estimate + direction_error)
+}
+
 // Turns a point in a plane, from its first axis toward its second.
 inline fn turned(u: F64, v: F64, sine: F64, cosine: F64) -> (F64, F64) {
   (u.mul_add(cosine, -v * sine), u.mul_add(sine, v * cosine))

@@ -1,5 +1,6 @@
 // Chooses the whole turns that make each heading a position of the C axis.
 import ./axes { Span, full_turn, half_turn }
+import ./packed { Column, Count, batch_size }
 
 spec fn faces_alike(a: Int, b: Int) -> Bool { (a - b).floor_mod(full_turn) == 0 }
 
@@ -51,7 +52,26 @@ fn within_half_turn(angle: Int) -> Int {
   (angle + half_turn).floor_mod(full_turn) - half_turn
 }
 
-fn short_step(from: i32, to: i32) -> Int { within_half_turn(Int(to) - from) }
+pub fn short_step(from: i32, to: i32) -> Int { within_half_turn(Int(to) - from) }
+
+// Gives how far C has gone since the first heading, if it takes the short way to each.
+pub inline fn follow(headings: Column<Count>, edit turns: Column<Count>) {
+  var crossings: u32 = 0
+  for at in 1..batch_size {
+    crossings |= if (headings[at] - headings[at - 1]).abs() > half_turn { 1 } else { 0 }
+  }
+
+  if crossings == 0 {
+    for at in 0..batch_size { turns[at] = headings[at] - headings[0] }
+    return
+  }
+
+  var turn = 0
+  for at in 0..batch_size {
+    turn += short_step(headings[max(at - 1, 0)], headings[at])
+    turns[at] = i32(turn)
+  }
+}
 
 // Returns the fewest and the most whole turns that, added to `angle`, put it in travel.
 fn turns_that_fit(angle: Int, travel: Span) -> (Int, Int) {
