@@ -165,6 +165,10 @@ fn Batch.delay_turn(edit self, step: Int) {
   @counts = Packed.of(columns)
 }
 
+pub fn Batch.end(self) -> Int { @start + @size }
+
+pub fn Batch.last_course(self) -> Int { @course + @outline(:turn).last }
+
 pub fn Batch.line(self, at: Int) -> Int { @first_line + at + @skipped_lines.at(at) }
 
 pub fn Batch.outline(self, field: Field) -> Outline { @counts.outlines[Int(field)] }

@@ -1,8 +1,9 @@
 // Machines and paths that several modules' tests use.
 import vectors { Vec3, vec3 }
 import ./axes { Span, Travel }
-import ./job { Machine, TiltAxis }
-import ./toolpath { Move }
+import ./job { Job, Machine, TiltAxis }
+import ./piece { PieceReader }
+import ./toolpath { Joiner, Move, Toolpath }
 
 // Takes whole units or degrees.
 pub fn span(low: Int, high: Int) -> Span {
@@ -27,4 +28,16 @@ pub fn machine(tilt_axis: TiltAxis) -> Machine {
 
 pub fn move(tip: Vec3<F64>, direction: Vec3<F64>) -> Move {
   Move { tip, direction: direction.normalize_or_zero(), tool_length: 100.0, line: 1 }
+}
+
+pub fn job_with(on: Machine, tool_lengths: Map<Text, F64>) -> Job {
+  Job { machine: on, tool_lengths, spots: [], max_swing: 300_000 }
+}
+
+// Reads a path file as one piece.
+pub fn parse(file: [u8], job: Job) -> Toolpath {
+  var reader = PieceReader.new(), joiner = Joiner.new(job)
+  reader.read(job, file)
+  joiner.add(reader.finish(job))
+  joiner.finish(job.machine)
 }

@@ -1,9 +1,75 @@
 // The path file, which has a line for each move and for each change of tool.
 import parallel
 import vectors { Vec3, vec3 }
+import ./batch { Batch }
+import ./job { Job, Machine }
 import ./layout
 import ./lean
+import ./packed { batch_size }
+import ./piece { Piece }
+import ./runs { Runs }
 import ./words { BadLine, Mistake }
+
+// `size` counts the moves.
+pub type Toolpath { pub readonly batches: List<Batch>, pub readonly size: Int }
+
+// Joins the file's pieces in order, and tells each batch what came before it. The first `linked`
+// batches know where C is.
+pub type Joiner { batches: List<Batch> = [], linked: Int = 0, lines: Int = 0, tool_length: F64? }
+
+// If the job has only one tool, the path needn't name it.
+pub fn Joiner.new(job: Job) -> Joiner {
+  Joiner {
+    tool_length: if job.tool_lengths.size == 1 { job.tool_lengths.values()[0] } else { none },
+  }
+}
+
+pub fn Joiner.add(edit self, take next: Piece) {
+  for at, edit batch in next.batches {
+    batch.first_line += @lines
+    if at < next.untooled {
+      batch.tool_lengths = Runs.of(@tool_length
+        else fail Mistake { line: batch.first_line, message: "expected 'tool NAME' first" })
+    }
+  }
+
+  if next.mistake is some(mistake) {
+    fail Mistake { line: mistake.line.map(line => @lines + line), message: mistake.message }
+  }
+
+  @lines += next.lines
+  @tool_length = next.last_tool_length else @tool_length
+
+  // A path that begins upright starts at the C of its first tilted move.
+  first_heading = if @linked > 0 {
+    @batches[0].first_heading
+  } else {
+    next.batches.first_where(batch => batch.free_moves < batch_size)?.first_heading
+  }
+
+  @batches.append(take next.batches)
+  if first_heading is some(heading) { @link(heading) }
+}
+
+fn Joiner.link(edit self, first_heading: i32) {
+  for at in @linked..@batches.size {
+    if at == 0 {
+      @batches[0].follow_on(0, first_heading, first_heading)
+    } else {
+      before = @batches[at - 1]
+      (start, course, heading) = (before.end(), before.last_course(), before.last_heading)
+      @batches[at].follow_on(start, course, heading)
+    }
+  }
+
+  @linked = @batches.size
+}
+
+pub fn Joiner.finish(take self, machine: Machine) -> Toolpath {
+  @link(lean.resting_heading(machine.travel.turn))
+  last = @batches.last() else fail Mistake { line: none, message: "there are no moves" }
+  Toolpath { size: last.end(), batches: take @batches }
+}
 
 // Where a move ends, in the part's coordinates. `direction` points from the cutter's tip
 // toward the spindle, and `line` is the move's line in the file.

@@ -1,0 +1,170 @@
+import random
+import system { FakeDisk }
+import vectors { Vec3, vec3 }
+import ./batch { Field }
+import ./generated
+import ./packed { batch_size }
+import ./plain
+import ./samples
+
+with Fs, Disk, FileInfo, FileControl = FakeDisk.new()
+
+const tools: Map<Text, F64> = Map.of_pairs([("0", 80.0), ("1", 100.0), ("2", 75.5)])
+
+// All that's kept of a move. Its angles are for positive tilt on an endless table.
+data Kept { tip: Vec3<F64>, tilt: i32, turn: Int, tool_length: F64, line: Int }
+
+fn kept_moves(path: Toolpath) -> List<Kept> {
+  var kept = List<Kept>(), tips = [[0.0; batch_size]; 3]
+  var tilts = [i32(0); batch_size], turns = [i32(0); batch_size]
+  for batch in path.batches {
+    expect batch.start == kept.size
+    batch.unpack_tips(edit tips)
+    batch.unpack(:tilt, edit tilts)
+    batch.unpack(:turn, edit turns)
+    for at in 0..batch.size {
+      kept.push(Kept {
+        tip: vec3(tips[0][at], tips[1][at], tips[2][at]),
+        tilt: tilts[at],
+        turn: batch.course + turns[at],
+        tool_length: batch.tool_lengths.at(at),
+        line: batch.line(at),
+      })
+    }
+  }
+
+  expect path.size == kept.size
+  kept
+}
+
+type Source = in_place | in_order
+type Outcome = moves(List<Kept>) | mistake(Text)
+
+fn outcome(
+  file: [u8],
+  source: Source,
+  sizes: Sizes = Sizes {},
+  known: Map<Text, F64> = tools,
+) -> Outcome {
+  Fs.files["path"] = copy file
+  sheet = samples.job_with(samples.machine(:b), known)
+  path = match source {
+    :in_place => read(io.open("path"), sheet, sizes)
+    :in_order => read_in_order(io.reader("path"), sheet, sizes).finish(sheet.machine)
+  } catch words.Mistake(e) {
+    return :mistake("{e.line else 0}: {e.message}")
+  }
+
+  :moves(kept_moves(path))
+}
+
+fn plain_outcome(file: [u8]) -> Outcome {
+  moves = plain.parse(file, tools) catch e { return :mistake("{e.line else 0}: {e.message}") }
+  angles = plain.leans(moves, samples.machine(:b))
+  turns = plain.wind(angles.map(angle => angle.1), 0, none)
+  :moves(List.filled_by(moves.size, at => {
+    plain.Move { tip, tool_length, line, .. } = moves[at]
+    Kept { tip, tilt: angles[at].0, turn: turns[at], tool_length, line }
+  }))
+}
+
+test "each move has its line, and the tool that was named last" {
+  file = "\u{feff}# rough\r\ntool 1\r\n1 2 3 0 0 1\r\n\r\ntool 2\n\t-1.5 +2 3e1  0 0 1 # finish"
+  expect outcome(file, each(Source.all)) == :moves([
+    Kept { tip: vec3(1.0, 2.0, 3.0), tilt: 0, turn: 0, tool_length: 100.0, line: 3 },
+    Kept { tip: vec3(-1.5, 2.0, 30.0), tilt: 0, turn: 0, tool_length: 75.5, line: 6 },
+  ])
+}
+
+test "a job's only tool needn't be named" {
+  expect outcome("0 0 0 0 0 1", :in_place, known: Map.of_pairs([("drill", 42.0)]))
+    == :moves([Kept { tip: Vec3.zero(), tilt: 0, turn: 0, tool_length: 42.0, line: 1 }])
+}
+
+test "a direction may have any length" {
+  scale = each("", "e-310", "e300")
+  expect outcome("tool 1\n0 0 0 3{scale} 0 -4{scale}", :in_place)
+    == :moves([Kept { tip: Vec3.zero(), tilt: 1_431_301, turn: 0, tool_length: 100.0, line: 2 }])
+}
+
+fn complaint(file: Str) -> Text {
+  if outcome(file, :in_place) is :mistake(message) { message } else { "none" }
+}
+
+test complaint {
+  ""                          => "0: there are no moves"
+  "tool 1\n# nothing"         => "0: there are no moves"
+  "0 0 0 0 0 1"               => "1: expected 'tool NAME' first"
+  "tool 3"                    => "1: the job file has no tool 3"
+  "tool 1\n0 0 0 0 0"         => "2: expected 'X Y Z I J K' or 'tool NAME'"
+  "tool 1\n0 0 0 0 0 1 900"   => "2: expected 'X Y Z I J K' or 'tool NAME'"
+  "tool 1\n0 0 1,5 0 0 1"     => "2: '1,5' isn't a number"
+  "tool 1\n0 0 0 0 0 inf"     => "2: 'inf' isn't a number"
+  "tool 1\n0 0 0 0 -0 0"      => "2: the direction is 0 0 0"
+  "tool 1\n10000.1 0 0 0 0 1" => "2: 10000.1 is beyond ±10000"
+  "tool 1\n10000 0 0 0 0 1"   => "none"
+}
+
+table Line    | text: Str {
+  move        | "1.25 -2 3e1 0 1 1"
+  indented    | " \t4 5 6 1 0 0\r"
+  with_note   | "7 8 9 0 0 -2#note"
+  first_tool  | "tool 1"
+  second_tool | "  tool 2 # finish"
+  note        | "# tool 1"
+  blank       | ""
+  spaces      | " \t\r\u{c}"
+}
+
+table BadText  | text: Str {
+  unknown_tool | "tool 3"
+  other_word   | "turn 1"
+  short        | "1 2 3 4 5"
+  long         | "1 2 3 4 5 6 7"
+  far          | "1 -10001 3 0 0 1"
+  aimless      | "1 2 3 0 0 0"
+  vertical_tab | "\u{b}"
+}
+
+test "wherever the pieces are cut, the moves and the first mistake are the plain reader's" (
+  good: List<Line>,
+  bad: List<(u8, BadText)>,
+  is_spoiled: Bool,
+  starts_with_tool: Bool,
+  piece_size: u8,
+  chunk_size: u8,
+  source: Source,
+) {
+  var lines = good.map(line => line.text)
+  if starts_with_tool { lines.insert(0, "tool 2") }
+  if is_spoiled {
+    for (at, line) in bad { lines.insert(Int(at) % (lines.size + 1), line.text) }
+  }
+
+  file = lines.join("\n")
+  sizes = Sizes { piece: Int(piece_size) + 1, chunk: Int(chunk_size) + 1 }
+  expect outcome(file, source, sizes) == plain_outcome(file)
+}
+
+test "so are those of a long path" (seed: u32, source: Source) {
+  var rng = random.new(seed)
+  file = generated.any_path(edit rng, 600)
+  sizes = Sizes { piece: 3000 + rng.below(30_000), chunk: 500 + rng.below(5000) }
+  expect outcome(file, source, sizes) == plain_outcome(file)
+}
+
+test "a line may be longer than many pieces" {
+  file = "tool 1\n#{"-".repeat(5000)}\n1 2 3{" ".repeat(3000)}0 1 1\n1 2 3 0 0 1"
+  expect outcome(file, each(Source.all), Sizes { piece: 1100, chunk: 10 }) == plain_outcome(file)
+}
+
+test "a line of any one byte is skipped only if the plain reader skips it" {
+  file = concat(["tool 1\n", [u8(each(0..256))], "\n1 2 3 0 0 1\n", " ".repeat(64)])
+  expect outcome(file, :in_place) == plain_outcome(file)
+}
+
+test "a file that has become shorter isn't taken for the whole path" {
+  Fs.files["path"] = copy "tool 1\n1 2 3 0 0 1\n".bytes
+  sheet = samples.job_with(samples.machine(:b), tools)
+  expect read_in_place(io.open("path"), 40, sheet, Sizes {}) fails io.Error { reason: :busy, .. }
+}
