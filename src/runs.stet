@@ -1,4 +1,4 @@
-// A value for each move of a batch, where it seldom changes.
+// A value for each move, where it seldom changes.
 
 // Each change has the index of the first move that it applies to.
 pub type Runs<T> { pub readonly first: T, pub readonly changes: List<(Int, T)> }
@@ -15,16 +15,27 @@ pub fn Runs.set_from<T: Plain + Equal>(edit self, at: Int, value: T) {
   }
 }
 
+fn Runs.changes_up_to<T: Plain>(self, at: Int) -> Int {
+  @changes.partition_point(change => change.0 <= at)
+}
+
 pub fn Runs.at<T: Plain>(self, at: Int) -> T {
-  passed = @changes.partition_point(change => change.0 <= at)
+  passed = @changes_up_to(at)
   if passed == 0 { @first } else { @changes[passed - 1].1 }
 }
 
-pub inline fn Runs.fill<T: Plain>(self, edit values: [T]) {
-  var start = 0, value = @first
-  for (at, next) in @changes {
-    values[start..at].fill(value)
-    (start, value) = (at, next)
+// Says whether the value is the same all through `start..end`.
+pub fn Runs.is_steady<T: Plain>(self, start: Int, end: Int) -> Bool {
+  @changes_up_to(start) == @changes_up_to(end - 1)
+}
+
+// Gives the values from `from` on.
+pub inline fn Runs.fill<T: Plain>(self, from: Int, edit values: [T]) {
+  var start = 0, value = @at(from)
+  for (at, next) in @changes[@changes_up_to(from)..] {
+    if at - from >= values.size { break }
+    values[start..at - from].fill(value)
+    (start, value) = (at - from, next)
   }
 
   values[start..].fill(value)
@@ -38,7 +49,9 @@ test "it gives what a list would" (changes: List<(Bool, Bool)>) {
     list[at..].fill(value)
   }
 
-  var filled = List.filled(list.size, true)
-  runs.fill(edit filled)
-  expect filled == list and List.filled_by(list.size, n => runs.at(n)) == list
+  (start, end) = (at / 4, at - at / 4 + 1)
+  var filled = List.filled(end - start, true)
+  runs.fill(start, edit filled)
+  expect filled == list[start..end] and List.filled_by(list.size, n => runs.at(n)) == list
+  expect runs.is_steady(start, end) == filled.all(value => value == filled[0])
 }

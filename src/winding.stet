@@ -1,6 +1,8 @@
 // Chooses the whole turns that make each heading a position of the C axis.
 import ./axes { Span, full_turn, half_turn }
+import ./batch { Batch }
 import ./packed { Column, Count, batch_size }
+import ./runs { Runs }
 
 spec fn faces_alike(a: Int, b: Int) -> Bool { (a - b).floor_mod(full_turn) == 0 }
 
@@ -75,6 +77,10 @@ pub inline fn follow(headings: Column<Count>, edit turns: Column<Count>) {
 
 // Returns the fewest and the most whole turns that, added to `angle`, put it in travel.
 fn turns_that_fit(angle: Int, travel: Span) -> (Int, Int) {
+  claim every turns: Int {
+    (result.0 <= turns <= result.1) == (travel.low <= angle + turns * full_turn <= travel.high)
+  }
+
   (-(angle - travel.low).floor_div(full_turn), (travel.high - angle).floor_div(full_turn))
 }
 
@@ -102,3 +108,67 @@ fn longest_lasting(start: Int, headings: [i32], travel: Span) -> Int {
 
   start + Int(0).clamp(fewest, most) * full_turn
 }
+
+// Returns what to add to each move's course to get C, which faces `offset` counts on from the
+// move's heading. It stops at the first move that no winding can reach, since that rejects the way.
+pub fn shifts(batches: [Batch], offset: i32, travel: Span?) -> Runs<Int> {
+  require batches.size > 0
+
+  first = batches[0].course
+  var found = Runs.of(within_half_turn(first + offset) - first)
+  span = travel else return found
+
+  var leg = Leg.new(0, first, found.first, span), turns = [i32(0); batch_size]
+  for batch in batches {
+    outline = batch.outline(:turn)
+    if leg.covers(batch.course + outline.floor()) and leg.covers(batch.course + outline.ceiling()) {
+      continue
+    }
+
+    batch.unpack(:turn, edit turns)
+    for at, turn in turns[..batch.size] {
+      course = batch.course + turn
+      if leg.covers(course) or leg.extend(course) { continue }
+
+      if leg.fewest <= leg.most {
+        found.set_from(leg.start, leg.best_shift())
+        leg = Leg.new(batch.start + at, course, leg.best_shift(), span)
+      }
+
+      if leg.fewest > leg.most {
+        middle = (Int(span.low) + span.high) / 2
+        found.set_from(leg.start, middle + within_half_turn(course + leg.shift - middle) - course)
+        return found
+      }
+    }
+  }
+
+  found.set_from(leg.start, leg.best_shift())
+  found
+}
+
+// Some moves that C follows without unwinding. They're all in travel with any number of whole turns
+// from `fewest` to `most`, on top of the `shift` that the leg before had.
+data Leg { start: Int, shift: Int, fewest: Int, most: Int, travel: Span }
+
+fn Leg.new(start: Int, course: Int, shift: Int, travel: Span) -> Leg {
+  (fewest, most) = turns_that_fit(course + shift, travel)
+  Leg { start, shift, fewest, most, travel }
+}
+
+// Says whether the leg has any windings, and all of them have this course in travel.
+fn Leg.covers(self, course: Int) -> Bool {
+  @fewest <= @most
+    and course + @shift + @fewest * full_turn >= @travel.low
+    and course + @shift + @most * full_turn <= @travel.high
+}
+
+// Keeps only the windings that can go on to this course. If there are none, it returns false.
+fn Leg.extend(edit self, course: Int) -> Bool {
+  (needed, allowed) = turns_that_fit(course + @shift, @travel)
+  if max(@fewest, needed) > min(@most, allowed) { return false }
+  (@fewest, @most) = (max(@fewest, needed), min(@most, allowed))
+  true
+}
+
+fn Leg.best_shift(self) -> Int { @shift + Int(0).clamp(@fewest, @most) * full_turn }

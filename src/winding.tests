@@ -1,7 +1,25 @@
+import random
+import ./plain
 import ./samples { span }
 
+// Returns C for each move, in degrees.
 fn in_degrees(headings: [Int], offset: Int, travel: Span?) -> List<Int> {
-  wind(headings.map(h => i32(h * 10_000)), i32(offset * 10_000), travel).map(turn => turn / 10_000)
+  lines = headings.map(heading => {
+    radians = F64(heading).to_radians()
+    "0 0 0 {radians.cos()} {radians.sin()} 0\n"
+  })
+
+  path =
+    samples.parse(lines.join(""), samples.job_with(samples.machine(:b), Map.of_pairs([("1", 0.0)])))
+  found = shifts(path.batches, i32(offset * 10_000), travel)
+  path.batches.flat_map(batch => {
+    var turns = [i32(0); batch_size]
+    batch.unpack(:turn, edit turns)
+    List.filled_by(
+      batch.size,
+      at => (batch.course + turns[at] + found.at(batch.start + at)) / 10_000,
+    )
+  })
 }
 
 test "an endless table always takes the short way" {
@@ -21,7 +39,8 @@ test "C unwinds at the end of its travel, far enough to last" {
 }
 
 test "a heading that's out of reach is put as near to the travel as it gets" {
-  expect in_degrees([0, 100, -100, 10], 0, span(0, 90)) == [0, 100, -100, 10]
+  expect in_degrees([0, 100], 0, span(0, 90)) == [0, 100]
+  expect in_degrees([0, 90, -100], 0, span(0, 90)) == [0, 90, -100]
   expect in_degrees([-170], 0, span(0, 90)) == [190]
 }
 
@@ -51,4 +70,27 @@ test "C unwinds no more often than it has to" (steps: Steps, below: Reach, above
 
   unwindings = List.filled_by(turns.size - 1, at => Int((turns[at + 1] - turns[at]).abs() > 180))
   expect best.map(((_, count)) => count).min() == unwindings.sum()
+}
+
+test "up to the first move that's out of reach, C is in travel and is wound as the plain version winds it" (
+  seed: u32,
+  is_negative: Bool,
+) {
+  var rng = random.new(seed), heading = rng.below(360), step = 0
+  headings = List.filled_by(1 + rng.below(900), _ => {
+    if rng.below(100) == 0 { step = rng.below(7) - 3 }
+    heading += if rng.below(300) == 0 { rng.below(360) } else { step }
+    (heading + 179).floor_mod(360) - 179
+  })
+
+  (low, offset) = (rng.below(900) - 700, if is_negative { 180 } else { 0 })
+  high = low + 300 + rng.below(900)
+  wanted = plain.wind(headings.map(h => i32(h * 10_000)), i32(offset * 10_000), span(low, high))
+  for at, turn in in_degrees(headings, offset, span(low, high)) {
+    expect turn * 10_000 == wanted[at] and (turn - headings[at] - offset) % 360 == 0
+    if not (low <= turn <= high) {
+      expect low + (turn - low).floor_mod(360) > high
+      break
+    }
+  }
 }
