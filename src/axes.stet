@@ -2,6 +2,7 @@
 //
 // A position is a whole number of counts, as on a machine's control. That makes each comparison
 // with a limit exact, and what's judged is just what's printed.
+import ./packed { Column, batch_size }
 
 // A count is 0.0001 of the unit of length on a slide, and 0.0001 degrees on a table axis.
 pub const counts_per_unit = 10_000
@@ -21,6 +22,21 @@ pub fn Pose.at(self, axis: Axis) -> Int {
     :tilt => @tilt
     :turn => @turn
   }
+}
+
+// The poses of a batch. A short one is filled out with copies of its last.
+pub data Poses {
+  x: Column<i32> = [0; batch_size],
+  y: Column<i32> = [0; batch_size],
+  z: Column<i32> = [0; batch_size],
+  tilt: Column<i32> = [0; batch_size],
+  turn: Column<Int> = [0; batch_size],
+}
+
+pub inline fn Poses.at(self, at: Int) -> Pose {
+  require 0 <= at < batch_size
+
+  Pose { x: @x[at], y: @y[at], z: @z[at], tilt: @tilt[at], turn: @turn[at] }
 }
 
 // The positions from `low` to `high`, with both ends.
@@ -82,6 +98,24 @@ pub fn Travel.rooms(self, reach: Reach) -> [Int; 3] {
 pub fn Travel.room(self, reach: Reach) -> Int {
   [x, y, z] = @rooms(reach)
   min(x, min(y, z))
+}
+
+pub simd fn Travel.allows_all(self, poses: Poses) -> Bool {
+  tested claim result == every at in 0..batch_size { is_within(poses.at(at), self) }
+
+  has_all(@x, poses.x)
+    and has_all(@y, poses.y)
+    and has_all(@z, poses.z)
+    and has_all(@tilt, poses.tilt)
+    and (if @turn is some(span) { poses.turn.all(turn => span.has(turn)) } else { true })
+}
+
+inline fn has_all(span: Span, positions: Column<i32>) -> Bool {
+  tested claim result == every position in positions { span.low <= position <= span.high }
+
+  var low = positions[0], high = positions[0]
+  for position in positions { (low, high) = (min(low, position), max(high, position)) }
+  span.low <= low and high <= span.high
 }
 
 // Returns the index of the first pose that's beyond a limit.

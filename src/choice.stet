@@ -1,7 +1,10 @@
 // Chooses the setup to recommend, and checks it again in full before anyone is told to use it.
-import ./axes { Pose, Reach, Travel, is_within }
+import parallel
+import ./axes { Poses, Reach, Travel }
+import ./batch { Batch }
 import ./convert { Converter, Setup }
 import ./round_trip { Drift }
+import ./slides { Unpacked }
 import ./survey { Verdict }
 
 // Says that each slide stays at least `gap` counts from both of its limits.
@@ -52,24 +55,32 @@ pub fn best(verdicts: [Verdict], travel: Travel, swing_counts: [Size; 2]) -> Int
   leader
 }
 
-// A setup that may be recommended, with a pose for each move. Only `Plan.checked` can make one.
-pub type Plan {
-  pub readonly setup: Setup,
-  pub readonly poses: List<Pose>,
-  pub readonly drift: Drift,
-}
+// A setup that may be recommended. Only `Plan.checked` can make one.
+pub type Plan { pub readonly setup: Setup, pub readonly drift: Drift }
+
+const batches_per_part = 256
 
 // Converts the whole path for a setup that the survey passed. A panic here means a bug in the
 // vector code, and is better than a wrong recommendation.
 pub fn Plan.checked(converter: Converter, setup: Setup) -> Plan {
-  claim result.poses.size == converter.moves.size
-  claim every pose in result.poses { is_within(pose, converter.machine.travel) }
+  var drift = Drift { tip: 0.0, direction: 0.0 }
+  parts = converter.path.batches.chunks(batches_per_part).list()
+  for worst in parallel.map(parts, part => check(converter, setup, part)) {
+    drift = drift.worst(worst)
+  }
 
-  poses = converter.poses(setup, 0, converter.moves.size)
-  travel = converter.machine.travel
-  if travel.first_beyond(poses) is not none { panic("the survey passed a setup that doesn't fit") }
-
-  drift = round_trip.worst_drift(converter.machine, setup.spot, converter.moves, poses)
   if not drift.is_tolerable() { panic("the axis positions don't reproduce the path") }
-  Plan { setup, poses, drift }
+  Plan { setup, drift }
+}
+
+fn check(converter: Converter, setup: Setup, batches: [Batch]) -> Drift {
+  (machine, placement) = (converter.machine, converter.placement(setup))
+  var drift = Drift { tip: 0.0, direction: 0.0 }, unpacked = Unpacked.new(), poses = Poses {}
+  for batch in batches {
+    converter.convert(batch, placement, edit unpacked, edit poses)
+    if not machine.travel.allows_all(poses) { panic("the survey passed a setup that doesn't fit") }
+    drift.include(machine, setup, batch, unpacked, poses)
+  }
+
+  drift
 }

@@ -1,6 +1,7 @@
 import sim
 import tasks
 import vectors { Vec3, vec3 }
+import ./axes { Pose }
 import ./job { Spot }
 import ./lean { Way }
 import ./samples { span }
@@ -17,7 +18,7 @@ fn fitting(x: Int, y: Int, z: Int, way: Way = :positive) -> Verdict {
 
 fn rejected() -> Verdict {
   pose = Pose { x: 0, y: 0, z: 0, tilt: 1_800_000, turn: 0 }
-  Verdict { ..fitting(99, 99, 99), offence: Offence { at: 0, pose } }
+  Verdict { ..fitting(99, 99, 99), offence: Offence { at: 0, line: 1, pose } }
 }
 
 test "the tightest slide decides, among the setups that fit" {
@@ -35,8 +36,8 @@ test "a tie goes to the other slides, then to fewer swings, then to the first" {
 
 test "there's no plan for a setup that doesn't fit" {
   moves = [0.0, 247.0].map(x => samples.move(vec3(x, 0.0, 0.0), vec3(0.0, 0.0, 1.0)))
-  converter = Converter.new(samples.machine(:a), moves)
-  expect Plan.checked(converter, Setup { spot: middle, way: :negative }).poses.size == 2
+  converter = samples.converter(samples.machine(:a), moves)
+  expect Plan.checked(converter, Setup { spot: middle, way: :negative }).setup.way == :negative
 
   sim.allow_panics(1)
   expect tasks.isolated(() => Plan.checked(converter, Setup {

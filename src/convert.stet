@@ -1,59 +1,139 @@
-// Converts a path into all five axis positions, for any setup.
+// Converts a path into all five axis positions, a batch at a time, for any setup.
 import parallel
-import ./axes { Pose }
+import ./axes { Poses }
+import ./batch { Batch }
 import ./job { Machine, Spot }
-import ./lean { Leans, Way }
-import ./slides { Batch, Placement, batch_size }
+import ./lean { Way }
+import ./packed { Column, batch_size }
+import ./runs { Runs }
+import ./slides { Placement, Unpacked }
 import ./swings
-import ./toolpath { Move }
+import ./toolpath { Toolpath }
 import ./winding
 
 // One spot and one way of tilting, for the whole path.
 pub data Setup { spot: Spot, way: Way }
 
-// A path with its table angles, which don't depend on the spot. `turns` has C for each way.
+// A path with C's winding for each way, which doesn't depend on the spot.
 pub type Converter {
   pub readonly machine: Machine,
-  pub readonly moves: [Move],
-  leans: Leans,
-  turns: List<List<Int>>,
+  pub readonly path: Toolpath,
+  shifts: List<Runs<Int>>,
 }
 
-pub fn Converter.new(machine: Machine, moves: [Move]) -> Converter {
-  leans = lean.of_moves(moves, machine)
-  turns =
-    parallel.map(Way.all, way => winding.wind(leans.headings, way.turn_offset, machine.travel.turn))
-  Converter { machine, moves, leans, turns }
+pub fn Converter.new(machine: Machine, take path: Toolpath) -> Converter {
+  shifts =
+    parallel.map(Way.all, way => winding.shifts(path.batches, way.turn_offset, machine.travel.turn))
+  Converter { machine, path, shifts }
 }
 
-pub fn Converter.tilt(self, way: Way, at: Int) -> i32 { way.sign * @leans.tilts[at] }
-
-pub fn Converter.turn(self, way: Way, at: Int) -> Int { @turns[Int(way)][at] }
-
-// Returns the index of each abrupt move. Negating every tilt wouldn't change which they are.
-pub fn Converter.swings(self, way: Way, max_swing: Int) -> List<Int> {
-  swings.find(@leans.tilts, @turns[Int(way)], max_swing)
+pub fn Converter.placement(self, setup: Setup) -> Placement {
+  Placement.new(@machine, setup.spot, setup.way)
 }
 
-pub fn Converter.batch(self, start: Int, end: Int) -> Batch {
-  Batch.of(
-    @moves[start..end],
-    @leans.tilts[start..end],
-    @leans.headings[start..end],
-    @machine.tilt_axis,
+// Gives the poses of a batch, and leaves it in `unpacked`.
+pub fn Converter.convert(
+  self,
+  batch: Batch,
+  placement: Placement,
+  edit unpacked: Unpacked,
+  edit poses: Poses,
+) {
+  unpacked.load(batch)
+  unpacked.place(placement, edit poses)
+  @set_angles(batch, placement.way, unpacked.tilts, unpacked.turns, edit poses)
+}
+
+simd fn Converter.set_angles(
+  self,
+  batch: Batch,
+  way: Way,
+  tilts: Column<i32>,
+  turns: Column<i32>,
+  edit poses: Poses,
+) {
+  @shifts[Int(way)].fill(batch.start, edit poses.turn[..batch.size])
+  last_shift = poses.turn[batch.size - 1]
+  poses.turn[batch.size..].fill(last_shift)
+  for at in 0..batch_size { poses.turn[at] += batch.course + turns[at] }
+  for at in 0..batch_size { poses.tilt[at] = way.sign * tilts[at] }
+}
+
+// Returns a batch's poses, with every slide at 0.
+fn Converter.angles(self, batch: Batch, way: Way) -> Poses {
+  var tilts = [i32(0); batch_size], turns = [i32(0); batch_size], poses = Poses {}
+  batch.unpack(:tilt, edit tilts)
+  batch.unpack(:turn, edit turns)
+  @set_angles(batch, way, tilts, turns, edit poses)
+  poses
+}
+
+// Returns the index of the first batch that has a table angle beyond its travel.
+pub fn Converter.first_bad_angles(self, way: Way) -> Int? {
+  travel = @machine.travel
+  parallel.find_where(@path.batches, batch => {
+    (tilt, turn) = (batch.outline(:tilt), batch.outline(:turn))
+    is_clear = travel.tilt.has(way.sign * tilt.floor())
+      and travel.tilt.has(way.sign * tilt.ceiling())
+      and (if travel.turn is some(span) {
+        base = batch.course + @shifts[Int(way)].at(batch.start)
+        @shifts[Int(way)].is_steady(batch.start, batch.end())
+          and span.has(base + turn.floor())
+          and span.has(base + turn.ceiling())
+      } else {
+        true
+      })
+
+    if is_clear { return false }
+
+    poses = @angles(batch, way)
+    for at in 0..batch.size {
+      if not travel.allows_angles(poses.tilt[at], poses.turn[at]) { return true }
+    }
+
+    false
+  })
+}
+
+// An abrupt move, by its index in the path, with the angles before and after it.
+pub data Swing { at: Int, line: Int, tilts: (i32, i32), turns: (Int, Int) }
+
+pub fn Converter.swings(self, way: Way, max_swing: Int) -> List<Swing> {
+  parallel.fold(
+    @path.batches.size,
+    32,
+    List<Swing>(),
+    (edit found, n) => @add_swings(n, way, max_swing, edit found),
+    (edit found, take later) => found.append(later),
   )
 }
 
-// Returns the poses for the moves in `start..end`.
-pub fn Converter.poses(self, setup: Setup, start: Int, end: Int) -> List<Pose> {
-  placement = Placement.new(@machine, setup.spot, setup.way)
-  var poses = parallel.filled_by(end - start, n => {
-    Pose { x: 0, y: 0, z: 0, tilt: @tilt(setup.way, start + n), turn: @turn(setup.way, start + n) }
-  })
+fn Converter.add_swings(self, n: Int, way: Way, max_swing: Int, edit found: List<Swing>) {
+  (batch, shifts) = (@path.batches[n], @shifts[Int(way)])
+  (tilt, turn) = (batch.outline(:tilt), batch.outline(:turn))
 
-  poses.parallel_chunks(batch_size, (first, edit chunk) => {
-    @batch(start + first, start + first + chunk.size).place(placement, edit chunk)
-  })
+  // The move before the batch. The path's first move has none, and stands in for it.
+  (tilt_before, course_before, before) = if n == 0 {
+    (tilt.first, batch.course, 0)
+  } else {
+    (@path.batches[n - 1].outline(:tilt).last, @path.batches[n - 1].last_course(), batch.start - 1)
+  }
 
-  poses
+  entry = max((Int(tilt.first) - tilt_before).abs(), (batch.course - course_before).abs())
+  longest = max(entry, max(tilt.max_step(), turn.max_step()))
+  if longest <= max_swing and shifts.is_steady(before, batch.end()) { return }
+
+  poses = @angles(batch, way)
+  var tilts: List<i32> = [way.sign * tilt_before]
+  var turns: List<Int> = [course_before + shifts.at(before)]
+  tilts.extend(poses.tilt[..batch.size])
+  turns.extend(poses.turn[..batch.size])
+  for at in swings.find(tilts, turns, max_swing) {
+    found.push(Swing {
+      at: batch.start + at - 1,
+      line: batch.line(at - 1),
+      tilts: (tilts[at - 1], tilts[at]),
+      turns: (turns[at - 1], turns[at]),
+    })
+  }
 }

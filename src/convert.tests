@@ -8,7 +8,7 @@ import ./samples
 fn converted(tilt_axis: TiltAxis, way: Way, i: Int, j: Int, k: Int) -> Text {
   moves = [samples.move(vec3(10.0, 20.0, 30.0), vec3(F64(i), F64(j), F64(k)))]
   setup = Setup { spot: Spot { name: "vise", offset: vec3(100.0, 0.0, 50.0) }, way }
-  pose = Converter.new(samples.machine(tilt_axis), moves).poses(setup, 0, 1)[0]
+  pose = samples.poses(samples.converter(samples.machine(tilt_axis), moves), setup)[0]
   axes.Axis.all.map(axis => "{F64(pose.at(axis)) / 1e4}").join(" ")
 }
 
@@ -30,10 +30,12 @@ test "a move's pose doesn't depend on where its batch starts" {
     samples.move(vec3(F64(n), 1.0, 2.0), vec3(F64(n).cos(), F64(n).sin(), 1.0))
   })
 
-  converter = Converter.new(samples.machine(:a), moves)
+  var machine = samples.machine(:a)
+  machine.travel.turn = samples.span(-180, 180)
   setup = Setup { spot: Spot { name: "middle", offset: Vec3.zero() }, way: :negative }
-  expect converter.poses(setup, 0, 600)
-    == List.filled_by(600, n => converter.poses(setup, n, n + 1)[0])
+  poses = samples.poses(samples.converter(machine, moves), setup)
+  start = each(1, 100, 255)
+  expect samples.poses(samples.converter(machine, moves[start..]), setup) == poses[start..]
 }
 
 test "passing close by upright swings C, and so does unwinding it" {
@@ -41,9 +43,9 @@ test "passing close by upright swings C, and so does unwinding it" {
   moves = directions.map(((i, j)) => samples.move(Vec3.zero(), vec3(i, j, 1.0)))
   var machine = samples.machine(:b)
   machine.travel.turn = samples.span(-10, 350)
-  converter = Converter.new(machine, moves)
-  expect converter.swings(:positive, 300_000) == [1, 2]
+  converter = samples.converter(machine, moves)
+  expect converter.swings(:positive, 300_000).map(swing => swing.at) == [1, 2]
 
   // This way C goes from 181 to 270, and would then pass 350.
-  expect converter.swings(:negative, 1_000_000) == [2]
+  expect converter.swings(:negative, 1_000_000).map(swing => swing.at) == [2]
 }

@@ -1,40 +1,13 @@
 // Turns each cutter direction into the table angles that point it up at the spindle.
 import vectors { Vec3, vec3 }
 import ./axes { Span, full_turn, half_turn }
-import ./job { Machine, TiltAxis }
 import ./packed { Column, Count, batch_size, nearest_count }
-import ./toolpath { Move }
 import ./trig
 
 // The two ways of tilting. Negating the tilt and adding half a turn to C gives the same direction.
 pub table Way | sign: i32 | turn_offset: i32 {
   positive    | 1         | 0
   negative    | -1        | half_turn
-}
-
-// The table's angles for each move, in counts, for positive tilt. A tilt is from 0 to half a turn.
-// A heading is C with its whole turns left out, so it's up to half a turn either way.
-pub data Leans { tilts: List<i32>, headings: List<i32> } where tilts.size == headings.size
-
-pub fn of_moves(moves: [Move], machine: Machine) -> Leans {
-  var tilts = List<i32>(), headings = List<i32>()
-  for batch in moves.chunks(batch_size) {
-    var directions = [[1.0; batch_size]; 3], angles = Angles {}
-    for at, move in batch {
-      direction = machine.tilt_axis.as_b_table(move.direction)
-      (directions[0][at], directions[1][at], directions[2][at]) =
-        (direction.x, direction.y, direction.z)
-    }
-
-    angles.measure(directions)
-    for at in 0..batch.size {
-      tilts.push(angles.tilts[at])
-      headings.push(angles.headings[at])
-    }
-  }
-
-  hold_free_headings(tilts, edit headings, resting_heading(machine.travel.turn))
-  Leans { tilts, headings }
 }
 
 // I, J and K for each move of a batch, in a B table's coordinates. Each direction has been through
@@ -55,6 +28,8 @@ pub inline fn unit(given: Vec3<F64>) -> Vec3<F64> {
   scaled.scale(1.0 / scaled.length())
 }
 
+// The table's angles for each move, in counts, for positive tilt. A tilt is from 0 to half a turn.
+// A heading is C with its whole turns left out, so it's up to half a turn either way.
 pub type Angles {
   pub tilts: Column<Count> = [0; batch_size],
   pub headings: Column<Count> = [0; batch_size],
@@ -111,15 +86,4 @@ pub inline fn Angles.hold_free_headings(edit self) -> Int {
 pub fn resting_heading(travel: Span?) -> i32 {
   turn = Int(if travel is some(span) { i32(0).clamp(span.low, span.high) } else { 0 })
   i32((turn + half_turn).floor_mod(full_turn) - half_turn)
-}
-
-// Keeps the table from turning for moves that don't need it to.
-fn hold_free_headings(tilts: [i32], edit headings: [i32], resting: i32) {
-  require tilts.size == headings.size
-
-  first_tilted = tilts.find_where(tilt => not is_heading_free(tilt))
-  var held = if first_tilted is some(at) { headings[at] } else { resting }
-  for at, tilt in tilts {
-    if is_heading_free(tilt) { headings[at] = held } else { held = headings[at] }
-  }
 }

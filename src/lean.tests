@@ -1,12 +1,18 @@
 import math { pi }
 import random
 import vectors { Vec3, vec3 }
+import ./job { Machine, TiltAxis }
 import ./plain
 import ./samples
 
 fn in_degrees(machine: Machine, directions: [Vec3<F64>]) -> List<(F64, F64)> {
-  leans = of_moves(directions.map(direction => samples.move(Vec3.zero(), direction)), machine)
-  List.filled_by(directions.size, at => (F64(leans.tilts[at]) / 1e4, F64(leans.headings[at]) / 1e4))
+  moves = directions.map(direction => samples.move(Vec3.zero(), direction))
+  samples.converter(machine, moves).path.batches.flat_map(batch => {
+    var tilts = [i32(0); batch_size], turns = [i32(0); batch_size]
+    batch.unpack(:tilt, edit tilts)
+    batch.unpack(:turn, edit turns)
+    List.filled_by(batch.size, at => (F64(tilts[at]) / 1e4, F64(batch.course + turns[at]) / 1e4))
+  })
 }
 
 fn angles(tilt_axis: TiltAxis, i: F64, j: F64, k: F64) -> (F64, F64) {

@@ -3,13 +3,13 @@ import cli
 import io
 import system
 import ./choice { Plan }
-import ./convert { Setup }
+import ./convert { Converter, Setup }
 import ./job { Job }
 import ./lean { Way }
+import ./path_file
 import ./positions
 import ./report
 import ./study
-import ./toolpath { Move }
 import ./words { Mistake }
 
 // Converts a cutting path into a tilting table's axis positions, and finds where to clamp the part.
@@ -29,11 +29,15 @@ Options is cli.Cli {
 // Each holds the message for the user.
 type Failure = bad_input(Text) | write_failed(Text)
 
-fn parse_file<T: Owned>(file: cli.File, parse: fn([u8]) -> T fails Mistake) -> T {
-  bytes = io.reader(file.path()).read_all() catch e { fail Failure.bad_input("{e.unquoted()}") }
-  parse(bytes) catch e {
-    place = if e.line is some(line) { "{file}:{line}" } else { "{file}" }
-    fail Failure.bad_input("{place}: {e.message}")
+fn read_input<T: Owned>(file: cli.File, read: fn(take io.File) -> T fails Mistake | io.Error) -> T {
+  read(io.open(file.path())) catch e {
+    fail Failure.bad_input(match e {
+      io.Error(error) => "{error.unquoted()}"
+      Mistake(mistake) => {
+        place = if mistake.line is some(line) { "{file}:{line}" } else { "{file}" }
+        "{place}: {mistake.message}"
+      }
+    })
   }
 }
 
@@ -61,8 +65,8 @@ fn refuse_to_overwrite_input(options: Options) {
   }
 }
 
-fn save_positions(out: Path, sheet: Job, moves: [Move], plan: Plan) {
-  io.save_or_print(out, add => positions.write(sheet.machine, moves, plan, add)) catch e {
+fn save_positions(out: Path, converter: Converter, plan: Plan) {
+  io.save_or_print(out, add => positions.write(converter, plan.setup, add)) catch e {
     fail Failure.write_failed("the positions weren't saved: {e.unquoted()}")
   }
 }
@@ -70,22 +74,23 @@ fn save_positions(out: Path, sheet: Job, moves: [Move], plan: Plan) {
 // Returns whether a setup fits.
 fn run(options: Options) -> Bool {
   refuse_to_overwrite_input(options)
-  sheet = parse_file(options.job, bytes => job.parse(bytes))
+  sheet = read_input(options.job, (take file) => job.parse(file.into_reader().read_all()))
   setups = wanted_setups(sheet, options)
-  moves = parse_file(options.path, bytes => toolpath.parse(bytes, sheet.tool_lengths))
-  findings = study.run(sheet, moves, setups)
+  path = read_input(options.path, (take file) => path_file.read(file, sheet))
+  converter = Converter.new(sheet.machine, path)
+  findings = study.run(sheet, converter, setups)
 
   // The positions go first, so that a report cut short by `head` can't leave an older file in
   // place.
   if options.out is some(out) {
     if findings.recommendation is some(chosen) {
-      save_positions(out.path(), sheet, moves, chosen.plan)
+      save_positions(out.path(), converter, chosen.plan)
     } else {
       io.print_error("tiltcheck: {out} wasn't written, since no setup fits")
     }
   }
 
-  io.with_stdout(add => add(report.text(sheet, moves, findings))) catch e {
+  io.with_stdout(add => add(report.text(sheet, findings))) catch e {
     fail Failure.write_failed("the report is incomplete: {e.unquoted()}")
   }
 

@@ -1,7 +1,6 @@
 import random
 import system { FakeDisk }
 import vectors { Vec3, vec3 }
-import ./batch { Field }
 import ./generated
 import ./packed { batch_size }
 import ./plain

@@ -5,12 +5,11 @@ import ./job { Job, Machine }
 import ./round_trip { tolerance }
 import ./study { Recommendation, Study }
 import ./survey { Offence, Verdict }
-import ./toolpath { Move }
 
-pub fn text(job: Job, moves: [Move], study: Study) -> Text {
-  setups = setup_table(job.machine, moves, study)
+pub fn text(job: Job, study: Study) -> Text {
+  setups = setup_table(job.machine, study)
   chosen = study.recommendation else return "No setup fits.\n\n{setups}"
-  [headline(job.machine, chosen), setups, swing_list(job, moves, chosen)].join("\n")
+  [headline(job.machine, chosen), setups, swing_list(job, chosen)].join("\n")
 }
 
 fn headline(machine: Machine, chosen: Recommendation) -> Text {
@@ -27,12 +26,12 @@ fn headline(machine: Machine, chosen: Recommendation) -> Text {
 
 fn drift_text(drift: F64) -> Text { (round_trip.millionths(drift) / 1e6).to_fixed(6) }
 
-fn setup_table(machine: Machine, moves: [Move], study: Study) -> Text {
+fn setup_table(machine: Machine, study: Study) -> Text {
   var rows: List<List<Text>> = [["Spot", "Tilt", "X room", "Y room", "Z room", "Verdict"]]
   for verdict in study.verdicts {
     [x, y, z] = machine.travel.rooms(verdict.reach)
     outcome = if verdict.offence is some(offence) {
-      rejection(machine, moves, offence)
+      rejection(machine, offence)
     } else if study.recommendation?.plan.setup == verdict.setup {
       "recommended"
     } else {
@@ -52,7 +51,7 @@ fn setup_table(machine: Machine, moves: [Move], study: Study) -> Text {
   unicode.format_table(rows, [:left, :left, :right, :right, :right, :left])
 }
 
-fn rejection(machine: Machine, moves: [Move], offence: Offence) -> Text {
+fn rejection(machine: Machine, offence: Offence) -> Text {
   var reasons = List<Text>()
   for axis in Axis.all {
     limits = machine.travel.of(axis) else continue
@@ -68,21 +67,20 @@ fn rejection(machine: Machine, moves: [Move], offence: Offence) -> Text {
     reasons.push("{machine.letter(axis)} {counts_text(position)} is {side} {counts_text(limit)}")
   }
 
-  "rejected at {move_name(moves, offence.at)}: {reasons.join(", ")}"
+  "rejected at {move_name(offence.at, offence.line)}: {reasons.join(", ")}"
 }
 
-fn move_name(moves: [Move], at: Int) -> Text { "move {at + 1} (line {moves[at].line})" }
+fn move_name(at: Int, line: Int) -> Text { "move {at + 1} (line {line})" }
 
-fn swing_list(job: Job, moves: [Move], chosen: Recommendation) -> Text {
+fn swing_list(job: Job, chosen: Recommendation) -> Text {
   count = chosen.swings.size
   var list = "Swings of more than {counts_text(job.max_swing)} degrees in one move: {count}\n"
-  for at in chosen.swings {
-    changes = [Axis.tilt, :turn].map(axis => {
-      from = counts_text(chosen.plan.poses[at - 1].at(axis))
-      "{job.machine.letter(axis)} {from} to {counts_text(chosen.plan.poses[at].at(axis))}"
-    })
-
-    list.add("  {move_name(moves, at)}: {changes.join(", ")}\n")
+  for swing in chosen.swings {
+    tilts = "{counts_text(swing.tilts.0)} to {counts_text(swing.tilts.1)}"
+    turns = "{counts_text(swing.turns.0)} to {counts_text(swing.turns.1)}"
+    list.add(
+      "  {move_name(swing.at, swing.line)}: {job.machine.letter(:tilt)} {tilts}, C {turns}\n"
+    )
   }
 
   list

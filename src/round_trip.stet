@@ -1,13 +1,15 @@
 // Converts axis positions back into a cutter's position and direction, to check the conversion.
 //
 // This is meant to be plain. It uses the library's sines, and none of the conversion's geometry.
-import parallel
 import vectors { Vec3, vec3 }
-import ./axes { Pose, counts_per_unit, full_turn }
+import ./axes { Pose, Poses, counts_per_unit, full_turn }
+import ./batch { Batch }
+import ./convert { Setup }
 import ./extremes
 import ./job { Machine, Spot }
-import ./lean { Angles, Directions }
-import ./toolpath { Move }
+import ./lean { Angles, Directions, Way }
+import ./packed { batch_size }
+import ./slides { Unpacked }
 import ./trig
 
 // How far from the path some poses put the cutter, in units of length and in degrees.
@@ -21,7 +23,7 @@ pub fn Drift.is_tolerable(self) -> Bool {
   @tip <= tolerance.tip and @direction <= tolerance.direction
 }
 
-fn Drift.worst(self, other: Drift) -> Drift {
+pub fn Drift.worst(self, other: Drift) -> Drift {
   Drift { tip: max(@tip, other.tip), direction: max(@direction, other.direction) }
 }
 
@@ -42,34 +44,77 @@ fn in_units(counts: Int) -> F64 { F64(counts) / F64(counts_per_unit) }
 
 const up = vec3(0.0, 0.0, 1.0)
 
-fn drift_of(machine: Machine, spot: Spot, move: Move, pose: Pose) -> Drift {
+// Returns the table's tilt and its turn.
+fn rotations(machine: Machine, pose: Pose) -> (Rotation, Rotation) {
   tilt_axis = if machine.tilt_axis is :a { vec3(1.0, 0.0, 0.0) } else { vec3(0.0, 1.0, 0.0) }
-  tilt = Rotation.new(tilt_axis, pose.tilt)
-  turn = Rotation.new(up, pose.turn)
+  (Rotation.new(tilt_axis, pose.tilt), Rotation.new(up, pose.turn))
+}
 
-  on_machine = vec3(in_units(pose.x), in_units(pose.y), in_units(pose.z) - move.tool_length)
+fn tip_drift(machine: Machine, spot: Spot, moves: Unpacked, poses: Poses, at: Int) -> F64 {
+  pose = poses.at(at)
+  (tilt, turn) = rotations(machine, pose)
+  on_machine = vec3(in_units(pose.x), in_units(pose.y), in_units(pose.z) - moves.tool_length[at])
   on_cradle = machine.tilt_pivot + tilt.apply(on_machine - machine.tilt_pivot)
   on_part = turn.apply(on_cradle - machine.turn_pivot) - spot.offset
+  tip = vec3(moves.tips[0][at], moves.tips[1][at], moves.tips[2][at])
+  (on_part - machine.tilt_axis.from_b_table(tip)).length()
+}
 
-  // For a small angle, the distance between two unit vectors is the angle in radians.
-  Drift {
-    tip: (on_part - move.tip).length(),
-    direction: (turn.apply(tilt.apply(up)) - lean.unit(move.direction)).length().to_degrees(),
+// For a small angle, the distance between two unit vectors is the angle in radians.
+fn direction_drift(machine: Machine, direction: Vec3<F64>, pose: Pose) -> F64 {
+  (tilt, turn) = rotations(machine, pose)
+  wanted = lean.unit(machine.tilt_axis.from_b_table(direction))
+  (turn.apply(tilt.apply(up)) - wanted).length().to_degrees()
+}
+
+// Takes in the drift of a batch's poses.
+pub fn Drift.include(
+  edit self,
+  machine: Machine,
+  setup: Setup,
+  batch: Batch,
+  moves: Unpacked,
+  poses: Poses,
+) {
+  for at in 0..batch.size {
+    @tip = max(@tip, tip_drift(machine, setup.spot, moves, poses, at))
+  }
+
+  if not has_measured_angles(poses, setup.way, batch, moves) { @direction = F64.infinity() }
+
+  directions = batch.directions else {
+    @direction = max(@direction, batch.direction_drift)
+    return
+  }
+
+  var before: (Vec3<F64>, Int)? = none
+  for at in 0..batch.size {
+    direction = directions.value.at(at)
+    if before == (direction, poses.turn[at]) { continue }
+    before = (direction, poses.turn[at])
+    @direction = max(@direction, direction_drift(machine, direction, poses.at(at)))
   }
 }
 
-pub fn worst_drift(machine: Machine, spot: Spot, moves: [Move], poses: [Pose]) -> Drift {
-  require poses.size == moves.size
+// The directions were converted back as they were read. That holds for the poses too if they have
+// the angles that were measured then, apart from the way of tilting and whole turns of C.
+simd fn has_measured_angles(poses: Poses, way: Way, batch: Batch, moves: Unpacked) -> Bool {
+  facing = Int(batch.first_heading) + way.turn_offset
+  var wrong: u32 = 0, unwound: u64 = 0
+  for at in 0..batch_size {
+    wrong |= if poses.tilt[at] != way.sign * moves.tilts[at] { 1 } else { 0 }
+  }
 
-  parallel.fold(
-    moves.size,
-    32,
-    Drift { tip: 0.0, direction: 0.0 },
-    (edit worst, at) => {
-      worst = worst.worst(drift_of(machine, spot, moves[at], poses[at]))
-    },
-    (edit worst, take part) => { worst = worst.worst(part) },
-  )
+  for at in 0..batch_size {
+    unwound |= if poses.turn[at] != poses.turn[0] + moves.turns[at] { 1 } else { 0 }
+  }
+
+  // Unless C unwinds in the batch, its first move speaks for the rest.
+  for at in 0..if unwound == 0 { 1 } else { batch_size } {
+    if (poses.turn[at] - moves.turns[at] - facing) % full_turn != 0 { return false }
+  }
+
+  wrong == 0
 }
 
 // Estimates the worst drift of a batch's directions, which is the same for every setup. It turns

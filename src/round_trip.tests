@@ -1,7 +1,6 @@
 import random
-import ./convert { Converter, Setup }
 import ./job { TiltAxis }
-import ./lean { Way }
+import ./plain { Move }
 import ./samples
 
 // Favors the ends of the range and the numbers near 0, where a conversion is likeliest to slip.
@@ -17,6 +16,19 @@ fn awkward(edit rng: random.Rng, size: F64) -> F64 {
 
 fn awkward_vector(edit rng: random.Rng, size: F64) -> Vec3<F64> {
   vec3(awkward(edit rng, size), awkward(edit rng, size), awkward(edit rng, size))
+}
+
+// Converts the moves, lets `spoil` change each batch's poses, and converts those back.
+fn worst_drift(machine: Machine, setup: Setup, moves: [Move], spoil: fn(edit Poses)) -> Drift {
+  converter = samples.converter(machine, moves)
+  var drift = Drift { tip: 0.0, direction: 0.0 }, unpacked = Unpacked.new(), poses = Poses {}
+  for batch in converter.path.batches {
+    converter.convert(batch, converter.placement(setup), edit unpacked, edit poses)
+    spoil(edit poses)
+    drift.include(machine, setup, batch, unpacked, poses)
+  }
+
+  drift
 }
 
 test "converting back gives the path, up to the largest lengths allowed" (
@@ -39,8 +51,7 @@ test "converting back gives the path, up to the largest lengths allowed" (
     })
   }
 
-  poses = Converter.new(machine, moves).poses(Setup { spot, way }, 0, moves.size)
-  drift = worst_drift(machine, spot, moves, poses)
+  drift = worst_drift(machine, Setup { spot, way }, moves, (edit _) => {})
   expect drift.tip <= 0.000087 and drift.direction <= 0.000071
 }
 
@@ -48,19 +59,19 @@ test "a pose that's two counts off on any axis is noticed" {
   machine = samples.machine(:a)
   spot = Spot { name: "middle", offset: Vec3.zero() }
   moves = List.filled(40, samples.move(Vec3.zero(), vec3(1.0, 0.0, 0.0)))
-  var poses = Converter.new(machine, moves).poses(Setup { spot, way: :positive }, 0, 40)
-  expect worst_drift(machine, spot, moves, poses).is_tolerable()
+  setup = Setup { spot, way: :positive }
+  expect worst_drift(machine, setup, moves, (edit _) => {}).is_tolerable()
 
-  edit pose = poses[each(0, 17, 39)]
-  match each(axes.Axis.all) {
-    :x => pose.x += 2
-    :y => pose.y += 2
-    :z => pose.z += 2
-    :tilt => pose.tilt += 2
-    :turn => pose.turn += 2
-  }
+  (at, axis) = (each(0, 17, 39), each(axes.Axis.all))
+  drift = worst_drift(machine, setup, moves, (edit poses) => match axis {
+    :x => poses.x[at] += 2
+    :y => poses.y[at] += 2
+    :z => poses.z[at] += 2
+    :tilt => poses.tilt[at] += 2
+    :turn => poses.turn[at] += 2
+  })
 
-  expect not worst_drift(machine, spot, moves, poses).is_tolerable()
+  expect not drift.is_tolerable()
 }
 
 test "a direction's drift is estimated closely, and a wrong angle is noticed" (seed: u32) {
@@ -70,9 +81,8 @@ test "a direction's drift is estimated closely, and a wrong angle is noticed" (s
   angles.measure(directions)
 
   pose = Pose { x: 0, y: 0, z: 0, tilt: angles.tilts[0], turn: angles.headings[0] }
-  move = Move { tip: Vec3.zero(), direction, tool_length: 0.0, line: 1 }
-  drift = drift_of(samples.machine(:b), Spot { name: "", offset: Vec3.zero() }, move, pose)
-  expect (estimate_direction_drift(directions, angles) - drift.direction).abs() < 1e-12
+  drift = direction_drift(samples.machine(:b), direction, pose)
+  expect (estimate_direction_drift(directions, angles) - drift).abs() < 1e-12
 
   at = rng.below(256)
   match rng.below(3) {

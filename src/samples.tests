@@ -1,9 +1,12 @@
 // Machines and paths that several modules' tests use.
 import vectors { Vec3, vec3 }
-import ./axes { Span, Travel }
+import ./axes { Pose, Poses, Span, Travel }
+import ./convert { Converter, Setup }
 import ./job { Job, Machine, TiltAxis }
 import ./piece { PieceReader }
-import ./toolpath { Joiner, Move, Toolpath }
+import ./plain { Move }
+import ./slides { Unpacked }
+import ./toolpath { Joiner, Toolpath }
 
 // Takes whole units or degrees.
 pub fn span(low: Int, high: Int) -> Span {
@@ -40,4 +43,28 @@ pub fn parse(file: [u8], job: Job) -> Toolpath {
   reader.read(job, file)
   joiner.add(reader.finish(job))
   joiner.finish(job.machine)
+}
+
+// Writes the moves out in full, and reads them back.
+pub fn converter(on: Machine, moves: [Move]) -> Converter {
+  var tools = Map<Text, F64>(), file = ""
+  for at, move in moves {
+    if at == 0 or move.tool_length != moves[at - 1].tool_length {
+      tools["{at}"] = move.tool_length
+      file.add("tool {at}\n")
+    }
+
+    for v in [move.tip, move.direction] { file.add("{v.x} {v.y} {v.z} ") }
+    file.add("\n")
+  }
+
+  Converter.new(on, parse(file, job_with(on, tools)) catch e { panic("{e.message}") })
+}
+
+pub fn poses(from: Converter, setup: Setup) -> List<Pose> {
+  var unpacked = Unpacked.new(), converted = Poses {}
+  from.path.batches.flat_map(batch => {
+    from.convert(batch, from.placement(setup), edit unpacked, edit converted)
+    List.filled_by(batch.size, at => converted.at(at))
+  })
 }

@@ -3,58 +3,52 @@
 // The slides are worked out from the table's angles as they were rounded, so that rounding an angle
 // doesn't move the cutter's tip, however far the part is from the pivots.
 import vectors { Vec3, vec3 }
-import ./axes { Pose, Reach, Span, counts_per_unit }
+import ./axes { Poses, Reach, Span, counts_per_unit, full_turn }
+import ./batch { Batch, Tips }
 import ./job { Machine, Spot, TiltAxis }
 import ./lean { Way }
-import ./toolpath { Move }
+import ./packed { Column, batch_size }
 import ./trig
 
-// A batch takes 16 KB, so it stays in the fastest cache while each setup goes over it.
-pub const batch_size = 256
-
-type Column = [F64; batch_size]
-
-// What's the same about some moves in every setup, in a B table's coordinates.
-pub type Batch {
-  x: Column = [0.0; batch_size],
-  y: Column = [0.0; batch_size],
-  z: Column = [0.0; batch_size],
-  tool_length: Column = [0.0; batch_size],
-  tilt_sine: Column = [0.0; batch_size],
-  tilt_cosine: Column = [0.0; batch_size],
-  heading_sine: Column = [0.0; batch_size],
-  heading_cosine: Column = [0.0; batch_size],
+// What's the same about a batch's moves in every setup, in a B table's coordinates. It takes 18 KB,
+// so it stays in the fastest cache while each setup goes over it.
+pub type Unpacked {
+  pub readonly tips: Tips = [[0.0; batch_size]; 3],
+  pub readonly tool_length: Column<F64> = [0.0; batch_size],
+  pub readonly tilt_sine: Column<F64> = [0.0; batch_size],
+  pub readonly tilt_cosine: Column<F64> = [0.0; batch_size],
+  pub readonly heading_sine: Column<F64> = [0.0; batch_size],
+  pub readonly heading_cosine: Column<F64> = [0.0; batch_size],
+  pub readonly tilts: Column<i32> = [0; batch_size],
+  pub readonly turns: Column<i32> = [0; batch_size],
 }
 
-// A short batch is filled out with copies of its last move, so that every lane holds a real one.
-pub simd fn Batch.of(moves: [Move], tilts: [i32], headings: [i32], tilt_axis: TiltAxis) -> Batch {
-  require 1 <= moves.size <= batch_size, tilts.size == moves.size, headings.size == moves.size
+pub fn Unpacked.new() -> Unpacked { Unpacked {} }
 
-  var batch = Batch {}, tilt = [0.0; batch_size], heading = [0.0; batch_size]
+pub simd fn Unpacked.load(edit self, batch: Batch) {
+  batch.unpack_tips(edit @tips)
+  batch.unpack(:tilt, edit @tilts)
+  batch.unpack(:turn, edit @turns)
+  batch.tool_lengths.fill(0, edit @tool_length)
   for at in 0..batch_size {
-    from = min(at, moves.size - 1)
-    tip = tilt_axis.as_b_table(moves[from].tip)
-    (batch.x[at], batch.y[at], batch.z[at]) = (tip.x, tip.y, tip.z)
-    batch.tool_length[at] = moves[from].tool_length
-    (tilt[at], heading[at]) = (F64(tilts[from]), F64(headings[from]))
+    (@tilt_sine[at], @tilt_cosine[at]) = trig.sine_and_cosine(F64(@tilts[at]))
   }
 
   for at in 0..batch_size {
-    (batch.tilt_sine[at], batch.tilt_cosine[at]) = trig.sine_and_cosine(tilt[at])
-    (batch.heading_sine[at], batch.heading_cosine[at]) = trig.sine_and_cosine(heading[at])
+    turn = F64(batch.first_heading) + F64(@turns[at])
+    heading = turn.mul_add(1.0 / F64(full_turn), 0.5).floor().mul_add(-F64(full_turn), turn)
+    (@heading_sine[at], @heading_cosine[at]) = trig.sine_and_cosine(heading)
   }
-
-  batch
 }
 
 // What's the same about a setup in every move, in a B table's coordinates.
 pub type Placement {
   pub readonly way: Way,
-  tilt_axis: TiltAxis,
-  sign: F64,
-  spot: Vec3<F64>,
-  tilt_pivot: Vec3<F64>,
-  turn_pivot: Vec3<F64>,
+  pub readonly tilt_axis: TiltAxis,
+  pub readonly sign: F64,
+  pub readonly spot: Vec3<F64>,
+  pub readonly tilt_pivot: Vec3<F64>,
+  pub readonly turn_pivot: Vec3<F64>,
 }
 
 pub fn Placement.new(machine: Machine, spot: Spot, way: Way) -> Placement {
@@ -70,19 +64,19 @@ pub fn Placement.new(machine: Machine, spot: Spot, way: Way) -> Placement {
 
 // Returns where the spindle's nose has to be. An axis's angle is how far the cutter turns as the
 // part sees it, so the table itself turns the other way.
-inline fn Batch.nose(self, at: Int, placement: Placement) -> Vec3<F64> {
+inline fn Unpacked.nose(self, at: Int, placement: Placement) -> Vec3<F64> {
   require 0 <= at < batch_size
 
   Placement { sign, spot, tilt_pivot, turn_pivot, .. } = placement
 
   // Turn the tip about C. Negative tilt's extra half turn negates the result.
-  (x, y) = (@x[at] + spot.x, @y[at] + spot.y)
+  (x, y) = (@tips[0][at] + spot.x, @tips[1][at] + spot.y)
   turned_x = x.mul_add(@heading_cosine[at], y * @heading_sine[at])
   turned_y = y.mul_add(@heading_cosine[at], -x * @heading_sine[at])
 
   // Measure it from the tilt pivot, and tilt it about B.
   across = sign.mul_add(turned_x, turn_pivot.x - tilt_pivot.x)
-  above = @z[at] + (spot.z + turn_pivot.z - tilt_pivot.z)
+  above = @tips[2][at] + (spot.z + turn_pivot.z - tilt_pivot.z)
   (sine, cosine) = (sign * @tilt_sine[at], @tilt_cosine[at])
   vec3(
     across.mul_add(cosine, above.mul_add(-sine, tilt_pivot.x)),
@@ -96,24 +90,19 @@ inline fn Placement.in_counts(self, nose: Vec3<F64>) -> [i32; 3] {
   [trig.nearest_count(counts.x), trig.nearest_count(counts.y), trig.nearest_count(counts.z)]
 }
 
-// Sets the three slides in a pose for each of the batch's moves.
-pub simd fn Batch.place(self, placement: Placement, edit poses: [Pose]) {
-  require poses.size <= batch_size
-
-  var xs = [i32(0); batch_size], ys = [i32(0); batch_size], zs = [i32(0); batch_size]
+// Sets the three slides for each of the batch's moves.
+pub simd fn Unpacked.place(self, placement: Placement, edit poses: Poses) {
   for at in 0..batch_size {
     counts = placement.in_counts(@nose(at, placement))
-    (xs[at], ys[at], zs[at]) = (counts[0], counts[1], counts[2])
+    (poses.x[at], poses.y[at], poses.z[at]) = (counts[0], counts[1], counts[2])
   }
-
-  for at, edit pose in poses { (pose.x, pose.y, pose.z) = (xs[at], ys[at], zs[at]) }
 }
 
 const lanes = 4
 
 // Returns the extremes of what `place` would give. Rounding keeps numbers in order, so only the
 // extremes have to be rounded, and nothing is stored.
-pub simd fn Batch.reach(self, placement: Placement) -> Reach {
+pub simd fn Unpacked.reach(self, placement: Placement) -> Reach {
   var lows = [[F64.infinity(); lanes]; 3], highs = [[-F64.infinity(); lanes]; 3]
   for start in 0..batch_size by lanes {
     var noses = [[0.0; lanes]; 3]

@@ -1,13 +1,11 @@
-// Puts the steps together: convert the path, judge each setup, and choose one.
+// Puts the steps together: judge each setup, and choose one.
 import ./choice { Plan }
-import ./convert { Converter, Setup }
+import ./convert { Converter, Setup, Swing }
 import ./job { Job }
 import ./lean { Way }
 import ./survey { Verdict }
-import ./toolpath { Move }
 
-// `swings` has the index of each abrupt move.
-pub data Recommendation { plan: Plan, verdict: Verdict, swings: List<Int> }
+pub data Recommendation { plan: Plan, verdict: Verdict, swings: List<Swing> }
 
 pub data Study { verdicts: List<Verdict>, recommendation: Recommendation? }
 
@@ -15,8 +13,7 @@ pub fn all_setups(job: Job) -> List<Setup> {
   job.spots.flat_map(spot => Way.all.map(way => Setup { spot, way }))
 }
 
-pub fn run(job: Job, moves: [Move], setups: [Setup]) -> Study {
-  converter = Converter.new(job.machine, moves)
+pub fn run(job: Job, converter: Converter, setups: [Setup]) -> Study {
   verdicts = survey.judge(converter, setups)
   swings = Way.all.map(way => converter.swings(way, job.max_swing))
   best = choice.best(verdicts, job.machine.travel, [swings[0].size, swings[1].size])

@@ -2,17 +2,20 @@ import random
 import ./generated
 import ./plain
 import ./positions
+import ./samples
 
 fn expect_plain_answers(sheet: Job, file: Str) {
   (machine, travel) = (sheet.machine, sheet.machine.travel)
   plain_moves = plain.parse(file, sheet.tool_lengths)
-  moves = toolpath.parse(file, sheet.tool_lengths)
-  study = run(sheet, moves, all_setups(sheet))
+  converter = Converter.new(machine, samples.parse(file, sheet))
+  study = run(sheet, converter, all_setups(sheet))
   for verdict in study.verdicts {
     poses = plain.poses(plain_moves, machine, verdict.setup)
     expect travel.rooms(verdict.reach) == plain.rooms(poses, travel)
     expect verdict.offence?.at == plain.first_offence(poses, travel)
-    if verdict.offence is some(offence) { expect offence.pose == poses[offence.at] }
+    if verdict.offence is some(offence) {
+      expect offence.pose == poses[offence.at] and offence.line == plain_moves[offence.at].line
+    }
   }
 
   chosen = study.recommendation else return
@@ -20,10 +23,15 @@ fn expect_plain_answers(sheet: Job, file: Str) {
   drift = chosen.plan.drift
   expect ((drift.tip * 1e6).ceil(), (drift.direction * 1e6).ceil())
     == plain.drift(plain_moves, poses, machine, chosen.plan.setup.spot)
-  expect chosen.swings == plain.swings(poses, sheet.max_swing)
+  expect chosen.swings == plain.swings(poses, sheet.max_swing).map(at => Swing {
+    at,
+    line: plain_moves[at].line,
+    tilts: (poses[at - 1].tilt, poses[at].tilt),
+    turns: (poses[at - 1].turn, poses[at].turn),
+  })
 
   var csv = List<u8>()
-  positions.write(machine, moves, chosen.plan, bytes => csv.extend(bytes))
+  positions.write(converter, chosen.plan.setup, bytes => csv.extend(bytes))
   expect csv.utf8() == plain.csv(plain_moves, poses, machine)
 }
 

@@ -11,13 +11,13 @@ fn span_of(poses: [Pose], axis: Axis) -> Span {
 
 // Converts the whole path, and looks at each axis of each move in turn.
 fn plain_verdict(converter: Converter, setup: Setup) -> Verdict {
-  poses = converter.poses(setup, 0, converter.moves.size)
+  poses = samples.poses(converter, setup)
   reach = Reach { x: span_of(poses, :x), y: span_of(poses, :y), z: span_of(poses, :z) }
   for at, pose in poses {
     for axis in Axis.all {
       limits = converter.machine.travel.of(axis) else continue
       if pose.at(axis) < limits.low or pose.at(axis) > limits.high {
-        return Verdict { setup, reach, offence: Offence { at, pose } }
+        return Verdict { setup, reach, offence: Offence { at, line: at + 2, pose } }
       }
     }
   }
@@ -46,7 +46,7 @@ test "the survey agrees with looking at every pose" (
   spots = [middle, Spot { name: "edge", offset: vec3(150.0, -40.0, 30.0) }]
   setups = spots.flat_map(spot => Way.all.map(way => Setup { spot, way }))
 
-  converter = Converter.new(machine, moves)
+  converter = samples.converter(machine, moves)
   expect judge(converter, setups) == setups.map(setup => plain_verdict(converter, setup))
 }
 
@@ -55,11 +55,11 @@ test "one count beyond a limit is found at the edge of any batch, and a touch is
   var moves = List.filled(9001, samples.move(vec3(246.0, 0.0, 0.0), vec3(0.0, 0.0, 1.0)))
   machine = samples.machine(:a)
   setups = [Setup { spot: middle, way: :positive }]
-  touching = judge(Converter.new(machine, moves), setups)[0]
+  touching = judge(samples.converter(machine, moves), setups)[0]
   expect touching.offence is none and machine.travel.room(touching.reach) == 0
 
   moves[9000].tip.x = 300.0
   moves[at].tip.x = 246.0001
-  offence = judge(Converter.new(machine, moves), setups)[0].offence
+  offence = judge(samples.converter(machine, moves), setups)[0].offence
   expect offence?.at == at and offence?.pose.x == 2_500_001
 }

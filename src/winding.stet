@@ -6,46 +6,6 @@ import ./runs { Runs }
 
 spec fn faces_alike(a: Int, b: Int) -> Bool { (a - b).floor_mod(full_turn) == 0 }
 
-// Says whether the table can face this way without leaving its travel.
-spec fn can_face(travel: Span, angle: Int) -> Bool {
-  travel.low + (angle - travel.low).floor_mod(full_turn) <= travel.high
-}
-
-// Returns C for each move, which faces `offset` counts on from the move's heading.
-pub fn wind(headings: [i32], offset: i32, travel: Span?) -> List<Int> {
-  claim result.size == headings.size
-  claim every at, turn in result { faces_alike(turn, headings[at] + offset) }
-
-  // No move is put beyond C's travel if another winding would have reached it.
-  claim if travel is some(span) {
-    every turn in result {
-      if can_face(span, turn) { span.low <= turn <= span.high }
-    }
-  }
-
-  var turns = List<Int>(), turn = 0
-  turns.reserve(headings.size)
-  for at, heading in headings {
-    invariant if at > 0 { faces_alike(turn, headings[at - 1] + offset) }
-
-    onward = if at == 0 {
-      within_half_turn(Int(heading) + offset)
-    } else {
-      turn + short_step(headings[at - 1], heading)
-    }
-
-    turn = if travel is some(span) and (at == 0 or not span.has(onward)) {
-      longest_lasting(onward, headings[at..], span)
-    } else {
-      onward
-    }
-
-    turns.push(turn)
-  }
-
-  turns
-}
-
 // Leaves an exact half turn as it is, so that a path that rocks to and fro doesn't wind C up.
 fn within_half_turn(angle: Int) -> Int {
   claim faces_alike(result, angle) and -half_turn <= result <= half_turn
@@ -82,31 +42,6 @@ fn turns_that_fit(angle: Int, travel: Span) -> (Int, Int) {
   }
 
   (-(angle - travel.low).floor_div(full_turn), (travel.high - angle).floor_div(full_turn))
-}
-
-// Returns the winding of `start`, which is C for the first of these moves, that can follow the most
-// of them without unwinding. If none is in travel, it returns the nearest one.
-fn longest_lasting(start: Int, headings: [i32], travel: Span) -> Int {
-  claim faces_alike(result, start)
-  claim if can_face(travel, start) { travel.low <= result <= travel.high }
-
-  (first_fewest, first_most) = turns_that_fit(start, travel)
-  if first_fewest > first_most {
-    middle = (Int(travel.low) + travel.high) / 2
-    return middle + within_half_turn(start - middle)
-  }
-
-  var fewest = first_fewest, most = first_most, turn = start
-  for at in 1..headings.size {
-    invariant first_fewest <= fewest <= most <= first_most
-
-    turn += short_step(headings[at - 1], headings[at])
-    (needed, allowed) = turns_that_fit(turn, travel)
-    if max(fewest, needed) > min(most, allowed) { break }
-    (fewest, most) = (max(fewest, needed), min(most, allowed))
-  }
-
-  start + Int(0).clamp(fewest, most) * full_turn
 }
 
 // Returns what to add to each move's course to get C, which faces `offset` counts on from the
