@@ -44,17 +44,13 @@ pub data Span { low: i32, high: i32 } where low <= high
 
 pub fn Span.has(self, position: Int) -> Bool { @low <= position <= @high }
 
-fn Span.room_around(self, used: Span) -> Int { min(Int(used.low) - @low, Int(@high) - used.high) }
+// Returns how close `used` comes to the nearer end, which is less than 0 if it passes that end.
+pub fn Span.room_around(self, used: Span) -> Int {
+  claim every gap: Int {
+    (gap <= result) == (@low + gap <= used.low and used.high + gap <= @high)
+  }
 
-fn Span.joined(self, other: Span) -> Span {
-  Span { low: min(@low, other.low), high: max(@high, other.high) }
-}
-
-// The part of each slide that some moves use.
-pub data Reach { x: Span, y: Span, z: Span }
-
-pub fn Reach.joined(self, other: Reach) -> Reach {
-  Reach { x: @x.joined(other.x), y: @y.joined(other.y), z: @z.joined(other.z) }
+  min(Int(used.low) - @low, Int(@high) - used.high)
 }
 
 // `turn` is none for a rotary table that turns without end.
@@ -85,19 +81,8 @@ pub fn Travel.allows(self, pose: Pose) -> Bool {
   @x.has(pose.x) and @y.has(pose.y) and @z.has(pose.z) and @allows_angles(pose.tilt, pose.turn)
 }
 
-pub fn Travel.allows_angles(self, tilt: i32, turn: Int) -> Bool {
+pub fn Travel.allows_angles(self, tilt: Int, turn: Int) -> Bool {
   @tilt.has(tilt) and (if @turn is some(span) { span.has(turn) } else { true })
-}
-
-// Returns how close X, Y and Z come to their nearer limits. A slide that passes one has less
-// than 0.
-pub fn Travel.rooms(self, reach: Reach) -> [Int; 3] {
-  [@x.room_around(reach.x), @y.room_around(reach.y), @z.room_around(reach.z)]
-}
-
-pub fn Travel.room(self, reach: Reach) -> Int {
-  [x, y, z] = @rooms(reach)
-  min(x, min(y, z))
 }
 
 pub simd fn Travel.allows_all(self, poses: Poses) -> Bool {

@@ -1,6 +1,6 @@
 // Chooses the setup to recommend, and checks it again in full before anyone is told to use it.
 import parallel
-import ./axes { Poses, Reach, Travel }
+import ./axes { Poses }
 import ./batch { Batch }
 import ./convert { Converter, Setup }
 import ./round_trip { Drift }
@@ -8,25 +8,20 @@ import ./slides { Unpacked }
 import ./survey { Verdict }
 
 // Says that each slide stays at least `gap` counts from both of its limits.
-spec fn keeps_clear(reach: Reach, travel: Travel, gap: Int) -> Bool {
-  travel.x.low + gap <= reach.x.low
-    and reach.x.high + gap <= travel.x.high
-    and travel.y.low + gap <= reach.y.low
-    and reach.y.high + gap <= travel.y.high
-    and travel.z.low + gap <= reach.z.low
-    and reach.z.high + gap <= travel.z.high
+spec fn keeps_clear(verdict: Verdict, gap: Int) -> Bool {
+  gap <= verdict.rooms[0] and gap <= verdict.rooms[1] and gap <= verdict.rooms[2]
 }
 
 // The higher rank is better. It has the slides' rooms from least to most, and then fewer swings.
-fn rank(verdict: Verdict, travel: Travel, swing_counts: [Size; 2]) -> (Int, Int, Int, Int) {
-  [x, y, z] = travel.rooms(verdict.reach)
+fn rank(verdict: Verdict, swing_counts: [Size; 2]) -> (Int, Int, Int, Int) {
+  [x, y, z] = verdict.rooms
   (least, most) = (min(x, min(y, z)), max(x, max(y, z)))
   (least, x + y + z - least - most, most, -swing_counts[Int(verdict.setup.way)])
 }
 
 // Returns the index of the best setup that fits, or the first of them if there's a tie.
 // `swing_counts` has a count for each way of tilting.
-pub fn best(verdicts: [Verdict], travel: Travel, swing_counts: [Size; 2]) -> Int? {
+pub fn best(verdicts: [Verdict], swing_counts: [Size; 2]) -> Int? {
   claim (result is none) == every verdict in verdicts { verdict.offence is not none }
   claim if result is some(at) { 0 <= at < verdicts.size and verdicts[at].offence is none }
 
@@ -34,9 +29,7 @@ pub fn best(verdicts: [Verdict], travel: Travel, swing_counts: [Size; 2]) -> Int
   claim if result is some(at) {
     every other in verdicts {
       every gap: Int {
-        if other.offence is none and keeps_clear(other.reach, travel, gap) {
-          keeps_clear(verdicts[at].reach, travel, gap)
-        }
+        if other.offence is none and keeps_clear(other, gap) { keeps_clear(verdicts[at], gap) }
       }
     }
   }
@@ -45,7 +38,7 @@ pub fn best(verdicts: [Verdict], travel: Travel, swing_counts: [Size; 2]) -> Int
   for at, verdict in verdicts {
     if verdict.offence is not none { continue }
     if leader is some(ahead)
-        and rank(verdict, travel, swing_counts) <= rank(verdicts[ahead], travel, swing_counts) {
+        and rank(verdict, swing_counts) <= rank(verdicts[ahead], swing_counts) {
       continue
     }
 

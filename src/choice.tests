@@ -4,16 +4,14 @@ import vectors { Vec3, vec3 }
 import ./axes { Pose }
 import ./job { Spot }
 import ./lean { Way }
-import ./samples { span }
+import ./samples
 import ./survey { Offence }
 
-const travel = samples.machine(:a).travel
 const middle = Spot { name: "middle", offset: Vec3.zero() }
 
 // A setup that fits, with this much room on X, Y and Z.
 fn fitting(x: Int, y: Int, z: Int, way: Way = :positive) -> Verdict {
-  reach = Reach { x: span(0, 250 - x), y: span(y - 200, 0), z: span(-200, -z) }
-  Verdict { setup: Setup { spot: middle, way }, reach, offence: none }
+  Verdict { setup: Setup { spot: middle, way }, rooms: [x, y, z], offence: none }
 }
 
 fn rejected() -> Verdict {
@@ -22,16 +20,16 @@ fn rejected() -> Verdict {
 }
 
 test "the tightest slide decides, among the setups that fit" {
-  expect best([fitting(90, 90, 9), rejected(), fitting(10, 10, 10)], travel, [0, 0]) == 2
-  expect best([rejected(), fitting(0, 0, 0)], travel, [0, 0]) == 1
-  expect best([rejected()], travel, [0, 0]) is none
+  expect best([fitting(90, 90, 9), rejected(), fitting(10, 10, 10)], [0, 0]) == 2
+  expect best([rejected(), fitting(0, 0, 0)], [0, 0]) == 1
+  expect best([rejected()], [0, 0]) is none
 }
 
 test "a tie goes to the other slides, then to fewer swings, then to the first" {
-  expect best([fitting(5, 10, 90), fitting(11, 5, 11)], travel, [0, 0]) == 1
-  expect best([fitting(5, 10, 11), fitting(12, 5, 10, :negative)], travel, [0, 9]) == 1
-  expect best([fitting(5, 6, 7), fitting(7, 6, 5, :negative)], travel, [2, 1]) == 1
-  expect best([fitting(5, 6, 7), fitting(7, 6, 5, :negative)], travel, [1, 1]) == 0
+  expect best([fitting(5, 10, 90), fitting(11, 5, 11)], [0, 0]) == 1
+  expect best([fitting(5, 10, 11), fitting(12, 5, 10, :negative)], [0, 9]) == 1
+  expect best([fitting(5, 6, 7), fitting(7, 6, 5, :negative)], [2, 1]) == 1
+  expect best([fitting(5, 6, 7), fitting(7, 6, 5, :negative)], [1, 1]) == 0
 }
 
 test "there's no plan for a setup that doesn't fit" {

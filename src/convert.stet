@@ -68,31 +68,27 @@ fn Converter.angles(self, batch: Batch, way: Way) -> Poses {
   poses
 }
 
-// Returns the index of the first batch that has a table angle beyond its travel.
-pub fn Converter.first_bad_angles(self, way: Way) -> Int? {
-  travel = @machine.travel
-  parallel.find_where(@path.batches, batch => {
-    (tilt, turn) = (batch.outline(:tilt), batch.outline(:turn))
-    is_clear = travel.tilt.has(way.sign * tilt.floor())
-      and travel.tilt.has(way.sign * tilt.ceiling())
-      and (if travel.turn is some(span) {
-        base = batch.course + @shifts[Int(way)].at(batch.start)
-        @shifts[Int(way)].is_steady(batch.start, batch.end())
-          and span.has(base + turn.floor())
-          and span.has(base + turn.ceiling())
-      } else {
-        true
-      })
+// Returns the index of the first batch that has a table angle beyond its travel, for each way.
+pub fn Converter.first_bad_angles(self) -> List<Int?> {
+  Way.all.map(way => parallel.find_where(@path.batches, batch => not @do_angles_fit(batch, way)))
+}
 
-    if is_clear { return false }
+fn Converter.do_angles_fit(self, batch: Batch, way: Way) -> Bool {
+  (travel, shifts) = (@machine.travel, @shifts[Int(way)])
+  (tilt, turn) = (batch.outline(:tilt), batch.outline(:turn))
+  base = batch.course + shifts.at(batch.start)
+  if shifts.is_steady(batch.start, batch.end())
+      and travel.allows_angles(way.sign * tilt.floor(), base + turn.floor())
+      and travel.allows_angles(way.sign * tilt.ceiling(), base + turn.ceiling()) {
+    return true
+  }
 
-    poses = @angles(batch, way)
-    for at in 0..batch.size {
-      if not travel.allows_angles(poses.tilt[at], poses.turn[at]) { return true }
-    }
+  poses = @angles(batch, way)
+  for at in 0..batch.size {
+    if not travel.allows_angles(poses.tilt[at], poses.turn[at]) { return false }
+  }
 
-    false
-  })
+  true
 }
 
 // An abrupt move, by its index in the path, with the angles before and after it.

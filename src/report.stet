@@ -9,15 +9,15 @@ import ./survey { Offence, Verdict }
 pub fn text(job: Job, study: Study) -> Text {
   setups = setup_table(job.machine, study)
   chosen = study.recommendation else return "No setup fits.\n\n{setups}"
-  [headline(job.machine, chosen), setups, swing_list(job, chosen)].join("\n")
+  [headline(chosen), setups, swing_list(job, chosen)].join("\n")
 }
 
-fn headline(machine: Machine, chosen: Recommendation) -> Text {
+fn headline(chosen: Recommendation) -> Text {
   setup = chosen.plan.setup
   drift = chosen.plan.drift
   """
     Clamp the part at {setup.spot.name}, and use {setup.way.name} tilt.
-    Every path point is within travel, and the slides have {counts_text(machine.travel.room(chosen.verdict.reach))} to spare.
+    Every path point is within travel, and the slides have {counts_text(chosen.verdict.room())} to spare.
     Converted back, the tip is within {drift_text(drift.tip)} of the path (tolerance {tolerance.tip}),
     and the direction within {drift_text(drift.direction)} degrees (tolerance {tolerance.direction}).
 
@@ -29,7 +29,7 @@ fn drift_text(drift: F64) -> Text { (round_trip.millionths(drift) / 1e6).to_fixe
 fn setup_table(machine: Machine, study: Study) -> Text {
   var rows: List<List<Text>> = [["Spot", "Tilt", "X room", "Y room", "Z room", "Verdict"]]
   for verdict in study.verdicts {
-    [x, y, z] = machine.travel.rooms(verdict.reach)
+    [x, y, z] = verdict.rooms
     outcome = if verdict.offence is some(offence) {
       rejection(machine, offence)
     } else if study.recommendation?.plan.setup == verdict.setup {

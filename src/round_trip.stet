@@ -53,10 +53,11 @@ fn rotations(machine: Machine, pose: Pose) -> (Rotation, Rotation) {
 fn tip_drift(machine: Machine, spot: Spot, moves: Unpacked, poses: Poses, at: Int) -> F64 {
   pose = poses.at(at)
   (tilt, turn) = rotations(machine, pose)
-  on_machine = vec3(in_units(pose.x), in_units(pose.y), in_units(pose.z) - moves.tool_length[at])
+  on_machine =
+    vec3(in_units(pose.x), in_units(pose.y), in_units(pose.z) - moves.frames.tool_length[at])
   on_cradle = machine.tilt_pivot + tilt.apply(on_machine - machine.tilt_pivot)
   on_part = turn.apply(on_cradle - machine.turn_pivot) - spot.offset
-  tip = vec3(moves.tips[0][at], moves.tips[1][at], moves.tips[2][at])
+  tip = vec3(moves.frames.tips[0][at], moves.frames.tips[1][at], moves.frames.tips[2][at])
   (on_part - machine.tilt_axis.from_b_table(tip)).length()
 }
 

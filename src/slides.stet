@@ -3,22 +3,66 @@
 // The slides are worked out from the table's angles as they were rounded, so that rounding an angle
 // doesn't move the cutter's tip, however far the part is from the pivots.
 import vectors { Vec3, vec3 }
-import ./axes { Poses, Reach, Span, counts_per_unit, full_turn }
-import ./batch { Batch, Tips }
+import ./axes { Poses, counts_per_unit, full_turn }
+import ./batch { Batch }
 import ./job { Machine, Spot, TiltAxis }
 import ./lean { Way }
 import ./packed { Column, batch_size }
 import ./trig
 
-// What's the same about a batch's moves in every setup, in a B table's coordinates. It takes 18 KB,
-// so it stays in the fastest cache while each setup goes over it.
+// What's the same about some moves in every setup, in a B table's coordinates.
+pub type Frames<n> {
+  pub readonly tips: [[F64; n]; 3] = [[0.0; n]; 3],
+  pub readonly tool_length: [F64; n] = [0.0; n],
+  pub readonly tilt_sine: [F64; n] = [0.0; n],
+  pub readonly tilt_cosine: [F64; n] = [0.0; n],
+  pub readonly heading_sine: [F64; n] = [0.0; n],
+  pub readonly heading_cosine: [F64; n] = [0.0; n],
+}
+
+pub fn Frames.new<n>() -> Frames<n> { Frames {} }
+
+// `turns` are measured from `first_heading`.
+inline fn Frames.set_angles<n>(edit self, tilts: [i32; n], turns: [i32; n], first_heading: i32) {
+  for at in 0..n {
+    (@tilt_sine[at], @tilt_cosine[at]) = trig.sine_and_cosine(F64(tilts[at]))
+  }
+
+  for at in 0..n {
+    turn = F64(first_heading) + F64(turns[at])
+    heading = turn.mul_add(1.0 / F64(full_turn), 0.5).floor().mul_add(-F64(full_turn), turn)
+    (@heading_sine[at], @heading_cosine[at]) = trig.sine_and_cosine(heading)
+  }
+}
+
+// Takes every `spacing`th move of a batch.
+pub inline fn Frames.sample<n>(edit self, all: Frames<batch_size>, spacing: Int) {
+  for at in 0..n {
+    from = at * spacing
+    for axis in 0..3 { @tips[axis][at] = all.tips[axis][from] }
+    @tool_length[at] = all.tool_length[from]
+    (@tilt_sine[at], @tilt_cosine[at]) = (all.tilt_sine[from], all.tilt_cosine[from])
+    (@heading_sine[at], @heading_cosine[at]) = (all.heading_sine[from], all.heading_cosine[from])
+  }
+}
+
+// Returns a batch's first and last moves, with their tips rounded to counts and without their
+// tools.
+pub inline fn ends_of(batch: Batch) -> Frames<2> {
+  var ends = Frames<2> {}
+  for axis, outline in [batch.outline(:x), batch.outline(:y), batch.outline(:z)] {
+    per_count = 1.0 / F64(counts_per_unit)
+    ends.tips[axis] = [F64(outline.first) * per_count, F64(outline.last) * per_count]
+  }
+
+  (tilt, turn) = (batch.outline(:tilt), batch.outline(:turn))
+  ends.set_angles([tilt.first, tilt.last], [turn.first, turn.last], batch.first_heading)
+  ends
+}
+
+// A batch takes 18 KB like this, so it stays in the fastest cache while each setup goes over it.
 pub type Unpacked {
-  pub readonly tips: Tips = [[0.0; batch_size]; 3],
-  pub readonly tool_length: Column<F64> = [0.0; batch_size],
-  pub readonly tilt_sine: Column<F64> = [0.0; batch_size],
-  pub readonly tilt_cosine: Column<F64> = [0.0; batch_size],
-  pub readonly heading_sine: Column<F64> = [0.0; batch_size],
-  pub readonly heading_cosine: Column<F64> = [0.0; batch_size],
+  pub readonly frames: Frames<batch_size> = Frames {},
   pub readonly tilts: Column<i32> = [0; batch_size],
   pub readonly turns: Column<i32> = [0; batch_size],
 }
@@ -26,19 +70,11 @@ pub type Unpacked {
 pub fn Unpacked.new() -> Unpacked { Unpacked {} }
 
 pub simd fn Unpacked.load(edit self, batch: Batch) {
-  batch.unpack_tips(edit @tips)
+  batch.unpack_tips(edit @frames.tips)
   batch.unpack(:tilt, edit @tilts)
   batch.unpack(:turn, edit @turns)
-  batch.tool_lengths.fill(0, edit @tool_length)
-  for at in 0..batch_size {
-    (@tilt_sine[at], @tilt_cosine[at]) = trig.sine_and_cosine(F64(@tilts[at]))
-  }
-
-  for at in 0..batch_size {
-    turn = F64(batch.first_heading) + F64(@turns[at])
-    heading = turn.mul_add(1.0 / F64(full_turn), 0.5).floor().mul_add(-F64(full_turn), turn)
-    (@heading_sine[at], @heading_cosine[at]) = trig.sine_and_cosine(heading)
-  }
+  batch.tool_lengths.fill(0, edit @frames.tool_length)
+  @frames.set_angles(@tilts, @turns, batch.first_heading)
 }
 
 // What's the same about a setup in every move, in a B table's coordinates.
@@ -64,8 +100,8 @@ pub fn Placement.new(machine: Machine, spot: Spot, way: Way) -> Placement {
 
 // Returns where the spindle's nose has to be. An axis's angle is how far the cutter turns as the
 // part sees it, so the table itself turns the other way.
-inline fn Unpacked.nose(self, at: Int, placement: Placement) -> Vec3<F64> {
-  require 0 <= at < batch_size
+pub inline fn Frames.nose<n>(self, at: Int, placement: Placement) -> Vec3<F64> {
+  require 0 <= at < n
 
   Placement { sign, spot, tilt_pivot, turn_pivot, .. } = placement
 
@@ -93,51 +129,7 @@ inline fn Placement.in_counts(self, nose: Vec3<F64>) -> [i32; 3] {
 // Sets the three slides for each of the batch's moves.
 pub simd fn Unpacked.place(self, placement: Placement, edit poses: Poses) {
   for at in 0..batch_size {
-    counts = placement.in_counts(@nose(at, placement))
+    counts = placement.in_counts(@frames.nose(at, placement))
     (poses.x[at], poses.y[at], poses.z[at]) = (counts[0], counts[1], counts[2])
   }
 }
-
-const lanes = 4
-
-// Returns the extremes of what `place` would give. Rounding keeps numbers in order, so only the
-// extremes have to be rounded, and nothing is stored.
-pub simd fn Unpacked.reach(self, placement: Placement) -> Reach {
-  var lows = [[F64.infinity(); lanes]; 3], highs = [[-F64.infinity(); lanes]; 3]
-  for start in 0..batch_size by lanes {
-    var noses = [[0.0; lanes]; 3]
-    for k in 0..lanes {
-      nose = @nose(start + k, placement)
-      (noses[0][k], noses[1][k], noses[2][k]) = (nose.x, nose.y, nose.z)
-    }
-
-    for slide in 0..3 {
-      for k in 0..lanes {
-        lows[slide][k] = lower(noses[slide][k], lows[slide][k])
-        highs[slide][k] = higher(noses[slide][k], highs[slide][k])
-      }
-    }
-  }
-
-  // On an A table one slide is negated, so either corner may have its low end.
-  near = placement.in_counts(vec3(lowest(lows[0]), lowest(lows[1]), lowest(lows[2])))
-  far = placement.in_counts(vec3(highest(highs[0]), highest(highs[1]), highest(highs[2])))
-  Reach { x: between(near[0], far[0]), y: between(near[1], far[1]), z: between(near[2], far[2]) }
-}
-
-// Each is one instruction, unlike `min` and `max`, which also look for NaNs.
-inline fn lower(a: F64, b: F64) -> F64 {
-  if a < b { a } else { b }
-}
-
-inline fn higher(a: F64, b: F64) -> F64 {
-  if a > b { a } else { b }
-}
-
-inline fn lowest(row: [F64; lanes]) -> F64 { lower(lower(row[0], row[1]), lower(row[2], row[3])) }
-
-inline fn highest(row: [F64; lanes]) -> F64 {
-  higher(higher(row[0], row[1]), higher(row[2], row[3]))
-}
-
-inline fn between(a: i32, b: i32) -> Span { Span { low: min(a, b), high: max(a, b) } }

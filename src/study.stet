@@ -16,7 +16,7 @@ pub fn all_setups(job: Job) -> List<Setup> {
 pub fn run(job: Job, converter: Converter, setups: [Setup]) -> Study {
   verdicts = survey.judge(converter, setups)
   swings = Way.all.map(way => converter.swings(way, job.max_swing))
-  best = choice.best(verdicts, job.machine.travel, [swings[0].size, swings[1].size])
+  best = choice.best(verdicts, [swings[0].size, swings[1].size])
   recommendation = best.map(at => Recommendation {
     plan: Plan.checked(converter, verdicts[at].setup),
     verdict: verdicts[at],

@@ -11,7 +11,7 @@ fn expect_plain_answers(sheet: Job, file: Str) {
   study = run(sheet, converter, all_setups(sheet))
   for verdict in study.verdicts {
     poses = plain.poses(plain_moves, machine, verdict.setup)
-    expect travel.rooms(verdict.reach) == plain.rooms(poses, travel)
+    expect verdict.rooms == plain.rooms(poses, travel)
     expect verdict.offence?.at == plain.first_offence(poses, travel)
     if verdict.offence is some(offence) {
       expect offence.pose == poses[offence.at] and offence.line == plain_moves[offence.at].line

@@ -1,65 +1,75 @@
-// Judges every setup against the machine's travel, in one pass over the path.
+// Judges every setup against the machine's travel.
+//
+// Few moves matter to a slide: only those that leave it less room than any seen so far, and the
+// first that's beyond its travel. So each batch goes through three looks, each closer than the
+// last:
+// 1. Its two ends and its outlines, for 16 setups at once, without unpacking it.
+// 2. Every 17th move, for each slide that the first look couldn't clear.
+// 3. The exact positions, around the moves that the second couldn't clear.
+import masks
 import parallel
-import ./axes { Pose, Poses, Reach }
+import ./axes { Pose, Poses, Span, counts_per_unit }
 import ./batch { Batch }
 import ./convert { Converter, Setup }
-import ./lean { Way }
-import ./slides { Placement, Unpacked }
+import ./extremes
+import ./job { Machine }
+import ./packed { batch_size }
+import ./slack { Slack }
+import ./slides { Frames, Placement, Unpacked }
+import ./trig
 
 // The first move that's beyond a limit, by its index in the path.
 pub data Offence { at: Int, line: Int, pose: Pose }
 
-// `reach` covers the whole path, even after an offence.
-pub data Verdict { setup: Setup, reach: Reach, offence: Offence? }
+// `rooms` says how close X, Y and Z come to their nearer limits, over the whole path and even after
+// an offence. A slide that passes one has less than 0.
+pub data Verdict { setup: Setup, rooms: [Int; 3], offence: Offence? }
 
-// What a stretch of the path showed about one setup.
-data Tally { reach: Reach, first_bad_batch: Int? }
+pub fn Verdict.room(self) -> Int { min(@rooms[0], min(@rooms[1], @rooms[2])) }
 
-// Adds what the next stretch of the path showed. The list is empty until there has been one.
-fn add_stretch(edit tallies: List<Tally>, take later: List<Tally>) {
-  if tallies.is_empty() {
-    tallies = later
-    return
-  }
+// What some batches have shown about one setup. `first_bad` is the index of the first that has an
+// offence, or else the number of batches.
+data Tally { rooms: [Int; 3] = [Int.max_value(); 3], first_bad: Int }
 
-  for at, next in later {
-    tallies[at] = Tally {
-      reach: tallies[at].reach.joined(next.reach),
-      first_bad_batch: tallies[at].first_bad_batch else next.first_bad_batch,
-    }
-  }
+fn Tally.add(edit self, other: Tally) {
+  for axis in 0..3 { @rooms[axis] = min(@rooms[axis], other.rooms[axis]) }
+  @first_bad = min(@first_bad, other.first_bad)
 }
+
+// Sweeps over samples of the path find nearly the least room, which lets the last sweep clear
+// nearly every batch. The strides are primes so as not to keep step with a path's laps.
+const strides = [4093, 251, 13, 1]
+const batches_per_part = 256
 
 pub fn judge(converter: Converter, setups: [Setup]) -> List<Verdict> {
+  batches = converter.path.batches[..]
   placements = setups.map(setup => converter.placement(setup))
-  tallies = parallel.fold(
-    converter.path.batches.size,
-    32,
-    List<Tally>(),
-    (edit so_far, n) => add_stretch(edit so_far, tally_batch(converter, n, placements)),
-    (edit so_far, take part) => add_stretch(edit so_far, part),
-  )
+  bad_angles = converter.first_bad_angles()
+  var tallies =
+    setups.map(setup => Tally { first_bad: bad_angles[Int(setup.way)] else batches.size })
+  for stride in strides {
+    if stride > batches.size { continue }
 
-  bad_angles = Way.all.map(way => converter.first_bad_angles(way))
-  List.filled_by(setups.size, at => {
-    bad = [tallies[at].first_bad_batch, bad_angles[Int(setups[at].way)]].filter_map(n => n).min()
-    Verdict {
-      setup: setups[at],
-      reach: tallies[at].reach,
-      offence: bad.map(n => offence_in(converter, placements[at], converter.path.batches[n])),
-    }
-  })
-}
+    known = Sweep.new(converter.machine, placements, tallies)
+    length = stride * batches_per_part
+    tallies = parallel.fold(
+      batches.size.ceil_div(length),
+      64,
+      tallies,
+      (edit so_far, part) => {
+        var sweep = copy known
+        sweep.run(batches, part * length, min((part + 1) * length, batches.size), stride)
+        for at, tally in sweep.tallies { so_far[at].add(tally) }
+      },
+      (edit so_far, take later) => for at, tally in later { so_far[at].add(tally) },
+    )
+  }
 
-fn tally_batch(converter: Converter, n: Int, placements: [Placement]) -> List<Tally> {
-  var unpacked = Unpacked.new()
-  unpacked.load(converter.path.batches[n])
-  placements.map(placement => {
-    reach = unpacked.reach(placement)
-    Tally {
-      reach,
-      first_bad_batch: if converter.machine.travel.room(reach) >= 0 { none } else { n },
-    }
+  parallel.filled_by(setups.size, at => Verdict {
+    setup: setups[at],
+    rooms: tallies[at].rooms,
+    offence: batches.get(tallies[at].first_bad)
+      .map(batch => offence_in(converter, placements[at], batch)),
   })
 }
 
@@ -69,4 +79,209 @@ fn offence_in(converter: Converter, placement: Placement, batch: Batch) -> Offen
   at = converter.machine.travel.first_beyond(List.filled_by(batch.size, n => poses.at(n)))
     else panic("a batch's extremes are beyond a limit, so one of its moves is")
   Offence { at: batch.start + at, line: batch.line(at), pose: poses.at(at) }
+}
+
+// One of a B table's slides. It's the machine's slide number `axis`, times `sign`. `middle` and
+// `half` describe its travel in units.
+data Slide { axis: Int, sign: F64, travel: Span, middle: F64, half: F64 }
+
+fn slides_of(machine: Machine) -> [Slide; 3] {
+  travel = machine.travel
+  (x, y, z) =
+    (Slide.new(0, 1.0, travel.x), Slide.new(1, 1.0, travel.y), Slide.new(2, 1.0, travel.z))
+  if machine.tilt_axis is :a { [Slide.new(1, -1.0, travel.y), x, z] } else { [x, y, z] }
+}
+
+fn Slide.new(axis: Int, sign: F64, travel: Span) -> Slide {
+  (low, high) = (in_units(travel.low), in_units(travel.high))
+  Slide { axis, sign, travel, middle: sign * (low + high) / 2.0, half: (high - low) / 2.0 }
+}
+
+fn in_units(counts: Int) -> F64 { F64(counts) * (1.0 / F64(counts_per_unit)) }
+
+// Returns the room that's left by positions from `low` to `high`. Rounding keeps numbers in order,
+// so only those two have to be rounded.
+inline fn Slide.room(self, low: F64, high: F64) -> Int {
+  a = trig.nearest_count(@sign * low * F64(counts_per_unit))
+  b = trig.nearest_count(@sign * high * F64(counts_per_unit))
+  @travel.room_around(Span { low: min(a, b), high: max(a, b) })
+}
+
+const group_size = 16
+
+type Lanes = [F32; group_size]
+
+// A lane for each of 16 setups. `reached` is how far each slide is known to go from the middle of
+// its travel. A spare lane has reached so far that it never needs a closer look.
+data Group {
+  sign: Lanes = [0.0; group_size],
+  x: Lanes = [0.0; group_size],
+  y: Lanes = [0.0; group_size],
+  above: Lanes = [0.0; group_size],
+  radius: Lanes = [0.0; group_size],
+  arm: Lanes = [0.0; group_size],
+  reached: [Lanes; 3] = [[F32.infinity(); group_size]; 3],
+  first_bad: [i32; group_size] = [0; group_size],
+}
+
+// `scale` is at least any sum of the job's lengths that the first look works with.
+type Sweep {
+  slides: [Slide; 3],
+  placements: [Placement],
+  groups: List<Group>,
+  tallies: List<Tally>,
+  scale: F64,
+}
+
+fn Sweep.new(machine: Machine, placements: [Placement], tallies: [Tally]) -> Sweep {
+  slides = slides_of(machine)
+  var groups = List.filled(placements.size.ceil_div(group_size), Group {}), longest_arm = 0.0
+  for at, placement in placements {
+    (k, spot, pivots) =
+      (at % group_size, placement.spot, placement.turn_pivot - placement.tilt_pivot)
+    (radius, above) = (spot.xy().length(), spot.z + pivots.z)
+    arm = radius + above.abs() + pivots.x.abs()
+    longest_arm = max(longest_arm, arm)
+
+    edit group = groups[at / group_size]
+    (group.sign[k], group.x[k], group.y[k]) = (F32(placement.sign), F32(spot.x), F32(spot.y))
+    (group.above[k], group.radius[k], group.arm[k]) = (F32(above), F32(radius), F32(arm))
+    group.first_bad[k] = i32(tallies[at].first_bad)
+    for n, slide in slides {
+      group.reached[n][k] = F32(slide.half - in_units(tallies[at].rooms[slide.axis]))
+    }
+  }
+
+  pivots = machine.tilt_pivot.length() + machine.turn_pivot.length()
+  scale = longest_arm + pivots + slides.sum(slide => slide.middle.abs())
+  Sweep { slides, placements, groups, tallies: copy tallies, scale }
+}
+
+const node_count = 16
+const node_spacing = (batch_size - 1) / (node_count - 1)
+
+simd fn Sweep.run(edit self, batches: [Batch], start: Int, end: Int, stride: Int) {
+  var unpacked = Unpacked.new(), nodes = Frames<node_count>.new()
+  var doubts = List.filled(@groups.size, [u16(0); 3])
+  for n in start..end by stride {
+    batch = batches[n]
+    if not @glance(batch, i32(n), edit doubts) { continue }
+
+    unpacked.load(batch)
+    nodes.sample(unpacked.frames, node_spacing)
+    near = slack.within(batch, node_spacing)
+    @look_closer(0, doubts, n, nodes, near, unpacked.frames)
+    @look_closer(1, doubts, n, nodes, near, unpacked.frames)
+    @look_closer(2, doubts, n, nodes, near, unpacked.frames)
+  }
+}
+
+// An F32 is good to 6e-8 of its size, and the first look takes about a dozen steps.
+const rounding_share = 2e-6
+
+// The first look. Sets a bit for each slide of each setup that the batch may matter to, and returns
+// whether there are any.
+inline fn Sweep.glance(self, batch: Batch, index: i32, edit doubts: [[u16; 3]]) -> Bool {
+  require doubts.size == @groups.size
+
+  ends = slides.ends_of(batch)
+  Placement { tilt_pivot, turn_pivot, .. } = @placements[0]
+  far = slack.across(batch)
+  size = @scale + batch.tool_lengths.first + ends.tips.sum(pair => pair[0].abs() + pair[1].abs())
+  fixed = F32(far.fixed + rounding_share * (size + far.fixed))
+  per_radius = F32(far.per_radius * (1.0 + rounding_share))
+  per_arm = F32(far.per_arm * (1.0 + rounding_share))
+
+  // Each slide is measured from the middle of its travel.
+  aside = F32(turn_pivot.x - tilt_pivot.x)
+  base_x = F32(tilt_pivot.x - @slides[0].middle)
+  base_y = F32(turn_pivot.y - @slides[1].middle)
+  base_z = F32(tilt_pivot.z + batch.tool_lengths.first - @slides[2].middle)
+
+  var any: u16 = 0
+  for at, group in @groups {
+    var reach = [[F32(0); group_size]; 3]
+    for end in 0..2 {
+      (tilt_sine, cosine) = (F32(ends.tilt_sine[end]), F32(ends.tilt_cosine[end]))
+      (heading_sine, heading_cosine) = (F32(ends.heading_sine[end]), F32(ends.heading_cosine[end]))
+      for k in 0..group_size {
+        (x, y, sign) =
+          (F32(ends.tips[0][end]) + group.x[k], F32(ends.tips[1][end]) + group.y[k], group.sign[k])
+        across = sign.mul_add(x.mul_add(heading_cosine, y * heading_sine), aside)
+        (above, sine) = (F32(ends.tips[2][end]) + group.above[k], sign * tilt_sine)
+        nose = [
+          across.mul_add(cosine, above.mul_add(-sine, base_x)).abs(),
+          sign.mul_add(y.mul_add(heading_cosine, -x * heading_sine), base_y).abs(),
+          across.mul_add(sine, above.mul_add(cosine, base_z)).abs(),
+        ]
+
+        for n in 0..3 {
+          reach[n][k] = if end == 1 and reach[n][k] > nose[n] { reach[n][k] } else { nose[n] }
+        }
+      }
+    }
+
+    for n in 0..3 {
+      half = F32(@slides[n].half)
+      doubts[at][n] = masks.bitmask_x16(k => {
+        margin = group.arm[k].mul_add(per_arm, group.radius[k].mul_add(per_radius, fixed))
+        reach[n][k] + margin > group.harmless(n, k, half, index)
+      })
+
+      any |= doubts[at][n]
+    }
+  }
+
+  any != 0
+}
+
+// How far a slide may go from its middle in this batch without changing a setup's verdict.
+inline fn Group.harmless(self, slide: Int, k: Int, half: F32, index: i32) -> F32 {
+  reached = @reached[slide][k]
+  if (index < @first_bad[k]) & (half < reached) { half } else { reached }
+}
+
+// The second and third looks, for one slide.
+inline fn Sweep.look_closer(
+  edit self,
+  n: Int,
+  doubts: [[u16; 3]],
+  index: Int,
+  nodes: Frames<node_count>,
+  near: Slack,
+  frames: Frames<batch_size>,
+) {
+  slide = @slides[n]
+  for at, edit group in @groups {
+    var left = u64(doubts[at][n])
+    while left != 0 {
+      k = masks.first_set_bit(left)
+      left = masks.clear_first_set_bit(left)
+      placement = @placements[at * group_size + k]
+
+      margin =
+        near.fixed + near.per_radius * F64(group.radius[k]) + near.per_arm * F64(group.arm[k])
+      harmless = F64(group.harmless(n, k, F32(slide.half), i32(index)))
+      limit = harmless - margin - rounding_share * (harmless.abs() + margin)
+      doubtful = masks.bitmask_x16(
+        node => (nodes.nose(node, placement).component(n) - slide.middle).abs() > limit
+      )
+      if doubtful == 0 { continue }
+
+      from = max(doubtful.trailing_zeros() - 1, 0) * node_spacing
+      to = min(doubtful.bit_width() * node_spacing + 1, batch_size)
+      (low, high) = extremes.between(from, to, move => frames.nose(move, placement).component(n))
+      room = slide.room(low, high)
+
+      edit tally = @tallies[at * group_size + k]
+      if room < tally.rooms[slide.axis] {
+        tally.rooms[slide.axis] = room
+        group.reached[n][k] = F32(slide.half - in_units(room))
+      }
+
+      if room < 0 and index < tally.first_bad {
+        (tally.first_bad, group.first_bad[k]) = (index, i32(index))
+      }
+    }
+  }
 }

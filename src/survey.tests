@@ -1,28 +1,17 @@
 import random
 import vectors { Vec3, vec3 }
-import ./axes { Axis, Span }
 import ./job { Spot, TiltAxis }
+import ./lean { Way }
+import ./plain
 import ./samples
-
-fn span_of(poses: [Pose], axis: Axis) -> Span {
-  positions = poses.map(pose => i32(pose.at(axis))).sorted()
-  Span { low: positions[0], high: positions[positions.size - 1] }
-}
 
 // Converts the whole path, and looks at each axis of each move in turn.
 fn plain_verdict(converter: Converter, setup: Setup) -> Verdict {
   poses = samples.poses(converter, setup)
-  reach = Reach { x: span_of(poses, :x), y: span_of(poses, :y), z: span_of(poses, :z) }
-  for at, pose in poses {
-    for axis in Axis.all {
-      limits = converter.machine.travel.of(axis) else continue
-      if pose.at(axis) < limits.low or pose.at(axis) > limits.high {
-        return Verdict { setup, reach, offence: Offence { at, line: at + 2, pose } }
-      }
-    }
-  }
-
-  Verdict { setup, reach, offence: none }
+  travel = converter.machine.travel
+  offence =
+    plain.first_offence(poses, travel).map(at => Offence { at, line: at + 2, pose: poses[at] })
+  Verdict { setup, rooms: plain.rooms(poses, travel), offence }
 }
 
 const middle = Spot { name: "middle", offset: Vec3.zero() }
@@ -56,10 +45,36 @@ test "one count beyond a limit is found at the edge of any batch, and a touch is
   machine = samples.machine(:a)
   setups = [Setup { spot: middle, way: :positive }]
   touching = judge(samples.converter(machine, moves), setups)[0]
-  expect touching.offence is none and machine.travel.room(touching.reach) == 0
+  expect touching.offence is none and touching.room() == 0
 
   moves[9000].tip.x = 300.0
   moves[at].tip.x = 246.0001
   offence = judge(samples.converter(machine, moves), setups)[0].offence
   expect offence?.at == at and offence?.pose.x == 2_500_001
+}
+
+type Twist = Int where -20 <= it <= 20
+
+test "on a long smooth path, the batches that it skips hide nothing" (
+  seed: u32,
+  tilt_axis: TiltAxis,
+  twist: Twist,
+) {
+  // A dent of a few counts in a path that repeats itself is the hardest thing to see.
+  var rng = random.new(seed), machine = samples.machine(tilt_axis)
+  machine.travel.turn = none
+  (lean, sway, dent) = (rng.float(), rng.float() / 4.0, rng.below(3600))
+  moves = List.filled_by(3600, n => {
+    (around, tilt) = (F64(n * twist) / 4000.0, lean + sway * (F64(n) / 300.0).sin())
+    direction = vec3(tilt.sin() * around.cos(), tilt.sin() * around.sin(), tilt.cos())
+    samples.move(direction.scale(if n == dent { 60.001 } else { 60.0 }), direction)
+  })
+
+  converter = samples.converter(machine, moves)
+  setups = List.filled_by(18, n => {
+    offset = vec3(rng.float() - 0.5, rng.float() - 0.5, rng.float() / 4.0).scale(F64(n * 20))
+    Setup { spot: Spot { name: "{n}", offset }, way: Way.all[n % 2] }
+  })
+
+  expect judge(converter, setups) == setups.map(setup => plain_verdict(converter, setup))
 }
