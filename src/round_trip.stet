@@ -1,6 +1,8 @@
 // Converts axis positions back into a cutter's position and direction, to check the conversion.
 //
-// This is meant to be plain. It uses the library's sines, and none of the conversion's geometry.
+// Vector code estimates the drift of every move. Where an estimate is too rough to say what should
+// be reported, plain code decides, which uses the library's sines and none of the conversion's
+// geometry.
 import vectors { Vec3, vec3 }
 import ./axes { Pose, Poses, counts_per_unit, full_turn }
 import ./batch { Batch }
@@ -9,7 +11,8 @@ import ./extremes
 import ./job { Machine, Spot }
 import ./lean { Angles, Directions, Way }
 import ./packed { batch_size }
-import ./slides { Unpacked }
+import ./runs { Runs }
+import ./slides { Frames, Placement, Unpacked }
 import ./trig
 
 // How far from the path some poses put the cutter, in units of length and in degrees.
@@ -77,24 +80,75 @@ pub fn Drift.include(
   moves: Unpacked,
   poses: Poses,
 ) {
-  for at in 0..batch.size {
-    @tip = max(@tip, tip_drift(machine, setup.spot, moves, poses, at))
-  }
+  estimate = estimate_tip_drift(Placement.new(machine, setup.spot, setup.way), moves.frames, poses)
+  @tip = refined(@tip, estimate, tip_error, () => {
+    var worst = 0.0
+    for at in 0..batch.size {
+      worst = max(worst, tip_drift(machine, setup.spot, moves, poses, at))
+    }
+
+    worst
+  })
+
+  @direction = refined(@direction, batch.direction_drift, direction_error, () => {
+    directions =
+      batch.directions else panic("a batch keeps its directions if its estimate is rough")
+    worst_direction_drift(machine, directions.value, poses, batch.size)
+  })
 
   if not has_measured_angles(poses, setup.way, batch, moves) { @direction = F64.infinity() }
+}
 
-  directions = batch.directions else {
-    @direction = max(@direction, batch.direction_drift)
-    return
-  }
+// Returns the worst drift so far, after a batch.
+inline fn refined(so_far: F64, estimate: F64, error: F64, plain_drift: fn() -> F64) -> F64 {
+  could_matter = millionths(estimate + error) > millionths(so_far)
+  max(so_far, if could_matter and is_rough(estimate, error) { plain_drift() } else { estimate })
+}
 
+fn worst_direction_drift(
+  machine: Machine,
+  directions: Runs<Vec3<F64>>,
+  poses: Poses,
+  size: Int,
+) -> F64 {
+  var worst = 0.0
   var before: (Vec3<F64>, Int)? = none
-  for at in 0..batch.size {
-    direction = directions.value.at(at)
+  for at in 0..size {
+    direction = directions.at(at)
     if before == (direction, poses.turn[at]) { continue }
     before = (direction, poses.turn[at])
-    @direction = max(@direction, direction_drift(machine, direction, poses.at(at)))
+    worst = max(worst, direction_drift(machine, direction, poses.at(at)))
   }
+
+  worst
+}
+
+// Undoes the tilt and then the turn, for each of a batch's poses.
+simd fn estimate_tip_drift(placement: Placement, frames: Frames<batch_size>, poses: Poses) -> F64 {
+  Placement { sign, spot, tilt_pivot, turn_pivot, .. } = placement
+  between_pivots = turn_pivot - tilt_pivot
+  extremes
+    .highest(at => {
+      counts =
+        placement.tilt_axis.as_b_table(vec3(F64(poses.x[at]), F64(poses.y[at]), F64(poses.z[at])))
+      nose = counts.scale(1.0 / F64(counts_per_unit)) - tilt_pivot
+      (above, across) = turned(
+        nose.z - frames.tool_length[at],
+        nose.x,
+        sign * frames.tilt_sine[at],
+        frames.tilt_cosine[at],
+      )
+      on_table = vec3(across, nose.y, above) - between_pivots
+      (x, y) = turned(
+        on_table.x,
+        on_table.y,
+        sign * frames.heading_sine[at],
+        sign * frames.heading_cosine[at],
+      )
+      tip = vec3(frames.tips[0][at], frames.tips[1][at], frames.tips[2][at])
+      (vec3(x, y, on_table.z) - spot - tip).length_squared()
+    })
+    .sqrt()
 }
 
 // The directions were converted back as they were read. That holds for the poses too if they have
@@ -137,13 +191,17 @@ pub simd fn estimate_direction_drift(directions: Directions, angles: Angles) -> 
 // What the report gives for a drift. It rounds up, so that "within" is true.
 pub fn millionths(drift: F64) -> F64 { (drift * 1e6).ceil() }
 
-// An estimate is within about 1e-13 degrees of the plain code's answer, and this allows far more.
+// An estimate is within about 1e-10 of the plain code's answer at the largest lengths, and 1e-13
+// degrees. These allow far more.
+const tip_error = 1e-8
 const direction_error = 1e-11
 
 // Says whether the plain code might report another figure than this estimate's.
-pub fn is_direction_rough(estimate: F64) -> Bool {
-  millionths(estimate - direction_error) != millionths(estimate + direction_error)
+fn is_rough(estimate: F64, error: F64) -> Bool {
+  millionths(estimate - error) != millionths(estimate + error)
 }
+
+pub fn is_direction_rough(estimate: F64) -> Bool { is_rough(estimate, direction_error) }
 
 // Turns a point in a plane, from its first axis toward its second.
 inline fn turned(u: F64, v: F64, sine: F64, cosine: F64) -> (F64, F64) {

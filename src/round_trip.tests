@@ -31,6 +31,19 @@ fn worst_drift(machine: Machine, setup: Setup, moves: [Move], spoil: fn(edit Pos
   drift
 }
 
+fn worst_plain_tip_drift(machine: Machine, setup: Setup, moves: [Move]) -> F64 {
+  converter = samples.converter(machine, moves)
+  var worst = 0.0, unpacked = Unpacked.new(), poses = Poses {}
+  for batch in converter.path.batches {
+    converter.convert(batch, converter.placement(setup), edit unpacked, edit poses)
+    for at in 0..batch.size {
+      worst = max(worst, tip_drift(machine, setup.spot, unpacked, poses, at))
+    }
+  }
+
+  worst
+}
+
 test "converting back gives the path, up to the largest lengths allowed" (
   seed: u32,
   tilt_axis: TiltAxis,
@@ -53,6 +66,12 @@ test "converting back gives the path, up to the largest lengths allowed" (
 
   drift = worst_drift(machine, Setup { spot, way }, moves, (edit _) => {})
   expect drift.tip <= 0.000087 and drift.direction <= 0.000071
+
+  poses = samples.poses(samples.converter(machine, moves), Setup { spot, way })
+  expect (millionths(drift.tip), millionths(drift.direction))
+    == plain.drift(moves, poses, machine, spot)
+  expect (drift.tip - worst_plain_tip_drift(machine, Setup { spot, way }, moves)).abs()
+    < tip_error / 10.0
 }
 
 test "a pose that's two counts off on any axis is noticed" {
