@@ -66,7 +66,7 @@ fn refuse_to_overwrite_input(options: Options) {
 }
 
 fn save_positions(out: Path, converter: Converter, plan: Plan) {
-  io.save_or_print(out, add => positions.write(converter, plan.setup, add)) catch e {
+  positions.save(out, converter, plan.setup) catch e {
     fail Failure.write_failed("the positions weren't saved: {e.unquoted()}")
   }
 }
