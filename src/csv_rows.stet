@@ -18,7 +18,7 @@ const row_room = 128
 // A row has this layout if each of its cells is from `least` to `most`. Each then has the same
 // sign, and the same `base` above its low digits. `sources` says which low digit goes in each
 // byte, where `text` has a '0'. Its other bytes take a 0 from the spare lane.
-pub type Layout {
+type Layout {
   least: Cells = [1; 8],
   most: Cells = [0; 8],
   base: Cells = [0; 8],
@@ -27,23 +27,34 @@ pub type Layout {
   size: Int = 0,
 }
 
-pub fn Layout.new() -> Layout { Layout {} }
+// Some rows. Their text is the first `size` bytes, and the rest are kept for the next rows.
+pub type Page {
+  bytes: List<u8> = [],
+  size: Size = 0,
+  layout: Layout = Layout {},
+  plain_row: List<u8> = [],
+}
 
-pub fn Layout.add_rows(edit self, rows: [Cells], edit out: List<u8>) {
+pub fn Page.new() -> Page { Page {} }
+
+pub fn Page.text(self) -> [u8] { @bytes[..@size] }
+
+pub fn Page.clear(edit self) { @size = 0 }
+
+pub fn Page.add_rows(edit self, rows: [Cells]) {
+  @bytes.grow_to(@size + rows.size * row_room, 0)
   var at = 0
   while at < rows.size {
-    if @fits(rows[at]) {
-      start = out.size
-      out.grow_by((rows.size - at) * @size + row_room, 0)
-      count = @write(rows[at..], edit out[start..])
-      out.truncate(start + count * @size)
-      at += count
-    } else {
-      start = out.size
-      add_plain_row(rows[at], edit out)
-      if at + 1 < rows.size { @learn(rows[at], out[start..], rows[at + 1]) }
-      at += 1
-    }
+    count = @layout.write(rows[at..], edit @bytes[@size..])
+    (at, @size) = (at + count, @size + count * @layout.size)
+    if at == rows.size { break }
+
+    @plain_row.clear()
+    add_plain_row(rows[at], edit @plain_row)
+    @bytes[@size..][..@plain_row.size].copy_from(@plain_row)
+    @size += @plain_row.size
+    if at + 1 < rows.size { @layout.learn(rows[at], @plain_row, rows[at + 1]) }
+    at += 1
   }
 }
 

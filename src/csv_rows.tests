@@ -1,15 +1,17 @@
 import random
 
 fn expect_plain_text(rows: [Cells]) {
-  var layout = Layout.new(), out = copy "before\n".bytes
-  layout.add_rows(rows[..rows.size / 2], edit out)
-  layout.add_rows(rows[rows.size / 2..], edit out)
+  var page = Page.new()
+  page.add_rows(rows.last_items(3))
+  page.clear()
+  page.add_rows(rows[..rows.size / 2])
+  page.add_rows(rows[rows.size / 2..])
   lines = rows.map(cells => {
     positions = cells[2..7].map(counts => axes.counts_text(counts))
     "{cells[0]},{cells[1]},{positions.join(",")}\n"
   })
 
-  expect out.utf8() == "before\n{lines.join("")}"
+  expect page.text().utf8() == lines.join("")
 }
 
 test "a cell may pass any power of ten, or 0, either way" {

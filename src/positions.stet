@@ -1,19 +1,18 @@
 // Writes a setup's axis positions as CSV.
-import cores
 import file_changes { Writer }
 import file_details
 import io
-import parallel
 import ./axes { Poses }
 import ./batch { Batch }
 import ./convert { Converter, Setup }
-import ./csv_rows { Cells, Layout }
+import ./csv_rows { Cells, Page }
 import ./packed { Column, batch_size }
 import ./slides { Unpacked }
 
-// The cores format a few pieces at a time, so that the whole file is never in memory.
-const batches_per_piece = 16
-const pieces_per_round = 16
+// The cores fill a round of pages at a time, so that the whole file is never in memory. A page of
+// over 256 KB is written without being copied first.
+const batches_per_page = 24
+const pages_per_round = 12
 
 // Only an ordinary file can be written by one core while the others go on formatting.
 pub fn save(out: Path, converter: Converter, setup: Setup) {
@@ -21,13 +20,13 @@ pub fn save(out: Path, converter: Converter, setup: Setup) {
     {
       file_changes.save_by_writer(
         out,
-        (edit writer) => write_as_ready(edit writer, converter, setup),
+        (edit writer) => write_overlapped(edit writer, converter, setup),
       )
       return
     } catch io.Error { reason: :invalid, .. } {}  // It's in /dev or /sys.
   }
 
-  io.save_or_print(out, add => write(converter, setup, add))
+  io.save_or_print(out, add => write_in_turns(converter, setup, add))
 }
 
 fn is_file_or_missing(out: Path) -> Bool {
@@ -36,43 +35,59 @@ fn is_file_or_missing(out: Path) -> Bool {
   found is none or found?.kind == :file
 }
 
-fn write_as_ready(edit writer: Writer, converter: Converter, setup: Setup) {
+// A `cores.fold` would take twice as long here. While other cores run tasks, the bytes aren't sent
+// on to the disk as they come, and so they all wait for the sync.
+fn write_overlapped(edit writer: Writer, converter: Converter, setup: Setup) {
   writer.add(header(converter))
-  batches = converter.path.batches[..]
-  writer = cores.fold(
-    batches.chunks(batches_per_piece).list(),
-    :in_order,
-    writer.take(),
-    piece => rows(converter, setup, piece),
-    (edit file, take text) => file.add(text),
+  var rounds = List.filled(2, List.filled(pages_per_round, Page.new()))
+  _ = rounds.pipeline(
+    round_count(converter),
+    (round, edit pages) => {
+      fill_round(converter, setup, round, edit pages)
+      true
+    },
+    (_, edit pages) => for page in pages { writer.add(page.text()) },
   )
 }
 
-pub fn write<E>(converter: Converter, setup: Setup, add: fn([u8]) fails E) {
+fn write_in_turns<E>(converter: Converter, setup: Setup, add: fn([u8]) fails E) {
   add(header(converter))
-  for round in converter.path.batches.chunks(pieces_per_round * batches_per_piece) {
-    pieces = round.chunks(batches_per_piece).list()
-    for text in parallel.map(pieces, piece => rows(converter, setup, piece)) { add(text) }
+  var pages = List.filled(pages_per_round, Page.new())
+  for round in 0..round_count(converter) {
+    fill_round(converter, setup, round, edit pages)
+    for page in pages { add(page.text()) }
+  }
+}
+
+fn round_count(converter: Converter) -> Int {
+  converter.path.batches.size.ceil_div(pages_per_round * batches_per_page)
+}
+
+fn fill_round(converter: Converter, setup: Setup, round: Int, edit pages: List<Page>) {
+  batches = converter.path.batches.chunk_up_to(round, pages_per_round * batches_per_page)
+  pages.truncate(batches.size.ceil_div(batches_per_page))
+  pages.parallel_each(
+    (n, edit page) => fill_page(
+      converter,
+      setup,
+      batches.chunk_up_to(n, batches_per_page),
+      edit page,
+    )
+  )
+}
+
+fn fill_page(converter: Converter, setup: Setup, batches: [Batch], edit page: Page) {
+  placement = converter.placement(setup)
+  var unpacked = Unpacked.new(), poses = Poses {}, cells = [[0; 8]; batch_size]
+  page.clear()
+  for batch in batches {
+    converter.convert(batch, placement, edit unpacked, edit poses)
+    fill_cells(batch, poses, edit cells)
+    page.add_rows(cells[..batch.size])
   }
 }
 
 fn header(converter: Converter) -> Text { "move,line,X,Y,Z,{converter.machine.letter(:tilt)},C\n" }
-
-const usual_row_size = 72
-
-fn rows(converter: Converter, setup: Setup, batches: [Batch]) -> List<u8> {
-  placement = converter.placement(setup)
-  var text = List<u8>(), layout = Layout.new(), cells = [[0; 8]; batch_size]
-  var unpacked = Unpacked.new(), poses = Poses {}
-  text.reserve(batches.size * batch_size * usual_row_size)
-  for batch in batches {
-    converter.convert(batch, placement, edit unpacked, edit poses)
-    fill_cells(batch, poses, edit cells)
-    layout.add_rows(cells[..batch.size], edit text)
-  }
-
-  text
-}
 
 simd fn fill_cells(batch: Batch, poses: Poses, edit cells: Column<Cells>) {
   var skipped = [0; batch_size]

@@ -1,8 +1,12 @@
+import io
 import random
+import system { FakeDisk }
 import ./generated
 import ./plain
 import ./positions
 import ./samples
+
+with Fs, Disk, FileInfo, FileControl = FakeDisk.new()
 
 fn expect_plain_answers(sheet: Job, file: Str) {
   (machine, travel) = (sheet.machine, sheet.machine.travel)
@@ -30,9 +34,8 @@ fn expect_plain_answers(sheet: Job, file: Str) {
     turns: (poses[at - 1].turn, poses[at].turn),
   })
 
-  var csv = List<u8>()
-  positions.write(converter, chosen.plan.setup, bytes => csv.extend(bytes))
-  expect csv.utf8() == plain.csv(plain_moves, poses, machine)
+  positions.save("csv", converter, chosen.plan.setup)
+  expect io.read_text("csv") == plain.csv(plain_moves, poses, machine)
 }
 
 test "every answer is the plain version's" (seed: u32) {
