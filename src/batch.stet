@@ -4,11 +4,11 @@
 import vectors { Vec3, vec3 }
 import ./axes { counts_per_unit, half_turn }
 import ./decimals
-import ./extremes { lanes }
+import ./extremes { higher, lanes }
 import ./job { TiltAxis }
 import ./layout { Row }
 import ./lean { Angles, Directions }
-import ./packed { Column, Count, Outline, Packed, batch_size, nearest_count }
+import ./packed { Column, Count, Outline, Packed, batch_size }
 import ./round_trip
 import ./runs { Runs }
 import ./winding
@@ -49,19 +49,30 @@ pub type Batch {
   pub readonly directions: Box<Runs<Vec3<F64>>>?,
 }
 
+// Room to work in, which is kept from one batch to the next so that it needn't be cleared.
+pub data Scratch {
+  tips: Tips = [[0.0; batch_size]; 3],
+  directions: Directions = [[0.0; batch_size]; 3],
+  sines: [Column<F64>; 4] = [[0.0; batch_size]; 4],
+  counts: [Column<Count>; 5] = [[0; batch_size]; 5],
+  angles: Angles = Angles {},
+}
+
 // Takes the moves, and leaves none.
-pub simd fn Batch.of(edit moves: Moves, tilt_axis: TiltAxis) -> Batch {
+pub simd fn Batch.of(edit moves: Moves, tilt_axis: TiltAxis, edit scratch: Scratch) -> Batch {
   require 1 <= moves.size <= batch_size
 
   last = moves.rows[moves.size - 1]
   moves.rows[moves.size..].fill(last)
-  var tips = [[0.0; batch_size]; 3], directions = [[0.0; batch_size]; 3]
+  edit tips = scratch.tips
+  edit directions = scratch.directions
   into_columns(moves.rows, tilt_axis, edit tips, edit directions)
 
-  var counts: [Column<Count>; 5] = [[0; batch_size]; 5], angles = Angles {}
+  edit counts = scratch.counts
+  edit angles = scratch.angles
   are_whole = count_tips(tips, edit counts[..3])
   angles.measure(directions)
-  direction_drift = round_trip.estimate_direction_drift(directions, angles)
+  direction_drift = round_trip.estimate_direction_drift(directions, angles, edit scratch.sines)
   free_moves = angles.hold_free_headings()
   counts[Int(Field.tilt)] = angles.tilts
   winding.follow(angles.headings, edit counts[Int(Field.turn)])
@@ -114,27 +125,28 @@ inline fn into_columns(
 inline fn count_tips(tips: Tips, edit counts: [Column<Count>]) -> Bool {
   require counts.size == 3
 
-  var inexact: u64 = 0
+  var lost = [0.0; lanes]
   for n in 0..3 {
-    for at in 0..batch_size {
-      count = nearest_count(tips[n][at] * F64(counts_per_unit))
-      counts[n][at] = count
-      inexact |= if in_units(count) != tips[n][at] { 1 } else { 0 }
+    for start in 0..batch_size by lanes {
+      for k in 0..lanes {
+        tip = tips[n][start + k]
+        count = (tip * F64(counts_per_unit)).round_half_even()
+        counts[n][start + k] = packed.count_of(count)
+        lost[k] = higher((in_units(count) - tip).abs(), lost[k])
+      }
     }
   }
 
-  inexact == 0
+  lost.all(amount => amount == 0.0)
 }
 
-inline fn in_units(count: i32) -> F64 {
-  decimals.shifted(F64(count), F64(counts_per_unit), 1.0 / F64(counts_per_unit))
+inline fn in_units(count: F64) -> F64 {
+  decimals.shifted(count, F64(counts_per_unit), 1.0 / F64(counts_per_unit))
 }
 
 fn runs_of(directions: Directions) -> Runs<Vec3<F64>> {
   var all = Runs.of(Vec3<F64>.zero())
-  for at in 0..batch_size {
-    all.set_from(at, vec3(directions[0][at], directions[1][at], directions[2][at]))
-  }
+  for at in 0..batch_size { all.set_from(at, lean.direction_at(directions, at)) }
 
   all
 }
@@ -187,6 +199,6 @@ pub simd fn Batch.unpack_tips(self, edit tips: Tips) {
   var counts = [i32(0); batch_size]
   for n in 0..3 {
     @counts.unpack(n, edit counts)
-    for at in 0..batch_size { tips[n][at] = in_units(counts[at]) }
+    for at in 0..batch_size { tips[n][at] = in_units(F64(counts[at])) }
   }
 }

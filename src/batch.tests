@@ -1,7 +1,7 @@
 fn batch_of(rows: [[F64; 6]], tilt_axis: TiltAxis = :b) -> Batch {
-  var moves = Moves { size: rows.size }
+  var moves = Moves { size: rows.size }, scratch = Scratch {}
   for at, row in rows { moves.rows[at][..6].copy_from(row) }
-  Batch.of(edit moves, tilt_axis)
+  Batch.of(edit moves, tilt_axis, edit scratch)
 }
 
 fn Batch.degrees(self, field: Field) -> List<F64> {

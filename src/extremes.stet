@@ -6,11 +6,11 @@ pub const lanes = 8
 pub type InBatch = Int where 0 <= it < batch_size
 
 // Each is one instruction, unlike `min` and `max`, which also look for NaNs.
-inline fn lower(a: F64, b: F64) -> F64 {
+pub inline fn lower(a: F64, b: F64) -> F64 {
   if a < b { a } else { b }
 }
 
-inline fn higher(a: F64, b: F64) -> F64 {
+pub inline fn higher(a: F64, b: F64) -> F64 {
   if a > b { a } else { b }
 }
 

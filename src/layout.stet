@@ -68,7 +68,11 @@ inline fn Layout.read(self, text: [u8], start: Size, edit rows: [Row]) -> (Size,
 
     var digits = [u8(0); 64], twos = [i16(0); 32], fours = [u32(0); 16], row = [0.0; 8]
     for k in 0..64 { digits[k] = values[Int(@sources[k] & 63)] }
-    for k in 0..32 { twos[k] = i16(digits[2 * k]) * 10 + i16(digits[2 * k + 1]) }
+    for k in 0..32 {
+      // The product's high byte is ten times the first digit, plus the second.
+      twos[k] = i16(((u16(digits[2 * k]) | (u16(digits[2 * k + 1]) << 8)) *% 0x0a01) >> 8)
+    }
+
     for k in 0..16 {
       fours[k] = u32(i32(twos[2 * k]) * 100 + i32(twos[2 * k + 1]))
     }

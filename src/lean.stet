@@ -1,7 +1,8 @@
 // Turns each cutter direction into the table angles that point it up at the spindle.
 import vectors { Vec3, vec3 }
 import ./axes { Span, full_turn, half_turn }
-import ./packed { Column, Count, batch_size, nearest_count }
+import ./extremes { InBatch, higher, lanes, lower }
+import ./packed { Column, Count, batch_size, count_of }
 import ./trig
 
 // The two ways of tilting. Negating the tilt and adding half a turn to C gives the same direction.
@@ -38,27 +39,37 @@ pub type Angles {
 // The angles are those of the unit directions. Making those is slow, and moves an angle by only
 // about 1e-9 counts, so it's left out unless that could change a count.
 pub simd fn Angles.measure(edit self, directions: Directions) {
-  var doubts: u32 = 0
-  for at in 0..batch_size {
-    (tilt, heading) = angles_of(vec3(directions[0][at], directions[1][at], directions[2][at]))
-    (@tilts[at], @headings[at]) = (nearest_count(tilt), nearest_count(heading))
-    is_doubtful = is_near_tie(tilt) | is_near_tie(heading) | (heading == -F64(half_turn))
-    doubts |= if is_doubtful { 1 } else { 0 }
+  if @round(at => direction_at(directions, at)) {
+    _ = @round(at => unit(direction_at(directions, at)))
+  }
+}
+
+pub inline fn direction_at(directions: Directions, at: InBatch) -> Vec3<F64> {
+  vec3(directions[0][at], directions[1][at], directions[2][at])
+}
+
+// Returns whether any angle is in doubt. A heading of exactly -180 degrees is, since the unit
+// direction may lose the tiny number that gave it its sign.
+inline fn Angles.round(edit self, direction_of: fn(InBatch) -> Vec3<F64>) -> Bool {
+  var furthest = [0.0; lanes], lowest = [0.0; lanes]
+  for start in 0..batch_size by lanes {
+    for k in 0..lanes {
+      (tilt, heading) = angles_of(direction_of(start + k))
+      (whole_tilt, whole_heading) = ((tilt + 0.5).floor(), (heading + 0.5).floor())
+      (@tilts[start + k], @headings[start + k]) = (count_of(whole_tilt), count_of(whole_heading))
+      rounding = higher((tilt - whole_tilt).abs(), (heading - whole_heading).abs())
+      furthest[k] = higher(rounding, furthest[k])
+      lowest[k] = lower(heading, lowest[k])
+    }
   }
 
-  if doubts == 0 { return }
-  for at in 0..batch_size {
-    (tilt, heading) = angles_of(unit(vec3(directions[0][at], directions[1][at], directions[2][at])))
-    (@tilts[at], @headings[at]) = (nearest_count(tilt), nearest_count(heading))
-  }
+  furthest.any(distance => distance > 0.499_999) or lowest.has(-F64(half_turn))
 }
 
 inline fn angles_of(direction: Vec3<F64>) -> (F64, F64) {
   Vec3 { x, y, z } = direction
   (trig.angle_of(z, (x * x + y * y).sqrt()), trig.angle_of(x, y))
 }
-
-inline fn is_near_tie(counts: F64) -> Bool { (counts - (counts + 0.5).floor()).abs() > 0.499_999 }
 
 // With the cutter along the C axis any heading would do, and the measured one is only noise.
 fn is_heading_free(tilt: i32) -> Bool { (tilt == 0) | (tilt == half_turn) }

@@ -8,11 +8,9 @@ pub const batch_size = 256
 // Leaves room for any bend in 32 bits.
 pub type Count = i32 where -500_000_000 <= it <= 500_000_000
 
-// Rounds an angle or a tip's coordinate. The clamp is only there because it's the conversion that
-// vectorizes, and neither comes near it.
-pub inline fn nearest_count(counts: F64) -> Count {
-  i32((counts + 0.5).floor().to_int_clamped(-500_000_000, 500_000_000))
-}
+// Takes an angle or a tip's coordinate that has been rounded. The clamp is only there because it's
+// the conversion that vectorizes, and neither comes near it.
+pub inline fn count_of(whole: F64) -> Count { i32(whole.to_int_clamped(-500_000_000, 500_000_000)) }
 
 // A number for each move of a batch.
 pub type Column<T> = [T; batch_size]

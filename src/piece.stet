@@ -1,6 +1,6 @@
 // Reads a piece of the path file into batches, knowing nothing of what came before it.
 import vectors { Vec3, vec3 }
-import ./batch { Batch, Moves }
+import ./batch { Batch, Moves, Scratch }
 import ./job { Job }
 import ./layout { Row }
 import ./lean
@@ -17,7 +17,11 @@ pub data Piece {
   mistake: Mistake? = none,
 }
 
-pub type PieceReader { piece: Piece = Piece {}, moves: Moves = Moves {} }
+pub type PieceReader {
+  moves: Box<Moves> = Box.of(Moves {}),
+  scratch: Box<Scratch> = Box.of(Scratch {}),
+  piece: Piece = Piece {},
+}
 
 pub fn PieceReader.new() -> PieceReader { PieceReader {} }
 
@@ -25,7 +29,7 @@ pub fn PieceReader.new() -> PieceReader { PieceReader {} }
 pub fn PieceReader.read(edit self, job: Job, text: [u8]) {
   var at: Size = 0
   while at < text.size and @piece.mistake is none {
-    (count, next) = layout.read_rows(text, at, edit @moves.rows[@moves.size..])
+    (count, next) = layout.read_rows(text, at, edit @moves.value.rows[@moves.value.size..])
     if count > 0 {
       @keep_rows(job, count)
       at = next
@@ -65,7 +69,7 @@ fn PieceReader.read_line(edit self, job: Job, line: [u8]) {
     else => fail BadLine { message: "expected 'X Y Z I J K' or 'tool NAME'" }
   }
 
-  @moves.rows[@moves.size] = row
+  @moves.value.rows[@moves.value.size] = row
   @keep_rows(job, 1)
 }
 
@@ -91,18 +95,18 @@ fn row_of(tip: Vec3<F64>, given: Vec3<F64>) -> Row {
 
 // Makes moves of the next `count` rows, which came from the next `count` lines.
 fn PieceReader.keep_rows(edit self, job: Job, count: Int) {
-  (at, line) = (@moves.size, @piece.lines + 1)
-  if at == 0 { @moves.first_line = line }
-  @moves.skipped_lines.set_from(at, line - @moves.first_line - at)
-  if @piece.last_tool_length is some(length) { @moves.tool_lengths.set_from(at, length) }
+  (at, line) = (@moves.value.size, @piece.lines + 1)
+  if at == 0 { @moves.value.first_line = line }
+  @moves.value.skipped_lines.set_from(at, line - @moves.value.first_line - at)
+  if @piece.last_tool_length is some(length) { @moves.value.tool_lengths.set_from(at, length) }
 
-  @moves.size += count
+  @moves.value.size += count
   @piece.lines += count
-  if @moves.size == batch_size { @end_batch(job) }
+  if @moves.value.size == batch_size { @end_batch(job) }
 }
 
 fn PieceReader.end_batch(edit self, job: Job) {
-  if @moves.size == 0 { return }
-  @piece.batches.push(Batch.of(edit @moves, job.machine.tilt_axis))
+  if @moves.value.size == 0 { return }
+  @piece.batches.push(Batch.of(edit @moves.value, job.machine.tilt_axis, edit @scratch.value))
   if @piece.last_tool_length is none { @piece.untooled += 1 }
 }

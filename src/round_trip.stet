@@ -10,7 +10,7 @@ import ./convert { Setup }
 import ./extremes
 import ./job { Machine, Spot }
 import ./lean { Angles, Directions, Way }
-import ./packed { batch_size }
+import ./packed { Column, batch_size }
 import ./runs { Runs }
 import ./slides { Frames, Placement, Unpacked }
 import ./trig
@@ -127,28 +127,18 @@ fn worst_direction_drift(
 simd fn estimate_tip_drift(placement: Placement, frames: Frames<batch_size>, poses: Poses) -> F64 {
   Placement { sign, spot, tilt_pivot, turn_pivot, .. } = placement
   between_pivots = turn_pivot - tilt_pivot
-  extremes
-    .highest(at => {
-      counts =
-        placement.tilt_axis.as_b_table(vec3(F64(poses.x[at]), F64(poses.y[at]), F64(poses.z[at])))
-      nose = counts.scale(1.0 / F64(counts_per_unit)) - tilt_pivot
-      (above, across) = turned(
-        nose.z - frames.tool_length[at],
-        nose.x,
-        sign * frames.tilt_sine[at],
-        frames.tilt_cosine[at],
-      )
-      on_table = vec3(across, nose.y, above) - between_pivots
-      (x, y) = turned(
-        on_table.x,
-        on_table.y,
-        sign * frames.heading_sine[at],
-        sign * frames.heading_cosine[at],
-      )
-      tip = vec3(frames.tips[0][at], frames.tips[1][at], frames.tips[2][at])
-      (vec3(x, y, on_table.z) - spot - tip).length_squared()
-    })
-    .sqrt()
+  worst_square = extremes.highest(at => {
+    counts = vec3(F64(poses.x[at]), F64(poses.y[at]), F64(poses.z[at]))
+    nose = placement.tilt_axis.as_b_table(counts).scale(1.0 / F64(counts_per_unit)) - tilt_pivot
+    (sine, cosine) = (sign * frames.tilt_sine[at], frames.tilt_cosine[at])
+    (above, across) = turned(nose.z - frames.tool_length[at], nose.x, sine, cosine)
+    on_table = vec3(across, nose.y, above) - between_pivots
+    (x, y) = turned(on_table.x, on_table.y, frames.heading_sine[at], frames.heading_cosine[at])
+    tip = vec3(frames.tips[0][at], frames.tips[1][at], frames.tips[2][at])
+    (vec3(sign * x, sign * y, on_table.z) - spot - tip).length_squared()
+  })
+
+  worst_square.sqrt()
 }
 
 // The directions were converted back as they were read. That holds for the poses too if they have
@@ -174,18 +164,23 @@ simd fn has_measured_angles(poses: Poses, way: Way, batch: Batch, moves: Unpacke
 
 // Estimates the worst drift of a batch's directions, which is the same for every setup. It turns
 // each one as the table would, and sees how far that leaves it from straight up.
-pub simd fn estimate_direction_drift(directions: Directions, angles: Angles) -> F64 {
-  extremes
-    .highest(at => {
-      (x, y, z) = (directions[0][at], directions[1][at], directions[2][at])
-      (tilt_sine, tilt_cosine) = trig.sine_and_cosine(F64(angles.tilts[at]))
-      (heading_sine, heading_cosine) = trig.sine_and_cosine(F64(angles.headings[at]))
-      (outward, aside) = turned(x, y, -heading_sine, heading_cosine)
-      (upward, across) = turned(z, outward, -tilt_sine, tilt_cosine)
-      if upward > 0.0 { across.mul_add(across, aside * aside) / (upward * upward) } else { 1.0 }
-    })
-    .sqrt()
-    .to_degrees()
+pub simd fn estimate_direction_drift(
+  directions: Directions,
+  angles: Angles,
+  edit scratch: [Column<F64>; 4],
+) -> F64 {
+  trig.sines_and_cosines(angles.tilts, 0, edit scratch[0], edit scratch[1])
+  trig.sines_and_cosines(angles.headings, 0, edit scratch[2], edit scratch[3])
+  worst_square = extremes.highest(at => {
+    Vec3 { x, y, z } = lean.direction_at(directions, at)
+    (tilt_sine, tilt_cosine) = (scratch[0][at], scratch[1][at])
+    (heading_sine, heading_cosine) = (scratch[2][at], scratch[3][at])
+    (outward, aside) = turned(x, y, -heading_sine, heading_cosine)
+    (upward, across) = turned(z, outward, -tilt_sine, tilt_cosine)
+    if upward > 0.0 { across.mul_add(across, aside * aside) / (upward * upward) } else { 1.0 }
+  })
+
+  worst_square.sqrt().to_degrees()
 }
 
 // What the report gives for a drift. It rounds up, so that "within" is true.

@@ -94,14 +94,14 @@ test "a pose that's two counts off on any axis is noticed" {
 }
 
 test "a direction's drift is estimated closely, and a wrong angle is noticed" (seed: u32) {
-  var rng = random.new(seed), angles = Angles {}
+  var rng = random.new(seed), angles = Angles {}, scratch = [[0.0; 256]; 4]
   direction = vec3(0.5 + rng.float(), rng.float() - 0.5, rng.float() - 0.5)
   directions = [[direction.x; 256], [direction.y; 256], [direction.z; 256]]
   angles.measure(directions)
 
   pose = Pose { x: 0, y: 0, z: 0, tilt: angles.tilts[0], turn: angles.headings[0] }
   drift = direction_drift(samples.machine(:b), direction, pose)
-  expect (estimate_direction_drift(directions, angles) - drift).abs() < 1e-12
+  expect (estimate_direction_drift(directions, angles, edit scratch) - drift).abs() < 1e-12
 
   at = rng.below(256)
   match rng.below(3) {
@@ -110,5 +110,5 @@ test "a direction's drift is estimated closely, and a wrong angle is noticed" (s
     else => angles.tilts[at] += 1_800_000
   }
 
-  expect estimate_direction_drift(directions, angles) > tolerance.direction
+  expect estimate_direction_drift(directions, angles, edit scratch) > tolerance.direction
 }

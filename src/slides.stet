@@ -3,7 +3,7 @@
 // The slides are worked out from the table's angles as they were rounded, so that rounding an angle
 // doesn't move the cutter's tip, however far the part is from the pivots.
 import vectors { Vec3, vec3 }
-import ./axes { Poses, counts_per_unit, full_turn }
+import ./axes { Poses, counts_per_unit }
 import ./batch { Batch }
 import ./job { Machine, Spot, TiltAxis }
 import ./lean { Way }
@@ -21,19 +21,6 @@ pub type Frames<n> {
 }
 
 pub fn Frames.new<n>() -> Frames<n> { Frames {} }
-
-// `turns` are measured from `first_heading`.
-inline fn Frames.set_angles<n>(edit self, tilts: [i32; n], turns: [i32; n], first_heading: i32) {
-  for at in 0..n {
-    (@tilt_sine[at], @tilt_cosine[at]) = trig.sine_and_cosine(F64(tilts[at]))
-  }
-
-  for at in 0..n {
-    turn = F64(first_heading) + F64(turns[at])
-    heading = turn.mul_add(1.0 / F64(full_turn), 0.5).floor().mul_add(-F64(full_turn), turn)
-    (@heading_sine[at], @heading_cosine[at]) = trig.sine_and_cosine(heading)
-  }
-}
 
 // Takes every `spacing`th move of a batch.
 pub inline fn Frames.sample<n>(edit self, all: Frames<batch_size>, spacing: Int) {
@@ -56,7 +43,15 @@ pub inline fn ends_of(batch: Batch) -> Frames<2> {
   }
 
   (tilt, turn) = (batch.outline(:tilt), batch.outline(:turn))
-  ends.set_angles([tilt.first, tilt.last], [turn.first, turn.last], batch.first_heading)
+  base = F64(batch.first_heading)
+  angles = [F64(tilt.first), F64(tilt.last), base + F64(turn.first), base + F64(turn.last)]
+  var sines = [0.0; 4], cosines = [0.0; 4]
+  for k in 0..4 {
+    (sines[k], cosines[k]) = trig.sine_and_cosine(trig.without_turns(angles[k]))
+  }
+
+  (ends.tilt_sine, ends.tilt_cosine) = ([sines[0], sines[1]], [cosines[0], cosines[1]])
+  (ends.heading_sine, ends.heading_cosine) = ([sines[2], sines[3]], [cosines[2], cosines[3]])
   ends
 }
 
@@ -74,7 +69,13 @@ pub simd fn Unpacked.load(edit self, batch: Batch) {
   batch.unpack(:tilt, edit @tilts)
   batch.unpack(:turn, edit @turns)
   batch.tool_lengths.fill(0, edit @frames.tool_length)
-  @frames.set_angles(@tilts, @turns, batch.first_heading)
+  trig.sines_and_cosines(@tilts, 0, edit @frames.tilt_sine, edit @frames.tilt_cosine)
+  trig.sines_and_cosines(
+    @turns,
+    batch.first_heading,
+    edit @frames.heading_sine,
+    edit @frames.heading_cosine,
+  )
 }
 
 // What's the same about a setup in every move, in a B table's coordinates.

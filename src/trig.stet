@@ -1,7 +1,8 @@
 // Trigonometry for vector loops. Nothing here calls a library or skips work, so a loop that inlines
 // it can run a point in each lane. Angles are in counts.
 import math { pi }
-import ./axes { half_turn }
+import ./axes { full_turn, half_turn }
+import ./packed { Column, batch_size }
 
 const counts_per_radian = F64(half_turn) / pi
 const quarter_turn = F64(half_turn) / 2.0
@@ -47,18 +48,80 @@ pub inline fn angle_of(x: F64, y: F64) -> F64 {
 
 // Takes an angle of up to half a turn either way. Right angles give exact answers.
 pub inline fn sine_and_cosine(angle: F64) -> (F64, F64) {
-  quarters = angle.mul_add(1.0 / quarter_turn, 0.5).floor()
-  rest = quarters.mul_add(-quarter_turn, angle) * (1.0 / counts_per_radian)
-  sine = rest * series(sine_terms, rest * rest)
-  cosine = series(cosine_terms, rest * rest)
-
-  // `quarters` is from -2 to 2.
+  (quarters, rest) = in_quarters(angle)
+  (sine, cosine) = near_zero(rest)
   is_odd = quarters.abs() == 1.0
   sign = if quarters == 0.0 { 1.0 } else { -1.0 }
   (
     if is_odd { quarters * cosine } else { sign * sine },
     if is_odd { -quarters * sine } else { sign * cosine },
   )
+}
+
+// Returns the nearest number of quarter turns, from -2 to 2, and the counts that are left over.
+inline fn in_quarters(angle: F64) -> (F64, F64) {
+  quarters = angle.mul_add(1.0 / quarter_turn, 0.5).floor()
+  (quarters, quarters.mul_add(-quarter_turn, angle))
+}
+
+inline fn near_zero(angle: F64) -> (F64, F64) {
+  radians = angle * (1.0 / counts_per_radian)
+  (radians * series(sine_terms, radians * radians), series(cosine_terms, radians * radians))
+}
+
+pub inline fn without_turns(angle: F64) -> F64 {
+  angle.mul_add(1.0 / F64(full_turn), 0.5).floor().mul_add(-F64(full_turn), angle)
+}
+
+// Gives exactly what `sine_and_cosine` would for each angle plus `base`, less its whole turns. That
+// takes half the work if they're all nearest to the same quarter turn, as they usually are.
+pub simd fn sines_and_cosines(
+  angles: [i32],
+  base: i32,
+  edit sines: Column<F64>,
+  edit cosines: Column<F64>,
+) {
+  require angles.size == batch_size
+
+  var low = i32.max_value(), high = i32.min_value()
+  for angle in angles { (low, high) = (min(low, angle), max(high, angle)) }
+  (quarters, low_rest) = in_quarters(without_turns(F64(low) + F64(base)))
+  (_, high_rest) = in_quarters(without_turns(F64(high) + F64(base)))
+  shift = low_rest - F64(low)
+  if shift != high_rest - F64(high) {
+    fill(
+      angles,
+      edit sines,
+      edit cosines,
+      angle => sine_and_cosine(without_turns(angle + F64(base))),
+    )
+  } else if quarters.abs() == 1.0 {
+    fill(angles, edit sines, edit cosines, angle => {
+      (sine, cosine) = near_zero(angle + shift)
+      (quarters * cosine, -quarters * sine)
+    })
+  } else {
+    sign = if quarters == 0.0 { 1.0 } else { -1.0 }
+    fill(angles, edit sines, edit cosines, angle => {
+      (sine, cosine) = near_zero(angle + shift)
+      (sign * sine, sign * cosine)
+    })
+  }
+}
+
+inline fn fill(
+  angles: [i32],
+  edit sines: Column<F64>,
+  edit cosines: Column<F64>,
+  of: fn(F64) -> (F64, F64),
+) {
+  require angles.size == batch_size
+
+  for start in 0..batch_size by 16 {
+    for k in 0..16 {
+      (sines[start + k], cosines[start + k]) = of(F64(angles[start + k]))
+    }
+  }
 }
 
 // Rounds to the nearest count. The clamp is only there because it's the conversion that vectorizes:

@@ -29,3 +29,16 @@ test nearest_count {
   -0.51         => -1
   899_999_999.6 => 900_000_000
 }
+
+test "a column's sines are exactly those of its angles, on either side of each eighth of a turn" {
+  (eighths, base) = (each(-9..=9), i32(each(0, -1_800_000, 77)))
+  for (offset, step) in [(0, 1), (0, -1), (1, 1700), (-1, -1700), (-9, 1), (5, 14_400)] {
+    angles = List.filled_by(batch_size, at => i32(eighths * 450_000 + offset + at * step - base))
+    var sines = [0.0; batch_size], cosines = [0.0; batch_size]
+    sines_and_cosines(angles, base, edit sines, edit cosines)
+    for at, angle in angles {
+      reduced = (Int(angle) + base + half_turn).floor_mod(full_turn) - half_turn
+      expect (sines[at], cosines[at]) == sine_and_cosine(F64(reduced))
+    }
+  }
+}
