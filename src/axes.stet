@@ -11,6 +11,10 @@ pub const full_turn = 360 * counts_per_unit
 
 pub type Axis = x | y | z | tilt | turn
 
+// A position of C. It goes at most half a turn in a move, so no file has enough moves to leave
+// this.
+pub type Turn = Int where -(1 << 62) <= it <= 1 << 62
+
 // Where the five axes are at the end of one move. An endless rotary table may wind a long way.
 pub data Pose { x: i32, y: i32, z: i32, tilt: i32, turn: Int }
 

@@ -1,6 +1,6 @@
 // Converts a path into all five axis positions, a batch at a time, for any setup.
 import parallel
-import ./axes { Poses }
+import ./axes { Poses, Turn }
 import ./batch { Batch }
 import ./job { Machine, Spot }
 import ./lean { Way }
@@ -52,11 +52,15 @@ simd fn Converter.set_angles(
   turns: Column<i32>,
   edit poses: Poses,
 ) {
-  @shifts[Int(way)].fill(batch.start, edit poses.turn[..batch.size])
-  last_shift = poses.turn[batch.size - 1]
-  poses.turn[batch.size..].fill(last_shift)
-  for at in 0..batch_size { poses.turn[at] += batch.course + turns[at] }
+  shifts = @shifts[Int(way)]
+  first = Turn(batch.course + shifts.at(batch.start))
   for at in 0..batch_size { poses.tilt[at] = way.sign * tilts[at] }
+  for at in 0..batch_size { poses.turn[at] = first + turns[at] }
+  if shifts.is_steady(batch.start, batch.end()) { return }
+
+  for at in 0..batch_size {
+    poses.turn[at] = batch.course + turns[at] + shifts.at(batch.start + min(at, batch.size - 1))
+  }
 }
 
 // Returns a batch's poses, with every slide at 0.

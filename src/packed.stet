@@ -17,7 +17,8 @@ pub type Column<T> = [T; batch_size]
 
 const lanes = 16
 
-// Holds one bit for each move, though the bits of one bend are together in one lane.
+// Holds one bit for each move. Each lane has the bends of 16 moves in a row, one after another, so
+// that adding them up again is nearly all done a row at a time.
 type Row = [u16; lanes]
 
 // What's known of a column without unpacking it. No count is further than `stray` from the straight
@@ -128,46 +129,74 @@ inline fn stray_of(column: Column<Count>) -> i32 {
   i32((stray + 1e-6 * (stray + F64(rise.abs()))).ceil().to_int() else panic("counts are finite"))
 }
 
+type Shift = Int where 0 <= it < 16
+type Square = [[i32; lanes]; lanes]
+
+inline fn transposed(square: Square) -> Square {
+  var flipped = [[i32(0); lanes]; lanes]
+  for n in 0..lanes {
+    for k in 0..lanes { flipped[n][k] = square[k][n] }
+  }
+
+  flipped
+}
+
 // From here on the sums are modulo 2^32, which loses nothing, since each count fits in 32 bits.
-// A lane has room for 16 bits at a time, so wider bends take a second round for the rest.
+// What's stored is how far each bend is above the least, and 0 for the first two counts.
 inline fn write_bends(column: Column<Count>, least: i32, edit rows: [Row]) {
   require rows.size <= 32
 
+  var in_order = [[i32(0); lanes]; lanes]
+  for n in 0..lanes {
+    bends = bends_from(column, n * lanes)
+    for k in 0..lanes {
+      in_order[n][k] = if n == 0 and k < 2 { 0 } else { bends[k] -% least }
+    }
+  }
+
+  // A lane has room for 16 bits at a time, so wider bends take a second round for the rest.
+  square = transposed(in_order)
   for low_bit in 0..rows.size by 16 {
     width = min(rows.size - low_bit, 16)
-    var waiting = [u32(0); lanes]
-    for n in 0..batch_size / lanes {
-      bends = bends_from(column, n * lanes)
-      (row, shift) = (low_bit + n * width / 16, n * width % 16)
+    var waiting = [u32(0); lanes], row = low_bit, filled = 0
+    for n in 0..lanes {
       for k in 0..lanes {
-        waiting[k] |= ((u32.wrap(bends[k] -% least) >> low_bit) & 0xffff) <<% shift
+        waiting[k] |= ((u32.wrap(square[n][k]) >> low_bit) & 0xffff) <<% filled
       }
 
-      if shift + width >= 16 {
+      filled += width
+      if filled >= 16 {
         for k in 0..lanes { rows[row][k] = u16.wrap(waiting[k]) }
         for k in 0..lanes { waiting[k] >>= 16 }
+        (row, filled) = (row + 1, filled - 16)
       }
     }
   }
 }
 
-// Returns the `n`th row's worth of numbers, which are as wide as there are rows.
-inline fn read_bits(rows: [Row], n: Int) -> [u32; lanes] {
-  require 1 <= rows.size <= 16, 0 <= n < 16
+// Adds numbers that are as wide as there are rows, at `low_bit` of each of the square's.
+inline fn add_bits(rows: [Row], low_bit: Int, edit square: Square) {
+  require 1 <= rows.size <= 16, 0 <= low_bit <= 16
 
-  (row, shift) = (n * rows.size / 16, n * rows.size % 16)
-  next = min(row + 1, rows.size - 1)
-  var bits = [u32(0); lanes]
-  for k in 0..lanes {
-    both = u32(rows[row][k]) | (u32(rows[next][k]) << 16)
-    bits[k] = (both >> shift) & ((u32(1) << rows.size) - 1)
+  var waiting = [u32(0); lanes], row = 0, filled = 0
+  for n in 0..lanes {
+    if filled < rows.size {
+      (next, shift) = (rows[row], Shift(filled))
+      for k in 0..lanes { waiting[k] |= u32(next[k]) <<% shift }
+      (row, filled) = (row + 1, filled + 16)
+    }
+
+    for k in 0..lanes {
+      square[n][k] +%= i32.wrap((waiting[k] & ((u32(1) << rows.size) - 1)) <<% low_bit)
+    }
+
+    for k in 0..lanes { waiting[k] >>= rows.size }
+    filled -= rows.size
   }
-
-  bits
 }
 
-// Replaces each lane with the sum of it, the lanes before it and the last lane of `before`.
-inline fn running_sums(row: [i32; lanes], before: [i32; lanes]) -> [i32; lanes] {
+// Returns `start` in the first lane, and in each other that plus all the lanes before it.
+inline fn sums_before(row: [i32; lanes], start: i32) -> [i32; lanes] {
   var a = [i32(0); lanes], b = [i32(0); lanes]
   for k in 0..lanes {
     a[k] = row[k] +% (if k >= 1 { row[k - 1] } else { 0 })
@@ -185,40 +214,44 @@ inline fn running_sums(row: [i32; lanes], before: [i32; lanes]) -> [i32; lanes] 
     b[k] = a[k] +% (if k >= 8 { a[k - 8] } else { 0 })
   }
 
-  for k in 0..lanes { b[k] +%= before[lanes - 1] }
-  b
+  for k in 0..lanes { a[k] = b[k] -% row[k] +% start }
+  a
 }
 
 pub simd fn Packed.unpack<n>(self, which: Int, edit column: Column<i32>) {
   require 0 <= which < n
 
   outline = @outlines[which]
-  start = @outlines[..which].sum(earlier => earlier.width())
+  var start = 0
+  for earlier in 0..n {
+    start += if earlier < which { @outlines[earlier].width() } else { 0 }
+  }
+
   rows = @rows[start..start + outline.width()]
-  (low_rows, high_rows) = (rows.first_items(16), rows[min(rows.size, 16)..].first_items(16))
+  var square = [[outline.least_bend; lanes]; lanes]
+  if rows.size > 0 { add_bits(rows.first_items(16), 0, edit square) }
+  if rows.size > 16 { add_bits(rows[16..].first_items(16), 16, edit square) }
+
+  // Add up each lane's bends as if it began at a standstill.
   var steps = [i32(0); lanes], counts = [i32(0); lanes]
-  for row in 0..batch_size / lanes {
-    var bends = [outline.least_bend; lanes]
-    if not low_rows.is_empty() {
-      bits = read_bits(low_rows, row)
-      for k in 0..lanes { bends[k] +%= i32.wrap(bits[k]) }
-    }
+  for row in 0..lanes {
+    for k in 0..lanes { steps[k] +%= square[row][k] }
+    for k in 0..lanes { counts[k] +%= steps[k] }
+    square[row] = counts
+  }
 
-    if not high_rows.is_empty() {
-      bits = read_bits(high_rows, row)
-      for k in 0..lanes { bends[k] +%= i32.wrap(bits[k] <<% 16) }
-    }
+  // Then give it the step and the count that the lanes before it lead up to.
+  first_step = outline.second -% outline.first -% outline.least_bend
+  steps = sums_before(steps, first_step -% outline.least_bend)
+  for k in 0..lanes { counts[k] +%= steps[k] *% lanes }
+  counts = sums_before(counts, outline.first -% first_step)
+  for row in 0..lanes {
+    for k in 0..lanes { counts[k] +%= steps[k] }
+    for k in 0..lanes { square[row][k] +%= counts[k] }
+  }
 
-    if row == 0 {
-      // These two bends lead from a standstill at 0 to the first two counts.
-      second = outline.second -% outline.first -% outline.first
-      for k in 0..lanes {
-        bends[k] = if k == 0 { outline.first } else if k == 1 { second } else { bends[k] }
-      }
-    }
-
-    steps = running_sums(bends, steps)
-    counts = running_sums(steps, counts)
-    for k in 0..lanes { column[row * lanes + k] = counts[k] }
+  in_order = transposed(square)
+  for row in 0..lanes {
+    for k in 0..lanes { column[row * lanes + k] = in_order[row][k] }
   }
 }

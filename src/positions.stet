@@ -91,7 +91,7 @@ fn header(converter: Converter) -> Text { "move,line,X,Y,Z,{converter.machine.le
 
 simd fn fill_cells(batch: Batch, poses: Poses, edit cells: Column<Cells>) {
   var skipped = [0; batch_size]
-  batch.skipped_lines.fill(0, edit skipped)
+  batch.skipped_lines.fill(edit skipped)
   for start in 0..batch_size by 8 {
     var columns = [[0; 8]; 8]
     for k in 0..8 {

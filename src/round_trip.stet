@@ -4,7 +4,7 @@
 // be reported, plain code decides, which uses the library's sines and none of the conversion's
 // geometry.
 import vectors { Vec3, vec3 }
-import ./axes { Pose, Poses, counts_per_unit, full_turn }
+import ./axes { Pose, Poses, Turn, counts_per_unit, full_turn }
 import ./batch { Batch }
 import ./convert { Setup }
 import ./extremes
@@ -145,13 +145,14 @@ simd fn estimate_tip_drift(placement: Placement, frames: Frames<batch_size>, pos
 // the angles that were measured then, apart from the way of tilting and whole turns of C.
 simd fn has_measured_angles(poses: Poses, way: Way, batch: Batch, moves: Unpacked) -> Bool {
   facing = Int(batch.first_heading) + way.turn_offset
+  first = Turn(poses.turn[0])
   var wrong: u32 = 0, unwound: u64 = 0
   for at in 0..batch_size {
     wrong |= if poses.tilt[at] != way.sign * moves.tilts[at] { 1 } else { 0 }
   }
 
   for at in 0..batch_size {
-    unwound |= if poses.turn[at] != poses.turn[0] + moves.turns[at] { 1 } else { 0 }
+    unwound |= if poses.turn[at] != first + moves.turns[at] { 1 } else { 0 }
   }
 
   // Unless C unwinds in the batch, its first move speaks for the rest.

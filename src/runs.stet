@@ -29,13 +29,11 @@ pub fn Runs.is_steady<T: Plain>(self, start: Int, end: Int) -> Bool {
   @changes_up_to(start) == @changes_up_to(end - 1)
 }
 
-// Gives the values from `from` on.
-pub inline fn Runs.fill<T: Plain>(self, from: Int, edit values: [T]) {
-  var start = 0, value = @at(from)
-  for (at, next) in @changes[@changes_up_to(from)..] {
-    if at - from >= values.size { break }
-    values[start..at - from].fill(value)
-    (start, value) = (at - from, next)
+pub inline fn Runs.fill<T: Plain>(self, edit values: [T]) {
+  var start = 0, value = @first
+  for (at, next) in @changes {
+    values[start..at].fill(value)
+    (start, value) = (at, next)
   }
 
   values[start..].fill(value)
@@ -49,9 +47,10 @@ test "it gives what a list would" (changes: List<(Bool, Bool)>) {
     list[at..].fill(value)
   }
 
+  var filled = List.filled(list.size, true)
+  runs.fill(edit filled)
+  expect filled == list and List.filled_by(list.size, n => runs.at(n)) == list
+
   (start, end) = (at / 4, at - at / 4 + 1)
-  var filled = List.filled(end - start, true)
-  runs.fill(start, edit filled)
-  expect filled == list[start..end] and List.filled_by(list.size, n => runs.at(n)) == list
-  expect runs.is_steady(start, end) == filled.all(value => value == filled[0])
+  expect runs.is_steady(start, end) == list[start..end].all(value => value == list[start])
 }

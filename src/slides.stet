@@ -68,7 +68,7 @@ pub simd fn Unpacked.load(edit self, batch: Batch) {
   batch.unpack_tips(edit @frames.tips)
   batch.unpack(:tilt, edit @tilts)
   batch.unpack(:turn, edit @turns)
-  batch.tool_lengths.fill(0, edit @frames.tool_length)
+  batch.tool_lengths.fill(edit @frames.tool_length)
   trig.sines_and_cosines(@tilts, 0, edit @frames.tilt_sine, edit @frames.tilt_cosine)
   trig.sines_and_cosines(
     @turns,
