@@ -36,10 +36,29 @@ pub inline fn between(start: Int, end: Int, value_at: fn(InBatch) -> F64) -> (F6
   )
 }
 
+// Covers the same moves as `between`.
+pub inline fn any_above(start: Int, end: Int, limit: F64, value_at: fn(InBatch) -> F64) -> Bool {
+  require 0 <= start < end <= batch_size
+
+  var highs = [limit; lanes]
+  for row in start / lanes..end.ceil_div(lanes) {
+    for k in 0..lanes { highs[k] = higher(value_at(row * lanes + k), highs[k]) }
+  }
+
+  var above: u8 = 0
+  for k in 0..lanes {
+    above |= if highs[k] > limit { u8(1) << k } else { 0 }
+  }
+
+  above != 0
+}
+
 pub inline fn highest(value_at: fn(InBatch) -> F64) -> F64 { between(0, batch_size, value_at).1 }
 
 test "an extreme is found in any lane" {
   odd = each(0..batch_size)
   expect between(odd, odd + 1, at => if at == odd { -5.0 } else { 1.0 }) == (-5.0, 1.0)
+  expect any_above(odd, odd + 1, 1.0, at => if at == odd { 2.0 } else { 1.0 })
+  expect not any_above(0, batch_size, 1.0, _ => 1.0)
   expect highest(at => if at == odd { -1.0 } else { -2.0 }) == -1.0
 }

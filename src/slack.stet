@@ -19,13 +19,17 @@ const tip_rounding = 2.0 * units_per_count
 // `per_arm` times the furthest that it gets from the tilt axis.
 pub data Slack { fixed: F64, per_radius: F64, per_arm: F64 }
 
-// Between a batch's first move and its last.
-pub inline fn across(batch: Batch) -> Slack {
+pub inline fn Slack.for_spot(self, radius: F64, arm: F64) -> F64 {
+  @fixed + @per_radius * radius + @per_arm * arm
+}
+
+// For each of a B table's slides, between a batch's first move and its last.
+pub inline fn across(batch: Batch) -> [Slack; 3] {
   slack_of(batch, outline => F64(outline.last) - F64(outline.first), outline => F64(outline.stray))
 }
 
 // Between any two of its moves that are `steps` apart.
-pub inline fn within(batch: Batch, steps: Int) -> Slack {
+pub inline fn within(batch: Batch, steps: Int) -> [Slack; 3] {
   slack_of(
     batch,
     outline => F64(outline.max_step() * steps),
@@ -34,19 +38,40 @@ pub inline fn within(batch: Batch, steps: Int) -> Slack {
 }
 
 // `change` and `stray` give counts.
-inline fn slack_of(batch: Batch, change: fn(Outline) -> F64, stray: fn(Outline) -> F64) -> Slack {
-  tilted = change(batch.outline(:tilt)).abs() * radians_per_count
-  turned = change(batch.outline(:turn)).abs() * radians_per_count
-  per_radius =
-    stray(batch.outline(:turn)) * radians_per_count + turned * (turned + 2.0 * tilted) / 8.0
-  per_arm = stray(batch.outline(:tilt)) * radians_per_count + tilted * tilted / 8.0
+inline fn slack_of(
+  batch: Batch,
+  change: fn(Outline) -> F64,
+  stray: fn(Outline) -> F64,
+) -> [Slack; 3] {
+  (tilt, turn) = (batch.outline(:tilt), batch.outline(:turn))
+  (tilted, turned) =
+    (change(tilt).abs() * radians_per_count, change(turn).abs() * radians_per_count)
+  (moved, strayed) = (for_tip(batch, change), for_tip(batch, stray))
 
-  // The tip is away from the part's zero, and so adds to both distances.
+  // The tip is away from the part's zero, and so adds to both of the spot's distances.
   furthest = for_tip(batch, outline => F64(max(-outline.floor(), outline.ceiling()) + 1))
   radius = furthest.xy().length()
+
+  // Y is along the tilt axis, so only C moves it.
+  by_turning = stray(turn) * radians_per_count + turned * turned / 8.0
+  y = Slack {
+    fixed: radius * by_turning
+      + strayed.xy().length()
+      + moved.xy().length() * turned / 4.0
+      + tip_rounding,
+    per_radius: by_turning,
+    per_arm: 0.0,
+  }
+
+  per_radius = by_turning + turned * tilted / 4.0
+  per_arm = stray(tilt) * radians_per_count + tilted * tilted / 8.0
   swung = radius * per_radius + (radius + furthest.z) * per_arm
-  moved = for_tip(batch, stray).length() + for_tip(batch, change).length() * (tilted + turned) / 4.0
-  Slack { fixed: swung + moved + tip_rounding + spread_of_tools(batch), per_radius, per_arm }
+  fixed = swung + strayed.length() + moved.length() * (tilted + turned) / 4.0 + tip_rounding
+  [
+    Slack { fixed, per_radius, per_arm },
+    y,
+    Slack { fixed: fixed + spread_of_tools(batch), per_radius, per_arm },
+  ]
 }
 
 inline fn for_tip(batch: Batch, counts: fn(Outline) -> F64) -> Vec3<F64> {

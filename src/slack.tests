@@ -5,7 +5,7 @@ import ./packed { batch_size }
 import ./samples
 import ./slides { Placement, Unpacked }
 
-test "no nose is further from the chord than the slack" (seed: u32, way: Way) {
+test "no slide is further from the chord than the slack" (seed: u32, way: Way) {
   var rng = random.new(seed), unpacked = Unpacked.new()
   sheet = generated.any_job(edit rng, 1)
   placement = Placement.new(sheet.machine, sheet.spots[0], way)
@@ -16,12 +16,13 @@ test "no nose is further from the chord than the slack" (seed: u32, way: Way) {
   for batch in samples.parse(generated.any_path(edit rng, 900), sheet).batches {
     unpacked.load(batch)
     noses = List.filled_by(batch_size, at => unpacked.frames.nose(at, placement))
-    for (steps, bound) in [(255, across(batch)), (17, within(batch, 17))] {
-      most = bound.fixed + bound.per_radius * radius + bound.per_arm * arm
+    for (steps, bounds) in [(255, across(batch)), (17, within(batch, 17))] {
       for at in 0..batch_size - 1 {
         from = at - at % steps
         on_chord = noses[from].mix(noses[from + steps], F64(at - from) / F64(steps))
-        expect (noses[at] - on_chord).length() <= most
+        for n, bound in bounds {
+          expect (noses[at] - on_chord).component(n).abs() <= bound.for_spot(radius, arm)
+        }
       }
     }
   }

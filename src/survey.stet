@@ -99,6 +99,14 @@ fn Slide.new(axis: Int, sign: F64, travel: Span) -> Slide {
 
 fn in_units(counts: Int) -> F64 { F64(counts) * (1.0 / F64(counts_per_unit)) }
 
+inline fn Slide.reach(self, position: F64) -> F64 { (position - @middle).abs() }
+
+// A position that reaches no further than this from the middle leaves this much room, once it's
+// rounded.
+inline fn Slide.reach_for(self, room: Int) -> F64 {
+  @half - in_units(room) + 0.49 / F64(counts_per_unit)
+}
+
 // Returns the room that's left by positions from `low` to `high`. Rounding keeps numbers in order,
 // so only those two have to be rounded.
 inline fn Slide.room(self, low: F64, high: F64) -> Int {
@@ -148,7 +156,7 @@ fn Sweep.new(machine: Machine, placements: [Placement], tallies: [Tally]) -> Swe
     (group.above[k], group.radius[k], group.arm[k]) = (F32(above), F32(radius), F32(arm))
     group.first_bad[k] = i32(tallies[at].first_bad)
     for n, slide in slides {
-      group.reached[n][k] = F32(slide.half - in_units(tallies[at].rooms[slide.axis]))
+      group.reached[n][k] = F32(slide.reach_for(tallies[at].rooms[slide.axis]))
     }
   }
 
@@ -170,9 +178,9 @@ simd fn Sweep.run(edit self, batches: [Batch], start: Int, end: Int, stride: Int
     unpacked.load(batch)
     nodes.sample(unpacked.frames, node_spacing)
     near = slack.within(batch, node_spacing)
-    @look_closer(0, doubts, n, nodes, near, unpacked.frames)
-    @look_closer(1, doubts, n, nodes, near, unpacked.frames)
-    @look_closer(2, doubts, n, nodes, near, unpacked.frames)
+    @look_closer(0, doubts, n, nodes, near[0], unpacked.frames)
+    @look_closer(1, doubts, n, nodes, near[1], unpacked.frames)
+    @look_closer(2, doubts, n, nodes, near[2], unpacked.frames)
   }
 }
 
@@ -188,9 +196,12 @@ inline fn Sweep.glance(self, batch: Batch, index: i32, edit doubts: [[u16; 3]]) 
   Placement { tilt_pivot, turn_pivot, .. } = @placements[0]
   far = slack.across(batch)
   size = @scale + batch.tool_lengths.first + ends.tips.sum(pair => pair[0].abs() + pair[1].abs())
-  fixed = F32(far.fixed + rounding_share * (size + far.fixed))
-  per_radius = F32(far.per_radius * (1.0 + rounding_share))
-  per_arm = F32(far.per_arm * (1.0 + rounding_share))
+  var fixed = [F32(0); 3], per_radius = [F32(0); 3], per_arm = [F32(0); 3]
+  for n, bound in far {
+    fixed[n] = F32(bound.fixed + rounding_share * (size + bound.fixed))
+    per_radius[n] = F32(bound.per_radius * (1.0 + rounding_share))
+    per_arm[n] = F32(bound.per_arm * (1.0 + rounding_share))
+  }
 
   // Each slide is measured from the middle of its travel.
   aside = F32(turn_pivot.x - tilt_pivot.x)
@@ -224,8 +235,10 @@ inline fn Sweep.glance(self, batch: Batch, index: i32, edit doubts: [[u16; 3]]) 
     for n in 0..3 {
       half = F32(@slides[n].half)
       doubts[at][n] = masks.bitmask_x16(k => {
-        margin = group.arm[k].mul_add(per_arm, group.radius[k].mul_add(per_radius, fixed))
-        reach[n][k] + margin > group.harmless(n, k, half, index)
+        margin = group.arm[k].mul_add(per_arm[n], group.radius[k].mul_add(per_radius[n], fixed[n]))
+        reached = group.reached[n][k]
+        harmless = if (index < group.first_bad[k]) & (half < reached) { half } else { reached }
+        reach[n][k] + margin > harmless
       })
 
       any |= doubts[at][n]
@@ -233,12 +246,6 @@ inline fn Sweep.glance(self, batch: Batch, index: i32, edit doubts: [[u16; 3]]) 
   }
 
   any != 0
-}
-
-// How far a slide may go from its middle in this batch without changing a setup's verdict.
-inline fn Group.harmless(self, slide: Int, k: Int, half: F32, index: i32) -> F32 {
-  reached = @reached[slide][k]
-  if (index < @first_bad[k]) & (half < reached) { half } else { reached }
 }
 
 // The second and third looks, for one slide.
@@ -259,24 +266,31 @@ inline fn Sweep.look_closer(
       left = masks.clear_first_set_bit(left)
       placement = @placements[at * group_size + k]
 
-      margin =
-        near.fixed + near.per_radius * F64(group.radius[k]) + near.per_arm * F64(group.arm[k])
-      harmless = F64(group.harmless(n, k, F32(slide.half), i32(index)))
-      limit = harmless - margin - rounding_share * (harmless.abs() + margin)
+      edit tally = @tallies[at * group_size + k]
+      known = tally.rooms[slide.axis]
+      harmless = slide.reach_for(if index < tally.first_bad { max(known, 0) } else { known })
+      margin = near.for_spot(F64(group.radius[k]), F64(group.arm[k])) * (1.0 + rounding_share)
       doubtful = masks.bitmask_x16(
-        node => (nodes.nose(node, placement).component(n) - slide.middle).abs() > limit
+        node => slide.reach(nodes.nose(node, placement).component(n)) > harmless - margin
       )
       if doubtful == 0 { continue }
 
       from = max(doubtful.trailing_zeros() - 1, 0) * node_spacing
       to = min(doubtful.bit_width() * node_spacing + 1, batch_size)
+      if not extremes.any_above(
+        from,
+        to,
+        harmless,
+        move => slide.reach(frames.nose(move, placement).component(n)),
+      ) {
+        continue
+      }
+
       (low, high) = extremes.between(from, to, move => frames.nose(move, placement).component(n))
       room = slide.room(low, high)
-
-      edit tally = @tallies[at * group_size + k]
-      if room < tally.rooms[slide.axis] {
+      if room < known {
         tally.rooms[slide.axis] = room
-        group.reached[n][k] = F32(slide.half - in_units(room))
+        group.reached[n][k] = F32(slide.reach_for(room))
       }
 
       if room < 0 and index < tally.first_bad {
