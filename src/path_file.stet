@@ -7,7 +7,7 @@ import ./toolpath { Joiner, Toolpath }
 import ./words
 
 // In bytes. A core takes a piece at a time, and reads it in chunks that stay in its cache.
-pub data Sizes { piece: Int = 1 << 22, chunk: Int = 1 << 17 } where piece > 0, chunk > 0
+pub data Sizes { piece: Int = 1 << 22, chunk: Int = 1 << 18 } where piece > 0, chunk > 0
 
 pub fn read(take file: io.File, job: Job, sizes: Sizes = Sizes {}) -> Toolpath {
   stat = file.stat()
@@ -94,7 +94,7 @@ fn Stream.next(edit self) -> List<u8>? {
 
 fn read_in_order(take source: io.Reader, job: Job, sizes: Sizes) -> Joiner {
   (joined, _) = cores.fold_stream(
-    Stream { reader: source, piece_size: sizes.chunk * 8 },
+    Stream { reader: source, piece_size: sizes.chunk * 4 },
     Stream.next,
     :in_order,
     Joiner.new(job),

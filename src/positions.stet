@@ -9,9 +9,8 @@ import ./csv_rows { Cells, Page }
 import ./packed { Column, batch_size }
 import ./slides { Unpacked }
 
-// The cores fill a round of pages at a time, so that the whole file is never in memory. A page of
-// over 256 KB is written without being copied first.
-const batches_per_page = 24
+// The cores fill a round of pages at a time, so that the whole file is never in memory.
+const batches_per_page = 8
 const pages_per_round = 12
 
 // Only an ordinary file can be written by one core while the others go on formatting.
