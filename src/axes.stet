@@ -90,7 +90,7 @@ pub fn Travel.allows_angles(self, tilt: Int, turn: Int) -> Bool {
 }
 
 pub simd fn Travel.allows_all(self, poses: Poses) -> Bool {
-  tested claim result == every at in 0..batch_size { is_within(poses.at(at), self) }
+  claim result == every at in 0..batch_size { is_within(poses.at(at), self) }
 
   has_all(@x, poses.x)
     and has_all(@y, poses.y)
@@ -100,7 +100,7 @@ pub simd fn Travel.allows_all(self, poses: Poses) -> Bool {
 }
 
 inline fn has_all(span: Span, positions: Column<i32>) -> Bool {
-  tested claim result == every position in positions { span.low <= position <= span.high }
+  claim result == every position in positions { span.low <= position <= span.high }
 
   var low = positions[0], high = positions[0]
   for position in positions { (low, high) = (min(low, position), max(high, position)) }

@@ -44,3 +44,13 @@ test "both writers agree, and what they write reads back" (large: i32, small: i1
   expect out == "x{counts_text(counts)}".bytes
   expect read_counts(counts_text(counts)) == counts
 }
+
+test "a batch is refused if any one pose passes any limit" {
+  (axis, at) = (each(Axis.all), each(0, 100, 255))
+  for position in [-11, -10, 20, 21] {
+    var poses = Poses {}
+    Pose { x, y, z, tilt, turn } = moved(axis, i32(position))
+    (poses.x[at], poses.y[at], poses.z[at], poses.tilt[at], poses.turn[at]) = (x, y, z, tilt, turn)
+    expect travel.allows_all(poses) == (-10 <= position <= 20)
+  }
+}

@@ -17,3 +17,7 @@ grep -q '^at50 *positive *0.0000 .* fits$' report
 grep -q '^at51 *positive .* move 2000000 (line 2000001): X 251.0000 is above 250.0000$' report
 test "$(grep -c 'rejected at move 2000000 ' report)" = 298
 test "$(wc -l < csv)" = 2000001
+
+# Pipes are read and written by other code than files are.
+cat path | "$PROGRAM" job /dev/stdin --out /dev/stdout > both
+cat csv report | cmp - both
