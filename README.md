@@ -63,24 +63,46 @@ length and **0.0001 degrees**.
 
 ## How sure it is
 Proved:
-- Given some axis positions, the limit check passes them only if all are within all five limits, and
-  otherwise finds the first that isn't.
-- Given each setup's verdict and reach, one is chosen whenever any fits, and none that fits has more
-  room. Working out the verdict and the reach is only tested, and so are the tie-breaks.
-- Given the table's angles, every move that swings by more than the limit is found, and no other.
-- Winding C by whole turns never changes the way that it faces, and never leaves it beyond its travel
-  if another winding is within it. That it unwinds as seldom as possible is only tested.
+- Given some axis positions, the limit checks pass them only if all are within all five limits, and
+  pass them whenever they are. Otherwise the one for rejected setups finds the first that isn't.
+- Given the ends of what a slide uses, its room is the distance to the nearer limit.
+- Given each setup's verdict and rooms, one is chosen whenever any fits, and none that fits has more
+  room. Working out the verdict and the rooms is only tested, and so are the tie-breaks.
+- Given the table's angles for some moves, each that swings by more than the limit is found, and no
+  other. Picking the batches of moves that could have a swing is only tested.
+- Given an angle of C, just those windings of it that are within travel are counted as fitting.
+  Choosing among them along the path is only tested: that C is never left beyond its travel if
+  another winding is within it, and that it unwinds as seldom as possible.
 
-Checked on every run, which stops with a panic and recommends nothing if either fails:
+Checked on every run, which stops with a panic and recommends nothing if any of these fails:
 - Every position of the recommended setup goes through the proved limit check.
-- Each is converted back by separate, plain code, and is within the tolerance.
+- Each is converted back, and is within the tolerance. That's done by separate vector code, which
+  shares the conversion's sines and its stored copy of the path.
+- Winding C by whole turns hasn't changed the way that it faces at any of them.
 
-Only tested: reading the files, the vector code's positions for the other setups, and the text of the
-report and the CSV. A rejected setup's move comes from the proved check, but finding the batch of 256
-moves that it's in is only tested. The tests compare these with plain versions, with cases that were
+Only tested: reading the files, packing the path, the sines, the bounds that let the survey skip most
+moves, the vector code's positions, and the text of the report and the CSV. A rejected setup's move
+comes from the proved check, but finding the batch of 256 moves that it's in is only tested. The
+tests compare these with a plain version of the whole job in src/plain.tests, with cases that were
 worked by hand, and with a separate model of the table in test/model.py.
 
 ## Speed
-On four cores with AVX2, five million moves (a 277 MB file) take under a second and 600 MB of memory
-at three spots, and about four seconds at a thousand. src/lean.stet and src/slides.stet have the
-vector code, and src/study.stet shows how the steps fit together.
+slow/load.py times a finishing path of 20 million moves (a 1.1 GB file) at 256 spots. On four cores
+with AVX-512 that takes about 0.2 s and 60 MB of memory, or 0.6 s with `--out`, most of which goes to
+writing 1.3 GB. With only AVX2 it's about 0.3 s without `--out`.
+
+The path is read once, and kept in about three bytes a move. Other paths give the same answers, at
+more cost:
+- Numbers with an exponent or over eight digits, and lines with a comment, are slower to read.
+- Tips with more than four decimal places take 24 more bytes a move.
+- A path that jumps about packs less well, and has all of its moves tried at every spot. Two million
+  random moves take 0.7 s.
+
+| In src/ | Does |
+|-|-|
+| path_file, piece, layout | Read the file on all cores, a whole line at a time |
+| lean, batch, packed, toolpath | Measure the table's angles, and pack the moves in batches of 256 |
+| winding, slides, convert | Turn a batch into axis positions |
+| survey, slack | Judge every setup, looking closely only at the moves that could matter |
+| choice, round_trip | Choose a setup, and check all of its positions |
+| report, positions, csv_rows | Write the report and the CSV |

@@ -17,6 +17,7 @@ pub data Piece {
   mistake: Mistake? = none,
 }
 
+// The boxes start on a cache line, which vector loads and stores are faster for.
 pub type PieceReader {
   moves: Box<Moves> = Box.of(Moves {}),
   scratch: Box<Scratch> = Box.of(Scratch {}),

@@ -1,8 +1,7 @@
 // Converts axis positions back into a cutter's position and direction, to check the conversion.
 //
-// Vector code estimates the drift of every move. Where an estimate is too rough to say what should
-// be reported, plain code decides, which uses the library's sines and none of the conversion's
-// geometry.
+// Vector code estimates the drift of every move, with the same sines as the conversion. Where an
+// estimate is too rough to say what should be reported, plain code decides, with the library's.
 import vectors { Vec3, vec3 }
 import ./axes { Pose, Poses, Turn, counts_per_unit, full_turn }
 import ./batch { Batch }
@@ -111,6 +110,7 @@ fn worst_direction_drift(
   poses: Poses,
   size: Int,
 ) -> F64 {
+  // The tilt follows from the direction, so a move can only differ by that or by C.
   var worst = 0.0
   var before: (Vec3<F64>, Int)? = none
   for at in 0..size {
