@@ -88,9 +88,9 @@ worked by hand, and with a separate model of the table in test/model.py.
 
 ## Speed
 slow/load.py times a finishing path of 20 million moves (a 1.1 GB file) at 256 spots. On four cores
-with AVX-512, and with the file in the system's cache, that takes about 0.2 s and 60 MB of memory.
-With `--out` it takes 0.6 to 0.8 s, most of which goes to writing 1.3 GB.
-With only AVX2 it takes about 0.3 s without `--out`.
+with AVX-512, and with the file in the system's cache, that takes 0.2 to 0.3 s and 60 MB of memory.
+With `--out` it takes 0.6 to 0.9 s, most of which goes to writing 1.3 GB.
+With only AVX2 the check takes about 1.4 times as long.
 
 The path is read once, and kept in about three bytes a move. Other paths give the same answers, at
 more cost:
