@@ -2,6 +2,7 @@
 //
 // What's stored is each count's bend, which is how much its step differs from the step before. On a
 // smooth path that's little more than the noise of rounding.
+part proofs/outline
 
 pub const batch_size = 256
 
@@ -44,6 +45,23 @@ pub fn Outline.max_step(self) -> Int {
   (Int(@last) - @first).abs().ceil_div(batch_size - 1) + @max_bend() * (batch_size / 2)
 }
 
+spec fn bend_at(column: Column<Count>, at: Int) -> Int {
+  if 2 <= at < batch_size { column[at] - 2 * column[at - 1] + column[at - 2] } else { 0 }
+}
+
+// Says that a column keeps within all that the outline tells of it.
+pub spec fn Outline.is_of(self, column: Column<Count>) -> Bool {
+  @first == column[0]
+    and @last == column[batch_size - 1]
+    and (every at in 0..batch_size { @floor() <= column[at] <= @ceiling() })
+    and (every at in 1..batch_size { (column[at] - column[at - 1]).abs() <= @max_step() })
+}
+
+spec fn Outline.has_bends_of(self, column: Column<Count>) -> Bool {
+  @second == column[1]
+    and every at in 2..batch_size { @least_bend <= bend_at(column, at) <= @most_bend }
+}
+
 // How many bits each bend takes, which is also how many rows the column takes.
 fn Outline.width(self) -> Int { (Int(@most_bend) - @least_bend).bit_width() }
 
@@ -75,6 +93,7 @@ inline fn bend(column: Column<Count>, at: Int) -> i32 {
 // Returns the bends from `start` on. The first two counts have none, and get the third's.
 inline fn bends_from(column: Column<Count>, start: Int) -> [i32; lanes] {
   require start == 0 or 2 <= start <= batch_size - lanes
+  claim every k in 0..lanes { result[k] == bend_at(column, max(start + k, 2)) }
 
   var bends = [i32(0); lanes], later = [i32(0); lanes]
   if start == 0 {
@@ -88,18 +107,10 @@ inline fn bends_from(column: Column<Count>, start: Int) -> [i32; lanes] {
 }
 
 inline fn outline_of(column: Column<Count>) -> Outline {
-  var least = bends_from(column, 0), most = copy least
-  for start in lanes..batch_size by lanes {
-    bends = bends_from(column, start)
-    for k in 0..lanes {
-      (least[k], most[k]) = (min(least[k], bends[k]), max(most[k], bends[k]))
-    }
-  }
+  claim result.is_of(column) and result.has_bends_of(column)
 
-  var least_bend = i32.max_value(), most_bend = i32.min_value()
-  for k in 0..lanes { least_bend = min(least_bend, least[k]) }
-  for k in 0..lanes { most_bend = max(most_bend, most[k]) }
-  Outline {
+  (least_bend, most_bend) = bend_range(column)
+  outline = Outline {
     first: column[0],
     last: column[batch_size - 1],
     stray: stray_of(column),
@@ -107,26 +118,108 @@ inline fn outline_of(column: Column<Count>) -> Outline {
     least_bend,
     most_bend,
   }
+
+  proof stays_between_ends(column, outline.stray)
+  proof steps_are_near_average(column, outline.max_bend())
+  outline
+}
+
+// Returns the least and the most.
+inline fn bend_range(column: Column<Count>) -> (i32, i32) {
+  claim every at in 2..batch_size { result.0 <= bend_at(column, at) <= result.1 }
+
+  var least = bends_from(column, 0), most = copy least
+  for start in lanes..batch_size by lanes {
+    invariant every at in 2..start { least[at % lanes] <= bend_at(column, at) <= most[at % lanes] }
+
+    bends = bends_from(column, start)
+    spec (was_least, was_most) = (least, most)
+    for k in 0..lanes {
+      invariant every j in 0..lanes { least[j] <= was_least[j] and most[j] >= was_most[j] }
+      invariant every j in 0..k { least[j] <= bends[j] <= most[j] }
+
+      (least[k], most[k]) = (min(least[k], bends[k]), max(most[k], bends[k]))
+    }
+  }
+
+  var least_bend = i32.max_value(), most_bend = i32.min_value()
+  for k in 0..lanes {
+    invariant every j in 0..k { least_bend <= least[j] }
+
+    least_bend = min(least_bend, least[k])
+  }
+
+  for k in 0..lanes {
+    invariant every j in 0..k { most_bend >= most[j] }
+
+    most_bend = max(most_bend, most[k])
+  }
+
+  (least_bend, most_bend)
 }
 
 inline fn stray_of(column: Column<Count>) -> i32 {
-  rise = F32(column[batch_size - 1] - column[0])
-  slope = rise * (1.0 / F32(batch_size - 1))
+  claim every at in 0..batch_size { is_near_line(column, at, result) }
+
   var furthest = [F32(0); lanes]
-  for start in 0..batch_size by lanes {
+  for row in 0..lanes {
+    invariant every j in 0..lanes { 0.0 <= furthest[j] <= 3e9 and furthest[j].bits() < 1 << 31 }
+    invariant every at in 0..row * lanes { off_line(column, at) <= furthest[at % lanes] }
+
+    spec was = furthest
     for k in 0..lanes {
-      off = (F32(column[start + k] - column[0]) - slope * (F32(start) + F32(k))).abs()
+      invariant every j in 0..lanes {
+        was[j] <= furthest[j] <= 3e9 and furthest[j].bits() < 1 << 31
+      }
+
+      invariant every j in 0..k { off_line(column, row * lanes + j) <= furthest[j] }
+
+      off = off_line(column, row * lanes + k)
       furthest[k] = if off > furthest[k] { off } else { furthest[k] }
     }
   }
 
-  // Floats that aren't negative are in the same order as their bits.
-  var bits: u32 = 0
-  for k in 0..lanes { bits = max(bits, furthest[k].bits()) }
+  stray = largest(furthest)
+  counts = with_rounding(stray, F32(column[batch_size - 1] - column[0]))
+  prove every at in 0..batch_size { is_near_line(column, at, counts) } by {
+    rounding_is_covered(column, at, stray, counts)
+  }
 
-  // The millionths cover what an F32 rounds away.
-  stray = F64(F32.from_bits(bits))
-  i32((stray + 1e-6 * (stray + F64(rise.abs()))).ceil().to_int() else panic("counts are finite"))
+  counts
+}
+
+// Estimates how far a count is from the straight line between the first and the last.
+inline fn off_line(column: Column<Count>, at: Int) -> F32 {
+  require 0 <= at < batch_size
+  claim 0.0 <= result <= 3e9 and result.bits() < 1 << 31
+
+  slope = F32(column[batch_size - 1] - column[0]) * (1.0 / F32(batch_size - 1))
+  (F32(column[at] - column[0]) - slope * F32(i32(at))).abs()
+}
+
+// Floats that aren't negative are in the same order as their bits.
+inline fn largest(values: [F32; lanes]) -> F32 {
+  proved require every value in values { 0.0 <= value <= 3e9 and value.bits() < 1 << 31 }
+  claim every value in values { value <= result }
+  claim result <= 3e9
+
+  var bits: u32 = 0
+  for k in 0..lanes {
+    invariant bits <= F32(3e9).bits() and every j in 0..k { values[j].bits() <= bits }
+
+    bits = max(bits, values[k].bits())
+  }
+
+  F32.from_bits(bits)
+}
+
+// The millionths cover what an F32 rounds away.
+inline fn with_rounding(stray: F32, rise: F32) -> i32 {
+  proved require 0.0 <= stray <= 3e9, rise.abs() <= 2e9
+  claim F64(result) >= F64(stray) + 1e-6 * (F64(stray) + F64(rise.abs()))
+
+  enough = F64(stray) + 1e-6 * (F64(stray) + F64(rise.abs()))
+  i32(enough.ceil().to_int() else panic("counts are finite"))
 }
 
 type Shift = Int where 0 <= it < 16
