@@ -2,7 +2,7 @@
 //
 // What's stored is each count's bend, which is how much its step differs from the step before. On a
 // smooth path that's little more than the noise of rounding.
-part proofs/outline
+part proofs/outline, proofs/packing
 
 pub const batch_size = 256
 
@@ -31,7 +31,7 @@ pub type Outline {
   second: Count = 0,
   least_bend: i32 = 0,
   most_bend: i32 = 0,
-}
+} where least_bend <= most_bend
 
 // No count is below this, though none may be as low.
 pub fn Outline.floor(self) -> Int { Int(min(@first, @last)) - @stray }
@@ -65,23 +65,47 @@ spec fn Outline.has_bends_of(self, column: Column<Count>) -> Bool {
 // How many bits each bend takes, which is also how many rows the column takes.
 fn Outline.width(self) -> Int { (Int(@most_bend) - @least_bend).bit_width() }
 
-pub type Packed<n> { pub readonly outlines: [Outline; n], rows: List<Row> }
+// Only proofs have `columns`, which are the counts that were packed.
+pub type Packed<n> {
+  pub readonly outlines: [Outline; n],
+  rows: List<Row>,
+  pub readonly columns: ProofOnly<[Column<Count>; n]>,
+}
+  claim every which in 0..n { @outlines[which].is_of(@columns[which]) }
+  claim every which in 0..n { is_packed(@rows, @outlines, which, @columns[which]) }
 
 pub simd fn Packed.of<n>(columns: [Column<Count>; n]) -> Packed<n> {
+  claim result.columns == columns
+
   var outlines = [Outline {}; n], size = 0
   for which in 0..n {
+    invariant every done in 0..which {
+      outlines[done].is_of(columns[done]) and outlines[done].has_bends_of(columns[done])
+    }
+
     outlines[which] = outline_of(columns[which])
     size += outlines[which].width()
   }
 
   var rows = List.filled(size, [u16(0); lanes]), start = 0
   for which in 0..n {
-    width = outlines[which].width()
-    write_bends(columns[which], outlines[which].least_bend, edit rows[start..start + width])
-    start += width
+    invariant start == rows_before(outlines, which)
+    invariant every done in 0..which {
+      rows_before(outlines, done + 1) <= start and is_packed(rows, outlines, done, columns[done])
+    }
+
+    outline = outlines[which]
+    spec was = rows
+    write_bends(columns[which], outline, edit rows[start..start + outline.width()])
+    prove every done in 0..which { is_packed(rows, outlines, done, columns[done]) } by {
+      prove rows[rows_before(outlines, done)..rows_before(outlines, done + 1)]
+        == was[rows_before(outlines, done)..rows_before(outlines, done + 1)]
+    }
+
+    start += outline.width()
   }
 
-  Packed { outlines, rows }
+  Packed { outlines, rows, columns: proof_only(columns) }
 }
 
 inline fn bend(column: Column<Count>, at: Int) -> i32 {
@@ -226,6 +250,10 @@ type Shift = Int where 0 <= it < 16
 type Square = [[i32; lanes]; lanes]
 
 inline fn transposed(square: Square) -> Square {
+  claim every n in 0..lanes {
+    every k in 0..lanes { result[n][k] == square[k][n] }
+  }
+
   var flipped = [[i32(0); lanes]; lanes]
   for n in 0..lanes {
     for k in 0..lanes { flipped[n][k] = square[k][n] }
@@ -236,33 +264,103 @@ inline fn transposed(square: Square) -> Square {
 
 // From here on the sums are modulo 2^32, which loses nothing, since each count fits in 32 bits.
 // What's stored is how far each bend is above the least, and 0 for the first two counts.
-inline fn write_bends(column: Column<Count>, least: i32, edit rows: [Row]) {
+inline fn write_bends(column: Column<Count>, outline: Outline, edit rows: [Row]) {
   require rows.size <= 32
+  proved require outline.has_bends_of(column), rows.size == outline.width()
+  claim holds_bends(rows, outline, column)
 
-  var in_order = [[i32(0); lanes]; lanes]
-  for n in 0..lanes {
-    bends = bends_from(column, n * lanes)
-    for k in 0..lanes {
-      in_order[n][k] = if n == 0 and k < 2 { 0 } else { bends[k] -% least }
+  // A lane has room for 16 bits at a time, so wider bends take a second round for the rest.
+  square = transposed(excesses(column, outline))
+  width = rows.size
+  if width > 0 { write_bits(square, 0, edit rows[..min(width, 16)]) }
+  if width > 16 { write_bits(square, 16, edit rows[16..]) }
+}
+
+inline fn excesses(column: Column<Count>, outline: Outline) -> Square {
+  claim every n in 0..lanes {
+    every k in 0..lanes {
+      result[n][k] == i32.wrap(excess(column, outline, n * lanes + k))
     }
   }
 
-  // A lane has room for 16 bits at a time, so wider bends take a second round for the rest.
-  square = transposed(in_order)
-  for low_bit in 0..rows.size by 16 {
-    width = min(rows.size - low_bit, 16)
-    var waiting = [u32(0); lanes], row = low_bit, filled = 0
-    for n in 0..lanes {
-      for k in 0..lanes {
-        waiting[k] |= ((u32.wrap(square[n][k]) >> low_bit) & 0xffff) <<% filled
+  var in_order = [[i32(0); lanes]; lanes]
+  for n in 0..lanes {
+    invariant every m in 0..n {
+      every k in 0..lanes {
+        in_order[m][k] == i32.wrap(excess(column, outline, m * lanes + k))
+      }
+    }
+
+    bends = bends_from(column, n * lanes)
+    for k in 0..lanes {
+      in_order[n][k] = if n == 0 and k < 2 { 0 } else { bends[k] -% outline.least_bend }
+    }
+  }
+
+  in_order
+}
+
+inline fn half_of(number: i32, low_bit: Int) -> u32 {
+  require 0 <= low_bit <= 16
+
+  (u32.wrap(number) >> low_bit) & 0xffff
+}
+
+// Writes numbers that are as wide as there are rows, from `low_bit` of each of the square's.
+inline fn write_bits(square: Square, low_bit: Int, edit rows: [Row]) {
+  require 1 <= rows.size <= 16, 0 <= low_bit <= 16
+  proved require every n in 0..lanes {
+    every k in 0..lanes { half_of(square[n][k], low_bit) < 1 << rows.size }
+  }
+
+  claim every n in 0..lanes {
+    every k in 0..lanes { number_in(rows, n, k) == half_of(square[n][k], low_bit) }
+  }
+
+  var waiting = [u32(0); lanes], row = 0, filled = 0
+  for n in 0..lanes {
+    invariant 16 * row + filled == n * rows.size and 0 <= filled < 16 and 0 <= row <= n
+    invariant every k in 0..lanes { waiting[k] < 1 << filled }
+    invariant every m in 0..n {
+      every k in 0..lanes {
+        number_so_far(rows, row, waiting[k], m, k) == half_of(square[m][k], low_bit)
+      }
+    }
+
+    spec was = waiting
+    for k in 0..lanes { waiting[k] |= half_of(square[n][k], low_bit) <<% filled }
+    prove every k in 0..lanes { waiting[k] < 1 << (filled + rows.size) } by {
+      appending(was[k], half_of(square[n][k], low_bit), filled, rows.size)
+    }
+
+    prove every m in 0..n + 1 {
+      every k in 0..lanes {
+        number_so_far(rows, row, waiting[k], m, k) == half_of(square[m][k], low_bit)
+      }
+    } by {
+      appending_keeps(rows, row, filled, was[k], half_of(square[n][k], low_bit), n, m, k)
+    }
+
+    filled += rows.size
+    if filled >= 16 {
+      spec (was_rows, full) = (rows, waiting)
+      for k in 0..lanes { rows[row][k] = u16.wrap(waiting[k]) }
+      for k in 0..lanes { waiting[k] >>= 16 }
+      prove every m in 0..n + 1 {
+        every k in 0..lanes {
+          number_so_far(rows, row + 1, waiting[k], m, k) == half_of(square[m][k], low_bit)
+        }
+      } by {
+        flushing_keeps(was_rows, rows, row, full[k], m, k)
       }
 
-      filled += width
-      if filled >= 16 {
-        for k in 0..lanes { rows[row][k] = u16.wrap(waiting[k]) }
-        for k in 0..lanes { waiting[k] >>= 16 }
-        (row, filled) = (row + 1, filled - 16)
-      }
+      (row, filled) = (row + 1, filled - 16)
+    }
+  }
+
+  prove every n in 0..lanes {
+    every k in 0..lanes {
+      number_in(rows, n, k) == number_so_far(rows, row, waiting[k], n, k)
     }
   }
 }
@@ -270,13 +368,36 @@ inline fn write_bends(column: Column<Count>, least: i32, edit rows: [Row]) {
 // Adds numbers that are as wide as there are rows, at `low_bit` of each of the square's.
 inline fn add_bits(rows: [Row], low_bit: Int, edit square: Square) {
   require 1 <= rows.size <= 16, 0 <= low_bit <= 16
+  claim every n in 0..lanes {
+    every k in 0..lanes {
+      square[n][k] == (old square)[n][k] +% i32.wrap(number_in(rows, n, k) <<% low_bit)
+    }
+  }
 
   var waiting = [u32(0); lanes], row = 0, filled = 0
   for n in 0..lanes {
+    invariant 16 * row - filled == n * rows.size and 0 <= filled < 16 and 0 <= row <= n
+    invariant every k in 0..lanes { waiting[k] == word(rows, row - 1, k) >> (16 - filled) }
+    invariant every m in 0..n {
+      every k in 0..lanes {
+        square[m][k] == (old square)[m][k] +% i32.wrap(number_in(rows, m, k) <<% low_bit)
+      }
+    }
+
+    invariant every m in n..lanes { square[m] == (old square)[m] }
+
+    spec (was_row, was_filled) = (row, filled)
     if filled < rows.size {
       (next, shift) = (rows[row], Shift(filled))
       for k in 0..lanes { waiting[k] |= u32(next[k]) <<% shift }
       (row, filled) = (row + 1, filled + 16)
+    }
+
+    prove every k in 0..lanes {
+      waiting[k] & ((u32(1) << rows.size) - 1) == number_in(rows, n, k)
+        and waiting[k] >> rows.size == word(rows, row - 1, k) >> (16 - filled + rows.size)
+    } by {
+      reading(rows, was_row, was_filled, n, k)
     }
 
     for k in 0..lanes {
@@ -290,6 +411,9 @@ inline fn add_bits(rows: [Row], low_bit: Int, edit square: Square) {
 
 // Returns `start` in the first lane, and in each other that plus all the lanes before it.
 inline fn sums_before(row: [i32; lanes], start: i32) -> [i32; lanes] {
+  claim result[0] == start
+  claim every k in 1..lanes { result[k] == result[k - 1] +% row[k - 1] }
+
   var a = [i32(0); lanes], b = [i32(0); lanes]
   for k in 0..lanes {
     a[k] = row[k] +% (if k >= 1 { row[k - 1] } else { 0 })
@@ -313,21 +437,74 @@ inline fn sums_before(row: [i32; lanes], start: i32) -> [i32; lanes] {
 
 pub simd fn Packed.unpack<n>(self, which: Int, edit column: Column<i32>) {
   require 0 <= which < n
+  claim every at in 0..batch_size { column[at] == @columns[which][at] }
 
   outline = @outlines[which]
   var start = 0
   for earlier in 0..n {
+    invariant start == rows_before(@outlines, min(earlier, which))
+
     start += if earlier < which { @outlines[earlier].width() } else { 0 }
   }
 
-  rows = @rows[start..start + outline.width()]
+  counts: ProofOnly<Column<Count>> = proof_only(@columns[which])
+  var square = read_bends(@rows[start..start + outline.width()], outline, counts)
+  add_up(edit square, outline, counts)
+  in_order = transposed(square)
+  for row in 0..lanes {
+    invariant every at in 0..row * lanes { column[at] == in_order[at / lanes][at % lanes] }
+
+    for k in 0..lanes { column[row * lanes + k] = in_order[row][k] }
+  }
+}
+
+inline fn read_bends(rows: [Row], outline: Outline, column: ProofOnly<Column<Count>>) -> Square {
+  proved require holds_bends(rows, outline, column), rows.size <= 32
+  claim has_bends(result, outline, column)
+
   var square = [[outline.least_bend; lanes]; lanes]
   if rows.size > 0 { add_bits(rows.first_items(16), 0, edit square) }
   if rows.size > 16 { add_bits(rows[16..].first_items(16), 16, edit square) }
+  square
+}
+
+inline fn plus(a: [i32; lanes], b: [i32; lanes]) -> [i32; lanes] {
+  claim every k in 0..lanes { result[k] == a[k] +% b[k] }
+
+  var sums = a
+  for k in 0..lanes { sums[k] +%= b[k] }
+  sums
+}
+
+// Turns the bends into counts.
+inline fn add_up(edit square: Square, outline: Outline, column: ProofOnly<Column<Count>>) {
+  proved require has_bends(square, outline, column)
+  proved require outline.first == column[0] and outline.second == column[1]
+  claim every n in 0..lanes {
+    every k in 0..lanes { square[n][k] == column[k * lanes + n] }
+  }
 
   // Add up each lane's bends as if it began at a standstill.
   var steps = [i32(0); lanes], counts = [i32(0); lanes]
   for row in 0..lanes {
+    invariant every k in 0..lanes {
+      steps[k] == i32.wrap(
+        step_to(column, outline, k * lanes + row - 1) - step_to(column, outline, k * lanes - 1)
+      )
+    }
+
+    invariant every k in 0..lanes {
+      counts[k] == i32.wrap(from_standstill(column, outline, k, row))
+    }
+
+    invariant every n in 0..row {
+      every k in 0..lanes {
+        square[n][k] == i32.wrap(from_standstill(column, outline, k, n + 1))
+      }
+    }
+
+    invariant every n in row..lanes { square[n] == (old square)[n] }
+
     for k in 0..lanes { steps[k] +%= square[row][k] }
     for k in 0..lanes { counts[k] +%= steps[k] }
     square[row] = counts
@@ -336,15 +513,44 @@ pub simd fn Packed.unpack<n>(self, which: Int, edit column: Column<i32>) {
   // Then give it the step and the count that the lanes before it lead up to.
   first_step = outline.second -% outline.first -% outline.least_bend
   steps = sums_before(steps, first_step -% outline.least_bend)
-  for k in 0..lanes { counts[k] +%= steps[k] *% lanes }
-  counts = sums_before(counts, outline.first -% first_step)
-  for row in 0..lanes {
-    for k in 0..lanes { counts[k] +%= steps[k] }
-    for k in 0..lanes { square[row][k] +%= counts[k] }
+  prove every k in 0..lanes {
+    steps[k] == i32.wrap(step_to(column, outline, k * lanes - 1))
   }
 
-  in_order = transposed(square)
+  for k in 0..lanes { counts[k] +%= steps[k] *% lanes }
+  prove every k in 0..lanes {
+    counts[k] == i32.wrap(
+      count_at(column, outline, k * lanes + 15) - count_at(column, outline, k * lanes - 1)
+    )
+  }
+
+  counts = sums_before(counts, outline.first -% first_step)
+  prove every k in 0..lanes {
+    counts[k] == i32.wrap(count_at(column, outline, k * lanes - 1))
+  }
+
+  spec still = square
   for row in 0..lanes {
-    for k in 0..lanes { column[row * lanes + k] = in_order[row][k] }
+    invariant every k in 0..lanes {
+      counts[k] == i32.wrap(
+        count_at(column, outline, k * lanes - 1) + row * step_to(column, outline, k * lanes - 1)
+      )
+    }
+
+    invariant every n in 0..row {
+      every k in 0..lanes { square[n][k] == column[k * lanes + n] }
+    }
+
+    invariant every n in row..lanes { square[n] == still[n] }
+
+    counts = plus(counts, steps)
+    prove every k in 0..lanes { square[row][k] +% counts[k] == column[k * lanes + row] } by {
+      before = k * lanes - 1
+      lead = count_at(column, outline, before) + (row + 1) * step_to(column, outline, before)
+      prove counts[k] == i32.wrap(lead)
+      wrapped_sum(from_standstill(column, outline, k, row + 1), lead)
+    }
+
+    square[row] = plus(square[row], counts)
   }
 }
