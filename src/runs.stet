@@ -2,12 +2,66 @@
 
 // Each change has the index of the first move that it applies to.
 pub type Runs<T> { pub readonly first: T, pub readonly changes: List<(Int, T)> }
+  claim every change in @changes { change.0 > 0 }
+  claim every later in 0..@changes.size {
+    every earlier in 0..later { @changes[earlier].0 < @changes[later].0 }
+  }
 
-pub fn Runs.of<T: Plain>(first: T) -> Runs<T> { Runs { first, changes: [] } }
+// Unlike `==` it holds of a NaN, and unlike `identical` it holds of 0 and -0.
+pub spec fn is_same<T: Equal>(a: T, b: T) -> Bool { identical(a, b) or a == b }
 
-// Sets the value from `at` on, which mustn't be before an earlier change.
+// The value of the last change that's at or before a move.
+pub spec fn Runs.value<T: Plain>(self, at: Int) -> T {
+  opaque
+
+  value_among(@first, @changes, at)
+}
+
+spec fn value_among<T: Plain>(first: T, changes: [(Int, T)], at: Int) -> T {
+  (from, value) = changes.last() else return first
+  if from <= at { value } else { value_among(first, changes[..changes.size - 1], at) }
+}
+
+// Changes that come after a move make no difference to it.
+proof fn later_changes_wait<T: Plain>(first: T, changes: [(Int, T)], passed: Int, at: Int) {
+  require 0 <= passed <= changes.size, every n in passed..changes.size { changes[n].0 > at }
+  decreases changes.size
+  claim identical(value_among(first, changes, at), value_among(first, changes[..passed], at))
+
+  if passed < changes.size {
+    later_changes_wait(first, changes[..changes.size - 1], passed, at)
+  }
+}
+
+pub fn Runs.of<T: Plain>(first: T) -> Runs<T> {
+  claim every at: Int { identical(result.value(at), first) }
+
+  Runs { first, changes: [] }
+}
+
+// Sets the value from `at` on.
 pub fn Runs.set_from<T: Plain + Equal>(edit self, at: Int, value: T) {
-  if @changes.last()?.0 == at { _ = @changes.pop() }
+  require at >= 0
+  claim every n: Int {
+    if n >= at { is_same(@value(n), value) }
+  }
+
+  claim every n in 0..at { identical(@value(n), (old self).value(n)) }
+
+  while @changes.last() is some((from, _)) and from >= at {
+    invariant @changes.size <= (old @changes).size
+      and identical(@changes, (old @changes)[..@changes.size])
+    invariant every n in @changes.size..(old @changes).size { (old @changes)[n].0 >= at }
+
+    _ = @changes.pop()
+  }
+
+  prove every n in 0..at {
+    identical(value_among(@first, @changes, n), (old self).value(n))
+  } by {
+    later_changes_wait(@first, old @changes, @changes.size, n)
+  }
+
   if at == 0 {
     @first = value
   } else if value != (@changes.last()?.1 else @first) {
@@ -16,22 +70,52 @@ pub fn Runs.set_from<T: Plain + Equal>(edit self, at: Int, value: T) {
 }
 
 fn Runs.changes_up_to<T: Plain>(self, at: Int) -> Int {
+  claim 0 <= result <= @changes.size
+  claim every n, change in @changes { (n < result) == (change.0 <= at) }
+
   @changes.partition_point(change => change.0 <= at)
 }
 
 pub fn Runs.at<T: Plain>(self, at: Int) -> T {
+  claim identical(result, @value(at))
+
   passed = @changes_up_to(at)
+  proof later_changes_wait(@first, @changes, passed, at)
   if passed == 0 { @first } else { @changes[passed - 1].1 }
 }
 
 // Says whether the value is the same all through `start..end`.
 pub fn Runs.is_steady<T: Plain>(self, start: Int, end: Int) -> Bool {
-  @changes_up_to(start) == @changes_up_to(end - 1)
+  claim if result {
+    every at in start..end { identical(@value(at), @value(start)) }
+  }
+
+  passed = @changes_up_to(start)
+  is_steady = passed == @changes_up_to(end - 1)
+  prove every at in start..end {
+    if is_steady {
+      identical(@value(at), value_among(@first, @changes[..passed], start))
+    }
+  } by {
+    if is_steady { later_changes_wait(@first, @changes, passed, at) }
+  }
+
+  is_steady
 }
 
 pub inline fn Runs.fill<T: Plain>(self, edit values: [T]) {
+  claim every at, value in values { identical(value, @value(at)) }
+
   var start = 0, value = @first
-  for (at, next) in @changes {
+  for passed, (at, next) in @changes {
+    invariant start == if passed == 0 { 0 } else { @changes[passed - 1].0 }
+    invariant identical(value, if passed == 0 { @first } else { @changes[passed - 1].1 })
+    invariant start <= values.size and every n in 0..start { identical(values[n], @value(n)) }
+
+    prove every n in start..at { identical(value, @value(n)) } by {
+      later_changes_wait(@first, @changes, passed, n)
+    }
+
     values[start..at].fill(value)
     (start, value) = (at, next)
   }
