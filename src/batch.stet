@@ -4,13 +4,13 @@
 import vectors { Vec3, vec3 }
 import ./axes { counts_per_unit, half_turn }
 import ./decimals
-import ./extremes { higher, lanes }
+import ./extremes { InBatch, lanes }
 import ./job { TiltAxis }
 import ./layout { Row }
 import ./lean { Angles, Directions }
 import ./packed { Column, Count, Outline, Packed, batch_size }
 import ./round_trip
-import ./runs { Runs }
+import ./runs { Runs, is_same }
 import ./winding
 
 // Some moves as they were read. Each direction has been through `lean.in_range`. `skipped_lines`
@@ -27,6 +27,7 @@ pub data Moves {
 pub type Field = x | y | z | tilt | turn
 
 pub type Tips = [Column<F64>; 3]
+pub type Coordinate = Int where 0 <= it < 3
 
 // - `start`: the first move's index in the path.
 // - `course`: C at the first move, for positive tilt on an endless table.
@@ -49,6 +50,21 @@ pub type Batch {
   pub readonly directions: Box<Runs<Vec3<F64>>>?,
 }
 
+pub spec fn Moves.tip(self, at: InBatch, tilt_axis: TiltAxis) -> Vec3<F64> {
+  tilt_axis.as_b_table(vec3(@rows[at][0], @rows[at][1], @rows[at][2]))
+}
+
+// A coordinate of a move's tip, as the batch keeps it.
+pub spec fn Batch.tip(self, axis: Coordinate, at: InBatch) -> F64 {
+  if @exact_tips is some(exact) {
+    exact.value[axis][at]
+  } else {
+    in_units(F64(@counts.columns[axis][at]))
+  }
+}
+
+pub spec fn Batch.column(self, field: Field) -> Column<Count> { @counts.columns[Int(field)] }
+
 // Room to work in, which is kept from one batch to the next so that it needn't be cleared.
 pub data Scratch {
   tips: Tips = [[0.0; batch_size]; 3],
@@ -61,6 +77,14 @@ pub data Scratch {
 // Takes the moves, and leaves none.
 pub simd fn Batch.of(edit moves: Moves, tilt_axis: TiltAxis, edit scratch: Scratch) -> Batch {
   require 1 <= moves.size <= batch_size
+  claim result.size == old moves.size and moves.size == 0
+
+  // Packing changes no tip.
+  claim every at in 0..result.size {
+    every axis in 0..3 {
+      is_same(result.tip(axis, at), (old moves).tip(at, tilt_axis).component(axis))
+    }
+  }
 
   last = moves.rows[moves.size - 1]
   moves.rows[moves.size..].fill(last)
@@ -102,18 +126,25 @@ inline fn into_columns(
   edit tips: Tips,
   edit directions: Directions,
 ) {
-  for start in 0..batch_size by lanes {
-    var numbers = [[0.0; lanes]; 6]
-    for n in 0..6 {
-      for k in 0..lanes { numbers[n][k] = rows[start + k][n] }
-    }
+  claim every at in 0..batch_size { has_vector(tips, at, rows[at], 0, tilt_axis) }
+  claim every at in 0..batch_size { has_vector(directions, at, rows[at], 3, tilt_axis) }
 
+  for group in 0..batch_size / lanes {
+    invariant every at in 0..group * lanes { has_vector(tips, at, rows[at], 0, tilt_axis) }
+    invariant every at in 0..group * lanes { has_vector(directions, at, rows[at], 3, tilt_axis) }
+
+    start = group * lanes
+    numbers = transposed(rows, start)
     for k in 0..lanes {
+      invariant every at in 0..start + k { has_vector(tips, at, rows[at], 0, tilt_axis) }
+
       tip = tilt_axis.as_b_table(vec3(numbers[0][k], numbers[1][k], numbers[2][k]))
       (tips[0][start + k], tips[1][start + k], tips[2][start + k]) = (tip.x, tip.y, tip.z)
     }
 
     for k in 0..lanes {
+      invariant every at in 0..start + k { has_vector(directions, at, rows[at], 3, tilt_axis) }
+
       toward = tilt_axis.as_b_table(vec3(numbers[3][k], numbers[4][k], numbers[5][k]))
       (directions[0][start + k], directions[1][start + k], directions[2][start + k]) =
         (toward.x, toward.y, toward.z)
@@ -121,23 +152,67 @@ inline fn into_columns(
   }
 }
 
+// Says that some columns have a row's three numbers from `first` on, in a B table's coordinates.
+spec fn has_vector(
+  columns: [Column<F64>; 3],
+  at: InBatch,
+  row: Row,
+  first: Int,
+  tilt_axis: TiltAxis,
+) -> Bool {
+  require 0 <= first <= 3
+
+  v = tilt_axis.as_b_table(vec3(row[first], row[first + 1], row[first + 2]))
+  identical(columns[0][at], v.x)
+    and identical(columns[1][at], v.y)
+    and identical(columns[2][at], v.z)
+}
+
+inline fn transposed(rows: Column<Row>, start: Int) -> [[F64; lanes]; 6] {
+  require 0 <= start <= batch_size - lanes
+  claim every n in 0..6 {
+    every k in 0..lanes { identical(result[n][k], rows[start + k][n]) }
+  }
+
+  var numbers = [[0.0; lanes]; 6]
+  for n in 0..6 {
+    for k in 0..lanes { numbers[n][k] = rows[start + k][n] }
+  }
+
+  numbers
+}
+
 // Rounds the tips to counts, and returns whether that lost nothing.
 inline fn count_tips(tips: Tips, edit counts: [Column<Count>]) -> Bool {
   require counts.size == 3
-
-  var lost = [0.0; lanes]
-  for n in 0..3 {
-    for start in 0..batch_size by lanes {
-      for k in 0..lanes {
-        tip = tips[n][start + k]
-        count = (tip * F64(counts_per_unit)).round_half_even()
-        counts[n][start + k] = packed.count_of(count)
-        lost[k] = higher((in_units(count) - tip).abs(), lost[k])
-      }
+  claim if result {
+    every axis in 0..3 {
+      every at in 0..batch_size { in_units(F64(counts[axis][at])) == tips[axis][at] }
     }
   }
 
-  lost.all(amount => amount == 0.0)
+  count_column(tips[0], edit counts[0])
+    & count_column(tips[1], edit counts[1])
+    & count_column(tips[2], edit counts[2])
+}
+
+inline fn count_column(tips: Column<F64>, edit counts: Column<Count>) -> Bool {
+  claim if result {
+    every at in 0..batch_size { in_units(F64(counts[at])) == tips[at] }
+  }
+
+  var lost: u64 = 0
+  for at in 0..batch_size {
+    invariant if lost == 0 {
+      every done in 0..at { in_units(F64(counts[done])) == tips[done] }
+    }
+
+    count = packed.count_of((tips[at] * F64(counts_per_unit)).round_half_even())
+    counts[at] = count
+    lost |= if in_units(F64(count)) == tips[at] { 0 } else { 1 }
+  }
+
+  lost == 0
 }
 
 inline fn in_units(count: F64) -> F64 {
@@ -153,10 +228,14 @@ fn runs_of(directions: Directions) -> Runs<Vec3<F64>> {
 
 // Puts the batch after some moves that left C at `course`, and facing `heading`.
 pub fn Batch.follow_on(edit self, start: Int, course: Int, heading: i32) {
+  claim every at in 0..batch_size {
+    every axis in 0..3 { identical(@tip(axis, at), (old self).tip(axis, at)) }
+  }
+
   if @free_moves == batch_size {
     (@first_heading, @last_heading) = (heading, heading)
   } else if @free_moves > 0 and @first_heading != heading {
-    @delay_turn(winding.short_step(heading, @first_heading))
+    @counts = with_delayed_turn(@counts, @free_moves, winding.short_step(heading, @first_heading))
     @first_heading = heading
   }
 
@@ -164,17 +243,27 @@ pub fn Batch.follow_on(edit self, start: Int, course: Int, heading: i32) {
 }
 
 // Makes C take this step after the free moves.
-fn Batch.delay_turn(edit self, step: Int) {
-  var columns: [Column<Count>; 5] = [[0; batch_size]; 5], column = [i32(0); batch_size]
-  for field in Field.all {
-    @unpack(field, edit column)
-    for at, count in column {
-      columns[Int(field)][at] =
-        i32(count + if field is :turn and at >= @free_moves { step } else { 0 })
-    }
+fn with_delayed_turn(counts: Packed<5>, free_moves: Int, step: Int) -> Packed<5> {
+  spec turn = Int(Field.turn)
+  claim every which in 0..turn { result.columns[which] == counts.columns[which] }
+  claim every at in 0..batch_size {
+    result.columns[turn][at] == counts.columns[turn][at] + if at >= free_moves { step } else { 0 }
   }
 
-  @counts = Packed.of(columns)
+  var columns: [Column<Count>; 5] = [[0; batch_size]; 5], column = [i32(0); batch_size]
+  for which in 0..5 {
+    invariant every done in 0..which { columns[done] == counts.columns[done] }
+
+    counts.unpack(which, edit column)
+    for at, count in column { columns[which][at] = count }
+  }
+
+  edit turns = columns[Int(Field.turn)]
+  for at in 0..batch_size {
+    turns[at] = i32(turns[at] + if at >= free_moves { step } else { 0 })
+  }
+
+  Packed.of(columns)
 }
 
 pub fn Batch.end(self) -> Int { @start + @size }
@@ -183,14 +272,24 @@ pub fn Batch.last_course(self) -> Int { @course + @outline(:turn).last }
 
 pub fn Batch.line(self, at: Int) -> Int { @first_line + at + @skipped_lines.at(at) }
 
-pub fn Batch.outline(self, field: Field) -> Outline { @counts.outlines[Int(field)] }
+pub fn Batch.outline(self, field: Field) -> Outline {
+  claim result.is_of(@column(field))
+
+  @counts.outlines[Int(field)]
+}
 
 pub fn Batch.unpack(self, field: Field, edit column: Column<i32>) {
+  claim every at in 0..batch_size { column[at] == @column(field)[at] }
+
   @counts.unpack(Int(field), edit column)
 }
 
 // Gives the tips just as they were read.
 pub simd fn Batch.unpack_tips(self, edit tips: Tips) {
+  claim every axis in 0..3 {
+    every at in 0..batch_size { identical(tips[axis][at], @tip(axis, at)) }
+  }
+
   if @exact_tips is some(exact) {
     tips = exact.value
     return
@@ -198,6 +297,10 @@ pub simd fn Batch.unpack_tips(self, edit tips: Tips) {
 
   var counts = [i32(0); batch_size]
   for n in 0..3 {
+    invariant every axis in 0..n {
+      every at in 0..batch_size { identical(tips[axis][at], @tip(axis, at)) }
+    }
+
     @counts.unpack(n, edit counts)
     for at in 0..batch_size { tips[n][at] = in_units(F64(counts[at])) }
   }
