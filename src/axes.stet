@@ -9,6 +9,9 @@ pub const counts_per_unit = 10_000
 pub const half_turn = 180 * counts_per_unit
 pub const full_turn = 360 * counts_per_unit
 
+// Says that two angles differ by whole turns, or not at all.
+pub spec fn faces_alike(a: Int, b: Int) -> Bool { (a - b).floor_mod(full_turn) == 0 }
+
 pub type Axis = x | y | z | tilt | turn
 
 // A position of C. It goes at most half a turn in a move, so no file has enough moves to leave

@@ -2,12 +2,12 @@
 //
 // A short batch is filled out with copies of its last move, so that every lane holds a real one.
 import vectors { Vec3, vec3 }
-import ./axes { counts_per_unit, half_turn }
+import ./axes { counts_per_unit, faces_alike, half_turn }
 import ./decimals
 import ./extremes { InBatch, lanes }
 import ./job { TiltAxis }
 import ./layout { Row }
-import ./lean { Angles, Directions }
+import ./lean { Angles, Directions, counts_of, is_heading_free }
 import ./packed { Column, Count, Outline, Packed, batch_size }
 import ./round_trip
 import ./runs { Runs, is_same }
@@ -34,6 +34,7 @@ pub type Coordinate = Int where 0 <= it < 3
 // - `free_moves`: how many moves at the start leave C wherever the batch before had it.
 // - `exact_tips`: only kept if a tip isn't a whole number of counts.
 // - `directions`: only kept if `direction_drift` is too rough to report.
+// - `headings`: as they were measured, which only proofs have.
 pub type Batch {
   pub readonly start: Int = 0,
   pub readonly size: Int,
@@ -43,15 +44,40 @@ pub type Batch {
   pub readonly free_moves: Int,
   counts: Packed<5>,
   exact_tips: Box<Tips>?,
-  pub first_line: Int,
+  pub readonly first_line: Int,
   pub readonly skipped_lines: Runs<Int>,
-  pub tool_lengths: Runs<F64>,
+  pub readonly tool_lengths: Runs<F64>,
   pub readonly direction_drift: F64,
   pub readonly directions: Box<Runs<Vec3<F64>>>?,
+  pub readonly headings: ProofOnly<Column<Count>>,
 }
+  claim 1 <= @size <= batch_size
+
+  // C faces each move's heading, unless any heading would do.
+  claim every at in 0..batch_size {
+    is_heading_free(@tilt(at)) or faces_alike(@first_heading + @turn(at), @headings[at])
+  }
+  claim @turn(0) == 0 and faces_alike(@first_heading + @turn(batch_size - 1), @last_heading)
+  claim 0 <= @free_moves < @size or @free_moves == batch_size
+  claim every at in 0..@free_moves { is_heading_free(@tilt(at)) and @turn(at) == 0 }
+
+  // The angles that fill out a short batch are its last move's.
+  claim @tilt(batch_size - 1) == @tilt(@size - 1) and @turn(batch_size - 1) == @turn(@size - 1)
 
 pub spec fn Moves.tip(self, at: InBatch, tilt_axis: TiltAxis) -> Vec3<F64> {
   tilt_axis.as_b_table(vec3(@rows[at][0], @rows[at][1], @rows[at][2]))
+}
+
+// Says that some angles are a move's, measured from its direction as it's given or as a unit
+// vector.
+pub spec fn Moves.has_angles(
+  self,
+  at: InBatch,
+  tilt_axis: TiltAxis,
+  angles: (Count, Count),
+) -> Bool {
+  direction = tilt_axis.as_b_table(vec3(@rows[at][3], @rows[at][4], @rows[at][5]))
+  angles == counts_of(direction) or angles == counts_of(lean.unit(direction))
 }
 
 // A coordinate of a move's tip, as the batch keeps it.
@@ -64,6 +90,10 @@ pub spec fn Batch.tip(self, axis: Coordinate, at: InBatch) -> F64 {
 }
 
 pub spec fn Batch.column(self, field: Field) -> Column<Count> { @counts.columns[Int(field)] }
+
+pub spec fn Batch.tilt(self, at: InBatch) -> Count { @column(:tilt)[at] }
+
+pub spec fn Batch.turn(self, at: InBatch) -> Count { @column(:turn)[at] }
 
 // Room to work in, which is kept from one batch to the next so that it needn't be cleared.
 pub data Scratch {
@@ -86,6 +116,10 @@ pub simd fn Batch.of(edit moves: Moves, tilt_axis: TiltAxis, edit scratch: Scrat
     }
   }
 
+  claim every at in 0..result.size {
+    (old moves).has_angles(at, tilt_axis, (result.tilt(at), result.headings[at]))
+  }
+
   last = moves.rows[moves.size - 1]
   moves.rows[moves.size..].fill(last)
   edit tips = scratch.tips
@@ -96,10 +130,22 @@ pub simd fn Batch.of(edit moves: Moves, tilt_axis: TiltAxis, edit scratch: Scrat
   edit angles = scratch.angles
   are_whole = count_tips(tips, edit counts[..3])
   angles.measure(directions)
+  spec measured = angles
+  prove every at in moves.size..batch_size { measured.at(at) == measured.at(moves.size - 1) } by {
+    prove identical(
+      lean.direction_at(directions, at),
+      lean.direction_at(directions, moves.size - 1),
+    )
+  }
+
   direction_drift = round_trip.estimate_direction_drift(directions, angles, edit scratch.sines)
   free_moves = angles.hold_free_headings()
   counts[Int(Field.tilt)] = angles.tilts
   winding.follow(angles.headings, edit counts[Int(Field.turn)])
+
+  prove every at in moves.size..batch_size { angles.headings[at] == angles.headings[at - 1] }
+  prove every at in moves.size - 1..batch_size { counts[4][at] == counts[4][moves.size - 1] }
+  prove every at in 0..free_moves { counts[4][at] == 0 }
 
   Batch {
     size: replace(edit moves.size, 0),
@@ -117,6 +163,7 @@ pub simd fn Batch.of(edit moves: Moves, tilt_axis: TiltAxis, edit scratch: Scrat
     } else {
       none
     },
+    headings: proof_only(measured.headings),
   }
 }
 
@@ -226,8 +273,16 @@ fn runs_of(directions: Directions) -> Runs<Vec3<F64>> {
   all
 }
 
+// Counts its lines from the start of the file, which has this many before its piece.
+pub fn Batch.add_earlier_lines(edit self, lines: Int) { @first_line += lines }
+
+pub fn Batch.set_tool(edit self, length: F64) { @tool_lengths = Runs.of(length) }
+
 // Puts the batch after some moves that left C at `course`, and facing `heading`.
 pub fn Batch.follow_on(edit self, start: Int, course: Int, heading: i32) {
+  claim @start == start and @size == old @size
+  claim if faces_alike(course, heading) { faces_alike(@course, @first_heading) }
+  claim @column(:tilt) == (old self).column(:tilt) and @headings == old @headings
   claim every at in 0..batch_size {
     every axis in 0..3 { identical(@tip(axis, at), (old self).tip(axis, at)) }
   }

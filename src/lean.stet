@@ -36,9 +36,22 @@ pub type Angles {
   pub headings: Column<Count> = [0; batch_size],
 }
 
+// A direction's tilt and heading, each to the nearest count.
+pub spec fn counts_of(direction: Vec3<F64>) -> (Count, Count) {
+  opaque
+
+  (tilt, heading) = angles_of(direction)
+  (count_of((tilt + 0.5).floor()), count_of((heading + 0.5).floor()))
+}
+
+pub spec fn Angles.at(self, at: InBatch) -> (Count, Count) { (@tilts[at], @headings[at]) }
+
 // The angles are those of the unit directions. Making those is slow, and moves an angle by only
 // about 1e-9 counts, so it's left out unless that could change a count.
 pub simd fn Angles.measure(edit self, directions: Directions) {
+  claim (every at in 0..batch_size { @at(at) == counts_of(direction_at(directions, at)) })
+    or every at in 0..batch_size { @at(at) == counts_of(unit(direction_at(directions, at))) }
+
   if @round(at => direction_at(directions, at)) {
     _ = @round(at => unit(direction_at(directions, at)))
   }
@@ -51,9 +64,16 @@ pub inline fn direction_at(directions: Directions, at: InBatch) -> Vec3<F64> {
 // Returns whether any angle is in doubt. A heading of exactly -180 degrees is, since the unit
 // direction may lose the tiny number that gave it its sign.
 inline fn Angles.round(edit self, direction_of: fn(InBatch) -> Vec3<F64>) -> Bool {
+  claim every at in 0..batch_size { @at(at) == counts_of(direction_of(at)) }
+
   var furthest = [0.0; lanes], lowest = [0.0; lanes]
-  for start in 0..batch_size by lanes {
+  for group in 0..batch_size / lanes {
+    invariant every at in 0..group * lanes { @at(at) == counts_of(direction_of(at)) }
+
+    start = group * lanes
     for k in 0..lanes {
+      invariant every at in 0..start + k { @at(at) == counts_of(direction_of(at)) }
+
       (tilt, heading) = angles_of(direction_of(start + k))
       (whole_tilt, whole_heading) = ((tilt + 0.5).floor(), (heading + 0.5).floor())
       (@tilts[start + k], @headings[start + k]) = (count_of(whole_tilt), count_of(whole_heading))
@@ -72,13 +92,31 @@ inline fn angles_of(direction: Vec3<F64>) -> (F64, F64) {
 }
 
 // With the cutter along the C axis any heading would do, and the measured one is only noise.
-fn is_heading_free(tilt: i32) -> Bool { (tilt == 0) | (tilt == half_turn) }
+pub fn is_heading_free(tilt: i32) -> Bool { (tilt == 0) | (tilt == half_turn) }
 
 // Keeps the table from turning for moves that don't need it to. Returns how many of those come
 // first. They get the heading of the move after them, until the batch before is known.
 pub inline fn Angles.hold_free_headings(edit self) -> Int {
+  claim @tilts == old @tilts and 0 <= result <= batch_size
+  claim every at in 0..result {
+    is_heading_free(@tilts[at]) and @headings[at] == @headings[0]
+  }
+
+  claim result == batch_size or not is_heading_free(@tilts[result])
+  claim every at in 0..batch_size {
+    is_heading_free(@tilts[at]) or @headings[at] == (old @headings)[at]
+  }
+
+  claim every at in 1..batch_size {
+    if is_heading_free(@tilts[at]) { @headings[at] == @headings[at - 1] }
+  }
+
   var free: u32 = 0
   for at in 0..batch_size {
+    invariant if free == 0 {
+      every n in 0..at { not is_heading_free(@tilts[n]) }
+    }
+
     free |= if is_heading_free(@tilts[at]) { 1 } else { 0 }
   }
 
@@ -86,7 +124,18 @@ pub inline fn Angles.hold_free_headings(edit self) -> Int {
 
   leading = @tilts.find_where(tilt => not is_heading_free(tilt)) else batch_size
   var held = @headings[min(leading, batch_size - 1)]
+  spec first = held
   for at, tilt in @tilts {
+    invariant held == if at == 0 { first } else { @headings[at - 1] }
+    invariant every n in 0..min(at, leading) { @headings[n] == first }
+    invariant every n in 0..batch_size {
+      if n >= at or not is_heading_free(@tilts[n]) { @headings[n] == (old @headings)[n] }
+    }
+
+    invariant every n in 1..at {
+      if is_heading_free(@tilts[n]) { @headings[n] == @headings[n - 1] }
+    }
+
     if is_heading_free(tilt) { @headings[at] = held } else { held = @headings[at] }
   }
 

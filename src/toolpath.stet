@@ -1,18 +1,30 @@
 // The whole path, as batches in order.
+import ./axes { faces_alike }
 import ./batch { Batch }
 import ./job { Job, Machine }
 import ./lean
 import ./packed { batch_size }
 import ./piece { Piece }
-import ./runs { Runs }
 import ./words { Mistake }
 
 // `size` counts the moves.
 pub type Toolpath { pub readonly batches: List<Batch>, pub readonly size: Int }
+  claim @batches.size > 0 and are_linked(@batches, @batches.size)
+  claim @size == @batches[@batches.size - 1].start + @batches[@batches.size - 1].size
+
+// Says that the first `count` batches number their moves from 0 with no gap or overlap, and that
+// each one's course faces its heading.
+spec fn are_linked(batches: [Batch], count: Int) -> Bool {
+  0 <= count <= batches.size and every n in 0..count {
+    batches[n].start == (if n == 0 { 0 } else { batches[n - 1].start + batches[n - 1].size })
+      and faces_alike(batches[n].course, batches[n].first_heading)
+  }
+}
 
 // Joins the file's pieces in order, and tells each batch what came before it. The first `linked`
 // batches know where C is.
 pub type Joiner { batches: List<Batch> = [], linked: Int = 0, lines: Int = 0, tool_length: F64? }
+  claim are_linked(@batches, @linked)
 
 // If the job has only one tool, the path needn't name it.
 pub fn Joiner.new(job: Job) -> Joiner {
@@ -23,9 +35,9 @@ pub fn Joiner.new(job: Job) -> Joiner {
 
 pub fn Joiner.add(edit self, take next: Piece) {
   for at, edit batch in next.batches {
-    batch.first_line += @lines
+    batch.add_earlier_lines(@lines)
     if at < next.untooled {
-      batch.tool_lengths = Runs.of(@tool_length
+      batch.set_tool(@tool_length
         else fail Mistake { line: batch.first_line, message: "expected 'tool NAME' first" })
     }
   }
@@ -49,7 +61,11 @@ pub fn Joiner.add(edit self, take next: Piece) {
 }
 
 fn Joiner.link(edit self, first_heading: i32) {
+  claim @linked == @batches.size
+
   for at in @linked..@batches.size {
+    invariant are_linked(@batches, at) and @batches.size == (old @batches).size
+
     if at == 0 {
       @batches[0].follow_on(0, first_heading, first_heading)
     } else {

@@ -1,10 +1,8 @@
 // Chooses the whole turns that make each heading a position of the C axis.
-import ./axes { Span, full_turn, half_turn }
+import ./axes { Span, faces_alike, full_turn, half_turn }
 import ./batch { Batch }
 import ./packed { Column, Count, batch_size }
 import ./runs { Runs }
-
-spec fn faces_alike(a: Int, b: Int) -> Bool { (a - b).floor_mod(full_turn) == 0 }
 
 // Leaves an exact half turn as it is, so that a path that rocks to and fro doesn't wind C up.
 fn within_half_turn(angle: Int) -> Int {
@@ -14,10 +12,21 @@ fn within_half_turn(angle: Int) -> Int {
   (angle + half_turn).floor_mod(full_turn) - half_turn
 }
 
-pub fn short_step(from: i32, to: i32) -> Int { within_half_turn(Int(to) - from) }
+pub fn short_step(from: i32, to: i32) -> Int {
+  claim faces_alike(from + result, to) and -half_turn <= result <= half_turn
+  claim if from == to { result == 0 }
+
+  within_half_turn(Int(to) - from)
+}
 
 // Gives how far C has gone since the first heading, if it takes the short way to each.
 pub inline fn follow(headings: Column<Count>, edit turns: Column<Count>) {
+  claim turns[0] == 0
+  claim every at in 0..batch_size { faces_alike(headings[0] + turns[at], headings[at]) }
+  claim every at in 1..batch_size {
+    if headings[at] == headings[at - 1] { turns[at] == turns[at - 1] }
+  }
+
   var crossings: u32 = 0
   for at in 1..batch_size {
     crossings |= if (headings[at] - headings[at - 1]).abs() > half_turn { 1 } else { 0 }
@@ -30,6 +39,13 @@ pub inline fn follow(headings: Column<Count>, edit turns: Column<Count>) {
 
   var turn = 0
   for at in 0..batch_size {
+    invariant turn == if at == 0 { 0 } else { turns[at - 1] }
+    invariant at == 0 or turns[0] == 0
+    invariant every n in 0..at { faces_alike(headings[0] + turns[n], headings[n]) }
+    invariant every n in 1..at {
+      if headings[n] == headings[n - 1] { turns[n] == turns[n - 1] }
+    }
+
     turn += short_step(headings[max(at - 1, 0)], headings[at])
     turns[at] = i32(turn)
   }
