@@ -22,8 +22,7 @@ pub type Converter {
 }
 
 pub fn Converter.new(machine: Machine, take path: Toolpath) -> Converter {
-  shifts =
-    parallel.map(Way.all, way => winding.shifts(path.batches, way.turn_offset, machine.travel.turn))
+  shifts = parallel.map(Way.all, way => winding.shifts(path, way.turn_offset, machine.travel.turn))
   Converter { machine, path, shifts }
 }
 

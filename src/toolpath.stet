@@ -1,9 +1,10 @@
 // The whole path, as batches in order.
 import ./axes { faces_alike }
 import ./batch { Batch }
+import ./extremes { InBatch }
 import ./job { Job, Machine }
-import ./lean
-import ./packed { batch_size }
+import ./lean { is_heading_free }
+import ./packed { Count, batch_size }
 import ./piece { Piece }
 import ./words { Mistake }
 
@@ -19,6 +20,77 @@ spec fn are_linked(batches: [Batch], count: Int) -> Bool {
     batches[n].start == (if n == 0 { 0 } else { batches[n - 1].start + batches[n - 1].size })
       and faces_alike(batches[n].course, batches[n].first_heading)
   }
+}
+
+// The index of the batch that has a move.
+pub spec fn Toolpath.batch_of(self, move: Int) -> Int {
+  opaque
+
+  claim 0 <= result < @batches.size
+  claim if 0 <= move < @size { 0 <= move - @batches[result].start < @batches[result].size }
+
+  last_to_start(@batches, @batches.size - 1, move)
+}
+
+spec fn last_to_start(batches: [Batch], n: Int, move: Int) -> Int {
+  require 0 <= n < batches.size
+  decreases n
+  claim 0 <= result <= n and (result == 0 or batches[result].start <= move)
+  claim every later in result + 1..n + 1 { move < batches[later].start }
+
+  if n == 0 or batches[n].start <= move { n } else { last_to_start(batches, n - 1, move) }
+}
+
+// Where a move is in its batch.
+pub spec fn Toolpath.lane_of(self, move: Int) -> InBatch {
+  (move - @batches[@batch_of(move)].start).clamp(0, batch_size - 1)
+}
+
+// A move's tilt, and its heading as it was measured, for positive tilt.
+pub spec fn Toolpath.tilt(self, move: Int) -> Count {
+  @batches[@batch_of(move)].tilt(@lane_of(move))
+}
+
+pub spec fn Toolpath.heading(self, move: Int) -> Count {
+  @batches[@batch_of(move)].headings[@lane_of(move)]
+}
+
+// A move's C, for positive tilt on an endless table.
+pub spec fn Toolpath.course(self, move: Int) -> Int {
+  opaque
+
+  claim is_heading_free(@tilt(move)) or faces_alike(result, @heading(move))
+
+  batch = @batches[@batch_of(move)]
+  batch.course + batch.turn(@lane_of(move))
+}
+
+// Each of a batch's moves is in that batch alone.
+pub proof fn has_moves(path: Toolpath, n: Int) {
+  require 0 <= n < path.batches.size
+
+  spec batch = path.batches[n]
+  claim 0 <= batch.start and batch.start + batch.size <= path.size
+  claim batch.start == if n == 0 { 0 } else { path.batches[n - 1].start + path.batches[n - 1].size }
+  claim every move in batch.start..batch.start + batch.size {
+    path.batch_of(move) == n
+      and path.tilt(move) == batch.tilt(move - batch.start)
+      and path.course(move) == batch.course + batch.turn(move - batch.start)
+  }
+
+  in_order(path.batches, 0, n)
+  in_order(path.batches, n, path.batches.size - 1)
+  prove every move in batch.start..batch.start + batch.size { path.batch_of(move) == n } by {
+    in_order(path.batches, min(n, path.batch_of(move)), max(n, path.batch_of(move)))
+  }
+}
+
+proof fn in_order(batches: [Batch], earlier: Int, later: Int) {
+  require are_linked(batches, batches.size), 0 <= earlier <= later < batches.size
+  decreases later
+  claim earlier == later or batches[earlier].start + batches[earlier].size <= batches[later].start
+
+  if earlier < later { in_order(batches, earlier, later - 1) }
 }
 
 // Joins the file's pieces in order, and tells each batch what came before it. The first `linked`

@@ -1,8 +1,8 @@
 // Chooses the whole turns that make each heading a position of the C axis.
 import ./axes { Span, faces_alike, full_turn, half_turn }
-import ./batch { Batch }
 import ./packed { Column, Count, batch_size }
 import ./runs { Runs }
+import ./toolpath { Toolpath }
 
 // Leaves an exact half turn as it is, so that a path that rocks to and fro doesn't wind C up.
 fn within_half_turn(angle: Int) -> Int {
@@ -60,41 +60,85 @@ fn turns_that_fit(angle: Int, travel: Span) -> (Int, Int) {
   (-(angle - travel.low).floor_div(full_turn), (travel.high - angle).floor_div(full_turn))
 }
 
+// Says whether the table can face this way without leaving its travel.
+pub spec fn can_face(travel: Span, angle: Int) -> Bool {
+  travel.low + (angle - travel.low).floor_mod(full_turn) <= travel.high
+}
+
+// Says that the first of the path's moves to be beyond C's travel, if there is one, is beyond it in
+// any winding.
+pub spec fn is_wound_within(path: Toolpath, shifts: Runs<Int>, travel: Span) -> Bool {
+  every move in 0..path.size {
+    turn = path.course(move) + shifts.value(move)
+    if are_within(path, shifts, travel, move) and can_face(travel, turn) {
+      travel.low <= turn <= travel.high
+    }
+  }
+}
+
+// Says that C is within its travel for the moves before `end`.
+pub spec fn are_within(path: Toolpath, shifts: Runs<Int>, travel: Span, end: Int) -> Bool {
+  every move in 0..end {
+    travel.low <= path.course(move) + shifts.value(move) <= travel.high
+  }
+}
+
+pub spec fn all_face(shifts: Runs<Int>, offset: Int) -> Bool {
+  every move: Int { move < 0 or faces_alike(shifts.value(move), offset) }
+}
+
 // Returns what to add to each move's course to get C, which faces `offset` counts on from the
 // move's heading. It stops at the first move that no winding can reach, since that rejects the way.
-pub fn shifts(batches: [Batch], offset: i32, travel: Span?) -> Runs<Int> {
-  require batches.size > 0
+pub fn shifts(path: Toolpath, offset: i32, travel: Span?) -> Runs<Int> {
+  claim all_face(result, offset)
+  claim if travel is some(span) { is_wound_within(path, result, span) }
 
-  first = batches[0].course
+  first = path.batches[0].course
   var found = Runs.of(within_half_turn(first + offset) - first)
   span = travel else return found
 
+  proof toolpath.has_moves(path, 0)
   var leg = Leg.new(0, first, found.first, span), turns = [i32(0); batch_size]
-  for batch in batches {
+  if leg.fewest > leg.most {
+    leg.give_up(first, edit found)
+    return found
+  }
+
+  for n, batch in path.batches {
+    spec done = if n == 0 { 0 } else { path.batches[n - 1].start + path.batches[n - 1].size }
+
+    invariant leg.travel == span and faces_alike(leg.shift, offset) and all_face(found, offset)
+    invariant leg.lasts(path, done) and are_within(path, found, span, leg.start)
+
+    proof toolpath.has_moves(path, n)
     outline = batch.outline(:turn)
     if leg.covers(batch.course + outline.floor()) and leg.covers(batch.course + outline.ceiling()) {
       continue
     }
 
     batch.unpack(:turn, edit turns)
-    for at, turn in turns[..batch.size] {
-      course = batch.course + turn
+    for at in 0..batch.size {
+      invariant leg.travel == span and faces_alike(leg.shift, offset) and all_face(found, offset)
+      invariant leg.lasts(path, batch.start + at) and are_within(path, found, span, leg.start)
+
+      course = batch.course + turns[at]
+      prove course == path.course(batch.start + at)
       if leg.covers(course) or leg.extend(course) { continue }
 
-      if leg.fewest <= leg.most {
-        found.set_from(leg.start, leg.best_shift())
-        leg = Leg.new(batch.start + at, course, leg.best_shift(), span)
-      }
-
+      found.set_from(leg.start, leg.best_shift())
+      leg = Leg.new(batch.start + at, course, leg.best_shift(), span)
+      prove are_within(path, found, span, leg.start)
       if leg.fewest > leg.most {
-        middle = (Int(span.low) + span.high) / 2
-        found.set_from(leg.start, middle + within_half_turn(course + leg.shift - middle) - course)
+        leg.give_up(course, edit found)
+        prove not can_face(span, path.course(leg.start) + found.value(leg.start))
+        prove are_within(path, found, span, leg.start)
         return found
       }
     }
   }
 
   found.set_from(leg.start, leg.best_shift())
+  prove are_within(path, found, span, path.size)
   found
 }
 
@@ -102,7 +146,20 @@ pub fn shifts(batches: [Batch], offset: i32, travel: Span?) -> Runs<Int> {
 // from `fewest` to `most`, on top of the `shift` that the leg before had.
 data Leg { start: Int, shift: Int, fewest: Int, most: Int, travel: Span }
 
+// Says that the leg has some windings, and that all of them have its moves before `end` in travel.
+spec fn Leg.lasts(self, path: Toolpath, end: Int) -> Bool {
+  0 <= @start <= end and @fewest <= @most and every move in @start..end { @has(path.course(move)) }
+}
+
+spec fn Leg.has(self, course: Int) -> Bool {
+  course + @shift + @fewest * full_turn >= @travel.low
+    and course + @shift + @most * full_turn <= @travel.high
+}
+
 fn Leg.new(start: Int, course: Int, shift: Int, travel: Span) -> Leg {
+  claim (result.fewest <= result.most) == can_face(travel, course + shift)
+  claim result.has(course) and (result.start, result.shift, result.travel) == (start, shift, travel)
+
   (fewest, most) = turns_that_fit(course + shift, travel)
   Leg { start, shift, fewest, most, travel }
 }
@@ -122,4 +179,21 @@ fn Leg.extend(edit self, course: Int) -> Bool {
   true
 }
 
-fn Leg.best_shift(self) -> Int { @shift + Int(0).clamp(@fewest, @most) * full_turn }
+fn Leg.best_shift(self) -> Int {
+  claim faces_alike(result, @shift)
+  claim @shift + @fewest * full_turn <= result <= @shift + @most * full_turn
+
+  @shift + Int(0).clamp(@fewest, @most) * full_turn
+}
+
+// Puts the leg's first move, which no winding reaches, as near to the travel as it gets.
+fn Leg.give_up(self, course: Int, edit found: Runs<Int>) {
+  claim every move: Int {
+    if move >= @start { faces_alike(found.value(move), @shift) }
+  }
+
+  claim every move in 0..@start { found.value(move) == (old found).value(move) }
+
+  middle = (Int(@travel.low) + @travel.high) / 2
+  found.set_from(@start, middle + within_half_turn(course + @shift - middle) - course)
+}
