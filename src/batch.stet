@@ -39,8 +39,8 @@ pub type Batch {
   pub readonly start: Int = 0,
   pub readonly size: Int,
   pub readonly course: Int = 0,
-  pub readonly first_heading: i32,
-  pub readonly last_heading: i32,
+  pub readonly first_heading: Count,
+  pub readonly last_heading: Count,
   pub readonly free_moves: Int,
   counts: Packed<5>,
   exact_tips: Box<Tips>?,
@@ -279,7 +279,7 @@ pub fn Batch.add_earlier_lines(edit self, lines: Int) { @first_line += lines }
 pub fn Batch.set_tool(edit self, length: F64) { @tool_lengths = Runs.of(length) }
 
 // Puts the batch after some moves that left C at `course`, and facing `heading`.
-pub fn Batch.follow_on(edit self, start: Int, course: Int, heading: i32) {
+pub fn Batch.follow_on(edit self, start: Int, course: Int, heading: Count) {
   claim @start == start and @size == old @size
   claim if faces_alike(course, heading) { faces_alike(@course, @first_heading) }
   claim @column(:tilt) == (old self).column(:tilt) and @headings == old @headings

@@ -131,8 +131,8 @@ fn nose(move: Move, tilt: i32, heading: i32, machine: Machine, setup: Setup) -> 
   spot = machine.tilt_axis.as_b_table(setup.spot.offset)
   tilt_pivot = machine.tilt_axis.as_b_table(machine.tilt_pivot)
   turn_pivot = machine.tilt_axis.as_b_table(machine.turn_pivot)
-  (tilt_sine, cosine) = trig.sine_and_cosine(F64(tilt))
-  (heading_sine, heading_cosine) = trig.sine_and_cosine(F64(heading))
+  (tilt_sine, cosine) = trig.sine_and_cosine(tilt)
+  (heading_sine, heading_cosine) = trig.sine_and_cosine(heading)
 
   (x, y, sign) = (tip.x + spot.x, tip.y + spot.y, F64(setup.way.sign))
   across = sign.mul_add(x.mul_add(heading_cosine, y * heading_sine), turn_pivot.x - tilt_pivot.x)

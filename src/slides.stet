@@ -43,12 +43,10 @@ pub inline fn ends_of(batch: Batch) -> Frames<2> {
   }
 
   (tilt, turn) = (batch.outline(:tilt), batch.outline(:turn))
-  base = F64(batch.first_heading)
-  angles = [F64(tilt.first), F64(tilt.last), base + F64(turn.first), base + F64(turn.last)]
+  base = batch.first_heading
+  angles: [i32; 4] = [tilt.first, tilt.last, base + turn.first, base + turn.last]
   var sines = [0.0; 4], cosines = [0.0; 4]
-  for k in 0..4 {
-    (sines[k], cosines[k]) = trig.sine_and_cosine(trig.without_turns(angles[k]))
-  }
+  for k in 0..4 { (sines[k], cosines[k]) = trig.sine_and_cosine(angles[k]) }
 
   (ends.tilt_sine, ends.tilt_cosine) = ([sines[0], sines[1]], [cosines[0], cosines[1]])
   (ends.heading_sine, ends.heading_cosine) = ([sines[2], sines[3]], [cosines[2], cosines[3]])

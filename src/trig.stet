@@ -1,11 +1,12 @@
 // Trigonometry for vector loops. Nothing here calls a library or skips work, so a loop that inlines
 // it can run a point in each lane. Angles are in counts.
 import math { pi }
-import ./axes { full_turn, half_turn }
-import ./packed { Column, batch_size }
+import ./axes { faces_alike, half_turn }
+import ./packed { Column, Count, batch_size }
 
 const counts_per_radian = F64(half_turn) / pi
-const quarter_turn = F64(half_turn) / 2.0
+const right_angle = i32(half_turn / 2)
+const quarter_turn = F64(right_angle)
 const tan_eighth_pi = 0.41421356237309503
 
 // Taylor series in the square of the argument. Each is cut off where its next term is below 2e-11
@@ -46,80 +47,97 @@ pub inline fn angle_of(x: F64, y: F64) -> F64 {
   if y < 0.0 { -in_half } else { in_half }
 }
 
-// Takes an angle of up to half a turn either way. Right angles give exact answers.
-pub inline fn sine_and_cosine(angle: F64) -> (F64, F64) {
-  (quarters, rest) = in_quarters(angle)
-  (sine, cosine) = near_zero(rest)
-  is_odd = quarters.abs() == 1.0
-  sign = if quarters == 0.0 { 1.0 } else { -1.0 }
-  (
-    if is_odd { quarters * cosine } else { sign * sine },
-    if is_odd { -quarters * sine } else { sign * cosine },
-  )
+// Takes an angle of up to a billion counts either way. Right angles give exact answers.
+pub inline fn sine_and_cosine(angle: i32) -> (F64, F64) {
+  quarters = nearest_quarter(angle)
+  turned_by(quarters, near_zero(angle -% quarters *% right_angle))
 }
 
-// Returns the nearest number of quarter turns, from -2 to 2, and the counts that are left over.
-inline fn in_quarters(angle: F64) -> (F64, F64) {
-  quarters = angle.mul_add(1.0 / quarter_turn, 0.5).floor()
-  (quarters, quarters.mul_add(-quarter_turn, angle))
+// Whole turns make no difference, so a test that goes once round has tried every angle.
+pub proof fn turns_are_ignored(a: i32, b: i32) {
+  require a.abs() <= 1_000_000_000, b.abs() <= 1_000_000_000, faces_alike(a, b)
+  claim identical(sine_and_cosine(a), sine_and_cosine(b))
+
+  prove a - nearest_quarter(a) * right_angle == b - nearest_quarter(b) * right_angle
+  prove nearest_quarter(a) & 3 == nearest_quarter(b) & 3
 }
 
-inline fn near_zero(angle: F64) -> (F64, F64) {
-  radians = angle * (1.0 / counts_per_radian)
+inline fn nearest_quarter(angle: i32) -> i32 {
+  claim if angle.abs() <= 1_000_000_000 {
+    -right_angle / 2 <= angle - result * right_angle < right_angle / 2
+  }
+
+  (angle +% right_angle / 2).floor_div(right_angle)
+}
+
+inline fn near_zero(angle: i32) -> (F64, F64) {
+  // Turning by these stretches nothing, so turning back undoes it.
+  claim if angle.abs() <= right_angle / 2 {
+    (result.0 * result.0 + result.1 * result.1 - 1.0).abs() <= 1e-12
+  }
+
+  radians = F64(angle) * (1.0 / counts_per_radian)
   (radians * series(sine_terms, radians * radians), series(cosine_terms, radians * radians))
 }
 
-pub inline fn without_turns(angle: F64) -> F64 {
-  angle.mul_add(1.0 / F64(full_turn), 0.5).floor().mul_add(-F64(full_turn), angle)
+// Returns the sine and the cosine of an angle that's some quarter turns further on.
+inline fn turned_by(quarters: i32, before: (F64, F64)) -> (F64, F64) {
+  (sine, cosine) = before
+  sign = if quarters & 2 == 0 { 1.0 } else { -1.0 }
+  if quarters & 1 == 1 { (sign * cosine, -sign * sine) } else { (sign * sine, sign * cosine) }
 }
 
-// Gives exactly what `sine_and_cosine` would for each angle plus `base`, less its whole turns. That
-// takes half the work if they're all nearest to the same quarter turn, as they usually are.
+// Takes each angle plus `base`. That's half the work if they're all nearest to the same quarter
+// turn, as they usually are.
 pub simd fn sines_and_cosines(
   angles: [i32],
-  base: i32,
+  base: Count,
   edit sines: Column<F64>,
   edit cosines: Column<F64>,
 ) {
   require angles.size == batch_size
+  proved require every angle in angles { angle.abs() <= 500_000_000 }
+  claim every at in 0..batch_size {
+    identical((sines[at], cosines[at]), sine_and_cosine(angles[at] + base))
+  }
 
   var low = i32.max_value(), high = i32.min_value()
-  for angle in angles { (low, high) = (min(low, angle), max(high, angle)) }
-  (quarters, low_rest) = in_quarters(without_turns(F64(low) + F64(base)))
-  (_, high_rest) = in_quarters(without_turns(F64(high) + F64(base)))
-  shift = low_rest - F64(low)
-  if shift != high_rest - F64(high) {
-    fill(
-      angles,
-      edit sines,
-      edit cosines,
-      angle => sine_and_cosine(without_turns(angle + F64(base))),
-    )
-  } else if quarters.abs() == 1.0 {
-    fill(angles, edit sines, edit cosines, angle => {
-      (sine, cosine) = near_zero(angle + shift)
-      (quarters * cosine, -quarters * sine)
-    })
-  } else {
-    sign = if quarters == 0.0 { 1.0 } else { -1.0 }
-    fill(angles, edit sines, edit cosines, angle => {
-      (sine, cosine) = near_zero(angle + shift)
-      (sign * sine, sign * cosine)
-    })
+  for at, angle in angles {
+    invariant every n in 0..at { low <= angles[n] <= high }
+    invariant at == 0 or (low.abs() <= 500_000_000 and high.abs() <= 500_000_000)
+    invariant at > 0 or (low, high) == (i32.max_value(), i32.min_value())
+
+    (low, high) = (min(low, angle), max(high, angle))
   }
+
+  quarters = nearest_quarter(low + base)
+  shift = base - quarters * right_angle
+  if quarters != nearest_quarter(high + base) {
+    fill(angles, edit sines, edit cosines, angle => sine_and_cosine(angle +% base))
+    return
+  }
+
+  prove every angle in angles { nearest_quarter(angle + base) == quarters }
+  fill(angles, edit sines, edit cosines, angle => turned_by(quarters, near_zero(angle +% shift)))
 }
 
 inline fn fill(
   angles: [i32],
   edit sines: Column<F64>,
   edit cosines: Column<F64>,
-  of: fn(F64) -> (F64, F64),
+  of: fn(i32) -> (F64, F64),
 ) {
   require angles.size == batch_size
+  claim every at in 0..batch_size { identical((sines[at], cosines[at]), of(angles[at])) }
 
-  for start in 0..batch_size by 16 {
+  for group in 0..batch_size / 16 {
+    invariant every at in 0..16 * group { identical((sines[at], cosines[at]), of(angles[at])) }
+
+    start = 16 * group
     for k in 0..16 {
-      (sines[start + k], cosines[start + k]) = of(F64(angles[start + k]))
+      invariant every at in 0..start + k { identical((sines[at], cosines[at]), of(angles[at])) }
+
+      (sines[start + k], cosines[start + k]) = of(angles[start + k])
     }
   }
 }
