@@ -46,6 +46,12 @@ pub inline fn Poses.at(self, at: Int) -> Pose {
   Pose { x: @x[at], y: @y[at], z: @z[at], tilt: @tilt[at], turn: @turn[at] }
 }
 
+pub spec fn Poses.slides(self, at: Int) -> [i32; 3] {
+  require 0 <= at < batch_size
+
+  [@x[at], @y[at], @z[at]]
+}
+
 // The positions from `low` to `high`, with both ends.
 pub data Span { low: i32, high: i32 } where low <= high
 
@@ -78,8 +84,12 @@ pub spec fn is_within(pose: Pose, travel: Travel) -> Bool {
   travel.x.low <= pose.x <= travel.x.high
     and travel.y.low <= pose.y <= travel.y.high
     and travel.z.low <= pose.z <= travel.z.high
-    and travel.tilt.low <= pose.tilt <= travel.tilt.high
-    and (if travel.turn is some(turn) { turn.low <= pose.turn <= turn.high } else { true })
+    and has_angles(travel, pose.tilt, pose.turn)
+}
+
+pub spec fn has_angles(travel: Travel, tilt: Int, turn: Int) -> Bool {
+  travel.tilt.low <= tilt <= travel.tilt.high
+    and (if travel.turn is some(span) { span.low <= turn <= span.high } else { true })
 }
 
 pub fn Travel.allows(self, pose: Pose) -> Bool {

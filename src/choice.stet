@@ -1,7 +1,6 @@
 // Chooses the setup to recommend, and checks it again in full before anyone is told to use it.
 import parallel
 import ./axes { Poses }
-import ./batch { Batch }
 import ./convert { Converter, Setup }
 import ./round_trip { Drift }
 import ./slides { Unpacked }
@@ -57,8 +56,8 @@ const batches_per_part = 256
 // vector code, and is better than a wrong recommendation.
 pub fn Plan.checked(converter: Converter, setup: Setup) -> Plan {
   var drift = Drift { tip: 0.0, direction: 0.0 }
-  parts = converter.path.batches.chunks(batches_per_part).list()
-  for worst in parallel.map(parts, part => check(converter, setup, part)) {
+  parts = converter.path.batches.size.ceil_div(batches_per_part)
+  for worst in parallel.filled_by(parts, part => check(converter, setup, part)) {
     drift = drift.worst(worst)
   }
 
@@ -66,13 +65,14 @@ pub fn Plan.checked(converter: Converter, setup: Setup) -> Plan {
   Plan { setup, drift }
 }
 
-fn check(converter: Converter, setup: Setup, batches: [Batch]) -> Drift {
+fn check(converter: Converter, setup: Setup, part: Int) -> Drift {
   (machine, placement) = (converter.machine, converter.placement(setup))
   var drift = Drift { tip: 0.0, direction: 0.0 }, unpacked = Unpacked.new(), poses = Poses {}
-  for batch in batches {
-    converter.convert(batch, placement, edit unpacked, edit poses)
+  batches = converter.path.batches[..]
+  for n in part * batches_per_part..min((part + 1) * batches_per_part, batches.size) {
+    converter.convert(n, placement, edit unpacked, edit poses)
     if not machine.travel.allows_all(poses) { panic("the survey passed a setup that doesn't fit") }
-    drift.include(machine, setup, batch, unpacked, poses)
+    drift.include(machine, setup, batches[n], unpacked, poses)
   }
 
   drift

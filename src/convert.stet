@@ -1,7 +1,6 @@
 // Converts a path into all five axis positions, a batch at a time, for any setup.
 import parallel
-import ./axes { Poses, Turn }
-import ./batch { Batch }
+import ./axes { Pose, Poses, Turn, faces_alike, full_turn }
 import ./job { Machine, Spot }
 import ./lean { Way }
 import ./packed { Column, batch_size }
@@ -20,38 +19,107 @@ pub type Converter {
   pub readonly path: Toolpath,
   shifts: List<Runs<Int>>,
 }
+  claim @shifts.size == 2
+  claim every way: Way { winding.all_face(@shifts[Int(way)], way.turn_offset) }
+  claim every way: Way {
+    if @machine.travel.turn is some(span) {
+      winding.is_wound_within(@path, @shifts[Int(way)], span)
+    }
+  }
 
 pub fn Converter.new(machine: Machine, take path: Toolpath) -> Converter {
   shifts = parallel.map(Way.all, way => winding.shifts(path, way.turn_offset, machine.travel.turn))
   Converter { machine, path, shifts }
 }
 
+// Claims about the whole path are in terms of these three, which give the positions at any move.
+pub spec fn Converter.slides(self, placement: Placement, move: Int) -> [i32; 3] {
+  slides.frame_of(@path.batches[@path.batch_of(move)], @path.lane_of(move)).slides(placement)
+}
+
+pub spec fn Converter.tilt(self, way: Way, move: Int) -> Int { way.sign * @path.tilt(move) }
+
+pub spec fn Converter.turn(self, way: Way, move: Int) -> Int {
+  @path.course(move) + @shifts[Int(way)].value(move)
+}
+
+pub spec fn Converter.is_pose(self, placement: Placement, move: Int, pose: Pose) -> Bool {
+  [pose.x, pose.y, pose.z] == @slides(placement, move)
+    and pose.tilt == @tilt(placement.way, move)
+    and pose.turn == @turn(placement.way, move)
+}
+
+// Every move's C faces its heading, or half a turn from it for negative tilt. If it's the first to
+// be beyond C's travel, so is every winding of it.
+pub proof fn winds_well(converter: Converter, way: Way, move: Int) {
+  require 0 <= move < converter.path.size
+
+  spec turn = converter.turn(way, move)
+  claim lean.is_heading_free(converter.path.tilt(move))
+    or faces_alike(turn, converter.path.heading(move) + way.turn_offset)
+  claim if converter.machine.travel.turn is some(span)
+      and every earlier in 0..move { span.low <= converter.turn(way, earlier) <= span.high } {
+    every turns: Int {
+      if span.low <= turn + turns * full_turn <= span.high { span.low <= turn <= span.high }
+    }
+  }
+}
+
 pub fn Converter.placement(self, setup: Setup) -> Placement {
   Placement.new(@machine, setup.spot, setup.way)
 }
 
-// Gives the poses of a batch, and leaves it in `unpacked`.
+// Gives the poses of the nth batch, and leaves it in `unpacked`.
 pub fn Converter.convert(
   self,
-  batch: Batch,
+  n: Int,
   placement: Placement,
   edit unpacked: Unpacked,
   edit poses: Poses,
 ) {
-  unpacked.load(batch)
+  require 0 <= n < @path.batches.size
+  spec start = @path.batches[n].start
+  claim every move in start..start + @path.batches[n].size {
+    @is_pose(placement, move, poses.at(move - start))
+  }
+
+  claim every at in 0..batch_size {
+    identical(unpacked.frames.at(at), slides.frame_of(@path.batches[n], at))
+  }
+
+  proof toolpath.has_moves(@path, n)
+  unpacked.load(@path.batches[n])
   unpacked.place(placement, edit poses)
-  @set_angles(batch, placement.way, unpacked.tilts, unpacked.turns, edit poses)
+  @set_angles(n, placement.way, unpacked.tilts, unpacked.turns, edit poses)
+}
+
+spec fn Converter.has_angles(self, n: Int, way: Way, poses: Poses) -> Bool {
+  require 0 <= n < @path.batches.size
+
+  start = @path.batches[n].start
+  every move in start..start + @path.batches[n].size {
+    poses.tilt[move - start] == @tilt(way, move) and poses.turn[move - start] == @turn(way, move)
+  }
 }
 
 simd fn Converter.set_angles(
   self,
-  batch: Batch,
+  n: Int,
   way: Way,
   tilts: Column<i32>,
   turns: Column<i32>,
   edit poses: Poses,
 ) {
-  shifts = @shifts[Int(way)]
+  require 0 <= n < @path.batches.size
+  proved require every at in 0..batch_size {
+    tilts[at] == @path.batches[n].tilt(at) and turns[at] == @path.batches[n].turn(at)
+  }
+
+  claim @has_angles(n, way, poses)
+  claim poses.x == old poses.x and poses.y == old poses.y and poses.z == old poses.z
+
+  proof toolpath.has_moves(@path, n)
+  (batch, shifts) = (@path.batches[n], @shifts[Int(way)])
   first = Turn(batch.course + shifts.at(batch.start))
   for at in 0..batch_size { poses.tilt[at] = way.sign * tilts[at] }
   for at in 0..batch_size { poses.turn[at] = first + turns[at] }
@@ -62,22 +130,43 @@ simd fn Converter.set_angles(
   }
 }
 
-// Returns a batch's poses, with every slide at 0.
-fn Converter.angles(self, batch: Batch, way: Way) -> Poses {
+// Returns the nth batch's poses, with every slide at 0.
+fn Converter.angles(self, n: Int, way: Way) -> Poses {
+  require 0 <= n < @path.batches.size
+  claim @has_angles(n, way, result)
+
   var tilts = [i32(0); batch_size], turns = [i32(0); batch_size], poses = Poses {}
-  batch.unpack(:tilt, edit tilts)
-  batch.unpack(:turn, edit turns)
-  @set_angles(batch, way, tilts, turns, edit poses)
+  @path.batches[n].unpack(:tilt, edit tilts)
+  @path.batches[n].unpack(:turn, edit turns)
+  @set_angles(n, way, tilts, turns, edit poses)
   poses
 }
 
 // Returns the index of the first batch that has a table angle beyond its travel, for each way.
 pub fn Converter.first_bad_angles(self) -> List<Int?> {
-  Way.all.map(way => parallel.find_where(@path.batches, batch => not @do_angles_fit(batch, way)))
+  claim result.size == 2
+  claim every way: Way {
+    every n in 0..(result[Int(way)] else @path.batches.size) { @are_angles_within(n, way) }
+  }
+
+  indexes = List.filled_by(@path.batches.size, n => n)
+  Way.all.map(way => parallel.find_where(indexes, n => not @do_angles_fit(n, way)))
 }
 
-fn Converter.do_angles_fit(self, batch: Batch, way: Way) -> Bool {
-  (travel, shifts) = (@machine.travel, @shifts[Int(way)])
+// Says that both table angles are within travel at each move of the nth batch.
+pub spec fn Converter.are_angles_within(self, n: Int, way: Way) -> Bool {
+  0 <= n < @path.batches.size
+    and every move in @path.batches[n].start..@path.batches[n].start + @path.batches[n].size {
+      axes.has_angles(@machine.travel, @tilt(way, move), @turn(way, move))
+    }
+}
+
+fn Converter.do_angles_fit(self, n: Int, way: Way) -> Bool {
+  require 0 <= n < @path.batches.size
+  claim result == @are_angles_within(n, way)
+
+  proof toolpath.has_moves(@path, n)
+  (batch, travel, shifts) = (@path.batches[n], @machine.travel, @shifts[Int(way)])
   (tilt, turn) = (batch.outline(:tilt), batch.outline(:turn))
   base = batch.course + shifts.at(batch.start)
   if shifts.is_steady(batch.start, batch.end())
@@ -86,8 +175,14 @@ fn Converter.do_angles_fit(self, batch: Batch, way: Way) -> Bool {
     return true
   }
 
-  poses = @angles(batch, way)
+  poses = @angles(n, way)
   for at in 0..batch.size {
+    invariant every move in batch.start..batch.start + at {
+      axes.has_angles(travel, @tilt(way, move), @turn(way, move))
+    }
+
+    prove poses.tilt[at] == @tilt(way, batch.start + at)
+      and poses.turn[at] == @turn(way, batch.start + at)
     if not travel.allows_angles(poses.tilt[at], poses.turn[at]) { return false }
   }
 
@@ -122,7 +217,7 @@ fn Converter.add_swings(self, n: Int, way: Way, max_swing: Int, edit found: List
   longest = max(entry, max(tilt.max_step(), turn.max_step()))
   if longest <= max_swing and shifts.is_steady(before, batch.end()) { return }
 
-  poses = @angles(batch, way)
+  poses = @angles(n, way)
   var tilts: List<i32> = [way.sign * tilt_before]
   var turns: List<Int> = [course_before + shifts.at(before)]
   tilts.extend(poses.tilt[..batch.size])

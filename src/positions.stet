@@ -63,26 +63,19 @@ fn round_count(converter: Converter) -> Int {
 }
 
 fn fill_round(converter: Converter, setup: Setup, round: Int, edit pages: List<Page>) {
-  batches = converter.path.batches.chunk_up_to(round, pages_per_round * batches_per_page)
-  pages.truncate(batches.size.ceil_div(batches_per_page))
-  pages.parallel_each(
-    (n, edit page) => fill_page(
-      converter,
-      setup,
-      batches.chunk_up_to(n, batches_per_page),
-      edit page,
-    )
-  )
+  first = round * pages_per_round
+  pages.truncate(converter.path.batches.size.ceil_div(batches_per_page) - first)
+  pages.parallel_each((n, edit page) => fill_page(converter, setup, first + n, edit page))
 }
 
-fn fill_page(converter: Converter, setup: Setup, batches: [Batch], edit page: Page) {
-  placement = converter.placement(setup)
+fn fill_page(converter: Converter, setup: Setup, number: Int, edit page: Page) {
+  (batches, placement) = (converter.path.batches[..], converter.placement(setup))
   var unpacked = Unpacked.new(), poses = Poses {}, cells = [[0; 8]; batch_size]
   page.clear()
-  for batch in batches {
-    converter.convert(batch, placement, edit unpacked, edit poses)
-    fill_cells(batch, poses, edit cells)
-    page.add_rows(cells[..batch.size])
+  for n in number * batches_per_page..min((number + 1) * batches_per_page, batches.size) {
+    converter.convert(n, placement, edit unpacked, edit poses)
+    fill_cells(batches[n], poses, edit cells)
+    page.add_rows(cells[..batches[n].size])
   }
 }
 

@@ -22,8 +22,8 @@ fn awkward_vector(edit rng: random.Rng, size: F64) -> Vec3<F64> {
 fn worst_drift(machine: Machine, setup: Setup, moves: [Move], spoil: fn(edit Poses)) -> Drift {
   converter = samples.converter(machine, moves)
   var drift = Drift { tip: 0.0, direction: 0.0 }, unpacked = Unpacked.new(), poses = Poses {}
-  for batch in converter.path.batches {
-    converter.convert(batch, converter.placement(setup), edit unpacked, edit poses)
+  for n, batch in converter.path.batches {
+    converter.convert(n, converter.placement(setup), edit unpacked, edit poses)
     spoil(edit poses)
     drift.include(machine, setup, batch, unpacked, poses)
   }
@@ -34,8 +34,8 @@ fn worst_drift(machine: Machine, setup: Setup, moves: [Move], spoil: fn(edit Pos
 fn worst_plain_tip_drift(machine: Machine, setup: Setup, moves: [Move]) -> F64 {
   converter = samples.converter(machine, moves)
   var worst = 0.0, unpacked = Unpacked.new(), poses = Poses {}
-  for batch in converter.path.batches {
-    converter.convert(batch, converter.placement(setup), edit unpacked, edit poses)
+  for n, batch in converter.path.batches {
+    converter.convert(n, converter.placement(setup), edit unpacked, edit poses)
     for at in 0..batch.size {
       worst = max(worst, tip_drift(machine, setup.spot, unpacked, poses, at))
     }

@@ -62,9 +62,11 @@ pub fn converter(on: Machine, moves: [Move]) -> Converter {
 }
 
 pub fn poses(from: Converter, setup: Setup) -> List<Pose> {
-  var unpacked = Unpacked.new(), converted = Poses {}
-  from.path.batches.flat_map(batch => {
-    from.convert(batch, from.placement(setup), edit unpacked, edit converted)
-    List.filled_by(batch.size, at => converted.at(at))
-  })
+  var unpacked = Unpacked.new(), converted = Poses {}, all = List<Pose>()
+  for n, batch in from.path.batches {
+    from.convert(n, from.placement(setup), edit unpacked, edit converted)
+    for at in 0..batch.size { all.push(converted.at(at)) }
+  }
+
+  all
 }

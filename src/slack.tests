@@ -15,7 +15,7 @@ test "no slide is further from the chord than the slack" (seed: u32, way: Way) {
 
   for batch in samples.parse(generated.any_path(edit rng, 900), sheet).batches {
     unpacked.load(batch)
-    noses = List.filled_by(batch_size, at => unpacked.frames.nose(at, placement))
+    noses = List.filled_by(batch_size, at => unpacked.frames.at(at).nose(placement))
     for (steps, bounds) in [(255, across(batch)), (17, within(batch, 17))] {
       for at in 0..batch_size - 1 {
         from = at - at % steps

@@ -5,6 +5,7 @@
 import vectors { Vec3, vec3 }
 import ./axes { Poses, counts_per_unit }
 import ./batch { Batch }
+import ./extremes { InBatch }
 import ./job { Machine, Spot, TiltAxis }
 import ./lean { Way }
 import ./packed { Column, batch_size }
@@ -18,6 +19,31 @@ pub type Frames<n> {
   pub readonly tilt_cosine: [F64; n] = [0.0; n],
   pub readonly heading_sine: [F64; n] = [0.0; n],
   pub readonly heading_cosine: [F64; n] = [0.0; n],
+}
+
+// The same, for one move. Each angle has its sine and its cosine.
+pub data Frame { tip: Vec3<F64>, tool_length: F64, tilt: (F64, F64), heading: (F64, F64) }
+
+pub inline fn Frames.at<n>(self, at: Int) -> Frame {
+  require 0 <= at < n
+
+  Frame {
+    tip: vec3(@tips[0][at], @tips[1][at], @tips[2][at]),
+    tool_length: @tool_length[at],
+    tilt: (@tilt_sine[at], @tilt_cosine[at]),
+    heading: (@heading_sine[at], @heading_cosine[at]),
+  }
+}
+
+pub spec fn frame_of(batch: Batch, at: InBatch) -> Frame {
+  opaque
+
+  Frame {
+    tip: vec3(batch.tip(0, at), batch.tip(1, at), batch.tip(2, at)),
+    tool_length: batch.tool_lengths.value(at),
+    tilt: trig.sine_and_cosine(batch.tilt(at)),
+    heading: trig.sine_and_cosine(batch.turn(at) + batch.first_heading),
+  }
 }
 
 pub fn Frames.new<n>() -> Frames<n> { Frames {} }
@@ -63,6 +89,11 @@ pub type Unpacked {
 pub fn Unpacked.new() -> Unpacked { Unpacked {} }
 
 pub simd fn Unpacked.load(edit self, batch: Batch) {
+  claim every at in 0..batch_size { identical(@frames.at(at), frame_of(batch, at)) }
+  claim every at in 0..batch_size {
+    @tilts[at] == batch.tilt(at) and @turns[at] == batch.turn(at)
+  }
+
   batch.unpack_tips(edit @frames.tips)
   batch.unpack(:tilt, edit @tilts)
   batch.unpack(:turn, edit @turns)
@@ -99,24 +130,23 @@ pub fn Placement.new(machine: Machine, spot: Spot, way: Way) -> Placement {
 
 // Returns where the spindle's nose has to be. An axis's angle is how far the cutter turns as the
 // part sees it, so the table itself turns the other way.
-pub inline fn Frames.nose<n>(self, at: Int, placement: Placement) -> Vec3<F64> {
-  require 0 <= at < n
-
+pub inline fn Frame.nose(self, placement: Placement) -> Vec3<F64> {
   Placement { sign, spot, tilt_pivot, turn_pivot, .. } = placement
 
   // Turn the tip about C. Negative tilt's extra half turn negates the result.
-  (x, y) = (@tips[0][at] + spot.x, @tips[1][at] + spot.y)
-  turned_x = x.mul_add(@heading_cosine[at], y * @heading_sine[at])
-  turned_y = y.mul_add(@heading_cosine[at], -x * @heading_sine[at])
+  (x, y) = (@tip.x + spot.x, @tip.y + spot.y)
+  (heading_sine, heading_cosine) = @heading
+  turned_x = x.mul_add(heading_cosine, y * heading_sine)
+  turned_y = y.mul_add(heading_cosine, -x * heading_sine)
 
   // Measure it from the tilt pivot, and tilt it about B.
   across = sign.mul_add(turned_x, turn_pivot.x - tilt_pivot.x)
-  above = @tips[2][at] + (spot.z + turn_pivot.z - tilt_pivot.z)
-  (sine, cosine) = (sign * @tilt_sine[at], @tilt_cosine[at])
+  above = @tip.z + (spot.z + turn_pivot.z - tilt_pivot.z)
+  (sine, cosine) = (sign * @tilt.0, @tilt.1)
   vec3(
     across.mul_add(cosine, above.mul_add(-sine, tilt_pivot.x)),
     sign.mul_add(turned_y, turn_pivot.y),
-    across.mul_add(sine, above.mul_add(cosine, tilt_pivot.z + @tool_length[at])),
+    across.mul_add(sine, above.mul_add(cosine, tilt_pivot.z + @tool_length)),
   )
 }
 
@@ -125,10 +155,21 @@ inline fn Placement.in_counts(self, nose: Vec3<F64>) -> [i32; 3] {
   [trig.nearest_count(counts.x), trig.nearest_count(counts.y), trig.nearest_count(counts.z)]
 }
 
+// X, Y and Z, in counts.
+pub spec fn Frame.slides(self, placement: Placement) -> [i32; 3] {
+  opaque
+
+  placement.in_counts(@nose(placement))
+}
+
 // Sets the three slides for each of the batch's moves.
 pub simd fn Unpacked.place(self, placement: Placement, edit poses: Poses) {
+  claim every at in 0..batch_size { poses.slides(at) == @frames.at(at).slides(placement) }
+
   for at in 0..batch_size {
-    counts = placement.in_counts(@frames.nose(at, placement))
+    invariant every n in 0..at { poses.slides(n) == @frames.at(n).slides(placement) }
+
+    counts = placement.in_counts(@frames.at(at).nose(placement))
     (poses.x[at], poses.y[at], poses.z[at]) = (counts[0], counts[1], counts[2])
   }
 }

@@ -68,14 +68,18 @@ pub fn judge(converter: Converter, setups: [Setup]) -> List<Verdict> {
   parallel.filled_by(setups.size, at => Verdict {
     setup: setups[at],
     rooms: tallies[at].rooms,
-    offence: batches.get(tallies[at].first_bad)
-      .map(batch => offence_in(converter, placements[at], batch)),
+    offence: if tallies[at].first_bad < batches.size {
+      offence_in(converter, placements[at], tallies[at].first_bad)
+    } else {
+      none
+    },
   })
 }
 
-fn offence_in(converter: Converter, placement: Placement, batch: Batch) -> Offence {
+fn offence_in(converter: Converter, placement: Placement, index: Int) -> Offence {
+  batch = converter.path.batches[index]
   var unpacked = Unpacked.new(), poses = Poses {}
-  converter.convert(batch, placement, edit unpacked, edit poses)
+  converter.convert(index, placement, edit unpacked, edit poses)
   at = converter.machine.travel.first_beyond(List.filled_by(batch.size, n => poses.at(n)))
     else panic("a batch's extremes are beyond a limit, so one of its moves is")
   Offence { at: batch.start + at, line: batch.line(at), pose: poses.at(at) }
@@ -271,7 +275,7 @@ inline fn Sweep.look_closer(
       harmless = slide.reach_for(if index < tally.first_bad { max(known, 0) } else { known })
       margin = near.for_spot(F64(group.radius[k]), F64(group.arm[k])) * (1.0 + rounding_share)
       doubtful = masks.bitmask_x16(
-        node => slide.reach(nodes.nose(node, placement).component(n)) > harmless - margin
+        node => slide.reach(nodes.at(node).nose(placement).component(n)) > harmless - margin
       )
       if doubtful == 0 { continue }
 
@@ -281,12 +285,12 @@ inline fn Sweep.look_closer(
         from,
         to,
         harmless,
-        move => slide.reach(frames.nose(move, placement).component(n)),
+        move => slide.reach(frames.at(move).nose(placement).component(n)),
       ) {
         continue
       }
 
-      (low, high) = extremes.between(from, to, move => frames.nose(move, placement).component(n))
+      (low, high) = extremes.between(from, to, move => frames.at(move).nose(placement).component(n))
       room = slide.room(low, high)
       if room < known {
         tally.rooms[slide.axis] = room

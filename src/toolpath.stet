@@ -46,6 +46,11 @@ pub spec fn Toolpath.lane_of(self, move: Int) -> InBatch {
   (move - @batches[@batch_of(move)].start).clamp(0, batch_size - 1)
 }
 
+pub spec fn Toolpath.line(self, move: Int) -> Int {
+  (batch, at) = (@batches[@batch_of(move)], @lane_of(move))
+  batch.first_line + at + batch.skipped_lines.value(at)
+}
+
 // A move's tilt, and its heading as it was measured, for positive tilt.
 pub spec fn Toolpath.tilt(self, move: Int) -> Count {
   @batches[@batch_of(move)].tilt(@lane_of(move))
