@@ -176,11 +176,10 @@ inline fn into_columns(
   claim every at in 0..batch_size { has_vector(tips, at, rows[at], 0, tilt_axis) }
   claim every at in 0..batch_size { has_vector(directions, at, rows[at], 3, tilt_axis) }
 
-  for group in 0..batch_size / lanes {
-    invariant every at in 0..group * lanes { has_vector(tips, at, rows[at], 0, tilt_axis) }
-    invariant every at in 0..group * lanes { has_vector(directions, at, rows[at], 3, tilt_axis) }
+  for start in 0..batch_size by lanes {
+    invariant every at in 0..start { has_vector(tips, at, rows[at], 0, tilt_axis) }
+    invariant every at in 0..start { has_vector(directions, at, rows[at], 3, tilt_axis) }
 
-    start = group * lanes
     numbers = transposed(rows, start)
     for k in 0..lanes {
       invariant every at in 0..start + k { has_vector(tips, at, rows[at], 0, tilt_axis) }

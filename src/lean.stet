@@ -67,10 +67,9 @@ inline fn Angles.round(edit self, direction_of: fn(InBatch) -> Vec3<F64>) -> Boo
   claim every at in 0..batch_size { @at(at) == counts_of(direction_of(at)) }
 
   var furthest = [0.0; lanes], lowest = [0.0; lanes]
-  for group in 0..batch_size / lanes {
-    invariant every at in 0..group * lanes { @at(at) == counts_of(direction_of(at)) }
+  for start in 0..batch_size by lanes {
+    invariant every at in 0..start { @at(at) == counts_of(direction_of(at)) }
 
-    start = group * lanes
     for k in 0..lanes {
       invariant every at in 0..start + k { @at(at) == counts_of(direction_of(at)) }
 

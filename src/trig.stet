@@ -130,10 +130,9 @@ inline fn fill(
   require angles.size == batch_size
   claim every at in 0..batch_size { identical((sines[at], cosines[at]), of(angles[at])) }
 
-  for group in 0..batch_size / 16 {
-    invariant every at in 0..16 * group { identical((sines[at], cosines[at]), of(angles[at])) }
+  for start in 0..batch_size by 16 {
+    invariant every at in 0..start { identical((sines[at], cosines[at]), of(angles[at])) }
 
-    start = 16 * group
     for k in 0..16 {
       invariant every at in 0..start + k { identical((sines[at], cosines[at]), of(angles[at])) }
 
