@@ -1,4 +1,6 @@
 // Converts a path into all five axis positions, a batch at a time, for any setup.
+part path_swings
+
 import parallel
 import ./axes { Pose, Poses, Turn, faces_alike, full_turn }
 import ./job { Machine, Spot }
@@ -7,7 +9,7 @@ import ./packed { Column, batch_size }
 import ./runs { Runs }
 import ./slides { Placement, Unpacked }
 import ./swings
-import ./toolpath { Toolpath }
+import ./toolpath { Toolpath, batches_per_part }
 import ./winding
 
 // One spot and one way of tilting, for the whole path.
@@ -187,47 +189,4 @@ fn Converter.do_angles_fit(self, n: Int, way: Way) -> Bool {
   }
 
   true
-}
-
-// An abrupt move, by its index in the path, with the angles before and after it.
-pub data Swing { at: Int, line: Int, tilts: (i32, i32), turns: (Int, Int) }
-
-pub fn Converter.swings(self, way: Way, max_swing: Int) -> List<Swing> {
-  parallel.fold(
-    @path.batches.size,
-    32,
-    List<Swing>(),
-    (edit found, n) => @add_swings(n, way, max_swing, edit found),
-    (edit found, take later) => found.append(later),
-  )
-}
-
-fn Converter.add_swings(self, n: Int, way: Way, max_swing: Int, edit found: List<Swing>) {
-  (batch, shifts) = (@path.batches[n], @shifts[Int(way)])
-  (tilt, turn) = (batch.outline(:tilt), batch.outline(:turn))
-
-  // The move before the batch. The path's first move has none, and stands in for it.
-  (tilt_before, course_before, before) = if n == 0 {
-    (tilt.first, batch.course, 0)
-  } else {
-    (@path.batches[n - 1].outline(:tilt).last, @path.batches[n - 1].last_course(), batch.start - 1)
-  }
-
-  entry = max((Int(tilt.first) - tilt_before).abs(), (batch.course - course_before).abs())
-  longest = max(entry, max(tilt.max_step(), turn.max_step()))
-  if longest <= max_swing and shifts.is_steady(before, batch.end()) { return }
-
-  poses = @angles(n, way)
-  var tilts: List<i32> = [way.sign * tilt_before]
-  var turns: List<Int> = [course_before + shifts.at(before)]
-  tilts.extend(poses.tilt[..batch.size])
-  turns.extend(poses.turn[..batch.size])
-  for at in swings.find(tilts, turns, max_swing) {
-    found.push(Swing {
-      at: batch.start + at - 1,
-      line: batch.line(at - 1),
-      tilts: (tilts[at - 1], tilts[at]),
-      turns: (turns[at - 1], turns[at]),
-    })
-  }
 }

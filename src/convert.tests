@@ -49,3 +49,23 @@ test "passing close by upright swings C, and so does unwinding it" {
   // This way C goes from 181 to 270, and would then pass 350.
   expect converter.swings(:negative, 1_000_000).map(swing => swing.at) == [2]
 }
+
+test "a swing of one count too many is listed once, on either side of a batch's end" {
+  // The first tool line ends a short batch, and move 65,380 starts another core's part.
+  (at, line) = each((1, 2), (99, 100), (100, 102), (355, 357), (356, 358), (65_380, 65_382))
+  (way, is_tilted) = (each(Way.all), each(true, false))
+  (before, after) =
+    ("0 0 0 1 0 1\n", if is_tilted { "0 0 0 1 0 0\n" } else { "0 0 0 1 1 1.41421356\n" })
+  var file = ""
+  for n in 0..at + 300 {
+    if n == 100 { file.add("tool 1\n") }
+    file.add(if n < at { before } else { after })
+  }
+
+  var machine = samples.machine(:b)
+  machine.travel.turn = none
+  path = samples.parse(file, samples.job_with(machine, Map.of_pairs([("1", 0.0)])))
+  converter = Converter.new(machine, path)
+  expect converter.swings(way, 449_999).map(swing => (swing.at, swing.line)) == [(at, line)]
+  expect converter.swings(way, 450_000).is_empty()
+}

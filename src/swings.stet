@@ -1,6 +1,6 @@
 // Finds the moves where the table swings abruptly.
 
-spec fn is_jump(from: Int, to: Int, most: Int) -> Bool { to - from > most or from - to > most }
+pub spec fn is_jump(from: Int, to: Int, most: Int) -> Bool { to - from > most or from - to > most }
 
 spec fn swings_at(tilts: [i32], turns: [Int], max_swing: Int, at: Int) -> Bool {
   1 <= at < tilts.size
@@ -16,6 +16,11 @@ pub fn find(tilts: [i32], turns: [Int], max_swing: Int) -> List<Int> {
   claim every at in result { swings_at(tilts, turns, max_swing, at) }
   claim every at in 1..tilts.size {
     if swings_at(tilts, turns, max_swing, at) { result.has(at) }
+  }
+
+  // They're in order, and none is there twice.
+  claim every later in 0..result.size {
+    every earlier in 0..later { result[earlier] < result[later] }
   }
 
   var found = List<Int>()

@@ -22,6 +22,21 @@ spec fn are_linked(batches: [Batch], count: Int) -> Bool {
   }
 }
 
+// A core takes a part of the path at a time.
+pub const batches_per_part = 256
+
+pub fn Toolpath.part_count(self) -> Int { @batches.size.ceil_div(batches_per_part) }
+
+// The index of the batch after a part's last.
+pub fn Toolpath.part_end(self, part: Int) -> Int {
+  min((part + 1) * batches_per_part, @batches.size)
+}
+
+// How many moves the first `n` batches have.
+pub spec fn Toolpath.moves_before(self, n: Int) -> Int {
+  if n <= 0 { 0 } else if n < @batches.size { @batches[n].start } else { @size }
+}
+
 // The index of the batch that has a move.
 pub spec fn Toolpath.batch_of(self, move: Int) -> Int {
   opaque
@@ -75,6 +90,7 @@ pub proof fn has_moves(path: Toolpath, n: Int) {
   require 0 <= n < path.batches.size
 
   spec batch = path.batches[n]
+  claim path.moves_before(n) == batch.start and path.moves_before(n + 1) == batch.start + batch.size
   claim 0 <= batch.start and batch.start + batch.size <= path.size
   claim batch.start == if n == 0 { 0 } else { path.batches[n - 1].start + path.batches[n - 1].size }
   claim every move in batch.start..batch.start + batch.size {
@@ -88,6 +104,16 @@ pub proof fn has_moves(path: Toolpath, n: Int) {
   prove every move in batch.start..batch.start + batch.size { path.batch_of(move) == n } by {
     in_order(path.batches, min(n, path.batch_of(move)), max(n, path.batch_of(move)))
   }
+}
+
+pub proof fn starts_rise(path: Toolpath, earlier: Int, later: Int) {
+  require 0 <= earlier <= later
+  claim 0 <= path.moves_before(earlier) <= path.moves_before(later) <= path.size
+
+  last = path.batches.size - 1
+  has_moves(path, min(earlier, last))
+  has_moves(path, min(later, last))
+  in_order(path.batches, min(earlier, last), min(later, last))
 }
 
 proof fn in_order(batches: [Batch], earlier: Int, later: Int) {

@@ -1,0 +1,181 @@
+// Lists the whole path's swings, and only unpacks the batches that could have one.
+part of convert
+
+// An abrupt move, by its index in the path, with the angles before and after it.
+pub data Swing { at: Int, line: Int, tilts: (i32, i32), turns: (Int, Int) }
+
+pub spec fn Converter.is_abrupt(self, way: Way, max_swing: Int, move: Int) -> Bool {
+  move >= 1
+    and (swings.is_jump(@tilt(way, move - 1), @tilt(way, move), max_swing)
+      or swings.is_jump(@turn(way, move - 1), @turn(way, move), max_swing))
+}
+
+// Says that a list has each abrupt move in `from..to` once and in order, with its line and its
+// angles, and no other move.
+pub spec fn Converter.lists_swings(
+  self,
+  way: Way,
+  max_swing: Int,
+  from: Int,
+  to: Int,
+  list: [Swing],
+) -> Bool {
+  (every swing in list {
+    from <= swing.at < to and @is_abrupt(way, max_swing, swing.at) and @describes(way, swing)
+  })
+    and (every move in from..to {
+      if @is_abrupt(way, max_swing, move) {
+        any swing in list { swing.at == move }
+      }
+    })
+    and every later in 0..list.size {
+      every earlier in 0..later { list[earlier].at < list[later].at }
+    }
+}
+
+pub spec fn Converter.describes(self, way: Way, swing: Swing) -> Bool {
+  swing.line == @path.line(swing.at)
+    and swing.tilts.0 == @tilt(way, swing.at - 1)
+    and swing.tilts.1 == @tilt(way, swing.at)
+    and swing.turns.0 == @turn(way, swing.at - 1)
+    and swing.turns.1 == @turn(way, swing.at)
+}
+
+proof fn lists_join(
+  converter: Converter,
+  way: Way,
+  max_swing: Int,
+  from: Int,
+  middle: Int,
+  to: Int,
+  first: [Swing],
+  second: [Swing],
+) {
+  require from <= middle <= to
+  require converter.lists_swings(way, max_swing, from, middle, first)
+  require converter.lists_swings(way, max_swing, middle, to, second)
+  claim converter.lists_swings(way, max_swing, from, to, first + second)
+}
+
+pub fn Converter.swings(self, way: Way, max_swing: Int) -> List<Swing> {
+  require max_swing >= 0
+  claim @lists_swings(way, max_swing, 0, @path.size, result)
+
+  var found = List<Swing>()
+  parts = parallel.filled_by(@path.part_count(), part => @swings_in_part(part, way, max_swing))
+  for part, more in parts {
+    spec from = @path.moves_before(part * batches_per_part)
+
+    invariant @lists_swings(way, max_swing, 0, from, found)
+
+    spec to = @path.moves_before((part + 1) * batches_per_part)
+    proof toolpath.starts_rise(@path, part * batches_per_part, (part + 1) * batches_per_part)
+    proof lists_join(self, way, max_swing, 0, from, to, found, more)
+    found.extend(more)
+  }
+
+  found
+}
+
+fn Converter.swings_in_part(self, part: Int, way: Way, max_swing: Int) -> List<Swing> {
+  require 0 <= part < @path.part_count(), max_swing >= 0
+  spec start = @path.moves_before(part * batches_per_part)
+  claim @lists_swings(
+    way,
+    max_swing,
+    start,
+    @path.moves_before((part + 1) * batches_per_part),
+    result,
+  )
+
+  var found = List<Swing>()
+  for n in part * batches_per_part..@path.part_end(part) {
+    invariant @lists_swings(way, max_swing, start, @path.moves_before(n), found)
+
+    more = if @is_smooth(n, way, max_swing) {
+      List<Swing>()
+    } else {
+      @swings_in_batch(n, way, max_swing)
+    }
+
+    proof toolpath.starts_rise(@path, part * batches_per_part, n)
+    proof toolpath.has_moves(@path, n)
+    proof lists_join(
+      self,
+      way,
+      max_swing,
+      start,
+      @path.moves_before(n),
+      @path.moves_before(n + 1),
+      found,
+      more,
+    )
+    found.extend(more)
+  }
+
+  found
+}
+
+// Returns the tilt and C at the move before a batch. The path's first move has none, and stands in
+// for it.
+fn Converter.angles_before(self, n: Int, way: Way) -> (i32, Int) {
+  require 0 <= n < @path.batches.size
+  spec before = max(@path.batches[n].start - 1, 0)
+  claim result.0 == @tilt(way, before) and result.1 == @turn(way, before)
+
+  proof toolpath.has_moves(@path, n)
+  proof toolpath.has_moves(@path, max(n - 1, 0))
+  (batch, shifts) = (@path.batches[max(n - 1, 0)], @shifts[Int(way)])
+  if n == 0 {
+    return (way.sign * batch.outline(:tilt).first, batch.course + shifts.at(0))
+  }
+
+  (way.sign * batch.outline(:tilt).last, batch.last_course() + shifts.at(batch.end() - 1))
+}
+
+// Tells from its outlines that a batch has no swing, or else returns false.
+fn Converter.is_smooth(self, n: Int, way: Way, max_swing: Int) -> Bool {
+  require 0 <= n < @path.batches.size
+  claim if result {
+    every move in @path.moves_before(n)..@path.moves_before(n + 1) {
+      not @is_abrupt(way, max_swing, move)
+    }
+  }
+
+  proof toolpath.has_moves(@path, n)
+  (batch, shifts) = (@path.batches[n], @shifts[Int(way)])
+  (tilt, turn) = (batch.outline(:tilt), batch.outline(:turn))
+  (tilt_before, turn_before) = @angles_before(n, way)
+  (Int(way.sign) * tilt.first - tilt_before).abs() <= max_swing
+    and (batch.course + shifts.at(batch.start) - turn_before).abs() <= max_swing
+    and max(tilt.max_step(), turn.max_step()) <= max_swing
+    and shifts.is_steady(batch.start, batch.end())
+}
+
+fn Converter.swings_in_batch(self, n: Int, way: Way, max_swing: Int) -> List<Swing> {
+  require 0 <= n < @path.batches.size, max_swing >= 0
+  claim @lists_swings(way, max_swing, @path.moves_before(n), @path.moves_before(n + 1), result)
+
+  proof toolpath.has_moves(@path, n)
+  (batch, poses) = (@path.batches[n], @angles(n, way))
+  (tilt_before, turn_before) = @angles_before(n, way)
+  var tilts: List<i32> = [tilt_before], turns: List<Int> = [turn_before]
+  tilts.extend(poses.tilt[..batch.size])
+  turns.extend(poses.turn[..batch.size])
+  prove every at in 0..batch.size + 1 {
+    tilts[at] == @tilt(way, max(batch.start + at - 1, 0))
+      and turns[at] == @turn(way, max(batch.start + at - 1, 0))
+  }
+
+  places = swings.find(tilts, turns, max_swing)
+  prove every move in batch.start..batch.start + batch.size {
+    @is_abrupt(way, max_swing, move) == places.has(move - batch.start + 1)
+  }
+
+  places.map(at => Swing {
+    at: batch.start + at - 1,
+    line: batch.line(at - 1),
+    tilts: (tilts[at - 1], tilts[at]),
+    turns: (turns[at - 1], turns[at]),
+  })
+}
