@@ -14,6 +14,9 @@ pub spec fn faces_alike(a: Int, b: Int) -> Bool { (a - b).floor_mod(full_turn) =
 
 pub type Axis = x | y | z | tilt | turn
 
+// 0, 1 or 2, for X, Y or Z.
+pub type SlideIndex = Int where 0 <= it < 3
+
 // A position of C. It goes at most half a turn in a move, so no file has enough moves to leave
 // this.
 pub type Turn = Int where -(1 << 62) <= it <= 1 << 62
@@ -46,6 +49,10 @@ pub inline fn Poses.at(self, at: Int) -> Pose {
   Pose { x: @x[at], y: @y[at], z: @z[at], tilt: @tilt[at], turn: @turn[at] }
 }
 
+pub fn Poses.slide(self, n: SlideIndex) -> [i32] {
+  if n == 0 { @x } else if n == 1 { @y } else { @z }
+}
+
 pub spec fn Poses.slides(self, at: Int) -> [i32; 3] {
   require 0 <= at < batch_size
 
@@ -66,6 +73,25 @@ pub fn Span.room_around(self, used: Span) -> Int {
   min(Int(used.low) - @low, Int(@high) - used.high)
 }
 
+// How far a position is from the nearer end, which is less than 0 if it's beyond that end.
+pub spec fn Span.room_at(self, position: Int) -> Int { min(position - @low, @high - position) }
+
+// Returns the least room that any of some positions leaves.
+pub simd fn Span.least_room(self, positions: [i32]) -> Int {
+  require positions.size > 0
+  claim every position in positions { result <= @room_at(position) }
+  claim any position in positions { result == @room_at(position) }
+
+  var low = positions[0], high = positions[0]
+  for position in positions {
+    invariant positions.has(low) and positions.has(high)
+
+    (low, high) = (min(low, position), max(high, position))
+  }
+
+  @room_around(Span { low, high })
+}
+
 // `turn` is none for a rotary table that turns without end.
 pub data Travel { x: Span, y: Span, z: Span, tilt: Span, turn: Span? }
 
@@ -78,6 +104,8 @@ pub fn Travel.of(self, axis: Axis) -> Span? {
     :turn => @turn
   }
 }
+
+pub fn Travel.slide(self, n: SlideIndex) -> Span { [@x, @y, @z][n] }
 
 // Says that a pose is within all five limits, without the help of the code that tests it.
 pub spec fn is_within(pose: Pose, travel: Travel) -> Bool {

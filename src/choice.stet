@@ -1,10 +1,12 @@
 // Chooses the setup to recommend, and checks it again in full before anyone is told to use it.
 import parallel
+import ./audit
 import ./axes { Poses }
 import ./convert { Converter, Setup }
 import ./round_trip { Drift }
 import ./slides { Unpacked }
 import ./survey { Verdict }
+import ./toolpath { batches_per_part }
 
 // Says that each slide stays at least `gap` counts from both of its limits.
 spec fn keeps_clear(verdict: Verdict, gap: Int) -> Bool {
@@ -49,30 +51,60 @@ pub fn best(verdicts: [Verdict], swing_counts: [Size; 2]) -> Int? {
 
 // A setup that may be recommended. Only `Plan.checked` can make one.
 pub type Plan { pub readonly setup: Setup, pub readonly drift: Drift }
-
-const batches_per_part = 256
+  claim @drift.tip <= 0.0001 and @drift.direction <= 0.0001
 
 // Converts the whole path for a setup that the survey passed. A panic here means a bug in the
 // vector code, and is better than a wrong recommendation.
-pub fn Plan.checked(converter: Converter, setup: Setup) -> Plan {
+pub fn Plan.checked(converter: Converter, verdict: Verdict) -> Plan {
+  require verdict.offence is none
+  claim identical(result.setup, verdict.setup) and audit.fits(converter, result.setup)
+  claim audit.misses_nothing(converter, verdict, 0, converter.path.size)
+
   var drift = Drift { tip: 0.0, direction: 0.0 }
-  parts = converter.path.batches.size.ceil_div(batches_per_part)
-  for worst in parallel.filled_by(parts, part => check(converter, setup, part)) {
+  drifts = parallel.filled_by(converter.path.part_count(), part => check(converter, verdict, part))
+  for part, worst in drifts {
+    invariant audit.misses_nothing(
+      converter,
+      verdict,
+      0,
+      converter.path.moves_before(part * batches_per_part),
+    )
+
+    spec (from, to) = (
+      converter.path.moves_before(part * batches_per_part),
+      converter.path.moves_before((part + 1) * batches_per_part),
+    )
+    prove identical(worst, check(converter, verdict, part))
+    prove audit.misses_nothing(converter, verdict, from, to)
     drift = drift.worst(worst)
   }
 
   if not drift.is_tolerable() { panic("the axis positions don't reproduce the path") }
-  Plan { setup, drift }
+  Plan { setup: verdict.setup, drift }
 }
 
-fn check(converter: Converter, setup: Setup, part: Int) -> Drift {
-  (machine, placement) = (converter.machine, converter.placement(setup))
+fn check(converter: Converter, verdict: Verdict, part: Int) -> Drift {
+  require 0 <= part < converter.path.part_count()
+  spec start = converter.path.moves_before(part * batches_per_part)
+  claim audit.misses_nothing(
+    converter,
+    verdict,
+    start,
+    converter.path.moves_before((part + 1) * batches_per_part),
+  )
+
+  placement = converter.placement(verdict.setup)
   var drift = Drift { tip: 0.0, direction: 0.0 }, unpacked = Unpacked.new(), poses = Poses {}
-  batches = converter.path.batches[..]
-  for n in part * batches_per_part..min((part + 1) * batches_per_part, batches.size) {
+  for n in part * batches_per_part..converter.path.part_end(part) {
+    invariant audit.misses_nothing(converter, verdict, start, converter.path.moves_before(n))
+
+    proof toolpath.has_moves(converter.path, n)
     converter.convert(n, placement, edit unpacked, edit poses)
-    if not machine.travel.allows_all(poses) { panic("the survey passed a setup that doesn't fit") }
-    drift.include(machine, setup, batches[n], unpacked, poses)
+    if not audit.agrees(converter, verdict, n, poses) {
+      panic("the survey missed a move that matters")
+    }
+
+    drift.include(converter.machine, verdict.setup, converter.path.batches[n], unpacked, poses)
   }
 
   drift

@@ -35,11 +35,21 @@ test "a tie goes to the other slides, then to fewer swings, then to the first" {
 test "there's no plan for a setup that doesn't fit" {
   moves = [0.0, 247.0].map(x => samples.move(vec3(x, 0.0, 0.0), vec3(0.0, 0.0, 1.0)))
   converter = samples.converter(samples.machine(:a), moves)
-  expect Plan.checked(converter, Setup { spot: middle, way: :negative }).setup.way == :negative
+  expect Plan.checked(converter, fitting(0, 0, 0, :negative)).setup.way == :negative
 
   sim.allow_panics(1)
-  expect tasks.isolated(() => Plan.checked(converter, Setup {
-    spot: middle,
-    way: :positive,
-  })) fails tasks.StopReport { .. }
+  expect tasks.isolated(
+    () => Plan.checked(converter, fitting(-99_999, 0, 0))
+  ) fails tasks.StopReport { .. }
+}
+
+test "there's none for a setup that has less room than its verdict says" {
+  moves = [0.0, 200.0].map(x => samples.move(vec3(x, 0.0, 0.0), vec3(0.0, 0.0, 1.0)))
+  converter = samples.converter(samples.machine(:a), moves)
+  var verdict = fitting(460_000, 1_920_000, 1_800_000)
+  expect Plan.checked(converter, verdict).setup == verdict.setup
+
+  verdict.rooms[each(0..3)] += 1
+  sim.allow_panics(1)
+  expect tasks.isolated(() => Plan.checked(converter, verdict)) fails tasks.StopReport { .. }
 }

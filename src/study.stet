@@ -18,7 +18,7 @@ pub fn run(job: Job, converter: Converter, setups: [Setup]) -> Study {
   swings = Way.all.map(way => converter.swings(way, job.max_swing))
   best = choice.best(verdicts, [swings[0].size, swings[1].size])
   recommendation = best.map(at => Recommendation {
-    plan: Plan.checked(converter, verdicts[at].setup),
+    plan: Plan.checked(converter, verdicts[at]),
     verdict: verdicts[at],
     swings: swings[Int(verdicts[at].setup.way)],
   })
