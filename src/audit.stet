@@ -4,6 +4,8 @@
 import ./axes { Poses, SlideIndex }
 import ./convert { Converter, Setup }
 import ./packed { batch_size }
+import ./round_trip
+import ./slides
 import ./survey { Verdict }
 import ./toolpath
 
@@ -27,6 +29,22 @@ pub spec fn is_in_travel(converter: Converter, setup: Setup, move: Int) -> Bool 
 
 pub spec fn fits(converter: Converter, setup: Setup) -> Bool {
   every move in 0..converter.path.size { is_in_travel(converter, setup, move) }
+}
+
+// Says that each move in `from..to` converts back to within the tolerance. Its direction was
+// converted back as its batch was read.
+pub spec fn come_back(converter: Converter, setup: Setup, from: Int, to: Int) -> Bool {
+  every move in from..to { comes_back(converter, setup, move) }
+}
+
+pub spec fn comes_back(converter: Converter, setup: Setup, move: Int) -> Bool {
+  opaque
+
+  (batch, placement) =
+    (converter.path.batches[converter.path.batch_of(move)], converter.placement(setup))
+  frame = slides.frame_of(batch, converter.path.lane_of(move))
+  not round_trip.misses_by(placement, frame, converter.slides(placement, move), 0.0001)
+    and batch.direction_drift <= 0.0001
 }
 
 // Says that no move in `from..to` leaves less room than the verdict gives, or offends before the

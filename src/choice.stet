@@ -59,6 +59,7 @@ pub fn Plan.checked(converter: Converter, verdict: Verdict) -> Plan {
   require verdict.offence is none
   claim identical(result.setup, verdict.setup) and audit.fits(converter, result.setup)
   claim audit.misses_nothing(converter, verdict, 0, converter.path.size)
+  claim audit.come_back(converter, result.setup, 0, converter.path.size)
 
   var drift = Drift { tip: 0.0, direction: 0.0 }
   drifts = parallel.filled_by(converter.path.part_count(), part => check(converter, verdict, part))
@@ -69,6 +70,14 @@ pub fn Plan.checked(converter: Converter, verdict: Verdict) -> Plan {
       0,
       converter.path.moves_before(part * batches_per_part),
     )
+    invariant if drift.is_tolerable() {
+      audit.come_back(
+        converter,
+        verdict.setup,
+        0,
+        converter.path.moves_before(part * batches_per_part),
+      )
+    }
 
     spec (from, to) = (
       converter.path.moves_before(part * batches_per_part),
@@ -76,6 +85,7 @@ pub fn Plan.checked(converter: Converter, verdict: Verdict) -> Plan {
     )
     prove identical(worst, check(converter, verdict, part))
     prove audit.misses_nothing(converter, verdict, from, to)
+    prove if worst.is_tolerable() { audit.come_back(converter, verdict.setup, from, to) }
     drift = drift.worst(worst)
   }
 
@@ -92,11 +102,22 @@ fn check(converter: Converter, verdict: Verdict, part: Int) -> Drift {
     start,
     converter.path.moves_before((part + 1) * batches_per_part),
   )
+  claim if result.is_tolerable() {
+    audit.come_back(
+      converter,
+      verdict.setup,
+      start,
+      converter.path.moves_before((part + 1) * batches_per_part),
+    )
+  }
 
   placement = converter.placement(verdict.setup)
   var drift = Drift { tip: 0.0, direction: 0.0 }, unpacked = Unpacked.new(), poses = Poses {}
   for n in part * batches_per_part..converter.path.part_end(part) {
     invariant audit.misses_nothing(converter, verdict, start, converter.path.moves_before(n))
+    invariant if drift.is_tolerable() {
+      audit.come_back(converter, verdict.setup, start, converter.path.moves_before(n))
+    }
 
     proof toolpath.has_moves(converter.path, n)
     converter.convert(n, placement, edit unpacked, edit poses)
@@ -105,6 +126,14 @@ fn check(converter: Converter, verdict: Verdict, part: Int) -> Drift {
     }
 
     drift.include(converter.machine, verdict.setup, converter.path.batches[n], unpacked, poses)
+    prove if drift.is_tolerable() {
+      audit.come_back(
+        converter,
+        verdict.setup,
+        converter.path.moves_before(n),
+        converter.path.moves_before(n + 1),
+      )
+    }
   }
 
   drift

@@ -17,13 +17,25 @@ pub inline fn higher(a: F64, b: F64) -> F64 {
 // Covers the moves of a batch in `start..end`, and may go on to the next multiple of `lanes`.
 pub inline fn between(start: Int, end: Int, value_at: fn(InBatch) -> F64) -> (F64, F64) {
   require 0 <= start < end <= batch_size
+  claim every at in start..end { value_at(at).is_nan() or value_at(at) <= result.1 }
 
   var lows = [F64.infinity(); lanes], highs = [-F64.infinity(); lanes]
   for row in start / lanes..end.ceil_div(lanes) {
+    invariant every k in 0..lanes { not highs[k].is_nan() }
+    invariant every at in start..row * lanes { not (value_at(at) > highs[at % lanes]) }
+
     var values = [0.0; lanes]
     for k in 0..lanes { values[k] = value_at(row * lanes + k) }
     for k in 0..lanes { lows[k] = lower(values[k], lows[k]) }
+    spec was = highs
     for k in 0..lanes { highs[k] = higher(values[k], highs[k]) }
+    prove every k in 0..lanes { highs[k] >= was[k] and not (values[k] > highs[k]) }
+    prove every at in row * lanes..(row + 1) * lanes { identical(value_at(at), values[at % lanes]) }
+    prove every at in start..(row + 1) * lanes { not (value_at(at) > highs[at % lanes]) } by {
+      cases at < row * lanes
+      prove highs[at % lanes] >= was[at % lanes] and not (values[at % lanes] > highs[at % lanes])
+      prove not (value_at(at) > if at < row * lanes { was[at % lanes] } else { highs[at % lanes] })
+    }
   }
 
   for k in 0..lanes / 2 {

@@ -11,7 +11,7 @@ import ./job { Machine, Spot }
 import ./lean { Angles, Directions, Way }
 import ./packed { Column, batch_size }
 import ./runs { Runs }
-import ./slides { Frames, Placement, Unpacked }
+import ./slides { Frame, Frames, Placement, Unpacked }
 import ./trig
 
 // How far from the path some poses put the cutter, in units of length and in degrees.
@@ -79,6 +79,21 @@ pub fn Drift.include(
   moves: Unpacked,
   poses: Poses,
 ) {
+  claim if @is_tolerable() {
+    (old self).is_tolerable() and batch.direction_drift <= tolerance.direction
+  }
+
+  claim every at in 0..batch_size {
+    if @is_tolerable() {
+      not misses_by(
+        Placement.new(machine, setup.spot, setup.way),
+        moves.frames.at(at),
+        poses.slides(at),
+        tolerance.tip,
+      )
+    }
+  }
+
   estimate = estimate_tip_drift(Placement.new(machine, setup.spot, setup.way), moves.frames, poses)
   @tip = refined(@tip, estimate, tip_error, () => {
     var worst = 0.0
@@ -95,6 +110,9 @@ pub fn Drift.include(
     worst_direction_drift(machine, directions.value, poses, batch.size)
   })
 
+  // Plain code only settles a figure's last place. It can't pass what an estimate doesn't.
+  estimates = Drift { tip: estimate, direction: batch.direction_drift }
+  if not estimates.is_tolerable() { self = @worst(estimates) }
   if not has_measured_angles(poses, setup.way, batch, moves) { @direction = F64.infinity() }
 }
 
@@ -123,22 +141,35 @@ fn worst_direction_drift(
   worst
 }
 
-// Undoes the tilt and then the turn, for each of a batch's poses.
-simd fn estimate_tip_drift(placement: Placement, frames: Frames<batch_size>, poses: Poses) -> F64 {
+// Returns the square of how far some slides put the tip from a move's, by undoing the tilt and then
+// the turn.
+inline fn squared_miss(placement: Placement, frame: Frame, counts: [i32; 3]) -> F64 {
   Placement { sign, spot, tilt_pivot, turn_pivot, .. } = placement
-  between_pivots = turn_pivot - tilt_pivot
-  worst_square = extremes.highest(at => {
-    counts = vec3(F64(poses.x[at]), F64(poses.y[at]), F64(poses.z[at]))
-    nose = placement.tilt_axis.as_b_table(counts).scale(1.0 / F64(counts_per_unit)) - tilt_pivot
-    (sine, cosine) = (sign * frames.tilt_sine[at], frames.tilt_cosine[at])
-    (above, across) = turned(nose.z - frames.tool_length[at], nose.x, sine, cosine)
-    on_table = vec3(across, nose.y, above) - between_pivots
-    (x, y) = turned(on_table.x, on_table.y, frames.heading_sine[at], frames.heading_cosine[at])
-    tip = vec3(frames.tips[0][at], frames.tips[1][at], frames.tips[2][at])
-    (vec3(sign * x, sign * y, on_table.z) - spot - tip).length_squared()
-  })
+  on_machine = vec3(F64(counts[0]), F64(counts[1]), F64(counts[2]))
+  nose = placement.tilt_axis.as_b_table(on_machine).scale(1.0 / F64(counts_per_unit)) - tilt_pivot
+  (above, across) = turned(nose.z - frame.tool_length, nose.x, sign * frame.tilt.0, frame.tilt.1)
+  on_table = vec3(across, nose.y, above) - (turn_pivot - tilt_pivot)
+  (x, y) = turned(on_table.x, on_table.y, frame.heading.0, frame.heading.1)
+  (vec3(sign * x, sign * y, on_table.z) - spot - frame.tip).length_squared()
+}
 
-  worst_square.sqrt()
+// Says that converting some slides back misses a move's tip by more than this.
+pub spec fn misses_by(placement: Placement, frame: Frame, counts: [i32; 3], length: F64) -> Bool {
+  opaque
+
+  squared_miss(placement, frame, counts).sqrt() > length
+}
+
+simd fn estimate_tip_drift(placement: Placement, frames: Frames<batch_size>, poses: Poses) -> F64 {
+  claim every at in 0..batch_size {
+    if result <= tolerance.tip {
+      not misses_by(placement, frames.at(at), poses.slides(at), tolerance.tip)
+    }
+  }
+
+  extremes
+    .highest(at => squared_miss(placement, frames.at(at), [poses.x[at], poses.y[at], poses.z[at]]))
+    .sqrt()
 }
 
 // The directions were converted back as they were read. That holds for the poses too if they have
