@@ -5,8 +5,8 @@ import ./axes { Poses, SlideIndex }
 import ./convert { Converter, Setup }
 import ./packed { batch_size }
 import ./round_trip
-import ./slides
-import ./survey { Verdict }
+import ./slides { Unpacked }
+import ./survey { Offence, Tally, Verdict }
 import ./toolpath
 
 // How far a slide is from its nearer limit at one move.
@@ -45,6 +45,37 @@ pub spec fn comes_back(converter: Converter, setup: Setup, move: Int) -> Bool {
   frame = slides.frame_of(batch, converter.path.lane_of(move))
   not round_trip.misses_by(placement, frame, converter.slides(placement, move), 0.0001)
     and batch.direction_drift <= 0.0001
+}
+
+// Says that what a verdict finds wrong is real: a move leaves each slide just that much room, and a
+// move that it names is beyond a limit. No angle is beyond its travel before that.
+pub spec fn is_shown(converter: Converter, verdict: Verdict) -> Bool {
+  (every slide in 0..3 {
+    is_reached(converter, verdict.setup, slide, verdict.rooms[slide])
+  })
+    and (if verdict.offence is some(offence) {
+      is_real(converter, verdict.setup, offence)
+    } else {
+      true
+    })
+    and every move in 0..(verdict.offence?.at else converter.path.size) {
+      axes.has_angles(
+        converter.machine.travel,
+        converter.tilt(verdict.setup.way, move),
+        converter.turn(verdict.setup.way, move),
+      )
+    }
+}
+
+pub spec fn is_reached(converter: Converter, setup: Setup, slide: SlideIndex, room: Int) -> Bool {
+  any move in 0..converter.path.size { room_at(converter, setup, move, slide) == room }
+}
+
+pub spec fn is_real(converter: Converter, setup: Setup, offence: Offence) -> Bool {
+  0 <= offence.at < converter.path.size
+    and not is_in_travel(converter, setup, offence.at)
+    and offence.line == converter.path.line(offence.at)
+    and converter.is_pose(converter.placement(setup), offence.at, offence.pose)
 }
 
 // Says that no move in `from..to` leaves less room than the verdict gives, or offends before the
@@ -134,4 +165,79 @@ pub fn agrees(converter: Converter, verdict: Verdict, n: Int, poses: Poses) -> B
   }
 
   true
+}
+
+fn poses_of(converter: Converter, setup: Setup, n: Int) -> Poses {
+  require 0 <= n < converter.path.batches.size
+  claim are_poses(converter, setup, n, result)
+
+  proof toolpath.has_moves(converter.path, n)
+  var unpacked = Unpacked.new(), poses = Poses {}
+  converter.convert(n, converter.placement(setup), edit unpacked, edit poses)
+  poses
+}
+
+// Converts the batches that the survey points to, and panics unless they show what it says.
+// `bad_angles` is the first batch with a table angle beyond its travel.
+pub fn verdict_of(converter: Converter, setup: Setup, tally: Tally, bad_angles: Int?) -> Verdict {
+  proved require every n in 0..(bad_angles else converter.path.batches.size) {
+    converter.are_angles_within(n, setup.way)
+  }
+
+  claim identical(result.setup, setup) and is_shown(converter, result)
+
+  for slide in 0..3 {
+    invariant every done in 0..slide { is_reached(converter, setup, done, tally.rooms[done]) }
+
+    n = tally.tightest[slide]
+    if room_in(converter, setup, n, poses_of(converter, setup, n), slide) != tally.rooms[slide] {
+      panic("the survey found a room that no move leaves")
+    }
+
+    proof toolpath.has_moves(converter.path, n)
+  }
+
+  count = converter.path.batches.size
+  first_bad = min(tally.first_bad, bad_angles else count)
+  prove every move in 0..converter.path.moves_before(first_bad) {
+    axes.has_angles(
+      converter.machine.travel,
+      converter.tilt(setup.way, move),
+      converter.turn(setup.way, move),
+    )
+  } by {
+    toolpath.starts_rise(
+      converter.path,
+      min(max(first_bad, 0), converter.path.batch_of(move)),
+      converter.path.batch_of(move),
+    )
+    toolpath.starts_rise(converter.path, 0, max(first_bad, 0))
+    prove converter.are_angles_within(converter.path.batch_of(move), setup.way)
+  }
+
+  Verdict {
+    setup,
+    rooms: tally.rooms,
+    offence: if first_bad < count { offence_in(converter, setup, first_bad) } else { none },
+  }
+}
+
+fn offence_in(converter: Converter, setup: Setup, n: Int) -> Offence {
+  require 0 <= n < converter.path.batches.size
+  claim is_real(converter, setup, result)
+  claim every move in converter.path.moves_before(n)..result.at {
+    is_in_travel(converter, setup, move)
+  }
+
+  proof toolpath.has_moves(converter.path, n)
+  (batch, poses) = (converter.path.batches[n], poses_of(converter, setup, n))
+  listed = List.filled_by(batch.size, at => poses.at(at))
+  prove every move in batch.start..batch.start + batch.size {
+    axes.is_within(listed[move - batch.start], converter.machine.travel)
+      == is_in_travel(converter, setup, move)
+  }
+
+  at = converter.machine.travel.first_beyond(listed)
+    else panic("a batch's extremes are beyond a limit, so one of its moves is")
+  Offence { at: batch.start + at, line: batch.line(at), pose: poses.at(at) }
 }

@@ -1,4 +1,5 @@
 // Puts the steps together: judge each setup, and choose one.
+import ./audit
 import ./choice { Plan }
 import ./convert { Converter, Setup, Swing }
 import ./job { Job }
@@ -13,15 +14,88 @@ pub fn all_setups(job: Job) -> List<Setup> {
   job.spots.flat_map(spot => Way.all.map(way => Setup { spot, way }))
 }
 
-pub fn run(job: Job, converter: Converter, setups: [Setup]) -> Study {
-  verdicts = survey.judge(converter, setups)
-  swings = Way.all.map(way => converter.swings(way, job.max_swing))
-  best = choice.best(verdicts, [swings[0].size, swings[1].size])
-  recommendation = best.map(at => Recommendation {
-    plan: Plan.checked(converter, verdicts[at]),
-    verdict: verdicts[at],
-    swings: swings[Int(verdicts[at].setup.way)],
-  })
+// Says that every slide stays at least `gap` counts from both of its limits, all along the path.
+spec fn keeps_clear(converter: Converter, setup: Setup, gap: Int) -> Bool {
+  every move in 0..converter.path.size {
+    every slide in 0..3 { audit.room_at(converter, setup, move, slide) >= gap }
+  }
+}
 
+pub fn run(job: Job, converter: Converter, setups: [Setup]) -> Study {
+  claim result.verdicts.size == setups.size
+  claim every at, verdict in result.verdicts {
+    identical(verdict.setup, setups[at]) and audit.is_shown(converter, verdict)
+  }
+
+  // One of the setups is recommended if any fits. It fits, and converts back.
+  claim (result.recommendation is none)
+    == every setup in setups { not audit.fits(converter, setup) }
+  claim if result.recommendation is some(chosen) {
+    identical(chosen.plan.setup, chosen.verdict.setup)
+      and (any verdict in result.verdicts { identical(verdict, chosen.verdict) })
+      and audit.fits(converter, chosen.plan.setup)
+      and audit.misses_nothing(converter, chosen.verdict, 0, converter.path.size)
+      and audit.come_back(converter, chosen.plan.setup, 0, converter.path.size)
+  }
+
+  // Whatever gap another setup that fits would leave, the recommended one leaves too.
+  claim if result.recommendation is some(chosen) {
+    every other in setups {
+      every gap: Int {
+        if audit.fits(converter, other) and keeps_clear(converter, other, gap) {
+          keeps_clear(converter, chosen.plan.setup, gap)
+        }
+      }
+    }
+  }
+
+  claim if result.recommendation is some(chosen) {
+    converter.lists_swings(
+      chosen.plan.setup.way,
+      job.max_swing,
+      0,
+      converter.path.size,
+      chosen.swings,
+    )
+  }
+
+  verdicts = survey.judge(converter, setups)
+  swings = [converter.swings(:positive, job.max_swing), converter.swings(:negative, job.max_swing)]
+  prove every at, setup in setups {
+    if audit.fits(converter, setup) { verdicts[at].offence is none }
+  }
+
+  best = choice.best(verdicts, [swings[0].size, swings[1].size])
+    else return Study { verdicts, recommendation: none }
+
+  verdict = verdicts[best]
+  plan = Plan.checked(converter, verdict)
+  prove audit.fits(converter, setups[best])
+  prove every at, other in setups {
+    every gap: Int {
+      if audit.fits(converter, other) and keeps_clear(converter, other, gap) {
+        keeps_clear(converter, plan.setup, gap)
+      }
+    }
+  } by {
+    rooms_are_at_least(converter, verdicts[at], gap)
+    leaves_its_rooms(converter, verdict, gap)
+  }
+
+  recommendation = Recommendation { plan, verdict, swings: swings[Int(verdict.setup.way)] }
   Study { verdicts, recommendation }
+}
+
+proof fn rooms_are_at_least(converter: Converter, verdict: Verdict, gap: Int) {
+  require audit.is_shown(converter, verdict)
+  claim if keeps_clear(converter, verdict.setup, gap) {
+    every slide in 0..3 { gap <= verdict.rooms[slide] }
+  }
+}
+
+proof fn leaves_its_rooms(converter: Converter, verdict: Verdict, gap: Int) {
+  require audit.misses_nothing(converter, verdict, 0, converter.path.size)
+  claim if every slide in 0..3 { gap <= verdict.rooms[slide] } {
+    keeps_clear(converter, verdict.setup, gap)
+  }
 }

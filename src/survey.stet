@@ -8,7 +8,8 @@
 // 3. The exact positions, around the moves that the second couldn't clear.
 import masks
 import parallel
-import ./axes { Pose, Poses, Span, counts_per_unit }
+import ./audit
+import ./axes { Pose, Span, counts_per_unit }
 import ./batch { Batch }
 import ./convert { Converter, Setup }
 import ./extremes
@@ -28,11 +29,20 @@ pub data Verdict { setup: Setup, rooms: [Int; 3], offence: Offence? }
 pub fn Verdict.room(self) -> Int { min(@rooms[0], min(@rooms[1], @rooms[2])) }
 
 // What some batches have shown about one setup. `first_bad` is the index of the first that has an
-// offence, or else the number of batches.
-data Tally { rooms: [Int; 3] = [Int.max_value(); 3], first_bad: Int }
+// offence, or else the number of batches. `tightest` has the batch where each room was found.
+pub data Tally {
+  rooms: [Int; 3] = [Int.max_value(); 3],
+  tightest: [Int; 3] = [0; 3],
+  first_bad: Int,
+}
 
 fn Tally.add(edit self, other: Tally) {
-  for axis in 0..3 { @rooms[axis] = min(@rooms[axis], other.rooms[axis]) }
+  for axis in 0..3 {
+    if other.rooms[axis] < @rooms[axis] {
+      (@rooms[axis], @tightest[axis]) = (other.rooms[axis], other.tightest[axis])
+    }
+  }
+
   @first_bad = min(@first_bad, other.first_bad)
 }
 
@@ -42,9 +52,23 @@ const strides = [4093, 251, 13, 1]
 const batches_per_part = 256
 
 pub fn judge(converter: Converter, setups: [Setup]) -> List<Verdict> {
+  claim result.size == setups.size
+  claim every at, verdict in result {
+    identical(verdict.setup, setups[at]) and audit.is_shown(converter, verdict)
+  }
+
+  bad_angles = converter.first_bad_angles()
+  tallies = sweep_all(converter, setups, bad_angles)
+  parallel.filled_by(
+    setups.size,
+    at => audit.verdict_of(converter, setups[at], tallies[at], bad_angles[Int(setups[at].way)]),
+  )
+}
+
+// `bad_angles` has the first batch with a table angle beyond its travel, for each way.
+fn sweep_all(converter: Converter, setups: [Setup], bad_angles: [Int?]) -> List<Tally> {
   batches = converter.path.batches[..]
   placements = setups.map(setup => converter.placement(setup))
-  bad_angles = converter.first_bad_angles()
   var tallies =
     setups.map(setup => Tally { first_bad: bad_angles[Int(setup.way)] else batches.size })
   for stride in strides {
@@ -65,24 +89,7 @@ pub fn judge(converter: Converter, setups: [Setup]) -> List<Verdict> {
     )
   }
 
-  parallel.filled_by(setups.size, at => Verdict {
-    setup: setups[at],
-    rooms: tallies[at].rooms,
-    offence: if tallies[at].first_bad < batches.size {
-      offence_in(converter, placements[at], tallies[at].first_bad)
-    } else {
-      none
-    },
-  })
-}
-
-fn offence_in(converter: Converter, placement: Placement, index: Int) -> Offence {
-  batch = converter.path.batches[index]
-  var unpacked = Unpacked.new(), poses = Poses {}
-  converter.convert(index, placement, edit unpacked, edit poses)
-  at = converter.machine.travel.first_beyond(List.filled_by(batch.size, n => poses.at(n)))
-    else panic("a batch's extremes are beyond a limit, so one of its moves is")
-  Offence { at: batch.start + at, line: batch.line(at), pose: poses.at(at) }
+  tallies
 }
 
 // One of a B table's slides. It's the machine's slide number `axis`, times `sign`. `middle` and
@@ -293,7 +300,7 @@ inline fn Sweep.look_closer(
       (low, high) = extremes.between(from, to, move => frames.at(move).nose(placement).component(n))
       room = slide.room(low, high)
       if room < known {
-        tally.rooms[slide.axis] = room
+        (tally.rooms[slide.axis], tally.tightest[slide.axis]) = (room, index)
         group.reached[n][k] = F32(slide.reach_for(room))
       }
 
