@@ -1,13 +1,14 @@
 // Says what makes a verdict true, and checks verdicts against the positions themselves.
 //
 // The survey skips most moves by bounds that aren't proved. Nothing here relies on those.
+import parallel
 import ./axes { Poses, SlideIndex }
 import ./convert { Converter, Setup }
 import ./packed { batch_size }
 import ./round_trip
 import ./slides { Unpacked }
 import ./survey { Offence, Tally, Verdict }
-import ./toolpath
+import ./toolpath { batches_per_part }
 
 // How far a slide is from its nearer limit at one move.
 pub spec fn room_at(converter: Converter, setup: Setup, move: Int, slide: SlideIndex) -> Int {
@@ -240,4 +241,50 @@ fn offence_in(converter: Converter, setup: Setup, n: Int) -> Offence {
   at = converter.machine.travel.first_beyond(listed)
     else panic("a batch's extremes are beyond a limit, so one of its moves is")
   Offence { at: batch.start + at, line: batch.line(at), pose: poses.at(at) }
+}
+
+// Converts the whole path, and returns whether that bears out a verdict.
+pub fn agrees_in_full(converter: Converter, verdict: Verdict) -> Bool {
+  claim if result { misses_nothing(converter, verdict, 0, converter.path.size) }
+
+  parts =
+    parallel.filled_by(converter.path.part_count(), part => part_agrees(converter, verdict, part))
+  for part, does_agree in parts {
+    invariant misses_nothing(
+      converter,
+      verdict,
+      0,
+      converter.path.moves_before(part * batches_per_part),
+    )
+
+    prove does_agree == part_agrees(converter, verdict, part)
+    if not does_agree { return false }
+  }
+
+  true
+}
+
+fn part_agrees(converter: Converter, verdict: Verdict, part: Int) -> Bool {
+  require 0 <= part < converter.path.part_count()
+  spec start = converter.path.moves_before(part * batches_per_part)
+  claim if result {
+    misses_nothing(
+      converter,
+      verdict,
+      start,
+      converter.path.moves_before((part + 1) * batches_per_part),
+    )
+  }
+
+  placement = converter.placement(verdict.setup)
+  var unpacked = Unpacked.new(), poses = Poses {}
+  for n in part * batches_per_part..converter.path.part_end(part) {
+    invariant misses_nothing(converter, verdict, start, converter.path.moves_before(n))
+
+    proof toolpath.has_moves(converter.path, n)
+    converter.convert(n, placement, edit unpacked, edit poses)
+    if not agrees(converter, verdict, n, poses) { return false }
+  }
+
+  true
 }

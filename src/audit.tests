@@ -35,3 +35,24 @@ test "a verdict needs a move for each of its rooms, and one for its offence" {
     ..,
   }
 }
+
+test "the full check finds an earlier offence, a missed one, or a tighter move" {
+  converter = two_bumps()
+  verdict = verdict_of(converter, setup, true_tally, none)
+  expect agrees_in_full(converter, verdict)
+
+  // Only the full check can tell that these are wrong.
+  for tally in [
+    Tally { ..true_tally, first_bad: 2 },
+    Tally { ..true_tally, first_bad: 3 },
+    Tally { ..true_tally, rooms: [-1, 1_920_000, 1_800_000], tightest: [1, 0, 0] },
+  ] {
+    expect not agrees_in_full(converter, verdict_of(converter, setup, tally, none))
+  }
+
+  offence = verdict.offence else panic("it's rejected")
+  expect not agrees_in_full(converter, Verdict {
+    ..verdict,
+    offence: Offence { ..offence, at: 301 },
+  })
+}

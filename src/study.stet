@@ -1,4 +1,5 @@
 // Puts the steps together: judge each setup, and choose one.
+import parallel
 import ./audit
 import ./choice { Plan }
 import ./convert { Converter, Setup, Swing }
@@ -21,10 +22,24 @@ spec fn keeps_clear(converter: Converter, setup: Setup, gap: Int) -> Bool {
   }
 }
 
+// Checking this many positions takes a few milliseconds.
+const most_to_check = 2_000_000
+
+// Says whether every setup gets the full check that the recommended one does. A lone setup always
+// does.
+fn is_small(moves: Int, setups: Int) -> Bool { moves * (setups - 1) <= most_to_check }
+
 pub fn run(job: Job, converter: Converter, setups: [Setup]) -> Study {
   claim result.verdicts.size == setups.size
   claim every at, verdict in result.verdicts {
     identical(verdict.setup, setups[at]) and audit.is_shown(converter, verdict)
+  }
+
+  // No earlier move offends, and no move leaves less room.
+  claim if converter.path.size * (setups.size - 1) <= 2_000_000 {
+    every verdict in result.verdicts {
+      audit.misses_nothing(converter, verdict, 0, converter.path.size)
+    }
   }
 
   // One of the setups is recommended if any fits. It fits, and converts back.
@@ -65,8 +80,9 @@ pub fn run(job: Job, converter: Converter, setups: [Setup]) -> Study {
     if audit.fits(converter, setup) { verdicts[at].offence is none }
   }
 
-  best = choice.best(verdicts, [swings[0].size, swings[1].size])
-    else return Study { verdicts, recommendation: none }
+  leader = choice.best(verdicts, [swings[0].size, swings[1].size])
+  if is_small(converter.path.size, setups.size) { check_others(converter, verdicts, leader) }
+  best = leader else return Study { verdicts, recommendation: none }
 
   verdict = verdicts[best]
   plan = Plan.checked(converter, verdict)
@@ -84,6 +100,18 @@ pub fn run(job: Job, converter: Converter, setups: [Setup]) -> Study {
 
   recommendation = Recommendation { plan, verdict, swings: swings[Int(verdict.setup.way)] }
   Study { verdicts, recommendation }
+}
+
+fn check_others(converter: Converter, verdicts: [Verdict], best: Int?) {
+  claim every at, verdict in verdicts {
+    best == at or audit.misses_nothing(converter, verdict, 0, converter.path.size)
+  }
+
+  agreed = parallel.filled_by(
+    verdicts.size,
+    at => best == at or audit.agrees_in_full(converter, verdicts[at]),
+  )
+  if agreed.has(false) { panic("the survey missed a move that matters") }
 }
 
 proof fn rooms_are_at_least(converter: Converter, verdict: Verdict, gap: Int) {
