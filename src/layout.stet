@@ -4,6 +4,7 @@
 // comparison checks a line against that layout, and one shuffle lines up all of its digits.
 import masks
 import ./decimals
+import ./words { are_lines }
 
 // X, Y, Z, I, J and K, and two lanes that aren't used.
 pub type Row = [F64; 8]
@@ -32,14 +33,29 @@ type Layout {
   reciprocals: Row = [1.0; 8],
 }
 
+// Says that a line of this layout ends at its first line break.
+spec fn Layout.is_one_line(self) -> Bool {
+  1 <= @size <= window_size
+    and (@lowest[@size - 1], @spread[@size - 1]) == ('\n', 0)
+    and every k in 0..@size - 1 { u8('\n') -% @lowest[k] > @spread[k] }
+}
+
 // Reads moves from `text[start..]` until `rows` is full, or a line is anything but six good numbers
 // of up to eight digits. Returns how many it read, and where the next line starts. It also leaves
 // any line that starts in the last 63 bytes.
 pub simd fn read_rows(text: [u8], start: Size, edit rows: [Row]) -> (Size, Size) {
+  require start <= text.size
+
+  // It takes whole lines, and one for each row.
+  claim result.0 <= rows.size and are_lines(text, start, result.1, result.0)
+
   var layout = Layout {}, count: Size = 0, at = start
   while count < rows.size and at + window_size <= text.size and layout.learn(window(text, at)) {
+    invariant count <= rows.size and are_lines(text, start, at, count)
+
     (more, next) = layout.read(text, at, edit rows[count..])
     if more == 0 { break }
+    proof words.lines_add_up(text, start, at, next, count, more)
     (count, at) = (count + more, next)
   }
 
@@ -48,6 +64,7 @@ pub simd fn read_rows(text: [u8], start: Size, edit rows: [Row]) -> (Size, Size)
 
 inline fn window(text: [u8], at: Size) -> Window {
   require at + window_size <= text.size
+  claim every k in 0..window_size { result[k] == text[at + k] }
 
   var bytes = [u8(0); window_size]
   for k in 0..window_size { bytes[k] = text[at + k] }
@@ -56,14 +73,26 @@ inline fn window(text: [u8], at: Size) -> Window {
 
 // Reads lines for as long as they have this layout.
 inline fn Layout.read(self, text: [u8], start: Size, edit rows: [Row]) -> (Size, Size) {
+  proved require @is_one_line(), start <= text.size
+  claim result.0 <= rows.size and are_lines(text, start, result.1, result.0)
+
   var at = start
   for count in 0..rows.size {
+    invariant are_lines(text, start, at, count)
+
     if at + window_size > text.size { return (count, at) }
 
     // A byte that's below its lowest wraps round, and so is above its spread.
     var values = window(text, at)
     for k in 0..window_size { values[k] -%= @lowest[k] }
     if masks.bitmask_x64(k => values[k] > @spread[k]) != 0 { return (count, at) }
+    prove every k in 0..window_size { text[at + k] -% @lowest[k] <= @spread[k] }
+    prove every n in at..at + @size - 1 { text[n] != '\n' } by {
+      prove text[at + (n - at)] -% @lowest[n - at] <= @spread[n - at]
+    }
+
+    proof words.one_line(text, at, at + @size)
+    proof words.lines_add_up(text, start, at, at + @size, count, 1)
     if masks.bitmask_x64(k => values[k] != 0) & @direction_digits == 0 { return (count, at) }
 
     var digits = [u8(0); 64], twos = [i16(0); 32], fours = [u32(0); 16], row = [0.0; 8]
@@ -96,10 +125,13 @@ inline fn exact_float(number: u64) -> F64 {
 
 // Takes on the layout of the line at the start of `bytes`. Returns false if it isn't a usual move.
 inline fn Layout.learn(edit self, bytes: Window) -> Bool {
+  claim if result { @is_one_line() }
+
   breaks = masks.bitmask_x64(k => bytes[k] == '\n')
   if breaks == 0 { return false }
 
   end = masks.first_set_bit(breaks)
+  prove bytes[end] == '\n' and every k in 0..end { bytes[k] != '\n' }
   line = below(end)
   digits = masks.bitmask_x64(k => bytes[k] -% '0' <= 9) & line
   points = masks.bitmask_x64(k => bytes[k] == '.') & line

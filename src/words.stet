@@ -11,6 +11,31 @@ pub data Mistake { line: Int?, message: Text }
 // A mistake on the line that's being read.
 pub data BadLine { message: Text }
 
+// Says that some text doesn't stop partway through a line.
+pub spec fn ends_a_line(text: [u8]) -> Bool { text.size == 0 or text[text.size - 1] == '\n' }
+
+pub spec fn breaks_in(text: [u8]) -> Int { text.count(byte => byte == '\n') }
+
+// Says that `text[start..end]` is this many whole lines.
+pub spec fn are_lines(text: [u8], start: Int, end: Int, count: Int) -> Bool {
+  0 <= start <= end <= text.size
+    and ends_a_line(text[start..end])
+    and breaks_in(text[start..end]) == count
+}
+
+pub proof fn lines_add_up(text: [u8], start: Int, middle: Int, end: Int, first: Int, second: Int) {
+  require are_lines(text, start, middle, first), are_lines(text, middle, end, second)
+  claim are_lines(text, start, end, first + second)
+}
+
+pub proof fn one_line(text: [u8], start: Int, end: Int) {
+  require 0 <= start < end <= text.size, text[end - 1] == '\n'
+  require every at in start..end - 1 { text[at] != '\n' }
+  claim are_lines(text, start, end, 1)
+
+  prove breaks_in(text[start..end - 1]) == 0
+}
+
 pub fn without_byte_order_mark(file: [u8]) -> [u8] { file.strip_prefix("\u{feff}") else file }
 
 // Returns the words before any comment. The comment may be in any encoding.
