@@ -14,8 +14,10 @@ import ./runs { Runs, is_same }
 import ./winding
 
 // Some moves as they were read. Each direction has been through `lean.in_range`. `skipped_lines`
-// counts the lines since the first move that aren't moves.
+// counts the lines since the first move that aren't moves, and `start` the moves before them in
+// their piece.
 pub data Moves {
+  start: Int = 0,
   size: Int = 0,
   rows: Column<Row> = [[0.0; 8]; batch_size],
   first_line: Int = 0,
@@ -34,9 +36,9 @@ pub type Coordinate = Int where 0 <= it < 3
 // - `free_moves`: how many moves at the start leave C wherever the batch before had it.
 // - `exact_tips`: only kept if a tip isn't a whole number of counts.
 // - `directions`: only kept if `direction_drift` is too rough to report.
-// - `headings`: as they were measured, which only proofs have.
+// Only proofs have the `rows` that it was made from, and the `headings` that were measured then.
 pub type Batch {
-  pub readonly start: Int = 0,
+  pub readonly start: Int,
   pub readonly size: Int,
   pub readonly course: Int = 0,
   pub readonly first_heading: Count,
@@ -49,9 +51,21 @@ pub type Batch {
   pub readonly tool_lengths: Runs<F64>,
   pub readonly direction_drift: F64,
   pub readonly directions: Box<Runs<Vec3<F64>>>?,
+  pub readonly rows: ProofOnly<Column<Row>>,
+  pub readonly tilt_axis: ProofOnly<TiltAxis>,
   pub readonly headings: ProofOnly<Column<Count>>,
 }
   claim 1 <= @size <= batch_size
+
+  // Packing has changed no tip and no angle.
+  claim every at in 0..@size {
+    every axis in 0..3 {
+      is_same(@tip(axis, at), tip_in(@rows[at], @tilt_axis).component(axis))
+    }
+  }
+  claim every at in 0..@size {
+    has_angles(@rows[at], @tilt_axis, (@tilt(at), @headings[at]))
+  }
 
   // C faces each move's heading, unless any heading would do.
   claim every at in 0..batch_size {
@@ -64,21 +78,19 @@ pub type Batch {
   // The angles that fill out a short batch are its last move's.
   claim @tilt(batch_size - 1) == @tilt(@size - 1) and @turn(batch_size - 1) == @turn(@size - 1)
 
-pub spec fn Moves.tip(self, at: InBatch, tilt_axis: TiltAxis) -> Vec3<F64> {
-  tilt_axis.as_b_table(vec3(@rows[at][0], @rows[at][1], @rows[at][2]))
+spec fn tip_in(row: Row, tilt_axis: TiltAxis) -> Vec3<F64> {
+  tilt_axis.as_b_table(vec3(row[0], row[1], row[2]))
 }
 
-// Says that some angles are a move's, measured from its direction as it's given or as a unit
-// vector.
-pub spec fn Moves.has_angles(
-  self,
-  at: InBatch,
-  tilt_axis: TiltAxis,
-  angles: (Count, Count),
-) -> Bool {
-  direction = tilt_axis.as_b_table(vec3(@rows[at][3], @rows[at][4], @rows[at][5]))
+// Says that some angles are a row's, measured from its direction as it's given or as a unit vector.
+spec fn has_angles(row: Row, tilt_axis: TiltAxis, angles: (Count, Count)) -> Bool {
+  opaque
+
+  direction = tilt_axis.as_b_table(vec3(row[3], row[4], row[5]))
   angles == counts_of(direction) or angles == counts_of(lean.unit(direction))
 }
+
+pub spec fn Batch.line_of(self, at: Int) -> Int { @first_line + at + @skipped_lines.value(at) }
 
 // A coordinate of a move's tip, as the batch keeps it.
 pub spec fn Batch.tip(self, axis: Coordinate, at: InBatch) -> F64 {
@@ -108,17 +120,11 @@ pub data Scratch {
 pub simd fn Batch.of(edit moves: Moves, tilt_axis: TiltAxis, edit scratch: Scratch) -> Batch {
   require 1 <= moves.size <= batch_size
   claim result.size == old moves.size and moves.size == 0
-
-  // Packing changes no tip.
-  claim every at in 0..result.size {
-    every axis in 0..3 {
-      is_same(result.tip(axis, at), (old moves).tip(at, tilt_axis).component(axis))
-    }
-  }
-
-  claim every at in 0..result.size {
-    (old moves).has_angles(at, tilt_axis, (result.tilt(at), result.headings[at]))
-  }
+  claim result.start == old moves.start and moves.start == result.start + result.size
+  claim result.tilt_axis == tilt_axis and result.first_line == old moves.first_line
+  claim identical(result.skipped_lines, old moves.skipped_lines)
+  claim identical(result.tool_lengths, old moves.tool_lengths)
+  claim every at in 0..result.size { identical(result.rows[at], (old moves).rows[at]) }
 
   last = moves.rows[moves.size - 1]
   moves.rows[moves.size..].fill(last)
@@ -147,7 +153,10 @@ pub simd fn Batch.of(edit moves: Moves, tilt_axis: TiltAxis, edit scratch: Scrat
   prove every at in moves.size - 1..batch_size { counts[4][at] == counts[4][moves.size - 1] }
   prove every at in 0..free_moves { counts[4][at] == 0 }
 
+  start = moves.start
+  moves.start += moves.size
   Batch {
+    start,
     size: replace(edit moves.size, 0),
     first_heading: angles.headings[0],
     last_heading: angles.headings[batch_size - 1],
@@ -163,6 +172,8 @@ pub simd fn Batch.of(edit moves: Moves, tilt_axis: TiltAxis, edit scratch: Scrat
     } else {
       none
     },
+    rows: proof_only(moves.rows),
+    tilt_axis: proof_only(tilt_axis),
     headings: proof_only(measured.headings),
   }
 }
@@ -272,19 +283,32 @@ fn runs_of(directions: Directions) -> Runs<Vec3<F64>> {
   all
 }
 
-// Counts its lines from the start of the file, which has this many before its piece.
-pub fn Batch.add_earlier_lines(edit self, lines: Int) { @first_line += lines }
+pub spec fn Batch.has_rows_of(self, other: Batch) -> Bool {
+  @size == other.size
+    and identical(@rows, other.rows)
+    and identical(@skipped_lines, other.skipped_lines)
+}
 
-pub fn Batch.set_tool(edit self, length: F64) { @tool_lengths = Runs.of(length) }
+// Counts from the start of the file, which has this many lines and moves before the batch's piece.
+pub fn Batch.add_earlier(edit self, lines: Int, moves: Int) {
+  claim @first_line == old @first_line + lines and @start == old @start + moves
+  claim @has_rows_of(old self) and identical(@tool_lengths, old @tool_lengths)
+
+  (@first_line, @start) = (@first_line + lines, @start + moves)
+}
+
+pub fn Batch.set_tool(edit self, length: F64) {
+  claim every at: Int { identical(@tool_lengths.value(at), length) }
+  claim @start == old @start and @first_line == old @first_line and @has_rows_of(old self)
+
+  @tool_lengths = Runs.of(length)
+}
 
 // Puts the batch after some moves that left C at `course`, and facing `heading`.
-pub fn Batch.follow_on(edit self, start: Int, course: Int, heading: Count) {
-  claim @start == start and @size == old @size
+pub fn Batch.follow_on(edit self, course: Int, heading: Count) {
   claim if faces_alike(course, heading) { faces_alike(@course, @first_heading) }
-  claim @column(:tilt) == (old self).column(:tilt) and @headings == old @headings
-  claim every at in 0..batch_size {
-    every axis in 0..3 { identical(@tip(axis, at), (old self).tip(axis, at)) }
-  }
+  claim @start == old @start and @first_line == old @first_line and @has_rows_of(old self)
+  claim identical(@tool_lengths, old @tool_lengths)
 
   if @free_moves == batch_size {
     (@first_heading, @last_heading) = (heading, heading)
@@ -293,7 +317,7 @@ pub fn Batch.follow_on(edit self, start: Int, course: Int, heading: Count) {
     @first_heading = heading
   }
 
-  (@start, @course) = (start, course + winding.short_step(heading, @first_heading))
+  @course = course + winding.short_step(heading, @first_heading)
 }
 
 // Makes C take this step after the free moves.

@@ -34,7 +34,7 @@ fn read_in_place(file: io.File, size: Int, job: Job, sizes: Sizes) -> Joiner {
 fn read_piece(file: io.File, size: Int, start: Int, job: Job, sizes: Sizes) -> Piece {
   least_end = min(start + sizes.piece, size)
   var at = next_line_start(file, start, least_end)
-  if at == least_end { return Piece {} }
+  if at == least_end { return Piece.empty() }
 
   end = next_line_start(file, least_end, size)
   var reader = PieceReader.new(), buffer = List.filled(min(sizes.chunk, end - at), u8(0))

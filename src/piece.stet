@@ -5,52 +5,109 @@ import ./job { Job }
 import ./layout { Row }
 import ./lean
 import ./packed { batch_size }
-import ./words { BadLine, Mistake }
+import ./transcript { Entry, Line, end_of, has_tool, hold_in_order, moves_in, tool_after }
+import ./words { BadLine, Mistake, are_lines }
 
-// Lines are counted from the start of the piece, and it stops at its first mistake. The first
-// `untooled` batches come before any tool line, so they don't have their tool yet.
-pub data Piece {
-  batches: List<Batch> = [],
-  untooled: Int = 0,
-  lines: Int = 0,
-  last_tool_length: F64? = none,
-  mistake: Mistake? = none,
+// Lines and moves are counted from the start of the piece, and it stops at its first mistake. The
+// first `untooled` batches come before any tool line, so they don't have their tool yet. Only
+// proofs have `said`, which is what each line says.
+pub type Piece {
+  pub readonly batches: List<Batch> = [],
+  pub readonly untooled: Int = 0,
+  pub readonly lines: Int = 0,
+  pub readonly last_tool_length: F64? = none,
+  pub readonly mistake: Mistake? = none,
+  pub readonly said: ProofOnly<List<Line>> = proof_only([]),
+}
+  claim @lines == @said.size and identical(@last_tool_length, tool_after(@said, none))
+  claim hold_in_order(@batches, moves_in(@said, none), @untooled)
+  claim end_of(@batches) == moves_in(@said, none).size
+
+pub fn Piece.empty() -> Piece { Piece {} }
+
+pub fn Piece.into_batches(take self) -> List<Batch> {
+  claim identical(result, (old self).batches)
+
+  take @batches
 }
 
-// The boxes start on a cache line, which vector loads and stores are faster for.
-pub type PieceReader {
-  moves: Box<Moves> = Box.of(Moves {}),
-  scratch: Box<Scratch> = Box.of(Scratch {}),
-  piece: Piece = Piece {},
-}
+pub type PieceReader { batcher: Batcher = Batcher {}, mistake: Mistake? = none }
 
 pub fn PieceReader.new() -> PieceReader { PieceReader {} }
 
 // Takes whole lines. Only the file's last line may be without its line break.
 pub fn PieceReader.read(edit self, job: Job, text: [u8]) {
   var at: Size = 0
-  while at < text.size and @piece.mistake is none {
-    (count, next) = layout.read_rows(text, at, edit @moves.value.rows[@moves.value.size..])
-    if count > 0 {
-      @keep_rows(job, count)
+  while at < text.size and @mistake is none {
+    next = @batcher.read_usual_moves(job, text, at)
+    if next > at {
       at = next
       continue
     }
 
     line = text[at..].cut('\n').0
     at += line.size + 1
-    @read_line(job, line) catch e {
-      @piece.mistake = Mistake { line: @piece.lines + 1, message: e.message }
+    @batcher.read_line(job, line) catch e {
+      @mistake = Mistake { line: @batcher.lines + 1, message: e.message }
     }
   }
 }
 
-pub fn PieceReader.finish(edit self, job: Job) -> Piece {
-  @end_batch(job)
-  replace(edit @piece, Piece {})
+pub fn PieceReader.finish(take self, job: Job) -> Piece {
+  @batcher.end_batch(job)
+  Piece {
+    batches: take @batcher.batches,
+    untooled: @batcher.untooled,
+    lines: @batcher.lines,
+    last_tool_length: @batcher.last_tool_length,
+    mistake: @mistake,
+    said: proof_only(@batcher.said),
+  }
 }
 
-fn PieceReader.read_line(edit self, job: Job, line: [u8]) {
+// Gathers moves into batches. The boxes start on a cache line, which vector loads and stores are
+// faster for.
+type Batcher {
+  moves: Box<Moves> = Box.of(Moves {}),
+  scratch: Box<Scratch> = Box.of(Scratch {}),
+  batches: List<Batch> = [],
+  untooled: Int = 0,
+  lines: Int = 0,
+  last_tool_length: F64? = none,
+  said: ProofOnly<List<Line>> = proof_only([]),
+}
+  claim @lines == @said.size and identical(@last_tool_length, tool_after(@said, none))
+  claim hold_in_order(@batches, moves_in(@said, none), @untooled)
+  claim @untooled <= @batches.size and (@last_tool_length is not none or @untooled == @batches.size)
+  claim @moves.value.start == end_of(@batches)
+  claim are_waiting(@moves.value, moves_in(@said, none), @last_tool_length is not none)
+
+// Says that the moves that aren't in a batch yet are the last of the entries.
+spec fn are_waiting(moves: Moves, entries: [Entry], is_tooled: Bool) -> Bool {
+  0 <= moves.start
+    and 0 <= moves.size <= batch_size
+    and moves.start + moves.size == entries.size
+    and every at in 0..moves.size {
+      entry = entries[moves.start + at]
+      identical(moves.rows[at], entry.row)
+        and moves.first_line + at + moves.skipped_lines.value(at) == entry.line
+        and has_tool(entry, moves.tool_lengths.value(at), is_tooled)
+    }
+}
+
+// Returns where the first line that it didn't read starts.
+fn Batcher.read_usual_moves(edit self, job: Job, text: [u8], start: Size) -> Size {
+  require start <= text.size
+  claim are_lines(text, start, result, @lines - old @lines)
+
+  (count, next) = layout.read_rows(text, start, edit @moves.value.rows[@moves.value.size..])
+  if count > 0 { @keep_rows(job, count) }
+  next
+}
+
+fn Batcher.read_line(edit self, job: Job, line: [u8]) {
+  claim @lines == old @lines + if succeeds { 1 } else { 0 }
+
   row = read_without_allocating(line) else match words.split(line) {
     [x, y, z, i, j, k] => {
       row_of(words.point(x, y, z), vec3(words.number(i), words.number(j), words.number(k)))
@@ -58,13 +115,11 @@ fn PieceReader.read_line(edit self, job: Job, line: [u8]) {
     ["tool", name] => {
       length = job.tool_lengths.get(name)
         else fail BadLine { message: "the job file has no tool {name}" }
-      if @piece.last_tool_length is none { @end_batch(job) }
-      @piece.last_tool_length = length
-      @piece.lines += 1
+      @change_tool(job, length)
       return
     }
     [] => {
-      @piece.lines += 1
+      @skip_line()
       return
     }
     else => fail BadLine { message: "expected 'X Y Z I J K' or 'tool NAME'" }
@@ -72,6 +127,21 @@ fn PieceReader.read_line(edit self, job: Job, line: [u8]) {
 
   @moves.value.rows[@moves.value.size] = row
   @keep_rows(job, 1)
+}
+
+fn Batcher.change_tool(edit self, job: Job, length: F64) {
+  claim @lines == old @lines + 1
+
+  if @last_tool_length is none { @end_batch(job) }
+  (@last_tool_length, @lines) = (length, @lines + 1)
+  @said = proof_only(@said + [Line.tool(length)])
+}
+
+fn Batcher.skip_line(edit self) {
+  claim @lines == old @lines + 1
+
+  @lines += 1
+  @said = proof_only(@said + [Line.blank])
 }
 
 // Reads a good move with no comment. Returns none for any other line.
@@ -95,19 +165,34 @@ fn row_of(tip: Vec3<F64>, given: Vec3<F64>) -> Row {
 }
 
 // Makes moves of the next `count` rows, which came from the next `count` lines.
-fn PieceReader.keep_rows(edit self, job: Job, count: Int) {
-  (at, line) = (@moves.value.size, @piece.lines + 1)
-  if at == 0 { @moves.value.first_line = line }
-  @moves.value.skipped_lines.set_from(at, line - @moves.value.first_line - at)
-  if @piece.last_tool_length is some(length) { @moves.value.tool_lengths.set_from(at, length) }
+fn Batcher.keep_rows(edit self, job: Job, count: Int) {
+  require 1 <= count <= batch_size - @moves.value.size
+  claim @lines == old @lines + count
 
-  @moves.value.size += count
-  @piece.lines += count
+  edit moves = @moves.value
+  (at, line) = (moves.size, @lines + 1)
+  if at == 0 { moves.first_line = line }
+  moves.skipped_lines.set_from(at, line - moves.first_line - at)
+  if @last_tool_length is some(length) { moves.tool_lengths.set_from(at, length) }
+
+  moves.size += count
+  @lines += count
+  spec rows = @moves.value.rows[at..at + count]
+  spec before = moves_in(@said, none)
+  proof transcript.more_moves(@said, rows)
+  @said = proof_only(@said + rows.map(row => Line.move(row)))
+  prove every n in at..at + count {
+    identical(moves_in(@said, none)[before.size + (n - at)].row, rows[n - at])
+  }
+
   if @moves.value.size == batch_size { @end_batch(job) }
 }
 
-fn PieceReader.end_batch(edit self, job: Job) {
+fn Batcher.end_batch(edit self, job: Job) {
+  claim @moves.value.size == 0 and @lines == old @lines
+  claim identical(@last_tool_length, old @last_tool_length)
+
   if @moves.value.size == 0 { return }
-  @piece.batches.push(Batch.of(edit @moves.value, job.machine.tilt_axis, edit @scratch.value))
-  if @piece.last_tool_length is none { @piece.untooled += 1 }
+  @batches.push(Batch.of(edit @moves.value, job.machine.tilt_axis, edit @scratch.value))
+  if @last_tool_length is none { @untooled += 1 }
 }

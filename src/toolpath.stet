@@ -6,10 +6,20 @@ import ./job { Job, Machine }
 import ./lean { is_heading_free }
 import ./packed { Count, batch_size }
 import ./piece { Piece }
+import ./transcript { Entry, Line, end_of, hold_in_order, moves_in, tool_after }
 import ./words { Mistake }
 
-// `size` counts the moves.
-pub type Toolpath { pub readonly batches: List<Batch>, pub readonly size: Int }
+// `size` counts the moves. Only proofs have what each line `said`, and the tool that it starts
+// with.
+pub type Toolpath {
+  pub readonly batches: List<Batch>,
+  pub readonly size: Int,
+  pub readonly said: ProofOnly<List<Line>>,
+  pub readonly first_tool: ProofOnly<F64?>,
+}
+  // It has each line that's a move once and in order, with its number and the tool that was named
+  // last.
+  claim hold_all(@batches, moves_in(@said, @first_tool))
   claim @batches.size > 0 and are_linked(@batches, @batches.size)
   claim @size == @batches[@batches.size - 1].start + @batches[@batches.size - 1].size
 
@@ -62,8 +72,7 @@ pub spec fn Toolpath.lane_of(self, move: Int) -> InBatch {
 }
 
 pub spec fn Toolpath.line(self, move: Int) -> Int {
-  (batch, at) = (@batches[@batch_of(move)], @lane_of(move))
-  batch.first_line + at + batch.skipped_lines.value(at)
+  @batches[@batch_of(move)].line_of(@lane_of(move))
 }
 
 // A move's tilt, and its heading as it was measured, for positive tilt.
@@ -126,31 +135,41 @@ proof fn in_order(batches: [Batch], earlier: Int, later: Int) {
 
 // Joins the file's pieces in order, and tells each batch what came before it. The first `linked`
 // batches know where C is.
-pub type Joiner { batches: List<Batch> = [], linked: Int = 0, lines: Int = 0, tool_length: F64? }
+pub type Joiner {
+  batches: List<Batch> = [],
+  linked: Int = 0,
+  lines: Int = 0,
+  tool_length: F64?,
+  said: ProofOnly<List<Line>> = proof_only([]),
+  first_tool: ProofOnly<F64?>,
+}
   claim are_linked(@batches, @linked)
+  claim @lines == @said.size and identical(@tool_length, tool_after(@said, @first_tool))
+  claim hold_all(@batches, moves_in(@said, @first_tool))
+
+spec fn hold_all(batches: [Batch], entries: [Entry]) -> Bool {
+  hold_in_order(batches, entries, 0) and end_of(batches) == entries.size
+}
 
 // If the job has only one tool, the path needn't name it.
 pub fn Joiner.new(job: Job) -> Joiner {
-  Joiner {
-    tool_length: if job.tool_lengths.size == 1 { job.tool_lengths.values()[0] } else { none },
-  }
+  tool_length: F64? = if job.tool_lengths.size == 1 { job.tool_lengths.values()[0] } else { none }
+  Joiner { tool_length, first_tool: proof_only(tool_length) }
 }
 
 pub fn Joiner.add(edit self, take next: Piece) {
-  for at, edit batch in next.batches {
-    batch.add_earlier_lines(@lines)
-    if at < next.untooled {
-      batch.set_tool(@tool_length
-        else fail Mistake { line: batch.first_line, message: "expected 'tool NAME' first" })
-    }
+  claim if succeeds {
+    (old next).mistake is none and identical(@said, old @said + (old next).said)
+  }
+
+  if next.untooled > 0 and @tool_length is none {
+    line = @lines + next.batches[0].first_line
+    fail Mistake { line, message: "expected 'tool NAME' first" }
   }
 
   if next.mistake is some(mistake) {
     fail Mistake { line: mistake.line.map(line => @lines + line), message: mistake.message }
   }
-
-  @lines += next.lines
-  @tool_length = next.last_tool_length else @tool_length
 
   // A path that begins upright starts at the C of its first tilted move.
   first_heading = if @linked > 0 {
@@ -159,22 +178,53 @@ pub fn Joiner.add(edit self, take next: Piece) {
     next.batches.first_where(batch => batch.free_moves < batch_size)?.first_heading
   }
 
-  @batches.append(take next.batches)
+  @append(next)
   if first_heading is some(heading) { @link(heading) }
 }
 
+fn Joiner.append(edit self, take next: Piece) {
+  proved require next.untooled <= 0 or @tool_length is not none
+  claim identical(@said, old @said + (old next).said)
+
+  spec piece = next
+  spec entries = moves_in(@said + piece.said, @first_tool)
+  proof transcript.lines_join(@said, piece.said, @first_tool)
+  (untooled, lines, last_tool_length) = (next.untooled, next.lines, next.last_tool_length)
+  moves = @batches.last()?.end() else 0
+  var batches = next.into_batches()
+  for n, edit batch in batches {
+    invariant batches.size == piece.batches.size
+    invariant every done in 0..n {
+      batches[done].start == moves + piece.batches[done].start
+        and batches[done].size == piece.batches[done].size
+        and transcript.holds(batches[done], entries, true)
+    }
+
+    invariant every later in n..batches.size { identical(batches[later], piece.batches[later]) }
+
+    batch.add_earlier(@lines, moves)
+    if n < untooled and @tool_length is some(length) { batch.set_tool(length) }
+    prove transcript.holds(piece.batches[n], moves_in(piece.said, none), n >= untooled)
+    prove transcript.holds(batch, entries, true)
+  }
+
+  @batches.append(batches)
+  (@lines, @tool_length) = (@lines + lines, last_tool_length else @tool_length)
+  @said = proof_only(@said + piece.said)
+}
+
 fn Joiner.link(edit self, first_heading: i32) {
-  claim @linked == @batches.size
+  claim @linked == @batches.size and identical(@said, old @said)
 
   for at in @linked..@batches.size {
     invariant are_linked(@batches, at) and @batches.size == (old @batches).size
+    invariant hold_all(@batches, moves_in(@said, @first_tool))
 
     if at == 0 {
-      @batches[0].follow_on(0, first_heading, first_heading)
+      @batches[0].follow_on(first_heading, first_heading)
     } else {
-      before = @batches[at - 1]
-      (start, course, heading) = (before.end(), before.last_course(), before.last_heading)
-      @batches[at].follow_on(start, course, heading)
+      (course, heading) = (@batches[at - 1].last_course(), @batches[at - 1].last_heading)
+      @batches[at].follow_on(course, heading)
     }
   }
 
@@ -182,7 +232,9 @@ fn Joiner.link(edit self, first_heading: i32) {
 }
 
 pub fn Joiner.finish(take self, machine: Machine) -> Toolpath {
+  claim if succeeds { identical(result.said, old @said) }
+
   @link(lean.resting_heading(machine.travel.turn))
   last = @batches.last() else fail Mistake { line: none, message: "there are no moves" }
-  Toolpath { size: last.end(), batches: take @batches }
+  Toolpath { size: last.end(), batches: take @batches, said: @said, first_tool: @first_tool }
 }
