@@ -5,6 +5,7 @@ import ./generated
 import ./packed { batch_size }
 import ./plain
 import ./samples
+import ./words
 
 with Fs, Disk, FileInfo, FileControl = FakeDisk.new()
 

@@ -1,6 +1,7 @@
 // Reads a piece of the path file into batches, knowing nothing of what came before it.
 import vectors { Vec3, vec3 }
 import ./batch { Batch, Moves, Scratch }
+import ./extent { Extent }
 import ./job { Job }
 import ./layout { Row }
 import ./lean
@@ -17,13 +18,20 @@ pub type Piece {
   pub readonly lines: Int = 0,
   pub readonly last_tool_length: F64? = none,
   pub readonly mistake: Mistake? = none,
+  pub readonly bytes: Extent = Extent.empty_at(0),
   pub readonly said: ProofOnly<List<Line>> = proof_only([]),
 }
+  claim @mistake is not none or @lines == words.lines_in(@bytes.text)
   claim @lines == @said.size and identical(@last_tool_length, tool_after(@said, none))
   claim hold_in_order(@batches, moves_in(@said, none), @untooled)
   claim end_of(@batches) == moves_in(@said, none).size
 
-pub fn Piece.empty() -> Piece { Piece {} }
+// A piece in which no line starts.
+pub fn Piece.empty() -> Piece {
+  claim result.bytes.text == [] and result.mistake is none
+
+  Piece {}
+}
 
 pub fn Piece.into_batches(take self) -> List<Batch> {
   claim identical(result, (old self).batches)
@@ -31,29 +39,31 @@ pub fn Piece.into_batches(take self) -> List<Batch> {
   take @batches
 }
 
-pub type PieceReader { batcher: Batcher = Batcher {}, mistake: Mistake? = none }
+pub type PieceReader {
+  batcher: Batcher = Batcher {},
+  mistake: Mistake? = none,
+  pub readonly bytes: Extent,
+}
+  claim @mistake is not none or @batcher.lines == words.lines_in(@bytes.text)
 
-pub fn PieceReader.new() -> PieceReader { PieceReader {} }
+// `from` is where the piece starts in the file.
+pub fn PieceReader.new(from: Int) -> PieceReader {
+  claim result.bytes.from == from and result.bytes.text == []
 
-// Takes whole lines. Only the file's last line may be without its line break.
+  PieceReader { bytes: Extent.empty_at(from) }
+}
+
+// Takes the file's next lines. Only its last may be without its line break.
 pub fn PieceReader.read(edit self, job: Job, text: [u8]) {
-  var at: Size = 0
-  while at < text.size and @mistake is none {
-    next = @batcher.read_usual_moves(job, text, at)
-    if next > at {
-      at = next
-      continue
-    }
+  claim @bytes.from == old @bytes.from and @bytes.text == old @bytes.text + text
 
-    line = text[at..].cut('\n').0
-    at += line.size + 1
-    @batcher.read_line(job, line) catch e {
-      @mistake = Mistake { line: @batcher.lines + 1, message: e.message }
-    }
-  }
+  if @mistake is none { @mistake = @batcher.read(job, text, @bytes.to == 0) }
+  @bytes.add(Extent.of(text, @bytes.to))
 }
 
 pub fn PieceReader.finish(take self, job: Job) -> Piece {
+  claim result.bytes == old @bytes
+
   @batcher.end_batch(job)
   Piece {
     batches: take @batcher.batches,
@@ -61,6 +71,7 @@ pub fn PieceReader.finish(take self, job: Job) -> Piece {
     lines: @batcher.lines,
     last_tool_length: @batcher.last_tool_length,
     mistake: @mistake,
+    bytes: @bytes,
     said: proof_only(@batcher.said),
   }
 }
@@ -95,6 +106,43 @@ spec fn are_waiting(moves: Moves, entries: [Entry], is_tooled: Bool) -> Bool {
     }
 }
 
+// Reads lines up to the first mistake, and returns that.
+fn Batcher.read(edit self, job: Job, text: [u8], starts_file: Bool) -> Mistake? {
+  claim result is not none or @lines == old @lines + words.lines_in(text)
+
+  var at: Size = 0
+  while at < text.size {
+    invariant are_lines(text, 0, at, @lines - old @lines)
+
+    spec done = @lines - old @lines
+    next = @read_usual_moves(job, text, at)
+    proof words.lines_add_up(text, 0, at, next, done, @lines - old @lines - done)
+    if next > at {
+      at = next
+      continue
+    }
+
+    line = text[at..].cut('\n').0
+    @read_line(
+      job,
+      if starts_file and at == 0 { words.without_byte_order_mark(line) } else { line },
+    ) catch e {
+      return Mistake { line: @lines + 1, message: e.message }
+    }
+
+    if at + line.size == text.size {
+      prove words.breaks_in(text[at..]) == 0
+      return none
+    }
+
+    proof words.one_line(text, at, at + line.size + 1)
+    proof words.lines_add_up(text, 0, at, at + line.size + 1, done, 1)
+    at += line.size + 1
+  }
+
+  none
+}
+
 // Returns where the first line that it didn't read starts.
 fn Batcher.read_usual_moves(edit self, job: Job, text: [u8], start: Size) -> Size {
   require start <= text.size
@@ -107,6 +155,11 @@ fn Batcher.read_usual_moves(edit self, job: Job, text: [u8], start: Size) -> Siz
 
 fn Batcher.read_line(edit self, job: Job, line: [u8]) {
   claim @lines == old @lines + if succeeds { 1 } else { 0 }
+
+  // A line is only skipped if it has no words before its comment.
+  claim if succeeds and @said.last() is some(:blank) {
+    words.split(line) returns parts and parts.is_empty()
+  }
 
   row = read_without_allocating(line) else match words.split(line) {
     [x, y, z, i, j, k] => {
@@ -130,7 +183,7 @@ fn Batcher.read_line(edit self, job: Job, line: [u8]) {
 }
 
 fn Batcher.change_tool(edit self, job: Job, length: F64) {
-  claim @lines == old @lines + 1
+  claim @lines == old @lines + 1 and @said.last() is some(:tool(_))
 
   if @last_tool_length is none { @end_batch(job) }
   (@last_tool_length, @lines) = (length, @lines + 1)
@@ -167,7 +220,7 @@ fn row_of(tip: Vec3<F64>, given: Vec3<F64>) -> Row {
 // Makes moves of the next `count` rows, which came from the next `count` lines.
 fn Batcher.keep_rows(edit self, job: Job, count: Int) {
   require 1 <= count <= batch_size - @moves.value.size
-  claim @lines == old @lines + count
+  claim @lines == old @lines + count and @said.last() is some(:move(_))
 
   edit moves = @moves.value
   (at, line) = (moves.size, @lines + 1)
@@ -190,7 +243,7 @@ fn Batcher.keep_rows(edit self, job: Job, count: Int) {
 
 fn Batcher.end_batch(edit self, job: Job) {
   claim @moves.value.size == 0 and @lines == old @lines
-  claim identical(@last_tool_length, old @last_tool_length)
+  claim identical(@last_tool_length, old @last_tool_length) and identical(@said, old @said)
 
   if @moves.value.size == 0 { return }
   @batches.push(Batch.of(edit @moves.value, job.machine.tilt_axis, edit @scratch.value))

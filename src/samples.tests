@@ -39,7 +39,7 @@ pub fn job_with(on: Machine, tool_lengths: Map<Text, F64>) -> Job {
 
 // Reads a path file as one piece.
 pub fn parse(file: [u8], job: Job) -> Toolpath {
-  var reader = PieceReader.new(), joiner = Joiner.new(job)
+  var reader = PieceReader.new(0), joiner = Joiner.new(job)
   reader.read(job, file)
   joiner.add(reader.finish(job))
   joiner.finish(job.machine)

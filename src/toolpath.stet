@@ -1,6 +1,7 @@
 // The whole path, as batches in order.
 import ./axes { faces_alike }
 import ./batch { Batch }
+import ./extent { Extent }
 import ./extremes { InBatch }
 import ./job { Job, Machine }
 import ./lean { is_heading_free }
@@ -9,14 +10,17 @@ import ./piece { Piece }
 import ./transcript { Entry, Line, end_of, hold_in_order, moves_in, tool_after }
 import ./words { Mistake }
 
-// `size` counts the moves. Only proofs have what each line `said`, and the tool that it starts
-// with.
+// `size` counts the moves. Only proofs have the file's `text`, what each line `said`, and the tool
+// that it starts with.
 pub type Toolpath {
   pub readonly batches: List<Batch>,
   pub readonly size: Int,
+  pub readonly text: ProofOnly<List<u8>>,
   pub readonly said: ProofOnly<List<Line>>,
   pub readonly first_tool: ProofOnly<F64?>,
 }
+  claim @said.size == words.lines_in(@text)
+
   // It has each line that's a move once and in order, with its number and the tool that was named
   // last.
   claim hold_all(@batches, moves_in(@said, @first_tool))
@@ -140,10 +144,12 @@ pub type Joiner {
   linked: Int = 0,
   lines: Int = 0,
   tool_length: F64?,
+  pub readonly bytes: Extent = Extent.empty_at(0),
   said: ProofOnly<List<Line>> = proof_only([]),
   first_tool: ProofOnly<F64?>,
 }
   claim are_linked(@batches, @linked)
+  claim @bytes.from == 0 and @lines == words.lines_in(@bytes.text)
   claim @lines == @said.size and identical(@tool_length, tool_after(@said, @first_tool))
   claim hold_all(@batches, moves_in(@said, @first_tool))
 
@@ -158,6 +164,8 @@ pub fn Joiner.new(job: Job) -> Joiner {
 }
 
 pub fn Joiner.add(edit self, take next: Piece) {
+  require @bytes.leads_to(next.bytes)
+  claim if succeeds { @bytes.text == old @bytes.text + (old next).bytes.text }
   claim if succeeds {
     (old next).mistake is none and identical(@said, old @said + (old next).said)
   }
@@ -184,13 +192,16 @@ pub fn Joiner.add(edit self, take next: Piece) {
 
 fn Joiner.append(edit self, take next: Piece) {
   proved require next.untooled <= 0 or @tool_length is not none
+  proved require next.mistake is none
   claim identical(@said, old @said + (old next).said)
+  claim @bytes.text == old @bytes.text + (old next).bytes.text
 
   spec piece = next
   spec entries = moves_in(@said + piece.said, @first_tool)
   proof transcript.lines_join(@said, piece.said, @first_tool)
   (untooled, lines, last_tool_length) = (next.untooled, next.lines, next.last_tool_length)
   moves = @batches.last()?.end() else 0
+  @bytes.add(next.bytes)
   var batches = next.into_batches()
   for n, edit batch in batches {
     invariant batches.size == piece.batches.size
@@ -214,7 +225,7 @@ fn Joiner.append(edit self, take next: Piece) {
 }
 
 fn Joiner.link(edit self, first_heading: i32) {
-  claim @linked == @batches.size and identical(@said, old @said)
+  claim @linked == @batches.size and identical(@said, old @said) and @bytes == old @bytes
 
   for at in @linked..@batches.size {
     invariant are_linked(@batches, at) and @batches.size == (old @batches).size
@@ -232,9 +243,17 @@ fn Joiner.link(edit self, first_heading: i32) {
 }
 
 pub fn Joiner.finish(take self, machine: Machine) -> Toolpath {
-  claim if succeeds { identical(result.said, old @said) }
+  claim if succeeds {
+    identical(result.said, old @said) and result.text == old @bytes.text
+  }
 
   @link(lean.resting_heading(machine.travel.turn))
   last = @batches.last() else fail Mistake { line: none, message: "there are no moves" }
-  Toolpath { size: last.end(), batches: take @batches, said: @said, first_tool: @first_tool }
+  Toolpath {
+    size: last.end(),
+    batches: take @batches,
+    text: @bytes.text,
+    said: @said,
+    first_tool: @first_tool,
+  }
 }

@@ -16,6 +16,11 @@ pub spec fn ends_a_line(text: [u8]) -> Bool { text.size == 0 or text[text.size -
 
 pub spec fn breaks_in(text: [u8]) -> Int { text.count(byte => byte == '\n') }
 
+// The last line needn't have a line break.
+pub spec fn lines_in(text: [u8]) -> Int {
+  breaks_in(text) + if ends_a_line(text) { 0 } else { 1 }
+}
+
 // Says that `text[start..end]` is this many whole lines.
 pub spec fn are_lines(text: [u8], start: Int, end: Int, count: Int) -> Bool {
   0 <= start <= end <= text.size
