@@ -34,7 +34,8 @@ fn read_in_place(file: io.File, size: Int, job: Job, sizes: Sizes) -> Joiner {
     },
   )
 
-  if joined.bytes.to != size { fail file.error(:busy) }
+  // A file that has grown since it was measured has more of the path.
+  if joined.bytes.to != size or file.size() != size { fail file.error(:busy) }
   joined
 }
 
