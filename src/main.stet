@@ -2,6 +2,7 @@
 import cli
 import io
 import system
+import ./audit
 import ./choice { Plan }
 import ./convert { Converter, Setup }
 import ./job { Job }
@@ -66,6 +67,8 @@ fn refuse_to_overwrite_input(options: Options) {
 }
 
 fn save_positions(out: Path, converter: Converter, plan: Plan) {
+  proved require audit.fits(converter, plan.setup)
+
   positions.save(out, converter, plan.setup) catch e {
     fail Failure.write_failed("the positions weren't saved: {e.unquoted()}")
   }

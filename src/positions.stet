@@ -2,6 +2,7 @@
 import file_changes { Writer }
 import file_details
 import io
+import ./audit
 import ./axes { Poses }
 import ./batch { Batch }
 import ./convert { Converter, Setup }
@@ -15,6 +16,8 @@ const pages_per_round = 12
 
 // Only an ordinary file can be written by one core while the others go on formatting.
 pub fn save(out: Path, converter: Converter, setup: Setup) {
+  proved require audit.fits(converter, setup)
+
   if is_file_or_missing(out) {
     {
       file_changes.save_by_writer(
