@@ -2,7 +2,10 @@
 import math { pi }
 import random { Rng }
 import vectors { Vec3, vec3 }
-import ./job { Job }
+import ./convert { Converter }
+import ./job { Job, TiltAxis }
+import ./plain { Move }
+import ./samples
 
 fn between(edit rng: Rng, low: F64, high: F64) -> F64 { low + (high - low) * rng.float() }
 
@@ -101,4 +104,58 @@ pub fn any_path(edit rng: Rng, most_per_pass: Int) -> Text {
   }
 
   text
+}
+
+// Returns a number for each move of a batch, which changes by up to `most`. Most stay still, since
+// a bound is tightest when only its own causes are at work.
+fn any_motion(edit rng: Rng, start: F64, most: F64) -> List<F64> {
+  (kind, odd) = (rng.below(12), 1 + rng.below(254))
+  size = between(edit rng, -most, most) * [1.0, 0.1, 0.001][rng.below(3)]
+  List.filled_by(256, at => {
+    done = F64(at) / 255.0
+    start
+      + size * match kind {
+        0 | 1 | 2 | 3 => done - 0.5
+        4 => (done - F64(odd) / 255.0).powi(2)
+        5 => F64(Int(at == odd))
+        else => 0.0
+      }
+  })
+}
+
+// Each coordinate is often 0, so that the others are all that there is.
+pub fn sparse_point(edit rng: Rng, size: F64) -> Vec3<F64> {
+  Vec3<F64>.zero().map(_ => if rng.below(2) == 0 { 0.0 } else { between(edit rng, -size, size) })
+}
+
+// Returns a machine, and a batch of moves that are meant to press on the survey's bounds. `size`
+// may be up to 5,000.
+pub fn any_arc(edit rng: Rng, size: F64) -> Converter {
+  var machine = samples.machine(TiltAxis.all[rng.below(2)])
+  (machine.tilt_pivot, machine.turn_pivot) =
+    (sparse_point(edit rng, size), sparse_point(edit rng, size))
+  middle = sparse_point(edit rng, size)
+  tips = [middle.x, middle.y, middle.z].map(start => any_motion(edit rng, start, size))
+
+  // Near a right angle, some slide is near the top of its arc.
+  tilts = any_motion(edit rng, [0.26, pi / 2.0, 1.0][rng.below(3)], 0.5)
+  headings = any_motion(edit rng, F64(rng.below(8)) * pi / 4.0, 1.0)
+  tools = if rng.below(4) == 0 {
+    any_motion(edit rng, 100.0, 100.0)
+  } else {
+    List.filled(256, 100.0)
+  }
+
+  is_whole = rng.below(2) == 0
+  moves = List.filled_by(256, at => {
+    tip = vec3(tips[0][at], tips[1][at], tips[2][at])
+    Move {
+      tip: if is_whole { tip.map(v => v.round_to(4)) } else { tip },
+      direction: toward(tilts[at], headings[at]),
+      tool_length: tools[at],
+      line: at,
+    }
+  })
+
+  samples.converter(machine, moves)
 }

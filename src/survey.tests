@@ -1,5 +1,6 @@
 import random
 import vectors { Vec3, vec3 }
+import ./generated
 import ./job { Spot, TiltAxis }
 import ./lean { Way }
 import ./plain
@@ -53,6 +54,21 @@ test "one count beyond a limit is found at the edge of any batch, and a touch is
   expect offence?.at == at and offence?.pose.x == 2_500_001
 }
 
+test "the first offence and the least room may be in different cores' parts" {
+  // A part has 65,536 moves, and no sample of the path has any of these.
+  (first, worst) = each((65_535, 131_071), (65_536, 131_072), (300, 65_535), (131_071, 131_072))
+  var file = ""
+  for n in 0..140_000 {
+    file.add(if n == first { "246.0001" } else if n == worst { "247" } else { "0" })
+    file.add(" 0 0 0 0 1\n")
+  }
+
+  machine = samples.machine(:a)
+  path = samples.parse(file, samples.job_with(machine, Map.of_pairs([("1", 100.0)])))
+  verdict = judge(Converter.new(machine, path), [Setup { spot: middle, way: :positive }])[0]
+  expect verdict.offence?.at == first and verdict.rooms == [-10_000, 1_920_000, 1_800_000]
+}
+
 type Twist = Int where -20 <= it <= 20
 
 test "on a long smooth path, the batches that it skips hide nothing" (
@@ -77,4 +93,59 @@ test "on a long smooth path, the batches that it skips hide nothing" (
   })
 
   expect judge(converter, setups) == setups.map(setup => plain_verdict(converter, setup))
+}
+
+// Returns what a sweep makes of a path of one batch, given what was known before it.
+fn swept(converter: Converter, machine: Machine, setup: Setup, known: Tally) -> Tally {
+  placements = [converter.placement(setup)]
+  var sweep = Sweep.new(machine, placements, [known])
+  sweep.run(converter.path.batches, 0, 1, 1)
+  sweep.tallies[0]
+}
+
+// The travel is this much wider than what the poses use. It's wider still at one end of each slide,
+// so that either end may decide.
+fn fitted(edit rng: random.Rng, machine: Machine, poses: [Pose], room: Int) -> Machine {
+  [x, y, z] = [axes.Axis.x, :y, :z].map(axis => {
+    used = poses.map(pose => pose.at(axis))
+    (low, high) = ((used.min() else 0) - room, (used.max() else 0) + room)
+    extra = [10, 1_000_000, 1_000_000_000][rng.below(3)]
+    if rng.below(2) == 0 {
+      Span { low: i32(low - extra), high: i32(high) }
+    } else {
+      Span { low: i32(low), high: i32(high + extra) }
+    }
+  }) else panic("there are three slides")
+
+  Machine { ..machine, travel: axes.Travel { ..machine.travel, x, y, z } }
+}
+
+test "no batch is passed over if it matters by one count" {
+  set_time_limit(120s)
+  var rng = random.new(2)
+  for _ in 0..3000 {
+    size = [0.001, 1.0, 100.0, 5000.0][rng.below(4)]
+    converter = generated.any_arc(edit rng, size)
+    spot = Spot { name: "any", offset: generated.sparse_point(edit rng, size) }
+    setup = Setup { spot, way: Way.all[rng.below(2)] }
+    poses = samples.poses(converter, setup)
+
+    // It leaves each slide one count less room than the batches before it did.
+    room = rng.below(1_000_000)
+    roomy = fitted(edit rng, converter.machine, poses, room)
+    expect swept(converter, roomy, setup, Tally { rooms: [room + 1; 3], first_bad: 1 })
+      == Tally { rooms: [room; 3], first_bad: 1 }
+
+    // One slide passes its limit by one count, and a later batch is known to be far worse.
+    tight = fitted(edit rng, converter.machine, poses, -1).travel
+    for travel in [
+      axes.Travel { ..roomy.travel, x: tight.x },
+      axes.Travel { ..roomy.travel, y: tight.y },
+      axes.Travel { ..roomy.travel, z: tight.z },
+    ] {
+      known = Tally { rooms: [-100_000_000; 3], first_bad: 1 }
+      expect swept(converter, Machine { ..roomy, travel }, setup, known)
+        == Tally { ..known, first_bad: 0 }
+    }
+  }
 }
