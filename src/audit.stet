@@ -112,15 +112,10 @@ fn room_in(converter: Converter, _setup: Setup, n: Int, poses: Poses, slide: Sli
   claim every move in from..to { result <= room_at(converter, _setup, move, slide) }
   claim any move in from..to { result == room_at(converter, _setup, move, slide) }
 
-  proof toolpath.has_moves(converter.path, n)
   (span, positions) =
     (converter.machine.travel.slide(slide), poses.slide(slide)[..converter.path.batches[n].size])
   prove every at, position in positions {
     span.room_at(position) == room_at(converter, _setup, from + at, slide)
-  }
-
-  prove every move in from..to {
-    span.room_at(positions[move - from]) == room_at(converter, _setup, move, slide)
   }
 
   span.least_room(positions)
@@ -172,7 +167,6 @@ fn poses_of(converter: Converter, setup: Setup, n: Int) -> Poses {
   require 0 <= n < converter.path.batches.size
   claim are_poses(converter, setup, n, result)
 
-  proof toolpath.has_moves(converter.path, n)
   var unpacked = Unpacked.new(), poses = Poses {}
   converter.convert(n, converter.placement(setup), edit unpacked, edit poses)
   poses
@@ -200,21 +194,6 @@ pub fn verdict_of(converter: Converter, setup: Setup, tally: Tally, bad_angles: 
 
   count = converter.path.batches.size
   first_bad = min(tally.first_bad, bad_angles else count)
-  prove every move in 0..converter.path.moves_before(first_bad) {
-    axes.has_angles(
-      converter.machine.travel,
-      converter.tilt(setup.way, move),
-      converter.turn(setup.way, move),
-    )
-  } by {
-    toolpath.starts_rise(
-      converter.path,
-      min(max(first_bad, 0), converter.path.batch_of(move)),
-      converter.path.batch_of(move),
-    )
-    toolpath.starts_rise(converter.path, 0, max(first_bad, 0))
-    prove converter.are_angles_within(converter.path.batch_of(move), setup.way)
-  }
 
   Verdict {
     setup,
@@ -257,7 +236,6 @@ pub fn agrees_in_full(converter: Converter, verdict: Verdict) -> Bool {
       converter.path.moves_before(part * batches_per_part),
     )
 
-    prove does_agree == part_agrees(converter, verdict, part)
     if not does_agree { return false }
   }
 
@@ -279,9 +257,6 @@ fn part_agrees(converter: Converter, verdict: Verdict, part: Int) -> Bool {
   placement = converter.placement(verdict.setup)
   var unpacked = Unpacked.new(), poses = Poses {}
   for n in part * batches_per_part..converter.path.part_end(part) {
-    invariant misses_nothing(converter, verdict, start, converter.path.moves_before(n))
-
-    proof toolpath.has_moves(converter.path, n)
     converter.convert(n, placement, edit unpacked, edit poses)
     if not agrees(converter, verdict, n, poses) { return false }
   }

@@ -83,11 +83,7 @@ pub simd fn Span.least_room(self, positions: [i32]) -> Int {
   claim any position in positions { result == @room_at(position) }
 
   var low = positions[0], high = positions[0]
-  for position in positions {
-    invariant positions.has(low) and positions.has(high)
-
-    (low, high) = (min(low, position), max(high, position))
-  }
+  for position in positions { (low, high) = (min(low, position), max(high, position)) }
 
   @room_around(Span { low, high })
 }

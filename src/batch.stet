@@ -188,9 +188,6 @@ inline fn into_columns(
   claim every at in 0..batch_size { has_vector(directions, at, rows[at], 3, tilt_axis) }
 
   for start in 0..batch_size by lanes {
-    invariant every at in 0..start { has_vector(tips, at, rows[at], 0, tilt_axis) }
-    invariant every at in 0..start { has_vector(directions, at, rows[at], 3, tilt_axis) }
-
     numbers = transposed(rows, start)
     for k in 0..lanes {
       invariant every at in 0..start + k { has_vector(tips, at, rows[at], 0, tilt_axis) }
@@ -260,10 +257,6 @@ inline fn count_column(tips: Column<F64>, edit counts: Column<Count>) -> Bool {
 
   var lost: u64 = 0
   for at in 0..batch_size {
-    invariant if lost == 0 {
-      every done in 0..at { in_units(F64(counts[done])) == tips[done] }
-    }
-
     count = packed.count_of((tips[at] * F64(counts_per_unit)).round_half_even())
     counts[at] = count
     lost |= if in_units(F64(count)) == tips[at] { 0 } else { 1 }
@@ -330,8 +323,6 @@ fn with_delayed_turn(counts: Packed<5>, free_moves: Int, step: Int) -> Packed<5>
 
   var columns: [Column<Count>; 5] = [[0; batch_size]; 5], column = [i32(0); batch_size]
   for which in 0..5 {
-    invariant every done in 0..which { columns[done] == counts.columns[done] }
-
     counts.unpack(which, edit column)
     for at, count in column { columns[which][at] = count }
   }
@@ -375,10 +366,6 @@ pub simd fn Batch.unpack_tips(self, edit tips: Tips) {
 
   var counts = [i32(0); batch_size]
   for n in 0..3 {
-    invariant every axis in 0..n {
-      every at in 0..batch_size { identical(tips[axis][at], @tip(axis, at)) }
-    }
-
     @counts.unpack(n, edit counts)
     for at in 0..batch_size { tips[n][at] = in_units(F64(counts[at])) }
   }

@@ -179,12 +179,6 @@ fn Converter.do_angles_fit(self, n: Int, way: Way) -> Bool {
 
   poses = @angles(n, way)
   for at in 0..batch.size {
-    invariant every move in batch.start..batch.start + at {
-      axes.has_angles(travel, @tilt(way, move), @turn(way, move))
-    }
-
-    prove poses.tilt[at] == @tilt(way, batch.start + at)
-      and poses.turn[at] == @turn(way, batch.start + at)
     if not travel.allows_angles(poses.tilt[at], poses.turn[at]) { return false }
   }
 

@@ -27,15 +27,9 @@ pub inline fn between(start: Int, end: Int, value_at: fn(InBatch) -> F64) -> (F6
     var values = [0.0; lanes]
     for k in 0..lanes { values[k] = value_at(row * lanes + k) }
     for k in 0..lanes { lows[k] = lower(values[k], lows[k]) }
-    spec was = highs
     for k in 0..lanes { highs[k] = higher(values[k], highs[k]) }
-    prove every k in 0..lanes { highs[k] >= was[k] and not (values[k] > highs[k]) }
     prove every at in row * lanes..(row + 1) * lanes { identical(value_at(at), values[at % lanes]) }
-    prove every at in start..(row + 1) * lanes { not (value_at(at) > highs[at % lanes]) } by {
-      cases at < row * lanes
-      prove highs[at % lanes] >= was[at % lanes] and not (values[at % lanes] > highs[at % lanes])
-      prove not (value_at(at) > if at < row * lanes { was[at % lanes] } else { highs[at % lanes] })
-    }
+    prove every at in start..(row + 1) * lanes { not (value_at(at) > highs[at % lanes]) }
   }
 
   for k in 0..lanes / 2 {

@@ -51,11 +51,8 @@ pub simd fn read_rows(text: [u8], start: Size, edit rows: [Row]) -> (Size, Size)
 
   var layout = Layout {}, count: Size = 0, at = start
   while count < rows.size and at + window_size <= text.size and layout.learn(window(text, at)) {
-    invariant count <= rows.size and are_lines(text, start, at, count)
-
     (more, next) = layout.read(text, at, edit rows[count..])
     if more == 0 { break }
-    proof words.lines_add_up(text, start, at, next, count, more)
     (count, at) = (count + more, next)
   }
 
@@ -78,6 +75,7 @@ inline fn Layout.read(self, text: [u8], start: Size, edit rows: [Row]) -> (Size,
 
   var at = start
   for count in 0..rows.size {
+    // It has taken a whole line for each row.
     invariant are_lines(text, start, at, count)
 
     if at + window_size > text.size { return (count, at) }
@@ -86,13 +84,8 @@ inline fn Layout.read(self, text: [u8], start: Size, edit rows: [Row]) -> (Size,
     var values = window(text, at)
     for k in 0..window_size { values[k] -%= @lowest[k] }
     if masks.bitmask_x64(k => values[k] > @spread[k]) != 0 { return (count, at) }
-    prove every k in 0..window_size { text[at + k] -% @lowest[k] <= @spread[k] }
-    prove every n in at..at + @size - 1 { text[n] != '\n' } by {
-      prove text[at + (n - at)] -% @lowest[n - at] <= @spread[n - at]
-    }
 
     proof words.one_line(text, at, at + @size)
-    proof words.lines_add_up(text, start, at, at + @size, count, 1)
     if masks.bitmask_x64(k => values[k] != 0) & @direction_digits == 0 { return (count, at) }
 
     var digits = [u8(0); 64], twos = [i16(0); 32], fours = [u32(0); 16], row = [0.0; 8]

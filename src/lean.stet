@@ -71,8 +71,6 @@ inline fn Angles.round(edit self, direction_of: fn(InBatch) -> Vec3<F64>) -> Boo
     invariant every at in 0..start { @at(at) == counts_of(direction_of(at)) }
 
     for k in 0..lanes {
-      invariant every at in 0..start + k { @at(at) == counts_of(direction_of(at)) }
-
       (tilt, heading) = angles_of(direction_of(start + k))
       (whole_tilt, whole_heading) = ((tilt + 0.5).floor(), (heading + 0.5).floor())
       (@tilts[start + k], @headings[start + k]) = (count_of(whole_tilt), count_of(whole_heading))
@@ -126,14 +124,6 @@ pub inline fn Angles.hold_free_headings(edit self) -> Int {
   spec first = held
   for at, tilt in @tilts {
     invariant held == if at == 0 { first } else { @headings[at - 1] }
-    invariant every n in 0..min(at, leading) { @headings[n] == first }
-    invariant every n in 0..batch_size {
-      if n >= at or not is_heading_free(@tilts[n]) { @headings[n] == (old @headings)[n] }
-    }
-
-    invariant every n in 1..at {
-      if is_heading_free(@tilts[n]) { @headings[n] == @headings[n - 1] }
-    }
 
     if is_heading_free(tilt) { @headings[at] = held } else { held = @headings[at] }
   }

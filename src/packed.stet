@@ -79,10 +79,6 @@ pub simd fn Packed.of<n>(columns: [Column<Count>; n]) -> Packed<n> {
 
   var outlines = [Outline {}; n], size = 0
   for which in 0..n {
-    invariant every done in 0..which {
-      outlines[done].is_of(columns[done]) and outlines[done].has_bends_of(columns[done])
-    }
-
     outlines[which] = outline_of(columns[which])
     size += outlines[which].width()
   }
@@ -95,12 +91,7 @@ pub simd fn Packed.of<n>(columns: [Column<Count>; n]) -> Packed<n> {
     }
 
     outline = outlines[which]
-    spec was = rows
     write_bends(columns[which], outline, edit rows[start..start + outline.width()])
-    prove every done in 0..which { is_packed(rows, outlines, done, columns[done]) } by {
-      prove rows[rows_before(outlines, done)..rows_before(outlines, done + 1)]
-        == was[rows_before(outlines, done)..rows_before(outlines, done + 1)]
-    }
 
     start += outline.width()
   }
@@ -190,14 +181,7 @@ inline fn stray_of(column: Column<Count>) -> i32 {
     invariant every j in 0..lanes { 0.0 <= furthest[j] <= 3e9 and furthest[j].bits() < 1 << 31 }
     invariant every at in 0..row * lanes { off_line(column, at) <= furthest[at % lanes] }
 
-    spec was = furthest
     for k in 0..lanes {
-      invariant every j in 0..lanes {
-        was[j] <= furthest[j] <= 3e9 and furthest[j].bits() < 1 << 31
-      }
-
-      invariant every j in 0..k { off_line(column, row * lanes + j) <= furthest[j] }
-
       off = off_line(column, row * lanes + k)
       furthest[k] = if off > furthest[k] { off } else { furthest[k] }
     }
@@ -285,12 +269,6 @@ inline fn excesses(column: Column<Count>, outline: Outline) -> Square {
 
   var in_order = [[i32(0); lanes]; lanes]
   for n in 0..lanes {
-    invariant every m in 0..n {
-      every k in 0..lanes {
-        in_order[m][k] == i32.wrap(excess(column, outline, m * lanes + k))
-      }
-    }
-
     bends = bends_from(column, n * lanes)
     for k in 0..lanes {
       in_order[n][k] = if n == 0 and k < 2 { 0 } else { bends[k] -% outline.least_bend }
@@ -355,12 +333,6 @@ inline fn write_bits(square: Square, low_bit: Int, edit rows: [Row]) {
       }
 
       (row, filled) = (row + 1, filled - 16)
-    }
-  }
-
-  prove every n in 0..lanes {
-    every k in 0..lanes {
-      number_in(rows, n, k) == number_so_far(rows, row, waiting[k], n, k)
     }
   }
 }
@@ -452,8 +424,6 @@ pub simd fn Packed.unpack<n>(self, which: Int, edit column: Column<i32>) {
   add_up(edit square, outline, counts)
   in_order = transposed(square)
   for row in 0..lanes {
-    invariant every at in 0..row * lanes { column[at] == in_order[at / lanes][at % lanes] }
-
     for k in 0..lanes { column[row * lanes + k] = in_order[row][k] }
   }
 }
@@ -503,8 +473,6 @@ inline fn add_up(edit square: Square, outline: Outline, column: ProofOnly<Column
       }
     }
 
-    invariant every n in row..lanes { square[n] == (old square)[n] }
-
     for k in 0..lanes { steps[k] +%= square[row][k] }
     for k in 0..lanes { counts[k] +%= steps[k] }
     square[row] = counts
@@ -529,7 +497,6 @@ inline fn add_up(edit square: Square, outline: Outline, column: ProofOnly<Column
     counts[k] == i32.wrap(count_at(column, outline, k * lanes - 1))
   }
 
-  spec still = square
   for row in 0..lanes {
     invariant every k in 0..lanes {
       counts[k] == i32.wrap(
@@ -540,8 +507,6 @@ inline fn add_up(edit square: Square, outline: Outline, column: ProofOnly<Column
     invariant every n in 0..row {
       every k in 0..lanes { square[n][k] == column[k * lanes + n] }
     }
-
-    invariant every n in row..lanes { square[n] == still[n] }
 
     counts = plus(counts, steps)
     prove every k in 0..lanes { square[row][k] +% counts[k] == column[k * lanes + row] } by {

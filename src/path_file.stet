@@ -112,7 +112,6 @@ fn next_line_start(file: io.File, from: Int, limit: Int) -> Int {
 
   var bytes = [u8(0); 1024], at = from
   while at < limit {
-    invariant from <= at <= limit
     invariant every contents: List<u8> {
       if io.holds(file.name, contents) and limit <= contents.size {
         is_next_start(contents, from, at, at)

@@ -41,22 +41,6 @@ pub spec fn Converter.describes(self, way: Way, swing: Swing) -> Bool {
     and swing.turns.1 == @turn(way, swing.at)
 }
 
-proof fn lists_join(
-  converter: Converter,
-  way: Way,
-  max_swing: Int,
-  from: Int,
-  middle: Int,
-  to: Int,
-  first: [Swing],
-  second: [Swing],
-) {
-  require from <= middle <= to
-  require converter.lists_swings(way, max_swing, from, middle, first)
-  require converter.lists_swings(way, max_swing, middle, to, second)
-  claim converter.lists_swings(way, max_swing, from, to, first + second)
-}
-
 pub fn Converter.swings(self, way: Way, max_swing: Int) -> List<Swing> {
   require max_swing >= 0
   claim @lists_swings(way, max_swing, 0, @path.size, result)
@@ -68,9 +52,7 @@ pub fn Converter.swings(self, way: Way, max_swing: Int) -> List<Swing> {
 
     invariant @lists_swings(way, max_swing, 0, from, found)
 
-    spec to = @path.moves_before((part + 1) * batches_per_part)
     proof toolpath.starts_rise(@path, part * batches_per_part, (part + 1) * batches_per_part)
-    proof lists_join(self, way, max_swing, 0, from, to, found, more)
     found.extend(more)
   }
 
@@ -99,17 +81,6 @@ fn Converter.swings_in_part(self, part: Int, way: Way, max_swing: Int) -> List<S
     }
 
     proof toolpath.starts_rise(@path, part * batches_per_part, n)
-    proof toolpath.has_moves(@path, n)
-    proof lists_join(
-      self,
-      way,
-      max_swing,
-      start,
-      @path.moves_before(n),
-      @path.moves_before(n + 1),
-      found,
-      more,
-    )
     found.extend(more)
   }
 

@@ -114,9 +114,7 @@ fn Batcher.read(edit self, job: Job, text: [u8], starts_file: Bool) -> Mistake? 
   while at < text.size {
     invariant are_lines(text, 0, at, @lines - old @lines)
 
-    spec done = @lines - old @lines
     next = @read_usual_moves(job, text, at)
-    proof words.lines_add_up(text, 0, at, next, done, @lines - old @lines - done)
     if next > at {
       at = next
       continue
@@ -130,13 +128,8 @@ fn Batcher.read(edit self, job: Job, text: [u8], starts_file: Bool) -> Mistake? 
       return Mistake { line: @lines + 1, message: e.message }
     }
 
-    if at + line.size == text.size {
-      prove words.breaks_in(text[at..]) == 0
-      return none
-    }
+    if at + line.size == text.size { return none }
 
-    proof words.one_line(text, at, at + line.size + 1)
-    proof words.lines_add_up(text, 0, at, at + line.size + 1, done, 1)
     at += line.size + 1
   }
 
@@ -231,12 +224,8 @@ fn Batcher.keep_rows(edit self, job: Job, count: Int) {
   moves.size += count
   @lines += count
   spec rows = @moves.value.rows[at..at + count]
-  spec before = moves_in(@said, none)
   proof transcript.more_moves(@said, rows)
   @said = proof_only(@said + rows.map(row => Line.move(row)))
-  prove every n in at..at + count {
-    identical(moves_in(@said, none)[before.size + (n - at)].row, rows[n - at])
-  }
 
   if @moves.value.size == batch_size { @end_batch(job) }
 }

@@ -48,19 +48,7 @@ pub fn Runs.set_from<T: Plain + Equal>(edit self, at: Int, value: T) {
 
   claim every n in 0..at { identical(@value(n), (old self).value(n)) }
 
-  while @changes.last() is some((from, _)) and from >= at {
-    invariant @changes.size <= (old @changes).size
-      and identical(@changes, (old @changes)[..@changes.size])
-    invariant every n in @changes.size..(old @changes).size { (old @changes)[n].0 >= at }
-
-    _ = @changes.pop()
-  }
-
-  prove every n in 0..at {
-    identical(value_among(@first, @changes, n), (old self).value(n))
-  } by {
-    later_changes_wait(@first, old @changes, @changes.size, n)
-  }
+  while @changes.last() is some((from, _)) and from >= at { _ = @changes.pop() }
 
   if at == 0 {
     @first = value
@@ -90,32 +78,14 @@ pub fn Runs.is_steady<T: Plain>(self, start: Int, end: Int) -> Bool {
     every at in start..end { identical(@value(at), @value(start)) }
   }
 
-  passed = @changes_up_to(start)
-  is_steady = passed == @changes_up_to(end - 1)
-  prove every at in start..end {
-    if is_steady {
-      identical(@value(at), value_among(@first, @changes[..passed], start))
-    }
-  } by {
-    if is_steady { later_changes_wait(@first, @changes, passed, at) }
-  }
-
-  is_steady
+  @changes_up_to(start) == @changes_up_to(end - 1)
 }
 
 pub inline fn Runs.fill<T: Plain>(self, edit values: [T]) {
   claim every at, value in values { identical(value, @value(at)) }
 
   var start = 0, value = @first
-  for passed, (at, next) in @changes {
-    invariant start == if passed == 0 { 0 } else { @changes[passed - 1].0 }
-    invariant identical(value, if passed == 0 { @first } else { @changes[passed - 1].1 })
-    invariant start <= values.size and every n in 0..start { identical(values[n], @value(n)) }
-
-    prove every n in start..at { identical(value, @value(n)) } by {
-      later_changes_wait(@first, @changes, passed, n)
-    }
-
+  for (at, next) in @changes {
     values[start..at].fill(value)
     (start, value) = (at, next)
   }

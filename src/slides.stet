@@ -167,8 +167,6 @@ pub simd fn Unpacked.place(self, placement: Placement, edit poses: Poses) {
   claim every at in 0..batch_size { poses.slides(at) == @frames.at(at).slides(placement) }
 
   for at in 0..batch_size {
-    invariant every n in 0..at { poses.slides(n) == @frames.at(n).slides(placement) }
-
     counts = placement.in_counts(@frames.at(at).nose(placement))
     (poses.x[at], poses.y[at], poses.z[at]) = (counts[0], counts[1], counts[2])
   }

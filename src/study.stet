@@ -76,6 +76,8 @@ pub fn run(job: Job, converter: Converter, setups: [Setup]) -> Study {
 
   verdicts = survey.judge(converter, setups)
   swings = [converter.swings(:positive, job.max_swing), converter.swings(:negative, job.max_swing)]
+
+  // Each offence is real, so no setup that fits is left out of the choice.
   prove every at, setup in setups {
     if audit.fits(converter, setup) { verdicts[at].offence is none }
   }
@@ -86,7 +88,6 @@ pub fn run(job: Job, converter: Converter, setups: [Setup]) -> Study {
 
   verdict = verdicts[best]
   plan = Plan.checked(converter, verdict)
-  prove audit.fits(converter, setups[best])
   prove every at, other in setups {
     every gap: Int {
       if audit.fits(converter, other) and keeps_clear(converter, other, gap) {

@@ -113,10 +113,6 @@ pub proof fn has_moves(path: Toolpath, n: Int) {
   }
 
   in_order(path.batches, 0, n)
-  in_order(path.batches, n, path.batches.size - 1)
-  prove every move in batch.start..batch.start + batch.size { path.batch_of(move) == n } by {
-    in_order(path.batches, min(n, path.batch_of(move)), max(n, path.batch_of(move)))
-  }
 }
 
 pub proof fn starts_rise(path: Toolpath, earlier: Int, later: Int) {
@@ -125,8 +121,6 @@ pub proof fn starts_rise(path: Toolpath, earlier: Int, later: Int) {
 
   last = path.batches.size - 1
   has_moves(path, min(earlier, last))
-  has_moves(path, min(later, last))
-  in_order(path.batches, min(earlier, last), min(later, last))
 }
 
 proof fn in_order(batches: [Batch], earlier: Int, later: Int) {
@@ -204,7 +198,6 @@ fn Joiner.append(edit self, take next: Piece) {
   @bytes.add(next.bytes)
   var batches = next.into_batches()
   for n, edit batch in batches {
-    invariant batches.size == piece.batches.size
     invariant every done in 0..n {
       batches[done].start == moves + piece.batches[done].start
         and batches[done].size == piece.batches[done].size
@@ -216,7 +209,6 @@ fn Joiner.append(edit self, take next: Piece) {
     batch.add_earlier(@lines, moves)
     if n < untooled and @tool_length is some(length) { batch.set_tool(length) }
     prove transcript.holds(piece.batches[n], moves_in(piece.said, none), n >= untooled)
-    prove transcript.holds(batch, entries, true)
   }
 
   @batches.append(batches)

@@ -79,13 +79,7 @@ pub proof fn more_moves(lines: [Line], rows: [Row]) {
     })
   }
 
-  if rows.size > 0 {
-    more_moves(lines, rows[..rows.size - 1])
-    prove identical(
-      longer[..longer.size - 1],
-      lines + rows[..rows.size - 1].map(row => Line.move(row)),
-    )
-  }
+  if rows.size > 0 { more_moves(lines, rows[..rows.size - 1]) }
 }
 
 // Lines that were read on their own have the same moves after some others, further down the file
@@ -109,11 +103,5 @@ pub proof fn lines_join(first: [Line], second: [Line], tool: F64?) {
     })
   }
 
-  if second.size > 0 {
-    lines_join(first, second[..second.size - 1], tool)
-    prove identical(
-      (first + second)[..first.size + second.size - 1],
-      first + second[..second.size - 1],
-    )
-  }
+  if second.size > 0 { lines_join(first, second[..second.size - 1], tool) }
 }

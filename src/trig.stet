@@ -58,7 +58,6 @@ pub proof fn turns_are_ignored(a: i32, b: i32) {
   require a.abs() <= 1_000_000_000, b.abs() <= 1_000_000_000, faces_alike(a, b)
   claim identical(sine_and_cosine(a), sine_and_cosine(b))
 
-  prove a - nearest_quarter(a) * right_angle == b - nearest_quarter(b) * right_angle
   prove nearest_quarter(a) & 3 == nearest_quarter(b) & 3
 }
 
@@ -117,6 +116,7 @@ pub simd fn sines_and_cosines(
     return
   }
 
+  // Each angle is between those two, so it has the same nearest quarter.
   prove every angle in angles { nearest_quarter(angle + base) == quarters }
   fill(angles, edit sines, edit cosines, angle => turned_by(quarters, near_zero(angle +% shift)))
 }
@@ -131,11 +131,7 @@ inline fn fill(
   claim every at in 0..batch_size { identical((sines[at], cosines[at]), of(angles[at])) }
 
   for start in 0..batch_size by 16 {
-    invariant every at in 0..start { identical((sines[at], cosines[at]), of(angles[at])) }
-
     for k in 0..16 {
-      invariant every at in 0..start + k { identical((sines[at], cosines[at]), of(angles[at])) }
-
       (sines[start + k], cosines[start + k]) = of(angles[start + k])
     }
   }

@@ -41,10 +41,6 @@ pub inline fn follow(headings: Column<Count>, edit turns: Column<Count>) {
   for at in 0..batch_size {
     invariant turn == if at == 0 { 0 } else { turns[at - 1] }
     invariant at == 0 or turns[0] == 0
-    invariant every n in 0..at { faces_alike(headings[0] + turns[n], headings[n]) }
-    invariant every n in 1..at {
-      if headings[n] == headings[n - 1] { turns[n] == turns[n - 1] }
-    }
 
     turn += short_step(headings[max(at - 1, 0)], headings[at])
     turns[at] = i32(turn)
@@ -127,18 +123,15 @@ pub fn shifts(path: Toolpath, offset: i32, travel: Span?) -> Runs<Int> {
 
       found.set_from(leg.start, leg.best_shift())
       leg = Leg.new(batch.start + at, course, leg.best_shift(), span)
-      prove are_within(path, found, span, leg.start)
       if leg.fewest > leg.most {
         leg.give_up(course, edit found)
         prove not can_face(span, path.course(leg.start) + found.value(leg.start))
-        prove are_within(path, found, span, leg.start)
         return found
       }
     }
   }
 
   found.set_from(leg.start, leg.best_shift())
-  prove are_within(path, found, span, path.size)
   found
 }
 

@@ -28,17 +28,10 @@ pub spec fn are_lines(text: [u8], start: Int, end: Int, count: Int) -> Bool {
     and breaks_in(text[start..end]) == count
 }
 
-pub proof fn lines_add_up(text: [u8], start: Int, middle: Int, end: Int, first: Int, second: Int) {
-  require are_lines(text, start, middle, first), are_lines(text, middle, end, second)
-  claim are_lines(text, start, end, first + second)
-}
-
 pub proof fn one_line(text: [u8], start: Int, end: Int) {
   require 0 <= start < end <= text.size, text[end - 1] == '\n'
   require every at in start..end - 1 { text[at] != '\n' }
   claim are_lines(text, start, end, 1)
-
-  prove breaks_in(text[start..end - 1]) == 0
 }
 
 pub fn without_byte_order_mark(file: [u8]) -> [u8] { file.strip_prefix("\u{feff}") else file }

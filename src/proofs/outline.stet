@@ -79,10 +79,7 @@ proof fn steps_after(column: Column<Count>, most: Int, at: Int, to: Int) {
   claim (column[to] - column[to - 1] - step).abs() <= (to - at) * most
   claim 2 * (column[to] - column[at] - (to - at) * step).abs() <= (to - at) * (to - at + 1) * most
 
-  if to > at {
-    steps_after(column, most, at, to - 1)
-    prove -most <= bend_at(column, to) <= most
-  }
+  if to > at { steps_after(column, most, at, to - 1) }
 }
 
 // The same, for the earlier counts.
@@ -95,10 +92,7 @@ proof fn steps_before(column: Column<Count>, most: Int, at: Int, from: Int) {
   claim 2 * (column[at] - column[from - 1] - (at - from + 1) * step).abs()
     <= (at - from) * (at - from + 1) * most
 
-  if from < at {
-    steps_before(column, most, at, from + 1)
-    prove -most <= bend_at(column, from + 1) <= most
-  }
+  if from < at { steps_before(column, most, at, from + 1) }
 }
 
 proof fn step_is_near_average(column: Column<Count>, most: Int, at: Int) {
@@ -108,9 +102,6 @@ proof fn step_is_near_average(column: Column<Count>, most: Int, at: Int) {
 
   steps_after(column, most, at, 255)
   steps_before(column, most, at, 1)
-  prove -most <= bend_at(column, 2) <= most
-  prove (255 - at) * (256 - at) + (at - 1) * at <= 255 * 256
-  prove ((255 - at) * (256 - at) + (at - 1) * at) * most <= 255 * 256 * most
 }
 
 proof fn steps_are_near_average(column: Column<Count>, most: Int) {

@@ -125,7 +125,6 @@ proof fn appending_keeps(
   if m == n {
     appending(waiting, number, filled, rows.size)
   } else {
-    prove m * rows.size + rows.size <= n * rows.size
     earlier_bits_stay(
       word(rows, row - 1, k),
       waiting,
@@ -142,10 +141,6 @@ proof fn flushing_keeps(before: [Row], after: [Row], row: Int, waiting: u32, m: 
   require after[row][k] == u16.wrap(waiting), every r in 0..row { after[r] == before[r] }
   claim number_so_far(after, row + 1, waiting >> 16, m, k)
     == number_so_far(before, row, waiting, m, k)
-
-  prove every r: Int {
-    word_so_far(after, row + 1, waiting >> 16, r, k) == word_so_far(before, row, waiting, r, k)
-  }
 }
 
 proof fn reading_bits(last: u32, next: u32, after: u32, filled: Int, width: Int) {
