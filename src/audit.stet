@@ -32,8 +32,7 @@ pub spec fn fits(converter: Converter, setup: Setup) -> Bool {
   every move in 0..converter.path.size { is_in_travel(converter, setup, move) }
 }
 
-// Says that each move in `from..to` converts back to within the tolerance. Its direction was
-// converted back as its batch was read.
+// Says that each move in `from..to` converts back to within the tolerance.
 pub spec fn come_back(converter: Converter, setup: Setup, from: Int, to: Int) -> Bool {
   every move in from..to { comes_back(converter, setup, move) }
 }
@@ -45,7 +44,7 @@ pub spec fn comes_back(converter: Converter, setup: Setup, move: Int) -> Bool {
     (converter.path.batches[converter.path.batch_of(move)], converter.placement(setup))
   frame = slides.frame_of(batch, converter.path.lane_of(move))
   not round_trip.misses_by(placement, frame, converter.slides(placement, move), 0.0001)
-    and batch.direction_drift <= 0.0001
+    and batch.comes_back(converter.path.lane_of(move))
 }
 
 // Says that what a verdict finds wrong is real: a move leaves each slide just that much room, and a

@@ -67,6 +67,11 @@ pub type Batch {
     has_angles(@rows[at], @tilt_axis, (@tilt(at), @headings[at]))
   }
 
+  // Every direction has been converted back.
+  claim if @direction_drift <= 0.0001 {
+    every at in 0..@size { @comes_back(at) }
+  }
+
   // C faces each move's heading, unless any heading would do.
   claim every at in 0..batch_size {
     is_heading_free(@tilt(at)) or faces_alike(@first_heading + @turn(at), @headings[at])
@@ -82,11 +87,20 @@ spec fn tip_in(row: Row, tilt_axis: TiltAxis) -> Vec3<F64> {
   tilt_axis.as_b_table(vec3(row[0], row[1], row[2]))
 }
 
+spec fn direction_in(row: Row, tilt_axis: TiltAxis) -> Vec3<F64> {
+  tilt_axis.as_b_table(vec3(row[3], row[4], row[5]))
+}
+
+// Says that a move's angles, as they were measured, give its direction to within the tolerance.
+pub spec fn Batch.comes_back(self, at: InBatch) -> Bool {
+  not round_trip.misses_direction(direction_in(@rows[at], @tilt_axis), @tilt(at), @headings[at])
+}
+
 // Says that some angles are a row's, measured from its direction as it's given or as a unit vector.
 spec fn has_angles(row: Row, tilt_axis: TiltAxis, angles: (Count, Count)) -> Bool {
   opaque
 
-  direction = tilt_axis.as_b_table(vec3(row[3], row[4], row[5]))
+  direction = direction_in(row, tilt_axis)
   angles == counts_of(direction) or angles == counts_of(lean.unit(direction))
 }
 

@@ -126,13 +126,14 @@ fn check(converter: Converter, verdict: Verdict, part: Int) -> Drift {
     }
 
     drift.include(converter.machine, verdict.setup, converter.path.batches[n], unpacked, poses)
-    prove if drift.is_tolerable() {
-      audit.come_back(
-        converter,
-        verdict.setup,
-        converter.path.moves_before(n),
-        converter.path.moves_before(n + 1),
-      )
+    spec batch = converter.path.batches[n]
+    prove every move in batch.start..batch.start + batch.size {
+      if drift.is_tolerable() { audit.comes_back(converter, verdict.setup, move) }
+    } by {
+      at = move - batch.start
+      prove converter.path.batch_of(move) == n and converter.path.lane_of(move) == at
+      prove poses.slides(at) == converter.slides(placement, move)
+      unfold audit.comes_back(converter, verdict.setup, move)
     }
   }
 

@@ -194,25 +194,63 @@ simd fn has_measured_angles(poses: Poses, way: Way, batch: Batch, moves: Unpacke
   wrong == 0
 }
 
-// Estimates the worst drift of a batch's directions, which is the same for every setup. It turns
-// each one as the table would, and sees how far that leaves it from straight up.
+// Turns a direction as the table would, and returns the square of how far that leaves it from
+// straight up, in radians. Each angle has its sine and its cosine.
+inline fn squared_lean(direction: Vec3<F64>, tilt: (F64, F64), heading: (F64, F64)) -> F64 {
+  (outward, aside) = turned(direction.x, direction.y, -heading.0, heading.1)
+  (upward, across) = turned(direction.z, outward, -tilt.0, tilt.1)
+  if upward > 0.0 { across.mul_add(across, aside * aside) / (upward * upward) } else { 1.0 }
+}
+
+// Says that some table angles miss a direction by more than the tolerance.
+pub spec fn misses_direction(direction: Vec3<F64>, tilt: i32, heading: i32) -> Bool {
+  opaque
+
+  squared_lean(direction, trig.sine_and_cosine(tilt), trig.sine_and_cosine(heading))
+      .sqrt()
+      .to_degrees()
+    > 0.0001
+}
+
+// Estimates the worst drift of a batch's directions, which is the same for every setup.
 pub simd fn estimate_direction_drift(
   directions: Directions,
   angles: Angles,
   edit scratch: [Column<F64>; 4],
 ) -> F64 {
+  claim every at in 0..batch_size {
+    if result <= tolerance.direction {
+      not misses_direction(lean.direction_at(directions, at), angles.tilts[at], angles.headings[at])
+    }
+  }
+
   trig.sines_and_cosines(angles.tilts, 0, edit scratch[0], edit scratch[1])
   trig.sines_and_cosines(angles.headings, 0, edit scratch[2], edit scratch[3])
-  worst_square = extremes.highest(at => {
-    Vec3 { x, y, z } = lean.direction_at(directions, at)
-    (tilt_sine, tilt_cosine) = (scratch[0][at], scratch[1][at])
-    (heading_sine, heading_cosine) = (scratch[2][at], scratch[3][at])
-    (outward, aside) = turned(x, y, -heading_sine, heading_cosine)
-    (upward, across) = turned(z, outward, -tilt_sine, tilt_cosine)
-    if upward > 0.0 { across.mul_add(across, aside * aside) / (upward * upward) } else { 1.0 }
-  })
+  worst_square = extremes.highest(
+    at => squared_lean(
+      lean.direction_at(directions, at),
+      (scratch[0][at], scratch[1][at]),
+      (scratch[2][at], scratch[3][at]),
+    )
+  )
+  prove every at in 0..batch_size {
+    if worst_square.sqrt().to_degrees() <= tolerance.direction {
+      not misses_direction(lean.direction_at(directions, at), angles.tilts[at], angles.headings[at])
+    }
+  } by {
+    (tilt, heading) =
+      (trig.sine_and_cosine(angles.tilts[at]), trig.sine_and_cosine(angles.headings[at]))
+    prove identical(tilt, (scratch[0][at], scratch[1][at]))
+      and identical(heading, (scratch[2][at], scratch[3][at]))
+    less_is_tolerable(squared_lean(lean.direction_at(directions, at), tilt, heading), worst_square)
+  }
 
   worst_square.sqrt().to_degrees()
+}
+
+proof fn less_is_tolerable(square: F64, worst: F64) {
+  require square.is_nan() or square <= worst
+  claim if worst.sqrt().to_degrees() <= 0.0001 { not (square.sqrt().to_degrees() > 0.0001) }
 }
 
 // What the report gives for a drift. It rounds up, so that "within" is true.
