@@ -113,9 +113,6 @@ fn room_in(converter: Converter, _setup: Setup, n: Int, poses: Poses, slide: Sli
 
   (span, positions) =
     (converter.machine.travel.slide(slide), poses.slide(slide)[..converter.path.batches[n].size])
-  prove every at, position in positions {
-    span.room_at(position) == room_at(converter, _setup, from + at, slide)
-  }
 
   span.least_room(positions)
 }

@@ -151,12 +151,7 @@ pub simd fn Batch.of(edit moves: Moves, tilt_axis: TiltAxis, edit scratch: Scrat
   are_whole = count_tips(tips, edit counts[..3])
   angles.measure(directions)
   spec measured = angles
-  prove every at in moves.size..batch_size { measured.at(at) == measured.at(moves.size - 1) } by {
-    prove identical(
-      lean.direction_at(directions, at),
-      lean.direction_at(directions, moves.size - 1),
-    )
-  }
+  prove every at in moves.size..batch_size { measured.at(at) == measured.at(moves.size - 1) }
 
   direction_drift = round_trip.estimate_direction_drift(directions, angles, edit scratch.sines)
   free_moves = angles.hold_free_headings()

@@ -114,7 +114,6 @@ fn check(converter: Converter, verdict: Verdict, part: Int) -> Drift {
   placement = converter.placement(verdict.setup)
   var drift = Drift { tip: 0.0, direction: 0.0 }, unpacked = Unpacked.new(), poses = Poses {}
   for n in part * batches_per_part..converter.path.part_end(part) {
-    invariant audit.misses_nothing(converter, verdict, start, converter.path.moves_before(n))
     invariant if drift.is_tolerable() {
       audit.come_back(converter, verdict.setup, start, converter.path.moves_before(n))
     }
@@ -133,7 +132,6 @@ fn check(converter: Converter, verdict: Verdict, part: Int) -> Drift {
       at = move - batch.start
       prove converter.path.batch_of(move) == n and converter.path.lane_of(move) == at
       prove poses.slides(at) == converter.slides(placement, move)
-      unfold audit.comes_back(converter, verdict.setup, move)
     }
   }
 

@@ -28,8 +28,6 @@ pub inline fn between(start: Int, end: Int, value_at: fn(InBatch) -> F64) -> (F6
     for k in 0..lanes { values[k] = value_at(row * lanes + k) }
     for k in 0..lanes { lows[k] = lower(values[k], lows[k]) }
     for k in 0..lanes { highs[k] = higher(values[k], highs[k]) }
-    prove every at in row * lanes..(row + 1) * lanes { identical(value_at(at), values[at % lanes]) }
-    prove every at in start..(row + 1) * lanes { not (value_at(at) > highs[at % lanes]) }
   }
 
   for k in 0..lanes / 2 {

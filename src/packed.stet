@@ -86,9 +86,6 @@ pub simd fn Packed.of<n>(columns: [Column<Count>; n]) -> Packed<n> {
   var rows = List.filled(size, [u16(0); lanes]), start = 0
   for which in 0..n {
     invariant start == rows_before(outlines, which)
-    invariant every done in 0..which {
-      rows_before(outlines, done + 1) <= start and is_packed(rows, outlines, done, columns[done])
-    }
 
     outline = outlines[which]
     write_bends(columns[which], outline, edit rows[start..start + outline.width()])

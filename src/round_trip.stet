@@ -240,8 +240,6 @@ pub simd fn estimate_direction_drift(
   } by {
     (tilt, heading) =
       (trig.sine_and_cosine(angles.tilts[at]), trig.sine_and_cosine(angles.headings[at]))
-    prove identical(tilt, (scratch[0][at], scratch[1][at]))
-      and identical(heading, (scratch[2][at], scratch[3][at]))
     less_is_tolerable(squared_lean(lean.direction_at(directions, at), tilt, heading), worst_square)
   }
 
