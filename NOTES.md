@@ -35,3 +35,4 @@ SPEC.md doesn't settle these. Each has the answer that the program uses today.
 - C takes the short way to each move. If that would leave its travel, it unwinds by whole turns. At
   the start and at each unwinding it takes the winding that lasts longest, and of those the nearest.
 - If no winding of a move's C is in travel, the one nearest to the travel is reported.
+- A path file that grows or shrinks while it's being read is refused, as bad input.

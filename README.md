@@ -62,29 +62,59 @@ Positions have four decimal places. Converting them back gives the path to withi
 length and **0.0001 degrees**.
 
 ## How sure it is
-Proved:
-- Given some axis positions, the limit checks pass them only if all are within all five limits, and
-  pass them whenever they are. Otherwise the one for rejected setups finds the first that isn't.
-- Given the ends of what a slide uses, its room is the distance to the nearer limit.
-- Given each setup's verdict and rooms, one is chosen whenever any fits, and none that fits has more
-  room. Working out the verdict and the rooms is only tested, and so are the tie-breaks.
-- Given the table's angles for some moves, each that swings by more than the limit is found, and no
-  other. Picking the batches of moves that could have a swing is only tested.
-- Given an angle of C, just those windings of it that are within travel are counted as fitting.
-  Choosing among them along the path is only tested: that C is never left beyond its travel if
-  another winding is within it, and that it unwinds as seldom as possible.
+The rules are in [NOTES.md](NOTES.md). The claims of `study.run` are about the first five, and
+those of `Toolpath` and `read_piece` about the sixth.
 
-Checked on every run, which stops with a panic and recommends nothing if any of these fails:
-- Every position of the recommended setup goes through the proved limit check.
-- Each is converted back, and is within the tolerance. That's done by separate vector code, which
-  shares the conversion's sines and its stored copy of the path.
-- Winding C by whole turns hasn't changed the way that it faces at any of them.
+### Proved
+- **Lines.** However an unchanging file is cut into pieces and chunks, a piece has just the lines
+  that start in it, and each is read once. A line is only skipped if it has no words before its
+  comment. Each move keeps its place, its line number and the tool that was named last. Making out
+  what one line says is only tested, and so is cutting a pipe into pieces.
+- **Packing.** Each tip comes back just as it was read, and each angle as it was measured. Measuring
+  the angles is only tested, and checked by converting back.
+- **Sines.** A batch's sines are those of its angles, and whole turns make no difference to one.
+  That they're the true sines isn't proved, but a test compares every count of a turn with the
+  library.
+- **Winding.** Every move gets a C, which faces its heading unless the cutter is along the C axis. C
+  is within its travel at each move, up to the first that no winding can reach. That move rejects
+  the way of tilting, so later ones aren't wound. That C takes the short way, stays put when it can
+  and unwinds as seldom as possible is only tested.
+- **Angles.** Neither table angle is beyond its travel in a setup that's said to fit, or before the
+  move that a rejection names.
+- **Swings.** The list has each move that changes a table angle by more than the limit, once and in
+  order, with its line and its angles. It has no other move.
+- **Choosing.** Given the verdicts, one that fits is chosen whenever there is one, and none that
+  fits has more room. The tie-breaks are only tested.
 
-Only tested: reading the files, packing the path, the sines, the bounds that let the survey skip most
-moves, the vector code's positions, and the text of the report and the CSV. A rejected setup's move
-comes from the proved check, but finding the batch of 256 moves that it's in is only tested. The
-tests compare these with a plain version of the whole job in src/plain.tests, with cases that were
-worked by hand, and with a separate model of the table in test/model.py.
+### Checked on every run
+If one of these fails, the run panics and recommends nothing. It's proved that a run which finishes
+has passed them. That runs do finish is only tested.
+- The recommended setup has every move within all five limits, and its rooms are exact. No other
+  setup's positions are ever saved.
+- Each of its moves converts back to within the tolerance. The way back shares the conversion's
+  sines, and its turning of an A table's coordinates into a B table's.
+- A rejected setup's move really is beyond a limit, and no earlier move in its batch of 256 is.
+- Each room of every setup is one that some move really leaves, so no setup has more than it shows.
+- So one is recommended if any setup fits, and none that fits has more room, even if the survey has
+  skipped a move that it shouldn't have.
+- **In a small job,** every setup gets the whole check of its limits and rooms. So a rejected one's
+  move is the very first, and one that "fits" does. A job is small if its moves, times one less than
+  its setups, come to at most two million. To check any one setup of a larger job, name it with
+  `--spot` and `--tilt`.
+
+Each run also checks that the file's pieces meet at the ends of lines and cover all of it, since the
+prover can't follow reads on other cores. A file that changes size meanwhile is bad input.
+
+### Only tested
+- **In a larger job,** for the setups that aren't recommended: that no slide passes a limit before
+  the named move's batch, or at all in one that "fits", and that no move leaves less room than is
+  shown. Those rest on the survey's bounds. The tests press on them with batches that matter by one
+  count.
+- That the formulas are those of a real table, and that the slides are rounded to the nearest count.
+- Reading the job file and the options, and writing the report and the CSV's rows.
+
+The tests compare the program with a plain version of the whole job in src/plain.tests, with cases
+that were worked by hand, and with a separate model of the table in test/model.py.
 
 ## Speed
 slow/load.py times a finishing path of 20 million moves (a 1.1 GB file) at 256 spots. On four cores
@@ -101,9 +131,12 @@ more cost:
 
 | In src/ | Does |
 |-|-|
-| path_file, piece, layout | Read the file on all cores, a whole line at a time |
+| path_file, extent, piece, layout | Read the file on all cores, a whole line at a time |
 | lean, batch, packed, toolpath | Measure the table's angles, and pack the moves in batches of 256 |
 | winding, slides, convert | Turn a batch into axis positions |
+| swings, path_swings | Find the abrupt moves |
 | survey, slack | Judge every setup, looking closely only at the moves that could matter |
+| audit | Say what makes a verdict true, and check each against its positions |
 | choice, round_trip | Choose a setup, and check all of its positions |
 | report, positions, csv_rows | Write the report and the CSV |
+| transcript, proofs/ | Hold definitions and lemmas that only the proofs use |
