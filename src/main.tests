@@ -112,3 +112,10 @@ test "whatever fails, the positions are never half written" with scenarios {
     check_all_or_nothing("job path -o o.csv")
   })
 }
+
+test "a comment can't hide the moves after a lone carriage return" with scenarios {
+  with_tool(() => {
+    write_file("path", "tool face\n0 0 0 0 0 1\n# The far side.\r900 0 0 0 0 1\r")
+    expect run_command("job path") == refused("path:3: a line has to end with LF or CR LF, not CR")
+  })
+}
