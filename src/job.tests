@@ -1,4 +1,5 @@
 import vectors { vec3 }
+import ./samples { Ending }
 
 const sample = """
   # A small trunnion.
@@ -44,6 +45,18 @@ test "a B table, an endless C and a swing of one's own" {
 
 test "a file from Windows reads the same" {
   expect parse(concat(["\u{feff}", sample.replace("\n", "\r\n"), " # 90", [0xb0]])) == parse(sample)
+}
+
+test "however its lines end, a job is either read in full or refused" {
+  lines = ["# Extras.", "spot right 80 0 50 # new", "swing 5"]
+  endings = [each(Ending.all), each(Ending.all), each(Ending.all)]
+  ended = List.filled_by(3, n => "{lines[n]}{endings[n].text}")
+  found = parse("{sample}\n{ended.join("")}") catch _ {
+    expect endings.has(:cr)
+    return
+  }
+
+  expect found == parse("{sample}\n{lines.join("\n")}")
 }
 
 fn complaint(file: [u8]) -> Text {

@@ -4,7 +4,7 @@ import vectors { Vec3, vec3 }
 import ./generated
 import ./packed { batch_size }
 import ./plain
-import ./samples
+import ./samples { Ending }
 import ./words
 
 with Fs, Disk, FileInfo, FileControl = FakeDisk.new()
@@ -144,6 +144,21 @@ test "wherever the pieces are cut, the moves and the first mistake are the plain
   file = lines.join("\n")
   sizes = Sizes { piece: Int(piece_size) + 1, chunk: Int(chunk_size) + 1 }
   expect outcome(file, source, sizes) == plain_outcome(file)
+}
+
+fn tips_in(file: Str) -> List<(Vec3<F64>, F64)>? {
+  :moves(moves) = outcome(file, :in_place) else return none
+  moves.map(move => (move.tip, move.tool_length))
+}
+
+test "however its lines end, a path is either read in full or refused" (
+  lines: List<(Line, Ending)>,
+) {
+  start = "tool 1\n0 0 0 0 0 1\n"
+  usual = tips_in(start + lines.map(((line, _)) => "{line.text}\n").join(""))
+  found = tips_in(start + lines.map(((line, ending)) => "{line.text}{ending.text}").join(""))
+  expect usual is not none
+  expect found == usual or (found is none and lines.any(((_, ending)) => ending is :cr))
 }
 
 test "so are those of a long path" (seed: u32, source: Source) {

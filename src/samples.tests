@@ -8,6 +8,13 @@ import ./plain { Move }
 import ./slides { Unpacked }
 import ./toolpath { Joiner, Toolpath }
 
+pub table Ending | text: Str {
+  lf             | "\n"
+  cr_lf          | "\r\n"
+  cr_cr_lf       | "\r\r\n"
+  cr             | "\r"
+}
+
 // Takes whole units or degrees.
 pub fn span(low: Int, high: Int) -> Span {
   Span { low: i32(low * 10_000), high: i32(high * 10_000) }
