@@ -38,7 +38,14 @@ pub fn without_byte_order_mark(file: [u8]) -> [u8] { file.strip_prefix("\u{feff}
 
 // Returns the words before any comment. The comment may be in any encoding.
 pub fn split(line: [u8]) -> List<Str> {
-  text = line.cut('#').0.utf8() else fail BadLine { message: "this line isn't UTF-8 text" }
+  (before, comment) = line.cut('#')
+
+  // What follows a lone CR looks like another line, and would be skipped with the comment.
+  if comment is some(rest) and rest.trim_end().has('\r') {
+    fail BadLine { message: "a line has to end with LF or CR LF, not CR" }
+  }
+
+  text = before.utf8() else fail BadLine { message: "this line isn't UTF-8 text" }
   text.words().list()
 }
 
