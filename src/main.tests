@@ -1,4 +1,5 @@
 // These tests run the real main on a simulated machine.
+import sim
 import server/scenarios {
   CommandResult, check_all_or_nothing, read_file, run_command, start_command, write_file,
 }
@@ -117,5 +118,35 @@ test "a comment can't hide the moves after a lone carriage return" with scenario
   with_tool(() => {
     write_file("path", "tool face\n0 0 0 0 0 1\n# The far side.\r900 0 0 0 0 1\r")
     expect run_command("job path") == refused("path:3: a line has to end with LF or CR LF, not CR")
+  })
+}
+
+// Returns the result of a run during which the path is changed, or none if it ends before then.
+fn run_with_change(operation: Int, before: Str, after: Str) -> CommandResult? {
+  write_file("path", before)
+  (result, change) = sim.pause_at_file_operation(
+    operation,
+    1m,
+    () => run_command("job path"),
+    _ => write_file("path", after),
+  )
+
+  if change is none { none } else { result }
+}
+
+test "a path that's rewritten at the same size isn't mixed with the one before" with scenarios {
+  // Neither fits. The comment is longer than a chunk, so the two moves are read at different times.
+  (near, far, comment) = ("000 0 0 0 0 1\n", "900 0 0 0 0 1\n", "{"#".repeat(270_000)}\n")
+  with_tool(() => {
+    for operation in 1..100 {
+      result = run_with_change(
+        operation,
+        "tool face\n{near}{comment}{far}",
+        "tool face\n{far}{comment}{near}",
+      ) else return
+      expect result.exit_code != 0
+    }
+
+    panic("a run has fewer file operations than that")
   })
 }
