@@ -121,32 +121,49 @@ test "a comment can't hide the moves after a lone carriage return" with scenario
   })
 }
 
-// Returns the result of a run during which the path is changed, or none if it ends before then.
-fn run_with_change(operation: Int, before: Str, after: Str) -> CommandResult? {
-  write_file("path", before)
-  (result, change) = sim.pause_at_file_operation(
-    operation,
-    1m,
-    () => run_command("job path"),
-    _ => write_file("path", after),
-  )
+// Changes the path before each of a run's file operations in turn, and returns each run's result.
+fn runs_with_change(before: Str, after: Str) -> List<CommandResult> {
+  var results = List<CommandResult>()
+  loop {
+    write_file("path", before)
+    (result, change) = sim.pause_at_file_operation(
+      results.size + 1,
+      1m,
+      () => run_command("job path"),
+      _ => write_file("path", after),
+    )
 
-  if change is none { none } else { result }
+    if change is none { return results }
+    results.push(result)
+  }
 }
 
-test "a path that's rewritten at the same size isn't mixed with the one before" with scenarios {
-  // Neither fits. The comment is longer than a chunk, so the two moves are read at different times.
-  (near, far, comment) = ("000 0 0 0 0 1\n", "900 0 0 0 0 1\n", "{"#".repeat(270_000)}\n")
-  with_tool(() => {
-    for operation in 1..100 {
-      result = run_with_change(
-        operation,
-        "tool face\n{near}{comment}{far}",
-        "tool face\n{far}{comment}{near}",
-      ) else return
-      expect result.exit_code != 0
-    }
+// It's longer than a chunk, so the lines on either side of it are read at different times.
+const long_comment = "{"#".repeat(270_000)}\n"
 
-    panic("a run has fewer file operations than that")
+test "a path that's rewritten at the same size isn't mixed with the one before" with scenarios {
+  with_tool(() => {
+    results = runs_with_change(long_path(0, 900), long_path(900, 0))
+    expect results.size > 0 and results.all(result => result.exit_code != 0)
+  })
+}
+
+// Its first move decides the room on X, and its last the room on Y.
+fn long_path(x: Int, y: Int) -> Text {
+  "tool face\n{x.zero_pad(3)} 0 0 0 0 1\n{long_comment}0 {y.zero_pad(3)} 0 0 0 1\n"
+}
+
+test "whenever the path changes, it gets one version's answer or is refused" with scenarios {
+  versions: List<Text> = [long_path(10, 10), long_path(20, 20), long_path(30, 3000), ""]
+  (from, to) = (each(0..4), each(0..4))
+  with_tool(() => {
+    answers = [from, to].map(n => {
+      write_file("path", versions[n])
+      run_command("job path")
+    })
+
+    for result in runs_with_change(versions[from], versions[to]) {
+      expect answers.has(result) or (result.exit_code == 2 and result.stdout == "")
+    }
   })
 }
