@@ -35,6 +35,6 @@ SPEC.md doesn't settle these. Each has the answer that the program uses today.
 - C takes the short way to each move. If that would leave its travel, it unwinds by whole turns. At
   the start and at each unwinding it takes the winding that lasts longest, and of those the nearest.
 - If no winding of a move's C is in travel, the one nearest to the travel is reported.
-- A path file that grows or shrinks while it's being read is refused, as bad input.
+- A path file whose size or modification time changes while it's read is refused, as bad input.
 - Lines end with LF or CR LF. A lone CR counts as a blank, but a comment that goes on after one is
   refused, since it could hide other lines.

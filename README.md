@@ -103,7 +103,7 @@ has passed them. That runs do finish is only tested.
   `--spot` and `--tilt`.
 
 Each run also checks that the file's pieces meet at the ends of lines and cover all of it, since the
-prover can't follow reads on other cores. A file that changes size meanwhile is bad input.
+prover can't follow reads on other cores. A file whose size or time changes meanwhile is bad input.
 
 ### Only tested
 - **In a larger job,** for the setups that aren't recommended: that no slide passes a limit before

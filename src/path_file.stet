@@ -8,15 +8,21 @@ import ./toolpath { Joiner, Toolpath }
 // In bytes. A core takes a piece at a time, and reads it in chunks that stay in its cache.
 pub data Sizes { piece: Int = 1 << 22, chunk: Int = 1 << 18 } where piece > 0, chunk > 0
 
-pub fn read(take file: io.File, job: Job, sizes: Sizes = Sizes {}) -> Toolpath {
-  stat = file.stat()
+pub fn read(file: io.File, job: Job, sizes: Sizes = Sizes {}) -> Toolpath {
+  read_unchanged(file, file.stat(), job, sizes).finish(job.machine)
+}
+
+// Fails unless the file is still as `stat` found it. Otherwise what was read could be just the
+// start of a path, or parts of two.
+fn read_unchanged(file: io.File, stat: io.Stat, job: Job, sizes: Sizes) -> Joiner {
   joiner = if stat.kind is :file and stat.size > 0 {
     read_in_place(file, stat.size, job, sizes)
   } else {
-    read_in_order(file.into_reader(), job, sizes)
+    read_in_order(file.reader(), job, sizes)
   }
 
-  joiner.finish(job.machine)
+  if stat.kind is :file and file.stat() != stat { fail file.error(:busy) }
+  joiner
 }
 
 fn read_in_place(file: io.File, size: Int, job: Job, sizes: Sizes) -> Joiner {
@@ -34,8 +40,7 @@ fn read_in_place(file: io.File, size: Int, job: Job, sizes: Sizes) -> Joiner {
     },
   )
 
-  // A file that has grown since it was measured has more of the path.
-  if joined.bytes.to != size or file.size() != size { fail file.error(:busy) }
+  if joined.bytes.to != size { fail file.error(:busy) }
   joined
 }
 

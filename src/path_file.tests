@@ -188,8 +188,7 @@ test "nor is the start of one that's still being written" {
   // What was there at first ends with a whole line, or with one whose last number is cut off.
   Fs.files["path"] = copy "tool 1\n1 2 3 0 0 1\n900 2 3 1 0 15\n".bytes
   sheet = samples.job_with(samples.machine(:b), tools)
-  expect read_in_place(io.open("path"), each(19, 32), sheet, Sizes {}) fails io.Error {
-    reason: :busy,
-    ..,
-  }
+  file = io.open("path")
+  at_first = io.Stat { ..file.stat(), size: each(0, 19, 32) }
+  expect read_unchanged(file, at_first, sheet, Sizes {}) fails io.Error { reason: :busy, .. }
 }
