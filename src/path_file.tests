@@ -92,17 +92,18 @@ fn complaint(file: Str) -> Text {
 }
 
 test complaint {
-  ""                          => "0: there are no moves"
-  "tool 1\n# nothing"         => "0: there are no moves"
-  "0 0 0 0 0 1"               => "1: expected 'tool NAME' first"
-  "tool 3"                    => "1: the job file has no tool 3"
-  "tool 1\n0 0 0 0 0"         => "2: expected 'X Y Z I J K' or 'tool NAME'"
-  "tool 1\n0 0 0 0 0 1 900"   => "2: expected 'X Y Z I J K' or 'tool NAME'"
-  "tool 1\n0 0 1,5 0 0 1"     => "2: '1,5' isn't a number"
-  "tool 1\n0 0 0 0 0 inf"     => "2: 'inf' isn't a number"
-  "tool 1\n0 0 0 0 -0 0"      => "2: the direction is 0 0 0"
-  "tool 1\n10000.1 0 0 0 0 1" => "2: 10000.1 is beyond ±10000"
-  "tool 1\n10000 0 0 0 0 1"   => "none"
+  ""                              => "0: there are no moves"
+  "tool 1\n# nothing"             => "0: there are no moves"
+  "0 0 0 0 0 1"                   => "1: expected 'tool NAME' first"
+  "tool 3"                        => "1: the job file has no tool 3"
+  "tool 1\n0 0 0 0 0"             => "2: expected 'X Y Z I J K' or 'tool NAME'"
+  "tool 1\n0 0 0 0 0 1 900"       => "2: expected 'X Y Z I J K' or 'tool NAME'"
+  "tool 1\n0 0 1,5 0 0 1"         => "2: '1,5' isn't a number"
+  "tool 1\n0 0 0 0 0 inf"         => "2: 'inf' isn't a number"
+  "tool 1\n0 0 0 0 -0 0"          => "2: the direction is 0 0 0"
+  "tool 1\n0 0 0 7e-324 0 1e-323" => "2: the direction is too short to measure"
+  "tool 1\n10000.1 0 0 0 0 1"     => "2: 10000.1 is beyond ±10000"
+  "tool 1\n10000 0 0 0 0 1"       => "none"
 }
 
 table Line    | text: Str {
