@@ -87,6 +87,14 @@ test "a direction may have any length" {
     == :moves([Kept { tip: Vec3.zero(), tilt: 1_431_301, turn: 0, tool_length: 100.0, line: 2 }])
 }
 
+test "at every scale, a direction either gets its true angles or is refused" {
+  power = each(-330..=310)
+  match outcome("tool 1\n0 0 0 7e{power} -3e{power} 2e{power}", :in_place) {
+    :moves(moves) => expect moves.map(move => (move.tilt, move.turn)) == [(752856, -231986)]
+    :mistake(_) => expect not (-310 <= power <= 307)
+  }
+}
+
 fn complaint(file: Str) -> Text {
   if outcome(file, :in_place) is :mistake(message) { message } else { "none" }
 }
