@@ -49,7 +49,7 @@ millimeters or inches. Angles are in degrees. A coordinate or a tool's length ma
 | In the path file | Means |
 |-|-|
 | `tool NAME` | The tool for the moves that follow. It can be left out if the job has only one. |
-| `X Y Z I J K` | A move: the cutter's tip in the part's coordinates, and the direction from the tip toward the spindle, of any length. |
+| `X Y Z I J K` | A move: the cutter's tip in the part's coordinates, and the direction from the tip toward the spindle. That needn't be a unit vector, but one of its numbers has to reach 1e-310. |
 
 ## The machine
 The spindle points down, and X, Y and Z are the position of its nose. The table tilts about X (A) or

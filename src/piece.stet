@@ -204,8 +204,16 @@ fn read_without_allocating(line: [u8]) -> Row? {
   row_of(tip, vec3(numbers[3], numbers[4], numbers[5]))
 }
 
+// Below this a float keeps too few digits to say which way a direction points.
+const shortest_direction = 1e-310
+
 fn row_of(tip: Vec3<F64>, given: Vec3<F64>) -> Row {
-  if given.max_abs_component() == 0.0 { fail BadLine { message: "the direction is 0 0 0" } }
+  largest = given.max_abs_component()
+  if largest == 0.0 { fail BadLine { message: "the direction is 0 0 0" } }
+  if largest < shortest_direction {
+    fail BadLine { message: "the direction is too short to measure" }
+  }
+
   direction = lean.in_range(given)
   [tip.x, tip.y, tip.z, direction.x, direction.y, direction.z, 0.0, 0.0]
 }
