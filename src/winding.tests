@@ -48,6 +48,10 @@ test "rocking by half turns doesn't wind C up" {
   expect in_degrees([0, 180, 0, 180, 0, 180], 0, span(-360, 360)) == [0, 180, 0, 180, 0, 180]
 }
 
+test "half a turn goes the way that needs no unwinding later" {
+  expect in_degrees([0, 180, -170, -150], 0, span(-200, 200)) == [0, -180, -170, -150]
+}
+
 // Steps of 40 degrees make ties with the limits common, and exact half turns impossible.
 type Step = Int where -4 <= it <= 4
 type Reach = Int where 4 <= it <= 20
