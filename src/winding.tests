@@ -52,14 +52,15 @@ test "half a turn goes the way that needs no unwinding later" {
   expect in_degrees([0, 180, -170, -150], 0, span(-200, 200)) == [0, -180, -170, -150]
 }
 
-// Steps of 40 degrees make ties with the limits common, and exact half turns impossible.
 type Step = Int where -4 <= it <= 4
 type Reach = Int where 4 <= it <= 20
 type Steps = List<Step> where 1 <= it.size <= 40
 
 test "C unwinds no more often than it has to" (steps: Steps, below: Reach, above: Reach) {
-  headings = steps.map(step => step * 40)
-  (low, high) = (-below * 40, above * 40)
+  // Coarse steps make ties with the limits common, and those of 45 degrees make half turns too.
+  size = each(40, 45)
+  headings = steps.map(step => step * size)
+  (low, high) = (-below * size, above * size)
   turns = in_degrees(headings, 0, span(low, high))
   expect turns.all(turn => low <= turn <= high)
 
