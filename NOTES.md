@@ -34,6 +34,7 @@ SPEC.md doesn't settle these. Each has the answer that the program uses today.
   C in travel, and its "negative" setup is half a turn from there. No other C is tried for those moves.
 - C takes the short way to each move. If that would leave its travel, it unwinds by whole turns. At
   the start and at each unwinding it takes the winding that lasts longest, and of those the nearest.
+  Exactly half a turn is as short either way, so it also goes the way that lasts longest.
 - If no winding of a move's C is in travel, the one nearest to the travel is reported.
 - A path file whose size or modification time changes while it's read is refused, as bad input.
 - Lines end with LF or CR LF. A lone CR counts as a blank, but a comment that goes on after one is

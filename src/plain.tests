@@ -81,11 +81,18 @@ fn short_way(angle: Int) -> Int {
 
 // Returns C for each move.
 pub fn wind(headings: [i32], offset: i32, travel: Span?) -> List<Int> {
+  choices = travel.map(span => windings(headings, offset, span))
   var turns = List<Int>(), turn = short_way(Int(headings[0]) + offset)
   for at, heading in headings {
     if at > 0 { turn += short_way(Int(heading) - headings[at - 1]) }
-    if travel is some(span) and (at == 0 or not span.has(turn)) {
-      turn = longest_lasting(turn, headings[at..], span)
+    if travel is some(span) and choices is some(all) {
+      // The best needs no unwinding now, then lasts longest, and then is nearest.
+      best = all[at].min_by(((to, lasts)) => {
+        (at > 0 and (to - turns[at - 1]).abs() > half_turn, -lasts, (to - turn).abs())
+      })
+
+      middle = (Int(span.low) + span.high) / 2
+      turn = best?.0 else (middle + short_way(turn - middle))
     }
 
     turns.push(turn)
@@ -94,19 +101,19 @@ pub fn wind(headings: [i32], offset: i32, travel: Span?) -> List<Int> {
   turns
 }
 
-fn longest_lasting(start: Int, headings: [i32], travel: Span) -> Int {
-  middle = (Int(travel.low) + travel.high) / 2
-  var best = middle + short_way(start - middle)
-  var fewest = Int.min_value(), most = Int.max_value(), turn = start
-  for at, heading in headings {
-    if at > 0 { turn += short_way(Int(heading) - headings[at - 1]) }
-    fewest = max(fewest, -(turn - travel.low).floor_div(full_turn))
-    most = min(most, (travel.high - turn).floor_div(full_turn))
-    if fewest > most { break }
-    best = start + Int(0).clamp(fewest, most) * full_turn
+// Returns each move's every C that's in travel, with how many more moves can follow it before C has
+// to unwind.
+fn windings(headings: [i32], offset: i32, travel: Span) -> List<List<(Int, Int)>> {
+  var all = List.filled(headings.size + 1, List<(Int, Int)>())
+  for at, heading in reverse headings {
+    lowest = travel.low + (Int(heading) + offset - travel.low).floor_mod(full_turn)
+    for turn in lowest..=Int(travel.high) by full_turn {
+      onward = all[at + 1].filter(((to, _)) => (to - turn).abs() <= half_turn)
+      all[at].push((turn, onward.map(((_, lasts)) => lasts + 1).max() else 0))
+    }
   }
 
-  best
+  all
 }
 
 pub fn poses(moves: [Move], machine: Machine, setup: Setup) -> List<Pose> {

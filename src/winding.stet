@@ -90,103 +90,165 @@ pub fn shifts(path: Toolpath, offset: i32, travel: Span?) -> Runs<Int> {
   claim if travel is some(span) { is_wound_within(path, result, span) }
 
   first = path.batches[0].course
-  var found = Runs.of(within_half_turn(first + offset) - first)
+  base = within_half_turn(first + offset) - first
+  var found = Runs.of(base)
   span = travel else return found
 
-  proof toolpath.has_moves(path, 0)
-  var leg = Leg.new(0, first, found.first, span), turns = [i32(0); batch_size]
-  if leg.fewest > leg.most {
-    leg.give_up(first, edit found)
-    return found
+  var (legs, stuck_at) = legs_of(path, base, span)
+  look_ahead(edit legs)
+
+  var turns = 0
+  for n, leg in legs {
+    invariant all_face(found, offset) and are_within(path, found, span, end_of(legs[..n]))
+
+    turns = turns.clamp(leg.fewest, leg.most)
+    found.set_from(leg.start, base + turns * full_turn)
   }
 
-  for n, batch in path.batches {
-    spec done = if n == 0 { 0 } else { path.batches[n - 1].start + path.batches[n - 1].size }
+  if stuck_at is some(course) {
+    turn = nearest_winding(course + base + turns * full_turn, span)
+    found.set_from(legs.last()?.end else 0, turn - course)
+  }
 
-    invariant leg.travel == span and faces_alike(leg.shift, offset) and all_face(found, offset)
-    invariant leg.lasts(path, done) and are_within(path, found, span, leg.start)
+  found
+}
+
+// Returns the winding of an angle that's nearest to the middle of the travel.
+fn nearest_winding(angle: Int, travel: Span) -> Int {
+  claim faces_alike(result, angle)
+
+  middle = (Int(travel.low) + travel.high) / 2
+  middle + within_half_turn(angle - middle)
+}
+
+// The moves in `start..end`, between which C has no choice to make. They're all in travel with any
+// number of whole turns from `fewest` to `most`. If the step to the first is exactly half a turn,
+// going the other way is just as short, and adds `other_way` turns. Otherwise that's 0, and C
+// unwinds.
+data Leg { start: Int, end: Int, fewest: Int, most: Int, other_way: Int = 0 }
+
+spec fn end_of(legs: [Leg]) -> Int {
+  if legs.size == 0 { 0 } else { legs[legs.size - 1].end }
+}
+
+// Says that the leg has some windings, and that all of them have its moves in travel.
+spec fn Leg.lasts(self, path: Toolpath, base: Int, travel: Span) -> Bool {
+  0 <= @start <= @end and @fewest <= @most and every move in @start..@end {
+    path.course(move) + base + @fewest * full_turn >= travel.low
+      and path.course(move) + base + @most * full_turn <= travel.high
+  }
+}
+
+// Says that some legs last from the path's start, with no gap.
+spec fn all_last(legs: [Leg], path: Toolpath, base: Int, travel: Span) -> Bool {
+  every n, leg in legs {
+    leg.start == (if n == 0 { 0 } else { legs[n - 1].end }) and leg.lasts(path, base, travel)
+  }
+}
+
+// Splits the path into legs, with `base` added to each course. If it comes to a move that no
+// winding reaches, it stops and returns that move's course too.
+fn legs_of(path: Toolpath, base: Int, travel: Span) -> (List<Leg>, Int?) {
+  claim all_last(result.0, path, base, travel)
+  claim if result.1 is some(course) {
+    course == path.course(end_of(result.0)) and not can_face(travel, course + base)
+  } else {
+    end_of(result.0) == path.size
+  }
+
+  proof toolpath.has_moves(path, 0)
+  var legs = List<Leg>(), before = path.batches[0].course, turns = [i32(0); batch_size]
+  var leg = Leg.new(0, before + base, travel) else return (legs, before)
+  for n, batch in path.batches {
+    invariant all_last(legs, path, base, travel) and leg.start == end_of(legs)
+    invariant leg.lasts(path, base, travel) and leg.end == path.moves_before(n)
 
     proof toolpath.has_moves(path, n)
     outline = batch.outline(:turn)
-    if leg.covers(batch.course + outline.floor()) and leg.covers(batch.course + outline.ceiling()) {
+    if max((batch.course - before).abs(), outline.max_step()) < half_turn
+        and leg.covers(batch.course + base + outline.floor(), travel)
+        and leg.covers(batch.course + base + outline.ceiling(), travel) {
+      (leg.end, before) = (batch.end(), batch.last_course())
       continue
     }
 
     batch.unpack(:turn, edit turns)
     for at in 0..batch.size {
-      invariant leg.travel == span and faces_alike(leg.shift, offset) and all_face(found, offset)
-      invariant leg.lasts(path, batch.start + at) and are_within(path, found, span, leg.start)
+      invariant all_last(legs, path, base, travel) and leg.start == end_of(legs)
+      invariant leg.lasts(path, base, travel) and leg.end == batch.start + at
 
       course = batch.course + turns[at]
       prove course == path.course(batch.start + at)
-      if leg.covers(course) or leg.extend(course) { continue }
-
-      found.set_from(leg.start, leg.best_shift())
-      leg = Leg.new(batch.start + at, course, leg.best_shift(), span)
-      if leg.fewest > leg.most {
-        leg.give_up(course, edit found)
-        prove not can_face(span, path.course(leg.start) + found.value(leg.start))
-        return found
+      is_half_turn = (course - before).abs() == half_turn
+      if is_half_turn or not leg.covers(course + base, travel) {
+        var next = Leg.new(leg.end, course + base, travel) else return (legs + [leg], course)
+        if is_half_turn { next.follow_half_turn(leg, (before - course).sign()) }
+        if is_half_turn or not leg.narrow(next.fewest, next.most) {
+          legs.push(replace(edit leg, next))
+        }
       }
+
+      (leg.end, before) = (leg.end + 1, course)
     }
   }
 
-  found.set_from(leg.start, leg.best_shift())
-  found
+  (legs + [leg], none)
 }
 
-// Some moves that C follows without unwinding. They're all in travel with any number of whole turns
-// from `fewest` to `most`, on top of the `shift` that the leg before had.
-data Leg { start: Int, shift: Int, fewest: Int, most: Int, travel: Span }
+// Leaves each leg only the windings from which C can take the half turns after it.
+fn look_ahead(edit legs: [Leg]) {
+  claim every n, leg in legs { leg.is_part_of((old legs)[n]) }
 
-// Says that the leg has some windings, and that all of them have its moves before `end` in travel.
-spec fn Leg.lasts(self, path: Toolpath, end: Int) -> Bool {
-  0 <= @start <= end and @fewest <= @most and every move in @start..end { @has(path.course(move)) }
+  for n in reverse 1..legs.size {
+    invariant every m, leg in legs { leg.is_part_of((old legs)[m]) }
+
+    Leg { fewest, most, other_way, .. } = legs[n]
+    if other_way == 0 { continue }
+    if not legs[n - 1].narrow(fewest - max(other_way, 0), most - min(other_way, 0)) {
+      panic("a leg only has windings that the one before it leads to")
+    }
+  }
 }
 
-spec fn Leg.has(self, course: Int) -> Bool {
-  course + @shift + @fewest * full_turn >= @travel.low
-    and course + @shift + @most * full_turn <= @travel.high
+// Returns a leg that can start at this angle, and has no moves yet.
+fn Leg.new(start: Int, angle: Int, travel: Span) -> Leg? {
+  claim (result is not none) == can_face(travel, angle)
+  claim if result is some(leg) {
+    leg.start == start
+      and leg.end == start
+      and leg.fewest <= leg.most
+      and angle + leg.fewest * full_turn >= travel.low
+      and angle + leg.most * full_turn <= travel.high
+  }
+
+  (fewest, most) = turns_that_fit(angle, travel)
+  if fewest <= most { Leg { start, end: start, fewest, most } } else { none }
 }
 
-fn Leg.new(start: Int, course: Int, shift: Int, travel: Span) -> Leg {
-  claim (result.fewest <= result.most) == can_face(travel, course + shift)
-  claim result.has(course) and (result.start, result.shift, result.travel) == (start, shift, travel)
-
-  (fewest, most) = turns_that_fit(course + shift, travel)
-  Leg { start, shift, fewest, most, travel }
+// Says whether all of the leg's windings have this angle in travel.
+fn Leg.covers(self, angle: Int, travel: Span) -> Bool {
+  angle + @fewest * full_turn >= travel.low and angle + @most * full_turn <= travel.high
 }
 
-// Says whether the leg has any windings, and all of them have this course in travel.
-fn Leg.covers(self, course: Int) -> Bool {
-  @fewest <= @most
-    and course + @shift + @fewest * full_turn >= @travel.low
-    and course + @shift + @most * full_turn <= @travel.high
+// Says that it has the same moves as another leg, and some of its windings.
+spec fn Leg.is_part_of(self, whole: Leg) -> Bool {
+  @start == whole.start
+    and @end == whole.end
+    and whole.fewest <= @fewest
+    and @most <= whole.most
+    and (whole.fewest <= whole.most) == (@fewest <= @most)
 }
 
-// Keeps only the windings that can go on to this course. If there are none, it returns false.
-fn Leg.extend(edit self, course: Int) -> Bool {
-  (needed, allowed) = turns_that_fit(course + @shift, @travel)
-  if max(@fewest, needed) > min(@most, allowed) { return false }
-  (@fewest, @most) = (max(@fewest, needed), min(@most, allowed))
+// Keeps only these windings. If that would leave none, it keeps them all and returns false.
+fn Leg.narrow(edit self, fewest: Int, most: Int) -> Bool {
+  if max(@fewest, fewest) > min(@most, most) { return false }
+  (@fewest, @most) = (max(@fewest, fewest), min(@most, most))
   true
 }
 
-fn Leg.best_shift(self) -> Int {
-  claim faces_alike(result, @shift)
-  claim @shift + @fewest * full_turn <= result <= @shift + @most * full_turn
-
-  @shift + Int(0).clamp(@fewest, @most) * full_turn
-}
-
-// Puts the leg's first move, which no winding reaches, as near to the travel as it gets.
-fn Leg.give_up(self, course: Int, edit found: Runs<Int>) {
-  claim every move: Int {
-    if move >= @start { faces_alike(found.value(move), @shift) }
+// Keeps only the windings that half a turn either way leads to, unless C has to unwind.
+fn Leg.follow_half_turn(edit self, before: Leg, other_way: Int) {
+  if @narrow(before.fewest + min(other_way, 0), before.most + max(other_way, 0)) {
+    @other_way = other_way
   }
-
-  claim every move in 0..@start { found.value(move) == (old found).value(move) }
-
-  middle = (Int(@travel.low) + @travel.high) / 2
-  found.set_from(@start, middle + within_half_turn(course + @shift - middle) - course)
 }
