@@ -57,6 +57,15 @@ test "when nothing fits, each setup names its first offending move" with scenari
   })
 }
 
+test "upright moves aren't blamed for a later one that C can't reach" with scenarios {
+  with_tool(() => {
+    write_file("job", narrow_job)
+    write_file("path", "0 0 0 0 0 1\n30 0 0 0 0 1\n0 0 0 -1 1 0\n")
+    expect run_command("job path --tilt positive").stdout.lines()[3]
+      == "here  positive  100.0000  70.0000  10.0000  rejected at move 3 (line 3): C 135.0000 is above 90.0000"
+  })
+}
+
 test "bad input is named by its file and line, and nothing is recommended" with scenarios {
   with_tool(() => {
     write_file("cut", "tool face\n0 0 0 0 0 1\n0 0 0 0")
