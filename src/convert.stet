@@ -52,7 +52,7 @@ pub spec fn Converter.is_pose(self, placement: Placement, move: Int, pose: Pose)
 }
 
 // Every move's C faces its heading, or half a turn from it for negative tilt. If it's the first to
-// be beyond C's travel, so is every winding of it.
+// be beyond C's travel, the move really needs that heading, and no winding of it is in travel.
 pub proof fn winds_well(converter: Converter, way: Way, move: Int) {
   require 0 <= move < converter.path.size
 
@@ -62,7 +62,10 @@ pub proof fn winds_well(converter: Converter, way: Way, move: Int) {
   claim if converter.machine.travel.turn is some(span)
       and every earlier in 0..move { span.low <= converter.turn(way, earlier) <= span.high } {
     every turns: Int {
-      if span.low <= turn + turns * full_turn <= span.high { span.low <= turn <= span.high }
+      if lean.is_heading_free(converter.path.tilt(move))
+          or span.low <= turn + turns * full_turn <= span.high {
+        span.low <= turn <= span.high
+      }
     }
   }
 }

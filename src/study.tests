@@ -44,6 +44,30 @@ test "every answer is the plain version's" (seed: u32) {
   expect_plain_answers(sheet, generated.any_path(edit rng, 600))
 }
 
+// Returns a job whose C can't face every way, and a path that starts upright.
+fn any_upright_start(edit rng: random.Rng) -> (Job, Text) {
+  var sheet = generated.any_job(edit rng, 2), file = "tool 0\n"
+  low = rng.below(800) - 400
+  sheet.machine.travel.turn = samples.span(low, low + rng.below(300))
+  for _ in 0..[1, 255, 256, 257, 600][rng.below(5)] {
+    file.add("{rng.below(120) - 60} {rng.below(80) - 40} 10 0 0 1\n")
+  }
+
+  if rng.below(3) > 0 { file.add(generated.any_path(edit rng, 50)) }
+  (sheet, file)
+}
+
+test "no rejection blames C at a move where any C would do" (seed: u32) {
+  var rng = random.new(seed)
+  (sheet, file) = any_upright_start(edit rng)
+  converter = Converter.new(sheet.machine, samples.parse(file, sheet))
+  for verdict in run(sheet, converter, all_setups(sheet)).verdicts {
+    if verdict.offence?.pose is some(pose) and pose.tilt % 1_800_000 == 0 {
+      expect sheet.machine.travel.turn?.has(pose.turn) == true
+    }
+  }
+}
+
 const bracket_job: [u8] = embed "../example/bracket.job"
 const bracket_path: [u8] = embed "../example/bracket.path"
 
