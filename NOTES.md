@@ -31,7 +31,8 @@ SPEC.md doesn't settle these. Each has the answer that the program uses today.
   swings. After that the spot that's listed first wins, and positive tilt before negative.
 - While the cutter is along the C axis, any C would do, so C stays where it was. A path that begins
   that way starts at the C of its first tilted move. One that never tilts runs at C 0, or the nearest
-  C in travel, and its "negative" setup is half a turn from there. No other C is tried for those moves.
+  C in travel, and its "negative" setup is half a turn from there. If C can't reach where it would
+  start, those first moves wait at the nearer end of its travel.
 - C takes the short way to each move. If that would leave its travel, it unwinds by whole turns. At
   the start and at each unwinding it takes the winding that lasts longest, and of those the nearest.
   Exactly half a turn is as short either way, so it also goes the way that lasts longest.

@@ -42,7 +42,7 @@ pub spec fn comes_back(converter: Converter, setup: Setup, move: Int) -> Bool {
 
   (batch, placement) =
     (converter.path.batches[converter.path.batch_of(move)], converter.placement(setup))
-  frame = slides.frame_of(batch, converter.path.lane_of(move))
+  frame = converter.frame(setup.way, move)
   not round_trip.misses_by(placement, frame, converter.slides(placement, move), 0.0001)
     and batch.comes_back(converter.path.lane_of(move))
 }

@@ -80,6 +80,12 @@ pub type Batch {
   claim 0 <= @free_moves < @size or @free_moves == batch_size
   claim every at in 0..@free_moves { is_heading_free(@tilt(at)) and @turn(at) == 0 }
 
+  // It stays put if any would.
+  claim @free_moves == batch_size or not is_heading_free(@tilt(@free_moves))
+  claim every at in 1..batch_size {
+    if is_heading_free(@tilt(at)) { @turn(at) == @turn(at - 1) }
+  }
+
   // The angles that fill out a short batch are its last move's.
   claim @tilt(batch_size - 1) == @tilt(@size - 1) and @turn(batch_size - 1) == @turn(@size - 1)
 
@@ -309,6 +315,7 @@ pub fn Batch.set_tool(edit self, length: F64) {
 // Puts the batch after some moves that left C at `course`, and facing `heading`.
 pub fn Batch.follow_on(edit self, course: Int, heading: Count) {
   claim if faces_alike(course, heading) { faces_alike(@course, @first_heading) }
+  claim if @free_moves > 0 { @course == course }
   claim @start == old @start and @first_line == old @first_line and @has_rows_of(old self)
   claim identical(@tool_lengths, old @tool_lengths)
 

@@ -6,11 +6,10 @@ import ./axes { Pose, Poses, Turn, faces_alike, full_turn }
 import ./job { Machine, Spot }
 import ./lean { Way }
 import ./packed { Column, batch_size }
-import ./runs { Runs }
-import ./slides { Placement, Unpacked }
+import ./slides { Frame, Placement, Unpacked }
 import ./swings
 import ./toolpath { Toolpath, batches_per_part }
-import ./winding
+import ./winding { Winding }
 
 // One spot and one way of tilting, for the whole path.
 pub data Setup { spot: Spot, way: Way }
@@ -19,30 +18,39 @@ pub data Setup { spot: Spot, way: Way }
 pub type Converter {
   pub readonly machine: Machine,
   pub readonly path: Toolpath,
-  shifts: List<Runs<Int>>,
+  pub readonly windings: List<Winding>,
 }
-  claim @shifts.size == 2
-  claim every way: Way { winding.all_face(@shifts[Int(way)], way.turn_offset) }
+  claim @windings.size == 2
+  claim every way: Way {
+    Winding { shifts, parking } = @windings[Int(way)]
+    winding.all_face(shifts, way.turn_offset, parking)
+      and every move in 0..parking.moves { lean.is_heading_free(@path.tilt(move)) }
+  }
   claim every way: Way {
     if @machine.travel.turn is some(span) {
-      winding.is_wound_within(@path, @shifts[Int(way)], span)
+      winding.is_wound_within(@path, @windings[Int(way)].shifts, span)
     }
   }
 
 pub fn Converter.new(machine: Machine, take path: Toolpath) -> Converter {
-  shifts = parallel.map(Way.all, way => winding.shifts(path, way.turn_offset, machine.travel.turn))
-  Converter { machine, path, shifts }
+  windings = parallel.map(Way.all, way => Winding.new(path, way.turn_offset, machine.travel.turn))
+  Converter { machine, path, windings }
+}
+
+pub spec fn Converter.frame(self, way: Way, move: Int) -> Frame {
+  aside = @windings[Int(way)].parking.aside_at(move)
+  slides.frame_of(@path.batches[@path.batch_of(move)], @path.lane_of(move), aside)
 }
 
 // Claims about the whole path are in terms of these three, which give the positions at any move.
 pub spec fn Converter.slides(self, placement: Placement, move: Int) -> [i32; 3] {
-  slides.frame_of(@path.batches[@path.batch_of(move)], @path.lane_of(move)).slides(placement)
+  @frame(placement.way, move).slides(placement)
 }
 
 pub spec fn Converter.tilt(self, way: Way, move: Int) -> Int { way.sign * @path.tilt(move) }
 
 pub spec fn Converter.turn(self, way: Way, move: Int) -> Int {
-  @path.course(move) + @shifts[Int(way)].value(move)
+  @path.course(move) + @windings[Int(way)].shifts.value(move)
 }
 
 pub spec fn Converter.is_pose(self, placement: Placement, move: Int, pose: Pose) -> Bool {
@@ -88,14 +96,19 @@ pub fn Converter.convert(
     @is_pose(placement, move, poses.at(move - start))
   }
 
-  claim every at in 0..batch_size {
-    identical(unpacked.frames.at(at), slides.frame_of(@path.batches[n], at))
+  claim every move in start..start + @path.batches[n].size {
+    identical(unpacked.frames.at(move - start), @frame(placement.way, move))
   }
 
   proof toolpath.has_moves(@path, n)
-  unpacked.load(@path.batches[n])
-  unpacked.place(placement, edit poses)
+  (batch, parking) = (@path.batches[n], @windings[Int(placement.way)].parking)
+  unpacked.load(batch)
   @set_angles(n, placement.way, unpacked.tilts, unpacked.turns, edit poses)
+
+  // The copies that fill out a short batch are parked if its last move is.
+  parked = if parking.moves >= batch.end() { batch_size } else { parking.moves - batch.start }
+  unpacked.park(batch, parked, parking.aside)
+  unpacked.place(placement, edit poses)
 }
 
 spec fn Converter.has_angles(self, n: Int, way: Way, poses: Poses) -> Bool {
@@ -124,7 +137,7 @@ simd fn Converter.set_angles(
   claim poses.x == old poses.x and poses.y == old poses.y and poses.z == old poses.z
 
   proof toolpath.has_moves(@path, n)
-  (batch, shifts) = (@path.batches[n], @shifts[Int(way)])
+  (batch, shifts) = (@path.batches[n], @windings[Int(way)].shifts)
   first = Turn(batch.course + shifts.at(batch.start))
   for at in 0..batch_size { poses.tilt[at] = way.sign * tilts[at] }
   for at in 0..batch_size { poses.turn[at] = first + turns[at] }
@@ -171,7 +184,7 @@ fn Converter.do_angles_fit(self, n: Int, way: Way) -> Bool {
   claim result == @are_angles_within(n, way)
 
   proof toolpath.has_moves(@path, n)
-  (batch, travel, shifts) = (@path.batches[n], @machine.travel, @shifts[Int(way)])
+  (batch, travel, shifts) = (@path.batches[n], @machine.travel, @windings[Int(way)].shifts)
   (tilt, turn) = (batch.outline(:tilt), batch.outline(:turn))
   base = batch.course + shifts.at(batch.start)
   if shifts.is_steady(batch.start, batch.end())

@@ -66,6 +66,15 @@ test "upright moves aren't blamed for a later one that C can't reach" with scena
   })
 }
 
+test "a path that never tilts is turned as far toward half a turn as C goes" with scenarios {
+  with_tool(() => {
+    write_file("job", narrow_job.replace("C -90 90", "C -10 90"))
+    write_file("path", "30 0 0 0 0 1\n")
+    expect run_command("job path --tilt negative -o o.csv").exit_code == 0
+    expect read_file("o.csv") == "move,line,X,Y,Z,B,C\n1,1,0.0000,-30.0000,10.0000,0.0000,90.0000\n"
+  })
+}
+
 test "bad input is named by its file and line, and nothing is recommended" with scenarios {
   with_tool(() => {
     write_file("cut", "tool face\n0 0 0 0 0 1\n0 0 0 0")

@@ -96,7 +96,7 @@ fn Converter.angles_before(self, n: Int, way: Way) -> (i32, Int) {
 
   proof toolpath.has_moves(@path, n)
   proof toolpath.has_moves(@path, max(n - 1, 0))
-  (batch, shifts) = (@path.batches[max(n - 1, 0)], @shifts[Int(way)])
+  (batch, shifts) = (@path.batches[max(n - 1, 0)], @windings[Int(way)].shifts)
   if n == 0 {
     return (way.sign * batch.outline(:tilt).first, batch.course + shifts.at(0))
   }
@@ -114,7 +114,7 @@ fn Converter.is_smooth(self, n: Int, way: Way, max_swing: Int) -> Bool {
   }
 
   proof toolpath.has_moves(@path, n)
-  (batch, shifts) = (@path.batches[n], @shifts[Int(way)])
+  (batch, shifts) = (@path.batches[n], @windings[Int(way)].shifts)
   (tilt, turn) = (batch.outline(:tilt), batch.outline(:turn))
   (tilt_before, turn_before) = @angles_before(n, way)
   (Int(way.sign) * tilt.first - tilt_before).abs() <= max_swing

@@ -117,8 +117,17 @@ fn windings(headings: [i32], offset: i32, travel: Span) -> List<List<(Int, Int)>
 }
 
 pub fn poses(moves: [Move], machine: Machine, setup: Setup) -> List<Pose> {
-  angles = leans(moves, machine)
-  turns = wind(angles.map(angle => angle.1), setup.way.turn_offset, machine.travel.turn)
+  var angles = leans(moves, machine)
+  var turns = wind(angles.map(angle => angle.1), setup.way.turn_offset, machine.travel.turn)
+
+  // Until the cutter tilts, C goes no further than its travel.
+  for at, edit angle in angles {
+    span = machine.travel.turn else break
+    if 0 < angle.0 < half_turn { break }
+    turns[at] = turns[at].clamp(span.low, span.high)
+    angle.1 = i32(short_way(turns[at] - setup.way.turn_offset))
+  }
+
   List.filled_by(moves.size, at => {
     (tilt, heading) = angles[at]
     counts = nose(moves[at], tilt, heading, machine, setup).scale(10_000.0)

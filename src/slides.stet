@@ -10,6 +10,7 @@ import ./job { Machine, Spot, TiltAxis }
 import ./lean { Way }
 import ./packed { Column, batch_size }
 import ./trig
+import ./winding { Aside }
 
 // What's the same about some moves in every setup, in a B table's coordinates.
 pub type Frames<n> {
@@ -35,14 +36,15 @@ pub inline fn Frames.at<n>(self, at: Int) -> Frame {
   }
 }
 
-pub spec fn frame_of(batch: Batch, at: InBatch) -> Frame {
+// `aside` is how far C is parked from the move's heading.
+pub spec fn frame_of(batch: Batch, at: InBatch, aside: Aside) -> Frame {
   opaque
 
   Frame {
     tip: vec3(batch.tip(0, at), batch.tip(1, at), batch.tip(2, at)),
     tool_length: batch.tool_lengths.value(at),
     tilt: trig.sine_and_cosine(batch.tilt(at)),
-    heading: trig.sine_and_cosine(batch.turn(at) + batch.first_heading),
+    heading: trig.sine_and_cosine(batch.turn(at) + aside + batch.first_heading),
   }
 }
 
@@ -89,7 +91,7 @@ pub type Unpacked {
 pub fn Unpacked.new() -> Unpacked { Unpacked {} }
 
 pub simd fn Unpacked.load(edit self, batch: Batch) {
-  claim every at in 0..batch_size { identical(@frames.at(at), frame_of(batch, at)) }
+  claim every at in 0..batch_size { identical(@frames.at(at), frame_of(batch, at, 0)) }
   claim every at in 0..batch_size {
     @tilts[at] == batch.tilt(at) and @turns[at] == batch.turn(at)
   }
@@ -105,6 +107,29 @@ pub simd fn Unpacked.load(edit self, batch: Batch) {
     edit @frames.heading_sine,
     edit @frames.heading_cosine,
   )
+}
+
+// Parks C for the first `count` moves of the batch that was just loaded.
+pub fn Unpacked.park(edit self, batch: Batch, count: Int, aside: Aside) {
+  require count <= batch_size
+  proved require every at in 0..batch_size {
+    identical(@frames.at(at), frame_of(batch, at, 0)) and @turns[at] == batch.turn(at)
+  }
+
+  claim every at in 0..batch_size {
+    identical(@frames.at(at), frame_of(batch, at, if at < count { aside } else { 0 }))
+  }
+
+  for at in 0..count {
+    invariant every n in 0..at { identical(@frames.at(n), frame_of(batch, n, aside)) }
+    invariant every n in at..batch_size {
+      identical(@frames.at(n), frame_of(batch, n, 0)) and @turns[n] == batch.turn(n)
+    }
+
+    @turns[at] += aside
+    (@frames.heading_sine[at], @frames.heading_cosine[at]) =
+      trig.sine_and_cosine(@turns[at] + batch.first_heading)
+  }
 }
 
 // What's the same about a setup in every move, in a B table's coordinates.

@@ -68,6 +68,12 @@ test "no rejection blames C at a move where any C would do" (seed: u32) {
   }
 }
 
+test "and every answer for such a path is the plain version's" (seed: u32) {
+  var rng = random.new(seed)
+  (sheet, file) = any_upright_start(edit rng)
+  expect_plain_answers(sheet, file)
+}
+
 const bracket_job: [u8] = embed "../example/bracket.job"
 const bracket_path: [u8] = embed "../example/bracket.path"
 

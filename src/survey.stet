@@ -14,10 +14,12 @@ import ./batch { Batch }
 import ./convert { Converter, Setup }
 import ./extremes
 import ./job { Machine }
+import ./lean { Way }
 import ./packed { batch_size }
 import ./slack { Slack }
 import ./slides { Frames, Placement, Unpacked }
 import ./trig
+import ./winding { Parking }
 
 // The first move that's beyond a limit, by its index in the path.
 pub data Offence { at: Int, line: Int, pose: Pose }
@@ -58,16 +60,41 @@ pub fn judge(converter: Converter, setups: [Setup]) -> List<Verdict> {
   }
 
   bad_angles = converter.first_bad_angles()
-  tallies = sweep_all(converter, setups, bad_angles)
+  var tallies = sweep_all(converter, converter.path.batches, setups, bad_angles)
+
+  // A way that parks C doesn't share the other's headings, so it takes a sweep of its own.
+  for way in Way.all {
+    parking = converter.windings[Int(way)].parking
+    if parking.moves == 0 { continue }
+
+    own = sweep_all(converter, parked(copy converter.path.batches, parking), setups, bad_angles)
+    for at, setup in setups {
+      if setup.way == way { tallies[at] = own[at] }
+    }
+  }
+
   parallel.filled_by(
     setups.size,
     at => audit.verdict_of(converter, setups[at], tallies[at], bad_angles[Int(setups[at].way)]),
   )
 }
 
+fn parked(take batches: List<Batch>, parking: Parking) -> List<Batch> {
+  heading = batches[0].first_heading + parking.aside
+  for edit batch in batches {
+    if batch.start < parking.moves { batch.follow_on(heading, heading) }
+  }
+
+  batches
+}
+
 // `bad_angles` has the first batch with a table angle beyond its travel, for each way.
-fn sweep_all(converter: Converter, setups: [Setup], bad_angles: [Int?]) -> List<Tally> {
-  batches = converter.path.batches[..]
+fn sweep_all(
+  converter: Converter,
+  batches: [Batch],
+  setups: [Setup],
+  bad_angles: [Int?],
+) -> List<Tally> {
   placements = setups.map(setup => converter.placement(setup))
   var tallies =
     setups.map(setup => Tally { first_bad: bad_angles[Int(setup.way)] else batches.size })

@@ -28,11 +28,14 @@ pub type Toolpath {
   claim @size == @batches[@batches.size - 1].start + @batches[@batches.size - 1].size
 
 // Says that the first `count` batches number their moves from 0 with no gap or overlap, and that
-// each one's course faces its heading.
+// each one's course faces its heading. One that could face any way starts where C was left.
 spec fn are_linked(batches: [Batch], count: Int) -> Bool {
   0 <= count <= batches.size and every n in 0..count {
     batches[n].start == (if n == 0 { 0 } else { batches[n - 1].start + batches[n - 1].size })
       and faces_alike(batches[n].course, batches[n].first_heading)
+      and (n == 0
+        or batches[n].free_moves == 0
+        or batches[n].course == batches[n - 1].course + batches[n - 1].turn(batch_size - 1))
   }
 }
 
@@ -113,6 +116,45 @@ pub proof fn has_moves(path: Toolpath, n: Int) {
   }
 
   in_order(path.batches, 0, n)
+}
+
+// C doesn't turn for a move that could face any way.
+pub proof fn stays_put(path: Toolpath, move: Int) {
+  require 1 <= move < path.size, is_heading_free(path.tilt(move))
+  claim path.course(move) == path.course(move - 1)
+
+  has_moves(path, path.batch_of(move))
+  has_moves(path, max(path.batch_of(move) - 1, 0))
+}
+
+// Returns how many moves at the start could face any way. They have the next move's course.
+pub fn Toolpath.free_moves(self) -> Int {
+  claim result == @size
+    or (0 <= result < @size
+      and not is_heading_free(@tilt(result))
+      and @course(result) == @course(0))
+  claim every move in 0..result { is_heading_free(@tilt(move)) and @course(move) == @course(0) }
+
+  for n, batch in @batches {
+    invariant every move in 0..@moves_before(n) {
+      is_heading_free(@tilt(move)) and @course(move) == @course(0)
+    }
+
+    proof has_moves(self, n)
+    proof has_moves(self, max(n - 1, 0))
+    if batch.free_moves == batch_size { continue }
+
+    var turns = [i32(0); batch_size]
+    batch.unpack(:turn, edit turns)
+    if batch.course + turns[batch.free_moves] != @batches[0].course {
+      panic("a path starts at the C of its first tilted move")
+    }
+
+    proof has_moves(self, 0)
+    return batch.start + batch.free_moves
+  }
+
+  @size
 }
 
 pub proof fn starts_rise(path: Toolpath, earlier: Int, later: Int) {

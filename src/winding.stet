@@ -1,5 +1,6 @@
 // Chooses the whole turns that make each heading a position of the C axis.
 import ./axes { Span, faces_alike, full_turn, half_turn }
+import ./lean { is_heading_free }
 import ./packed { Column, Count, batch_size }
 import ./runs { Runs }
 import ./toolpath { Toolpath }
@@ -61,12 +62,13 @@ pub spec fn can_face(travel: Span, angle: Int) -> Bool {
   travel.low + (angle - travel.low).floor_mod(full_turn) <= travel.high
 }
 
-// Says that the first of the path's moves to be beyond C's travel, if there is one, is beyond it in
-// any winding.
+// Says that the first of the path's moves to be beyond C's travel, if there is one, needs its
+// heading and is beyond it in any winding.
 pub spec fn is_wound_within(path: Toolpath, shifts: Runs<Int>, travel: Span) -> Bool {
   every move in 0..path.size {
     turn = path.course(move) + shifts.value(move)
-    if are_within(path, shifts, travel, move) and can_face(travel, turn) {
+    if are_within(path, shifts, travel, move)
+        and (is_heading_free(path.tilt(move)) or can_face(travel, turn)) {
       travel.low <= turn <= travel.high
     }
   }
@@ -79,38 +81,87 @@ pub spec fn are_within(path: Toolpath, shifts: Runs<Int>, travel: Span, end: Int
   }
 }
 
-pub spec fn all_face(shifts: Runs<Int>, offset: Int) -> Bool {
-  every move: Int { move < 0 or faces_alike(shifts.value(move), offset) }
+pub type Aside = i32 where -half_turn <= it <= half_turn
+
+// If C can't face the way that a path starts, the first `moves`, which could face any way, wait at
+// the nearer end of its travel. That's `aside` counts on from their heading.
+pub data Parking { moves: Size = 0, aside: Aside = 0 }
+
+pub spec fn Parking.aside_at(self, move: Int) -> Aside {
+  if move < @moves { @aside } else { 0 }
 }
 
-// Returns what to add to each move's course to get C, which faces `offset` counts on from the
-// move's heading. It stops at the first move that no winding can reach, since that rejects the way.
-pub fn shifts(path: Toolpath, offset: i32, travel: Span?) -> Runs<Int> {
-  claim all_face(result, offset)
-  claim if travel is some(span) { is_wound_within(path, result, span) }
+// `shifts` has what to add to each move's course to get C, which includes any parking.
+pub data Winding { shifts: Runs<Int>, parking: Parking = Parking {} }
+
+pub spec fn all_face(shifts: Runs<Int>, offset: Int, parking: Parking) -> Bool {
+  every move: Int {
+    move < 0 or faces_alike(shifts.value(move), offset + parking.aside_at(move))
+  }
+}
+
+// Makes C face `offset` counts on from each move's heading. It stops at the first move that no
+// winding can reach, since that rejects the way.
+pub fn Winding.new(path: Toolpath, offset: i32, travel: Span?) -> Winding {
+  claim all_face(result.shifts, offset, result.parking)
+  claim every move in 0..result.parking.moves { is_heading_free(path.tilt(move)) }
+  claim if travel is some(span) { is_wound_within(path, result.shifts, span) }
 
   first = path.batches[0].course
   base = within_half_turn(first + offset) - first
-  var found = Runs.of(base)
-  span = travel else return found
+  span = travel else return Winding { shifts: Runs.of(base) }
 
   var (legs, stuck_at) = legs_of(path, base, span)
-  look_ahead(edit legs)
+  if legs.is_empty() {
+    return parked(path, nearest_winding(first + base, span), span)
+  }
 
-  var turns = 0
+  look_ahead(edit legs)
+  var found = Runs.of(base), turns = 0
   for n, leg in legs {
-    invariant all_face(found, offset) and are_within(path, found, span, end_of(legs[..n]))
+    invariant all_face(found, offset, Parking {})
+      and are_within(path, found, span, end_of(legs[..n]))
 
     turns = turns.clamp(leg.fewest, leg.most)
     found.set_from(leg.start, base + turns * full_turn)
   }
 
   if stuck_at is some(course) {
+    spec stuck = end_of(legs)
+    prove if stuck < path.size and is_heading_free(path.tilt(stuck)) {
+      course == path.course(stuck - 1)
+    } by {
+      toolpath.stays_put(path, stuck)
+    }
+
     turn = nearest_winding(course + base + turns * full_turn, span)
     found.set_from(legs.last()?.end else 0, turn - course)
   }
 
-  found
+  Winding { shifts: found }
+}
+
+// `start` is the C that the path would start at, which no winding brings into travel.
+fn parked(path: Toolpath, start: Int, travel: Span) -> Winding {
+  proved require not can_face(travel, start)
+  claim all_face(result.shifts, start - path.batches[0].course, result.parking)
+  claim every move in 0..result.parking.moves { is_heading_free(path.tilt(move)) }
+  claim is_wound_within(path, result.shifts, travel)
+
+  parking = Parking {
+    moves: path.free_moves(),
+    aside: i32(start.clamp(travel.low, travel.high) - start),
+  }
+
+  shift = start - path.batches[0].course
+  var shifts = Runs.of(shift + parking.aside)
+  shifts.set_from(parking.moves, shift)
+
+  // The first move that needs its heading is beyond the travel.
+  proof toolpath.has_moves(path, 0)
+  prove parking.moves == path.size
+    or path.course(parking.moves) + shifts.value(parking.moves) == start
+  Winding { shifts, parking }
 }
 
 // Returns the winding of an angle that's nearest to the middle of the travel.

@@ -11,7 +11,7 @@ fn in_degrees(headings: [Int], offset: Int, travel: Span?) -> List<Int> {
 
   path =
     samples.parse(lines.join(""), samples.job_with(samples.machine(:b), Map.of_pairs([("1", 0.0)])))
-  found = shifts(path, i32(offset * 10_000), travel)
+  found = Winding.new(path, i32(offset * 10_000), travel).shifts
   path.batches.flat_map(batch => {
     var turns = [i32(0); batch_size]
     batch.unpack(:turn, edit turns)
