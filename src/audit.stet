@@ -48,7 +48,8 @@ pub spec fn comes_back(converter: Converter, setup: Setup, move: Int) -> Bool {
 }
 
 // Says that what a verdict finds wrong is real: a move leaves each slide just that much room, and a
-// move that it names is beyond a limit. No angle is beyond its travel before that.
+// move that it names is its batch's first beyond a limit. No angle is beyond its travel before
+// that.
 pub spec fn is_shown(converter: Converter, verdict: Verdict) -> Bool {
   (every slide in 0..3 {
     is_reached(converter, verdict.setup, slide, verdict.rooms[slide])
@@ -74,6 +75,11 @@ pub spec fn is_reached(converter: Converter, setup: Setup, slide: SlideIndex, ro
 pub spec fn is_real(converter: Converter, setup: Setup, offence: Offence) -> Bool {
   0 <= offence.at < converter.path.size
     and not is_in_travel(converter, setup, offence.at)
+    and (every move in converter.path.moves_before(
+      converter.path.batch_of(offence.at)
+    )..offence.at {
+      is_in_travel(converter, setup, move)
+    })
     and offence.line == converter.path.line(offence.at)
     and converter.is_pose(converter.placement(setup), offence.at, offence.pose)
 }
@@ -201,9 +207,6 @@ pub fn verdict_of(converter: Converter, setup: Setup, tally: Tally, bad_angles: 
 fn offence_in(converter: Converter, setup: Setup, n: Int) -> Offence {
   require 0 <= n < converter.path.batches.size
   claim is_real(converter, setup, result)
-  claim every move in converter.path.moves_before(n)..result.at {
-    is_in_travel(converter, setup, move)
-  }
 
   proof toolpath.has_moves(converter.path, n)
   (batch, poses) = (converter.path.batches[n], poses_of(converter, setup, n))

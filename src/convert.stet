@@ -9,6 +9,7 @@ import ./packed { Column, batch_size }
 import ./slides { Frame, Placement, Unpacked }
 import ./swings
 import ./toolpath { Toolpath, batches_per_part }
+import ./trig
 import ./winding { Winding }
 
 // One spot and one way of tilting, for the whole path.
@@ -33,6 +34,8 @@ pub type Converter {
   }
 
 pub fn Converter.new(machine: Machine, take path: Toolpath) -> Converter {
+  claim identical(result.machine, machine) and identical(result.path, old path)
+
   windings = parallel.map(Way.all, way => Winding.new(path, way.turn_offset, machine.travel.turn))
   Converter { machine, path, windings }
 }
@@ -76,6 +79,22 @@ pub proof fn winds_well(converter: Converter, way: Way, move: Int) {
       }
     }
   }
+}
+
+// The slides are worked out, and converted back, for the C that's written.
+pub proof fn slides_follow_turn(converter: Converter, way: Way, move: Int) {
+  require 0 <= move < converter.path.size
+
+  spec facing = i32((converter.turn(way, move) - way.turn_offset).floor_mod(full_turn))
+  claim identical(converter.frame(way, move).heading, trig.sine_and_cosine(facing))
+
+  batch = converter.path.batches[converter.path.batch_of(move)]
+  aside = converter.windings[Int(way)].parking.aside_at(move)
+  toolpath.has_moves(converter.path, converter.path.batch_of(move))
+  trig.turns_are_ignored(
+    batch.turn(converter.path.lane_of(move)) + aside + batch.first_heading,
+    facing,
+  )
 }
 
 pub fn Converter.placement(self, setup: Setup) -> Placement {

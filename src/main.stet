@@ -76,6 +76,17 @@ fn save_positions(out: Path, converter: Converter, plan: Plan) {
 
 // Returns whether a setup fits.
 fn run(options: Options) -> Bool {
+  // Only the recommended setup's positions are saved, and the answer is the study's.
+  claim before positions.save(_, _, saved) {
+    any study.run(_, _, _) returned found {
+      found.recommendation is some(best) and identical(best.plan.setup, saved)
+    }
+  }
+
+  claim if succeeds {
+    any study.run(_, _, _) returned found { result == (found.recommendation is not none) }
+  }
+
   refuse_to_overwrite_input(options)
   sheet = read_input(options.job, (take file) => job.parse(file.into_reader().read_all()))
   setups = wanted_setups(sheet, options)
