@@ -184,8 +184,6 @@ pub fn verdict_of(converter: Converter, setup: Setup, tally: Tally, bad_angles: 
   claim identical(result.setup, setup) and is_shown(converter, result)
 
   for slide in 0..3 {
-    invariant every done in 0..slide { is_reached(converter, setup, done, tally.rooms[done]) }
-
     n = tally.tightest[slide]
     if room_in(converter, setup, n, poses_of(converter, setup, n), slide) != tally.rooms[slide] {
       panic("the survey found a room that no move leaves")

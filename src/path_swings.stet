@@ -94,7 +94,6 @@ fn Converter.angles_before(self, n: Int, way: Way) -> (i32, Int) {
   spec before = max(@path.batches[n].start - 1, 0)
   claim result.0 == @tilt(way, before) and result.1 == @turn(way, before)
 
-  proof toolpath.has_moves(@path, n)
   proof toolpath.has_moves(@path, max(n - 1, 0))
   (batch, shifts) = (@path.batches[max(n - 1, 0)], @windings[Int(way)].shifts)
   if n == 0 {
@@ -133,10 +132,6 @@ fn Converter.swings_in_batch(self, n: Int, way: Way, max_swing: Int) -> List<Swi
   var tilts: List<i32> = [tilt_before], turns: List<Int> = [turn_before]
   tilts.extend(poses.tilt[..batch.size])
   turns.extend(poses.turn[..batch.size])
-  prove every at in 0..batch.size + 1 {
-    tilts[at] == @tilt(way, max(batch.start + at - 1, 0))
-      and turns[at] == @turn(way, max(batch.start + at - 1, 0))
-  }
 
   places = swings.find(tilts, turns, max_swing)
   prove every move in batch.start..batch.start + batch.size {

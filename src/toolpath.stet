@@ -124,7 +124,6 @@ pub proof fn stays_put(path: Toolpath, move: Int) {
   claim path.course(move) == path.course(move - 1)
 
   has_moves(path, path.batch_of(move))
-  has_moves(path, max(path.batch_of(move) - 1, 0))
 }
 
 // Returns how many moves at the start could face any way. They have the next move's course.

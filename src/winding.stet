@@ -207,7 +207,6 @@ fn legs_of(path: Toolpath, base: Int, travel: Span) -> (List<Leg>, Int?) {
     end_of(result.0) == path.size
   }
 
-  proof toolpath.has_moves(path, 0)
   var legs = List<Leg>(), before = path.batches[0].course, turns = [i32(0); batch_size]
   var leg = Leg.new(0, before + base, travel) else return (legs, before)
   for n, batch in path.batches {
@@ -251,8 +250,6 @@ fn look_ahead(edit legs: [Leg]) {
   claim every n, leg in legs { leg.is_part_of((old legs)[n]) }
 
   for n in reverse 1..legs.size {
-    invariant every m, leg in legs { leg.is_part_of((old legs)[m]) }
-
     Leg { fewest, most, other_way, .. } = legs[n]
     if other_way == 0 { continue }
     if not legs[n - 1].narrow(fewest - max(other_way, 0), most - min(other_way, 0)) {
