@@ -15,6 +15,14 @@ SPEC.md doesn't settle these. Each has the answer that the program uses today.
 - **Should the motion between points be checked?** SPEC.md speaks of the supplied points, so it
   isn't. A slide can go further during a swing than it does at either end.
 - **May the part be clamped turned?** No. A spot only shifts it.
+- **Should another C be tried while the cutter is upright?** No, only the one that's given below. So
+  a setup can be rejected for a slide, where turning the table would have brought the move in reach.
+- **Should C unwind early, at a move that's abrupt anyway?** No. It waits until it would leave its
+  travel, which may be in the middle of a smooth cut, and adds a swing there.
+- **Should a large job check every setup in full?** No, just the recommended one. For the others the
+  first offending move rests on the survey. Checking them all takes about 50 times as long.
+- **How is a path known to be whole?** It isn't, since the format has no end mark. One that was cut
+  short before the run, or by a pipe's writer dying, passes if its last line can be read.
 
 ## Rules that must always hold
 1. The setup that I'm told to use keeps every point of my path within all five travel limits.

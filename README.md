@@ -31,6 +31,7 @@ fits, the file is left as it was. `--spot NAME` and `--tilt positive|negative` n
     out/tiltcheck example/bracket.job example/bracket.path --spot riser --out riser.csv
 
 The exit code is 0 if a setup fits, 1 if none does, 2 for bad input and 3 if output was lost.
+It's 141 if the report's reader stops early, as `head` does.
 It checks travel at the path's points. It knows nothing of collisions, or of the motion in between.
 
 ## The two files
@@ -75,10 +76,11 @@ those of `Toolpath` and `read_piece` about the sixth.
 - **Sines.** A batch's sines are those of its angles, and whole turns make no difference to one.
   That they're the true sines isn't proved, but a test compares every count of a turn with the
   library.
-- **Winding.** Every move gets a C, which faces its heading unless the cutter is along the C axis. C
-  is within its travel at each move, up to the first that no winding can reach. That move rejects
-  the way of tilting, so later ones aren't wound. That C takes the short way, stays put when it can
-  and unwinds as seldom as possible is only tested.
+- **Winding.** Every move gets a C, which faces its heading unless the cutter is along the C axis,
+  and its slides are worked out for that C. C is within its travel at each move, up to the first
+  that needs a heading which no winding can reach. That move rejects the way of tilting, so later
+  ones aren't wound. Where C starts is only tested, and so is that it takes the short way, stays put
+  when it can and unwinds as seldom as possible.
 - **Angles.** Neither table angle is beyond its travel in a setup that's said to fit, or before the
   move that a rejection names.
 - **Swings.** The list has each move that changes a table angle by more than the limit, once and in
@@ -92,7 +94,8 @@ has passed them. That runs do finish is only tested.
 - The recommended setup has every move within all five limits, and its rooms are exact. No other
   setup's positions are ever saved.
 - Each of its moves converts back to within the tolerance. The way back shares the conversion's
-  sines, and its turning of an A table's coordinates into a B table's.
+  sines, its copy of the spot and the pivots, and its turning of an A table's coordinates into a B
+  table's. It would also pass a NaN. That no input makes one is only tested.
 - A rejected setup's move really is beyond a limit, and no earlier move in its batch of 256 is.
 - Each room of every setup is one that some move really leaves, so no setup has more than it shows.
 - So one is recommended if any setup fits, and none that fits has more room, even if the survey has
@@ -128,6 +131,8 @@ more cost:
 - Tips with more than four decimal places take 24 more bytes a move.
 - A path that jumps about packs less well, and has all of its moves tried at every spot. Two million
   random moves take 0.7 s.
+- A path that starts upright, where C can't reach its first heading, takes about twice the time and
+  memory.
 
 | In src/ | Does |
 |-|-|
