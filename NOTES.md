@@ -1,28 +1,15 @@
 # Notes
 
 ## Open questions
-SPEC.md doesn't settle these. Each has the answer that the program uses today.
+The APT ticket doesn't settle these. Each has the answer that the program uses today.
 
-- **Which machines?** A table that tilts about X (A) or Y (B) and carries a rotary table (C), under
-  a vertical spindle. Signs follow ISO 841. A control that counts an axis the other way needs that
-  axis's limits negated and swapped, and its positions negated.
-- **May a path change its way of tilting partway?** No. A setup is one spot and one way for the
-  whole path, so a path that only fits by changing ways is rejected.
-- **What is "room"?** The least distance between any slide and an end of its travel, over the whole
-  path. The two angles must fit, but don't count, since moving the part doesn't change them.
-- **What is "abruptly"?** Either table angle changes by more than a set angle in one move, however
-  long the move is, and even across a tool change. A swing is a warning, and rejects nothing.
-- **Should the motion between points be checked?** SPEC.md speaks of the supplied points, so it
-  isn't. A slide can go further during a swing than it does at either end.
-- **May the part be clamped turned?** No. A spot only shifts it.
-- **Should another C be tried while the cutter is upright?** No, only the one that's given below. So
-  a setup can be rejected for a slide, where turning the table would have brought the move in reach.
-- **Should C unwind early, at a move that's abrupt anyway?** No. It waits until it would leave its
-  travel, which may be in the middle of a smooth cut, and adds a swing there.
-- **Should a large job check every setup in full?** No, just the recommended one. For the others the
-  first offending move rests on the survey. Checking them all takes about 50 times as long.
-- **How is a path known to be whole?** It isn't, since the format has no end mark. One that was cut
-  short before the run, or by a pipe's writer dying, passes if its last line can be read.
+- **Does the limit of 10,000 cover an arc's center and radius, and a cycle's depth and clearance?**
+  Yes, as well as every move. So a nearly flat arc with a far center is refused, though its steps
+  would be within the limit.
+- **May an ignored record have free text, as `INSERT G0 X5` does?** No. Only `PARTNO` and `PPRINT`
+  may, so that's refused even after `ignore INSERT`. `INSERT/G0 X5` is skipped.
+- **How much may the direction differ between an arc's ends?** Only by the rounding of floats. Its
+  length doesn't matter, but the same direction written to fewer places is a change.
 
 ## Rules that must always hold
 1. The setup that I'm told to use keeps every point of my path within all five travel limits.
@@ -31,8 +18,19 @@ SPEC.md doesn't settle these. Each has the answer that the program uses today.
 4. If any setup fits, one is recommended, and no other that fits has more room.
 5. I'm told of every move where the table swings abruptly, and of no other.
 6. A line that can't be understood stops the check. No part of my path is skipped or guessed.
+7. An APT path gets the same answer as a plain path of the same moves, apart from line numbers.
+8. No part of my APT path is skipped or guessed, unless README.md lists it or I said to ignore it.
+9. Reading APT costs plain paths nothing: they keep their answers and their speed.
 
 ## Other rules
+- A control that counts an axis against ISO 841 needs that axis's limits negated and swapped, and
+  its positions negated.
+- A setup is one spot and one way of tilting for the whole path, so a path that only fits by changing
+  ways is rejected. A spot only shifts the part, and never turns it.
+- Room is the least distance between any slide and an end of its travel, over the whole path. The two
+  angles must fit, but don't count.
+- A swing is judged by one move, however long that is, and even across a tool change. It's a warning,
+  and rejects nothing.
 - A position exactly on a limit is within it. What's judged is the position as it's written, rounded
   to four places.
 - Setups with equal room are ranked by their next tightest slide, then by the third, then by fewer
@@ -40,11 +38,30 @@ SPEC.md doesn't settle these. Each has the answer that the program uses today.
 - While the cutter is along the C axis, any C would do, so C stays where it was. A path that begins
   that way starts at the C of its first tilted move. One that never tilts runs at C 0, or the nearest
   C in travel, and its "negative" setup is half a turn from there. If C can't reach where it would
-  start, those first moves wait at the nearer end of its travel.
+  start, those first moves wait at the nearer end of its travel. No other C is tried, even if it
+  would bring a slide within reach.
 - C takes the short way to each move. If that would leave its travel, it unwinds by whole turns. At
   the start and at each unwinding it takes the winding that lasts longest, and of those the nearest.
-  Exactly half a turn is as short either way, so it also goes the way that lasts longest.
+  Exactly half a turn is as short either way, so it also goes the way that lasts longest. It never
+  unwinds early, so it may do so in the middle of a smooth cut.
 - If no winding of a move's C is in travel, the one nearest to the travel is reported.
 - A path file whose size or modification time changes while it's read is refused, as bad input.
 - Lines end with LF or CR LF. A lone CR counts as a blank, but a comment that goes on after one is
   refused, since it could hide other lines.
+- A plain path has no end mark, so one that was cut short passes if its last line can be read. An
+  APT path has `FINI`.
+
+### APT
+- What's skipped or ignored in a record is refused too if it goes on after a lone CR.
+- A continued line is joined to the very next one with nothing between them, so a `$` may split a
+  number. If that next line is empty or only a comment, the record ends there.
+- Free text can't begin with a letter, a digit or `_` that touches its word, so `PARTNO7` is refused.
+- A tool's name has to match the job's exactly, so `LOADTL/01` isn't `tool 1`.
+- A cycle stays on across a tool change, and may still be on at `FINI`. An arc after a hole starts
+  from the hole's last move, which is above its top.
+- An end at the same angle as the arc's start, but over 0.0005 from it, makes one step and no turn.
+- An arc is blamed for any record before its `GOTO` that isn't skipped, and for a step beyond 10,000.
+  A `GOTO` that can't be read is blamed itself.
+- A length that's worked out is taken as the decimal that it stands for, so 6 inches is just 152.4.
+  An arc that's exactly on a tolerance is within it.
+- `ignore` takes its word in either case. It may repeat a word, or name one that's skipped anyway.
