@@ -14,8 +14,8 @@ import ./runs { Runs, is_same }
 import ./winding
 
 // Some moves as they were read. Each direction has been through `lean.in_range`. `skipped_lines`
-// counts the lines since the first move that aren't moves, and `start` the moves before them in
-// their piece.
+// counts the lines since the first move that aren't moves, less the moves that share a line with
+// the one before. `start` counts the moves before them in their piece.
 pub data Moves {
   start: Int = 0,
   size: Int = 0,

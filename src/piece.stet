@@ -64,28 +64,19 @@ pub fn PieceReader.read(edit self, job: Job, text: [u8]) {
 pub fn PieceReader.finish(take self, job: Job) -> Piece {
   claim result.bytes == old @bytes
 
-  @batcher.end_batch(job)
-  Piece {
-    batches: take @batcher.batches,
-    untooled: @batcher.untooled,
-    lines: @batcher.lines,
-    last_tool_length: @batcher.last_tool_length,
-    mistake: @mistake,
-    bytes: @bytes,
-    said: proof_only(@batcher.said),
-  }
+  (take @batcher).into_piece(job, @bytes, @mistake)
 }
 
 // Gathers moves into batches. The boxes start on a cache line, which vector loads and stores are
 // faster for.
-type Batcher {
+pub type Batcher {
   moves: Box<Moves> = Box.of(Moves {}),
   scratch: Box<Scratch> = Box.of(Scratch {}),
   batches: List<Batch> = [],
   untooled: Int = 0,
-  lines: Int = 0,
+  pub readonly lines: Int = 0,
   last_tool_length: F64? = none,
-  said: ProofOnly<List<Line>> = proof_only([]),
+  pub readonly said: ProofOnly<List<Line>> = proof_only([]),
 }
   claim @lines == @said.size and identical(@last_tool_length, tool_after(@said, none))
   claim hold_in_order(@batches, moves_in(@said, none), @untooled)
@@ -104,6 +95,34 @@ spec fn are_waiting(moves: Moves, entries: [Entry], is_tooled: Bool) -> Bool {
         and moves.first_line + at + moves.skipped_lines.value(at) == entry.line
         and has_tool(entry, moves.tool_lengths.value(at), is_tooled)
     }
+}
+
+pub fn Batcher.new() -> Batcher {
+  claim result.lines == 0
+
+  Batcher {}
+}
+
+// `bytes` are those that its lines came from.
+pub fn Batcher.into_piece(
+  take self,
+  job: Job,
+  take bytes: Extent,
+  take mistake: Mistake?,
+) -> Piece {
+  proved require mistake is not none or @lines == words.lines_in(bytes.text)
+  claim result.bytes == old bytes
+
+  @end_batch(job)
+  Piece {
+    batches: take @batches,
+    untooled: @untooled,
+    lines: @lines,
+    last_tool_length: @last_tool_length,
+    mistake,
+    bytes,
+    said: proof_only(@said),
+  }
 }
 
 // Reads lines up to the first mistake, and returns that.
@@ -221,21 +240,42 @@ fn row_of(tip: Vec3<F64>, given: Vec3<F64>) -> Row {
 // Makes moves of the next `count` rows, which came from the next `count` lines.
 fn Batcher.keep_rows(edit self, job: Job, count: Int) {
   require 1 <= count <= batch_size - @moves.value.size
-  claim @lines == old @lines + count and @said.last() is some(:move(_))
+  claim @lines == old @lines + count and @said.last() is some(:moves(_))
 
-  edit moves = @moves.value
-  (at, line) = (moves.size, @lines + 1)
-  if at == 0 { moves.first_line = line }
-  moves.skipped_lines.set_from(at, line - moves.first_line - at)
-  if @last_tool_length is some(length) { moves.tool_lengths.set_from(at, length) }
-
-  moves.size += count
+  spec at = @moves.value.size
+  count_in(edit @moves.value, count, @lines + 1, @last_tool_length)
   @lines += count
   spec rows = @moves.value.rows[at..at + count]
   proof transcript.more_moves(@said, rows)
-  @said = proof_only(@said + rows.map(row => Line.move(row)))
+  @said = proof_only(@said + rows.map(row => Line.moves([row])))
 
   if @moves.value.size == batch_size { @end_batch(job) }
+}
+
+// Takes a line that has all of these moves.
+pub fn Batcher.add_moves(edit self, job: Job, rows: [Row]) {
+  claim identical(@said, old @said + [Line.moves(rows)])
+
+  @lines += 1
+  @said = proof_only(@said + [Line.moves([])])
+  for at, row in rows {
+    invariant identical(@said, old @said + [Line.moves(rows[..at])])
+
+    @moves.value.rows[@moves.value.size] = row
+    count_in(edit @moves.value, 1, @lines, @last_tool_length)
+    @said = proof_only(@said[..@said.size - 1] + [Line.moves(rows[..=at])])
+    if @moves.value.size == batch_size { @end_batch(job) }
+  }
+}
+
+// Gives the next `count` rows their tool, and a line each from `line` on.
+inline fn count_in(edit moves: Moves, count: Int, line: Int, tool_length: F64?) {
+  at = moves.size
+  if at == 0 { moves.first_line = line }
+  moves.skipped_lines.set_from(at, line - moves.first_line - at)
+  if tool_length is some(length) { moves.tool_lengths.set_from(at, length) }
+
+  moves.size += count
 }
 
 fn Batcher.end_batch(edit self, job: Job) {

@@ -21,8 +21,7 @@ pub type Toolpath {
 }
   claim @said.size == words.lines_in(@text)
 
-  // It has each line that's a move once and in order, with its number and the tool that was named
-  // last.
+  // It has each line's moves once and in order, with its number and the tool that was named last.
   claim hold_all(@batches, moves_in(@said, @first_tool))
   claim @batches.size > 0 and are_linked(@batches, @batches.size)
   claim @size == @batches[@batches.size - 1].start + @batches[@batches.size - 1].size

@@ -4,8 +4,8 @@ import ./batch { Batch }
 import ./layout { Row }
 import ./runs { is_same }
 
-// What a line was understood to say. A comment is blank.
-pub spec type Line = move(Row) | tool(F64) | blank
+// What a line was understood to say. A comment is blank. Only in APT can a line have several moves.
+pub spec type Line = moves(List<Row>) | tool(F64) | blank
 
 // `line` counts from 1, and `tool_length` is none if no tool has been named yet.
 pub spec data Entry { row: Row, line: Int, tool_length: F64? }
@@ -16,13 +16,13 @@ pub spec fn tool_after(lines: [Line], first: F64?) -> F64? {
   if last is :tool(length) { length } else { tool_after(lines[..lines.size - 1], first) }
 }
 
-// An entry for each line that's a move, in order.
+// An entry for each move of each line, in order.
 pub spec fn moves_in(lines: [Line], first_tool: F64?) -> [Entry] {
   last = lines.last() else return []
   before = lines[..lines.size - 1]
-  :move(row) = last else return moves_in(before, first_tool)
+  :moves(rows) = last else return moves_in(before, first_tool)
   moves_in(before, first_tool)
-    + [Entry { row, line: lines.size, tool_length: tool_after(before, first_tool) }]
+    + rows.map(row => Entry { row, line: lines.size, tool_length: tool_after(before, first_tool) })
 }
 
 // Says that each of a batch's moves has its entry's numbers and line, and its tool if `is_tooled`.
@@ -66,7 +66,7 @@ pub spec fn hold_in_order(batches: [Batch], entries: [Entry], untooled: Int) -> 
 pub proof fn more_moves(lines: [Line], rows: [Row]) {
   decreases rows.size
 
-  spec longer = lines + rows.map(row => Line.move(row))
+  spec longer = lines + rows.map(row => Line.moves([row]))
   spec before = moves_in(lines, none)
   spec after = moves_in(longer, none)
   claim identical(tool_after(longer, none), tool_after(lines, none))
