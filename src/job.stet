@@ -42,6 +42,15 @@ pub data Spot { name: Text, offset: Vec3<F64> }
 // A move is abrupt if a table angle changes by more than `max_swing` counts.
 pub data Job { machine: Machine, tool_lengths: Map<Text, F64>, spots: List<Spot>, max_swing: Int }
 
+pub fn Job.tool_length(self, name: Str) -> F64 {
+  @tool_lengths.get(name) else fail BadLine { message: "the job file has no tool {name}" }
+}
+
+// If the job has only one tool, the path needn't name it.
+pub fn Job.only_tool(self) -> F64? {
+  if @tool_lengths.size == 1 { @tool_lengths.values()[0] } else { none }
+}
+
 const default_max_swing = 30 * counts_per_unit
 
 // The furthest that a limit may be from 0, in units or degrees, so that its counts fit in 32 bits.

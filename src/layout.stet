@@ -3,11 +3,16 @@
 // A line nearly always has its signs, points and blanks just where the line before had them. So one
 // comparison checks a line against that layout, and one shuffle lines up all of its digits.
 import masks
+import vectors { Vec3 }
 import ./decimals
 import ./words { are_lines }
 
 // X, Y, Z, I, J and K, and two lanes that aren't used.
 pub type Row = [F64; 8]
+
+pub fn row_of(tip: Vec3<F64>, direction: Vec3<F64>) -> Row {
+  [tip.x, tip.y, tip.z, direction.x, direction.y, direction.z, 0.0, 0.0]
+}
 
 const window_size = 64
 const max_digits = 8

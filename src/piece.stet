@@ -1,10 +1,9 @@
 // Reads a piece of the path file into batches, knowing nothing of what came before it.
-import vectors { Vec3, vec3 }
+import vectors { vec3 }
 import ./batch { Batch, Moves, Scratch }
 import ./extent { Extent }
 import ./job { Job }
-import ./layout { Row }
-import ./lean
+import ./layout { Row, row_of }
 import ./packed { batch_size }
 import ./transcript { Entry, Line, end_of, has_tool, hold_in_order, moves_in, tool_after }
 import ./words { BadLine, Mistake, are_lines }
@@ -175,12 +174,11 @@ fn Batcher.read_line(edit self, job: Job, line: [u8]) {
 
   row = read_without_allocating(line) else match words.split(line) {
     [x, y, z, i, j, k] => {
-      row_of(words.point(x, y, z), vec3(words.number(i), words.number(j), words.number(k)))
+      tip = words.point(x, y, z)
+      row_of(tip, words.direction(vec3(words.number(i), words.number(j), words.number(k))))
     }
     ["tool", name] => {
-      length = job.tool_lengths.get(name)
-        else fail BadLine { message: "the job file has no tool {name}" }
-      @change_tool(job, length)
+      @change_tool(job, job.tool_length(name))
       return
     }
     [] => {
@@ -194,7 +192,7 @@ fn Batcher.read_line(edit self, job: Job, line: [u8]) {
   @keep_rows(job, 1)
 }
 
-fn Batcher.change_tool(edit self, job: Job, length: F64) {
+pub fn Batcher.change_tool(edit self, job: Job, length: F64) {
   claim @lines == old @lines + 1 and @said.last() is some(:tool(_))
 
   if @last_tool_length is none { @end_batch(job) }
@@ -202,7 +200,7 @@ fn Batcher.change_tool(edit self, job: Job, length: F64) {
   @said = proof_only(@said + [Line.tool(length)])
 }
 
-fn Batcher.skip_line(edit self) {
+pub fn Batcher.skip_line(edit self) {
   claim @lines == old @lines + 1
 
   @lines += 1
@@ -220,21 +218,7 @@ fn read_without_allocating(line: [u8]) -> Row? {
 
   tip = vec3(numbers[0], numbers[1], numbers[2])
   if count < 6 or not words.is_length(tip.max_abs_component()) { return none }
-  row_of(tip, vec3(numbers[3], numbers[4], numbers[5]))
-}
-
-// Below this a float keeps too few digits to say which way a direction points.
-const shortest_direction = 1e-310
-
-fn row_of(tip: Vec3<F64>, given: Vec3<F64>) -> Row {
-  largest = given.max_abs_component()
-  if largest == 0.0 { fail BadLine { message: "the direction is 0 0 0" } }
-  if largest < shortest_direction {
-    fail BadLine { message: "the direction is too short to measure" }
-  }
-
-  direction = lean.in_range(given)
-  [tip.x, tip.y, tip.z, direction.x, direction.y, direction.z, 0.0, 0.0]
+  row_of(tip, words.direction(vec3(numbers[3], numbers[4], numbers[5])))
 }
 
 // Makes moves of the next `count` rows, which came from the next `count` lines.

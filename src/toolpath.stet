@@ -191,9 +191,8 @@ spec fn hold_all(batches: [Batch], entries: [Entry]) -> Bool {
   hold_in_order(batches, entries, 0) and end_of(batches) == entries.size
 }
 
-// If the job has only one tool, the path needn't name it.
 pub fn Joiner.new(job: Job) -> Joiner {
-  tool_length: F64? = if job.tool_lengths.size == 1 { job.tool_lengths.values()[0] } else { none }
+  tool_length = job.only_tool()
   Joiner { tool_length, first_tool: proof_only(tool_length) }
 }
 

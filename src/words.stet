@@ -1,5 +1,6 @@
 // What the job file and the path file share: lines of words, comments and lengths.
 import vectors { Vec3, vec3 }
+import ./lean
 
 // The largest size of a length in either file. With it no slide can be asked to go beyond 90,000,
 // so its counts fit in 32 bits, and floats lose far less than a count on the way there.
@@ -39,14 +40,18 @@ pub fn without_byte_order_mark(file: [u8]) -> [u8] { file.strip_prefix("\u{feff}
 // Returns the words before any comment. The comment may be in any encoding.
 pub fn split(line: [u8]) -> List<Str> {
   (before, comment) = line.cut('#')
-
-  // What follows a lone CR looks like another line, and would be skipped with the comment.
-  if comment is some(rest) and rest.trim_end().has('\r') {
-    fail BadLine { message: "a line has to end with LF or CR LF, not CR" }
-  }
+  if comment is some(rest) { pass_over(rest) }
 
   text = before.utf8() else fail BadLine { message: "this line isn't UTF-8 text" }
   text.words().list()
+}
+
+// Takes text that won't be read. What follows a lone CR looks like another line, and would be
+// skipped with it.
+pub fn pass_over(text: [u8]) {
+  if text.trim_end().has('\r') {
+    fail BadLine { message: "a line has to end with LF or CR LF, not CR" }
+  }
 }
 
 pub fn number(word: Str) -> F64 {
@@ -62,3 +67,16 @@ pub fn length(word: Str) -> F64 {
 }
 
 pub fn point(x: Str, y: Str, z: Str) -> Vec3<F64> { vec3(length(x), length(y), length(z)) }
+
+// Below this a float keeps too few digits to say which way a direction points.
+const shortest_direction = 1e-310
+
+pub fn direction(given: Vec3<F64>) -> Vec3<F64> {
+  largest = given.max_abs_component()
+  if largest == 0.0 { fail BadLine { message: "the direction is 0 0 0" } }
+  if largest < shortest_direction {
+    fail BadLine { message: "the direction is too short to measure" }
+  }
+
+  lean.in_range(given)
+}
