@@ -1,4 +1,4 @@
-// tiltcheck JOB PATH [--out FILE] [--spot NAME] [--tilt WAY]
+// tiltcheck JOB PATH [--apt] [--out FILE] [--spot NAME] [--tilt WAY]
 import cli
 import io
 import system
@@ -18,6 +18,7 @@ import ./words { Mistake }
 data Options {
   job: cli.File,   // the machine, its tools and the clamping spots
   path: cli.File,  // a line of X Y Z I J K for each move
+  apt: Bool,       // read PATH as APT instead
   out: cli.File?,  // write the recommended setup's axis positions here, as CSV
   spot: Text?,     // only consider this spot
   tilt: Way?,      // only consider this way of tilting
@@ -90,7 +91,10 @@ fn run(options: Options) -> Bool {
   refuse_to_overwrite_input(options)
   sheet = read_input(options.job, (take file) => job.parse(file.into_reader().read_all()))
   setups = wanted_setups(sheet, options)
-  path = read_input(options.path, (take file) => path_file.read(file, sheet))
+  path = read_input(options.path, (take file) => {
+    if options.apt { path_file.read_apt(file, sheet) } else { path_file.read(file, sheet) }
+  })
+
   converter = Converter.new(sheet.machine, path)
   findings = study.run(sheet, converter, setups)
 

@@ -185,3 +185,86 @@ test "whenever the path changes, it gets one version's answer or is refused" wit
     }
   })
 }
+
+const trunnion = """
+  travel X -250 250
+  travel Y -200 200
+  travel Z -400 0
+  travel A -120 35
+  travel C -360 360
+  pivot A 0 0 -330
+  pivot C 0 0.05 -380
+  """
+
+test "an APT path is read as CAM writes it" with scenarios {
+  with_tool(() => {
+    write_file(
+      "job",
+      """
+        {trunnion}
+        tool 1 95
+        tool 2 180
+        spot center 0 0 60
+        spot vise 110 0 75
+        """,
+    )
+    write_file(
+      "apt",
+      """
+        $$ A bracket.
+        PARTNO BRACKET, REV B/2
+        MULTAX/ON
+        LOADTL/1
+        SPINDL / RPM, 8000, CLW
+        RAPID
+        GOTO/-60.,-40.,50.
+        PPRINT THE BEVEL COSTS 5 $
+        goto / 60, 40, 50
+        FEDRAT/MMPM,900
+        GOTO/-60,-40,45, $  $$ the bevel
+             0,-.5,.866025
+        LOAD/TOOL,2,ADJUST,2
+        GOTO/60,-40,45
+        GOTO/70,0,20,$
+        1,0,0
+        GOTO/45,0,20
+        END
+        FINI
+
+        """,
+    )
+    expect run_command("job apt --apt") == CommandResult {
+      stdout: """
+        Clamp the part at center, and use negative tilt.
+        Every path point is within travel, and the slides have 79.9500 to spare.
+        Converted back, the tip is within 0.000018 of the path (tolerance 0.0001),
+        and the direction within 0.000012 degrees (tolerance 0.0001).
+
+        Spot    Tilt        X room    Y room    Z room  Verdict
+        center  positive  190.0000  159.9500   80.0500  rejected at move 5 (line 15): A 90.0000 is above 35.0000
+        center  negative  190.0000  159.9500   79.9500  recommended
+        vise    positive   80.0000  155.0000  -29.9500  rejected at move 5 (line 15): Z 29.9500 is above 0.0000, A 90.0000 is above 35.0000
+        vise    negative   80.0000  155.0000  -30.0500  rejected at move 5 (line 15): Z 30.0500 is above 0.0000
+
+        Swings of more than 30.0000 degrees in one move: 1
+          move 5 (line 15): A -30.0000 to -90.0000, C 180.0000 to 270.0000
+
+        """,
+    }
+  })
+}
+
+fn run_apt(path: Str) -> CommandResult {
+  write_file("job", "{trunnion}\ntool 1 95\nspot center 0 0 60\n")
+  write_file("apt", path)
+  run_command("job apt --apt")
+}
+
+test "an APT path is refused without FINI, or with a record that isn't known" with scenarios {
+  with_tool(() => {
+    expect run_apt("LOADTL/1\nGOTO/0,0,50\nGOTO/10,0,50\nEND\n")
+      == refused("apt: FINI is missing, so the path may have been cut short")
+    expect run_apt("GOTO/0,0,50\n$$ The second part.\nTRANS/400,$\n0,0\nGOTO/0,0,50\nFINI\n")
+      == refused("apt:3: 'TRANS' isn't a known record")
+  })
+}

@@ -1,6 +1,8 @@
-// Reads the path file on all cores, with only a little of its text in memory at a time.
+// Reads the path file, with only a little of its text in memory at a time. A plain one is read on
+// all cores.
 import cores
 import io
+import ./apt { AptReader }
 import ./job { Job }
 import ./piece { Piece, PieceReader }
 import ./toolpath { Joiner, Toolpath }
@@ -21,8 +23,24 @@ fn read_unchanged(file: io.File, stat: io.Stat, job: Job, sizes: Sizes) -> Joine
     read_in_order(file.reader(), job, sizes)
   }
 
-  if stat.kind is :file and file.stat() != stat { fail file.error(:busy) }
+  refuse_if_changed(file, stat)
   joiner
+}
+
+fn refuse_if_changed(file: io.File, stat: io.Stat) {
+  if stat.kind is :file and file.stat() != stat { fail file.error(:busy) }
+}
+
+// What a record means depends on those before it, so one core reads the whole file as one piece.
+pub fn read_apt(file: io.File, job: Job, sizes: Sizes = Sizes {}) -> Toolpath {
+  stat = file.stat()
+  var stream = Stream { reader: file.reader(), piece_size: sizes.chunk }
+  var reader = AptReader.new(job), joiner = Joiner.new(job)
+  while stream.next() is some((_, lines)) { reader = reader.read(job, lines) }
+
+  refuse_if_changed(file, stat)
+  joiner.add(reader.finish(job))
+  joiner.finish(job.machine)
 }
 
 fn read_in_place(file: io.File, size: Int, job: Job, sizes: Sizes) -> Joiner {
@@ -150,7 +168,7 @@ fn read_exactly(file: io.File, at: Int, edit into: [u8]) {
   if file.read_at(at, edit into) < into.size { fail file.error(:busy) }
 }
 
-// A pipe or a device, which one core at a time takes lines from.
+// A pipe, a device or an APT file, which one core at a time takes lines from.
 type Stream { reader: io.Reader, piece_size: Int }
 
 // Returns where some lines start, and their text.

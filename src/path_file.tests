@@ -2,40 +2,13 @@ import random
 import system { FakeDisk }
 import vectors { Vec3, vec3 }
 import ./generated
-import ./packed { batch_size }
 import ./plain
-import ./samples { Ending }
+import ./samples { Ending, Kept, kept_moves }
 import ./words
 
 with Fs, Disk, FileInfo, FileControl = FakeDisk.new()
 
 const tools: Map<Text, F64> = Map.of_pairs([("0", 80.0), ("1", 100.0), ("2", 75.5)])
-
-// All that's kept of a move. Its angles are for positive tilt on an endless table.
-data Kept { tip: Vec3<F64>, tilt: i32, turn: Int, tool_length: F64, line: Int }
-
-fn kept_moves(path: Toolpath) -> List<Kept> {
-  var kept = List<Kept>(), tips = [[0.0; batch_size]; 3]
-  var tilts = [i32(0); batch_size], turns = [i32(0); batch_size]
-  for batch in path.batches {
-    expect batch.start == kept.size
-    batch.unpack_tips(edit tips)
-    batch.unpack(:tilt, edit tilts)
-    batch.unpack(:turn, edit turns)
-    for at in 0..batch.size {
-      kept.push(Kept {
-        tip: vec3(tips[0][at], tips[1][at], tips[2][at]),
-        tilt: tilts[at],
-        turn: batch.course + turns[at],
-        tool_length: batch.tool_lengths.at(at),
-        line: batch.line(at),
-      })
-    }
-  }
-
-  expect path.size == kept.size
-  kept
-}
 
 type Source = in_place | in_order
 type Outcome = moves(List<Kept>) | mistake(Text)

@@ -1,8 +1,10 @@
 // Machines and paths that several modules' tests use.
 import vectors { Vec3, vec3 }
+import ./apt { AptReader }
 import ./axes { Pose, Poses, Span, Travel }
 import ./convert { Converter, Setup }
 import ./job { Job, Machine, TiltAxis }
+import ./packed { batch_size }
 import ./piece { PieceReader }
 import ./plain { Move }
 import ./slides { Unpacked }
@@ -50,6 +52,38 @@ pub fn parse(file: [u8], job: Job) -> Toolpath {
   reader.read(job, file)
   joiner.add(reader.finish(job))
   joiner.finish(job.machine)
+}
+
+pub fn parse_apt(file: [u8], job: Job) -> Toolpath {
+  var joiner = Joiner.new(job)
+  joiner.add(AptReader.new(job).read(job, file).finish(job))
+  joiner.finish(job.machine)
+}
+
+// All that's kept of a move. Its angles are for positive tilt on an endless table.
+pub data Kept { tip: Vec3<F64>, tilt: i32, turn: Int, tool_length: F64, line: Int }
+
+pub fn kept_moves(path: Toolpath) -> List<Kept> {
+  var kept = List<Kept>(), tips = [[0.0; batch_size]; 3]
+  var tilts = [i32(0); batch_size], turns = [i32(0); batch_size]
+  for batch in path.batches {
+    expect batch.start == kept.size
+    batch.unpack_tips(edit tips)
+    batch.unpack(:tilt, edit tilts)
+    batch.unpack(:turn, edit turns)
+    for at in 0..batch.size {
+      kept.push(Kept {
+        tip: vec3(tips[0][at], tips[1][at], tips[2][at]),
+        tilt: tilts[at],
+        turn: batch.course + turns[at],
+        tool_length: batch.tool_lengths.at(at),
+        line: batch.line(at),
+      })
+    }
+  }
+
+  expect path.size == kept.size
+  kept
 }
 
 // Writes the moves out in full, and reads them back.

@@ -1,0 +1,133 @@
+import ./job
+import ./samples { Kept }
+
+const sample_job = """
+  travel X -250 250
+  travel Y -200 200
+  travel Z -400 0
+  travel B -120 120
+  travel C endless
+  pivot B 0 0 -330
+  pivot C 0 0 -380
+  tool 1 100
+  tool Drill 80
+  spot center 0 0 60
+  """
+
+fn sheet(more_lines: Str = "") -> Job {
+  job.parse("{sample_job}\n{more_lines}") catch e { panic("{e.message}") }
+}
+
+fn moves(file: [u8], on: Job = sheet()) -> List<Kept> {
+  samples.kept_moves(samples.parse_apt(file, on))
+}
+
+fn without_lines(all: [Kept]) -> List<Kept> { all.map(move => Kept { ..move, line: 0 }) }
+
+// Says whether some records have just the moves of some plain lines.
+fn is_same_path(records: Str, plain: Str, on: Job = sheet()) -> Bool {
+  without_lines(moves("LOADTL/1\n{records}\nFINI", on))
+    == without_lines(samples.kept_moves(samples.parse("tool 1\n{plain}", on)))
+}
+
+fn refusal(file: [u8], on: Job = sheet()) -> Text {
+  _ = samples.parse_apt(file, on) catch e { return "{e.line else 0}: {e.message}" }
+  "none"
+}
+
+// The records start on line 3, after a move to 10,0,0.
+fn complaint(records: Str, on: Job = sheet()) -> Text {
+  refusal("LOADTL/1\nGOTO/10,0,0\n{records}\nFINI\n", on)
+}
+
+test "a GOTO keeps the last direction, even across a tool change" {
+  expect is_same_path(
+    "GOTO/1,2,3\nGOTO/4.,-.5,+6e1,0,3,4\nLOAD/TOOL,Drill,ADJUST,2\nGOTO/7,8,9\nLOADTL/1,5\nGOTO/0,0,0",
+    "1 2 3 0 0 1\n4 -0.5 60 0 3 4\ntool Drill\n7 8 9 0 3 4\ntool 1\n0 0 0 0 3 4",
+  )
+}
+
+test "each move has the line where its GOTO starts" {
+  file = """
+    \u{feff}PARTNO/A $
+    loadtl / 1 $$ costs $
+    GOTO/1,2,3\r
+
+    $
+    GOTO/1,$ $$ more
+      2,$\r
+      3
+    PPRINT $$ GOTO/9,9,9 $
+    GOTO/1,2,3 $
+
+    GOTO/1,2,3
+    FINI
+    $$ That's all.
+    """
+  expect moves(file).map(move => move.line) == [3, 6, 10, 12]
+}
+
+test "what's listed is skipped, in any case or encoding" {
+  word = each(
+    "PARTNO",
+    "PPRINT",
+    "MACHIN",
+    "MULTAX",
+    "CUTTER",
+    "FEDRAT",
+    "RAPID",
+    "SPINDL",
+    "COOLNT",
+    "END",
+  )
+  record = concat([each(word, word.lower_ascii()), each("", "/", " / A,,1 "), " $$ ", [0xb0]])
+  expect moves(concat(["LOADTL/1\n", record, "\nMACHIN/", [0xe4], "\nGOTO/1,2,3\nFINI"])).size == 1
+}
+
+test "a record that can't be read is refused where it starts" {
+  for (records, wanted) in [
+    ("TRANS/400,$\n0,0", "3: 'TRANS' isn't a known record"),
+    ("1 2 3 0 0 1", "3: '1 2 3 0 0 1' isn't a known record"),
+    ("END-OF-PATH", "3: 'END-OF-PATH' isn't a known record"),
+    ("PPRINTER/1", "3: 'PPRINTER' isn't a known record"),
+    ("RAPID $\nGOTO/1,2,3", "3: 'RAPID GOTO' isn't a known record"),
+    ("/1,2,3", "3: '' isn't a known record"),
+    ("GOTO", "3: expected 'GOTO/x,y,z' or 'GOTO/x,y,z,i,j,k'"),
+    ("GOTO/1,2,3,4", "3: expected 'GOTO/x,y,z' or 'GOTO/x,y,z,i,j,k'"),
+    ("GOTO/1,2,3,0,0,1,9", "3: expected 'GOTO/x,y,z' or 'GOTO/x,y,z,i,j,k'"),
+    ("GOTO/1,2,3,", "3: '' isn't a number"),
+    ("GOTO/1,2 $\n5,3", "3: '2 5' isn't a number"),
+    ("GOTO/1,2,$\nPPRINT 3", "3: 'PPRINT 3' isn't a number"),
+    ("GOTO/1,2,3 # note", "3: '3 # note' isn't a number"),
+    ("GOTO/1,2,nan", "3: 'nan' isn't a number"),
+    ("GOTO/1,-10000.1,3", "3: -10000.1 is beyond ±10000"),
+    ("GOTO/1,-10000,3", "none"),
+    ("GOTO/1,2,3,0,0,0", "3: the direction is 0 0 0"),
+    ("GOTO/1,2,3,7e-324,0,0", "3: the direction is too short to measure"),
+    ("LOADTL/drill", "3: the job file has no tool drill"),
+    ("LOADTL", "3: expected 'LOADTL/n' or 'LOAD/TOOL,n'"),
+    ("LOAD/TOOL", "3: expected 'LOADTL/n' or 'LOAD/TOOL,n'"),
+    ("LOAD/PALLET,1", "3: expected 'LOAD/TOOL,n'"),
+    ("FINI/1", "3: FINI has no values"),
+    ("FINI\n\nEND", "5: there's a record after FINI"),
+    ("FINI\nPPRINT DONE", "4: there's a record after FINI"),
+  ] {
+    expect complaint(records) == wanted
+  }
+}
+
+test refusal {
+  ""                               => "0: FINI is missing, so the path may have been cut short"
+  "FINI"                           => "0: there are no moves"
+  "END\nGOTO/1,2,3\nFINI"          => "2: expected 'LOADTL/n' first"
+  "LOADTL/1\nGOTO/1,$\n"           => "2: the path stops partway through a record, so FINI is missing"
+  "LOADTL/1\nGOTO/1,"              => "2: '' isn't a number, and FINI is missing"
+  "LOADTL/1\nGOTO/1,2,3\nFINI\nA$" => "4: there's a record after FINI"
+}
+
+test "a lone CR is a blank, but can't hide a record in text that isn't read" {
+  expect complaint("GOTO\r/1,\r2,3\r\r") == "none"
+
+  unread = each("$$ a", "PPRINT a", "PARTNO", "FEDRAT/9", "FEDRAT/9,$", "LOADTL/1,ADJUST,1")
+  expect complaint("{unread}\rGOTO/900,0,0") == "3: a line has to end with LF or CR LF, not CR"
+}

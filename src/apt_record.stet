@@ -1,0 +1,84 @@
+// How an APT record is spelled: its word, and the values that follow.
+import ./words { BadLine }
+
+// `values` is all that follows the slash, or else the free text.
+pub data Record { word: [u8], values: [u8] }
+
+// Takes a record's lines joined together, without their comments or the marks that continue them.
+pub fn Record.of(text: [u8]) -> Record {
+  (word, values) = text.cut('/')
+  Record { word: word.trim(), values: values else [] }
+}
+
+// Returns the record on a line that begins with PARTNO or PPRINT.
+pub fn with_free_text(line: [u8]) -> Record? {
+  text = line.trim_start()
+  word = text.first_items(6)
+  if not (word.equals_no_case_ascii("PARTNO") or word.equals_no_case_ascii("PPRINT")) {
+    return none
+  }
+
+  // It may be just the start of another word.
+  if text.get(6) is some(next) and (next.is_letter() or next.is_digit() or next == '_') {
+    return none
+  }
+
+  Record { word, values: text[6..] }
+}
+
+// The records that are read. Each is named by its word.
+pub type Kind = goto | loadtl | load | fini
+
+pub fn Kind.of(word: [u8]) -> Kind? {
+  Kind.all.first_where(kind => word.equals_no_case_ascii(kind.name))
+}
+
+const skipped_words = [
+  "PARTNO", "PPRINT", "MACHIN", "MULTAX", "CUTTER", "FEDRAT", "RAPID", "SPINDL", "COOLNT", "END",
+]
+
+pub fn is_always_skipped(word: [u8]) -> Bool {
+  skipped_words.any(skipped => word.equals_no_case_ascii(skipped))
+}
+
+// Quotes part of a record for a message.
+pub fn quoted(text: [u8]) -> Text { "'{text.trim().utf8_lossy()}'" }
+
+pub fn number(value: [u8]) -> F64 {
+  value.trim().to_float() else fail BadLine { message: "{quoted(value)} isn't a number" }
+}
+
+// Returns a record's first six numbers, and how many it has in all.
+pub fn numbers(values: [u8]) -> ([F64; 6], Int) {
+  var first = [0.0; 6], count = 0
+  if values.trim().is_empty() { return (first, 0) }
+
+  for value in values.split(',') {
+    found = number(value)
+    if count < first.size { first[count] = found }
+    count += 1
+  }
+
+  (first, count)
+}
+
+// Takes the values of LOADTL, or those of LOAD from its second on.
+pub fn tool_name(values: [u8]) -> Str {
+  (name, further) = values.cut(',')
+  if further is some(rest) { words.pass_over(rest) }
+  if name.trim().is_empty() {
+    fail BadLine { message: "expected 'LOADTL/n' or 'LOAD/TOOL,n'" }
+  }
+
+  name.trim().utf8() else fail BadLine { message: "this line isn't UTF-8 text" }
+}
+
+// Takes the values of LOAD.
+pub fn loaded_tool_name(values: [u8]) -> Str {
+  (what, rest) = values.cut(',')
+  if not what.trim().equals_no_case_ascii("TOOL") {
+    fail BadLine { message: "expected 'LOAD/TOOL,n'" }
+  }
+
+  tool_name(rest else [])
+}
