@@ -131,3 +131,12 @@ test "a lone CR is a blank, but can't hide a record in text that isn't read" {
   unread = each("$$ a", "PPRINT a", "PARTNO", "FEDRAT/9", "FEDRAT/9,$", "LOADTL/1,ADJUST,1")
   expect complaint("{unread}\rGOTO/900,0,0") == "3: a line has to end with LF or CR LF, not CR"
 }
+
+test "the job can have more records skipped, and only those" {
+  on = sheet("ignore Paint\nignore END-OF-PATH")
+  expect is_same_path("PAINT/COLOR,$\n186\nGOTO/1,2,3\nend-of-path", "1 2 3 0 0 1", on)
+  expect complaint("PAINTS/1", on) == "3: 'PAINTS' isn't a known record"
+  expect complaint("PAINT GOTO/1,2,3", on) == "3: 'PAINT GOTO' isn't a known record"
+  expect complaint("PAINT/1\rGOTO/1,2,3", on) == "3: a line has to end with LF or CR LF, not CR"
+  expect complaint("FINI\nPAINT", on) == "4: there's a record after FINI"
+}

@@ -22,7 +22,7 @@ pub fn Motion.follow(edit self, job: Job, record: Record) -> Effect {
   if @is_finished { fail BadLine { message: "there's a record after FINI" } }
 
   kind = Kind.of(record.word)
-  if kind is none and apt_record.is_always_skipped(record.word) {
+  if kind is none and apt_record.is_skipped(record.word, job.ignored) {
     words.pass_over(record.values)
     return :nothing
   }

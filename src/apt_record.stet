@@ -37,8 +37,10 @@ const skipped_words = [
   "PARTNO", "PPRINT", "MACHIN", "MULTAX", "CUTTER", "FEDRAT", "RAPID", "SPINDL", "COOLNT", "END",
 ]
 
-pub fn is_always_skipped(word: [u8]) -> Bool {
+// `ignored` has the words that the job adds.
+pub fn is_skipped(word: [u8], ignored: [Text]) -> Bool {
   skipped_words.any(skipped => word.equals_no_case_ascii(skipped))
+    or ignored.any(skipped => word.equals_no_case_ascii(skipped))
 }
 
 // Quotes part of a record for a message.

@@ -1,5 +1,6 @@
 // The job file, which describes the machine, its tools and the spots where the part could go.
 import vectors { Vec3, vec3 }
+import ./apt_record { Kind }
 import ./axes { Axis, Span, Travel, counts_per_unit, half_turn }
 import ./words { BadLine, Mistake }
 
@@ -39,8 +40,15 @@ pub fn Machine.letter(self, axis: Axis) -> Str {
 // `offset` leads from the C pivot to the part's zero, with both table angles at 0.
 pub data Spot { name: Text, offset: Vec3<F64> }
 
-// A move is abrupt if a table angle changes by more than `max_swing` counts.
-pub data Job { machine: Machine, tool_lengths: Map<Text, F64>, spots: List<Spot>, max_swing: Int }
+// A move is abrupt if a table angle changes by more than `max_swing` counts. Only an APT path uses
+// the `ignored` words.
+pub data Job {
+  machine: Machine,
+  tool_lengths: Map<Text, F64>,
+  spots: List<Spot>,
+  max_swing: Int,
+  ignored: List<Text> = [],
+}
 
 pub fn Job.tool_length(self, name: Str) -> F64 {
   @tool_lengths.get(name) else fail BadLine { message: "the job file has no tool {name}" }
@@ -64,6 +72,7 @@ type Draft {
   tool_lengths: Map<Text, F64> = Map(),
   spots: Map<Text, Vec3<F64>> = Map(),
   max_swing: Int? = none,
+  ignored: List<Text> = [],
 }
 
 pub fn parse(file: [u8]) -> Job {
@@ -101,6 +110,7 @@ fn Draft.add(edit self, line: [Str]) {
       if @max_swing is not none { fail BadLine { message: "swing is given twice" } }
       @max_swing = read_swing(degrees)
     }
+    ["ignore", word] => @ignored.push(read_ignored(word))
     [first, ..] => fail BadLine { message: "expected {usage(first)}" }
   }
 }
@@ -111,7 +121,8 @@ table usage(first_word: Str) -> Str {
   "tool"   => "'tool NAME LENGTH'"
   "spot"   => "'spot NAME X Y Z'"
   "swing"  => "'swing DEGREES'"
-  else     => "travel, pivot, tool, spot or swing"
+  "ignore" => "'ignore WORD'"
+  else     => "travel, pivot, tool, spot, swing or ignore"
 }
 
 fn put_once<K: Key, V: Plain>(edit map: Map<K, V>, take key: K, take value: V, what: Str) {
@@ -179,6 +190,18 @@ fn read_swing(word: Str) -> Int {
   counts
 }
 
+fn read_ignored(word: Str) -> Text {
+  if word.has('/') {
+    fail BadLine { message: "expected just the record's word, without a '/'" }
+  }
+
+  if Kind.of(word) is not none {
+    fail BadLine { message: "{word} can't be ignored, since it's read" }
+  }
+
+  word
+}
+
 fn missing(what: Str) -> Mistake { Mistake { line: none, message: "there's no {what} line" } }
 
 fn Draft.limited(self, axis: Axis, letter: Str) -> Span {
@@ -209,5 +232,6 @@ fn Draft.finish(self) -> Job {
     tool_lengths: @tool_lengths,
     spots: @spots.map((name, offset) => Spot { name, offset }),
     max_swing: @max_swing else default_max_swing,
+    ignored: @ignored,
   }
 }
