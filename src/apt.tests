@@ -140,3 +140,28 @@ test "the job can have more records skipped, and only those" {
   expect complaint("PAINT/1\rGOTO/1,2,3", on) == "3: a line has to end with LF or CR LF, not CR"
   expect complaint("FINI\nPAINT", on) == "4: there's a record after FINI"
 }
+
+test "a path starts in the job's unit, and UNITS converts the lengths after it" {
+  records = "GOTO/6,0,0\nunits / Inches\nGOTO/6,-.1,254,0,3,4\nUNITS/MM\nGOTO/152.4,0,0"
+  expect is_same_path(
+    records,
+    "6 0 0 0 0 1\n152.4 -2.54 6451.6 0 3 4\n152.4 0 0 0 3 4",
+    sheet("units mm"),
+  )
+  expect is_same_path(records, "6 0 0 0 0 1\n6 -0.1 254 0 3 4\n6 0 0 0 3 4", sheet("units inch"))
+}
+
+test "limits apply after converting" {
+  (in_mm, in_inches) = (sheet("units mm"), sheet("units inch"))
+  beyond = "is beyond ±10000 once it's converted"
+  expect complaint("UNITS/INCHES\nGOTO/394,0,0", in_mm) == "4: 394 {beyond}"
+  expect complaint("UNITS/INCHES\nGOTO/1e308,0,0", in_mm).ends_with(beyond)
+  expect complaint("UNITS/MM\nGOTO/254000,0,0", in_inches) == "none"
+  expect complaint("UNITS/MM\nGOTO/254000.001,0,0", in_inches) == "4: 254000.001 {beyond}"
+}
+
+test "a unit is never guessed" {
+  expect complaint("UNITS/MM") == "3: UNITS needs a 'units' line in the job file"
+  expect complaint(each("UNITS", "UNITS/CM", "UNITS/INCH", "UNITS/MM,2"), sheet("units mm"))
+    == "3: expected 'UNITS/MM' or 'UNITS/INCHES'"
+}

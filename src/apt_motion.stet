@@ -3,6 +3,7 @@ import vectors { Vec3, vec3 }
 import ./apt_record { Kind, Record, quoted }
 import ./job { Job }
 import ./layout { Row, row_of }
+import ./units { Conversion }
 import ./words { BadLine }
 
 // What a record does to the path. A tool is given by its length.
@@ -12,6 +13,7 @@ pub type Effect = moves | tool(F64) | nothing
 pub type Motion {
   pub readonly rows: List<Row> = [],
   direction: Vec3<F64> = vec3(0.0, 0.0, 1.0),
+  conversion: Conversion = :unchanged,
   has_tool: Bool,
   pub readonly is_finished: Bool = false,
 }
@@ -34,6 +36,10 @@ pub fn Motion.follow(edit self, job: Job, record: Record) -> Effect {
     }
     :loadtl => return @load(job, apt_record.tool_name(record.values))
     :load => return @load(job, apt_record.loaded_tool_name(record.values))
+    :units => {
+      to = job.unit else fail BadLine { message: "UNITS needs a 'units' line in the job file" }
+      @conversion = units.conversion(apt_record.unit(record.values), to)
+    }
     :fini => {
       if not record.values.trim().is_empty() { fail BadLine { message: "FINI has no values" } }
       @is_finished = true
@@ -64,10 +70,13 @@ fn Motion.go_to(edit self, values: [u8]) {
   @rows.push(row_of(tip, @direction))
 }
 
+// Returns one of the path's lengths in the job's unit.
 fn Motion.length(self, given: F64) -> F64 {
-  if not words.is_length(given) {
-    fail BadLine { message: "{given} is beyond ±{words.max_length}" }
+  length = @conversion.apply(given)
+  if not words.is_length(length) {
+    when = if @conversion is :unchanged { "" } else { " once it's converted" }
+    fail BadLine { message: "{given} is beyond ±{words.max_length}{when}" }
   }
 
-  given
+  length
 }

@@ -1,4 +1,5 @@
 // How an APT record is spelled: its word, and the values that follow.
+import ./units { Unit }
 import ./words { BadLine }
 
 // `values` is all that follows the slash, or else the free text.
@@ -27,7 +28,7 @@ pub fn with_free_text(line: [u8]) -> Record? {
 }
 
 // The records that are read. Each is named by its word.
-pub type Kind = goto | loadtl | load | fini
+pub type Kind = goto | loadtl | load | units | fini
 
 pub fn Kind.of(word: [u8]) -> Kind? {
   Kind.all.first_where(kind => word.equals_no_case_ascii(kind.name))
@@ -42,6 +43,9 @@ pub fn is_skipped(word: [u8], ignored: [Text]) -> Bool {
   skipped_words.any(skipped => word.equals_no_case_ascii(skipped))
     or ignored.any(skipped => word.equals_no_case_ascii(skipped))
 }
+
+// Says whether a value is one of APT's own words.
+fn is_word(value: [u8], word: Str) -> Bool { value.trim().equals_no_case_ascii(word) }
 
 // Quotes part of a record for a message.
 pub fn quoted(text: [u8]) -> Text { "'{text.trim().utf8_lossy()}'" }
@@ -78,9 +82,13 @@ pub fn tool_name(values: [u8]) -> Str {
 // Takes the values of LOAD.
 pub fn loaded_tool_name(values: [u8]) -> Str {
   (what, rest) = values.cut(',')
-  if not what.trim().equals_no_case_ascii("TOOL") {
-    fail BadLine { message: "expected 'LOAD/TOOL,n'" }
-  }
+  if not is_word(what, "TOOL") { fail BadLine { message: "expected 'LOAD/TOOL,n'" } }
 
   tool_name(rest else [])
+}
+
+// Takes the values of UNITS.
+pub fn unit(values: [u8]) -> Unit {
+  Unit.all.first_where(named => is_word(values, named.apt_word))
+    else fail BadLine { message: "expected 'UNITS/MM' or 'UNITS/INCHES'" }
 }

@@ -8,6 +8,13 @@ pub inline fn shifted(digits: F64, power: F64, reciprocal: F64) -> F64 {
   (-estimate).mul_add(power, digits).mul_add(reciprocal, estimate)
 }
 
+// Takes a length that has been worked out from others, and removes what floats added to it on the
+// way. So 6 times 25.4 is the float that reading 152.4 gives, and not the one below it.
+pub fn tidied(length: F64) -> F64 {
+  decimal = (length * 1e9).round_half_even() / 1e9
+  if (decimal - length).abs() <= 1e-11 { decimal } else { length }
+}
+
 test "it's exactly the quotient" (seed: u32) {
   for places in 0..=8 {
     power = F64(Int(10).pow(places))

@@ -2,6 +2,7 @@
 import vectors { Vec3, vec3 }
 import ./apt_record { Kind }
 import ./axes { Axis, Span, Travel, counts_per_unit, half_turn }
+import ./units { Unit }
 import ./words { BadLine, Mistake }
 
 // The table tilts about X, which is called A, or about Y, which is called B.
@@ -41,12 +42,13 @@ pub fn Machine.letter(self, axis: Axis) -> Str {
 pub data Spot { name: Text, offset: Vec3<F64> }
 
 // A move is abrupt if a table angle changes by more than `max_swing` counts. Only an APT path uses
-// the `ignored` words.
+// `unit` and the `ignored` words.
 pub data Job {
   machine: Machine,
   tool_lengths: Map<Text, F64>,
   spots: List<Spot>,
   max_swing: Int,
+  unit: Unit? = none,
   ignored: List<Text> = [],
 }
 
@@ -72,6 +74,7 @@ type Draft {
   tool_lengths: Map<Text, F64> = Map(),
   spots: Map<Text, Vec3<F64>> = Map(),
   max_swing: Int? = none,
+  unit: Unit? = none,
   ignored: List<Text> = [],
 }
 
@@ -110,6 +113,10 @@ fn Draft.add(edit self, line: [Str]) {
       if @max_swing is not none { fail BadLine { message: "swing is given twice" } }
       @max_swing = read_swing(degrees)
     }
+    ["units", name] => {
+      if @unit is not none { fail BadLine { message: "units is given twice" } }
+      @unit = Unit.from_name(name) else fail BadLine { message: "expected {usage("units")}" }
+    }
     ["ignore", word] => @ignored.push(read_ignored(word))
     [first, ..] => fail BadLine { message: "expected {usage(first)}" }
   }
@@ -121,8 +128,9 @@ table usage(first_word: Str) -> Str {
   "tool"   => "'tool NAME LENGTH'"
   "spot"   => "'spot NAME X Y Z'"
   "swing"  => "'swing DEGREES'"
+  "units"  => "'units mm' or 'units inch'"
   "ignore" => "'ignore WORD'"
-  else     => "travel, pivot, tool, spot, swing or ignore"
+  else     => "travel, pivot, tool, spot, swing, units or ignore"
 }
 
 fn put_once<K: Key, V: Plain>(edit map: Map<K, V>, take key: K, take value: V, what: Str) {
@@ -232,6 +240,7 @@ fn Draft.finish(self) -> Job {
     tool_lengths: @tool_lengths,
     spots: @spots.map((name, offset) => Spot { name, offset }),
     max_swing: @max_swing else default_max_swing,
+    unit: @unit,
     ignored: @ignored,
   }
 }

@@ -86,10 +86,12 @@ test complaint_about {
   "spot \u{1b} 0 0 0"  => "12: a spot's name can't have a control character"
   "swing -1"           => "12: a swing can't be negative"
   "swing 1\nswing 2"   => "13: swing is given twice"
+  "units cm"           => "12: expected 'units mm' or 'units inch'"
+  "units mm\nunits mm" => "13: units is given twice"
   "ignore A B"         => "12: expected 'ignore WORD'"
   "ignore PAINT/COLOR" => "12: expected just the record's word, without a '/'"
   "ignore RAPID"       => "none"
-  "clamp 1"            => "12: expected travel, pivot, tool, spot, swing or ignore"
+  "clamp 1"            => "12: expected travel, pivot, tool, spot, swing, units or ignore"
 }
 
 test "nothing that's missing is guessed" {
@@ -108,6 +110,6 @@ test "nothing that's missing is guessed" {
 }
 
 test "a record that's read can't be ignored" {
-  word = each("GOTO", "goto", "LOADTL", "Load", "FINI")
+  word = each("GOTO", "goto", "LOADTL", "Load", "UNITS", "FINI")
   expect complaint_about("ignore {word}") == "12: {word} can't be ignored, since it's read"
 }
