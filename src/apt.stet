@@ -27,12 +27,14 @@ pub fn AptReader.read(take self, job: Job, text: [u8]) -> AptReader {
     is_unended = at + line.size == text.size
     start = @batcher.lines + 1
     @read_line(job, if is_first { words.without_byte_order_mark(line) } else { line }) catch e {
-      // A file that was cut short usually stops partway through a record.
-      is_cut_short = is_unended and not @motion.is_finished
-      fail Mistake {
-        line: start,
-        message: if is_cut_short { "{e.message}, and FINI is missing" } else { e.message },
+      var mistake = match e {
+        BadLine(bad) => Mistake { line: start, message: bad.message }
+        Mistake(placed) => placed
       }
+
+      // A file that was cut short usually stops partway through a record.
+      if is_unended and not @motion.is_finished { mistake.message.add(", and FINI is missing") }
+      fail mistake
     }
 
     if is_unended { break }
@@ -88,7 +90,7 @@ fn AptReader.read_line(edit self, job: Job, line: [u8]) {
 
 // Gives the batcher the line where a record starts.
 fn add_record(edit batcher: Batcher, edit motion: Motion, job: Job, record: Record) {
-  match motion.follow(job, record) {
+  match motion.follow(job, record, batcher.lines + 1) {
     :moves => batcher.add_moves(job, motion.rows)
     :tool(length) => batcher.change_tool(job, length)
     :nothing => batcher.skip_line()

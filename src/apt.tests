@@ -165,3 +165,55 @@ test "a unit is never guessed" {
   expect complaint(each("UNITS", "UNITS/CM", "UNITS/INCH", "UNITS/MM,2"), sheet("units mm"))
     == "3: expected 'UNITS/MM' or 'UNITS/INCHES'"
 }
+
+const quarter = "CIRCLE/0,0,0,0,0,1,10"
+
+test "each step of an arc is a move on its GOTO's line, with the cutter's direction" {
+  found = moves(
+    "LOADTL/1\nGOTO/10,0,0,0,3,4\n{quarter},0.01,5\nRAPID\nPPRINT\nGOTO/0,10,0,0,.6,.8\nGOTO/0,0,0\nFINI"
+  )
+  expect found.map(move => move.line) == [2] + List.filled(90, 6) + [7]
+  expect found.all(move => move.tilt == found[0].tilt and move.turn == found[0].turn)
+}
+
+test "a bad arc is refused at its CIRCLE" {
+  for (records, wanted) in [
+    ("CIRCLE/0,0,0,0,0,1", "3: expected 'CIRCLE/x,y,z,i,j,k,r'"),
+    ("{quarter},0.01,CLW\nGOTO/0,10,0", "3: 'CLW' isn't a number"),
+    ("CIRCLE/0,0,0,0,0,0,10\nGOTO/0,10,0", "3: the direction is 0 0 0"),
+    ("CIRCLE/0,0,10001,0,0,1,10\nGOTO/0,10,0", "3: 10001 is beyond ±10000"),
+    (
+      "CIRCLE/0,0,0,0,0,1,10.011\nGOTO/0,10.011,0",
+      "3: the arc's start is more than 0.01 off its radius",
+    ),
+    ("CIRCLE/0,0,0,0,0,1,-10\nGOTO/0,10,0", "3: the arc's start is more than 0.01 off its radius"),
+    ("{quarter}\nGOTO/0,9.989,0", "3: the arc's end is more than 0.01 off its radius"),
+    ("CIRCLE/9.7,-.3,-.3,1,1,1,0\nGOTO/10,0,.005", "3: the arc's start is on its axis"),
+    ("CIRCLE/9.995,0,0,0,0,1,.005\nGOTO/9.995,0,1", "3: the arc's end is on its axis"),
+    ("{quarter}\nGOTO/0,10,0,0,.00001,1", "3: the arc changes the cutter's direction"),
+    ("{quarter}\nGOTO/0,10,0,0,0,-1", "3: the arc changes the cutter's direction"),
+    ("CIRCLE/5010,0,0,0,0,1,5000\nGOTO/10,0,0", "3: the arc goes beyond ±10000"),
+    ("CIRCLE/5005,0,0,0,0,1,4995\nGOTO/10,0,0", "none"),
+    ("{quarter}\nGOTO/0,10", "4: expected 'GOTO/x,y,z' or 'GOTO/x,y,z,i,j,k'"),
+  ] {
+    expect complaint(records) == wanted
+  }
+
+  expect refusal("LOADTL/1\n{quarter}\nGOTO/0,10,0\nFINI") == "2: the arc has no move before it"
+}
+
+test "only skipped records may come between a CIRCLE and its GOTO" {
+  record = each("LOADTL/1", "LOAD/TOOL,1", "UNITS/MM", quarter, "TRANS/1", "FINI")
+  expect complaint("{quarter}\nPAINT\n{record}\nGOTO/0,10,0", sheet("units mm\nignore PAINT"))
+    == "3: the arc has '{record.cut('/').0}' on line 5, before its GOTO"
+}
+
+test "an arc's tolerances are in the path's unit" {
+  (in_mm, in_inches) = (sheet("units mm"), sheet("units inch"))
+  start = "LOADTL/1\nGOTO/254,0,0\nUNITS/INCHES\n{quarter}"
+  expect moves("{start}\nGOTO/0,10.01,0\nFINI", in_mm).size == 91
+  expect moves("{start}\nGOTO/10,.0005,0\nFINI", in_mm).size == 361
+  expect moves("{start}\nGOTO/10,.0006,0\nFINI", in_mm).size == 2
+  expect complaint("UNITS/MM\nCIRCLE/0,0,0,0,0,1,254\nGOTO/0,254.011,0", in_inches)
+    == "4: the arc's end is more than 0.01 off its radius"
+}

@@ -1,32 +1,45 @@
 // Follows an APT path one record at a time, and works out the moves that each one makes.
 import vectors { Vec3, vec3 }
 import ./apt_record { Kind, Record, quoted }
+import ./arc { Circle }
 import ./job { Job }
 import ./layout { Row, row_of }
+import ./lean
 import ./units { Conversion }
-import ./words { BadLine }
+import ./words { BadLine, Mistake }
 
 // What a record does to the path. A tool is given by its length.
 pub type Effect = moves | tool(F64) | nothing
+
+// An arc that's waiting for its GOTO. It's blamed on the `line` of its CIRCLE.
+data Arc { circle: Circle, from: Vec3<F64>, line: Int }
 
 // What the records so far have left in force. `rows` has the moves of the latest GOTO.
 pub type Motion {
   pub readonly rows: List<Row> = [],
   direction: Vec3<F64> = vec3(0.0, 0.0, 1.0),
   conversion: Conversion = :unchanged,
+  arc: Arc? = none,
   has_tool: Bool,
   pub readonly is_finished: Bool = false,
 }
 
 pub fn Motion.new(job: Job) -> Motion { Motion { has_tool: job.only_tool() is not none } }
 
-pub fn Motion.follow(edit self, job: Job, record: Record) -> Effect {
+// `line` is where the record starts.
+pub fn Motion.follow(edit self, job: Job, record: Record, line: Int) -> Effect {
   if @is_finished { fail BadLine { message: "there's a record after FINI" } }
 
   kind = Kind.of(record.word)
   if kind is none and apt_record.is_skipped(record.word, job.ignored) {
     words.pass_over(record.values)
     return :nothing
+  }
+
+  @is_finished = kind is some(:fini)
+  if @arc is some(waiting) and kind is not some(:goto) {
+    message = "the arc has {quoted(record.word)} on line {line}, before its GOTO"
+    fail Mistake { line: waiting.line, message }
   }
 
   match kind else fail BadLine { message: "{quoted(record.word)} isn't a known record" } {
@@ -40,9 +53,9 @@ pub fn Motion.follow(edit self, job: Job, record: Record) -> Effect {
       to = job.unit else fail BadLine { message: "UNITS needs a 'units' line in the job file" }
       @conversion = units.conversion(apt_record.unit(record.values), to)
     }
+    :circle => @start_arc(record.values, line)
     :fini => {
       if not record.values.trim().is_empty() { fail BadLine { message: "FINI has no values" } }
-      @is_finished = true
     }
   }
 
@@ -61,13 +74,55 @@ fn Motion.go_to(edit self, values: [u8]) {
     fail BadLine { message: "expected 'GOTO/x,y,z' or 'GOTO/x,y,z,i,j,k'" }
   }
 
-  [x, y, z, i, j, k] = numbers
+  [x, y, z, i, j, k, _] = numbers
   tip = vec3(@length(x), @length(y), @length(z))
-  if count == 6 { @direction = words.direction(vec3(i, j, k)) }
+  direction = if count == 6 { words.direction(vec3(i, j, k)) } else { @direction }
   if not @has_tool { fail BadLine { message: "expected 'LOADTL/n' first" } }
 
   @rows.clear()
-  @rows.push(row_of(tip, @direction))
+  if @arc.take() is some(waiting) {
+    @add_arc(waiting, tip, direction) catch e {
+      fail Mistake { line: waiting.line, message: e.message }
+    }
+  } else {
+    @rows.push(row_of(tip, direction))
+  }
+
+  @direction = direction
+}
+
+fn Motion.start_arc(edit self, values: [u8], line: Int) {
+  (numbers, count) = apt_record.numbers(values)
+  if count < 7 { fail BadLine { message: "expected 'CIRCLE/x,y,z,i,j,k,r'" } }
+
+  [x, y, z, i, j, k, radius] = numbers
+  circle = Circle {
+    center: vec3(@length(x), @length(y), @length(z)),
+    axis: lean.unit(words.direction(vec3(i, j, k))),
+    radius: @length(radius),
+  }
+
+  last = @rows.last() else fail BadLine { message: "the arc has no move before it" }
+  @arc = Arc { circle, from: vec3(last[0], last[1], last[2]), line }
+}
+
+fn Motion.add_arc(edit self, waiting: Arc, to: Vec3<F64>, direction: Vec3<F64>) {
+  if (lean.unit(direction) - lean.unit(@direction)).length() > arc.noise {
+    fail BadLine { message: "the arc changes the cutter's direction" }
+  }
+
+  waiting.circle.each_step(waiting.from, to, @conversion, tip => {
+    add_move(edit @rows, tip, direction, "arc")
+  })
+}
+
+// Adds a move that has been worked out. It has the same limit as one that's written.
+fn add_move(edit rows: List<Row>, tip: Vec3<F64>, direction: Vec3<F64>, shape: Str) {
+  if not (words.is_length(tip.x) and words.is_length(tip.y) and words.is_length(tip.z)) {
+    fail BadLine { message: "the {shape} goes beyond ±{words.max_length}" }
+  }
+
+  rows.push(row_of(tip, direction))
 }
 
 // Returns one of the path's lengths in the job's unit.

@@ -28,7 +28,7 @@ pub fn with_free_text(line: [u8]) -> Record? {
 }
 
 // The records that are read. Each is named by its word.
-pub type Kind = goto | loadtl | load | units | fini
+pub type Kind = goto | loadtl | load | units | circle | fini
 
 pub fn Kind.of(word: [u8]) -> Kind? {
   Kind.all.first_where(kind => word.equals_no_case_ascii(kind.name))
@@ -54,9 +54,9 @@ pub fn number(value: [u8]) -> F64 {
   value.trim().to_float() else fail BadLine { message: "{quoted(value)} isn't a number" }
 }
 
-// Returns a record's first six numbers, and how many it has in all.
-pub fn numbers(values: [u8]) -> ([F64; 6], Int) {
-  var first = [0.0; 6], count = 0
+// Returns a record's first seven numbers, and how many it has in all.
+pub fn numbers(values: [u8]) -> ([F64; 7], Int) {
+  var first = [0.0; 7], count = 0
   if values.trim().is_empty() { return (first, 0) }
 
   for value in values.split(',') {

@@ -268,3 +268,97 @@ test "an APT path is refused without FINI, or with a record that isn't known" wi
       == refused("apt:3: 'TRANS' isn't a known record")
   })
 }
+
+test "an arc's bulge can reject a spot" with scenarios {
+  with_tool(() => {
+    write_file(
+      "job",
+      """
+        {trunnion}
+        tool 1 95
+        spot center 0 0 60
+        spot back 0 60 60
+        """,
+    )
+    write_file(
+      "apt",
+      """
+        GOTO/150,0,10
+        CIRCLE/0,0,10,0,0,1,150,0.01,0.5,12,0
+        FEDRAT/MMPM,600
+        GOTO/-150,0,10
+        GOTO/-60,0,30,0,-0.5,0.866025
+        FINI
+
+        """,
+    )
+    expect run_command("job apt --apt") == CommandResult {
+      stdout: """
+        Clamp the part at center, and use negative tilt.
+        Every path point is within travel, and the slides have 50.0500 to spare.
+        Converted back, the tip is within 0.000065 of the path (tolerance 0.0001),
+        and the direction within 0.000012 degrees (tolerance 0.0001).
+
+        Spot    Tilt        X room    Y room    Z room  Verdict
+        center  positive  100.0000   49.9500  185.0000  fits
+        center  negative  100.0000   50.0500  185.0000  recommended
+        back    positive  100.0000  -10.0500  169.6160  rejected at move 70 (line 4): Y 200.0871 is above 200.0000
+        back    negative  100.0000   -9.9500  169.6660  rejected at move 71 (line 4): Y -200.9039 is below -200.0000
+
+        Swings of more than 30.0000 degrees in one move: 0
+
+        """,
+    }
+  })
+}
+
+test "a helix makes a full turn, about any axis" with scenarios {
+  with_tool(() => {
+    write_file(
+      "job",
+      """
+        travel X -250 30
+        travel Y -200 200
+        travel Z -400 0
+        travel B -35 120
+        travel C -360 360
+        pivot B 0 0 -330
+        pivot C 0 0.05 -380
+        tool 1 95
+        spot center 0 0 60
+        """,
+    )
+    write_file(
+      "apt",
+      """
+        $$ One turn of a helix into the right side, then a quarter turn back.
+        GOTO/70,25,20,1,0,0
+        CIRCLE/70,0,20,-2,0,0,25
+        GOTO/61,25,20
+        CIRCLE/61,0,20,1,0,0,25
+        GOTO/61,0,45,1,0,0
+        GOTO/61,0,-90
+        FINI
+
+        """,
+    )
+    expect run_command("job apt --apt") == CommandResult {
+      exit_code: 1,
+      stdout: """
+        No setup fits.
+
+        Spot    Tilt        X room    Y room    Z room  Verdict
+        center  positive  -50.0000  174.9500  165.0000  rejected at move 452 (line 7): X 80.0000 is above 30.0000
+        center  negative  -25.0000  174.9500  165.0000  rejected at move 1 (line 2): B -90.0000 is below -35.0000
+
+        """,
+    }
+  })
+}
+
+test "an arc that ends off its radius is refused" with scenarios {
+  with_tool(() => {
+    expect run_apt("GOTO/40,0,10\nCIRCLE/0,0,10,0,0,1,40\nGOTO/0,40.02,10\nFINI\n")
+      == refused("apt:2: the arc's end is more than 0.01 off its radius")
+  })
+}
