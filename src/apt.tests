@@ -203,7 +203,7 @@ test "a bad arc is refused at its CIRCLE" {
 }
 
 test "only skipped records may come between a CIRCLE and its GOTO" {
-  record = each("LOADTL/1", "LOAD/TOOL,1", "UNITS/MM", quarter, "TRANS/1", "FINI")
+  record = each("LOADTL/1", "LOAD/TOOL,1", "UNITS/MM", quarter, "CYCLE/OFF", "TRANS/1", "FINI")
   expect complaint("{quarter}\nPAINT\n{record}\nGOTO/0,10,0", sheet("units mm\nignore PAINT"))
     == "3: the arc has '{record.cut('/').0}' on line 5, before its GOTO"
 }
@@ -216,4 +216,64 @@ test "an arc's tolerances are in the path's unit" {
   expect moves("{start}\nGOTO/10,.0006,0\nFINI", in_mm).size == 2
   expect complaint("UNITS/MM\nCIRCLE/0,0,0,0,0,1,254\nGOTO/0,254.011,0", in_inches)
     == "4: the arc's end is more than 0.01 off its radius"
+}
+
+const drill = "CYCLE/DRILL,DEPTH,20.3,CLEAR,2"
+
+test "a hole is three moves along its direction" {
+  operation = each("DRILL", "deep", "Tap", "BORE", "REAM")
+  pairs =
+    each("DEPTH,20.3,CLEAR,2", "clear , 2 , MMPM,1,IPM,2,MMPR,3,IPR,4,DWELL,5,STEP,6,$\nDepth,20.3")
+  expect is_same_path(
+    "CYCLE/{operation},{pairs}\nGOTO/1,2,50.1,0,-30,40\nCYCLE/OFF\nGOTO/1,2,3",
+    "1 0.8 51.7 0 -3 4\n1 14.18 33.86 0 -3 4\n1 0.8 51.7 0 -3 4\n1 2 3 0 -3 4",
+  )
+}
+
+test "a cycle lasts until it's turned off or replaced, even across a tool change" {
+  found = moves("""
+    CYCLE/OFF
+    {drill}
+    LOADTL/1
+    GOTO/0,0,0
+    LOADTL/Drill
+    GOTO/0,0,10
+    CYCLE/TAP,DEPTH,0,CLEAR,0
+    GOTO/0,0,5
+    FINI
+    """)
+  expect found.map(move => move.tip.z) == [2.0, -20.3, 2.0, 12.0, -10.3, 12.0, 5.0, 5.0, 5.0]
+  expect found.map(move => move.line) == [4, 4, 4, 6, 6, 6, 8, 8, 8]
+}
+
+test "an arc after a hole starts above its top" {
+  found = moves("LOADTL/1\n{drill}\nGOTO/10,0,0\nCYCLE/OFF\n{quarter}\nGOTO/0,10,2\nFINI")
+  expect found.size == 93 and found[2..].all(move => move.tip.z == 2.0)
+}
+
+test "a bad cycle is refused" {
+  expected = "3: expected 'CYCLE/OFF', or a cycle of DRILL, DEEP, TAP, BORE or REAM"
+  for (records, wanted) in [
+    ("CYCLE", expected[..]),
+    ("CYCLE/ON", expected),
+    ("CYCLE/OFF,1", expected),
+    ("CYCLE/FACE,DEPTH,1,CLEAR,1", expected),
+    ("CYCLE/DRILL,CLEAR,1", "3: the cycle has no DEPTH"),
+    ("{drill}\nCYCLE/DRILL,DEPTH,1", "4: the cycle has no CLEAR"),
+    ("CYCLE/DRILL,DEPTH,-1,CLEAR,1", "3: a cycle's DEPTH can't be negative"),
+    ("CYCLE/DRILL,DEPTH,1,CLEAR,-.001", "3: a cycle's CLEAR can't be negative"),
+    ("CYCLE/DRILL,DEPTH,CLEAR,1", "3: 'CLEAR' isn't a number"),
+    ("CYCLE/DRILL,DEPTH,10001,CLEAR,1", "3: 10001 is beyond ±10000"),
+    ("{drill},RAPTO,5", "3: 'RAPTO' isn't a known part of a cycle"),
+    ("{drill},DEPTH,20.3", "3: 'DEPTH' is given twice"),
+    ("{drill},STEP,1,step,1", "3: 'step' is given twice"),
+    ("{drill},DWELL", "3: 'DWELL' has no value"),
+    ("{drill},DWELL,1\rCYCLE/OFF", "3: a line has to end with LF or CR LF, not CR"),
+    ("{drill}\n{quarter}\nGOTO/0,10,0", "4: 'CIRCLE' can't come during a cycle"),
+    ("{drill}\nUNITS/MM", "4: 'UNITS' can't come during a cycle"),
+    ("{drill}\nGOTO/0,0,-9979.8", "4: the hole goes beyond ±10000"),
+    ("{drill}\nGOTO/0,0,-9979.7", "none"),
+  ] {
+    expect complaint(records, sheet("units mm")) == wanted
+  }
 }

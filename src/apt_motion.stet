@@ -2,6 +2,7 @@
 import vectors { Vec3, vec3 }
 import ./apt_record { Kind, Record, quoted }
 import ./arc { Circle }
+import ./cycle { Cycle }
 import ./job { Job }
 import ./layout { Row, row_of }
 import ./lean
@@ -20,6 +21,7 @@ pub type Motion {
   direction: Vec3<F64> = vec3(0.0, 0.0, 1.0),
   conversion: Conversion = :unchanged,
   arc: Arc? = none,
+  cycle: Cycle? = none,
   has_tool: Bool,
   pub readonly is_finished: Bool = false,
 }
@@ -42,6 +44,10 @@ pub fn Motion.follow(edit self, job: Job, record: Record, line: Int) -> Effect {
     fail Mistake { line: waiting.line, message }
   }
 
+  if @cycle is not none and kind is some(:circle | :units) {
+    fail BadLine { message: "{quoted(record.word)} can't come during a cycle" }
+  }
+
   match kind else fail BadLine { message: "{quoted(record.word)} isn't a known record" } {
     :goto => {
       @go_to(record.values)
@@ -54,6 +60,11 @@ pub fn Motion.follow(edit self, job: Job, record: Record, line: Int) -> Effect {
       @conversion = units.conversion(apt_record.unit(record.values), to)
     }
     :circle => @start_arc(record.values, line)
+    :cycle => {
+      @cycle = cycle.parse(record.values).map(given => {
+        Cycle { depth: @length(given.depth), clearance: @length(given.clearance) }
+      })
+    }
     :fini => {
       if not record.values.trim().is_empty() { fail BadLine { message: "FINI has no values" } }
     }
@@ -84,6 +95,8 @@ fn Motion.go_to(edit self, values: [u8]) {
     @add_arc(waiting, tip, direction) catch e {
       fail Mistake { line: waiting.line, message: e.message }
     }
+  } else if @cycle is some(drilling) {
+    for at in drilling.hole(tip, direction) { add_move(edit @rows, at, direction, "hole") }
   } else {
     @rows.push(row_of(tip, direction))
   }

@@ -28,7 +28,7 @@ pub fn with_free_text(line: [u8]) -> Record? {
 }
 
 // The records that are read. Each is named by its word.
-pub type Kind = goto | loadtl | load | units | circle | fini
+pub type Kind = goto | loadtl | load | units | circle | cycle | fini
 
 pub fn Kind.of(word: [u8]) -> Kind? {
   Kind.all.first_where(kind => word.equals_no_case_ascii(kind.name))
@@ -45,7 +45,7 @@ pub fn is_skipped(word: [u8], ignored: [Text]) -> Bool {
 }
 
 // Says whether a value is one of APT's own words.
-fn is_word(value: [u8], word: Str) -> Bool { value.trim().equals_no_case_ascii(word) }
+pub fn is_word(value: [u8], word: Str) -> Bool { value.trim().equals_no_case_ascii(word) }
 
 // Quotes part of a record for a message.
 pub fn quoted(text: [u8]) -> Text { "'{text.trim().utf8_lossy()}'" }

@@ -110,6 +110,6 @@ test "nothing that's missing is guessed" {
 }
 
 test "a record that's read can't be ignored" {
-  word = each("GOTO", "goto", "LOADTL", "Load", "UNITS", "CIRCLE", "FINI")
+  word = each("GOTO", "goto", "LOADTL", "Load", "UNITS", "CIRCLE", "CYCLE", "FINI")
   expect complaint_about("ignore {word}") == "12: {word} can't be ignored, since it's read"
 }

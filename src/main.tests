@@ -362,3 +362,105 @@ test "an arc that ends off its radius is refused" with scenarios {
       == refused("apt:2: the arc's end is more than 0.01 off its radius")
   })
 }
+
+test "the bottom of a hole can reject a spot" with scenarios {
+  with_tool(() => {
+    write_file(
+      "job",
+      """
+        travel X -250 250
+        travel Y -200 200
+        travel Z -215 0
+        travel A -120 35
+        travel C -360 360
+        pivot A 0 0 -330
+        pivot C 0 0.05 -380
+        tool 7 120
+        spot low 0 0 30
+        spot riser 0 0 90
+        """,
+    )
+    write_file(
+      "apt",
+      """
+        LOADTL/7
+        CYCLE/DRILL,DEPTH,20,MMPM,150,CLEAR,3
+        GOTO/30,20,50
+        GOTO/-30,20,50
+        CYCLE/DEEP,CLEAR,5,STEP,8,DEPTH,45
+        GOTO/0,-40,40,0,-5,12
+        CYCLE/OFF
+        GOTO/0,-60,90
+        FINI
+
+        """,
+    )
+    expect run_command("job apt --apt") == CommandResult {
+      stdout: """
+        Clamp the part at riser, and use negative tilt.
+        Every path point is within travel, and the slides have 49.2500 to spare.
+        Converted back, the tip is within 0.000047 of the path (tolerance 0.0001),
+        and the direction within 0.000036 degrees (tolerance 0.0001).
+
+        Spot   Tilt        X room    Y room   Z room  Verdict
+        low    positive  220.0000  170.8154  -6.1731  rejected at move 8 (line 6): Z -221.1731 is below -215.0000
+        low    negative  220.0000  170.7231  -6.1346  rejected at move 8 (line 6): Z -221.1346 is below -215.0000
+        riser  positive  220.0000  179.9500  49.2115  fits
+        riser  negative  220.0000  180.0500  49.2500  recommended
+
+        Swings of more than 30.0000 degrees in one move: 0
+
+        """,
+    }
+  })
+}
+
+test "arcs and holes in inches are checked in a job in millimeters" with scenarios {
+  with_tool(() => {
+    write_file(
+      "job",
+      """
+        {trunnion}
+        units mm
+        ignore PAINT
+        tool 1 95
+        spot center 0 0 60
+        spot vise 110 0 75
+        """,
+    )
+    write_file(
+      "apt",
+      """
+        UNITS/INCHES
+        PAINT/COLOR,186
+        GOTO/0,-6,1
+        CIRCLE/0,0,1,0,0,1,6
+        GOTO/0,6,1
+        CYCLE/TAP,DEPTH,1.5,CLEAR,0.1,IPR,0.05
+        GOTO/2,-1,1,0,-5,12
+        CYCLE/OFF
+        UNITS/MM
+        GOTO/20,-40,100
+        FINI
+
+        """,
+    )
+    expect run_command("job apt --apt") == CommandResult {
+      stdout: """
+        Clamp the part at center, and use positive tilt.
+        Every path point is within travel, and the slides have 47.5500 to spare.
+        Converted back, the tip is within 0.000066 of the path (tolerance 0.0001),
+        and the direction within 0.000036 degrees (tolerance 0.0001).
+
+        Spot    Tilt        X room   Y room    Z room  Verdict
+        center  positive   97.6000  47.5500  118.0962  recommended
+        center  negative   97.6000  47.5500  118.0577  fits
+        vise    positive  -12.4000  47.5500  104.2500  rejected at move 68 (line 5): X 250.2849 is above 250.0000
+        vise    negative  -12.4000  47.5500  104.2115  rejected at move 68 (line 5): X -250.2849 is below -250.0000
+
+        Swings of more than 30.0000 degrees in one move: 0
+
+        """,
+    }
+  })
+}
