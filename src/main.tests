@@ -140,14 +140,14 @@ test "a comment can't hide the moves after a lone carriage return" with scenario
 }
 
 // Changes the path before each of a run's file operations in turn, and returns each run's result.
-fn runs_with_change(before: Str, after: Str) -> List<CommandResult> {
+fn runs_with_change(before: Str, after: Str, command: Str = "job path") -> List<CommandResult> {
   var results = List<CommandResult>()
   loop {
     write_file("path", before)
     (result, change) = sim.pause_at_file_operation(
       results.size + 1,
       1m,
-      () => run_command("job path"),
+      () => run_command(command),
       _ => write_file("path", after),
     )
 
@@ -462,5 +462,17 @@ test "arcs and holes in inches are checked in a job in millimeters" with scenari
 
         """,
     }
+  })
+}
+
+test "an APT path that's rewritten isn't mixed with the one before" with scenarios {
+  [before, after] = [(0, 900), (900, 0)].map(((x, y)) => {
+    "LOADTL/face\nGOTO/{x.zero_pad(3)},0,0\n$${long_comment}GOTO/0,{y.zero_pad(3)},0\nFINI\n"
+  }) else panic("there are two")
+
+  with_tool(() => {
+    results = runs_with_change(before, after, "job path --apt")
+    expect results.any(result => result.exit_code == 2)
+    expect results.all(result => result.exit_code != 0)
   })
 }

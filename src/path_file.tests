@@ -174,3 +174,53 @@ test "nor is the start of one that's still being written" {
   at_first = io.Stat { ..file.stat(), size: each(0, 19, 32) }
   expect read_unchanged(file, at_first, sheet, Sizes {}) fails io.Error { reason: :busy, .. }
 }
+
+const apt_path = """
+  \u{feff}PARTNO BRACKET $
+  LOADTL/1
+  GOTO/1,0,0, $ $$ Tilted.\r
+    0,3,4
+  CIRCLE/0,0,0,0,0,1,1
+  FEDRAT/MMPM,$
+    900
+  GOTO/0,1,2
+
+  CYCLE/DRILL,DEPTH,5,CLEAR,1
+  GOTO/1,2,3
+  FINI
+  """
+
+fn apt_outcome(file: [u8], chunk: Int = 4096) -> Outcome {
+  Fs.files["path"] = copy file
+  sheet = samples.job_with(samples.machine(:b), tools)
+  path = read_apt(io.open("path"), sheet, Sizes { chunk }) catch words.Mistake(e) {
+    return :mistake("{e.line else 0}: {e.message}")
+  }
+
+  :moves(kept_moves(path))
+}
+
+test "an APT record may be cut between chunks" {
+  // A Reader fills 4 KB at first, so the comment moves the cut through each byte of the path.
+  padding = "$${"-".repeat(4096 - 3 - each(0..apt_path.size))}\n"
+  file = padding + apt_path.trim_prefix("\u{feff}")
+  expect apt_outcome(file, 1) is :moves(moves) and moves.size == 94
+  expect apt_outcome(file, 1) == apt_outcome(file, 1 << 20)
+}
+
+test "wherever an APT path is cut short, FINI is said to be missing" {
+  file = apt_path.bytes[..each(0..apt_path.size)]
+  expect apt_outcome(file) is :mistake(message) and message.contains("FINI is missing")
+}
+
+test "a damaged APT path is refused, or has every move within the limit" (changes: List<(u8, u8)>) {
+  scraps = [",", "/", "$", "$$", "\n", "\r", "-", "0", "e308", "e-320", "9999", "\u{0}", ""]
+  var file = copy apt_path.bytes
+  for (place, scrap) in changes.first_items(3) {
+    at = Int(place) % file.size
+    file = concat([file[..at], scraps[Int(scrap / 2) % scraps.size], file[at + Int(scrap % 2)..]])
+  }
+
+  :moves(moves) = apt_outcome(file) else return
+  expect moves.all(move => [move.tip.x, move.tip.y, move.tip.z].all(words.is_length))
+}
