@@ -4,6 +4,7 @@ import ./apt_record { Record }
 import ./extent { Extent }
 import ./job { Job }
 import ./piece { Batcher, Piece }
+import ./transcript { Line }
 import ./words { BadLine, Mistake, are_lines }
 
 // `held_lines` have begun a record that continues, and `held` is its text so far. The batcher has
@@ -13,17 +14,26 @@ pub type AptReader {
   motion: Motion,
   held: List<u8> = [],
   held_lines: Size = 0,
-  bytes: Extent = Extent.empty_at(0),
 }
 
-pub fn AptReader.new(job: Job) -> AptReader { AptReader { motion: Motion.new(job) } }
+pub spec fn AptReader.lines(self) -> Int { @batcher.lines + @held_lines }
+
+pub fn AptReader.new(job: Job) -> AptReader {
+  claim result.lines() == 0
+
+  AptReader { motion: Motion.new(job) }
+}
 
 // Takes the file's next lines. Only its last may be without its line break.
-pub fn AptReader.read(take self, job: Job, text: [u8]) -> AptReader {
+pub fn AptReader.read(edit self, job: Job, text: [u8], starts_file: Bool) {
+  claim if succeeds { @lines() == (old self).lines() + words.lines_in(text) }
+
   var at: Size = 0
   while at < text.size {
+    invariant are_lines(text, 0, at, @lines() - (old self).lines())
+
     line = text[at..].cut('\n').0
-    is_first = @bytes.to == 0 and at == 0
+    is_first = starts_file and at == 0
     is_unended = at + line.size == text.size
     start = @batcher.lines + 1
     @read_line(job, if is_first { words.without_byte_order_mark(line) } else { line }) catch e {
@@ -37,15 +47,16 @@ pub fn AptReader.read(take self, job: Job, text: [u8]) -> AptReader {
       fail mistake
     }
 
-    if is_unended { break }
+    if is_unended { return }
     at += line.size + 1
   }
-
-  @bytes.add(Extent.of(text, @bytes.to))
-  self
 }
 
-pub fn AptReader.finish(take self, job: Job) -> Piece {
+// `bytes` are those that its lines came from.
+pub fn AptReader.finish(take self, job: Job, take bytes: Extent) -> Piece {
+  proved require @lines() == words.lines_in(bytes.text)
+  claim if succeeds { (old self).motion.is_finished }
+
   if @held_lines > 0 {
     message = if @motion.is_finished {
       "there's a record after FINI"
@@ -60,10 +71,12 @@ pub fn AptReader.finish(take self, job: Job) -> Piece {
     fail Mistake { line: none, message: "FINI is missing, so the path may have been cut short" }
   }
 
-  (take @batcher).into_piece(job, @bytes, none)
+  (take @batcher).into_piece(job, bytes, none)
 }
 
 fn AptReader.read_line(edit self, job: Job, line: [u8]) {
+  claim if succeeds { @lines() == (old self).lines() + 1 }
+
   if @held_lines == 0 and apt_record.with_free_text(line) is some(record) {
     add_record(edit @batcher, edit @motion, job, record)
     return
@@ -90,6 +103,13 @@ fn AptReader.read_line(edit self, job: Job, line: [u8]) {
 
 // Gives the batcher the line where a record starts.
 fn add_record(edit batcher: Batcher, edit motion: Motion, job: Job, record: Record) {
+  claim if succeeds { batcher.lines == old batcher.lines + 1 }
+
+  // A GOTO's moves all go into the path, on that line.
+  claim if succeeds and record.word.equals_no_case_ascii("goto") {
+    identical(batcher.said, old batcher.said + [Line.moves(motion.rows)])
+  }
+
   match motion.follow(job, record, batcher.lines + 1) {
     :moves => batcher.add_moves(job, motion.rows)
     :tool(length) => batcher.change_tool(job, length)

@@ -28,8 +28,33 @@ pub type Motion {
 
 pub fn Motion.new(job: Job) -> Motion { Motion { has_tool: job.only_tool() is not none } }
 
+spec fn is_among(word: [u8], listed: [Str]) -> Bool {
+  any other in listed { word.equals_no_case_ascii(other) }
+}
+
+spec fn is_in_limit(row: Row) -> Bool {
+  row[0].abs() <= 10_000.0 and row[1].abs() <= 10_000.0 and row[2].abs() <= 10_000.0
+}
+
 // `line` is where the record starts.
 pub fn Motion.follow(edit self, job: Job, record: Record, line: Int) -> Effect {
+  // No record is passed over unless it's listed, or the job says to ignore it.
+  claim if succeeds {
+    is_among(record.word, ["goto", "loadtl", "load", "units", "circle", "cycle", "fini"])
+      or is_among(record.word, ["PARTNO", "PPRINT", "MACHIN", "MULTAX", "CUTTER"])
+      or is_among(record.word, ["FEDRAT", "RAPID", "SPINDL", "COOLNT", "END"])
+      or job.ignored.any(word => record.word.equals_no_case_ascii(word))
+  }
+
+  // Whatever the job ignores, a GOTO makes moves. Each is within the limit of a plain path.
+  claim if succeeds and record.word.equals_no_case_ascii("goto") {
+    result is :moves and @rows.size >= 1 and every row in @rows { is_in_limit(row) }
+  }
+
+  // Only FINI ends the path. It leaves no arc without its GOTO, and nothing can follow it.
+  claim if succeeds and @is_finished { record.word.equals_no_case_ascii("fini") and @arc is none }
+  claim if old @is_finished { fails }
+
   if @is_finished { fail BadLine { message: "there's a record after FINI" } }
 
   kind = Kind.of(record.word)
@@ -80,6 +105,21 @@ fn Motion.load(edit self, job: Job, name: Str) -> Effect {
 }
 
 fn Motion.go_to(edit self, values: [u8]) {
+  claim if succeeds {
+    every row in @rows { is_in_limit(row) }
+  }
+
+  // An arc has a step for each of up to 360 degrees, and a hole has three moves.
+  claim if succeeds {
+    if old @arc is not none {
+      1 <= @rows.size <= 360
+    } else if @cycle is not none {
+      @rows.size == 3
+    } else {
+      @rows.size == 1
+    }
+  }
+
   (numbers, count) = apt_record.numbers(values)
   if count is not 3 | 6 {
     fail BadLine { message: "expected 'GOTO/x,y,z' or 'GOTO/x,y,z,i,j,k'" }

@@ -3,9 +3,11 @@
 import cores
 import io
 import ./apt { AptReader }
+import ./extent { Extent }
 import ./job { Job }
 import ./piece { Piece, PieceReader }
 import ./toolpath { Joiner, Toolpath }
+import ./words
 
 // In bytes. A core takes a piece at a time, and reads it in chunks that stay in its cache.
 pub data Sizes { piece: Int = 1 << 22, chunk: Int = 1 << 18 } where piece > 0, chunk > 0
@@ -35,11 +37,17 @@ fn refuse_if_changed(file: io.File, stat: io.Stat) {
 pub fn read_apt(file: io.File, job: Job, sizes: Sizes = Sizes {}) -> Toolpath {
   stat = file.stat()
   var stream = Stream { reader: file.reader(), piece_size: sizes.chunk }
-  var reader = AptReader.new(job), joiner = Joiner.new(job)
-  while stream.next() is some((_, lines)) { reader = reader.read(job, lines) }
+  var reader = AptReader.new(job), bytes = Extent.empty_at(0)
+  while stream.next() is some((from, lines)) {
+    invariant reader.lines() == words.lines_in(bytes.text)
+
+    reader.read(job, lines, from == 0)
+    bytes.add(Extent.of(lines, from))
+  }
 
   refuse_if_changed(file, stat)
-  joiner.add(reader.finish(job))
+  var joiner = Joiner.new(job)
+  joiner.add(reader.finish(job, bytes))
   joiner.finish(job.machine)
 }
 

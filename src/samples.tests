@@ -3,6 +3,7 @@ import vectors { Vec3, vec3 }
 import ./apt { AptReader }
 import ./axes { Pose, Poses, Span, Travel }
 import ./convert { Converter, Setup }
+import ./extent { Extent }
 import ./job { Job, Machine, TiltAxis }
 import ./packed { batch_size }
 import ./piece { PieceReader }
@@ -55,8 +56,9 @@ pub fn parse(file: [u8], job: Job) -> Toolpath {
 }
 
 pub fn parse_apt(file: [u8], job: Job) -> Toolpath {
-  var joiner = Joiner.new(job)
-  joiner.add(AptReader.new(job).read(job, file).finish(job))
+  var reader = AptReader.new(job), joiner = Joiner.new(job)
+  reader.read(job, file, true)
+  joiner.add(reader.finish(job, Extent.of(file, 0)))
   joiner.finish(job.machine)
 }
 
