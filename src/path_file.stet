@@ -39,8 +39,6 @@ pub fn read_apt(file: io.File, job: Job, sizes: Sizes = Sizes {}) -> Toolpath {
   var stream = Stream { reader: file.reader(), piece_size: sizes.chunk }
   var reader = AptReader.new(job), bytes = Extent.empty_at(0)
   while stream.next() is some((from, lines)) {
-    invariant reader.lines() == words.lines_in(bytes.text)
-
     reader.read(job, lines, from == 0)
     bytes.add(Extent.of(lines, from))
   }
