@@ -55,7 +55,9 @@ pub fn AptReader.read(edit self, job: Job, text: [u8], starts_file: Bool) {
 // `bytes` are those that its lines came from.
 pub fn AptReader.finish(take self, job: Job, take bytes: Extent) -> Piece {
   proved require @lines() == words.lines_in(bytes.text)
-  claim if succeeds { (old self).motion.is_finished }
+  claim if succeeds {
+    (old self).motion.is_finished and identical(result.said, (old self).batcher.said)
+  }
 
   if @held_lines > 0 {
     message = if @motion.is_finished {

@@ -110,7 +110,7 @@ pub fn Batcher.into_piece(
   take mistake: Mistake?,
 ) -> Piece {
   proved require mistake is not none or @lines == words.lines_in(bytes.text)
-  claim result.bytes == old bytes
+  claim result.bytes == old bytes and identical(result.said, old @said)
 
   @end_batch(job)
   Piece {
