@@ -30,6 +30,8 @@ fits, the file is left as it was. `--spot NAME` and `--tilt positive|negative` n
 
     out/tiltcheck example/bracket.job example/bracket.path --spot riser --out riser.csv
 
+`--apt` reads the path as [APT](#apt-paths), and works with every other option.
+
 The exit code is 0 if a setup fits, 1 if none does, 2 for bad input and 3 if output was lost.
 It's 141 if the report's reader stops early, as `head` does.
 It checks travel at the path's points. It knows nothing of collisions, or of the motion in between.
@@ -46,11 +48,58 @@ millimeters or inches. Angles are in degrees. A coordinate or a tool's length ma
 | `tool NAME LENGTH` | A tool's length, from the spindle's nose to its tip. |
 | `spot NAME X Y Z` | Where the part's zero could be, measured from the C pivot with both angles at 0. |
 | `swing DEGREES` | The most that a table angle may change in one move without being listed. It's 30 if left out. |
+| `units mm` or `units inch` | The job's unit. It's only needed for an APT path that has `UNITS`. |
+| `ignore WORD` | One more APT record to skip. It's refused for a record that's read, such as `GOTO`. |
 
 | In the path file | Means |
 |-|-|
 | `tool NAME` | The tool for the moves that follow. It can be left out if the job has only one. |
 | `X Y Z I J K` | A move: the cutter's tip in the part's coordinates, and the direction from the tip toward the spindle. That needn't be a unit vector, but one of its numbers has to reach 1e-310. |
+
+## APT paths
+    out/tiltcheck mill.job part.apt --apt
+
+A record is a word, then perhaps `/` and values between commas. Blanks around these don't matter,
+nor does the case of APT's own words. `$$` starts a comment. A line that ends in `$`, before any
+comment, continues on the next. `PARTNO` and `PPRINT` are followed by free text, and never continue.
+Numbers, line ends and limits are as in a plain path. The limit of 10,000 applies after converting,
+to every length that's given and every move that's worked out.
+
+| Record | Means |
+|-|-|
+| `GOTO/x,y,z,i,j,k` | A move. |
+| `GOTO/x,y,z` | A move with the last direction, even across a tool change. At first that's 0,0,1. |
+| `LOADTL/n`, `LOAD/TOOL,n` | The same as `tool n`. Further values are ignored. |
+| `UNITS/MM`, `UNITS/INCHES` | The unit of the lengths after it, which are converted to the job's. It's refused if the job has no `units` line. A path starts in the job's unit. |
+| `CIRCLE/x,y,z,i,j,k,r` | The next `GOTO` is an arc from the last move. Further numbers are ignored, and a word is refused. |
+| `CYCLE/DRILL,DEPTH,d,CLEAR,c` | Each `GOTO` is the top of a hole, until `CYCLE/OFF` or another cycle. `DEEP`, `TAP`, `BORE` and `REAM` do as `DRILL` does. |
+| `FINI` | The end. A path without it is refused, and so is any record after it. |
+| `PARTNO`, `PPRINT`, `MACHIN`, `MULTAX`, `CUTTER`, `FEDRAT`, `RAPID`, `SPINDL`, `COOLNT`, `END` | Skipped. |
+
+Every other record is refused, unless the job has `ignore` and its word. **Ignoring a record can
+hide motion.** If it moves the cutter, or shifts the moves after it as `TRANS` does, the check is of
+a path that the machine won't follow, and a setup that's said to fit may not.
+
+**An arc** turns right-handed about i,j,k, around an axis through x,y,z. It becomes as many equal
+steps as it has degrees, rounded to the nearest, and at least one. Each step is a move, and the last
+is the `GOTO`'s own point. Height along the axis and distance from it change evenly. Ends within
+0.0005 of each other, seen along the axis, make a full turn. An arc is refused if either end is more
+than 0.01 off its radius, or is on its axis. Both tolerances are in the path's unit. It's also
+refused if it has no move before it, changes the cutter's direction, or has anything but skipped
+records before its `GOTO`.
+
+Only the steps are checked, and **an arc bulges between them by up to 0.000086 of its radius.** That's
+0.0086 at a radius of 100, for the longest step, of 1.5 degrees. A long arc's steps are close to one
+degree, where it's 0.000038 of the radius. Leave at least that much room.
+
+**A hole** is three moves along its direction: c above its top, d below, and c above. A cycle's pairs
+come in any order, each once. Those that begin `MMPM`, `IPM`, `MMPR`, `IPR`, `DWELL` or `STEP` are
+ignored. Any others are refused, and so are a missing or negative d or c, and a `CIRCLE` or `UNITS`
+during a cycle.
+
+Moves are numbered in order, including steps and holes. In the report and the CSV, each has the line
+where its `GOTO` starts. A refusal exits with 2, and names the file and the line where the record
+starts. For a bad arc, that's its `CIRCLE`.
 
 ## The machine
 The spindle points down, and X, Y and Z are the position of its nose. The table tilts about X (A) or
@@ -64,13 +113,18 @@ length and **0.0001 degrees**.
 
 ## How sure it is
 The rules are in [NOTES.md](NOTES.md). The claims of `study.run` are about the first five, and
-those of `Toolpath` and `read_piece` about the sixth.
+those of `Toolpath` and `read_piece` about the sixth. `Motion.follow` has those about the eighth.
 
 ### Proved
-- **Lines.** However an unchanging file is cut into pieces and chunks, a piece has just the lines
+- **Lines.** However an unchanging plain file is cut into pieces and chunks, a piece has just the lines
   that start in it, and each is read once. A line is only skipped if it has no words before its
   comment. Each move keeps its place, its line number and the tool that was named last. Making out
   what one line says is only tested, and so is cutting a pipe into pieces.
+- **APT records.** A record is refused unless its word is one of those above, or the job ignores it.
+  A `GOTO` that isn't refused adds its moves to the path: one, three for a hole, or from 1 to 360 for
+  an arc. Each is within the limit of 10,000. No path is accepted without `FINI`, with a record after
+  it, or with an arc still waiting for its `GOTO`. Making records of the lines is only tested, and so
+  is what their values mean: tools, units, when a cycle is on, and where steps and holes lie.
 - **Packing.** Each tip comes back just as it was read, and each angle as it was measured. Measuring
   the angles is only tested, and checked by converting back.
 - **Sines.** A batch's sines are those of its angles, and whole turns make no difference to one.
@@ -114,6 +168,8 @@ prover can't follow reads on other cores. A file whose size or time changes mean
   shown. Those rest on the survey's bounds. The tests press on them with batches that matter by one
   count.
 - That the formulas are those of a real table, and that the slides are rounded to the nearest count.
+- That an APT path gets the answer of a plain path with the same moves. test/apt_model.py works those
+  out separately, and compares the whole report and CSV.
 - Reading the job file and the options, and writing the report and the CSV's rows.
 
 The tests compare the program with a plain version of the whole job in src/plain.tests, with cases
@@ -134,9 +190,15 @@ more cost:
 - A path that starts upright, where C can't reach its first heading, takes about twice the time and
   memory.
 
+An APT path is read on one core. Five million `GOTO`s take 0.7 s, and three million holes 0.5 s. Each
+step of an arc takes about 45 bytes, so a million quarter circles, which are 90 million moves, take
+5 s and 4 GB.
+
 | In src/ | Does |
 |-|-|
-| path_file, extent, piece, layout | Read the file on all cores, a whole line at a time |
+| path_file, extent, piece, layout | Read a plain file on all cores, a whole line at a time |
+| apt, apt_record | Join an APT file's lines into records, and take those apart |
+| apt_motion, arc, cycle, units | Work out the moves that each record makes |
 | lean, batch, packed, toolpath | Measure the table's angles, and pack the moves in batches of 256 |
 | winding, slides, convert | Turn a batch into axis positions |
 | swings, path_swings | Find the abrupt moves |
