@@ -1,15 +1,15 @@
 # Notes
 
 ## Open questions
-The APT ticket doesn't settle these. Each has the answer that the program uses today.
+The `--wrap` ticket doesn't say what to do if C has limits. Each of these has the answer that the
+program uses today. None arises with `travel C endless`.
 
-- **Does the limit of 10,000 cover an arc's center and radius, and a cycle's depth and clearance?**
-  Yes, as well as every move. So a nearly flat arc with a far center is refused, though its steps
-  would be within the limit.
-- **May an ignored record have free text, as `INSERT G0 X5` does?** No. Only `PARTNO` and `PPRINT`
-  may, so that's refused even after `ignore INSERT`. `INSERT/G0 X5` is skipped.
-- **How much may the direction differ between an arc's ends?** Only by the rounding of floats. Its
-  length doesn't matter, but the same direction written to fewer places is a change.
+- **May `--wrap` write a C that's beyond C's travel, as 270 is with `travel C -200 200`?** No. What's
+  judged is the position as it's written, so that would break rule 1. The run is refused.
+- **May `--wrap` hide an unwinding of C?** No. A control that takes the short way wouldn't unwind, and
+  would run past the limit, against rule 1. That run is refused too.
+- **Which winding does the control start in, and which way does it take exactly half a turn?** A
+  wrapped C can't say. The control is trusted to do as the CSV without `--wrap` does.
 
 ## Rules that must always hold
 1. The setup that I'm told to use keeps every point of my path within all five travel limits.
@@ -21,6 +21,9 @@ The APT ticket doesn't settle these. Each has the answer that the program uses t
 7. An APT path gets the same answer as a plain path of the same moves, apart from line numbers.
 8. No part of my APT path is skipped or guessed, unless README.md lists it or I said to ignore it.
 9. Reading APT costs plain paths nothing: they keep their answers and their speed.
+10. With `--wrap`, each row puts the cutter at the same place on the part, and in the same direction,
+    as without it.
+11. `--wrap` costs other runs nothing: they keep their answers and their speed.
 
 ## Other rules
 - A control that counts an axis against ISO 841 needs that axis's limits negated and swapped, and
@@ -45,6 +48,8 @@ The APT ticket doesn't settle these. Each has the answer that the program uses t
   Exactly half a turn is as short either way, so it also goes the way that lasts longest. It never
   unwinds early, so it may do so in the middle of a smooth cut.
 - If no winding of a move's C is in travel, the one nearest to the travel is reported.
+- `--wrap` never changes which setup is chosen. If that one's C can't be wrapped, the run is refused,
+  even if the other way of tilting could be.
 - A path file whose size or modification time changes while it's read is refused, as bad input.
 - Lines end with LF or CR LF. A lone CR counts as a blank, but a comment that goes on after one is
   refused, since it could hide other lines.
@@ -64,4 +69,6 @@ The APT ticket doesn't settle these. Each has the answer that the program uses t
   A `GOTO` that can't be read is blamed itself.
 - A length that's worked out is taken as the decimal that it stands for, so 6 inches is just 152.4.
   An arc that's exactly on a tolerance is within it.
+- The limit of 10,000 covers an arc's center and radius, and a cycle's depth and clearance. So a
+  nearly flat arc with a far center is refused, though its steps would be within the limit.
 - `ignore` takes its word in either case. It may repeat a word, or name one that's skipped anyway.
