@@ -80,13 +80,17 @@ Every other record is refused, unless the job has `ignore` and its word. **Ignor
 hide motion.** If it moves the cutter, or shifts the moves after it as `TRANS` does, the check is of
 a path that the machine won't follow, and a setup that's said to fit may not.
 
+An ignored record can't have free text. So even with `ignore INSERT`, `INSERT G0 X5` is refused,
+while `INSERT/G0 X5` is skipped.
+
 **An arc** turns right-handed about i,j,k, around an axis through x,y,z. It becomes as many equal
 steps as it has degrees, rounded to the nearest, and at least one. Each step is a move, and the last
 is the `GOTO`'s own point. Height along the axis and distance from it change evenly. Ends within
 0.0005 of each other, seen along the axis, make a full turn. An arc is refused if either end is more
 than 0.01 off its radius, or is on its axis. Both tolerances are in the path's unit. It's also
 refused if it has no move before it, changes the cutter's direction, or has anything but skipped
-records before its `GOTO`.
+records before its `GOTO`. A direction that's rounded differently at the arc's two ends counts as
+changed, so an arc from `0,-.5,.866025` to `0,-.5,.866` is refused.
 
 Only the steps are checked, and **an arc bulges between them by up to 0.000086 of its radius.** That's
 0.0086 at a radius of 100, for the longest step, of 1.5 degrees. A long arc's steps are close to one

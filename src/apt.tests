@@ -132,6 +132,12 @@ test "a lone CR is a blank, but can't hide a record in text that isn't read" {
   expect complaint("{unread}\rGOTO/900,0,0") == "3: a line has to end with LF or CR LF, not CR"
 }
 
+test "an ignored record can't have free text" {
+  on = sheet("ignore INSERT")
+  expect complaint("INSERT G0 X5", on) == "3: 'INSERT G0 X5' isn't a known record"
+  expect complaint("INSERT/G0 X5", on) == "none"
+}
+
 test "the job can have more records skipped, and only those" {
   on = sheet("ignore Paint\nignore END-OF-PATH")
   expect is_same_path("PAINT/COLOR,$\n186\nGOTO/1,2,3\nend-of-path", "1 2 3 0 0 1", on)
@@ -216,6 +222,12 @@ test "an arc's tolerances are in the path's unit" {
   expect moves("{start}\nGOTO/10,.0006,0\nFINI", in_mm).size == 2
   expect complaint("UNITS/MM\nCIRCLE/0,0,0,0,0,1,254\nGOTO/0,254.011,0", in_inches)
     == "4: the arc's end is more than 0.01 off its radius"
+}
+
+test "an arc is refused if the cutter's direction is rounded differently at its ends" {
+  start = "GOTO/10,0,0,0,-.5,.866025\n{quarter}"
+  expect complaint("{start}\nGOTO/0,10,0,0,-.5,.866025") == "none"
+  expect complaint("{start}\nGOTO/0,10,0,0,-.5,.866") == "4: the arc changes the cutter's direction"
 }
 
 const drill = "CYCLE/DRILL,DEPTH,20.3,CLEAR,2"
