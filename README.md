@@ -32,6 +32,12 @@ fits, the file is left as it was. `--spot NAME` and `--tilt positive|negative` n
 
 `--apt` reads the path as [APT](#apt-paths), and works with every other option.
 
+`--wrap` is for a control that wants C from 0 up to 360, and finds the short way round by itself. It
+adds or takes away whole turns, so that each C in the CSV and in the list of swings is from 0.0000 to
+359.9999. So -90 is written as 270.0000, and 725.5 as 5.5000. The other columns and the rest of the
+report don't change, including which moves are swings and the C that a rejection names. It works
+with every other option, and without `--out`.
+
 The exit code is 0 if a setup fits, 1 if none does, 2 for bad input and 3 if output was lost.
 It's 141 if the report's reader stops early, as `head` does.
 It checks travel at the path's points. It knows nothing of collisions, or of the motion in between.
@@ -209,5 +215,5 @@ step of an arc takes about 45 bytes, so a million quarter circles, which are 90 
 | survey, slack | Judge every setup, looking closely only at the moves that could matter |
 | audit | Say what makes a verdict true, and check each against its positions |
 | choice, round_trip | Choose a setup, and check all of its positions |
-| report, positions, csv_rows | Write the report and the CSV |
+| report, positions, csv_rows, notation | Write the report and the CSV |
 | transcript, proofs/ | Hold definitions and lemmas that only the proofs use |

@@ -1,4 +1,4 @@
-// tiltcheck JOB PATH [--apt] [--out FILE] [--spot NAME] [--tilt WAY]
+// tiltcheck JOB PATH [--apt] [--out FILE] [--spot NAME] [--tilt WAY] [--wrap]
 import cli
 import io
 import system
@@ -7,6 +7,7 @@ import ./choice { Plan }
 import ./convert { Converter, Setup }
 import ./job { Job }
 import ./lean { Way }
+import ./notation { Notation }
 import ./path_file
 import ./positions
 import ./report
@@ -22,6 +23,7 @@ data Options {
   out: cli.File?,  // write the recommended setup's axis positions here, as CSV
   spot: Text?,     // only consider this spot
   tilt: Way?,      // only consider this way of tilting
+  wrap: Bool,      // write C from 0 to 359.9999, in the CSV and the list of swings
 }
 
 Options is cli.Cli {
@@ -67,10 +69,10 @@ fn refuse_to_overwrite_input(options: Options) {
   }
 }
 
-fn save_positions(out: Path, converter: Converter, plan: Plan) {
+fn save_positions(out: Path, converter: Converter, plan: Plan, notation: Notation) {
   proved require audit.fits(converter, plan.setup)
 
-  positions.save(out, converter, plan.setup) catch e {
+  positions.save(out, converter, plan.setup, notation) catch e {
     fail Failure.write_failed("the positions weren't saved: {e.unquoted()}")
   }
 }
@@ -97,18 +99,19 @@ fn run(options: Options) -> Bool {
 
   converter = Converter.new(sheet.machine, path)
   findings = study.run(sheet, converter, setups)
+  notation: Notation = if options.wrap { :wrapped } else { :wound }
 
   // The positions go first, so that a report cut short by `head` can't leave an older file in
   // place.
   if options.out is some(out) {
     if findings.recommendation is some(chosen) {
-      save_positions(out.path(), converter, chosen.plan)
+      save_positions(out.path(), converter, chosen.plan, notation)
     } else {
       io.print_error("tiltcheck: {out} wasn't written, since no setup fits")
     }
   }
 
-  io.with_stdout(add => add(report.text(sheet, findings))) catch e {
+  io.with_stdout(add => add(report.text(sheet, findings, notation))) catch e {
     fail Failure.write_failed("the report is incomplete: {e.unquoted()}")
   }
 

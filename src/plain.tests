@@ -211,6 +211,14 @@ pub fn drift(moves: [Move], all: [Pose], machine: Machine, spot: Spot) -> (F64, 
   ((tip * 1e6).ceil(), (direction * 1e6).ceil())
 }
 
+// Adds or takes away whole turns, until C is from 0.0000 to 359.9999.
+pub fn wrapped(pose: Pose) -> Pose {
+  var turn = pose.turn
+  while turn < 0 { turn += 3_600_000 }
+  while turn > 3_599_999 { turn -= 3_600_000 }
+  Pose { ..pose, turn }
+}
+
 pub fn csv(moves: [Move], all: [Pose], machine: Machine) -> Text {
   var text = "move,line,X,Y,Z,{machine.letter(:tilt)},C\n"
   for at, pose in all {

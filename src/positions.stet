@@ -7,6 +7,7 @@ import ./axes { Poses }
 import ./batch { Batch }
 import ./convert { Converter, Setup }
 import ./csv_rows { Cells, Page }
+import ./notation { Notation }
 import ./packed { Column, batch_size }
 import ./slides { Unpacked }
 
@@ -15,20 +16,20 @@ const batches_per_page = 8
 const pages_per_round = 12
 
 // Only an ordinary file can be written by one core while the others go on formatting.
-pub fn save(out: Path, converter: Converter, setup: Setup) {
+pub fn save(out: Path, converter: Converter, setup: Setup, notation: Notation) {
   proved require audit.fits(converter, setup)
 
   if is_file_or_missing(out) {
     {
       file_changes.save_by_writer(
         out,
-        (edit writer) => write_overlapped(edit writer, converter, setup),
+        (edit writer) => write_overlapped(edit writer, converter, setup, notation),
       )
       return
     } catch io.Error { reason: :invalid, .. } {}  // It's in /dev or /sys.
   }
 
-  io.save_or_print(out, add => write_in_turns(converter, setup, add))
+  io.save_or_print(out, add => write_in_turns(converter, setup, notation, add))
 }
 
 fn is_file_or_missing(out: Path) -> Bool {
@@ -39,24 +40,29 @@ fn is_file_or_missing(out: Path) -> Bool {
 
 // A `cores.fold` would take twice as long here. While other cores run tasks, the bytes aren't sent
 // on to the disk as they come, and so they all wait for the sync.
-fn write_overlapped(edit writer: Writer, converter: Converter, setup: Setup) {
+fn write_overlapped(edit writer: Writer, converter: Converter, setup: Setup, notation: Notation) {
   writer.add(header(converter))
   var rounds = List.filled(2, List.filled(pages_per_round, Page.new()))
   _ = rounds.pipeline(
     round_count(converter),
     (round, edit pages) => {
-      fill_round(converter, setup, round, edit pages)
+      fill_round(converter, setup, notation, round, edit pages)
       true
     },
     (_, edit pages) => for page in pages { writer.add(page.text()) },
   )
 }
 
-fn write_in_turns<E>(converter: Converter, setup: Setup, add: fn([u8]) fails E) {
+fn write_in_turns<E>(
+  converter: Converter,
+  setup: Setup,
+  notation: Notation,
+  add: fn([u8]) fails E,
+) {
   add(header(converter))
   var pages = List.filled(pages_per_round, Page.new())
   for round in 0..round_count(converter) {
-    fill_round(converter, setup, round, edit pages)
+    fill_round(converter, setup, notation, round, edit pages)
     for page in pages { add(page.text()) }
   }
 }
@@ -65,18 +71,25 @@ fn round_count(converter: Converter) -> Int {
   converter.path.batches.size.ceil_div(pages_per_round * batches_per_page)
 }
 
-fn fill_round(converter: Converter, setup: Setup, round: Int, edit pages: List<Page>) {
+fn fill_round(
+  converter: Converter,
+  setup: Setup,
+  notation: Notation,
+  round: Int,
+  edit pages: List<Page>,
+) {
   first = round * pages_per_round
   pages.truncate(converter.path.batches.size.ceil_div(batches_per_page) - first)
-  pages.parallel_each((n, edit page) => fill_page(converter, setup, first + n, edit page))
+  pages.parallel_each((n, edit page) => fill_page(converter, setup, notation, first + n, edit page))
 }
 
-fn fill_page(converter: Converter, setup: Setup, number: Int, edit page: Page) {
+fn fill_page(converter: Converter, setup: Setup, notation: Notation, number: Int, edit page: Page) {
   (batches, placement) = (converter.path.batches[..], converter.placement(setup))
   var unpacked = Unpacked.new(), poses = Poses {}, cells = [[0; 8]; batch_size]
   page.clear()
   for n in number * batches_per_page..min((number + 1) * batches_per_page, batches.size) {
     converter.convert(n, placement, edit unpacked, edit poses)
+    notation.apply(edit poses)
     fill_cells(batches[n], poses, edit cells)
     page.add_rows(cells[..batches[n].size])
   }

@@ -2,14 +2,15 @@
 import unicode
 import ./axes { Axis, counts_text }
 import ./job { Job, Machine }
+import ./notation { Notation }
 import ./round_trip { tolerance }
 import ./study { Recommendation, Study }
 import ./survey { Offence, Verdict }
 
-pub fn text(job: Job, study: Study) -> Text {
+pub fn text(job: Job, study: Study, notation: Notation) -> Text {
   setups = setup_table(job.machine, study)
   chosen = study.recommendation else return "No setup fits.\n\n{setups}"
-  [headline(chosen), setups, swing_list(job, chosen)].join("\n")
+  [headline(chosen), setups, swing_list(job, chosen, notation)].join("\n")
 }
 
 fn headline(chosen: Recommendation) -> Text {
@@ -72,12 +73,13 @@ fn rejection(machine: Machine, offence: Offence) -> Text {
 
 fn move_name(at: Int, line: Int) -> Text { "move {at + 1} (line {line})" }
 
-fn swing_list(job: Job, chosen: Recommendation) -> Text {
+fn swing_list(job: Job, chosen: Recommendation, notation: Notation) -> Text {
   count = chosen.swings.size
   var list = "Swings of more than {counts_text(job.max_swing)} degrees in one move: {count}\n"
   for swing in chosen.swings {
     tilts = "{counts_text(swing.tilts.0)} to {counts_text(swing.tilts.1)}"
-    turns = "{counts_text(swing.turns.0)} to {counts_text(swing.turns.1)}"
+    (from, to) = (notation.written(swing.turns.0), notation.written(swing.turns.1))
+    turns = "{counts_text(from)} to {counts_text(to)}"
     list.add(
       "  {move_name(swing.at, swing.line)}: {job.machine.letter(:tilt)} {tilts}, C {turns}\n"
     )

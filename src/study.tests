@@ -34,8 +34,11 @@ fn expect_plain_answers(sheet: Job, file: Str) {
     turns: (poses[at - 1].turn, poses[at].turn),
   })
 
-  positions.save("csv", converter, chosen.plan.setup)
+  positions.save("csv", converter, chosen.plan.setup, :wound)
   expect io.read_text("csv") == plain.csv(plain_moves, poses, machine)
+
+  positions.save("csv", converter, chosen.plan.setup, :wrapped)
+  expect io.read_text("csv") == plain.csv(plain_moves, poses.map(plain.wrapped), machine)
 }
 
 test "every answer is the plain version's" (seed: u32) {
