@@ -4,10 +4,11 @@
 The `--wrap` ticket doesn't say what to do if C has limits. Each of these has the answer that the
 program uses today. None arises with `travel C endless`.
 
-- **May `--wrap` write a C that's beyond C's travel, as 270 is with `travel C -200 200`?** No. What's
-  judged is the position as it's written, so that would break rule 1. The run is refused.
+- **May `--wrap` save a C that's beyond C's travel, as 270 is with `travel C -200 200`?** No. What's
+  judged is the position as it's written, so that would break rule 1. With `--out` the run is
+  refused, and without it the report comes with a warning.
 - **May `--wrap` hide an unwinding of C?** No. A control that takes the short way wouldn't unwind, and
-  would run past the limit, against rule 1. That run is refused too.
+  would run past the limit, against rule 1. That gets the same refusal or warning.
 - **Which winding does the control start in, and which way does it take exactly half a turn?** A
   wrapped C can't say. The control is trusted to do as the CSV without `--wrap` does.
 
@@ -48,7 +49,7 @@ program uses today. None arises with `travel C endless`.
   Exactly half a turn is as short either way, so it also goes the way that lasts longest. It never
   unwinds early, so it may do so in the middle of a smooth cut.
 - If no winding of a move's C is in travel, the one nearest to the travel is reported.
-- `--wrap` never changes which setup is chosen. If that one's C can't be wrapped, the run is refused,
+- `--wrap` never changes which setup is chosen. If that one's C can't be wrapped, no CSV is saved,
   even if the other way of tilting could be.
 - A path file whose size or modification time changes while it's read is refused, as bad input.
 - Lines end with LF or CR LF. A lone CR counts as a blank, but a comment that goes on after one is

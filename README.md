@@ -38,6 +38,13 @@ adds or takes away whole turns, so that each C in the CSV and in the list of swi
 report don't change, including which moves are swings and the C that a rejection names. It works
 with every other option, and without `--out`.
 
+**If C has limits, not every path can be wrapped.** A wrapped C may be beyond them, as 270 is with
+`travel C -200 200`. Or C may have to unwind, where the short way would run past a limit. Then
+`--wrap` names the first such move on standard error. With `--out` it exits with 2, and leaves the
+file as it was. Without `--out` it's a warning, and you still get the report. Nor can a wrapped C say
+which winding to start in, or which way to take exactly half a turn. On a table with limits, check
+those against the CSV without `--wrap`.
+
 The exit code is 0 if a setup fits, 1 if none does, 2 for bad input and 3 if output was lost.
 It's 141 if the report's reader stops early, as `head` does.
 It checks travel at the path's points. It knows nothing of collisions, or of the motion in between.

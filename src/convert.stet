@@ -130,7 +130,7 @@ pub fn Converter.convert(
   unpacked.place(placement, edit poses)
 }
 
-spec fn Converter.has_angles(self, n: Int, way: Way, poses: Poses) -> Bool {
+pub spec fn Converter.has_angles(self, n: Int, way: Way, poses: Poses) -> Bool {
   require 0 <= n < @path.batches.size
 
   start = @path.batches[n].start
@@ -168,7 +168,7 @@ simd fn Converter.set_angles(
 }
 
 // Returns the nth batch's poses, with every slide at 0.
-fn Converter.angles(self, n: Int, way: Way) -> Poses {
+pub fn Converter.angles(self, n: Int, way: Way) -> Poses {
   require 0 <= n < @path.batches.size
   claim @has_angles(n, way, result)
 

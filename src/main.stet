@@ -7,7 +7,7 @@ import ./choice { Plan }
 import ./convert { Converter, Setup }
 import ./job { Job }
 import ./lean { Way }
-import ./notation { Notation }
+import ./notation { Notation, first_overrun }
 import ./path_file
 import ./positions
 import ./report
@@ -69,6 +69,16 @@ fn refuse_to_overwrite_input(options: Options) {
   }
 }
 
+// Positions that would leave C's travel are never saved. A report alone only needs a warning.
+fn check_wrapping(options: Options, converter: Converter, way: Way) {
+  overrun = first_overrun(converter, way) else return
+  if options.out is some(out) {
+    fail Failure.bad_input("{out} wasn't written: {report.overrun_text(overrun)}")
+  }
+
+  io.print_error("tiltcheck: {report.overrun_text(overrun)}")
+}
+
 fn save_positions(out: Path, converter: Converter, plan: Plan, notation: Notation) {
   proved require audit.fits(converter, plan.setup)
 
@@ -100,6 +110,9 @@ fn run(options: Options) -> Bool {
   converter = Converter.new(sheet.machine, path)
   findings = study.run(sheet, converter, setups)
   notation: Notation = if options.wrap { :wrapped } else { :wound }
+  if options.wrap and findings.recommendation is some(chosen) {
+    check_wrapping(options, converter, chosen.plan.setup.way)
+  }
 
   // The positions go first, so that a report cut short by `head` can't leave an older file in
   // place.

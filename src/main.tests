@@ -529,6 +529,10 @@ test "--wrap takes whole turns away from the swings' C" with scenarios {
   })
 }
 
+fn last_column(file: Str) -> Text {
+  (read_file(file) else "").lines().map(row => "{row.cut_last(',').1 else ""}").join(" ")
+}
+
 test "--wrap adds whole turns to a negative C, in the swings and the CSV" with scenarios {
   with_tool(() => {
     write_file("job", endless_job)
@@ -564,8 +568,7 @@ test "--wrap adds whole turns to a negative C, in the swings and the CSV" with s
         """,
     }
 
-    column = (read_file("part.csv") else "").lines().map(row => "{row.cut_last(',').1 else ""}")
-    expect column.join(" ") == "C 0.0000 270.0000 180.0000 90.0000 0.0000 270.0000"
+    expect last_column("part.csv") == "C 0.0000 270.0000 180.0000 90.0000 0.0000 270.0000"
   })
 }
 
@@ -731,5 +734,50 @@ test "--wrap leaves a rejection's C as it was judged" with scenarios {
     result = run_command("job path --wrap")
     expect result.stdout.contains("C -135.0000 is below -90.0000")
     expect result == run_command("job path")
+  })
+}
+
+// Writes a job with this travel of C, and a path that faces each of the headings in turn.
+fn write_headings(travel: Str, headings: [Int]) {
+  write_file("job", endless_job.replace("endless", travel))
+  angles = headings.map(degrees => F64(degrees).to_radians())
+  write_file("path", angles.map(angle => "20 10 30 {angle.cos()} {angle.sin()} 1\n").join(""))
+}
+
+test "--wrap saves no positions that would take C out of its travel" with scenarios {
+  cases: List<(Text, List<Int>, Text)> = [
+    ("-200 200", [10, -90], "move 2 (line 2), where it's written as 270.0000"),
+    ("30 390", [350, 370], "move 2 (line 2), where it's written as 10.0000"),
+    ("-90 -10", [-45], "move 1 (line 1), where it's written as 315.0000"),
+    (
+      "0 360",
+      [340, 350, 10],
+      "move 3 (line 3), where it has to go the long way, from 350.0000 to 10.0000",
+    ),
+  ]
+
+  with_tool(
+    () => for (travel, headings, place) in cases {
+      write_headings(travel, headings)
+      write_file("o.csv", "older")
+      message = "with --wrap, C would leave its travel at {place}"
+      expect run_command("job path --wrap -o o.csv") == refused("o.csv wasn't written: {message}")
+      expect read_file("o.csv") == "older"
+
+      alone = run_command("job path --wrap")
+      expect alone.exit_code == 0 and alone.stdout.starts_with("Clamp the part at center")
+      expect alone.stderr == "tiltcheck: {message}\n"
+
+      wound = run_command("job path -o o.csv")
+      expect wound.exit_code == 0 and wound.stderr == ""
+    }
+  )
+}
+
+test "--wrap saves a C that's just on a limit, or just half a turn on" with scenarios {
+  with_tool(() => {
+    write_headings("-200 270", [0, -90, 90])
+    expect run_command("job path --wrap -o o.csv").exit_code == 0
+    expect last_column("o.csv") == "C 0.0000 270.0000 90.0000"
   })
 }

@@ -219,6 +219,22 @@ pub fn wrapped(pose: Pose) -> Pose {
   Pose { ..pose, turn }
 }
 
+// Follows the wrapped rows as a control would, by the short way. Returns the first that's beyond
+// C's travel, or that leaves C in another winding than the one that was checked.
+pub fn first_overrun(all: [Pose], travel: Travel) -> Int? {
+  limits = try travel.turn
+  for at, pose in all {
+    (before, written) = (all[max(at - 1, 0)], wrapped(pose).turn)
+    if written < limits.low or written > limits.high { return at }
+
+    ahead = written - wrapped(before).turn
+    steps = [ahead - full_turn, ahead, ahead + full_turn]
+    if steps.any(step => step.abs() < (pose.turn - before.turn).abs()) { return at }
+  }
+
+  none
+}
+
 pub fn csv(moves: [Move], all: [Pose], machine: Machine) -> Text {
   var text = "move,line,X,Y,Z,{machine.letter(:tilt)},C\n"
   for at, pose in all {

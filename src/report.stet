@@ -2,7 +2,7 @@
 import unicode
 import ./axes { Axis, counts_text }
 import ./job { Job, Machine }
-import ./notation { Notation }
+import ./notation { Notation, Overrun }
 import ./round_trip { tolerance }
 import ./study { Recommendation, Study }
 import ./survey { Offence, Verdict }
@@ -69,6 +69,15 @@ fn rejection(machine: Machine, offence: Offence) -> Text {
   }
 
   "rejected at {move_name(offence.at, offence.line)}: {reasons.join(", ")}"
+}
+
+pub fn overrun_text(overrun: Overrun) -> Text {
+  reason = match overrun.cause {
+    :beyond(written) => "it's written as {counts_text(written)}"
+    :unwinds(from, to) => "it has to go the long way, from {counts_text(from)} to {counts_text(to)}"
+  }
+
+  "with --wrap, C would leave its travel at {move_name(overrun.at, overrun.line)}, where {reason}"
 }
 
 fn move_name(at: Int, line: Int) -> Text { "move {at + 1} (line {line})" }

@@ -2,6 +2,7 @@ import io
 import random
 import system { FakeDisk }
 import ./generated
+import ./notation
 import ./plain
 import ./positions
 import ./samples
@@ -36,6 +37,13 @@ fn expect_plain_answers(sheet: Job, file: Str) {
 
   positions.save("csv", converter, chosen.plan.setup, :wound)
   expect io.read_text("csv") == plain.csv(plain_moves, poses, machine)
+
+  overrun = notation.first_overrun(converter, chosen.plan.setup.way)
+  expect overrun?.at == plain.first_overrun(poses, travel)
+  if overrun is some(found) {
+    expect found.line == plain_moves[found.at].line
+    return
+  }
 
   positions.save("csv", converter, chosen.plan.setup, :wrapped)
   expect io.read_text("csv") == plain.csv(plain_moves, poses.map(plain.wrapped), machine)
