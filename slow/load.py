@@ -1,5 +1,6 @@
 #!/usr/bin/env python3
-"""Times $PROGRAM on a finishing path of 20 million moves at 256 spots, with and without --out.
+"""Times $PROGRAM on a finishing path of 20 million moves at 256 spots, with and without --out and
+--wrap.
 
 It writes 2.4 GB in the working folder, and reuses the path if that's already there.
 """
@@ -82,6 +83,12 @@ def main():
     assert run("--out", "finish.csv") == report
     with open("finish.csv") as csv:
         assert sum(1 for _ in csv) == 1 + TOOLS * MOVES_PER_TOOL
+    os.remove("finish.csv")
+
+    assert run("--out", "finish.csv", "--wrap").split("Swings")[0] == report.split("Swings")[0]
+    with open("finish.csv") as csv:
+        next(csv)
+        assert sum(0 <= float(row.rsplit(",", 1)[1]) < 360 for row in csv) == TOOLS * MOVES_PER_TOOL
     os.remove("finish.csv")
 
 
