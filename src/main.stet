@@ -81,6 +81,7 @@ fn check_wrapping(options: Options, converter: Converter, way: Way) {
 
 fn save_positions(out: Path, converter: Converter, plan: Plan, notation: Notation) {
   proved require audit.fits(converter, plan.setup)
+  proved require notation.is_safe(converter, plan.setup.way)
 
   positions.save(out, converter, plan.setup, notation) catch e {
     fail Failure.write_failed("the positions weren't saved: {e.unquoted()}")
@@ -90,7 +91,7 @@ fn save_positions(out: Path, converter: Converter, plan: Plan, notation: Notatio
 // Returns whether a setup fits.
 fn run(options: Options) -> Bool {
   // Only the recommended setup's positions are saved, and the answer is the study's.
-  claim before positions.save(_, _, saved) {
+  claim before positions.save(_, _, saved, _) {
     any study.run(_, _, _) returned found {
       found.recommendation is some(best) and identical(best.plan.setup, saved)
     }

@@ -1,12 +1,19 @@
 // How C is written: as far as it has wound, or wrapped to within one turn.
-import ./axes { Poses, Span, full_turn, half_turn }
+import ./axes { Pose, Poses, Span, full_turn, half_turn }
 import ./convert { Converter }
 import ./lean { Way }
+import ./packed { batch_size }
+import ./toolpath
 
 pub type Notation = wound | wrapped
 
 // Returns what's written for a position of C.
 pub inline fn Notation.written(self, turn: Int) -> Int {
+  claim if self is :wound { result == turn } else { 0 <= result <= 3_599_999 }
+
+  // The table faces the same way.
+  claim (result - turn).floor_mod(3_600_000) == 0
+
   match self {
     :wound => turn
     :wrapped => turn.floor_mod(full_turn)
@@ -15,6 +22,10 @@ pub inline fn Notation.written(self, turn: Int) -> Int {
 
 // Leaves a batch's poses as they're to be written.
 pub fn Notation.apply(self, edit poses: Poses) {
+  claim every at in 0..batch_size {
+    poses.at(at) == Pose { ..(old poses).at(at), turn: @written((old poses).turn[at]) }
+  }
+
   if self is :wound { return }
   for edit turn in poses.turn { turn = @written(turn) }
 }
@@ -26,13 +37,47 @@ pub type Cause = beyond(written: Int) | unwinds(from: Int, to: Int)
 // `at` is the move's index in the path.
 pub data Overrun { at: Int, line: Int, cause: Cause }
 
+// Says that a move's wrapped C is within any limits, and that the short way leads to the C that
+// was checked.
+spec fn can_wrap(converter: Converter, way: Way, move: Int) -> Bool {
+  (from, to) = (converter.turn(way, max(move - 1, 0)), converter.turn(way, move))
+  if converter.machine.travel.turn is some(span) {
+    span.low <= to.floor_mod(3_600_000) <= span.high and -1_800_000 <= to - from <= 1_800_000
+  } else {
+    true
+  }
+}
+
+// Says that writing C this way can't take a setup that fits out of its travel.
+pub spec fn Notation.is_safe(self, converter: Converter, way: Way) -> Bool {
+  self is :wound or every move in 0..converter.path.size { can_wrap(converter, way, move) }
+}
+
 // Returns the first move whose C can't be wrapped.
 pub fn first_overrun(converter: Converter, way: Way) -> Overrun? {
+  claim (result is none) == Notation.wrapped.is_safe(converter, way)
+  claim if result is some(found) {
+    0 <= found.at < converter.path.size
+      and found.line == converter.path.line(found.at)
+      and not can_wrap(converter, way, found.at)
+      and every earlier in 0..found.at { can_wrap(converter, way, earlier) }
+  }
+
   travel = try converter.machine.travel.turn
+  proof toolpath.has_moves(converter.path, 0)
   var before = converter.angles(0, way).turn[0]
   for n, batch in converter.path.batches {
+    spec done = converter.path.moves_before(n)
+
+    invariant before == converter.turn(way, max(done - 1, 0))
+    invariant every move in 0..done { can_wrap(converter, way, move) }
+
+    proof toolpath.has_moves(converter.path, n)
     poses = converter.angles(n, way)
     for at in 0..batch.size {
+      invariant before == converter.turn(way, max(batch.start + at - 1, 0))
+      invariant every move in 0..batch.start + at { can_wrap(converter, way, move) }
+
       if overrun_cause(travel, before, poses.turn[at]) is some(cause) {
         return Overrun { at: batch.start + at, line: batch.line(at), cause }
       }

@@ -18,6 +18,7 @@ const pages_per_round = 12
 // Only an ordinary file can be written by one core while the others go on formatting.
 pub fn save(out: Path, converter: Converter, setup: Setup, notation: Notation) {
   proved require audit.fits(converter, setup)
+  proved require notation.is_safe(converter, setup.way)
 
   if is_file_or_missing(out) {
     {
