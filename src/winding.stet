@@ -157,8 +157,9 @@ fn parked(path: Toolpath, start: Int, travel: Span) -> Winding {
   var shifts = Runs.of(shift + parking.aside)
   shifts.set_from(parking.moves, shift)
 
-  // The first move that needs its heading is beyond the travel.
   proof toolpath.has_moves(path, 0)
+
+  // The first move that needs its heading is beyond the travel.
   prove parking.moves == path.size
     or path.course(parking.moves) + shifts.value(parking.moves) == start
   Winding { shifts, parking }
