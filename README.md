@@ -130,7 +130,8 @@ length and **0.0001 degrees**.
 
 ## How sure it is
 The rules are in [NOTES.md](NOTES.md). The claims of `study.run` are about the first five, and
-those of `Toolpath` and `read_piece` about the sixth. `Motion.follow` has those about the eighth.
+those of `Toolpath` and `read_piece` about the sixth. `Motion.follow` has those about the eighth, and
+`Notation` those about the tenth.
 
 ### Proved
 - **Lines.** However an unchanging plain file is cut into pieces and chunks, a piece has just the lines
@@ -158,6 +159,11 @@ those of `Toolpath` and `read_piece` about the sixth. `Motion.follow` has those 
   order, with its line and its angles. It has no other move.
 - **Choosing.** Given the verdicts, one that fits is chosen whenever there is one, and none that
   fits has more room. The tie-breaks are only tested.
+- **Wrapping.** A wrapped C is from 0 to 359.9999, and whole turns from the C that was checked.
+  Wrapping changes no other axis. Wrapped positions are only saved if each C is within its travel as
+  it's written, and no step of C was over half a turn. The search for a move that breaks this finds
+  the first, or none if there's none. That the CSV and the swings then show the wrapped C is only
+  tested. test/wrap.py compares them with wrapping the column afterward.
 
 ### Checked on every run
 If one of these fails, the run panics and recommends nothing. It's proved that a run which finishes
