@@ -133,70 +133,72 @@ The rules are in [NOTES.md](NOTES.md). The claims of `study.run` are about the f
 those of `Toolpath` and `read_piece` about the sixth. `Motion.follow` has those about the eighth, and
 `Notation` those about the tenth.
 
+The proofs and checks are about the numbers inside the program. That those are what your files say,
+and what the report and the CSV then show, is [only tested](#only-tested).
+
 ### Proved
-- **Lines.** However an unchanging plain file is cut into pieces and chunks, a piece has just the lines
-  that start in it, and each is read once. A line is only skipped if it has no words before its
-  comment. Each move keeps its place, its line number and the tool that was named last. Making out
-  what one line says is only tested, and so is cutting a pipe into pieces.
+- **Lines.** Each line of a plain file is read once, if the file doesn't change meanwhile. A line is
+  only skipped if it has no words before its comment. Each move keeps its order, its line number and
+  the tool that was named last.
 - **APT records.** A record is refused unless its word is one of those above, or the job ignores it.
-  A `GOTO` that isn't refused adds its moves to the path: one, three for a hole, or from 1 to 360 for
-  an arc. Each is within the limit of 10,000. No path is accepted without `FINI`, with a record after
-  it, or with an arc still waiting for its `GOTO`. Making records of the lines is only tested, and so
-  is what their values mean: tools, units, when a cycle is on, and where steps and holes lie.
-- **Packing.** Each tip comes back just as it was read, and each angle as it was measured. Measuring
-  the angles is only tested, and checked by converting back.
-- **Sines.** A batch's sines are those of its angles, and whole turns make no difference to one.
-  That they're the true sines isn't proved, but a test compares every count of a turn with the
-  library.
-- **Winding.** Every move gets a C, which faces its heading unless the cutter is along the C axis,
-  and its slides are worked out for that C. C is within its travel at each move, up to the first
-  that needs a heading which no winding can reach. That move rejects the way of tilting, so later
-  ones aren't wound. Where C starts is only tested, and so is that it takes the short way, stays put
-  when it can and unwinds as seldom as possible.
+  A `GOTO` that isn't refused adds at least one move to the path, and each is within the limit of
+  10,000. No path is accepted without `FINI`, or with a record after it. A hole is three moves, an arc
+  is from 1 to 360, and no arc is left waiting for its `GOTO`. That a `CYCLE` makes holes and a
+  `CIRCLE` makes an arc is only tested.
+- **Stored moves.** The path is compressed in memory, and that changes no tip and no angle.
+- **C.** At each tilted move, C is the angle that was worked out from the cutter's direction, give or
+  take whole turns. The slides are worked out for the C that each move gets. C stays within its
+  travel up to the first move that needs an angle which no whole turns can bring within it.
 - **Angles.** Neither table angle is beyond its travel in a setup that's said to fit, or before the
   move that a rejection names.
 - **Swings.** The list has each move that changes a table angle by more than the limit, once and in
   order, with its line and its angles. It has no other move.
-- **Choosing.** Given the verdicts, one that fits is chosen whenever there is one, and none that
-  fits has more room. The tie-breaks are only tested.
+- **Choosing.** If any setup is found to fit, one of those is chosen, and none of them shows more
+  room.
 - **Wrapping.** A wrapped C is from 0 to 359.9999, and whole turns from the C that was checked.
-  Wrapping changes no other axis. Wrapped positions are only saved if each C is within its travel as
-  it's written, and no step of C was over half a turn. The search for a move that breaks this finds
-  the first, or none if there's none. That the CSV and the swings then show the wrapped C is only
-  tested. test/wrap.py compares them with wrapping the column afterward.
+  Wrapping changes no other axis. If C has limits, wrapped positions are only saved if each C is
+  within them as it's written, and no step of C was over half a turn. The search for a move that
+  breaks this finds the first, or none if there's none. **That doesn't prove that a control keeps C
+  within its limits.** With `travel C 0 360`, a path from C 360 to 354 is saved as 0 and 354, with no
+  warning.
 
 ### Checked on every run
 If one of these fails, the run panics and recommends nothing. It's proved that a run which finishes
-has passed them. That runs do finish is only tested.
+has passed them.
 - The recommended setup has every move within all five limits, and its rooms are exact. No other
   setup's positions are ever saved.
-- Each of its moves converts back to within the tolerance. The way back shares the conversion's
-  sines, its copy of the spot and the pivots, and its turning of an A table's coordinates into a B
-  table's. It would also pass a NaN. That no input makes one is only tested.
-- A rejected setup's move really is beyond a limit, and no earlier move in its batch of 256 is.
-- Each room of every setup is one that some move really leaves, so no setup has more than it shows.
-- So one is recommended if any setup fits, and none that fits has more room, even if the survey has
-  skipped a move that it shouldn't have.
+- Each of its moves converts back to within the tolerance. That can't catch a mistake in what the
+  way there and the way back share: the sines, the spot, the pivots, the tool's length, and the rules
+  for an A table and for negative tilt. Nor can it catch a result that isn't a number.
+- A rejected setup's move really is beyond a limit.
+- No setup has more room than it shows.
+- So of the setups that are tried, one is recommended if any fits, and none that fits has more room.
 - **In a small job,** every setup gets the whole check of its limits and rooms. So a rejected one's
   move is the very first, and one that "fits" does. A job is small if its moves, times one less than
-  its setups, come to at most two million. To check any one setup of a larger job, name it with
-  `--spot` and `--tilt`.
+  its setups, come to at most two million. Each spot makes two setups, so with three spots that's
+  400,000 moves. To check any one setup of a larger job, name it with `--spot` and `--tilt`.
 
-Each run also checks that the file's pieces meet at the ends of lines and cover all of it, since the
-prover can't follow reads on other cores. A file whose size or time changes meanwhile is bad input.
+A plain file is read in parts, on several cores. That the parts meet at the ends of lines and cover
+all of it is checked on each run too. A file whose size or time changes meanwhile is bad input.
 
 ### Only tested
 - **In a larger job,** for the setups that aren't recommended: that no slide passes a limit before
-  the named move's batch, or at all in one that "fits", and that no move leaves less room than is
-  shown. Those rest on the survey's bounds. The tests press on them with batches that matter by one
-  count.
-- That the formulas are those of a real table, and that the slides are rounded to the nearest count.
-- That an APT path gets the answer of a plain path with the same moves. test/apt_model.py works those
-  out separately, and compares the whole report and CSV.
-- Reading the job file and the options, and writing the report and the CSV's rows.
+  the named move, or at all in one that "fits", and that no move leaves less room than is shown.
+- **Reading.** What the job file, the options and each line of the path say. That a path from a pipe
+  is read whole. How APT lines are joined into records, and what their values mean: points,
+  directions, tools, units, and where steps and holes lie.
+- **Geometry.** That the angles, sines and formulas are those of a real table, and that the slides
+  are rounded to the nearest 0.0001.
+- **C's route.** Where it starts, and that it takes the short way, stays put when it can and unwinds
+  as seldom as possible.
+- **Setups.** That every spot is tried with both ways of tilting, and how ties are broken.
+- **Writing.** That the report and the CSV show the positions that were checked, wrapped or not.
+- That good input is never refused, never panics, and never gives a result that isn't a number.
+- That an APT path gets the answer of a plain path with the same moves.
 
 The tests compare the program with a plain version of the whole job in src/plain.tests, with cases
-that were worked by hand, and with a separate model of the table in test/model.py.
+that were worked by hand, and with separate models in test/model.py and test/apt_model.py.
+test/wrap.py compares `--wrap` with wrapping the column afterward.
 
 ## Speed
 slow/load.py times a finishing path of 20 million moves (a 1.1 GB file) at 256 spots. On four cores
