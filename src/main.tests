@@ -781,3 +781,61 @@ test "--wrap saves a C that's just on a limit, or just half a turn on" with scen
     expect last_column("o.csv") == "C 0.0000 270.0000 90.0000"
   })
 }
+
+// A job with this travel of C, whose two pivots are at one point.
+fn mill_job(travel: Str) -> Text {
+  endless_job
+    .replace("endless", travel)
+    .replace("0 0.05 -380", "0 0 -330")
+    .replace("tool 1 95", "tool 1 100")
+    .replace("0 0 60", "0 0 0")
+}
+
+test "--wrap is judged from the first C as it's written" with scenarios {
+  with_tool(() => {
+    write_file("job", mill_job("-360 360"))
+    write_file("path", "20 10 30 0.999847695 -0.017452406 1\n20 10 30 0.999847695 0.017452406 1\n")
+    message = "with --wrap, C would leave its travel at move 2 (line 2), "
+      + "where the short way takes it to 361.0000"
+    expect run_command("job path --wrap -o o.csv") == refused("o.csv wasn't written: {message}")
+    expect read_file("o.csv") is none
+
+    alone = run_command("job path --wrap")
+    expect alone.exit_code == 0 and alone.stderr == "tiltcheck: {message}\n"
+  })
+}
+
+test "--wrap saves a path that the control runs in another winding, within travel" with scenarios {
+  with_tool(() => {
+    write_file("job", mill_job("-360 360"))
+    write_file(
+      "path",
+      """
+        20 10 30 0.984807753 -0.173648178 1
+        20 10 30 1.000000000 0.000000000 1
+        20 10 30 0.000000000 -1.000000000 1
+        20 10 30 0.000000000 1.000000000 1
+        20 10 30 -0.173648178 0.984807753 1
+        """,
+    )
+    expect run_command("job path --wrap -o o.csv") == CommandResult {
+      stdout: """
+        Clamp the part at center, and use positive tilt.
+        Every path point is within travel, and the slides have 178.5674 to spare.
+        Converted back, the tip is within 0.000051 of the path (tolerance 0.0001),
+        and the direction within 0.000001 degrees (tolerance 0.0001).
+
+        Spot    Tilt        X room    Y room    Z room  Verdict
+        center  positive  221.7157  178.5674  184.1421  recommended
+        center  negative  221.7157  178.5674  184.1421  rejected at move 1 (line 1): B -45.0000 is below -35.0000
+
+        Swings of more than 30.0000 degrees in one move: 2
+          move 3 (line 3): B 45.0000 to 45.0000, C 0.0000 to 270.0000
+          move 4 (line 4): B 45.0000 to 45.0000, C 270.0000 to 90.0000
+
+        """,
+    }
+
+    expect last_column("o.csv") == "C 350.0000 0.0000 270.0000 90.0000 100.0000"
+  })
+}
