@@ -37,12 +37,26 @@ pub type Cause = beyond(written: Int) | unwinds(from: Int, to: Int)
 // `at` is the move's index in the path.
 pub data Overrun { at: Int, line: Int, cause: Cause }
 
-// Says that a move's wrapped C is within any limits, and that the short way leads to the C that
-// was checked.
+// Where C is after a move, on a control that's given wrapped positions. It starts at the first as
+// it's written, and takes the short way. Half a turn is up if the next that's written is higher.
+spec fn control_turn(converter: Converter, way: Way, move: Int) -> Int {
+  to = converter.turn(way, move).floor_mod(3_600_000)
+  if move <= 0 { return to }
+
+  from = converter.turn(way, move - 1).floor_mod(3_600_000)
+  up = (to - from).floor_mod(3_600_000)
+  goes_up = up < 1_800_000 or (up == 1_800_000 and to > from)
+  control_turn(converter, way, move - 1) + if goes_up { up } else { up - 3_600_000 }
+}
+
+// Says that a move's wrapped C is within any limits, that C doesn't unwind to get there, and that
+// the control stays within them too.
 spec fn can_wrap(converter: Converter, way: Way, move: Int) -> Bool {
   (from, to) = (converter.turn(way, max(move - 1, 0)), converter.turn(way, move))
   if converter.machine.travel.turn is some(span) {
-    span.low <= to.floor_mod(3_600_000) <= span.high and -1_800_000 <= to - from <= 1_800_000
+    span.low <= to.floor_mod(3_600_000) <= span.high
+      and -1_800_000 <= to - from <= 1_800_000
+      and span.low <= control_turn(converter, way, move) <= span.high
   } else {
     true
   }

@@ -220,9 +220,10 @@ pub fn wrapped(pose: Pose) -> Pose {
 }
 
 // Follows the wrapped rows as a control would, by the short way. Returns the first that's beyond
-// C's travel, or that leaves C in another winding than the one that was checked.
+// C's travel, or that C has to unwind for, or that takes the control past a limit.
 pub fn first_overrun(all: [Pose], travel: Travel) -> Int? {
   limits = try travel.turn
+  var control = wrapped(all[0]).turn
   for at, pose in all {
     (before, written) = (all[max(at - 1, 0)], wrapped(pose).turn)
     if written < limits.low or written > limits.high { return at }
@@ -230,6 +231,10 @@ pub fn first_overrun(all: [Pose], travel: Travel) -> Int? {
     ahead = written - wrapped(before).turn
     steps = [ahead - full_turn, ahead, ahead + full_turn]
     if steps.any(step => step.abs() < (pose.turn - before.turn).abs()) { return at }
+
+    control += steps.min_by(step => (step.abs(), (step > 0) != (ahead > 0)))
+      else panic("there are three")
+    if control < limits.low or control > limits.high { return at }
   }
 
   none
