@@ -1,16 +1,7 @@
 # Notes
 
 ## Open questions
-The `--wrap` ticket doesn't say what to do if C has limits. Each of these has the answer that the
-program uses today. None arises with `travel C endless`.
-
-- **May `--wrap` save a C that's beyond C's travel, as 270 is with `travel C -200 200`?** No. What's
-  judged is the position as it's written, so that would break rule 1. With `--out` the run is
-  refused, and without it the report comes with a warning.
-- **May `--wrap` hide an unwinding of C?** No. A control that takes the short way wouldn't unwind, and
-  would run past the limit, against rule 1. That gets the same refusal or warning.
-- **Which winding does the control start in, and which way does it take exactly half a turn?** A
-  wrapped C can't say. The control is trusted to do as the CSV without `--wrap` does.
+None.
 
 ## Rules that must always hold
 1. The setup that I'm told to use keeps every point of my path within all five travel limits.
@@ -25,6 +16,7 @@ program uses today. None arises with `travel C endless`.
 10. With `--wrap`, each row puts the cutter at the same place on the part, and in the same direction,
     as without it.
 11. `--wrap` costs other runs nothing: they keep their answers and their speed.
+12. Saved wrapped positions keep my control within C's limits.
 
 ## Other rules
 - A control that counts an axis against ISO 841 needs that axis's limits negated and swapped, and

@@ -38,12 +38,18 @@ adds or takes away whole turns, so that each C in the CSV and in the list of swi
 report don't change, including which moves are swings and the C that a rejection names. It works
 with every other option, and without `--out`.
 
-**If C has limits, not every path can be wrapped.** A wrapped C may be beyond them, as 270 is with
-`travel C -200 200`. Or C may have to unwind, where the short way would run past a limit. Then
-`--wrap` names the first such move on standard error. With `--out` it exits with 2, and leaves the
-file as it was. Without `--out` it's a warning, and you still get the report. Nor can a wrapped C say
-which winding to start in, or which way to take exactly half a turn. On a table with limits, check
-those against the CSV without `--wrap`.
+**If C has limits, not every path can be wrapped.** The control is taken to start at the first C as
+it's written, and to take the short way to each next one. For exactly half a turn, it goes up if the
+next written C is higher, and else down. A move can fail in three ways:
+- Its wrapped C is beyond a limit, as 270 is with `travel C -200 200`.
+- C has to unwind there, and the control wouldn't.
+- The control would pass a limit. With `travel C -360 360`, C -1 and then 1 is written as 359 and 1,
+  which takes it to 361. Exactly on a limit is within it.
+
+`--wrap` names the first move that fails in any of them, on standard error. With `--out` it exits
+with 2, and leaves the file as it was. Without `--out` it's a warning, and you still get the report.
+**Another control may take half a turn the other way,** or start in another winding, as it would by
+taking the short way to the first C. The check says nothing about such a control.
 
 The exit code is 0 if a setup fits, 1 if none does, 2 for bad input and 3 if output was lost.
 It's 141 if the report's reader stops early, as `head` does.
@@ -131,7 +137,7 @@ length and **0.0001 degrees**.
 ## How sure it is
 The rules are in [NOTES.md](NOTES.md). The claims of `study.run` are about the first five, and
 those of `Toolpath` and `read_piece` about the sixth. `Motion.follow` has those about the eighth, and
-`Notation` those about the tenth.
+`Notation` those about the tenth and the twelfth.
 
 The proofs and checks are about the numbers inside the program. That those are what your files say,
 and what the report and the CSV then show, is [only tested](#only-tested).
@@ -157,10 +163,9 @@ and what the report and the CSV then show, is [only tested](#only-tested).
   room.
 - **Wrapping.** A wrapped C is from 0 to 359.9999, and whole turns from the C that was checked.
   Wrapping changes no other axis. If C has limits, wrapped positions are only saved if each C is
-  within them as it's written, and no step of C was over half a turn. The search for a move that
-  breaks this finds the first, or none if there's none. **That doesn't prove that a control keeps C
-  within its limits.** With `travel C 0 360`, a path from C 360 to 354 is saved as 0 and 354, with no
-  warning.
+  within them as it's written, no step of C was over half a turn, and the control that's described
+  above stays within them at every move. The search for a move that breaks this finds the first, or
+  none if there's none.
 
 ### Checked on every run
 If one of these fails, the run panics and recommends nothing. It's proved that a run which finishes

@@ -754,6 +754,9 @@ test "--wrap saves no positions that would take C out of its travel" with scenar
       [340, 350, 10],
       "move 3 (line 3), where it has to go the long way, from 350.0000 to 10.0000",
     ),
+    ("0 360", [0, -6], "move 2 (line 2), where the short way takes it to -6.0000"),
+    ("-200 270", [0, -90, 90], "move 3 (line 3), where the short way takes it to -270.0000"),
+    ("-360 540", [-10, 10, 190], "move 3 (line 3), where the short way takes it to 550.0000"),
   ]
 
   with_tool(
@@ -776,7 +779,7 @@ test "--wrap saves no positions that would take C out of its travel" with scenar
 
 test "--wrap saves a C that's just on a limit, or just half a turn on" with scenarios {
   with_tool(() => {
-    write_headings("-200 270", [0, -90, 90])
+    write_headings("-270 270", [0, -90, 90])
     expect run_command("job path --wrap -o o.csv").exit_code == 0
     expect last_column("o.csv") == "C 0.0000 270.0000 90.0000"
   })

@@ -30,9 +30,9 @@ pub fn Notation.apply(self, edit poses: Poses) {
   for edit turn in poses.turn { turn = @written(turn) }
 }
 
-// How wrapping would take C out of its travel. Either the C that's written is `beyond` it, or C
-// `unwinds` there, and a control that takes the short way would carry on past the limit.
-pub type Cause = beyond(written: Int) | unwinds(from: Int, to: Int)
+// How wrapping would take C out of its travel. The C that's written is `beyond` it, or C `unwinds`
+// there and the control wouldn't, or the control is in another winding and `runs_past` a limit.
+pub type Cause = beyond(written: Int) | unwinds(from: Int, to: Int) | runs_past(reached: Int)
 
 // `at` is the move's index in the path.
 pub data Overrun { at: Int, line: Int, cause: Cause }
@@ -80,19 +80,24 @@ pub fn first_overrun(converter: Converter, way: Way) -> Overrun? {
   travel = try converter.machine.travel.turn
   proof toolpath.has_moves(converter.path, 0)
   var before = converter.angles(0, way).turn[0]
+  var control = Notation.wrapped.written(before)
   for n, batch in converter.path.batches {
     spec done = converter.path.moves_before(n)
 
     invariant before == converter.turn(way, max(done - 1, 0))
+    invariant control == control_turn(converter, way, max(done - 1, 0))
     invariant every move in 0..done { can_wrap(converter, way, move) }
 
     proof toolpath.has_moves(converter.path, n)
     poses = converter.angles(n, way)
     for at in 0..batch.size {
       invariant before == converter.turn(way, max(batch.start + at - 1, 0))
+      invariant control == control_turn(converter, way, max(batch.start + at - 1, 0))
       invariant every move in 0..batch.start + at { can_wrap(converter, way, move) }
 
-      if overrun_cause(travel, before, poses.turn[at]) is some(cause) {
+      control += control_step(before, poses.turn[at])
+      prove control == control_turn(converter, way, batch.start + at)
+      if overrun_cause(travel, before, poses.turn[at], control) is some(cause) {
         return Overrun { at: batch.start + at, line: batch.line(at), cause }
       }
 
@@ -103,9 +108,19 @@ pub fn first_overrun(converter: Converter, way: Way) -> Overrun? {
   none
 }
 
-fn overrun_cause(travel: Span, from: Int, to: Int) -> Cause? {
+// Returns how far the control turns C between two positions, once they're wrapped.
+fn control_step(from: Int, to: Int) -> Int {
+  if (to - from).abs() < half_turn { return to - from }
+
+  ahead = Notation.wrapped.written(to) - Notation.wrapped.written(from)
+  if ahead.abs() <= half_turn { ahead } else { ahead - ahead.sign() * full_turn }
+}
+
+// `control` is where the control has C after the move.
+fn overrun_cause(travel: Span, from: Int, to: Int, control: Int) -> Cause? {
   written = Notation.wrapped.written(to)
   if not travel.has(written) { return :beyond(written) }
   if (to - from).abs() > half_turn { return :unwinds(from, to) }
+  if not travel.has(control) { return :runs_past(control) }
   none
 }

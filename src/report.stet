@@ -75,6 +75,7 @@ pub fn overrun_text(overrun: Overrun) -> Text {
   reason = match overrun.cause {
     :beyond(written) => "it's written as {counts_text(written)}"
     :unwinds(from, to) => "it has to go the long way, from {counts_text(from)} to {counts_text(to)}"
+    :runs_past(reached) => "the short way takes it to {counts_text(reached)}"
   }
 
   "with --wrap, C would leave its travel at {move_name(overrun.at, overrun.line)}, where {reason}"
