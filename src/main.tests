@@ -842,3 +842,17 @@ test "--wrap saves a path that the control runs in another winding, within trave
     expect last_column("o.csv") == "C 350.0000 0.0000 270.0000 90.0000 100.0000"
   })
 }
+
+fn run_on_mill(records: Str) -> CommandResult {
+  write_file("job", mill_job("endless"))
+  write_file("apt", records)
+  run_command("job apt --apt")
+}
+
+test "a tilted direction isn't kept after MULTAX/OFF" with scenarios {
+  with_tool(() => {
+    expect run_on_mill("MULTAX/ON\nGOTO/0,0,0,1,0,0\nMULTAX/OFF\nGOTO/0,0,240\nFINI\n") == refused(
+      "apt:4: after MULTAX/OFF, this GOTO needs a direction, since the last isn't upright"
+    )
+  })
+}
