@@ -289,3 +289,45 @@ test "a bad cycle is refused" {
     expect complaint(records, sheet("units mm")) == wanted
   }
 }
+
+const needs_direction =
+  "after MULTAX/OFF, this GOTO needs a direction, since the last isn't upright"
+
+// Each leaves the tip at 10,0,0. The last three have a GOTO with no direction, on their second
+// line.
+table Step      | records: Str {
+  off           | "MULTAX/OFF"
+  spaced_off    | "multax / $\n Off $$ ON"
+  on            | "MULTAX/ON"
+  bare          | "Multax"
+  tool          | "LOADTL/Drill"
+  up            | "GOTO/10,0,0,0,0,1"
+  nearly_up     | "GOTO/10,0,0,-.000011,.000011,10"
+  barely_tilted | "GOTO/10,0,0,0,.00000158,1"
+  tilted        | "GOTO/10,0,0,1,0,0"
+  down          | "GOTO/10,0,0,0,0,-1"
+  move          | "RAPID\nGOTO/10,0,0"
+  arc           | "CIRCLE/0,0,0,0,0,1,10\nGOTO/10,0,0"
+  hole          | "CYCLE/DRILL,DEPTH,5,CLEAR,0\nGOTO/10,0,0\nCYCLE/OFF"
+}
+
+test "a path is refused just where it would keep a tilt with MULTAX off" (steps: List<Step>) {
+  var records = "", wanted = "none", is_off = false, is_upright = true
+  for step in steps {
+    match step {
+      :off | :spaced_off => is_off = true
+      :on | :bare => is_off = false
+      :tool => {}
+      :up | :nearly_up => is_upright = true
+      :barely_tilted | :tilted | :down => is_upright = false
+      :move | :arc | :hole => if is_off and not is_upright and wanted == "none" {
+        wanted = "{records.count("\n") + 4}: {needs_direction}"
+      }
+    }
+
+    records.add("{step.records}\n")
+  }
+
+  expect complaint(records) == wanted
+  expect complaint(records, sheet("ignore multax")) == "none"
+}
