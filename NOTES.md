@@ -1,7 +1,8 @@
 # Notes
 
 ## Open questions
-None.
+- **Is `MULTAX/OFF` with more values, such as `MULTAX/OFF,1`, still `MULTAX/OFF`?** Today it's "any
+  other `MULTAX`", so a `GOTO/x,y,z` after it keeps the last tilt.
 
 ## Rules that must always hold
 1. The setup that I'm told to use keeps every point of my path within all five travel limits.

@@ -88,12 +88,13 @@ to every length that's given and every move that's worked out.
 |-|-|
 | `GOTO/x,y,z,i,j,k` | A move. |
 | `GOTO/x,y,z` | A move with the last direction, even across a tool change. At first that's 0,0,1. |
+| `MULTAX/OFF` | Until any other `MULTAX`, a `GOTO/x,y,z` is refused unless the last direction is upright. |
 | `LOADTL/n`, `LOAD/TOOL,n` | The same as `tool n`. Further values are ignored. |
 | `UNITS/MM`, `UNITS/INCHES` | The unit of the lengths after it, which are converted to the job's. It's refused if the job has no `units` line. A path starts in the job's unit. |
 | `CIRCLE/x,y,z,i,j,k,r` | The next `GOTO` is an arc from the last move. Further numbers are ignored, and a word is refused. |
 | `CYCLE/DRILL,DEPTH,d,CLEAR,c` | Each `GOTO` is the top of a hole, until `CYCLE/OFF` or another cycle. `DEEP`, `TAP`, `BORE` and `REAM` do as `DRILL` does. |
 | `FINI` | The end. A path without it is refused, and so is any record after it. |
-| `PARTNO`, `PPRINT`, `MACHIN`, `MULTAX`, `CUTTER`, `FEDRAT`, `RAPID`, `SPINDL`, `COOLNT`, `END` | Skipped. |
+| `PARTNO`, `PPRINT`, `MACHIN`, `CUTTER`, `FEDRAT`, `RAPID`, `SPINDL`, `COOLNT`, `END`, any other `MULTAX` | Skipped. |
 
 Every other record is refused, unless the job has `ignore` and its word. **Ignoring a record can
 hide motion.** If it moves the cutter, or shifts the moves after it as `TRANS` does, the check is of
@@ -101,6 +102,11 @@ a path that the machine won't follow, and a setup that's said to fit may not.
 
 An ignored record can't have free text. So even with `ignore INSERT`, `INSERT G0 X5` is refused,
 while `INSERT/G0 X5` is skipped.
+
+**After `MULTAX/OFF`,** upright means within 0.00009 degrees of 0,0,1, so straight down isn't. The
+refusal names the `GOTO`'s line, even for an arc or a hole. A `GOTO` with its own direction is read
+as usual, however it's tilted. `MULTAX` never changes the direction itself, and may come between a
+`CIRCLE` and its `GOTO`. With `ignore MULTAX` it's simply skipped, and the last tilt is kept.
 
 **An arc** turns right-handed about i,j,k, around an axis through x,y,z. It becomes as many equal
 steps as it has degrees, rounded to the nearest, and at least one. Each step is a move, and the last
@@ -191,7 +197,8 @@ all of it is checked on each run too. A file whose size or time changes meanwhil
   the named move, or at all in one that "fits", and that no move leaves less room than is shown.
 - **Reading.** What the job file, the options and each line of the path say. That a path from a pipe
   is read whole. How APT lines are joined into records, and what their values mean: points,
-  directions, tools, units, and where steps and holes lie.
+  directions, tools, units, and where steps and holes lie. Which `GOTO`s are refused after
+  `MULTAX/OFF`.
 - **Geometry.** That the angles, sines and formulas are those of a real table, and that the slides
   are rounded to the nearest 0.0001.
 - **C's route.** Where it starts, and that it takes the short way, stays put when it can and unwinds

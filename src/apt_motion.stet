@@ -19,6 +19,7 @@ data Arc { circle: Circle, from: Vec3<F64>, line: Int }
 pub type Motion {
   pub readonly rows: List<Row> = [],
   direction: Vec3<F64> = vec3(0.0, 0.0, 1.0),
+  is_multax_off: Bool = false,
   conversion: Conversion = :unchanged,
   arc: Arc? = none,
   cycle: Cycle? = none,
@@ -60,6 +61,11 @@ pub fn Motion.follow(edit self, job: Job, record: Record, line: Int) -> Effect {
   kind = Kind.of(record.word)
   if kind is none and apt_record.is_skipped(record.word, job.ignored) {
     words.pass_over(record.values)
+    if record.word.equals_no_case_ascii("MULTAX")
+        and not apt_record.is_ignored(record.word, job.ignored) {
+      @is_multax_off = apt_record.is_word(record.values, "OFF")
+    }
+
     return :nothing
   }
 
@@ -129,6 +135,12 @@ fn Motion.go_to(edit self, values: [u8]) {
   tip = vec3(@length(x), @length(y), @length(z))
   direction = if count == 6 { words.direction(vec3(i, j, k)) } else { @direction }
   if not @has_tool { fail BadLine { message: "expected 'LOADTL/n' first" } }
+
+  // CAM may have meant either the last direction or an upright one.
+  if count == 3 and @is_multax_off and not lean.is_upright(direction) {
+    message = "after MULTAX/OFF, this GOTO needs a direction, since the last isn't upright"
+    fail BadLine { message }
+  }
 
   @rows.clear()
   if @arc.take() is some(waiting) {

@@ -40,8 +40,11 @@ const skipped_words = [
 
 // `ignored` has the words that the job adds.
 pub fn is_skipped(word: [u8], ignored: [Text]) -> Bool {
-  skipped_words.any(skipped => word.equals_no_case_ascii(skipped))
-    or ignored.any(skipped => word.equals_no_case_ascii(skipped))
+  skipped_words.any(skipped => word.equals_no_case_ascii(skipped)) or is_ignored(word, ignored)
+}
+
+pub fn is_ignored(word: [u8], ignored: [Text]) -> Bool {
+  ignored.any(skipped => word.equals_no_case_ascii(skipped))
 }
 
 // Says whether a value is one of APT's own words.

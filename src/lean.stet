@@ -29,6 +29,19 @@ pub inline fn unit(given: Vec3<F64>) -> Vec3<F64> {
   scaled.scale(1.0 / scaled.length())
 }
 
+// The square of the tangent of 0.00009 degrees. It's a few bits over, so that a direction that's
+// just on that angle is within it.
+const axis_slope_squared = 0.00009.to_radians().tan().powi(2) * (1.0 + 1e-14)
+
+// Says whether a direction is within 0.00009 degrees of straight up or down. It has been through
+// `in_range`.
+inline fn is_along_axis(direction: Vec3<F64>) -> Bool {
+  Vec3 { x, y, z } = direction
+  x * x + y * y <= axis_slope_squared * (z * z)
+}
+
+pub fn is_upright(direction: Vec3<F64>) -> Bool { direction.z > 0.0 and is_along_axis(direction) }
+
 // The table's angles for each move, in counts, for positive tilt. A tilt is from 0 to half a turn.
 // A heading is C with its whole turns left out, so it's up to half a turn either way.
 pub type Angles {
