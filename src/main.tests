@@ -856,3 +856,19 @@ test "a tilted direction isn't kept after MULTAX/OFF" with scenarios {
     )
   })
 }
+
+test "one record can't swallow another" with scenarios {
+  cases = [
+    ("GOTO/0,0,0\nFEDRAT/100,$\nGOTO/900,0,0", "2: 'FEDRAT'"),
+    ("GOTO/0,0,0\nFEDRAT/100;GOTO/900,0,0", "2: 'FEDRAT'"),
+    ("PARTNO LEFT/RIGHT\nGOTO/0,0,0\nLOADTL/1,$\ntrans / 900,0,0\nGOTO/0,0,0", "3: 'LOADTL'"),
+  ]
+
+  with_tool(
+    () => for (records, blamed) in cases {
+      expect run_on_mill("{records}\nFINI\n") == refused(
+        "apt:{blamed} may hide another record, since its values have a letter and then '/'"
+      )
+    }
+  )
+}
