@@ -33,6 +33,16 @@ spec fn is_among(word: [u8], listed: [Str]) -> Bool {
   any other in listed { word.equals_no_case_ascii(other) }
 }
 
+// Says that some text has a letter and then a slash, with nothing but blanks between.
+spec fn holds_record(text: [u8]) -> Bool {
+  any slash in 0..text.size {
+    text[slash] == '/' and any letter in 0..slash {
+      text[letter] is 'A'..='Z' | 'a'..='z'
+        and every at in letter + 1..slash { text[at].is_space() }
+    }
+  }
+}
+
 spec fn is_in_limit(row: Row) -> Bool {
   row[0].abs() <= 10_000.0 and row[1].abs() <= 10_000.0 and row[2].abs() <= 10_000.0
 }
@@ -46,6 +56,9 @@ pub fn Motion.follow(edit self, job: Job, record: Record, line: Int) -> Effect {
       or is_among(record.word, ["FEDRAT", "RAPID", "SPINDL", "COOLNT", "END"])
       or job.ignored.any(word => record.word.equals_no_case_ascii(word))
   }
+
+  // Nor is one passed over among another's values.
+  claim if succeeds { record.is_free_text or not holds_record(record.values) }
 
   // Whatever the job ignores, a GOTO makes moves. Each is within the limit of a plain path.
   claim if succeeds and record.word.equals_no_case_ascii("goto") {

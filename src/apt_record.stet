@@ -3,7 +3,7 @@ import ./units { Unit }
 import ./words { BadLine }
 
 // `values` is all that follows the slash, or else the free text.
-pub data Record { word: [u8], values: [u8] }
+pub data Record { word: [u8], values: [u8], is_free_text: Bool = false }
 
 // Takes a record's lines joined together, without their comments or the marks that continue them.
 pub fn Record.of(text: [u8]) -> Record {
@@ -24,7 +24,7 @@ pub fn with_free_text(line: [u8]) -> Record? {
     return none
   }
 
-  Record { word, values: text[6..] }
+  Record { word, values: text[6..], is_free_text: true }
 }
 
 // The records that are read. Each is named by its word.
