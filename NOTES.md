@@ -55,12 +55,14 @@
 - A continued line is joined to the very next one with nothing between them, so a `$` may split a
   number. If that next line is empty or only a comment, the record ends there.
 - Free text can't begin with a letter, a digit or `_` that touches its word, so `PARTNO7` is refused.
-- A tool's name has to match the job's exactly, so `LOADTL/01` isn't `tool 1`.
+- A `PARTNO` or `PPRINT` whose word is split by a `$` has values, and no free text.
+- A tool's name has to match the job's exactly, so `LOADTL/01` isn't `tool 1`. One with a letter and
+  then `/`, as in `tool A/2`, can't be loaded.
 - A cycle stays on across a tool change, and may still be on at `FINI`. An arc after a hole starts
   from the hole's last move, which is above its top.
 - An end at the same angle as the arc's start, but over 0.0005 from it, makes one step and no turn.
 - An arc is blamed for any record before its `GOTO` that isn't skipped, and for a step beyond 10,000.
-  A `GOTO` that can't be read is blamed itself.
+  A `GOTO` that can't be read is blamed itself, and so is a record that may hide another.
 - A length that's worked out is taken as the decimal that it stands for, so 6 inches is just 152.4.
   An arc that's exactly on a tolerance is within it.
 - The limit of 10,000 covers an arc's center and radius, and a cycle's depth and clearance. So a

@@ -103,6 +103,13 @@ a path that the machine won't follow, and a setup that's said to fit may not.
 An ignored record can't have free text. So even with `ignore INSERT`, `INSERT G0 X5` is refused,
 while `INSERT/G0 X5` is skipped.
 
+**One record can swallow another,** as a stray `$` after `FEDRAT/100,` does the next `GOTO`. So a
+record is refused if its values, once its lines are joined, have a letter from A to Z in either case
+and then `/`, with or without blanks between. That includes skipped and ignored records, ignored
+values, and harmless ones such as `FEDRAT/100,MM/MIN`. Comments and the free text of `PARTNO` and
+`PPRINT` aren't values. A slash after anything else doesn't count, so with `ignore INSERT`,
+`INSERT/(1/2 ENDMILL)` is skipped. A swallowed record that has no slash, such as `RAPID`, isn't noticed.
+
 **After `MULTAX/OFF`,** upright means within 0.00009 degrees of 0,0,1, so straight down isn't. The
 refusal names the `GOTO`'s line, even for an arc or a hole. A `GOTO` with its own direction is read
 as usual, however it's tilted. `MULTAX` never changes the direction itself, and may come between a
@@ -153,6 +160,8 @@ and what the report and the CSV then show, is [only tested](#only-tested).
   only skipped if it has no words before its comment. Each move keeps its order, its line number and
   the tool that was named last.
 - **APT records.** A record is refused unless its word is one of those above, or the job ignores it.
+  It's also refused if its values have a letter and then `/`. Telling values from free text is only
+  tested.
   A `GOTO` that isn't refused adds at least one move to the path, and each is within the limit of
   10,000. No path is accepted without `FINI`, or with a record after it. A hole is three moves, an arc
   is from 1 to 360, and no arc is left waiting for its `GOTO`. That a `CYCLE` makes holes and a

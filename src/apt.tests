@@ -331,3 +331,33 @@ test "a path is refused just where it would keep a tilt with MULTAX off" (steps:
   expect complaint(records) == wanted
   expect complaint(records, sheet("ignore multax")) == "none"
 }
+
+fn hides_record(line: Int, word: Str) -> Text {
+  "{line}: '{word}' may hide another record, since its values have a letter and then '/'"
+}
+
+test "any record is refused if its values have a letter and then a slash" {
+  start = each("RAPID/", "MULTAX/OFF", "INSERT/1/2", "LOAD/TOOL,1,", "{drill},DWELL,1", "GOTO/1,2,")
+  rest = each("A/", "z \t/1", "Z$\n/", "$ $$ note\na $\n /")
+  expect complaint("{start}{rest}", sheet("ignore INSERT")) == hides_record(3, start.cut('/').0)
+}
+
+test "such a record is blamed itself, even inside an arc" {
+  expect complaint("{quarter}\nFEDRAT/9,$\nGOTO/0,10,0") == hides_record(4, "FEDRAT")
+}
+
+test "comments, free text and other slashes hide nothing" {
+  records = each(
+    "INSERT/(1/2 ENDMILL)",
+    "INSERT//A,/@/[/`/é/",
+    "FEDRAT/MMPM,$ $$ A/B\n100 $$ MM/MIN",
+    "PARTNO LEFT/RIGHT",
+    "PPRINT/GOTO/900,0,0",
+    "$\nPPRINT/LEFT/RIGHT",
+  )
+  expect complaint(records, sheet("ignore INSERT")) == "none"
+}
+
+test "text that's continued isn't free" {
+  expect complaint("PPR$\nINT/1,$\nGOTO/900,0,0") == hides_record(3, "PPRINT")
+}

@@ -33,16 +33,6 @@ spec fn is_among(word: [u8], listed: [Str]) -> Bool {
   any other in listed { word.equals_no_case_ascii(other) }
 }
 
-// Says that some text has a letter and then a slash, with nothing but blanks between.
-spec fn holds_record(text: [u8]) -> Bool {
-  any slash in 0..text.size {
-    text[slash] == '/' and any letter in 0..slash {
-      text[letter] is 'A'..='Z' | 'a'..='z'
-        and every at in letter + 1..slash { text[at].is_space() }
-    }
-  }
-}
-
 spec fn is_in_limit(row: Row) -> Bool {
   row[0].abs() <= 10_000.0 and row[1].abs() <= 10_000.0 and row[2].abs() <= 10_000.0
 }
@@ -58,7 +48,9 @@ pub fn Motion.follow(edit self, job: Job, record: Record, line: Int) -> Effect {
   }
 
   // Nor is one passed over among another's values.
-  claim if succeeds { record.is_free_text or not holds_record(record.values) }
+  claim if succeeds {
+    record.is_free_text or not apt_record.holds_record(record.values)
+  }
 
   // Whatever the job ignores, a GOTO makes moves. Each is within the limit of a plain path.
   claim if succeeds and record.word.equals_no_case_ascii("goto") {
@@ -70,6 +62,12 @@ pub fn Motion.follow(edit self, job: Job, record: Record, line: Int) -> Effect {
   claim if old @is_finished { fails }
 
   if @is_finished { fail BadLine { message: "there's a record after FINI" } }
+
+  if not record.is_free_text and apt_record.may_hide_record(record.values) {
+    words.pass_over(record.values)  // If a lone CR joined the two, that's the better message.
+    reason = "its values have a letter and then '/'"
+    fail BadLine { message: "{quoted(record.word)} may hide another record, since {reason}" }
+  }
 
   kind = Kind.of(record.word)
   if kind is none and apt_record.is_skipped(record.word, job.ignored) {

@@ -27,6 +27,29 @@ pub fn with_free_text(line: [u8]) -> Record? {
   Record { word, values: text[6..], is_free_text: true }
 }
 
+// Says that some text has a letter and then a slash, with nothing but blanks between.
+pub spec fn holds_record(text: [u8]) -> Bool {
+  any slash in 0..text.size {
+    text[slash] == '/' and any letter in 0..slash {
+      text[letter] is 'A'..='Z' | 'a'..='z'
+        and every at in letter + 1..slash { text[at].is_space() }
+    }
+  }
+}
+
+// Says whether some values have what looks like the start of another record.
+pub fn may_hide_record(values: [u8]) -> Bool {
+  claim result == holds_record(values)
+
+  for at in values.find_or_end('/')..values.size {
+    if values[at] == '/' and values[..at].trim_end().last() is some(byte) and byte.is_letter() {
+      return true
+    }
+  }
+
+  false
+}
+
 // The records that are read. Each is named by its word.
 pub type Kind = goto | loadtl | load | units | circle | cycle | fini
 
