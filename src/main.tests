@@ -872,3 +872,48 @@ test "one record can't swallow another" with scenarios {
     }
   )
 }
+
+test "a circle that just misses its start is refused" with scenarios {
+  with_tool(() => {
+    expect run_on_mill("GOTO/0,0,0\nCIRCLE/150,0,0,0,0,1,150\nGOTO/0.001,0,0\nFINI\n")
+      == refused("apt:2: the arc's ends are so close that it could be a full turn or a tiny arc")
+  })
+}
+
+test "a path that comes near each doubtful case is still checked" with scenarios {
+  with_tool(() => {
+    write_file("job", mill_job("endless") + "\nignore INSERT")
+    write_file(
+      "apt",
+      """
+        PPRINT GOTO/900,0,0
+        INSERT/(1/2 ENDMILL)
+        MULTAX/OFF
+        GOTO/0,0,20
+        MULTAX
+        GOTO/0,0,0,1,0,1
+        GOTO/10,0,0
+        MULTAX/OFF
+        GOTO/0,0.003,0,0,0,1
+        FEDRAT/MMPM,$
+        100 $$ MM/MIN
+        CIRCLE/150,0,0,0,0,1,150
+        GOTO/0,0,0
+        CIRCLE/150,0,0,0,0,1,150
+        GOTO/0,0.001,0
+        FINI
+        """,
+    )
+    expect run_command("job apt --apt") == CommandResult {
+      exit_code: 1,
+      stdout: """
+        No setup fits.
+
+        Spot    Tilt        X room   Y room    Z room  Verdict
+        center  positive  -50.0000  50.0000  170.0000  rejected at move 137 (line 15): X 250.3693 is above 250.0000
+        center  negative  -50.0000  50.0000  170.0000  rejected at move 2 (line 6): B -45.0000 is below -35.0000
+
+        """,
+    }
+  })
+}
