@@ -1,3 +1,4 @@
+import math { pi }
 import random
 import vectors { vec3 }
 import ./generated
@@ -72,4 +73,30 @@ test "about any axis, the steps turn right-handed, and bulge as README.md says" 
     expect circle.radius - before.mix(after, 0.5).length() < 0.000086 * circle.radius
     last = tip
   }
+}
+
+test "a circle that misses its start by up to 0.002 goes right round, or is refused" (
+  seed: u32,
+  conversion: Conversion,
+) {
+  var rng = random.new(seed), furthest = 0.0
+  (circle, outward) = any_circle(edit rng)
+  (gap, bearing) = (0.003 * rng.float(), tau * rng.float())
+  miss = outward.scale(bearing.cos()) + circle.axis.cross(outward).scale(bearing.sin())
+  from = circle.center + outward.scale(circle.radius)
+  to = from + miss.scale(conversion.apply(gap)) + circle.axis.scale(F64(rng.below(3)))
+  is_refused = {
+    circle.each_step(from, to, conversion, tip => {
+      furthest = max(furthest, (from - tip).dot(outward))
+    })
+
+    false
+  } catch _ {
+    true
+  }
+
+  if gap <= 0.002 { expect is_refused or furthest > 1.9 * circle.radius }
+
+  // There's no doubt about one that closes, or stops short, or has gone well past.
+  if gap <= 0.0005 or bearing > pi or gap > 0.002 { expect not is_refused }
 }
