@@ -60,7 +60,7 @@
   then `/`, as in `tool A/2`, can't be loaded.
 - A cycle stays on across a tool change, and may still be on at `FINI`. An arc after a hole starts
   from the hole's last move, which is above its top.
-- An end at the same angle as the arc's start, but over 0.0005 from it, makes one step and no turn.
+- An end at the same angle as the arc's start, but over 0.002 from it, makes one step and no turn.
 - An arc is blamed for any record before its `GOTO` that isn't skipped, and for a step beyond 10,000.
   A `GOTO` that can't be read is blamed itself, and so is a record that may hide another.
 - A length that's worked out is taken as the decimal that it stands for, so 6 inches is just 152.4.

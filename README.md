@@ -124,6 +124,11 @@ refused if it has no move before it, changes the cutter's direction, or has anyt
 records before its `GOTO`. A direction that's rounded differently at the arc's two ends counts as
 changed, so an arc from `0,-.5,.866025` to `0,-.5,.866` is refused.
 
+**A circle that just misses its start** could be a full turn or a tiny arc. So an arc that would make
+less than half a turn is refused if its ends, seen along the axis, are over 0.0005 and at most 0.002
+apart, in the path's unit. One that stops just short of a full turn is followed as usual. A circle
+that overshoots its start by more than 0.002 is taken for a tiny arc, and the rest isn't checked.
+
 Only the steps are checked, and **an arc bulges between them by up to 0.000086 of its radius.** That's
 0.0086 at a radius of 100, for the longest step, of 1.5 degrees. A long arc's steps are close to one
 degree, where it's 0.000038 of the radius. Leave at least that much room.

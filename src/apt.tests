@@ -219,7 +219,9 @@ test "an arc's tolerances are in the path's unit" {
   start = "LOADTL/1\nGOTO/254,0,0\nUNITS/INCHES\n{quarter}"
   expect moves("{start}\nGOTO/0,10.01,0\nFINI", in_mm).size == 91
   expect moves("{start}\nGOTO/10,.0005,0\nFINI", in_mm).size == 361
-  expect moves("{start}\nGOTO/10,.0006,0\nFINI", in_mm).size == 2
+  expect refusal("{start}\nGOTO/10,{each(".0006", ".002")},0\nFINI", in_mm)
+    == "4: the arc's ends are so close that it could be a full turn or a tiny arc"
+  expect moves("{start}\nGOTO/10,.0021,0\nFINI", in_mm).size == 2
   expect complaint("UNITS/MM\nCIRCLE/0,0,0,0,0,1,254\nGOTO/0,254.011,0", in_inches)
     == "4: the arc's end is more than 0.01 off its radius"
 }

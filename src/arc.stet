@@ -1,5 +1,5 @@
 // Cuts an arc into steps of about a degree. All lengths are in the job's unit.
-import math { tau }
+import math { pi, tau }
 import vectors { Vec3 }
 import ./decimals
 import ./units { Conversion }
@@ -8,9 +8,10 @@ import ./words { BadLine }
 // `axis` is a unit vector through `center`, which an arc turns right-handed about.
 pub data Circle { center: Vec3<F64>, axis: Vec3<F64>, radius: F64 }
 
-// These two are in the path's unit.
+// These three are in the path's unit.
 const radius_tolerance = 0.01
 const full_turn_tolerance = 0.0005
+const doubtful_gap = 0.002
 
 // More than floats lose at the largest lengths, and far less than a path can mean. Without it their
 // last bits would decide for an end that's just on a tolerance, or just on the axis.
@@ -47,6 +48,11 @@ pub fn Circle.each_step<E>(
     tau
   } else {
     angle_to(end.outward.dot(outward), end.outward.dot(onward))
+  }
+
+  if sweep < pi and gap <= conversion.apply(doubtful_gap) + noise {
+    message = "the arc's ends are so close that it could be a full turn or a tiny arc"
+    fail BadLine { message }
   }
 
   count = max(sweep.to_degrees().round().to_int(0, 360) else panic("an arc is at most a turn"), 1)

@@ -1,4 +1,3 @@
-import math { pi }
 import random
 import vectors { vec3 }
 import ./generated
@@ -20,7 +19,8 @@ fn step_count(degrees: F64) -> Int { steps(level, on_level(0.0), on_level(degree
 test step_count {
   0.0    => 360
   0.001  => 360
-  0.002  => 1
+  0.002  => fails BadLine { .. }
+  0.005  => 1
   1.49   => 1
   1.51   => 2
   180.0  => 180
@@ -41,7 +41,18 @@ test "an end that's just on a tolerance is within it" {
   circle = Circle { ..level, radius }
   expect steps(circle, vec3(radius - 0.01, 0.0, 0.0), vec3(0.0, radius + 0.01, 0.0)).size == 90
   expect steps(circle, vec3(radius, 0.0, 0.0), vec3(radius + 0.0005, 0.0, 3.0)).size == 360
-  expect steps(circle, vec3(radius, 0.0, 0.0), vec3(radius + 0.00051, 0.0, 3.0)).size == 1
+  expect steps(circle, vec3(radius, 0.0, 0.0), vec3(radius + 0.00051, 0.0, 3.0)) fails BadLine {
+    ..,
+  }
+
+  expect steps(circle, vec3(radius, 0.0, 0.0), vec3(radius + 0.002, 0.0, 3.0)) fails BadLine { .. }
+  expect steps(circle, vec3(radius, 0.0, 0.0), vec3(radius + 0.00201, 0.0, 3.0)).size == 1
+}
+
+test "half a turn isn't in doubt, however small it is" {
+  tiny = Circle { ..level, radius: 0.0008 }
+  expect steps(tiny, vec3(0.0008, 0.0, 0.0), vec3(-0.0008, 0.0, 0.0)).size == 180
+  expect steps(tiny, vec3(0.0008, 0.0, 0.0), vec3(-0.0008, 0.000001, 0.0)) fails BadLine { .. }
 }
 
 fn any_circle(edit rng: random.Rng) -> (Circle, Vec3<F64>) {
@@ -62,7 +73,7 @@ test "about any axis, an end at the start's own angle makes no turn" (seed: u32)
 test "about any axis, the steps turn right-handed, and bulge as README.md says" (seed: u32) {
   var rng = random.new(seed)
   (circle, outward) = any_circle(edit rng)
-  angle = (0.1 + 359.8 * rng.float().powi(3)).to_radians()
+  angle = (0.115 + 359.785 * rng.float().powi(3)).to_radians()
   from = circle.center + outward.scale(circle.radius)
   around = outward.scale(angle.cos()) + circle.axis.cross(outward).scale(angle.sin())
   var last = from
