@@ -917,3 +917,37 @@ test "a path that comes near each doubtful case is still checked" with scenarios
     }
   })
 }
+
+test "rounding in an upright direction doesn't spin the table" with scenarios {
+  with_tool(() => {
+    write_file("job", mill_job("-100 100"))
+    path = """
+      20 10 30 1 0 1
+      100 0 0 -0.000001 0 1
+      100 20 0 -0.000001 0.000001 1
+      30 40 0 0 0.000002 1
+      """
+    write_file("path", path)
+    result = run_command("job path")
+    expect result == CommandResult {
+      stdout: """
+        Clamp the part at center, and use positive tilt.
+        Every path point is within travel, and the slides have 150.0000 to spare.
+        Converted back, the tip is within 0.000051 of the path (tolerance 0.0001),
+        and the direction within 0.000082 degrees (tolerance 0.0001).
+
+        Spot    Tilt        X room    Y room    Z room  Verdict
+        center  positive  150.0000  170.0000  170.0000  recommended
+        center  negative  150.0000  170.0000  170.0000  rejected at move 1 (line 1): B -45.0000 is below -35.0000, C 180.0000 is above 100.0000
+
+        Swings of more than 30.0000 degrees in one move: 2
+          move 2 (line 2): B 45.0000 to 0.0000, C 0.0000 to 0.0000
+          move 4 (line 4): B 0.0000 to 0.0001, C 0.0000 to 90.0000
+
+        """,
+    }
+
+    write_file("apt", "GOTO/{path.replace(" ", ",").replace("\n", "\nGOTO/")}\nFINI")
+    expect run_command("job apt --apt") == result
+  })
+}
