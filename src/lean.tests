@@ -76,3 +76,45 @@ test "so does one whose direction is huge, or tiny, or both" {
   size = each(1e-320, 1e-120, 1.0, 1e10, 1e130, 1e308)
   expect_plain_angles(vec3(-size, each(-5e-324, -1e-200, -1e-16, 0.0), size))
 }
+
+// Returns a direction of any length and heading that's this far from straight up, or from straight
+// down if `k` is -1.
+fn off_axis(edit rng: random.Rng, degrees: F64, k: F64) -> Vec3<F64> {
+  (tilt, heading) = (degrees.to_radians(), 2.0 * pi * rng.float())
+  vec3(tilt.sin() * heading.cos(), tilt.sin() * heading.sin(), k * tilt.cos())
+    .scale([1.0, 25.4, 1e-99, 1e-290, 1e119, 1e300][rng.below(6)])
+}
+
+fn kept(tilt_axis: TiltAxis, directions: [Vec3<F64>]) -> List<samples.Kept> {
+  sheet = samples.job_with(samples.machine(tilt_axis), Map.of_pairs([("1", 100.0)]))
+  file = directions.map(v => "0 0 0 {v.x} {v.y} {v.z}\n").join("")
+  samples.kept_moves(samples.parse(file, sheet))
+}
+
+test "no angle of a path changes if moves along C are up to 0.00009 degrees off it" (
+  seed: u32,
+  tilt_axis: TiltAxis,
+) {
+  var rng = random.new(seed), exact = List<Vec3<F64>>(), rounded = List<Vec3<F64>>()
+  rarity = [2, 200][rng.below(2)]
+  for _ in 0..=rng.below(600) {
+    k = [1.0, -1.0][rng.below(2)]
+    if rng.below(rarity) == 0 {
+      tilted = off_axis(edit rng, 30.0, k)
+      exact.push(tilted)
+      rounded.push(tilted)
+    } else {
+      degrees = 0.00009 * [1.0, rng.float()][rng.below(2)]
+      exact.push(vec3(0.0, 0.0, k))
+      rounded.push(off_axis(edit rng, degrees, k))
+    }
+  }
+
+  expect kept(tilt_axis, rounded) == kept(tilt_axis, exact)
+}
+
+test "a move that's any further off it stays tilted" (seed: u32, tilt_axis: TiltAxis) {
+  var rng = random.new(seed)
+  path = [1.0, -1.0].map(k => off_axis(edit rng, 0.000_090_000_001, k))
+  expect kept(tilt_axis, path).map(move => move.tilt) == [1, 1_799_999]
+}
