@@ -63,6 +63,8 @@
 - An end at the same angle as the arc's start, but over 0.002 from it, makes one step and no turn.
 - An arc is blamed for any record before its `GOTO` that isn't skipped, and for a step beyond 10,000.
   A `GOTO` that can't be read is blamed itself, and so is a record that may hide another.
+- A direction that counts as along C is still taken as it's given for a hole's tips, and for whether
+  an arc changes the cutter's direction. So an arc from `0,0,1` to `.000001,0,1` is refused.
 - A length that's worked out is taken as the decimal that it stands for, so 6 inches is just 152.4.
   An arc that's exactly on a tolerance is within it.
 - The limit of 10,000 covers an arc's center and radius, and a cycle's depth and clearance. So a

@@ -149,6 +149,11 @@ cutter as the part sees it. So at C 0, a positive A leans the cutter toward the 
 positive B toward its +X. **Check that your control agrees.** Negative tilt reaches the same
 direction with C half a turn round. [NOTES.md](NOTES.md) has the finer rules.
 
+In either kind of path, **a direction within 0.00009 degrees of straight up or down counts as along
+the C axis.** It gets the tilt and the C of a move that's exactly along it, so C stays put. That
+covers `-0.000001 0.000001 1`, but `0.000002 0 1` stays tilted, and may turn the table. The report's
+"within" figures are still measured against the direction that you gave.
+
 Positions have four decimal places. Converting them back gives the path to within **0.0001** in
 length and **0.0001 degrees**.
 
@@ -214,7 +219,7 @@ all of it is checked on each run too. A file whose size or time changes meanwhil
   directions, tools, units, and where steps and holes lie. Which `GOTO`s are refused after
   `MULTAX/OFF`.
 - **Geometry.** That the angles, sines and formulas are those of a real table, and that the slides
-  are rounded to the nearest 0.0001.
+  are rounded to the nearest 0.0001. Which directions count as along the C axis.
 - **C's route.** Where it starts, and that it takes the short way, stays put when it can and unwinds
   as seldom as possible.
 - **Setups.** That every spot is tried with both ways of tilting, and how ties are broken.

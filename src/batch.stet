@@ -107,7 +107,9 @@ spec fn has_angles(row: Row, tilt_axis: TiltAxis, angles: (Count, Count)) -> Boo
   opaque
 
   direction = direction_in(row, tilt_axis)
-  angles == counts_of(direction) or angles == counts_of(lean.unit(direction))
+  (given, unit) = (counts_of(direction), counts_of(lean.unit(direction)))
+  angles == (lean.straightened(given.0, direction), given.1)
+    or angles == (lean.straightened(unit.0, direction), unit.1)
 }
 
 pub spec fn Batch.line_of(self, at: Int) -> Int { @first_line + at + @skipped_lines.value(at) }
@@ -156,6 +158,7 @@ pub simd fn Batch.of(edit moves: Moves, tilt_axis: TiltAxis, edit scratch: Scrat
   edit angles = scratch.angles
   are_whole = count_tips(tips, edit counts[..3])
   angles.measure(directions)
+  angles.straighten(directions)
   spec measured = angles
   prove every at in moves.size..batch_size { measured.at(at) == measured.at(moves.size - 1) }
 

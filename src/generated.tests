@@ -40,7 +40,7 @@ pub fn any_job(edit rng: Rng, spots: Int) -> Job {
   job.parse(text) catch e { panic("{e.message}") }
 }
 
-type Shape = spiral | weave | upright | square | halfway | scatter
+type Shape = spiral | weave | upright | nearly_upright | square | halfway | scatter
 
 fn toward(tilt: F64, heading: F64) -> Vec3<F64> {
   vec3(tilt.sin() * heading.cos(), tilt.sin() * heading.sin(), tilt.cos())
@@ -53,6 +53,7 @@ fn along(edit rng: Rng, shape: Shape, tilt: F64, phase: F64) -> (Vec3<F64>, Vec3
     :spiral => (toward(tilt, phase).scale(60.0), toward(tilt + phase / 100.0, phase))
     :weave => (circle, toward(tilt * (3.0 * phase).sin().abs(), 4.0 * phase.sin()))
     :upright => (circle, vec3(0.0, 0.0, 1.0))
+    :nearly_upright => (circle, toward(tilt * 2e-6 * rng.float(), 7.0 * rng.float()))
     :square => {
       sides = [vec3(1.0, 0.0, 0.0), vec3(-1.0, 0.0, 0.0), vec3(0.0, 1.0, 1.0), vec3(0.0, 0.0, -1.0)]
       (circle.map(v => v.round()), sides[(phase.abs() * 9.0).to_int_clamped() % 4])

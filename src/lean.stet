@@ -101,6 +101,36 @@ inline fn angles_of(direction: Vec3<F64>) -> (F64, F64) {
   (trig.angle_of(z, (x * x + y * y).sqrt()), trig.angle_of(x, y))
 }
 
+// Returns a direction's tilt, without the one count that rounding can give a move along C.
+pub inline fn straightened(tilt: Count, direction: Vec3<F64>) -> Count {
+  on_axis: Count = if tilt == 1 { 0 } else { half_turn }
+  if is_next_to_axis(tilt) & is_along_axis(direction) { on_axis } else { tilt }
+}
+
+fn is_next_to_axis(tilt: i32) -> Bool { (tilt == 1) | (tilt == half_turn - 1) }
+
+// Few batches have such a tilt, so this is quicker than asking while they're measured.
+pub inline fn Angles.straighten(edit self, directions: Directions) {
+  claim @headings == old @headings
+  claim every at in 0..batch_size {
+    @tilts[at] == straightened((old @tilts)[at], direction_at(directions, at))
+  }
+
+  var near: u32 = 0
+  for at in 0..batch_size {
+    invariant if near == 0 {
+      every n in 0..at { not is_next_to_axis(@tilts[n]) }
+    }
+
+    near |= if is_next_to_axis(@tilts[at]) { 1 } else { 0 }
+  }
+
+  if near == 0 { return }
+  for at in 0..batch_size {
+    @tilts[at] = straightened(@tilts[at], direction_at(directions, at))
+  }
+}
+
 // With the cutter along the C axis any heading would do, and the measured one is only noise.
 pub fn is_heading_free(tilt: i32) -> Bool { (tilt == 0) | (tilt == half_turn) }
 

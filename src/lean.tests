@@ -55,7 +55,9 @@ test "every move of a long path is measured" {
 fn expect_plain_angles(direction: Vec3<F64>) {
   var angles = Angles {}
   Vec3 { x, y, z } = in_range(direction)
-  angles.measure([[x; batch_size], [y; batch_size], [z; batch_size]])
+  directions = [[x; batch_size], [y; batch_size], [z; batch_size]]
+  angles.measure(directions)
+  angles.straighten(directions)
   move = plain.Move { tip: Vec3.zero(), direction, tool_length: 0.0, line: 1 }
   expect plain.leans([move], samples.machine(:b)) == [(angles.tilts[9], angles.headings[9])]
 }

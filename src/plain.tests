@@ -57,7 +57,9 @@ pub fn unit(given: Vec3<F64>) -> Vec3<F64> {
 pub fn leans(moves: [Move], machine: Machine) -> List<(i32, i32)> {
   var angles = moves.map(move => {
     Vec3 { x, y, z } = machine.tilt_axis.as_b_table(unit(move.direction))
-    tilt = trig.nearest_count(trig.angle_of(z, (x * x + y * y).sqrt()))
+    across = (x * x + y * y).sqrt()
+    is_along_c = across.atan2(z.abs()).to_degrees() <= 0.00009
+    tilt = trig.nearest_count(trig.angle_of(z, if is_along_c { 0.0 } else { across }))
     (tilt, trig.nearest_count(trig.angle_of(x, y)))
   })
 

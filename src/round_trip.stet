@@ -18,7 +18,7 @@ import ./trig
 pub data Drift { tip: F64, direction: F64 }
 
 // Rounding three slides by half a count moves the tip by at most 0.000087, and rounding two angles
-// turns the cutter by at most 0.000071 degrees.
+// turns the cutter by at most 0.000071 degrees. Straightening it along C turns it by up to 0.00009.
 pub const tolerance = Drift { tip: 0.0001, direction: 0.0001 }
 
 pub fn Drift.is_tolerable(self) -> Bool {

@@ -65,7 +65,10 @@ test "converting back gives the path, up to the largest lengths allowed" (
   }
 
   drift = worst_drift(machine, Setup { spot, way }, moves, (edit _) => {})
-  expect drift.tip <= 0.000087 and drift.direction <= 0.000071
+  expect drift.tip <= 0.000087 and drift.direction <= 0.00009
+
+  tilted = moves.filter(move => move.direction.cross(up).length().to_degrees() > 0.00009)
+  expect worst_drift(machine, Setup { spot, way }, tilted, (edit _) => {}).direction <= 0.000071
 
   poses = samples.poses(samples.converter(machine, moves), Setup { spot, way })
   expect (millionths(drift.tip), millionths(drift.direction))
