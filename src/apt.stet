@@ -94,6 +94,8 @@ fn AptReader.read_line(edit self, job: Job, line: [u8]) {
   } else if continued is some(start) {
     @held.extend(start)
     @held_lines += 1
+  } else if @held_lines == 0 {
+    add_record(edit @batcher, edit @motion, job, Record.of(text))
   } else {
     @held.extend(text)
     add_record(edit @batcher, edit @motion, job, Record.of(@held))

@@ -14,6 +14,8 @@ pub fn Record.of(text: [u8]) -> Record {
 // Returns the record on a line that begins with PARTNO or PPRINT.
 pub fn with_free_text(line: [u8]) -> Record? {
   text = line.trim_start()
+  if text.first() is not some('P' | 'p') { return none }  // This is quicker for most lines.
+
   word = text.first_items(6)
   if not (word.equals_no_case_ascii("PARTNO") or word.equals_no_case_ascii("PPRINT")) {
     return none
