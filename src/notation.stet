@@ -1,5 +1,6 @@
 // How C is written: as far as it has wound, or wrapped to within one turn.
-import ./axes { Pose, Poses, Span, full_turn, half_turn }
+import ./axes { Pose, Poses, full_turn, half_turn }
+import ./batch { Batch }
 import ./convert { Converter }
 import ./lean { Way }
 import ./packed { batch_size }
@@ -80,11 +81,12 @@ pub fn first_overrun(converter: Converter, way: Way) -> Overrun? {
   travel = try converter.machine.travel.turn
   proof toolpath.has_moves(converter.path, 0)
   var before = converter.angles(0, way).turn[0]
-  var control = Notation.wrapped.written(before)
+  var written = Notation.wrapped.written(before), control = written
   for n, batch in converter.path.batches {
     spec done = converter.path.moves_before(n)
 
     invariant before == converter.turn(way, max(done - 1, 0))
+    invariant written == before.floor_mod(full_turn)
     invariant control == control_turn(converter, way, max(done - 1, 0))
     invariant every move in 0..done { can_wrap(converter, way, move) }
 
@@ -92,35 +94,38 @@ pub fn first_overrun(converter: Converter, way: Way) -> Overrun? {
     poses = converter.angles(n, way)
     for at in 0..batch.size {
       invariant before == converter.turn(way, max(batch.start + at - 1, 0))
+      invariant written == before.floor_mod(full_turn)
       invariant control == control_turn(converter, way, max(batch.start + at - 1, 0))
       invariant every move in 0..batch.start + at { can_wrap(converter, way, move) }
 
-      control += control_step(before, poses.turn[at])
-      prove control == control_turn(converter, way, batch.start + at)
-      if overrun_cause(travel, before, poses.turn[at], control) is some(cause) {
-        return Overrun { at: batch.start + at, line: batch.line(at), cause }
+      turn = poses.turn[at]
+      next = wrapped_after(written, turn - before)
+      if not travel.has(next) { return overrun(batch, at, :beyond(next)) }
+
+      // Only half a turn can go another way on the control than it did in the check.
+      if (turn - before).abs() < half_turn {
+        control += turn - before
+      } else if (turn - before).abs() == half_turn {
+        control += next - written
+      } else {
+        return overrun(batch, at, :unwinds(before, turn))
       }
 
-      before = poses.turn[at]
+      prove control == control_turn(converter, way, batch.start + at)
+      if not travel.has(control) { return overrun(batch, at, :runs_past(control)) }
+      (before, written) = (turn, next)
     }
   }
 
   none
 }
 
-// Returns how far the control turns C between two positions, once they're wrapped.
-fn control_step(from: Int, to: Int) -> Int {
-  if (to - from).abs() < half_turn { return to - from }
-
-  ahead = Notation.wrapped.written(to) - Notation.wrapped.written(from)
-  if ahead.abs() <= half_turn { ahead } else { ahead - ahead.sign() * full_turn }
+// Returns a wrapped C after a step. Most steps need no division.
+fn wrapped_after(written: Int, step: Int) -> Int {
+  turn = written + step
+  if 0 <= turn < full_turn { turn } else { Notation.wrapped.written(turn) }
 }
 
-// `control` is where the control has C after the move.
-fn overrun_cause(travel: Span, from: Int, to: Int, control: Int) -> Cause? {
-  written = Notation.wrapped.written(to)
-  if not travel.has(written) { return :beyond(written) }
-  if (to - from).abs() > half_turn { return :unwinds(from, to) }
-  if not travel.has(control) { return :runs_past(control) }
-  none
+fn overrun(batch: Batch, at: Int, cause: Cause) -> Overrun {
+  Overrun { at: batch.start + at, line: batch.line(at), cause }
 }
