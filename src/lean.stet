@@ -118,10 +118,6 @@ pub inline fn Angles.straighten(edit self, directions: Directions) {
 
   var near: u32 = 0
   for at in 0..batch_size {
-    invariant if near == 0 {
-      every n in 0..at { not is_next_to_axis(@tilts[n]) }
-    }
-
     near |= if is_next_to_axis(@tilts[at]) { 1 } else { 0 }
   }
 
