@@ -1,23 +1,16 @@
 # Notes
 
-## Open questions
-- **Is `MULTAX/OFF` with more values, such as `MULTAX/OFF,1`, still `MULTAX/OFF`?** Today it's "any
-  other `MULTAX`", so a `GOTO/x,y,z` after it keeps the last tilt.
-
 ## Rules that must always hold
-1. The setup that I'm told to use keeps every point of my path within all five travel limits.
-2. When a setup is rejected, the move that's named is beyond a limit, and no earlier move is.
-3. The axis positions put the cutter where my path says, within 0.0001 in length and 0.0001 degrees.
-4. If any setup fits, one is recommended, and no other that fits has more room.
-5. I'm told of every move where the table swings abruptly, and of no other.
-6. A line that can't be understood stops the check. No part of my path is skipped or guessed.
-7. An APT path gets the same answer as a plain path of the same moves, apart from line numbers.
-8. No part of my APT path is skipped or guessed, unless README.md lists it or I said to ignore it.
-9. Reading APT costs plain paths nothing: they keep their answers and their speed.
-10. With `--wrap`, each row puts the cutter at the same place on the part, and in the same direction,
-    as without it.
-11. `--wrap` costs other runs nothing: they keep their answers and their speed.
-12. Saved wrapped positions keep my control within C's limits.
+- The setup that I'm told to use keeps every point of my path within all five travel limits.
+- When a setup is rejected, the move that's named is beyond a limit, and no earlier move is.
+- The axis positions put the cutter where my path says, within 0.0001 in length and 0.0001 degrees.
+  `--wrap` changes neither its place on the part nor its direction.
+- Saved wrapped positions keep my control within C's limits.
+- If any setup fits, one is recommended, and no other that fits has more room.
+- I'm told of every move where the table swings abruptly, and of no other.
+- A line that can't be understood stops the check. No part of my path is guessed, and none is skipped
+  unless README.md lists it or I said to ignore it.
+- An APT path gets the same answer as a plain path of the same moves, apart from line numbers.
 
 ## Other rules
 - A control that counts an axis against ISO 841 needs that axis's limits negated and swapped, and
@@ -32,11 +25,10 @@
   to four places.
 - Setups with equal room are ranked by their next tightest slide, then by the third, then by fewer
   swings. After that the spot that's listed first wins, and positive tilt before negative.
-- While the cutter is along the C axis, any C would do, so C stays where it was. A path that begins
-  that way starts at the C of its first tilted move. One that never tilts runs at C 0, or the nearest
-  C in travel, and its "negative" setup is half a turn from there. If C can't reach where it would
-  start, those first moves wait at the nearer end of its travel. No other C is tried, even if it
-  would bring a slide within reach.
+- A path that begins along the C axis starts at the C of its first tilted move. One that never tilts
+  runs at C 0, or the nearest C in travel, and its "negative" setup is half a turn from there. If C
+  can't reach where it would start, those first moves wait at the nearer end of its travel. No other
+  C is tried for a move along the axis, even if it would bring a slide within reach.
 - C takes the short way to each move. If that would leave its travel, it unwinds by whole turns. At
   the start and at each unwinding it takes the winding that lasts longest, and of those the nearest.
   Exactly half a turn is as short either way, so it also goes the way that lasts longest. It never
@@ -44,11 +36,9 @@
 - If no winding of a move's C is in travel, the one nearest to the travel is reported.
 - `--wrap` never changes which setup is chosen. If that one's C can't be wrapped, no CSV is saved,
   even if the other way of tilting could be.
-- A path file whose size or modification time changes while it's read is refused, as bad input.
 - Lines end with LF or CR LF. A lone CR counts as a blank, but a comment that goes on after one is
   refused, since it could hide other lines.
-- A plain path has no end mark, so one that was cut short passes if its last line can be read. An
-  APT path has `FINI`.
+- A plain path has no end mark, so one that was cut short passes if its last line can be read.
 
 ### APT
 - What's skipped or ignored in a record is refused too if it goes on after a lone CR.

@@ -88,7 +88,7 @@ to every length that's given and every move that's worked out.
 |-|-|
 | `GOTO/x,y,z,i,j,k` | A move. |
 | `GOTO/x,y,z` | A move with the last direction, even across a tool change. At first that's 0,0,1. |
-| `MULTAX/OFF` | Until any other `MULTAX`, a `GOTO/x,y,z` is refused unless the last direction is upright. |
+| `MULTAX/OFF` | Until any other `MULTAX`, a `GOTO/x,y,z` is refused unless the last direction is upright. With more values, as in `MULTAX/OFF,1`, it counts as any other `MULTAX`. |
 | `LOADTL/n`, `LOAD/TOOL,n` | The same as `tool n`. Further values are ignored. |
 | `UNITS/MM`, `UNITS/INCHES` | The unit of the lengths after it, which are converted to the job's. It's refused if the job has no `units` line. A path starts in the job's unit. |
 | `CIRCLE/x,y,z,i,j,k,r` | The next `GOTO` is an arc from the last move. Further numbers are ignored, and a word is refused. |
@@ -158,10 +158,6 @@ Positions have four decimal places. Converting them back gives the path to withi
 length and **0.0001 degrees**.
 
 ## How sure it is
-The rules are in [NOTES.md](NOTES.md). The claims of `study.run` are about the first five, and
-those of `Toolpath` and `read_piece` about the sixth. `Motion.follow` has those about the eighth, and
-`Notation` those about the tenth and the twelfth.
-
 The proofs and checks are about the numbers inside the program. That those are what your files say,
 and what the report and the CSV then show, is [only tested](#only-tested).
 
