@@ -22,37 +22,59 @@ pub fn refused(message: Str) -> CommandResult {
   CommandResult { exit_code: 2, stderr: "tiltcheck: {message}\n" }
 }
 
-pub const narrow_job = """
-  travel X -100 100
-  travel Y -100 100
-  travel Z 0 100
-  travel B 0 90
-  travel C -90 90
-  pivot B 0 0 0
-  pivot C 0 0 0
-  tool 1 10
-  spot here 0 0 0
-  """
+// The parts of a job file that tests vary. Each is what follows its line's first words.
+pub data Mill {
+  x: Text = "-250 250",
+  y: Text = "-200 200",
+  z: Text = "-400 0",
+  tilt_axis: Text = "B",
+  tilt: Text = "-35 120",
+  c: Text = "endless",
+  tilt_pivot: Text = "0 0 -330",
+  c_pivot: Text = "0 0.05 -380",
+  tools: List<Text> = ["1 95"],
+  spots: List<Text> = ["center 0 0 60"],
+  more_lines: Text = "",
+}
 
-pub const endless_job = """
-  travel X -250 250
-  travel Y -200 200
-  travel Z -400 0
-  travel B -35 120
-  travel C endless
-  pivot B 0 0 -330
-  pivot C 0 0.05 -380
-  tool 1 95
-  spot center 0 0 60
+fn Mill.job(self) -> Text {
   """
+    travel X {@x}
+    travel Y {@y}
+    travel Z {@z}
+    travel {@tilt_axis} {@tilt}
+    travel C {@c}
+    pivot {@tilt_axis} {@tilt_pivot}
+    pivot C {@c_pivot}
+    {@tools.map(tool => "tool {tool}").join("\n")}
+    {@spots.map(spot => "spot {spot}").join("\n")}
+    {@more_lines}
+    """
+}
 
-// A job with this travel of C, whose two pivots are at one point.
-pub fn mill_job(travel: Str) -> Text {
-  endless_job
-    .replace("endless", travel)
-    .replace("0 0.05 -380", "0 0 -330")
-    .replace("tool 1 95", "tool 1 100")
-    .replace("0 0 60", "0 0 0")
+// The example's machine.
+pub const trunnion = Mill { tilt_axis: "A", tilt: "-120 35", c: "-360 360" }
+
+// Both pivots and the part's zero are at one point.
+pub const centered = Mill { c_pivot: "0 0 -330", tools: ["1 100"], spots: ["center 0 0 0"] }
+
+pub const narrow = Mill {
+  x: "-100 100",
+  y: "-100 100",
+  z: "0 100",
+  tilt: "0 90",
+  c: "-90 90",
+  tilt_pivot: "0 0 0",
+  c_pivot: "0 0 0",
+  tools: ["1 10"],
+  spots: ["here 0 0 0"],
+}
+
+// Writes the files "job" and "path", and runs the tool on them.
+pub fn run_on(mill: Mill, path: Str, options: Str = "") -> CommandResult {
+  write_file("job", mill.job())
+  write_file("path", path)
+  run_command("job path {options}".trim())
 }
 
 // Changes the path before each of a run's file operations in turn, and returns each run's result.
@@ -83,9 +105,8 @@ test "the bracket's report" with scenarios {
 
 test "when nothing fits, each setup names its first offending move" with scenarios {
   with_tool(() => {
-    write_file("job", narrow_job)
-    write_file("path", "0 0 0 1 0 1\n\n0 0 0 -1 1 0\n0 500 0 1 0 1\n")
-    expect run_command("job path") == CommandResult {
+    path = "0 0 0 1 0 1\n\n0 0 0 -1 1 0\n0 500 0 1 0 1\n"
+    expect run_on(narrow, path) == CommandResult {
       exit_code: 1,
       stdout: """
         No setup fits.
@@ -101,33 +122,31 @@ test "when nothing fits, each setup names its first offending move" with scenari
 
 test "upright moves aren't blamed for a later one that C can't reach" with scenarios {
   with_tool(() => {
-    write_file("job", narrow_job)
-    write_file("path", "0 0 0 0 0 1\n30 0 0 0 0 1\n0 0 0 -1 1 0\n")
-    expect run_command("job path --tilt positive").stdout.lines()[3]
+    path = "0 0 0 0 0 1\n30 0 0 0 0 1\n0 0 0 -1 1 0\n"
+    expect run_on(narrow, path, "--tilt positive").stdout.lines()[3]
       == "here  positive  100.0000  70.0000  10.0000  rejected at move 3 (line 3): C 135.0000 is above 90.0000"
   })
 }
 
 test "a path that never tilts is turned as far toward half a turn as C goes" with scenarios {
   with_tool(() => {
-    write_file("job", narrow_job.replace("C -90 90", "C -10 90"))
-    write_file("path", "30 0 0 0 0 1\n")
-    expect run_command("job path --tilt negative -o o.csv").exit_code == 0
+    mill = Mill { ..narrow, c: "-10 90" }
+    path = "30 0 0 0 0 1\n"
+    expect run_on(mill, path, "--tilt negative -o o.csv").exit_code == 0
     expect read_file("o.csv") == "move,line,X,Y,Z,B,C\n1,1,0.0000,-30.0000,10.0000,0.0000,90.0000\n"
   })
 }
 
 test "rounding in an upright direction doesn't spin the table" with scenarios {
   with_tool(() => {
-    write_file("job", mill_job("-100 100"))
+    mill = Mill { ..centered, c: "-100 100" }
     path = """
       20 10 30 1 0 1
       100 0 0 -0.000001 0 1
       100 20 0 -0.000001 0.000001 1
       30 40 0 0 0.000002 1
       """
-    write_file("path", path)
-    result = run_command("job path")
+    result = run_on(mill, path)
     expect result == CommandResult {
       stdout: """
         Clamp the part at center, and use positive tilt.
@@ -146,8 +165,8 @@ test "rounding in an upright direction doesn't spin the table" with scenarios {
         """,
     }
 
-    write_file("apt", "GOTO/{path.replace(" ", ",").replace("\n", "\nGOTO/")}\nFINI")
-    expect run_command("job apt --apt") == result
+    records = "GOTO/{path.replace(" ", ",").replace("\n", "\nGOTO/")}\nFINI"
+    expect run_on(mill, records, "--apt") == result
   })
 }
 

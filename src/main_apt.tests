@@ -1,55 +1,37 @@
 // These tests run the real main on APT paths.
-import server/scenarios { CommandResult, run_command, write_file }
-import ./main { long_comment, mill_job, refused, runs_with_change, with_tool }
+import server/scenarios { CommandResult }
+import ./main {
+  Mill, centered, long_comment, refused, run_on, runs_with_change, trunnion, with_tool,
+}
 
-const trunnion = """
-  travel X -250 250
-  travel Y -200 200
-  travel Z -400 0
-  travel A -120 35
-  travel C -360 360
-  pivot A 0 0 -330
-  pivot C 0 0.05 -380
-  """
+fn run_apt(mill: Mill, records: Str) -> CommandResult { run_on(mill, records, "--apt") }
 
 test "an APT path is read as CAM writes it" with scenarios {
   with_tool(() => {
-    write_file(
-      "job",
-      """
-        {trunnion}
-        tool 1 95
-        tool 2 180
-        spot center 0 0 60
-        spot vise 110 0 75
-        """,
-    )
-    write_file(
-      "apt",
-      """
-        $$ A bracket.
-        PARTNO BRACKET, REV B/2
-        MULTAX/ON
-        LOADTL/1
-        SPINDL / RPM, 8000, CLW
-        RAPID
-        GOTO/-60.,-40.,50.
-        PPRINT THE BEVEL COSTS 5 $
-        goto / 60, 40, 50
-        FEDRAT/MMPM,900
-        GOTO/-60,-40,45, $  $$ the bevel
-             0,-.5,.866025
-        LOAD/TOOL,2,ADJUST,2
-        GOTO/60,-40,45
-        GOTO/70,0,20,$
-        1,0,0
-        GOTO/45,0,20
-        END
-        FINI
+    mill = Mill { ..trunnion, tools: ["1 95", "2 180"], spots: ["center 0 0 60", "vise 110 0 75"] }
+    path = """
+      $$ A bracket.
+      PARTNO BRACKET, REV B/2
+      MULTAX/ON
+      LOADTL/1
+      SPINDL / RPM, 8000, CLW
+      RAPID
+      GOTO/-60.,-40.,50.
+      PPRINT THE BEVEL COSTS 5 $
+      goto / 60, 40, 50
+      FEDRAT/MMPM,900
+      GOTO/-60,-40,45, $  $$ the bevel
+           0,-.5,.866025
+      LOAD/TOOL,2,ADJUST,2
+      GOTO/60,-40,45
+      GOTO/70,0,20,$
+      1,0,0
+      GOTO/45,0,20
+      END
+      FINI
 
-        """,
-    )
-    expect run_command("job apt --apt") == CommandResult {
+      """
+    expect run_apt(mill, path) == CommandResult {
       stdout: """
         Clamp the part at center, and use negative tilt.
         Every path point is within travel, and the slides have 79.9500 to spare.
@@ -70,45 +52,30 @@ test "an APT path is read as CAM writes it" with scenarios {
   })
 }
 
-fn run_apt(path: Str) -> CommandResult {
-  write_file("job", "{trunnion}\ntool 1 95\nspot center 0 0 60\n")
-  write_file("apt", path)
-  run_command("job apt --apt")
-}
-
 test "an APT path is refused without FINI, or with a record that isn't known" with scenarios {
   with_tool(() => {
-    expect run_apt("LOADTL/1\nGOTO/0,0,50\nGOTO/10,0,50\nEND\n")
-      == refused("apt: FINI is missing, so the path may have been cut short")
-    expect run_apt("GOTO/0,0,50\n$$ The second part.\nTRANS/400,$\n0,0\nGOTO/0,0,50\nFINI\n")
-      == refused("apt:3: 'TRANS' isn't a known record")
+    expect run_apt(trunnion, "LOADTL/1\nGOTO/0,0,50\nGOTO/10,0,50\nEND\n")
+      == refused("path: FINI is missing, so the path may have been cut short")
+    expect run_apt(
+      trunnion,
+      "GOTO/0,0,50\n$$ The second part.\nTRANS/400,$\n0,0\nGOTO/0,0,50\nFINI\n",
+    ) == refused("path:3: 'TRANS' isn't a known record")
   })
 }
 
 test "an arc's bulge can reject a spot" with scenarios {
   with_tool(() => {
-    write_file(
-      "job",
-      """
-        {trunnion}
-        tool 1 95
-        spot center 0 0 60
-        spot back 0 60 60
-        """,
-    )
-    write_file(
-      "apt",
-      """
-        GOTO/150,0,10
-        CIRCLE/0,0,10,0,0,1,150,0.01,0.5,12,0
-        FEDRAT/MMPM,600
-        GOTO/-150,0,10
-        GOTO/-60,0,30,0,-0.5,0.866025
-        FINI
+    mill = Mill { ..trunnion, spots: ["center 0 0 60", "back 0 60 60"] }
+    path = """
+      GOTO/150,0,10
+      CIRCLE/0,0,10,0,0,1,150,0.01,0.5,12,0
+      FEDRAT/MMPM,600
+      GOTO/-150,0,10
+      GOTO/-60,0,30,0,-0.5,0.866025
+      FINI
 
-        """,
-    )
-    expect run_command("job apt --apt") == CommandResult {
+      """
+    expect run_apt(mill, path) == CommandResult {
       stdout: """
         Clamp the part at center, and use negative tilt.
         Every path point is within travel, and the slides have 50.0500 to spare.
@@ -130,35 +97,19 @@ test "an arc's bulge can reject a spot" with scenarios {
 
 test "a helix makes a full turn, about any axis" with scenarios {
   with_tool(() => {
-    write_file(
-      "job",
-      """
-        travel X -250 30
-        travel Y -200 200
-        travel Z -400 0
-        travel B -35 120
-        travel C -360 360
-        pivot B 0 0 -330
-        pivot C 0 0.05 -380
-        tool 1 95
-        spot center 0 0 60
-        """,
-    )
-    write_file(
-      "apt",
-      """
-        $$ One turn of a helix into the right side, then a quarter turn back.
-        GOTO/70,25,20,1,0,0
-        CIRCLE/70,0,20,-2,0,0,25
-        GOTO/61,25,20
-        CIRCLE/61,0,20,1,0,0,25
-        GOTO/61,0,45,1,0,0
-        GOTO/61,0,-90
-        FINI
+    mill = Mill { x: "-250 30", c: "-360 360" }
+    path = """
+      $$ One turn of a helix into the right side, then a quarter turn back.
+      GOTO/70,25,20,1,0,0
+      CIRCLE/70,0,20,-2,0,0,25
+      GOTO/61,25,20
+      CIRCLE/61,0,20,1,0,0,25
+      GOTO/61,0,45,1,0,0
+      GOTO/61,0,-90
+      FINI
 
-        """,
-    )
-    expect run_command("job apt --apt") == CommandResult {
+      """
+    expect run_apt(mill, path) == CommandResult {
       exit_code: 1,
       stdout: """
         No setup fits.
@@ -174,44 +125,27 @@ test "a helix makes a full turn, about any axis" with scenarios {
 
 test "an arc that ends off its radius is refused" with scenarios {
   with_tool(() => {
-    expect run_apt("GOTO/40,0,10\nCIRCLE/0,0,10,0,0,1,40\nGOTO/0,40.02,10\nFINI\n")
-      == refused("apt:2: the arc's end is more than 0.01 off its radius")
+    expect run_apt(trunnion, "GOTO/40,0,10\nCIRCLE/0,0,10,0,0,1,40\nGOTO/0,40.02,10\nFINI\n")
+      == refused("path:2: the arc's end is more than 0.01 off its radius")
   })
 }
 
 test "the bottom of a hole can reject a spot" with scenarios {
   with_tool(() => {
-    write_file(
-      "job",
-      """
-        travel X -250 250
-        travel Y -200 200
-        travel Z -215 0
-        travel A -120 35
-        travel C -360 360
-        pivot A 0 0 -330
-        pivot C 0 0.05 -380
-        tool 7 120
-        spot low 0 0 30
-        spot riser 0 0 90
-        """,
-    )
-    write_file(
-      "apt",
-      """
-        LOADTL/7
-        CYCLE/DRILL,DEPTH,20,MMPM,150,CLEAR,3
-        GOTO/30,20,50
-        GOTO/-30,20,50
-        CYCLE/DEEP,CLEAR,5,STEP,8,DEPTH,45
-        GOTO/0,-40,40,0,-5,12
-        CYCLE/OFF
-        GOTO/0,-60,90
-        FINI
+    mill = Mill { ..trunnion, z: "-215 0", tools: ["7 120"], spots: ["low 0 0 30", "riser 0 0 90"] }
+    path = """
+      LOADTL/7
+      CYCLE/DRILL,DEPTH,20,MMPM,150,CLEAR,3
+      GOTO/30,20,50
+      GOTO/-30,20,50
+      CYCLE/DEEP,CLEAR,5,STEP,8,DEPTH,45
+      GOTO/0,-40,40,0,-5,12
+      CYCLE/OFF
+      GOTO/0,-60,90
+      FINI
 
-        """,
-    )
-    expect run_command("job apt --apt") == CommandResult {
+      """
+    expect run_apt(mill, path) == CommandResult {
       stdout: """
         Clamp the part at riser, and use negative tilt.
         Every path point is within travel, and the slides have 49.2500 to spare.
@@ -233,35 +167,27 @@ test "the bottom of a hole can reject a spot" with scenarios {
 
 test "arcs and holes in inches are checked in a job in millimeters" with scenarios {
   with_tool(() => {
-    write_file(
-      "job",
-      """
-        {trunnion}
-        units mm
-        ignore PAINT
-        tool 1 95
-        spot center 0 0 60
-        spot vise 110 0 75
-        """,
-    )
-    write_file(
-      "apt",
-      """
-        UNITS/INCHES
-        PAINT/COLOR,186
-        GOTO/0,-6,1
-        CIRCLE/0,0,1,0,0,1,6
-        GOTO/0,6,1
-        CYCLE/TAP,DEPTH,1.5,CLEAR,0.1,IPR,0.05
-        GOTO/2,-1,1,0,-5,12
-        CYCLE/OFF
-        UNITS/MM
-        GOTO/20,-40,100
-        FINI
+    mill = Mill {
+      ..trunnion,
+      spots: ["center 0 0 60", "vise 110 0 75"],
+      more_lines: "units mm\nignore PAINT",
+    }
 
-        """,
-    )
-    expect run_command("job apt --apt") == CommandResult {
+    path = """
+      UNITS/INCHES
+      PAINT/COLOR,186
+      GOTO/0,-6,1
+      CIRCLE/0,0,1,0,0,1,6
+      GOTO/0,6,1
+      CYCLE/TAP,DEPTH,1.5,CLEAR,0.1,IPR,0.05
+      GOTO/2,-1,1,0,-5,12
+      CYCLE/OFF
+      UNITS/MM
+      GOTO/20,-40,100
+      FINI
+
+      """
+    expect run_apt(mill, path) == CommandResult {
       stdout: """
         Clamp the part at center, and use positive tilt.
         Every path point is within travel, and the slides have 47.5500 to spare.
@@ -293,17 +219,12 @@ test "an APT path that's rewritten isn't mixed with the one before" with scenari
   })
 }
 
-fn run_on_mill(records: Str) -> CommandResult {
-  write_file("job", mill_job("endless"))
-  write_file("apt", records)
-  run_command("job apt --apt")
-}
-
 test "a tilted direction isn't kept after MULTAX/OFF" with scenarios {
   with_tool(() => {
-    expect run_on_mill("MULTAX/ON\nGOTO/0,0,0,1,0,0\nMULTAX/OFF\nGOTO/0,0,240\nFINI\n") == refused(
-      "apt:4: after MULTAX/OFF, this GOTO needs a direction, since the last isn't upright"
-    )
+    expect run_apt(centered, "MULTAX/ON\nGOTO/0,0,0,1,0,0\nMULTAX/OFF\nGOTO/0,0,240\nFINI\n")
+      == refused(
+        "path:4: after MULTAX/OFF, this GOTO needs a direction, since the last isn't upright"
+      )
   })
 }
 
@@ -316,8 +237,8 @@ test "one record can't swallow another" with scenarios {
 
   with_tool(
     () => for (records, blamed) in cases {
-      expect run_on_mill("{records}\nFINI\n") == refused(
-        "apt:{blamed} may hide another record, since its values have a letter and then '/'"
+      expect run_apt(centered, "{records}\nFINI\n") == refused(
+        "path:{blamed} may hide another record, since its values have a letter and then '/'"
       )
     }
   )
@@ -325,36 +246,33 @@ test "one record can't swallow another" with scenarios {
 
 test "a circle that just misses its start is refused" with scenarios {
   with_tool(() => {
-    expect run_on_mill("GOTO/0,0,0\nCIRCLE/150,0,0,0,0,1,150\nGOTO/0.001,0,0\nFINI\n")
-      == refused("apt:2: the arc's ends are so close that it could be a full turn or a tiny arc")
+    expect run_apt(centered, "GOTO/0,0,0\nCIRCLE/150,0,0,0,0,1,150\nGOTO/0.001,0,0\nFINI\n")
+      == refused("path:2: the arc's ends are so close that it could be a full turn or a tiny arc")
   })
 }
 
 test "a path that comes near each doubtful case is still checked" with scenarios {
   with_tool(() => {
-    write_file("job", mill_job("endless") + "\nignore INSERT")
-    write_file(
-      "apt",
+    mill = Mill { ..centered, more_lines: "ignore INSERT" }
+    path = """
+      PPRINT GOTO/900,0,0
+      INSERT/(1/2 ENDMILL)
+      MULTAX/OFF
+      GOTO/0,0,20
+      MULTAX
+      GOTO/0,0,0,1,0,1
+      GOTO/10,0,0
+      MULTAX/OFF
+      GOTO/0,0.003,0,0,0,1
+      FEDRAT/MMPM,$
+      100 $$ MM/MIN
+      CIRCLE/150,0,0,0,0,1,150
+      GOTO/0,0,0
+      CIRCLE/150,0,0,0,0,1,150
+      GOTO/0,0.001,0
+      FINI
       """
-        PPRINT GOTO/900,0,0
-        INSERT/(1/2 ENDMILL)
-        MULTAX/OFF
-        GOTO/0,0,20
-        MULTAX
-        GOTO/0,0,0,1,0,1
-        GOTO/10,0,0
-        MULTAX/OFF
-        GOTO/0,0.003,0,0,0,1
-        FEDRAT/MMPM,$
-        100 $$ MM/MIN
-        CIRCLE/150,0,0,0,0,1,150
-        GOTO/0,0,0
-        CIRCLE/150,0,0,0,0,1,150
-        GOTO/0,0.001,0
-        FINI
-        """,
-    )
-    expect run_command("job apt --apt") == CommandResult {
+    expect run_apt(mill, path) == CommandResult {
       exit_code: 1,
       stdout: """
         No setup fits.

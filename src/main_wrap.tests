@@ -1,23 +1,19 @@
 // These tests run the real main with --wrap.
-import server/scenarios { CommandResult, read_file, run_command, write_file }
-import ./main { endless_job, mill_job, narrow_job, refused, with_tool }
+import server/scenarios { CommandResult, read_file, write_file }
+import ./main { Mill, centered, narrow, refused, run_on, trunnion, with_tool }
 
 test "--wrap takes whole turns away from the swings' C" with scenarios {
   with_tool(() => {
-    write_file("job", endless_job)
-    write_file(
-      "path",
+    path = """
+      20 10 30 1.000000000 0.000000000 1
+      20 10 30 -0.500000000 0.866025404 1
+      20 10 30 -0.500000000 -0.866025404 1
+      20 10 30 1.000000000 0.000000000 1
+      20 10 30 -0.500000000 0.866025404 1
+      20 10 30 -0.500000000 -0.866025404 1
+      20 10 30 0.995396198 0.095845753 1
       """
-        20 10 30 1.000000000 0.000000000 1
-        20 10 30 -0.500000000 0.866025404 1
-        20 10 30 -0.500000000 -0.866025404 1
-        20 10 30 1.000000000 0.000000000 1
-        20 10 30 -0.500000000 0.866025404 1
-        20 10 30 -0.500000000 -0.866025404 1
-        20 10 30 0.995396198 0.095845753 1
-        """,
-    )
-    expect run_command("job path --wrap") == CommandResult {
+    expect run_on(Mill {}, path, "--wrap") == CommandResult {
       stdout: """
         Clamp the part at center, and use positive tilt.
         Every path point is within travel, and the slides have 177.7295 to spare.
@@ -47,19 +43,15 @@ fn last_column(file: Str) -> Text {
 
 test "--wrap adds whole turns to a negative C, in the swings and the CSV" with scenarios {
   with_tool(() => {
-    write_file("job", endless_job)
-    write_file(
-      "path",
+    path = """
+      20 10 30 1.000000000 0.000000000 1
+      20 10 30 0.000000000 -1.000000000 1
+      20 10 30 -1.000000000 0.000000000 1
+      20 10 30 0.000000000 1.000000000 1
+      20 10 30 1.000000000 0.000000000 1
+      20 10 30 0.000000000 -1.000000000 1
       """
-        20 10 30 1.000000000 0.000000000 1
-        20 10 30 0.000000000 -1.000000000 1
-        20 10 30 -1.000000000 0.000000000 1
-        20 10 30 0.000000000 1.000000000 1
-        20 10 30 1.000000000 0.000000000 1
-        20 10 30 0.000000000 -1.000000000 1
-        """,
-    )
-    expect run_command("job path --wrap --out part.csv") == CommandResult {
+    expect run_on(Mill {}, path, "--wrap --out part.csv") == CommandResult {
       stdout: """
         Clamp the part at center, and use positive tilt.
         Every path point is within travel, and the slides have 179.1421 to spare.
@@ -86,16 +78,13 @@ test "--wrap adds whole turns to a negative C, in the swings and the CSV" with s
 
 test "--wrap writes one count below 0 as 359.9999" with scenarios {
   with_tool(() => {
-    write_file("job", "{endless_job}\nswing 0")
-    write_file(
-      "path",
+    mill = Mill { more_lines: "swing 0" }
+    path = """
+      20 10 30 1.000000000 0.000001745 1
+      20 10 30 1.000000000 0.000000000 1
+      20 10 30 1.000000000 -0.000001745 1
       """
-        20 10 30 1.000000000 0.000001745 1
-        20 10 30 1.000000000 0.000000000 1
-        20 10 30 1.000000000 -0.000001745 1
-        """,
-    )
-    expect run_command("job path --wrap") == CommandResult {
+    expect run_on(mill, path, "--wrap") == CommandResult {
       stdout: """
         Clamp the part at center, and use positive tilt.
         Every path point is within travel, and the slides have 189.9500 to spare.
@@ -117,18 +106,14 @@ test "--wrap writes one count below 0 as 359.9999" with scenarios {
 
 test "with --wrap, a small step across 0 is still no swing" with scenarios {
   with_tool(() => {
-    write_file("job", endless_job)
-    write_file(
-      "path",
+    path = """
+      20 10 30 0.939692621 -0.342020143 1
+      20 10 30 0.996194698 -0.087155743 1
+      20 10 30 0.984807753 0.173648178 1
+      20 10 30 0.906307787 0.422618262 1
+      20 10 30 0.866025404 -0.500000000 1
       """
-        20 10 30 0.939692621 -0.342020143 1
-        20 10 30 0.996194698 -0.087155743 1
-        20 10 30 0.984807753 0.173648178 1
-        20 10 30 0.906307787 0.422618262 1
-        20 10 30 0.866025404 -0.500000000 1
-        """,
-    )
-    expect run_command("job path --wrap") == CommandResult {
+    expect run_on(Mill {}, path, "--wrap") == CommandResult {
       stdout: """
         Clamp the part at center, and use positive tilt.
         Every path point is within travel, and the slides have 181.2897 to spare.
@@ -149,22 +134,18 @@ test "with --wrap, a small step across 0 is still no swing" with scenarios {
 
 test "--wrap works with the other options, and leaves a negative tilt alone" with scenarios {
   with_tool(() => {
-    a_table = endless_job.replace("B -35 120", "A -120 35").replace("pivot B", "pivot A")
-    write_file("job", a_table + "\nspot riser 0 0 140")
-    write_file(
-      "path",
+    mill = Mill { ..trunnion, c: "endless", spots: ["center 0 0 60", "riser 0 0 140"] }
+    path = """
+      LOADTL/1
+      GOTO/0,-40,45,0,-1,1
+      GOTO/60,0,45,1,0,1
+      CYCLE/DRILL,DEPTH,10,CLEAR,5
+      GOTO/0,40,20,0,1,0
+      GOTO/-60,0,20,-1,0,0
+      CYCLE/OFF
+      FINI
       """
-        LOADTL/1
-        GOTO/0,-40,45,0,-1,1
-        GOTO/60,0,45,1,0,1
-        CYCLE/DRILL,DEPTH,10,CLEAR,5
-        GOTO/0,40,20,0,1,0
-        GOTO/-60,0,20,-1,0,0
-        CYCLE/OFF
-        FINI
-        """,
-    )
-    expect run_command("job path --wrap --apt --spot riser --tilt negative") == CommandResult {
+    expect run_on(mill, path, "--wrap --apt --spot riser --tilt negative") == CommandResult {
       stdout: """
         Clamp the part at riser, and use negative tilt.
         Every path point is within travel, and the slides have 90.0000 to spare.
@@ -186,16 +167,13 @@ test "--wrap works with the other options, and leaves a negative tilt alone" wit
 
 test "--wrap works on a C that has limits" with scenarios {
   with_tool(() => {
-    write_file("job", endless_job.replace("endless", "-360 360"))
-    write_file(
-      "path",
+    mill = Mill { c: "-360 360" }
+    path = """
+      20 10 30 -0.500000000 -0.866025404 1
+      20 10 30 0.258819045 -0.965925826 1
+      20 10 30 0.866025404 -0.500000000 1
       """
-        20 10 30 -0.500000000 -0.866025404 1
-        20 10 30 0.258819045 -0.965925826 1
-        20 10 30 0.866025404 -0.500000000 1
-        """,
-    )
-    expect run_command("job path --wrap") == CommandResult {
+    expect run_on(mill, path, "--wrap") == CommandResult {
       stdout: """
         Clamp the part at center, and use positive tilt.
         Every path point is within travel, and the slides have 178.0433 to spare.
@@ -217,15 +195,12 @@ test "--wrap works on a C that has limits" with scenarios {
 
 test "--wrap changes nothing when no setup fits" with scenarios {
   with_tool(() => {
-    write_file("job", endless_job.replace("B -35 120", "B -35 40"))
-    write_file(
-      "path",
+    mill = Mill { tilt: "-35 40" }
+    path = """
+      20 10 30 0.000000000 -1.000000000 1
+      20 10 30 -1.000000000 0.000000000 1
       """
-        20 10 30 0.000000000 -1.000000000 1
-        20 10 30 -1.000000000 0.000000000 1
-        """,
-    )
-    expect run_command("job path --wrap") == CommandResult {
+    expect run_on(mill, path, "--wrap") == CommandResult {
       exit_code: 1,
       stdout: """
         No setup fits.
@@ -241,19 +216,17 @@ test "--wrap changes nothing when no setup fits" with scenarios {
 
 test "--wrap leaves a rejection's C as it was judged" with scenarios {
   with_tool(() => {
-    write_file("job", narrow_job)
-    write_file("path", "0 0 0 -1 -1 1\n")
-    result = run_command("job path --wrap")
+    path = "0 0 0 -1 -1 1\n"
+    result = run_on(narrow, path, "--wrap")
     expect result.stdout.contains("C -135.0000 is below -90.0000")
-    expect result == run_command("job path")
+    expect result == run_on(narrow, path)
   })
 }
 
-// Writes a job with this travel of C, and a path that faces each of the headings in turn.
-fn write_headings(travel: Str, headings: [Int]) {
-  write_file("job", endless_job.replace("endless", travel))
+// Returns a path that faces each of the headings in turn.
+fn facing(headings: [Int]) -> Text {
   angles = headings.map(degrees => F64(degrees).to_radians())
-  write_file("path", angles.map(angle => "20 10 30 {angle.cos()} {angle.sin()} 1\n").join(""))
+  angles.map(angle => "20 10 30 {angle.cos()} {angle.sin()} 1\n").join("")
 }
 
 test "--wrap saves no positions that would take C out of its travel" with scenarios {
@@ -273,17 +246,17 @@ test "--wrap saves no positions that would take C out of its travel" with scenar
 
   with_tool(
     () => for (travel, headings, place) in cases {
-      write_headings(travel, headings)
+      (mill, path) = (Mill { c: travel }, facing(headings))
       write_file("o.csv", "older")
       message = "with --wrap, C would leave its travel at {place}"
-      expect run_command("job path --wrap -o o.csv") == refused("o.csv wasn't written: {message}")
+      expect run_on(mill, path, "--wrap -o o.csv") == refused("o.csv wasn't written: {message}")
       expect read_file("o.csv") == "older"
 
-      alone = run_command("job path --wrap")
+      alone = run_on(mill, path, "--wrap")
       expect alone.exit_code == 0 and alone.stdout.starts_with("Clamp the part at center")
       expect alone.stderr == "tiltcheck: {message}\n"
 
-      wound = run_command("job path -o o.csv")
+      wound = run_on(mill, path, "-o o.csv")
       expect wound.exit_code == 0 and wound.stderr == ""
     }
   )
@@ -291,40 +264,36 @@ test "--wrap saves no positions that would take C out of its travel" with scenar
 
 test "--wrap saves a C that's just on a limit, or just half a turn on" with scenarios {
   with_tool(() => {
-    write_headings("-270 270", [0, -90, 90])
-    expect run_command("job path --wrap -o o.csv").exit_code == 0
+    expect run_on(Mill { c: "-270 270" }, facing([0, -90, 90]), "--wrap -o o.csv").exit_code == 0
     expect last_column("o.csv") == "C 0.0000 270.0000 90.0000"
   })
 }
 
 test "--wrap is judged from the first C as it's written" with scenarios {
   with_tool(() => {
-    write_file("job", mill_job("-360 360"))
-    write_file("path", "20 10 30 0.999847695 -0.017452406 1\n20 10 30 0.999847695 0.017452406 1\n")
+    mill = Mill { ..centered, c: "-360 360" }
+    path = "20 10 30 0.999847695 -0.017452406 1\n20 10 30 0.999847695 0.017452406 1\n"
     message = "with --wrap, C would leave its travel at move 2 (line 2), "
       + "where the short way takes it to 361.0000"
-    expect run_command("job path --wrap -o o.csv") == refused("o.csv wasn't written: {message}")
+    expect run_on(mill, path, "--wrap -o o.csv") == refused("o.csv wasn't written: {message}")
     expect read_file("o.csv") is none
 
-    alone = run_command("job path --wrap")
+    alone = run_on(mill, path, "--wrap")
     expect alone.exit_code == 0 and alone.stderr == "tiltcheck: {message}\n"
   })
 }
 
 test "--wrap saves a path that the control runs in another winding, within travel" with scenarios {
   with_tool(() => {
-    write_file("job", mill_job("-360 360"))
-    write_file(
-      "path",
+    mill = Mill { ..centered, c: "-360 360" }
+    path = """
+      20 10 30 0.984807753 -0.173648178 1
+      20 10 30 1.000000000 0.000000000 1
+      20 10 30 0.000000000 -1.000000000 1
+      20 10 30 0.000000000 1.000000000 1
+      20 10 30 -0.173648178 0.984807753 1
       """
-        20 10 30 0.984807753 -0.173648178 1
-        20 10 30 1.000000000 0.000000000 1
-        20 10 30 0.000000000 -1.000000000 1
-        20 10 30 0.000000000 1.000000000 1
-        20 10 30 -0.173648178 0.984807753 1
-        """,
-    )
-    expect run_command("job path --wrap -o o.csv") == CommandResult {
+    expect run_on(mill, path, "--wrap -o o.csv") == CommandResult {
       stdout: """
         Clamp the part at center, and use positive tilt.
         Every path point is within travel, and the slides have 178.5674 to spare.
