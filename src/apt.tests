@@ -1,5 +1,5 @@
 import ./job
-import ./samples { Kept }
+import ./samples { Kept, refusal_text }
 
 const sample_job = """
   travel X -250 250
@@ -31,7 +31,7 @@ fn is_same_path(records: Str, plain: Str, on: Job = sheet()) -> Bool {
 }
 
 fn refusal(file: [u8], on: Job = sheet()) -> Text {
-  _ = samples.parse_apt(file, on) catch e { return "{e.line else 0}: {e.message}" }
+  _ = samples.parse_apt(file, on) catch e { return refusal_text(e) }
   "none"
 }
 

@@ -1,5 +1,5 @@
 import vectors { vec3 }
-import ./samples { Ending }
+import ./samples { Ending, refusal_text }
 
 const sample = """
   # A small trunnion.
@@ -60,7 +60,7 @@ test "however its lines end, a job is either read in full or refused" {
 }
 
 fn complaint(file: [u8]) -> Text {
-  _ = parse(file) catch e { return "{e.line else 0}: {e.message}" }
+  _ = parse(file) catch e { return refusal_text(e) }
   "none"
 }
 

@@ -7,12 +7,8 @@ import ./samples
 
 fn in_degrees(machine: Machine, directions: [Vec3<F64>]) -> List<(F64, F64)> {
   moves = directions.map(direction => samples.move(Vec3.zero(), direction))
-  samples.converter(machine, moves).path.batches.flat_map(batch => {
-    var tilts = [i32(0); batch_size], turns = [i32(0); batch_size]
-    batch.unpack(:tilt, edit tilts)
-    batch.unpack(:turn, edit turns)
-    List.filled_by(batch.size, at => (F64(tilts[at]) / 1e4, F64(batch.course + turns[at]) / 1e4))
-  })
+  path = samples.converter(machine, moves).path
+  samples.kept_moves(path).map(move => (F64(move.tilt) / 1e4, F64(move.turn) / 1e4))
 }
 
 fn angles(tilt_axis: TiltAxis, i: F64, j: F64, k: F64) -> (F64, F64) {

@@ -3,7 +3,7 @@ import system { FakeDisk }
 import vectors { Vec3, vec3 }
 import ./generated
 import ./plain
-import ./samples { Ending, Kept, kept_moves }
+import ./samples { Ending, Kept, kept_moves, refusal_text }
 import ./words
 
 with Fs, Disk, FileInfo, FileControl = FakeDisk.new()
@@ -25,14 +25,14 @@ fn outcome(
     :in_place => read(io.open("path"), sheet, sizes)
     :in_order => read_in_order(io.reader("path"), sheet, sizes).finish(sheet.machine)
   } catch words.Mistake(e) {
-    return :mistake("{e.line else 0}: {e.message}")
+    return :mistake(refusal_text(e))
   }
 
   :moves(kept_moves(path))
 }
 
 fn plain_outcome(file: [u8]) -> Outcome {
-  moves = plain.parse(file, tools) catch e { return :mistake("{e.line else 0}: {e.message}") }
+  moves = plain.parse(file, tools) catch e { return :mistake(refusal_text(e)) }
   angles = plain.leans(moves, samples.machine(:b))
   turns = plain.wind(angles.map(angle => angle.1), 0, none)
   :moves(List.filled_by(moves.size, at => {
@@ -194,7 +194,7 @@ fn apt_outcome(file: [u8], chunk: Int = 4096) -> Outcome {
   Fs.files["path"] = copy file
   sheet = samples.job_with(samples.machine(:b), tools)
   path = read_apt(io.open("path"), sheet, Sizes { chunk }) catch words.Mistake(e) {
-    return :mistake("{e.line else 0}: {e.message}")
+    return :mistake(refusal_text(e))
   }
 
   :moves(kept_moves(path))

@@ -10,6 +10,7 @@ import ./piece { PieceReader }
 import ./plain { Move }
 import ./slides { Unpacked }
 import ./toolpath { Joiner, Toolpath }
+import ./words { Mistake }
 
 pub table Ending | text: Str {
   lf             | "\n"
@@ -61,6 +62,9 @@ pub fn parse_apt(file: [u8], job: Job) -> Toolpath {
   joiner.add(reader.finish(job, Extent.of(file, 0)))
   joiner.finish(job.machine)
 }
+
+// Writes why a file was refused, as "LINE: MESSAGE". Line 0 is the file as a whole.
+pub fn refusal_text(mistake: Mistake) -> Text { "{mistake.line else 0}: {mistake.message}" }
 
 // All that's kept of a move. Its angles are for positive tilt on an endless table.
 pub data Kept { tip: Vec3<F64>, tilt: i32, turn: Int, tool_length: F64, line: Int }

@@ -11,15 +11,9 @@ fn in_degrees(headings: [Int], offset: Int, travel: Span?) -> List<Int> {
 
   path =
     samples.parse(lines.join(""), samples.job_with(samples.machine(:b), Map.of_pairs([("1", 0.0)])))
-  found = Winding.new(path, i32(offset * 10_000), travel).shifts
-  path.batches.flat_map(batch => {
-    var turns = [i32(0); batch_size]
-    batch.unpack(:turn, edit turns)
-    List.filled_by(
-      batch.size,
-      at => (batch.course + turns[at] + found.at(batch.start + at)) / 10_000,
-    )
-  })
+  shifts = Winding.new(path, i32(offset * 10_000), travel).shifts
+  moves = samples.kept_moves(path)
+  List.filled_by(moves.size, at => (moves[at].turn + shifts.at(at)) / 10_000)
 }
 
 test "an endless table always takes the short way" {
