@@ -344,7 +344,7 @@ test "any record is refused if its values have a letter and then a slash" {
   expect complaint("{start}{rest}", sheet("ignore INSERT")) == hides_record(3, start.cut('/').0)
 }
 
-test "such a record is blamed itself, even inside an arc" {
+test "a record that may hide another is blamed itself, even inside an arc" {
   expect complaint("{quarter}\nFEDRAT/9,$\nGOTO/0,10,0") == hides_record(4, "FEDRAT")
 }
 

@@ -29,7 +29,7 @@ test "C takes the short way, from wherever the batch before left it" {
   expect batch.degrees(:turn) == [0.0, 90.0, 90.0] and batch.degrees(:tilt) == [90.0, 90.0, 0.0]
 }
 
-test "it stays there until the cutter tilts" {
+test "C stays where the batch before left it until the cutter tilts" {
   var batch = batch_of([upright, upright, [0.0, 0.0, 0.0, -1.0, 1.0, 0.0]])
   batch.follow_on(2_700_000, -900_000)
   expect batch.course == 2_700_000 and batch.degrees(:turn) == [0.0, 0.0, -135.0]

@@ -43,7 +43,7 @@ test "there's no plan for a setup that doesn't fit" {
   ) fails tasks.StopReport { .. }
 }
 
-test "there's none for a setup that has less room than its verdict says" {
+test "there's no plan for a setup that has less room than its verdict says" {
   moves = [0.0, 200.0].map(x => samples.move(vec3(x, 0.0, 0.0), vec3(0.0, 0.0, 1.0)))
   converter = samples.converter(samples.machine(:a), moves)
   var verdict = fitting(460_000, 1_920_000, 1_800_000)

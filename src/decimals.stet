@@ -15,7 +15,7 @@ pub fn tidied(length: F64) -> F64 {
   if (decimal - length).abs() <= 1e-11 { decimal } else { length }
 }
 
-test "it's exactly the quotient" (seed: u32) {
+test "a shifted number is exactly the quotient" (seed: u32) {
   for places in 0..=8 {
     power = F64(Int(10).pow(places))
     for n in 0..100 {

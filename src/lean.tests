@@ -70,7 +70,7 @@ test "an angle at a tie rounds as the unit direction's does" (seed: u32) {
   }
 }
 
-test "so does one whose direction is huge, or tiny, or both" {
+test "a direction that's huge, or tiny, or both has the unit direction's angles" {
   size = each(1e-320, 1e-120, 1.0, 1e10, 1e130, 1e308)
   expect_plain_angles(vec3(-size, each(-5e-324, -1e-200, -1e-16, 0.0), size))
 }
@@ -111,7 +111,7 @@ test "no angle of a path changes if moves along C are up to 0.00009 degrees off 
   expect kept(tilt_axis, rounded) == kept(tilt_axis, exact)
 }
 
-test "a move that's any further off it stays tilted" (seed: u32, tilt_axis: TiltAxis) {
+test "a move over 0.00009 degrees off the C axis stays tilted" (seed: u32, tilt_axis: TiltAxis) {
   var rng = random.new(seed)
   path = [1.0, -1.0].map(k => off_axis(edit rng, 0.000_090_000_001, k))
   expect kept(tilt_axis, path).map(move => move.tilt) == [1, 1_799_999]

@@ -38,7 +38,7 @@ test "columns of every width come back, and keep within their outlines" (seed: u
   }
 }
 
-test "so do the furthest counts, and one that stands out" {
+test "the furthest counts and one that stands out come back, and keep within their outlines" {
   odd = each(0, 1, 2, 15, 16, 17, 255)
   expect_round_trip([
     column_of(at => if at % 2 == 0 { 500_000_000 } else { -500_000_000 }),

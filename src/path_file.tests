@@ -108,7 +108,7 @@ table BadText  | text: Str {
   vertical_tab | "\u{b}"
 }
 
-test "wherever the pieces are cut, the moves and the first mistake are the plain reader's" (
+test "wherever the pieces are cut, the moves and the first mistake are the plain version's" (
   good: List<Line>,
   bad: List<(u8, BadText)>,
   is_spoiled: Bool,
@@ -143,7 +143,7 @@ test "however its lines end, a path is either read in full or refused" (
   expect found == usual or (found is none and lines.any(((_, ending)) => ending is :cr))
 }
 
-test "so are those of a long path" (seed: u32, source: Source) {
+test "wherever a long path is cut, its moves are the plain version's" (seed: u32, source: Source) {
   var rng = random.new(seed)
   file = generated.any_path(edit rng, 600)
   sizes = Sizes { piece: 3000 + rng.below(30_000), chunk: 500 + rng.below(5000) }
@@ -155,7 +155,7 @@ test "a line may be longer than many pieces" {
   expect outcome(file, each(Source.all), Sizes { piece: 1100, chunk: 10 }) == plain_outcome(file)
 }
 
-test "a line of any one byte is skipped only if the plain reader skips it" {
+test "a line of any one byte is skipped only if the plain version skips it" {
   file = concat(["tool 1\n", [u8(each(0..256))], "\n1 2 3 0 0 1\n", " ".repeat(64)])
   expect outcome(file, :in_place) == plain_outcome(file)
 }
@@ -166,7 +166,7 @@ test "a file that has become shorter isn't taken for the whole path" {
   expect read_in_place(io.open("path"), 40, sheet, Sizes {}) fails io.Error { reason: :busy, .. }
 }
 
-test "nor is the start of one that's still being written" {
+test "the start of a file that's still being written isn't taken for the whole path" {
   // What was there at first ends with a whole line, or with one whose last number is cut off.
   Fs.files["path"] = copy "tool 1\n1 2 3 0 0 1\n900 2 3 1 0 15\n".bytes
   sheet = samples.job_with(samples.machine(:b), tools)

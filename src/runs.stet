@@ -93,7 +93,7 @@ pub inline fn Runs.fill<T: Plain>(self, edit values: [T]) {
   values[start..].fill(value)
 }
 
-test "it gives what a list would" (changes: List<(Bool, Bool)>) {
+test "runs give what a list would" (changes: List<(Bool, Bool)>) {
   var runs = Runs.of(false), list = List.filled(changes.size + 1, false), at = 0
   for (moves_on, value) in changes {
     at += Int(moves_on)

@@ -34,7 +34,7 @@ test "no slide is further from the chord than the slack" (seed: u32, way: Way) {
   }
 }
 
-test "nor is it when only a few things move, at any size" {
+test "no slide passes its slack when only a few things move, at any size" {
   set_time_limit(120s)
   var rng = random.new(1)
   for _ in 0..3000 {

@@ -79,7 +79,7 @@ test "no rejection blames C at a move where any C would do" (seed: u32) {
   }
 }
 
-test "and every answer for such a path is the plain version's" (seed: u32) {
+test "every answer for a path that starts upright is the plain version's" (seed: u32) {
   var rng = random.new(seed)
   (sheet, file) = any_upright_start(edit rng)
   expect_plain_answers(sheet, file)
@@ -88,6 +88,6 @@ test "and every answer for such a path is the plain version's" (seed: u32) {
 const bracket_job: [u8] = embed "../example/bracket.job"
 const bracket_path: [u8] = embed "../example/bracket.path"
 
-test "so are the bracket's" {
+test "every answer for the bracket is the plain version's" {
   expect_plain_answers(job.parse(bracket_job), bracket_path.utf8_lossy())
 }

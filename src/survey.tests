@@ -71,7 +71,7 @@ test "the first offence and the least room may be in different cores' parts" {
 
 type Twist = Int where -20 <= it <= 20
 
-test "on a long smooth path, the batches that it skips hide nothing" (
+test "on a long smooth path, the batches that the survey skips hide nothing" (
   seed: u32,
   tilt_axis: TiltAxis,
   twist: Twist,
