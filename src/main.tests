@@ -120,11 +120,105 @@ test "when nothing fits, each setup names its first offending move" with scenari
   })
 }
 
+test "a position on a limit is within it, and one count past isn't" with scenarios {
+  with_tool(() => {
+    mill = Mill { ..trunnion, tools: ["1 100"], spots: ["touch 50 0 60", "past 50.0001 0 60"] }
+    path = "10 20 30 0 -1 2\n200 20 30 0 -1 2\n"
+    expect run_on(mill, path) == CommandResult {
+      stdout: """
+        Clamp the part at touch, and use negative tilt.
+        Every path point is within travel, and the slides have 0.0000 to spare.
+        Converted back, the tip is within 0.000048 of the path (tolerance 0.0001),
+        and the direction within 0.000049 degrees (tolerance 0.0001).
+
+        Spot   Tilt       X room    Y room    Z room  Verdict
+        touch  positive   0.0000  164.1782  196.8104  fits
+        touch  negative   0.0000  164.2676  196.8551  recommended
+        past   positive  -0.0001  164.1782  196.8104  rejected at move 2 (line 2): X 250.0001 is above 250.0000
+        past   negative  -0.0001  164.2676  196.8551  rejected at move 2 (line 2): X -250.0001 is below -250.0000
+
+        Swings of more than 30.0000 degrees in one move: 0
+
+        """,
+    }
+  })
+}
+
+test "a tie goes to the first spot, and an unwinding is listed as a swing" with scenarios {
+  with_tool(() => {
+    mill = Mill {
+      c: "-200 200",
+      tools: ["face 95", "drill 150"],
+      spots: ["first 0 0 60", "second 0 0 60"],
+      more_lines: "swing 100",
+    }
+
+    path = """
+      # Round the part.
+      tool face
+      20 10 30 1 0 1
+      20 10 30 -1 0 1
+      20 10 30 -3 -1 3
+
+      tool drill
+      20 10 30 0 -1 1
+      20 10 30 1 1 1  # past C 0
+      20 10 30 -3 1 3
+      20 10 30 -1 -1 1
+
+      """
+    expect run_on(mill, path) == CommandResult {
+      stdout: """
+        Clamp the part at first, and use positive tilt.
+        Every path point is within travel, and the slides have 139.5855 to spare.
+        Converted back, the tip is within 0.000054 of the path (tolerance 0.0001),
+        and the direction within 0.000041 degrees (tolerance 0.0001).
+
+        Spot    Tilt        X room    Y room    Z room  Verdict
+        first   positive  205.0927  179.9500  139.5855  recommended
+        first   negative  205.0927  180.0500  139.5855  rejected at move 1 (line 3): B -45.0000 is below -35.0000
+        second  positive  205.0927  179.9500  139.5855  fits
+        second  negative  205.0927  180.0500  139.5855  rejected at move 1 (line 3): B -45.0000 is below -35.0000
+
+        Swings of more than 100.0000 degrees in one move: 4
+          move 2 (line 4): B 45.0000 to 45.0000, C 0.0000 to -180.0000
+          move 5 (line 9): B 45.0000 to 54.7356, C -90.0000 to 45.0000
+          move 6 (line 10): B 54.7356 to 46.5085, C 45.0000 to 161.5651
+          move 7 (line 11): B 46.5085 to 54.7356, C 161.5651 to -135.0000
+
+        """,
+    }
+  })
+}
+
 test "upright moves aren't blamed for a later one that C can't reach" with scenarios {
   with_tool(() => {
     path = "0 0 0 0 0 1\n30 0 0 0 0 1\n0 0 0 -1 1 0\n"
     expect run_on(narrow, path, "--tilt positive").stdout.lines()[3]
       == "here  positive  100.0000  70.0000  10.0000  rejected at move 3 (line 3): C 135.0000 is above 90.0000"
+  })
+}
+
+test "upright moves that wait at C's limit are judged there" with scenarios {
+  with_tool(() => {
+    mill = Mill { tilt: "-120 120", c: "-90 90", tools: ["1 100"] }
+    path = "30 5 10 0 0 1\n60 25 10 0 0 1\n20 10 30 -1 1 1\n"
+    expect run_on(mill, path) == CommandResult {
+      stdout: """
+        Clamp the part at center, and use negative tilt.
+        Every path point is within travel, and the slides have 139.8459 to spare.
+        Converted back, the tip is within 0.000049 of the path (tolerance 0.0001),
+        and the direction within 0.000011 degrees (tolerance 0.0001).
+
+        Spot    Tilt        X room    Y room    Z room  Verdict
+        center  positive  213.2577  140.0500  187.3205  rejected at move 3 (line 3): C 135.0000 is above 90.0000
+        center  negative  213.2577  139.8459  187.3205  recommended
+
+        Swings of more than 30.0000 degrees in one move: 1
+          move 3 (line 3): B 0.0000 to -54.7356, C -45.0000 to -45.0000
+
+        """,
+    }
   })
 }
 
@@ -170,6 +264,30 @@ test "rounding in an upright direction doesn't spin the table" with scenarios {
   })
 }
 
+test "C stays put for a move that's nearly straight down" with scenarios {
+  with_tool(() => {
+    mill = Mill { tilt: "-180 180", c: "-100 100", tools: ["1 100"] }
+    path = "20 10 30 1 1 1\n20 10 30 -0.000001 0.000001 -1\n20 10 30 0 0 1\n"
+    expect run_on(mill, path) == CommandResult {
+      stdout: """
+        Clamp the part at center, and use positive tilt.
+        Every path point is within travel, and the slides have 130.0000 to spare.
+        Converted back, the tip is within 0.000040 of the path (tolerance 0.0001),
+        and the direction within 0.000082 degrees (tolerance 0.0001).
+
+        Spot    Tilt        X room    Y room    Z room  Verdict
+        center  positive  228.7868  192.9789  130.0000  recommended
+        center  negative  228.7868  192.8789  130.0000  rejected at move 1 (line 1): C -135.0000 is below -100.0000
+
+        Swings of more than 30.0000 degrees in one move: 2
+          move 2 (line 2): B 54.7356 to 180.0000, C 45.0000 to 45.0000
+          move 3 (line 3): B 180.0000 to 0.0000, C 45.0000 to 45.0000
+
+        """,
+    }
+  })
+}
+
 test "bad input is named by its file and line, and nothing is recommended" with scenarios {
   with_tool(() => {
     write_file("cut", "tool face\n0 0 0 0 0 1\n0 0 0 0")
@@ -181,6 +299,14 @@ test "bad input is named by its file and line, and nothing is recommended" with 
     expect run_command("job").exit_code == 2
     expect run_command("--help").stdout.contains("usage")
     expect run_command("--help").stdout.contains("--wrap")
+  })
+}
+
+test "a move that lacks a number is refused, and the good moves aren't judged" with scenarios {
+  with_tool(() => {
+    path = "20 10 30 0 0 1\n# The far side.\n900 10 30 0 0\n20 10 30 0 0 1\n"
+    expect run_on(Mill { tools: ["1 100"] }, path)
+      == refused("path:3: expected 'X Y Z I J K' or 'tool NAME'")
   })
 }
 

@@ -228,6 +228,57 @@ test "a tilted direction isn't kept after MULTAX/OFF" with scenarios {
   })
 }
 
+test "MULTAX/OFF with more values is any other MULTAX" with scenarios {
+  with_tool(() => {
+    mill = Mill { tools: ["1 100"] }
+    path = "MULTAX/OFF\nGOTO/20,10,30,1,0,1\nMULTAX/OFF,1\nGOTO/20,10,140\nFINI\n"
+    expect run_apt(mill, path) == CommandResult {
+      stdout: """
+        Clamp the part at center, and use positive tilt.
+        Every path point is within travel, and the slides have 109.7918 to spare.
+        Converted back, the tip is within 0.000051 of the path (tolerance 0.0001),
+        and the direction within 0.000001 degrees (tolerance 0.0001).
+
+        Spot    Tilt        X room    Y room    Z room  Verdict
+        center  positive  158.0761  189.9500  109.7918  recommended
+        center  negative  158.0761  190.0500  109.7918  rejected at move 1 (line 2): B -45.0000 is below -35.0000
+
+        Swings of more than 30.0000 degrees in one move: 0
+
+        """,
+    }
+  })
+}
+
+test "with MULTAX ignored, a hole keeps the last tilt" with scenarios {
+  with_tool(() => {
+    mill = Mill { tools: ["1 100"], more_lines: "ignore multax" }
+    path = """
+      GOTO/20,10,30,0,1,1
+      MULTAX/OFF
+      CYCLE/DRILL,DEPTH,10,CLEAR,5
+      GOTO/20,10,140
+      FINI
+
+      """
+    expect run_apt(mill, path) == CommandResult {
+      stdout: """
+        Clamp the part at center, and use positive tilt.
+        Every path point is within travel, and the slides have 111.8629 to spare.
+        Converted back, the tip is within 0.000052 of the path (tolerance 0.0001),
+        and the direction within 0.000001 degrees (tolerance 0.0001).
+
+        Spot    Tilt        X room    Y room    Z room  Verdict
+        center  positive  151.0051  180.0500  111.8629  recommended
+        center  negative  151.0051  179.9500  111.8629  rejected at move 1 (line 1): B -45.0000 is below -35.0000
+
+        Swings of more than 30.0000 degrees in one move: 0
+
+        """,
+    }
+  })
+}
+
 test "one record can't swallow another" with scenarios {
   cases = [
     ("GOTO/0,0,0\nFEDRAT/100,$\nGOTO/900,0,0", "2: 'FEDRAT'"),

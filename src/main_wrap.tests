@@ -314,3 +314,28 @@ test "--wrap saves a path that the control runs in another winding, within trave
     expect last_column("o.csv") == "C 350.0000 0.0000 270.0000 90.0000 100.0000"
   })
 }
+
+test "without --out, --wrap only warns, and it's about the last --spot" with scenarios {
+  with_tool(() => {
+    mill = Mill { c: "-200 200", tools: ["1 100"], spots: ["center 0 0 60", "riser 0 0 140"] }
+    path = "20 10 30 1 0 1\n20 10 30 0 -1 1\n"
+    expect run_on(mill, path, "--spot center --spot riser --wrap") == CommandResult {
+      stdout: """
+        Clamp the part at riser, and use positive tilt.
+        Every path point is within travel, and the slides have 131.0051 to spare.
+        Converted back, the tip is within 0.000054 of the path (tolerance 0.0001),
+        and the direction within 0.000001 degrees (tolerance 0.0001).
+
+        Spot   Tilt        X room    Y room    Z room  Verdict
+        riser  positive  158.0761  179.9500  131.0051  recommended
+        riser  negative  158.0761  180.0500  131.0051  rejected at move 1 (line 1): B -45.0000 is below -35.0000
+
+        Swings of more than 30.0000 degrees in one move: 1
+          move 2 (line 2): B 45.0000 to 45.0000, C 0.0000 to 270.0000
+
+        """,
+      stderr: "tiltcheck: with --wrap, C would leave its travel at move 2 (line 2), "
+        + "where it's written as 270.0000\n",
+    }
+  })
+}
