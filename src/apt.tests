@@ -363,3 +363,22 @@ test "comments, free text and other slashes hide nothing" {
 test "text that's continued isn't free" {
   expect complaint("PPR$\nINT/1,$\nGOTO/900,0,0") == hides_record(3, "PPRINT")
 }
+
+test "a record that's wrong in two ways gets the earlier refusal" {
+  for (records, wanted) in [
+    ("FINI\nFEDRAT/MM/MIN", "4: there's a record after FINI"),
+    ("TRANS/MM/MIN", hides_record(3, "TRANS")[..]),
+    ("{drill}\nUNITS/MM/MIN", hides_record(4, "UNITS")),
+    ("{drill}\nUNITS/CM", "4: 'UNITS' can't come during a cycle"),
+    ("{quarter}\nTRANS/1", "3: the arc has 'TRANS' on line 4, before its GOTO"),
+    ("{quarter}\nMULTAX/OFF\r1", "4: a line has to end with LF or CR LF, not CR"),
+  ] {
+    expect complaint(records) == wanted
+  }
+}
+
+test "a FINI that's refused isn't also said to be missing" {
+  expect refusal("FINI/1") == "1: FINI has no values"
+  expect refusal("LOADTL/1\nGOTO/10,0,0\n{quarter}\nFINI")
+    == "3: the arc has 'FINI' on line 4, before its GOTO"
+}
