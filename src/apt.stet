@@ -95,6 +95,8 @@ fn AptReader.read_line(edit self, job: Job, line: [u8]) {
     @held.extend(start)
     @held_lines += 1
   } else if @held_lines == 0 {
+    // The next branch would do for this too. But nearly every record is on one line, and it's
+    // quicker to read it where it is than to copy it to `held`.
     add_record(edit @batcher, edit @motion, job, Record.of(text))
   } else {
     @held.extend(text)

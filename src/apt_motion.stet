@@ -41,8 +41,8 @@ spec fn is_in_limit(row: Row) -> Bool {
 pub fn Motion.follow(edit self, job: Job, record: Record, line: Int) -> Effect {
   // No record is passed over unless it's listed, or the job says to ignore it.
   claim if succeeds {
-    is_among(record.word, ["goto", "loadtl", "load", "units", "circle", "cycle", "fini"])
-      or is_among(record.word, ["PARTNO", "PPRINT", "MACHIN", "MULTAX", "CUTTER"])
+    is_among(record.word, ["goto", "loadtl", "load", "units", "circle", "cycle", "multax", "fini"])
+      or is_among(record.word, ["PARTNO", "PPRINT", "MACHIN", "CUTTER"])
       or is_among(record.word, ["FEDRAT", "RAPID", "SPINDL", "COOLNT", "END"])
       or job.ignored.any(word => record.word.equals_no_case_ascii(word))
   }
@@ -61,58 +61,65 @@ pub fn Motion.follow(edit self, job: Job, record: Record, line: Int) -> Effect {
   claim if succeeds and @is_finished { record.word.equals_no_case_ascii("fini") and @arc is none }
   claim if old @is_finished { fails }
 
+  // A record that's wrong in several ways gets the first refusal below. These two come first
+  // because they apply to skipped records too.
   if @is_finished { fail BadLine { message: "there's a record after FINI" } }
-
-  if not record.is_free_text and apt_record.may_hide_record(record.values) {
-    words.pass_over(record.values)  // If a lone CR joined the two, that's the better message.
-    reason = "its values have a letter and then '/'"
-    fail BadLine { message: "{quoted(record.word)} may hide another record, since {reason}" }
-  }
+  record.refuse_if_hiding_another()
 
   kind = Kind.of(record.word)
-  if kind is none and apt_record.is_skipped(record.word, job.ignored) {
+  if apt_record.can_be_skipped(kind) and apt_record.is_skipped(record.word, job.ignored) {
     words.pass_over(record.values)
-    if record.word.equals_no_case_ascii("MULTAX")
-        and not apt_record.is_ignored(record.word, job.ignored) {
-      @is_multax_off = apt_record.is_word(record.values, "OFF")
-    }
-
     return :nothing
   }
 
+  // This is set before FINI can be refused, so that it's not also said to be missing.
   @is_finished = kind is some(:fini)
-  if @arc is some(waiting) and kind is not some(:goto) {
-    message = "the arc has {quoted(record.word)} on line {line}, before its GOTO"
+
+  // An arc is blamed for any record that interrupts it, even one that isn't known.
+  @refuse_if_out_of_place(kind, record.word, line)
+  known = kind else fail BadLine { message: "{quoted(record.word)} isn't a known record" }
+  @carry_out(job, known, record.values, line)
+}
+
+fn Motion.refuse_if_out_of_place(self, kind: Kind?, word: [u8], line: Int) {
+  if @arc is some(waiting) and kind is not some(:goto | :multax) {
+    message = "the arc has {quoted(word)} on line {line}, before its GOTO"
     fail Mistake { line: waiting.line, message }
   }
 
   if @cycle is not none and kind is some(:circle | :units) {
-    fail BadLine { message: "{quoted(record.word)} can't come during a cycle" }
+    fail BadLine { message: "{quoted(word)} can't come during a cycle" }
   }
+}
 
-  match kind else fail BadLine { message: "{quoted(record.word)} isn't a known record" } {
+// Reads a record's values, and does what they say.
+fn Motion.carry_out(edit self, job: Job, kind: Kind, values: [u8], line: Int) -> Effect {
+  match kind {
     :goto => {
-      @go_to(record.values)
+      @go_to(values)
       return :moves
     }
-    :loadtl => return @load(job, apt_record.tool_name(record.values))
-    :load => return @load(job, apt_record.loaded_tool_name(record.values))
-    :units => {
-      to = job.unit else fail BadLine { message: "UNITS needs a 'units' line in the job file" }
-      @conversion = units.conversion(apt_record.unit(record.values), to)
-    }
-    :circle => @start_arc(record.values, line)
-    :cycle => {
-      @cycle = cycle.parse(record.values).map(given => {
-        Cycle { depth: @length(given.depth), clearance: @length(given.clearance) }
-      })
-    }
-    :fini => {
-      if not record.values.trim().is_empty() { fail BadLine { message: "FINI has no values" } }
-    }
+    :loadtl => return @load(job, apt_record.tool_name(values))
+    :load => return @load(job, apt_record.loaded_tool_name(values))
+    :units => @set_unit(job, values)
+    :circle => @start_arc(values, line)
+    :cycle => @set_cycle(values)
+    :multax => @is_multax_off = apt_record.turns_multax_off(values)
+    :fini => if not values.trim().is_empty() { fail BadLine { message: "FINI has no values" } }
   }
 
   :nothing
+}
+
+fn Motion.set_unit(edit self, job: Job, values: [u8]) {
+  to = job.unit else fail BadLine { message: "UNITS needs a 'units' line in the job file" }
+  @conversion = units.conversion(apt_record.unit(values), to)
+}
+
+fn Motion.set_cycle(edit self, values: [u8]) {
+  @cycle = cycle.parse(values).map(given => {
+    Cycle { depth: @length(given.depth), clearance: @length(given.clearance) }
+  })
 }
 
 fn Motion.load(edit self, job: Job, name: Str) -> Effect {

@@ -40,7 +40,7 @@ pub spec fn holds_record(text: [u8]) -> Bool {
 }
 
 // Says whether some values have what looks like the start of another record.
-pub fn may_hide_record(values: [u8]) -> Bool {
+fn may_hide_record(values: [u8]) -> Bool {
   claim result == holds_record(values)
 
   for at in values.find_or_end('/')..values.size {
@@ -52,24 +52,36 @@ pub fn may_hide_record(values: [u8]) -> Bool {
   false
 }
 
+// A stray `$` or a lost line break leaves one record among another's values, where it would be
+// passed over.
+pub fn Record.refuse_if_hiding_another(self) {
+  claim if succeeds { @is_free_text or not holds_record(@values) }
+
+  if @is_free_text or not may_hide_record(@values) { return }
+
+  words.pass_over(@values)  // If a lone CR joined the two, that's the better message.
+  reason = "its values have a letter and then '/'"
+  fail BadLine { message: "{quoted(@word)} may hide another record, since {reason}" }
+}
+
 // The records that are read. Each is named by its word.
-pub type Kind = goto | loadtl | load | units | circle | cycle | fini
+pub type Kind = goto | loadtl | load | units | circle | cycle | multax | fini
 
 pub fn Kind.of(word: [u8]) -> Kind? {
   Kind.all.first_where(kind => word.equals_no_case_ascii(kind.name))
 }
 
+// Takes a word's kind, if it has one. Of the records that are read, only MULTAX may be ignored.
+pub fn can_be_skipped(kind: Kind?) -> Bool { kind is none | some(:multax) }
+
 const skipped_words = [
-  "PARTNO", "PPRINT", "MACHIN", "MULTAX", "CUTTER", "FEDRAT", "RAPID", "SPINDL", "COOLNT", "END",
+  "PARTNO", "PPRINT", "MACHIN", "CUTTER", "FEDRAT", "RAPID", "SPINDL", "COOLNT", "END",
 ]
 
 // `ignored` has the words that the job adds.
 pub fn is_skipped(word: [u8], ignored: [Text]) -> Bool {
-  skipped_words.any(skipped => word.equals_no_case_ascii(skipped)) or is_ignored(word, ignored)
-}
-
-pub fn is_ignored(word: [u8], ignored: [Text]) -> Bool {
-  ignored.any(skipped => word.equals_no_case_ascii(skipped))
+  skipped_words.any(skipped => word.equals_no_case_ascii(skipped))
+    or ignored.any(skipped => word.equals_no_case_ascii(skipped))
 }
 
 // Says whether a value is one of APT's own words.
@@ -119,4 +131,10 @@ pub fn loaded_tool_name(values: [u8]) -> Str {
 pub fn unit(values: [u8]) -> Unit {
   Unit.all.first_where(named => is_word(values, named.apt_word))
     else fail BadLine { message: "expected 'UNITS/MM' or 'UNITS/INCHES'" }
+}
+
+// Takes the values of MULTAX. OFF with further values counts as any other MULTAX.
+pub fn turns_multax_off(values: [u8]) -> Bool {
+  words.pass_over(values)
+  is_word(values, "OFF")
 }

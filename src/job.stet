@@ -203,7 +203,7 @@ fn read_ignored(word: Str) -> Text {
     fail BadLine { message: "expected just the record's word, without a '/'" }
   }
 
-  if Kind.of(word) is not none {
+  if not apt_record.can_be_skipped(Kind.of(word)) {
     fail BadLine { message: "{word} can't be ignored, since it's read" }
   }
 
