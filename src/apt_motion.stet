@@ -2,9 +2,9 @@
 import vectors { Vec3, vec3 }
 import ./apt_record { Kind, Record, quoted }
 import ./arc { Circle }
+import ./batch { Row, row_of }
 import ./cycle { Cycle }
 import ./job { Job }
-import ./layout { Row, row_of }
 import ./lean
 import ./units { Conversion }
 import ./words { BadLine, Mistake }

@@ -6,12 +6,18 @@ import ./axes { counts_per_unit, faces_alike, half_turn }
 import ./decimals
 import ./extremes { InBatch, lanes }
 import ./job { TiltAxis }
-import ./layout { Row }
 import ./lean { Angles, Directions, counts_of, is_heading_free }
 import ./packed { Column, Count, Outline, Packed, batch_size }
 import ./round_trip
 import ./runs { Runs, is_same }
 import ./winding
+
+// A move as either reader gives it: X, Y, Z, I, J and K, and two lanes that aren't used.
+pub type Row = [F64; 8]
+
+pub fn row_of(tip: Vec3<F64>, direction: Vec3<F64>) -> Row {
+  [tip.x, tip.y, tip.z, direction.x, direction.y, direction.z, 0.0, 0.0]
+}
 
 // Some moves as they were read. Each direction has been through `lean.in_range`. `skipped_lines`
 // counts the lines since the first move that aren't moves, less the moves that share a line with

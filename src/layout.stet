@@ -3,16 +3,9 @@
 // A line nearly always has its signs, points and blanks just where the line before had them. So one
 // comparison checks a line against that layout, and one shuffle lines up all of its digits.
 import masks
-import vectors { Vec3 }
+import ./batch { Row }
 import ./decimals
 import ./words { are_lines }
-
-// X, Y, Z, I, J and K, and two lanes that aren't used.
-pub type Row = [F64; 8]
-
-pub fn row_of(tip: Vec3<F64>, direction: Vec3<F64>) -> Row {
-  [tip.x, tip.y, tip.z, direction.x, direction.y, direction.z, 0.0, 0.0]
-}
 
 const window_size = 64
 const max_digits = 8
@@ -34,8 +27,8 @@ type Layout {
   spread: Window = [0; window_size],
   sources: Window = [0; window_size],
   direction_digits: u64 = 0,
-  divisors: Row = [1.0; 8],
-  reciprocals: Row = [1.0; 8],
+  divisors: [F64; 8] = [1.0; 8],
+  reciprocals: [F64; 8] = [1.0; 8],
 }
 
 // Says that a line of this layout ends at its first line break.

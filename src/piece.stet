@@ -1,9 +1,9 @@
 // Reads a piece of the path file into batches, knowing nothing of what came before it.
 import vectors { vec3 }
-import ./batch { Batch, Moves, Scratch }
+import ./batch { Batch, Moves, Row, Scratch, row_of }
 import ./extent { Extent }
 import ./job { Job }
-import ./layout { Row, row_of }
+import ./layout
 import ./packed { batch_size }
 import ./transcript { Entry, Line, end_of, has_tool, hold_in_order, moves_in, tool_after }
 import ./words { BadLine, Mistake, are_lines }

@@ -1,7 +1,6 @@
 // Says which moves some lines have, and what it is for batches to hold just those. Only proofs use
 // it.
-import ./batch { Batch }
-import ./layout { Row }
+import ./batch { Batch, Row }
 import ./runs { is_same }
 
 // What a line was understood to say. A comment is blank. Only in APT can a line have several moves.
