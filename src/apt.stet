@@ -3,9 +3,10 @@ import ./apt_motion { Motion }
 import ./apt_record { Record }
 import ./extent { Extent }
 import ./job { Job }
+import ./lines { Lines }
 import ./piece { Batcher, Piece }
 import ./transcript { Line }
-import ./words { BadLine, Mistake, are_lines }
+import ./words { BadLine, Mistake }
 
 // `held_lines` have begun a record that continues, and `held` is its text so far. The batcher has
 // every line before those.
@@ -28,27 +29,24 @@ pub fn AptReader.new(job: Job) -> AptReader {
 pub fn AptReader.read(edit self, job: Job, text: [u8], starts_file: Bool) {
   claim if succeeds { @lines() == (old self).lines() + words.lines_in(text) }
 
-  var at: Size = 0
-  while at < text.size {
-    invariant are_lines(text, 0, at, @lines() - (old self).lines())
+  var lines = Lines.new(text, starts_file)
+  while lines.next() is some(line) {
+    invariant lines.text == text and @lines() == (old self).lines() + lines.count
 
-    line = text[at..].cut('\n').0
-    is_first = starts_file and at == 0
-    is_unended = at + line.size == text.size
     start = @batcher.lines + 1
-    @read_line(job, if is_first { words.without_byte_order_mark(line) } else { line }) catch e {
+    @read_line(job, line) catch e {
       var mistake = match e {
         BadLine(bad) => Mistake { line: start, message: bad.message }
         Mistake(placed) => placed
       }
 
       // A file that was cut short usually stops partway through a record.
-      if is_unended and not @motion.is_finished { mistake.message.add(", and FINI is missing") }
+      if lines.was_unended() and not @motion.is_finished {
+        mistake.message.add(", and FINI is missing")
+      }
+
       fail mistake
     }
-
-    if is_unended { return }
-    at += line.size + 1
   }
 }
 

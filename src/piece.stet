@@ -4,9 +4,10 @@ import ./batch { Batch, Moves, Row, Scratch, row_of }
 import ./extent { Extent }
 import ./job { Job }
 import ./layout
+import ./lines { Lines }
 import ./packed { batch_size }
 import ./transcript { Entry, Line, end_of, has_tool, hold_in_order, moves_in, tool_after }
-import ./words { BadLine, Mistake, are_lines }
+import ./words { BadLine, Mistake }
 
 // Lines and moves are counted from the start of the piece, and it stops at its first mistake. The
 // first `untooled` batches come before any tool line, so they don't have their tool yet. Only
@@ -128,40 +129,26 @@ pub fn Batcher.into_piece(
 fn Batcher.read(edit self, job: Job, text: [u8], starts_file: Bool) -> Mistake? {
   claim result is not none or @lines == old @lines + words.lines_in(text)
 
-  var at: Size = 0
-  while at < text.size {
-    invariant are_lines(text, 0, at, @lines - old @lines)
+  var lines = Lines.new(text, starts_file)
+  loop {
+    invariant lines.text == text and @lines == old @lines + lines.count
 
-    next = @read_usual_moves(job, text, at)
-    if next > at {
-      at = next
-      continue
-    }
+    if @read_usual_moves(job, edit lines) { continue }
 
-    line = text[at..].cut('\n').0
-    @read_line(
-      job,
-      if starts_file and at == 0 { words.without_byte_order_mark(line) } else { line },
-    ) catch e {
-      return Mistake { line: @lines + 1, message: e.message }
-    }
-
-    if at + line.size == text.size { return none }
-
-    at += line.size + 1
+    line = lines.next() else return none
+    @read_line(job, line) catch e { return Mistake { line: @lines + 1, message: e.message } }
   }
-
-  none
 }
 
-// Returns where the first line that it didn't read starts.
-fn Batcher.read_usual_moves(edit self, job: Job, text: [u8], start: Size) -> Size {
-  require start <= text.size
-  claim are_lines(text, start, result, @lines - old @lines)
+// Returns whether it read any.
+fn Batcher.read_usual_moves(edit self, job: Job, edit lines: Lines) -> Bool {
+  claim lines.text == old lines.text and @lines - old @lines == lines.count - old lines.count
 
-  (count, next) = layout.read_rows(text, start, edit @moves.value.rows[@moves.value.size..])
+  (count, next) =
+    layout.read_rows(lines.text, lines.at, edit @moves.value.rows[@moves.value.size..])
+  lines.skip_to(next, proof_only(count))
   if count > 0 { @keep_rows(job, count) }
-  next
+  count > 0
 }
 
 fn Batcher.read_line(edit self, job: Job, line: [u8]) {
