@@ -248,10 +248,11 @@ step of an arc takes about 45 bytes, so a million quarter circles, which are 90 
 
 | In src/ | Does |
 |-|-|
-| path_file, extent, piece, layout | Read a plain file on all cores, a whole line at a time |
+| path_file, extent, lines | Read the path file in chunks, a plain one on all cores, and cut those into lines |
+| plain_reader, layout | Read a plain file's lines, most of them in vector lanes |
 | apt, apt_record | Join an APT file's lines into records, and take those apart |
 | apt_motion, arc, cycle, units | Work out the moves that each record makes |
-| lean, batch, packed, toolpath | Measure the table's angles, and pack the moves in batches of 256 |
+| piece, lean, batch, packed, toolpath | Measure the table's angles, and pack the moves in batches of 256 |
 | winding, slides, convert | Turn a batch into axis positions |
 | swings, path_swings | Find the abrupt moves |
 | survey, slack | Judge every setup, looking closely only at the moves that could matter |

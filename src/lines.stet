@@ -40,7 +40,7 @@ pub inline fn Lines.next(edit self) -> [u8]? {
 pub fn Lines.was_unended(self) -> Bool { @at == @text.size and @text.last() is not some('\n') }
 
 // Takes the `count` lines before `end`, which the caller has read from `text` by itself.
-pub inline fn Lines.skip_to(edit self, end: Size, count: ProofOnly<Int>) {
+pub inline fn Lines.skip_to(edit self, end: Size, count: Size) {
   proved require are_lines(@text, @at, end, count)
   claim @text == old @text and @count == old @count + count
 

@@ -5,7 +5,8 @@ import io
 import ./apt { AptReader }
 import ./extent { Extent }
 import ./job { Job }
-import ./piece { Piece, PieceReader }
+import ./piece { Piece }
+import ./plain_reader { PlainReader }
 import ./toolpath { Joiner, Toolpath }
 import ./words
 
@@ -102,7 +103,7 @@ fn read_piece(file: io.File, size: Int, start: Int, job: Job, sizes: Sizes) -> P
   if from == least_end { return Piece.empty() }
 
   end = next_line_start(file, least_end, size)
-  var reader = PieceReader.new(from), buffer = List.filled(min(sizes.chunk, end - from), u8(0))
+  var reader = PlainReader.new(from), buffer = List.filled(min(sizes.chunk, end - from), u8(0))
   while reader.bytes.to < end {
     invariant reader.bytes.from == from and from <= reader.bytes.to <= end and buffer.size > 0
     invariant every contents: List<u8> {
@@ -198,7 +199,7 @@ fn read_in_order(take source: io.Reader, job: Job, sizes: Sizes) -> Joiner {
     :in_order,
     Joiner.new(job),
     ((from, lines)) => {
-      var reader = PieceReader.new(from)
+      var reader = PlainReader.new(from)
       reader.read(job, lines)
       reader.finish(job)
     },

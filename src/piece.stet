@@ -1,13 +1,11 @@
-// Reads a piece of the path file into batches, knowing nothing of what came before it.
-import vectors { vec3 }
-import ./batch { Batch, Moves, Row, Scratch, row_of }
+// Gathers the moves of a piece of the path file into batches, knowing nothing of what came before
+// it. The plain reader and APT's both tell a Batcher what each line says.
+import ./batch { Batch, Moves, Row, Scratch }
 import ./extent { Extent }
 import ./job { Job }
-import ./layout
-import ./lines { Lines }
 import ./packed { batch_size }
 import ./transcript { Entry, Line, end_of, has_tool, hold_in_order, moves_in, tool_after }
-import ./words { BadLine, Mistake }
+import ./words { Mistake }
 
 // Lines and moves are counted from the start of the piece, and it stops at its first mistake. The
 // first `untooled` batches come before any tool line, so they don't have their tool yet. Only
@@ -37,34 +35,6 @@ pub fn Piece.into_batches(take self) -> List<Batch> {
   claim identical(result, (old self).batches)
 
   take @batches
-}
-
-pub type PieceReader {
-  batcher: Batcher = Batcher {},
-  mistake: Mistake? = none,
-  pub readonly bytes: Extent,
-}
-  claim @mistake is not none or @batcher.lines == words.lines_in(@bytes.text)
-
-// `from` is where the piece starts in the file.
-pub fn PieceReader.new(from: Int) -> PieceReader {
-  claim result.bytes.from == from and result.bytes.text == []
-
-  PieceReader { bytes: Extent.empty_at(from) }
-}
-
-// Takes the file's next lines. Only its last may be without its line break.
-pub fn PieceReader.read(edit self, job: Job, text: [u8]) {
-  claim @bytes.from == old @bytes.from and @bytes.text == old @bytes.text + text
-
-  if @mistake is none { @mistake = @batcher.read(job, text, @bytes.to == 0) }
-  @bytes.add(Extent.of(text, @bytes.to))
-}
-
-pub fn PieceReader.finish(take self, job: Job) -> Piece {
-  claim result.bytes == old @bytes
-
-  (take @batcher).into_piece(job, @bytes, @mistake)
 }
 
 // Gathers moves into batches. The boxes start on a cache line, which vector loads and stores are
@@ -125,55 +95,13 @@ pub fn Batcher.into_piece(
   }
 }
 
-// Reads lines up to the first mistake, and returns that.
-fn Batcher.read(edit self, job: Job, text: [u8], starts_file: Bool) -> Mistake? {
-  claim result is not none or @lines == old @lines + words.lines_in(text)
+// The rows that the batch has left. A reader may write moves straight into them, and then call
+// `keep_rows`.
+pub inline fn Batcher.spare_rows(self) -> edit [Row] { @moves.value.rows[@moves.value.size..] }
 
-  var lines = Lines.new(text, starts_file)
-  loop {
-    invariant lines.text == text and @lines == old @lines + lines.count
-
-    if @read_usual_moves(job, edit lines) { continue }
-
-    line = lines.next() else return none
-    @read_line(job, line) catch e { return Mistake { line: @lines + 1, message: e.message } }
-  }
-}
-
-// Returns whether it read any.
-fn Batcher.read_usual_moves(edit self, job: Job, edit lines: Lines) -> Bool {
-  claim lines.text == old lines.text and @lines - old @lines == lines.count - old lines.count
-
-  (count, next) =
-    layout.read_rows(lines.text, lines.at, edit @moves.value.rows[@moves.value.size..])
-  lines.skip_to(next, proof_only(count))
-  if count > 0 { @keep_rows(job, count) }
-  count > 0
-}
-
-fn Batcher.read_line(edit self, job: Job, line: [u8]) {
-  claim @lines == old @lines + if succeeds { 1 } else { 0 }
-
-  // A line is only skipped if it has no words before its comment.
-  claim if succeeds and @said.last() is some(:blank) {
-    words.split(line) returns parts and parts.is_empty()
-  }
-
-  row = read_without_allocating(line) else match words.split(line) {
-    [x, y, z, i, j, k] => {
-      tip = words.point(x, y, z)
-      row_of(tip, words.direction(vec3(words.number(i), words.number(j), words.number(k))))
-    }
-    ["tool", name] => {
-      @change_tool(job, job.tool_length(name))
-      return
-    }
-    [] => {
-      @skip_line()
-      return
-    }
-    else => fail BadLine { message: "expected 'X Y Z I J K' or 'tool NAME'" }
-  }
+// Takes a line that has one move.
+pub fn Batcher.add_move(edit self, job: Job, row: Row) {
+  claim @lines == old @lines + 1 and @said.last() is some(:moves(_))
 
   @moves.value.rows[@moves.value.size] = row
   @keep_rows(job, 1)
@@ -194,22 +122,8 @@ pub fn Batcher.skip_line(edit self) {
   @said = proof_only(@said + [Line.blank])
 }
 
-// Reads a good move with no comment. Returns none for any other line.
-fn read_without_allocating(line: [u8]) -> Row? {
-  var numbers = [0.0; 6], count = 0
-  for word in line.words() {
-    if count == 6 { return none }
-    numbers[count] = try word.to_float()
-    count += 1
-  }
-
-  tip = vec3(numbers[0], numbers[1], numbers[2])
-  if count < 6 or not words.is_length(tip.max_abs_component()) { return none }
-  row_of(tip, words.direction(vec3(numbers[3], numbers[4], numbers[5])))
-}
-
-// Makes moves of the next `count` rows, which came from the next `count` lines.
-fn Batcher.keep_rows(edit self, job: Job, count: Int) {
+// Makes moves of the first `count` spare rows, which came from the next `count` lines.
+pub fn Batcher.keep_rows(edit self, job: Job, count: Int) {
   require 1 <= count <= batch_size - @moves.value.size
   claim @lines == old @lines + count and @said.last() is some(:moves(_))
 

@@ -6,8 +6,8 @@ import ./convert { Converter, Setup }
 import ./extent { Extent }
 import ./job { Job, Machine, TiltAxis }
 import ./packed { batch_size }
-import ./piece { PieceReader }
 import ./plain { Move }
+import ./plain_reader { PlainReader }
 import ./slides { Unpacked }
 import ./toolpath { Joiner, Toolpath }
 import ./words { Mistake }
@@ -50,7 +50,7 @@ pub fn job_with(on: Machine, tool_lengths: Map<Text, F64>) -> Job {
 
 // Reads a path file as one piece.
 pub fn parse(file: [u8], job: Job) -> Toolpath {
-  var reader = PieceReader.new(0), joiner = Joiner.new(job)
+  var reader = PlainReader.new(0), joiner = Joiner.new(job)
   reader.read(job, file)
   joiner.add(reader.finish(job))
   joiner.finish(job.machine)
