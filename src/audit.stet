@@ -5,10 +5,11 @@ import parallel
 import ./axes { Poses, SlideIndex }
 import ./convert { Converter, Setup }
 import ./packed { batch_size }
-import ./round_trip
+import ./parts { Part }
+import ./round_trip { Drift }
 import ./slides { Unpacked }
 import ./survey { Offence, Tally, Verdict }
-import ./toolpath { batches_per_part }
+import ./toolpath
 
 // How far a slide is from its nearer limit at one move.
 pub spec fn room_at(converter: Converter, setup: Setup, move: Int, slide: SlideIndex) -> Int {
@@ -124,7 +125,7 @@ fn room_in(converter: Converter, _setup: Setup, n: Int, poses: Poses, slide: Sli
 }
 
 // Returns whether the nth batch's poses bear out a verdict.
-pub fn agrees(converter: Converter, verdict: Verdict, n: Int, poses: Poses) -> Bool {
+fn agrees(converter: Converter, verdict: Verdict, n: Int, poses: Poses) -> Bool {
   proved require are_poses(converter, verdict.setup, n, poses)
   claim if result {
     misses_nothing(
@@ -219,44 +220,74 @@ fn offence_in(converter: Converter, setup: Setup, n: Int) -> Offence {
   Offence { at: batch.start + at, line: batch.line(at), pose: poses.at(at) }
 }
 
-// Converts the whole path, and returns whether that bears out a verdict.
+// How much a full check covers. Converting back takes longer, and only a recommended setup needs
+// it.
+pub type Depth = limits_only | with_round_trip
+
+// Converts the whole path, and returns none unless that bears out a verdict. Otherwise it returns
+// the worst drift, which is 0 if nothing was converted back.
+pub fn check_in_full(converter: Converter, verdict: Verdict, depth: Depth) -> Drift? {
+  claim if result is some(drift) {
+    passes(converter, verdict, depth, drift, 0, converter.path.size)
+  }
+
+  var drift = Drift { tip: 0.0, direction: 0.0 }
+  all = parts.split(converter.path)
+  for n, found in parallel.map(all, part => check_part(converter, verdict, depth, part)) {
+    invariant passes(converter, verdict, depth, drift, 0, parts.moves_before(all, n))
+
+    drift = drift.worst(try found)
+  }
+
+  drift
+}
+
+// Says what a full check that found this drift has shown about the moves in `from..to`.
+pub spec fn passes(
+  converter: Converter,
+  verdict: Verdict,
+  depth: Depth,
+  drift: Drift,
+  from: Int,
+  to: Int,
+) -> Bool {
+  misses_nothing(converter, verdict, from, to)
+    and (depth is :limits_only
+      or not drift.is_tolerable()
+      or come_back(converter, verdict.setup, from, to))
+}
+
+fn check_part(converter: Converter, verdict: Verdict, depth: Depth, part: Part) -> Drift? {
+  proved require part.is_in(converter.path)
+  claim if result is some(drift) { passes(converter, verdict, depth, drift, part.from, part.to) }
+
+  placement = converter.placement(verdict.setup)
+  var drift = Drift { tip: 0.0, direction: 0.0 }, unpacked = Unpacked.new(), poses = Poses {}
+  for n in part.first_batch..part.end_batch {
+    invariant passes(converter, verdict, depth, drift, part.from, converter.path.moves_before(n))
+
+    proof toolpath.has_moves(converter.path, n)
+    converter.convert(n, placement, edit unpacked, edit poses)
+    if not agrees(converter, verdict, n, poses) { return none }
+    if depth is :limits_only { continue }
+
+    batch = converter.path.batches[n]
+    drift.include(converter.machine, verdict.setup, batch, unpacked, poses)
+    prove every move in batch.start..batch.start + batch.size {
+      if drift.is_tolerable() { comes_back(converter, verdict.setup, move) }
+    } by {
+      at = move - batch.start
+      prove converter.path.batch_of(move) == n and converter.path.lane_of(move) == at
+      prove poses.slides(at) == converter.slides(placement, move)
+    }
+  }
+
+  drift
+}
+
+// Returns whether the whole path bears out a verdict, without converting it back.
 pub fn agrees_in_full(converter: Converter, verdict: Verdict) -> Bool {
   claim if result { misses_nothing(converter, verdict, 0, converter.path.size) }
 
-  parts =
-    parallel.filled_by(converter.path.part_count(), part => part_agrees(converter, verdict, part))
-  for part, does_agree in parts {
-    invariant misses_nothing(
-      converter,
-      verdict,
-      0,
-      converter.path.moves_before(part * batches_per_part),
-    )
-
-    if not does_agree { return false }
-  }
-
-  true
-}
-
-fn part_agrees(converter: Converter, verdict: Verdict, part: Int) -> Bool {
-  require 0 <= part < converter.path.part_count()
-  spec start = converter.path.moves_before(part * batches_per_part)
-  claim if result {
-    misses_nothing(
-      converter,
-      verdict,
-      start,
-      converter.path.moves_before((part + 1) * batches_per_part),
-    )
-  }
-
-  placement = converter.placement(verdict.setup)
-  var unpacked = Unpacked.new(), poses = Poses {}
-  for n in part * batches_per_part..converter.path.part_end(part) {
-    converter.convert(n, placement, edit unpacked, edit poses)
-    if not agrees(converter, verdict, n, poses) { return false }
-  }
-
-  true
+  check_in_full(converter, verdict, :limits_only) is not none
 }

@@ -1,12 +1,8 @@
 // Chooses the setup to recommend, and checks it again in full before anyone is told to use it.
-import parallel
 import ./audit
-import ./axes { Poses }
 import ./convert { Converter, Setup }
 import ./round_trip { Drift }
-import ./slides { Unpacked }
 import ./survey { Verdict }
-import ./toolpath { batches_per_part }
 
 // Says that each slide stays at least `gap` counts from both of its limits.
 spec fn keeps_clear(verdict: Verdict, gap: Int) -> Bool {
@@ -61,79 +57,8 @@ pub fn Plan.checked(converter: Converter, verdict: Verdict) -> Plan {
   claim audit.misses_nothing(converter, verdict, 0, converter.path.size)
   claim audit.come_back(converter, result.setup, 0, converter.path.size)
 
-  var drift = Drift { tip: 0.0, direction: 0.0 }
-  drifts = parallel.filled_by(converter.path.part_count(), part => check(converter, verdict, part))
-  for part, worst in drifts {
-    invariant audit.misses_nothing(
-      converter,
-      verdict,
-      0,
-      converter.path.moves_before(part * batches_per_part),
-    )
-    invariant if drift.is_tolerable() {
-      audit.come_back(
-        converter,
-        verdict.setup,
-        0,
-        converter.path.moves_before(part * batches_per_part),
-      )
-    }
-
-    spec (from, to) = (
-      converter.path.moves_before(part * batches_per_part),
-      converter.path.moves_before((part + 1) * batches_per_part),
-    )
-    prove identical(worst, check(converter, verdict, part))
-    prove audit.misses_nothing(converter, verdict, from, to)
-    prove if worst.is_tolerable() { audit.come_back(converter, verdict.setup, from, to) }
-    drift = drift.worst(worst)
-  }
-
+  drift = audit.check_in_full(converter, verdict, :with_round_trip)
+    else panic("the survey missed a move that matters")
   if not drift.is_tolerable() { panic("the axis positions don't reproduce the path") }
   Plan { setup: verdict.setup, drift }
-}
-
-fn check(converter: Converter, verdict: Verdict, part: Int) -> Drift {
-  require 0 <= part < converter.path.part_count()
-  spec start = converter.path.moves_before(part * batches_per_part)
-  claim audit.misses_nothing(
-    converter,
-    verdict,
-    start,
-    converter.path.moves_before((part + 1) * batches_per_part),
-  )
-  claim if result.is_tolerable() {
-    audit.come_back(
-      converter,
-      verdict.setup,
-      start,
-      converter.path.moves_before((part + 1) * batches_per_part),
-    )
-  }
-
-  placement = converter.placement(verdict.setup)
-  var drift = Drift { tip: 0.0, direction: 0.0 }, unpacked = Unpacked.new(), poses = Poses {}
-  for n in part * batches_per_part..converter.path.part_end(part) {
-    invariant if drift.is_tolerable() {
-      audit.come_back(converter, verdict.setup, start, converter.path.moves_before(n))
-    }
-
-    proof toolpath.has_moves(converter.path, n)
-    converter.convert(n, placement, edit unpacked, edit poses)
-    if not audit.agrees(converter, verdict, n, poses) {
-      panic("the survey missed a move that matters")
-    }
-
-    drift.include(converter.machine, verdict.setup, converter.path.batches[n], unpacked, poses)
-    spec batch = converter.path.batches[n]
-    prove every move in batch.start..batch.start + batch.size {
-      if drift.is_tolerable() { audit.comes_back(converter, verdict.setup, move) }
-    } by {
-      at = move - batch.start
-      prove converter.path.batch_of(move) == n and converter.path.lane_of(move) == at
-      prove poses.slides(at) == converter.slides(placement, move)
-    }
-  }
-
-  drift
 }

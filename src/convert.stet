@@ -6,9 +6,10 @@ import ./axes { Pose, Poses, Turn, faces_alike, full_turn }
 import ./job { Machine, Spot }
 import ./lean { Way }
 import ./packed { Column, batch_size }
+import ./parts { Part }
 import ./slides { Frame, Placement, Unpacked }
 import ./swings
-import ./toolpath { Toolpath, batches_per_part }
+import ./toolpath { Toolpath }
 import ./trig
 import ./winding { Winding }
 

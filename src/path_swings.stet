@@ -46,33 +46,24 @@ pub fn Converter.swings(self, way: Way, max_swing: Int) -> List<Swing> {
   claim @lists_swings(way, max_swing, 0, @path.size, result)
 
   var found = List<Swing>()
-  parts = parallel.filled_by(@path.part_count(), part => @swings_in_part(part, way, max_swing))
-  for part, more in parts {
-    spec from = @path.moves_before(part * batches_per_part)
+  all = parts.split(@path)
+  for n, more in parallel.map(all, part => @swings_in_part(part, way, max_swing)) {
+    invariant @lists_swings(way, max_swing, 0, parts.moves_before(all, n), found)
 
-    invariant @lists_swings(way, max_swing, 0, from, found)
-
-    proof toolpath.starts_rise(@path, part * batches_per_part, (part + 1) * batches_per_part)
     found.extend(more)
   }
 
   found
 }
 
-fn Converter.swings_in_part(self, part: Int, way: Way, max_swing: Int) -> List<Swing> {
-  require 0 <= part < @path.part_count(), max_swing >= 0
-  spec start = @path.moves_before(part * batches_per_part)
-  claim @lists_swings(
-    way,
-    max_swing,
-    start,
-    @path.moves_before((part + 1) * batches_per_part),
-    result,
-  )
+fn Converter.swings_in_part(self, part: Part, way: Way, max_swing: Int) -> List<Swing> {
+  require max_swing >= 0
+  proved require part.is_in(@path)
+  claim @lists_swings(way, max_swing, part.from, part.to, result)
 
   var found = List<Swing>()
-  for n in part * batches_per_part..@path.part_end(part) {
-    invariant @lists_swings(way, max_swing, start, @path.moves_before(n), found)
+  for n in part.first_batch..part.end_batch {
+    invariant @lists_swings(way, max_swing, part.from, @path.moves_before(n), found)
 
     more = if @is_smooth(n, way, max_swing) {
       List<Swing>()
@@ -80,7 +71,7 @@ fn Converter.swings_in_part(self, part: Int, way: Way, max_swing: Int) -> List<S
       @swings_in_batch(n, way, max_swing)
     }
 
-    proof toolpath.starts_rise(@path, part * batches_per_part, n)
+    proof toolpath.starts_rise(@path, part.first_batch, n)
     found.extend(more)
   }
 

@@ -51,7 +51,9 @@ fn Tally.add(edit self, other: Tally) {
 // Sweeps over samples of the path find nearly the least room, which lets the last sweep clear
 // nearly every batch. The strides are primes so as not to keep step with a path's laps.
 const strides = [4093, 251, 13, 1]
-const batches_per_part = 256
+
+// A core sweeps this many of the sampled batches at a time, so the stride sets how far it gets.
+const samples_per_task = 256
 
 pub fn judge(converter: Converter, setups: [Setup]) -> List<Verdict> {
   claim result.size == setups.size
@@ -102,14 +104,14 @@ fn sweep_all(
     if stride > batches.size { continue }
 
     known = Sweep.new(converter.machine, placements, tallies)
-    length = stride * batches_per_part
+    length = stride * samples_per_task
     tallies = parallel.fold(
       batches.size.ceil_div(length),
       64,
       tallies,
-      (edit so_far, part) => {
+      (edit so_far, task) => {
         var sweep = copy known
-        sweep.run(batches, part * length, min((part + 1) * length, batches.size), stride)
+        sweep.run(batches, task * length, min((task + 1) * length, batches.size), stride)
         for at, tally in sweep.tallies { so_far[at].add(tally) }
       },
       (edit so_far, take later) => for at, tally in later { so_far[at].add(tally) },

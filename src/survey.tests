@@ -54,8 +54,8 @@ test "one count beyond a limit is found at the edge of any batch, and a touch is
   expect offence?.at == at and offence?.pose.x == 2_500_001
 }
 
-test "the first offence and the least room may be in different cores' parts" {
-  // A part has 65,536 moves, and no sample of the path has any of these.
+test "the first offence and the least room may be in different cores' tasks" {
+  // A task of the last sweep has 65,536 moves, and no sample of the path has any of these.
   (first, worst) = each((65_535, 131_071), (65_536, 131_072), (300, 65_535), (131_071, 131_072))
   var file = ""
   for n in 0..140_000 {

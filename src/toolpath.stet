@@ -38,16 +38,6 @@ spec fn are_linked(batches: [Batch], count: Int) -> Bool {
   }
 }
 
-// A core takes a part of the path at a time.
-pub const batches_per_part = 256
-
-pub fn Toolpath.part_count(self) -> Int { @batches.size.ceil_div(batches_per_part) }
-
-// The index of the batch after a part's last.
-pub fn Toolpath.part_end(self, part: Int) -> Int {
-  min((part + 1) * batches_per_part, @batches.size)
-}
-
 // How many moves the first `n` batches have.
 pub spec fn Toolpath.moves_before(self, n: Int) -> Int {
   if n <= 0 { 0 } else if n < @batches.size { @batches[n].start } else { @size }
