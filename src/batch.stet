@@ -6,7 +6,7 @@ import ./axes { counts_per_unit, faces_alike, half_turn }
 import ./decimals
 import ./extremes { InBatch, lanes }
 import ./job { TiltAxis }
-import ./lean { Angles, Directions, counts_of, is_heading_free }
+import ./lean { Angles, Directions, is_tilt_along_c }
 import ./packed { Column, Count, Outline, Packed, batch_size }
 import ./round_trip
 import ./runs { Runs, is_same }
@@ -80,16 +80,16 @@ pub type Batch {
 
   // C faces each move's heading, unless any heading would do.
   claim every at in 0..batch_size {
-    is_heading_free(@tilt(at)) or faces_alike(@first_heading + @turn(at), @headings[at])
+    is_tilt_along_c(@tilt(at)) or faces_alike(@first_heading + @turn(at), @headings[at])
   }
   claim @turn(0) == 0 and faces_alike(@first_heading + @turn(batch_size - 1), @last_heading)
   claim 0 <= @free_moves < @size or @free_moves == batch_size
-  claim every at in 0..@free_moves { is_heading_free(@tilt(at)) and @turn(at) == 0 }
+  claim every at in 0..@free_moves { is_tilt_along_c(@tilt(at)) and @turn(at) == 0 }
 
   // It stays put if any would.
-  claim @free_moves == batch_size or not is_heading_free(@tilt(@free_moves))
+  claim @free_moves == batch_size or not is_tilt_along_c(@tilt(@free_moves))
   claim every at in 1..batch_size {
-    if is_heading_free(@tilt(at)) { @turn(at) == @turn(at - 1) }
+    if is_tilt_along_c(@tilt(at)) { @turn(at) == @turn(at - 1) }
   }
 
   // The angles that fill out a short batch are its last move's.
@@ -113,9 +113,7 @@ spec fn has_angles(row: Row, tilt_axis: TiltAxis, angles: (Count, Count)) -> Boo
   opaque
 
   direction = direction_in(row, tilt_axis)
-  (given, unit) = (counts_of(direction), counts_of(lean.unit(direction)))
-  angles == (lean.straightened(given.0, direction), given.1)
-    or angles == (lean.straightened(unit.0, direction), unit.1)
+  angles == lean.measured(direction, false) or angles == lean.measured(direction, true)
 }
 
 pub spec fn Batch.line_of(self, at: Int) -> Int { @first_line + at + @skipped_lines.value(at) }
@@ -164,7 +162,6 @@ pub simd fn Batch.of(edit moves: Moves, tilt_axis: TiltAxis, edit scratch: Scrat
   edit angles = scratch.angles
   are_whole = count_tips(tips, edit counts[..3])
   angles.measure(directions)
-  angles.straighten(directions)
   spec measured = angles
   prove every at in moves.size..batch_size { measured.at(at) == measured.at(moves.size - 1) }
 

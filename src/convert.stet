@@ -26,7 +26,7 @@ pub type Converter {
   claim every way: Way {
     Winding { shifts, parking } = @windings[Int(way)]
     winding.all_face(shifts, way.turn_offset, parking)
-      and every move in 0..parking.moves { lean.is_heading_free(@path.tilt(move)) }
+      and every move in 0..parking.moves { lean.is_tilt_along_c(@path.tilt(move)) }
   }
   claim every way: Way {
     if @machine.travel.turn is some(span) {
@@ -69,12 +69,12 @@ pub proof fn winds_well(converter: Converter, way: Way, move: Int) {
   require 0 <= move < converter.path.size
 
   spec turn = converter.turn(way, move)
-  claim lean.is_heading_free(converter.path.tilt(move))
+  claim lean.is_tilt_along_c(converter.path.tilt(move))
     or faces_alike(turn, converter.path.heading(move) + way.turn_offset)
   claim if converter.machine.travel.turn is some(span)
       and every earlier in 0..move { span.low <= converter.turn(way, earlier) <= span.high } {
     every turns: Int {
-      if lean.is_heading_free(converter.path.tilt(move))
+      if lean.is_tilt_along_c(converter.path.tilt(move))
           or span.low <= turn + turns * full_turn <= span.high {
         span.low <= turn <= span.high
       }

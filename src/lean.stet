@@ -1,4 +1,7 @@
 // Turns each cutter direction into the table angles that point it up at the spindle.
+//
+// `is_along_c` decides which directions count as along the C axis. `Angles.measure` gives just
+// those a tilt of exactly 0 or half a turn, so code that only has a tilt can ask `is_tilt_along_c`.
 import vectors { Vec3, vec3 }
 import ./axes { Span, full_turn, half_turn }
 import ./extremes { InBatch, higher, lanes, lower }
@@ -35,12 +38,16 @@ const axis_slope_squared = 0.00009.to_radians().tan().powi(2) * (1.0 + 1e-14)
 
 // Says whether a direction is within 0.00009 degrees of straight up or down. It has been through
 // `in_range`.
-inline fn is_along_axis(direction: Vec3<F64>) -> Bool {
+inline fn is_along_c(direction: Vec3<F64>) -> Bool {
   Vec3 { x, y, z } = direction
   x * x + y * y <= axis_slope_squared * (z * z)
 }
 
-pub fn is_upright(direction: Vec3<F64>) -> Bool { direction.z > 0.0 and is_along_axis(direction) }
+// Says the same of a move that has been measured. Such a move is called free, since any heading
+// would do for it, and the measured one is only noise.
+pub fn is_tilt_along_c(tilt: i32) -> Bool { (tilt == 0) | (tilt == half_turn) }
+
+pub fn is_upright(direction: Vec3<F64>) -> Bool { direction.z > 0.0 and is_along_c(direction) }
 
 // The table's angles for each move, in counts, for positive tilt. A tilt is from 0 to half a turn.
 // A heading is C with its whole turns left out, so it's up to half a turn either way.
@@ -50,7 +57,7 @@ pub type Angles {
 }
 
 // A direction's tilt and heading, each to the nearest count.
-pub spec fn counts_of(direction: Vec3<F64>) -> (Count, Count) {
+spec fn counts_of(direction: Vec3<F64>) -> (Count, Count) {
   opaque
 
   (tilt, heading) = angles_of(direction)
@@ -59,15 +66,23 @@ pub spec fn counts_of(direction: Vec3<F64>) -> (Count, Count) {
 
 pub spec fn Angles.at(self, at: InBatch) -> (Count, Count) { (@tilts[at], @headings[at]) }
 
+// The angles that a move gets for its direction, which is made a unit vector first if `as_unit`.
+pub spec fn measured(direction: Vec3<F64>, as_unit: Bool) -> (Count, Count) {
+  (tilt, heading) = counts_of(if as_unit { unit(direction) } else { direction })
+  (straightened(tilt, direction), heading)
+}
+
 // The angles are those of the unit directions. Making those is slow, and moves an angle by only
 // about 1e-9 counts, so it's left out unless that could change a count.
 pub simd fn Angles.measure(edit self, directions: Directions) {
-  claim (every at in 0..batch_size { @at(at) == counts_of(direction_at(directions, at)) })
-    or every at in 0..batch_size { @at(at) == counts_of(unit(direction_at(directions, at))) }
+  claim (every at in 0..batch_size { @at(at) == measured(direction_at(directions, at), false) })
+    or every at in 0..batch_size { @at(at) == measured(direction_at(directions, at), true) }
 
   if @round(at => direction_at(directions, at)) {
     _ = @round(at => unit(direction_at(directions, at)))
   }
+
+  @straighten(directions)
 }
 
 pub inline fn direction_at(directions: Directions, at: InBatch) -> Vec3<F64> {
@@ -102,15 +117,15 @@ inline fn angles_of(direction: Vec3<F64>) -> (F64, F64) {
 }
 
 // Returns a direction's tilt, without the one count that rounding can give a move along C.
-pub inline fn straightened(tilt: Count, direction: Vec3<F64>) -> Count {
+inline fn straightened(tilt: Count, direction: Vec3<F64>) -> Count {
   on_axis: Count = if tilt == 1 { 0 } else { half_turn }
-  if is_next_to_axis(tilt) & is_along_axis(direction) { on_axis } else { tilt }
+  if is_next_to_axis(tilt) & is_along_c(direction) { on_axis } else { tilt }
 }
 
 fn is_next_to_axis(tilt: i32) -> Bool { (tilt == 1) | (tilt == half_turn - 1) }
 
 // Few batches have such a tilt, so this is quicker than asking while they're measured.
-pub inline fn Angles.straighten(edit self, directions: Directions) {
+inline fn Angles.straighten(edit self, directions: Directions) {
   claim @headings == old @headings
   claim every at in 0..batch_size {
     @tilts[at] == straightened((old @tilts)[at], direction_at(directions, at))
@@ -127,44 +142,41 @@ pub inline fn Angles.straighten(edit self, directions: Directions) {
   }
 }
 
-// With the cutter along the C axis any heading would do, and the measured one is only noise.
-pub fn is_heading_free(tilt: i32) -> Bool { (tilt == 0) | (tilt == half_turn) }
-
 // Keeps the table from turning for moves that don't need it to. Returns how many of those come
 // first. They get the heading of the move after them, until the batch before is known.
 pub inline fn Angles.hold_free_headings(edit self) -> Int {
   claim @tilts == old @tilts and 0 <= result <= batch_size
   claim every at in 0..result {
-    is_heading_free(@tilts[at]) and @headings[at] == @headings[0]
+    is_tilt_along_c(@tilts[at]) and @headings[at] == @headings[0]
   }
 
-  claim result == batch_size or not is_heading_free(@tilts[result])
+  claim result == batch_size or not is_tilt_along_c(@tilts[result])
   claim every at in 0..batch_size {
-    is_heading_free(@tilts[at]) or @headings[at] == (old @headings)[at]
+    is_tilt_along_c(@tilts[at]) or @headings[at] == (old @headings)[at]
   }
 
   claim every at in 1..batch_size {
-    if is_heading_free(@tilts[at]) { @headings[at] == @headings[at - 1] }
+    if is_tilt_along_c(@tilts[at]) { @headings[at] == @headings[at - 1] }
   }
 
   var free: u32 = 0
   for at in 0..batch_size {
     invariant if free == 0 {
-      every n in 0..at { not is_heading_free(@tilts[n]) }
+      every n in 0..at { not is_tilt_along_c(@tilts[n]) }
     }
 
-    free |= if is_heading_free(@tilts[at]) { 1 } else { 0 }
+    free |= if is_tilt_along_c(@tilts[at]) { 1 } else { 0 }
   }
 
   if free == 0 { return 0 }
 
-  leading = @tilts.find_where(tilt => not is_heading_free(tilt)) else batch_size
+  leading = @tilts.find_where(tilt => not is_tilt_along_c(tilt)) else batch_size
   var held = @headings[min(leading, batch_size - 1)]
   spec first = held
   for at, tilt in @tilts {
     invariant held == if at == 0 { first } else { @headings[at - 1] }
 
-    if is_heading_free(tilt) { @headings[at] = held } else { held = @headings[at] }
+    if is_tilt_along_c(tilt) { @headings[at] = held } else { held = @headings[at] }
   }
 
   leading

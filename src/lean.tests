@@ -53,7 +53,6 @@ fn expect_plain_angles(direction: Vec3<F64>) {
   Vec3 { x, y, z } = in_range(direction)
   directions = [[x; batch_size], [y; batch_size], [z; batch_size]]
   angles.measure(directions)
-  angles.straighten(directions)
   move = plain.Move { tip: Vec3.zero(), direction, tool_length: 0.0, line: 1 }
   expect plain.leans([move], samples.machine(:b)) == [(angles.tilts[9], angles.headings[9])]
 }
@@ -115,4 +114,18 @@ test "a move over 0.00009 degrees off the C axis stays tilted" (seed: u32, tilt_
   var rng = random.new(seed)
   path = [1.0, -1.0].map(k => off_axis(edit rng, 0.000_090_000_001, k))
   expect kept(tilt_axis, path).map(move => move.tilt) == [1, 1_799_999]
+}
+
+test "a measured tilt is along C just when its direction is" (seed: u32) {
+  var rng = random.new(seed), directions = [[0.0; batch_size]; 3], angles = Angles {}
+  for at in 0..batch_size {
+    (degrees, k) = ([0.00009, 0.0003 * rng.float()][rng.below(2)], [1.0, -1.0][rng.below(2)])
+    Vec3 { x, y, z } = in_range(off_axis(edit rng, degrees, k))
+    (directions[0][at], directions[1][at], directions[2][at]) = (x, y, z)
+  }
+
+  angles.measure(directions)
+  for at, tilt in angles.tilts {
+    expect is_tilt_along_c(tilt) == is_along_c(direction_at(directions, at))
+  }
 }

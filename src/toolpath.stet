@@ -4,7 +4,7 @@ import ./batch { Batch }
 import ./extent { Extent }
 import ./extremes { InBatch }
 import ./job { Job, Machine }
-import ./lean { is_heading_free }
+import ./lean { is_tilt_along_c }
 import ./packed { Count, batch_size }
 import ./piece { Piece }
 import ./transcript { Entry, Line, end_of, hold_in_order, moves_in, tool_after }
@@ -84,7 +84,7 @@ pub spec fn Toolpath.heading(self, move: Int) -> Count {
 pub spec fn Toolpath.course(self, move: Int) -> Int {
   opaque
 
-  claim is_heading_free(@tilt(move)) or faces_alike(result, @heading(move))
+  claim is_tilt_along_c(@tilt(move)) or faces_alike(result, @heading(move))
 
   batch = @batches[@batch_of(move)]
   batch.course + batch.turn(@lane_of(move))
@@ -109,7 +109,7 @@ pub proof fn has_moves(path: Toolpath, n: Int) {
 
 // C doesn't turn for a move that could face any way.
 pub proof fn stays_put(path: Toolpath, move: Int) {
-  require 1 <= move < path.size, is_heading_free(path.tilt(move))
+  require 1 <= move < path.size, is_tilt_along_c(path.tilt(move))
   claim path.course(move) == path.course(move - 1)
 
   has_moves(path, path.batch_of(move))
@@ -119,13 +119,13 @@ pub proof fn stays_put(path: Toolpath, move: Int) {
 pub fn Toolpath.free_moves(self) -> Int {
   claim result == @size
     or (0 <= result < @size
-      and not is_heading_free(@tilt(result))
+      and not is_tilt_along_c(@tilt(result))
       and @course(result) == @course(0))
-  claim every move in 0..result { is_heading_free(@tilt(move)) and @course(move) == @course(0) }
+  claim every move in 0..result { is_tilt_along_c(@tilt(move)) and @course(move) == @course(0) }
 
   for n, batch in @batches {
     invariant every move in 0..@moves_before(n) {
-      is_heading_free(@tilt(move)) and @course(move) == @course(0)
+      is_tilt_along_c(@tilt(move)) and @course(move) == @course(0)
     }
 
     proof has_moves(self, n)

@@ -1,6 +1,6 @@
 // Chooses the whole turns that make each heading a position of the C axis.
 import ./axes { Span, faces_alike, full_turn, half_turn }
-import ./lean { is_heading_free }
+import ./lean { is_tilt_along_c }
 import ./packed { Column, Count, batch_size }
 import ./runs { Runs }
 import ./toolpath { Toolpath }
@@ -68,7 +68,7 @@ pub spec fn is_wound_within(path: Toolpath, shifts: Runs<Int>, travel: Span) -> 
   every move in 0..path.size {
     turn = path.course(move) + shifts.value(move)
     if are_within(path, shifts, travel, move)
-        and (is_heading_free(path.tilt(move)) or can_face(travel, turn)) {
+        and (is_tilt_along_c(path.tilt(move)) or can_face(travel, turn)) {
       travel.low <= turn <= travel.high
     }
   }
@@ -104,7 +104,7 @@ pub spec fn all_face(shifts: Runs<Int>, offset: Int, parking: Parking) -> Bool {
 // winding can reach, since that rejects the way.
 pub fn Winding.new(path: Toolpath, offset: i32, travel: Span?) -> Winding {
   claim all_face(result.shifts, offset, result.parking)
-  claim every move in 0..result.parking.moves { is_heading_free(path.tilt(move)) }
+  claim every move in 0..result.parking.moves { is_tilt_along_c(path.tilt(move)) }
   claim if travel is some(span) { is_wound_within(path, result.shifts, span) }
 
   first = path.batches[0].course
@@ -128,7 +128,7 @@ pub fn Winding.new(path: Toolpath, offset: i32, travel: Span?) -> Winding {
 
   if stuck_at is some(course) {
     spec stuck = end_of(legs)
-    prove if stuck < path.size and is_heading_free(path.tilt(stuck)) {
+    prove if stuck < path.size and is_tilt_along_c(path.tilt(stuck)) {
       course == path.course(stuck - 1)
     } by {
       toolpath.stays_put(path, stuck)
@@ -145,7 +145,7 @@ pub fn Winding.new(path: Toolpath, offset: i32, travel: Span?) -> Winding {
 fn parked(path: Toolpath, start: Int, travel: Span) -> Winding {
   proved require not can_face(travel, start)
   claim all_face(result.shifts, start - path.batches[0].course, result.parking)
-  claim every move in 0..result.parking.moves { is_heading_free(path.tilt(move)) }
+  claim every move in 0..result.parking.moves { is_tilt_along_c(path.tilt(move)) }
   claim is_wound_within(path, result.shifts, travel)
 
   parking = Parking {
