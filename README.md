@@ -253,7 +253,7 @@ step of an arc takes about 45 bytes, so a million quarter circles, which are 90 
 | apt, apt_record | Join an APT file's lines into records, and take those apart |
 | apt_motion, arc, cycle, units | Work out the moves that each record makes |
 | piece, lean, batch, packed, toolpath | Measure the table's angles, and pack the moves in batches of 256 |
-| winding, slides, convert | Turn a batch into axis positions |
+| winding, parking, slides, convert | Turn a batch into axis positions |
 | parts | Split the path for the cores to share |
 | swings, path_swings | Find the abrupt moves |
 | survey, slack | Judge every setup, looking closely only at the moves that could matter |

@@ -325,14 +325,19 @@ pub fn Batch.follow_on(edit self, course: Int, heading: Count) {
   claim @start == old @start and @first_line == old @first_line and @has_rows_of(old self)
   claim identical(@tool_lengths, old @tool_lengths)
 
+  @point_free_moves(heading)
+  @course = course + winding.short_step(heading, @first_heading)
+}
+
+// Gives the free moves at the batch's start this heading. The moves after them keep theirs, so C
+// turns at the first of those.
+pub fn Batch.point_free_moves(edit self, heading: Count) {
   if @free_moves == batch_size {
     (@first_heading, @last_heading) = (heading, heading)
   } else if @free_moves > 0 and @first_heading != heading {
     @counts = with_delayed_turn(@counts, @free_moves, winding.short_step(heading, @first_heading))
     @first_heading = heading
   }
-
-  @course = course + winding.short_step(heading, @first_heading)
 }
 
 // Makes C take this step after the free moves.

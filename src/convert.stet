@@ -121,13 +121,12 @@ pub fn Converter.convert(
   }
 
   proof toolpath.has_moves(@path, n)
-  (batch, parking) = (@path.batches[n], @windings[Int(placement.way)].parking)
+  batch = @path.batches[n]
   unpacked.load(batch)
   @set_angles(n, placement.way, unpacked.tilts, unpacked.turns, edit poses)
 
-  // The copies that fill out a short batch are parked if its last move is.
-  parked = if parking.moves >= batch.end() { batch_size } else { parking.moves - batch.start }
-  unpacked.park(batch, parked, parking.aside)
+  // This comes after the angles, since the winding's shifts already have the parking in them.
+  @windings[Int(placement.way)].parking.apply(batch, edit unpacked)
   unpacked.place(placement, edit poses)
 }
 

@@ -9,8 +9,8 @@ import ./extremes { InBatch }
 import ./job { Machine, Spot, TiltAxis }
 import ./lean { Way }
 import ./packed { Column, batch_size }
+import ./parking { Aside }
 import ./trig
-import ./winding { Aside }
 
 // What's the same about some moves in every setup, in a B table's coordinates.
 pub type Frames<n> {
@@ -109,13 +109,16 @@ pub simd fn Unpacked.load(edit self, batch: Batch) {
   )
 }
 
-// Parks C for the first `count` moves of the batch that was just loaded.
-pub fn Unpacked.park(edit self, batch: Batch, count: Int, aside: Aside) {
-  require count <= batch_size
-  proved require every at in 0..batch_size {
+pub spec fn Unpacked.is_loaded_from(self, batch: Batch) -> Bool {
+  every at in 0..batch_size {
     identical(@frames.at(at), frame_of(batch, at, 0)) and @turns[at] == batch.turn(at)
   }
+}
 
+// Adds `aside` to the heading of the first `count` moves of the batch that was just loaded.
+pub fn Unpacked.turn_aside(edit self, batch: Batch, count: Int, aside: Aside) {
+  require count <= batch_size
+  proved require @is_loaded_from(batch)
   claim every at in 0..batch_size {
     identical(@frames.at(at), frame_of(batch, at, if at < count { aside } else { 0 }))
   }

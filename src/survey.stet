@@ -19,7 +19,6 @@ import ./packed { batch_size }
 import ./slack { Slack }
 import ./slides { Frames, Placement, Unpacked }
 import ./trig
-import ./winding { Parking }
 
 // The first move that's beyond a limit, by its index in the path.
 pub data Offence { at: Int, line: Int, pose: Pose }
@@ -69,7 +68,12 @@ pub fn judge(converter: Converter, setups: [Setup]) -> List<Verdict> {
     parking = converter.windings[Int(way)].parking
     if parking.moves == 0 { continue }
 
-    own = sweep_all(converter, parked(copy converter.path.batches, parking), setups, bad_angles)
+    own = sweep_all(
+      converter,
+      parking.apply_to_all(copy converter.path.batches),
+      setups,
+      bad_angles,
+    )
     for at, setup in setups {
       if setup.way == way { tallies[at] = own[at] }
     }
@@ -79,15 +83,6 @@ pub fn judge(converter: Converter, setups: [Setup]) -> List<Verdict> {
     setups.size,
     at => audit.verdict_of(converter, setups[at], tallies[at], bad_angles[Int(setups[at].way)]),
   )
-}
-
-fn parked(take batches: List<Batch>, parking: Parking) -> List<Batch> {
-  heading = batches[0].first_heading + parking.aside
-  for edit batch in batches {
-    if batch.start < parking.moves { batch.follow_on(heading, heading) }
-  }
-
-  batches
 }
 
 // `bad_angles` has the first batch with a table angle beyond its travel, for each way.

@@ -2,6 +2,7 @@
 import ./axes { Span, faces_alike, full_turn, half_turn }
 import ./lean { is_tilt_along_c }
 import ./packed { Column, Count, batch_size }
+import ./parking { Parking }
 import ./runs { Runs }
 import ./toolpath { Toolpath }
 
@@ -81,16 +82,6 @@ pub spec fn are_within(path: Toolpath, shifts: Runs<Int>, travel: Span, end: Int
   }
 }
 
-pub type Aside = i32 where -half_turn <= it <= half_turn
-
-// If C can't face the way that a path starts, the first `moves`, which could face any way, wait at
-// the nearer end of its travel. That's `aside` counts on from their heading.
-pub data Parking { moves: Size = 0, aside: Aside = 0 }
-
-pub spec fn Parking.aside_at(self, move: Int) -> Aside {
-  if move < @moves { @aside } else { 0 }
-}
-
 // `shifts` has what to add to each move's course to get C, which includes any parking.
 pub data Winding { shifts: Runs<Int>, parking: Parking = Parking {} }
 
@@ -113,7 +104,7 @@ pub fn Winding.new(path: Toolpath, offset: i32, travel: Span?) -> Winding {
 
   var (legs, stuck_at) = legs_of(path, base, span)
   if legs.is_empty() {
-    return parked(path, nearest_winding(first + base, span), span)
+    return parking.wind(path, nearest_winding(first + base, span), span)
   }
 
   look_ahead(edit legs)
@@ -139,30 +130,6 @@ pub fn Winding.new(path: Toolpath, offset: i32, travel: Span?) -> Winding {
   }
 
   Winding { shifts: found }
-}
-
-// `start` is the C that the path would start at, which no winding brings into travel.
-fn parked(path: Toolpath, start: Int, travel: Span) -> Winding {
-  proved require not can_face(travel, start)
-  claim all_face(result.shifts, start - path.batches[0].course, result.parking)
-  claim every move in 0..result.parking.moves { is_tilt_along_c(path.tilt(move)) }
-  claim is_wound_within(path, result.shifts, travel)
-
-  parking = Parking {
-    moves: path.free_moves(),
-    aside: i32(start.clamp(travel.low, travel.high) - start),
-  }
-
-  shift = start - path.batches[0].course
-  var shifts = Runs.of(shift + parking.aside)
-  shifts.set_from(parking.moves, shift)
-
-  proof toolpath.has_moves(path, 0)
-
-  // The first move that needs its heading is beyond the travel.
-  prove parking.moves == path.size
-    or path.course(parking.moves) + shifts.value(parking.moves) == start
-  Winding { shifts, parking }
 }
 
 // Returns the winding of an angle that's nearest to the middle of the travel.
