@@ -22,7 +22,7 @@ pub spec fn is_in_travel(converter: Converter, setup: Setup, move: Int) -> Bool 
   room_at(converter, setup, move, 0) >= 0
     and room_at(converter, setup, move, 1) >= 0
     and room_at(converter, setup, move, 2) >= 0
-    and axes.has_angles(
+    and axes.angles_in_travel(
       converter.machine.travel,
       converter.tilt(setup.way, move),
       converter.turn(setup.way, move),
@@ -61,7 +61,7 @@ pub spec fn is_shown(converter: Converter, verdict: Verdict) -> Bool {
       true
     })
     and every move in 0..(verdict.offence?.at else converter.path.size) {
-      axes.has_angles(
+      axes.angles_in_travel(
         converter.machine.travel,
         converter.tilt(verdict.setup.way, move),
         converter.turn(verdict.setup.way, move),

@@ -108,10 +108,10 @@ pub spec fn is_within(pose: Pose, travel: Travel) -> Bool {
   travel.x.low <= pose.x <= travel.x.high
     and travel.y.low <= pose.y <= travel.y.high
     and travel.z.low <= pose.z <= travel.z.high
-    and has_angles(travel, pose.tilt, pose.turn)
+    and angles_in_travel(travel, pose.tilt, pose.turn)
 }
 
-pub spec fn has_angles(travel: Travel, tilt: Int, turn: Int) -> Bool {
+pub spec fn angles_in_travel(travel: Travel, tilt: Int, turn: Int) -> Bool {
   travel.tilt.low <= tilt <= travel.tilt.high
     and (if travel.turn is some(span) { span.low <= turn <= span.high } else { true })
 }

@@ -4,7 +4,7 @@
 import vectors { Vec3, vec3 }
 import ./axes { counts_per_unit, faces_alike, half_turn }
 import ./decimals
-import ./extremes { InBatch, lanes }
+import ./extremes { InBatch, f64_lanes }
 import ./job { TiltAxis }
 import ./lean { Angles, Directions, is_tilt_along_c }
 import ./packed { Column, Count, Outline, Packed, batch_size }
@@ -70,7 +70,7 @@ pub type Batch {
     }
   }
   claim every at in 0..@size {
-    has_angles(@rows[at], @tilt_axis, (@tilt(at), @headings[at]))
+    are_measured_from(@rows[at], @tilt_axis, (@tilt(at), @headings[at]))
   }
 
   // Every direction has been converted back.
@@ -109,7 +109,7 @@ pub spec fn Batch.comes_back(self, at: InBatch) -> Bool {
 }
 
 // Says that some angles are a row's, measured from its direction as it's given or as a unit vector.
-spec fn has_angles(row: Row, tilt_axis: TiltAxis, angles: (Count, Count)) -> Bool {
+spec fn are_measured_from(row: Row, tilt_axis: TiltAxis, angles: (Count, Count)) -> Bool {
   opaque
 
   direction = direction_in(row, tilt_axis)
@@ -123,7 +123,7 @@ pub spec fn Batch.tip(self, axis: Coordinate, at: InBatch) -> F64 {
   if @exact_tips is some(exact) {
     exact.value[axis][at]
   } else {
-    in_units(F64(@counts.columns[axis][at]))
+    exact_units(F64(@counts.columns[axis][at]))
   }
 }
 
@@ -208,16 +208,16 @@ inline fn into_columns(
   claim every at in 0..batch_size { has_vector(tips, at, rows[at], 0, tilt_axis) }
   claim every at in 0..batch_size { has_vector(directions, at, rows[at], 3, tilt_axis) }
 
-  for start in 0..batch_size by lanes {
+  for start in 0..batch_size by f64_lanes {
     numbers = transposed(rows, start)
-    for k in 0..lanes {
+    for k in 0..f64_lanes {
       invariant every at in 0..start + k { has_vector(tips, at, rows[at], 0, tilt_axis) }
 
       tip = tilt_axis.as_b_table(vec3(numbers[0][k], numbers[1][k], numbers[2][k]))
       (tips[0][start + k], tips[1][start + k], tips[2][start + k]) = (tip.x, tip.y, tip.z)
     }
 
-    for k in 0..lanes {
+    for k in 0..f64_lanes {
       invariant every at in 0..start + k { has_vector(directions, at, rows[at], 3, tilt_axis) }
 
       toward = tilt_axis.as_b_table(vec3(numbers[3][k], numbers[4][k], numbers[5][k]))
@@ -243,15 +243,15 @@ spec fn has_vector(
     and identical(columns[2][at], v.z)
 }
 
-inline fn transposed(rows: Column<Row>, start: Int) -> [[F64; lanes]; 6] {
-  require 0 <= start <= batch_size - lanes
+inline fn transposed(rows: Column<Row>, start: Int) -> [[F64; f64_lanes]; 6] {
+  require 0 <= start <= batch_size - f64_lanes
   claim every n in 0..6 {
-    every k in 0..lanes { identical(result[n][k], rows[start + k][n]) }
+    every k in 0..f64_lanes { identical(result[n][k], rows[start + k][n]) }
   }
 
-  var numbers = [[0.0; lanes]; 6]
+  var numbers = [[0.0; f64_lanes]; 6]
   for n in 0..6 {
-    for k in 0..lanes { numbers[n][k] = rows[start + k][n] }
+    for k in 0..f64_lanes { numbers[n][k] = rows[start + k][n] }
   }
 
   numbers
@@ -262,7 +262,7 @@ inline fn count_tips(tips: Tips, edit counts: [Column<Count>]) -> Bool {
   require counts.size == 3
   claim if result {
     every axis in 0..3 {
-      every at in 0..batch_size { in_units(F64(counts[axis][at])) == tips[axis][at] }
+      every at in 0..batch_size { exact_units(F64(counts[axis][at])) == tips[axis][at] }
     }
   }
 
@@ -273,20 +273,22 @@ inline fn count_tips(tips: Tips, edit counts: [Column<Count>]) -> Bool {
 
 inline fn count_column(tips: Column<F64>, edit counts: Column<Count>) -> Bool {
   claim if result {
-    every at in 0..batch_size { in_units(F64(counts[at])) == tips[at] }
+    every at in 0..batch_size { exact_units(F64(counts[at])) == tips[at] }
   }
 
   var lost: u64 = 0
   for at in 0..batch_size {
     count = packed.count_of((tips[at] * F64(counts_per_unit)).round_half_even())
     counts[at] = count
-    lost |= if in_units(F64(count)) == tips[at] { 0 } else { 1 }
+    lost |= if exact_units(F64(count)) == tips[at] { 0 } else { 1 }
   }
 
   lost == 0
 }
 
-inline fn in_units(count: F64) -> F64 {
+// Gives just the float that reading a tip's four decimal places does. That matters, since a tip is
+// only kept as a count if this gives it back to the last bit.
+inline fn exact_units(count: F64) -> F64 {
   decimals.shifted(count, F64(counts_per_unit), 1.0 / F64(counts_per_unit))
 }
 
@@ -394,6 +396,6 @@ pub simd fn Batch.unpack_tips(self, edit tips: Tips) {
   var counts = [i32(0); batch_size]
   for n in 0..3 {
     @counts.unpack(n, edit counts)
-    for at in 0..batch_size { tips[n][at] = in_units(F64(counts[at])) }
+    for at in 0..batch_size { tips[n][at] = exact_units(F64(counts[at])) }
   }
 }

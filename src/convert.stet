@@ -130,7 +130,8 @@ pub fn Converter.convert(
   unpacked.place(placement, edit poses)
 }
 
-pub spec fn Converter.has_angles(self, n: Int, way: Way, poses: Poses) -> Bool {
+// Says that some poses have the tilt and the C of each move of the nth batch.
+pub spec fn Converter.are_angles_of(self, n: Int, way: Way, poses: Poses) -> Bool {
   require 0 <= n < @path.batches.size
 
   start = @path.batches[n].start
@@ -152,7 +153,7 @@ simd fn Converter.set_angles(
     tilts[at] == @path.batches[n].tilt(at) and turns[at] == @path.batches[n].turn(at)
   }
 
-  claim @has_angles(n, way, poses)
+  claim @are_angles_of(n, way, poses)
   claim poses.x == old poses.x and poses.y == old poses.y and poses.z == old poses.z
 
   proof toolpath.has_moves(@path, n)
@@ -170,7 +171,7 @@ simd fn Converter.set_angles(
 // Returns the nth batch's poses, with every slide at 0.
 pub fn Converter.angles(self, n: Int, way: Way) -> Poses {
   require 0 <= n < @path.batches.size
-  claim @has_angles(n, way, result)
+  claim @are_angles_of(n, way, result)
 
   var tilts = [i32(0); batch_size], turns = [i32(0); batch_size], poses = Poses {}
   @path.batches[n].unpack(:tilt, edit tilts)
@@ -194,7 +195,7 @@ pub fn Converter.first_bad_angles(self) -> List<Int?> {
 pub spec fn Converter.are_angles_within(self, n: Int, way: Way) -> Bool {
   0 <= n < @path.batches.size
     and every move in @path.batches[n].start..@path.batches[n].start + @path.batches[n].size {
-      axes.has_angles(@machine.travel, @tilt(way, move), @turn(way, move))
+      axes.angles_in_travel(@machine.travel, @tilt(way, move), @turn(way, move))
     }
 }
 

@@ -4,7 +4,7 @@
 // those a tilt of exactly 0 or half a turn, so code that only has a tilt can ask `is_tilt_along_c`.
 import vectors { Vec3, vec3 }
 import ./axes { Span, full_turn, half_turn }
-import ./extremes { InBatch, higher, lanes, lower }
+import ./extremes { InBatch, higher, f64_lanes, lower }
 import ./packed { Column, Count, batch_size, count_of }
 import ./trig
 
@@ -94,11 +94,11 @@ pub inline fn direction_at(directions: Directions, at: InBatch) -> Vec3<F64> {
 inline fn Angles.round(edit self, direction_of: fn(InBatch) -> Vec3<F64>) -> Bool {
   claim every at in 0..batch_size { @at(at) == counts_of(direction_of(at)) }
 
-  var furthest = [0.0; lanes], lowest = [0.0; lanes]
-  for start in 0..batch_size by lanes {
+  var furthest = [0.0; f64_lanes], lowest = [0.0; f64_lanes]
+  for start in 0..batch_size by f64_lanes {
     invariant every at in 0..start { @at(at) == counts_of(direction_of(at)) }
 
-    for k in 0..lanes {
+    for k in 0..f64_lanes {
       (tilt, heading) = angles_of(direction_of(start + k))
       (whole_tilt, whole_heading) = ((tilt + 0.5).floor(), (heading + 0.5).floor())
       (@tilts[start + k], @headings[start + k]) = (count_of(whole_tilt), count_of(whole_heading))

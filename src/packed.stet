@@ -16,11 +16,12 @@ pub inline fn count_of(whole: F64) -> Count { i32(whole.to_int_clamped(-500_000_
 // A number for each move of a batch.
 pub type Column<T> = [T; batch_size]
 
+// How many counts fill a 512-bit vector.
 const lanes = 16
 
 // Holds one bit for each move. Each lane has the bends of 16 moves in a row, one after another, so
 // that adding them up again is nearly all done a row at a time.
-type Row = [u16; lanes]
+type BitRow = [u16; lanes]
 
 // What's known of a column without unpacking it. No count is further than `stray` from the straight
 // line between the first and the last.
@@ -68,7 +69,7 @@ fn Outline.width(self) -> Int { (Int(@most_bend) - @least_bend).bit_width() }
 // Only proofs have `columns`, which are the counts that were packed.
 pub type Packed<n> {
   pub readonly outlines: [Outline; n],
-  rows: List<Row>,
+  rows: List<BitRow>,
   pub readonly columns: ProofOnly<[Column<Count>; n]>,
 }
   claim every which in 0..n { @outlines[which].is_of(@columns[which]) }
@@ -245,7 +246,7 @@ inline fn transposed(square: Square) -> Square {
 
 // From here on the sums are modulo 2^32, which loses nothing, since each count fits in 32 bits.
 // What's stored is how far each bend is above the least, and 0 for the first two counts.
-inline fn write_bends(column: Column<Count>, outline: Outline, edit rows: [Row]) {
+inline fn write_bends(column: Column<Count>, outline: Outline, edit rows: [BitRow]) {
   require rows.size <= 32
   proved require outline.has_bends_of(column), rows.size == outline.width()
   claim holds_bends(rows, outline, column)
@@ -282,7 +283,7 @@ inline fn half_of(number: i32, low_bit: Int) -> u32 {
 }
 
 // Writes numbers that are as wide as there are rows, from `low_bit` of each of the square's.
-inline fn write_bits(square: Square, low_bit: Int, edit rows: [Row]) {
+inline fn write_bits(square: Square, low_bit: Int, edit rows: [BitRow]) {
   require 1 <= rows.size <= 16, 0 <= low_bit <= 16
   proved require every n in 0..lanes {
     every k in 0..lanes { half_of(square[n][k], low_bit) < 1 << rows.size }
@@ -335,7 +336,7 @@ inline fn write_bits(square: Square, low_bit: Int, edit rows: [Row]) {
 }
 
 // Adds numbers that are as wide as there are rows, at `low_bit` of each of the square's.
-inline fn add_bits(rows: [Row], low_bit: Int, edit square: Square) {
+inline fn add_bits(rows: [BitRow], low_bit: Int, edit square: Square) {
   require 1 <= rows.size <= 16, 0 <= low_bit <= 16
   claim every n in 0..lanes {
     every k in 0..lanes {
@@ -425,7 +426,7 @@ pub simd fn Packed.unpack<n>(self, which: Int, edit column: Column<i32>) {
   }
 }
 
-inline fn read_bends(rows: [Row], outline: Outline, column: ProofOnly<Column<Count>>) -> Square {
+inline fn read_bends(rows: [BitRow], outline: Outline, column: ProofOnly<Column<Count>>) -> Square {
   proved require holds_bends(rows, outline, column), rows.size <= 32
   claim has_bends(result, outline, column)
 

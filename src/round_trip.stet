@@ -42,6 +42,8 @@ fn Rotation.apply(self, v: Vec3<F64>) -> Vec3<F64> {
   along + (v - along).scale(@cosine) + @axis.cross(v).scale(@sine)
 }
 
+// The way back divides for itself, so that it can't share a mistake with `batch.exact_units`. The
+// last bit matters here too, since it can decide a figure in the report.
 fn in_units(counts: Int) -> F64 { F64(counts) / F64(counts_per_unit) }
 
 const up = vec3(0.0, 0.0, 1.0)

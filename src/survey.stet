@@ -128,18 +128,20 @@ fn slides_of(machine: Machine) -> [Slide; 3] {
 }
 
 fn Slide.new(axis: Int, sign: F64, travel: Span) -> Slide {
-  (low, high) = (in_units(travel.low), in_units(travel.high))
+  (low, high) = (rough_units(travel.low), rough_units(travel.high))
   Slide { axis, sign, travel, middle: sign * (low + high) / 2.0, half: (high - low) / 2.0 }
 }
 
-fn in_units(counts: Int) -> F64 { F64(counts) * (1.0 / F64(counts_per_unit)) }
+// Multiplying is quicker than dividing, but may be off in the last bit. That will do for the bounds
+// here, which leave a hundredth of a count to spare, and not for a position.
+fn rough_units(counts: Int) -> F64 { F64(counts) * (1.0 / F64(counts_per_unit)) }
 
 inline fn Slide.reach(self, position: F64) -> F64 { (position - @middle).abs() }
 
 // A position that reaches no further than this from the middle leaves this much room, once it's
 // rounded.
 inline fn Slide.reach_for(self, room: Int) -> F64 {
-  @half - in_units(room) + 0.49 / F64(counts_per_unit)
+  @half - rough_units(room) + 0.49 / F64(counts_per_unit)
 }
 
 // Returns the room that's left by positions from `low` to `high`. Rounding keeps numbers in order,
@@ -152,18 +154,18 @@ inline fn Slide.room(self, low: F64, high: F64) -> Int {
 
 const group_size = 16
 
-type Lanes = [F32; group_size]
+type PerSetup = [F32; group_size]
 
 // A lane for each of 16 setups. `reached` is how far each slide is known to go from the middle of
 // its travel. A spare lane has reached so far that it never needs a closer look.
 data Group {
-  sign: Lanes = [0.0; group_size],
-  x: Lanes = [0.0; group_size],
-  y: Lanes = [0.0; group_size],
-  above: Lanes = [0.0; group_size],
-  radius: Lanes = [0.0; group_size],
-  arm: Lanes = [0.0; group_size],
-  reached: [Lanes; 3] = [[F32.infinity(); group_size]; 3],
+  sign: PerSetup = [0.0; group_size],
+  x: PerSetup = [0.0; group_size],
+  y: PerSetup = [0.0; group_size],
+  above: PerSetup = [0.0; group_size],
+  radius: PerSetup = [0.0; group_size],
+  arm: PerSetup = [0.0; group_size],
+  reached: [PerSetup; 3] = [[F32.infinity(); group_size]; 3],
   first_bad: [i32; group_size] = [0; group_size],
 }
 

@@ -9,7 +9,7 @@ spec fn rows_before(outlines: [Outline], which: Int) -> Int {
   rows_before(outlines, which - 1) + outlines[which - 1].width()
 }
 
-spec fn is_packed(rows: [Row], outlines: [Outline], which: Int, column: Column<Count>) -> Bool {
+spec fn is_packed(rows: [BitRow], outlines: [Outline], which: Int, column: Column<Count>) -> Bool {
   (start, end) = (rows_before(outlines, which), rows_before(outlines, which + 1))
   0 <= which < outlines.size
     and start <= end <= rows.size
@@ -22,7 +22,7 @@ spec fn excess(column: Column<Count>, outline: Outline, at: Int) -> Int {
   if at < 2 { 0 } else { bend_at(column, at) - outline.least_bend }
 }
 
-spec fn holds_bends(rows: [Row], outline: Outline, column: Column<Count>) -> Bool {
+spec fn holds_bends(rows: [BitRow], outline: Outline, column: Column<Count>) -> Bool {
   opaque
   every n in 0..lanes {
     every k in 0..lanes {
@@ -33,7 +33,7 @@ spec fn holds_bends(rows: [Row], outline: Outline, column: Column<Count>) -> Boo
   }
 }
 
-spec fn word(rows: [Row], row: Int, k: Int) -> u32 {
+spec fn word(rows: [BitRow], row: Int, k: Int) -> u32 {
   if 0 <= row < rows.size and 0 <= k < lanes { u32(rows[row][k]) } else { 0 }
 }
 
@@ -50,12 +50,12 @@ spec fn bits_in(low: u32, high: u32, shift: Int, width: Int) -> u32 {
 }
 
 // A lane's nth number.
-spec fn number_in(rows: [Row], n: Int, k: Int) -> u32 {
+spec fn number_in(rows: [BitRow], n: Int, k: Int) -> u32 {
   at = n * rows.size
   bits_in(word(rows, at / 16, k), word(rows, at / 16 + 1, k), at % 16, rows.size)
 }
 
-spec fn word_so_far(rows: [Row], done: Int, waiting: u32, row: Int, k: Int) -> u32 {
+spec fn word_so_far(rows: [BitRow], done: Int, waiting: u32, row: Int, k: Int) -> u32 {
   if row < done {
     word(rows, row, k)
   } else if row == done {
@@ -68,7 +68,7 @@ spec fn word_so_far(rows: [Row], done: Int, waiting: u32, row: Int, k: Int) -> u
 }
 
 // The same, while only `done` rows are written and the next bits are waiting.
-spec fn number_so_far(rows: [Row], done: Int, waiting: u32, n: Int, k: Int) -> u32 {
+spec fn number_so_far(rows: [BitRow], done: Int, waiting: u32, n: Int, k: Int) -> u32 {
   at = n * rows.size
   bits_in(
     word_so_far(rows, done, waiting, at / 16, k),
@@ -108,7 +108,7 @@ proof fn earlier_bits_stay(
 }
 
 proof fn appending_keeps(
-  rows: [Row],
+  rows: [BitRow],
   row: Int,
   filled: Int,
   waiting: u32,
@@ -136,7 +136,7 @@ proof fn appending_keeps(
   }
 }
 
-proof fn flushing_keeps(before: [Row], after: [Row], row: Int, waiting: u32, m: Int, k: Int) {
+proof fn flushing_keeps(before: [BitRow], after: [BitRow], row: Int, waiting: u32, m: Int, k: Int) {
   require before.size == after.size, 0 <= row < after.size, 0 <= k < lanes
   require after[row][k] == u16.wrap(waiting), every r in 0..row { after[r] == before[r] }
   claim number_so_far(after, row + 1, waiting >> 16, m, k)
@@ -163,7 +163,7 @@ proof fn reading_bits(last: u32, next: u32, after: u32, filled: Int, width: Int)
     == if filled < width { next >> (width - filled) } else { last >> (16 - filled + width) }
 }
 
-proof fn reading(rows: [Row], row: Int, filled: Int, n: Int, k: Int) {
+proof fn reading(rows: [BitRow], row: Int, filled: Int, n: Int, k: Int) {
   require 1 <= rows.size <= 16, 0 <= filled < 16, 0 <= n < lanes, 16 * row - filled == n * rows.size
 
   spec (last, next, width) = (word(rows, row - 1, k), word(rows, row, k), rows.size)
