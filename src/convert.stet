@@ -1,5 +1,5 @@
 // Converts a path into all five axis positions, a batch at a time, for any setup.
-part path_swings
+part path_swings, proofs/c_axis
 
 import parallel
 import ./axes { Pose, Poses, Turn, faces_alike, full_turn }
@@ -61,41 +61,6 @@ pub spec fn Converter.is_pose(self, placement: Placement, move: Int, pose: Pose)
   [pose.x, pose.y, pose.z] == @slides(placement, move)
     and pose.tilt == @tilt(placement.way, move)
     and pose.turn == @turn(placement.way, move)
-}
-
-// Every move's C faces its heading, or half a turn from it for negative tilt. If it's the first to
-// be beyond C's travel, the move really needs that heading, and no winding of it is in travel.
-pub proof fn winds_well(converter: Converter, way: Way, move: Int) {
-  require 0 <= move < converter.path.size
-
-  spec turn = converter.turn(way, move)
-  claim lean.is_tilt_along_c(converter.path.tilt(move))
-    or faces_alike(turn, converter.path.heading(move) + way.turn_offset)
-  claim if converter.machine.travel.turn is some(span)
-      and every earlier in 0..move { span.low <= converter.turn(way, earlier) <= span.high } {
-    every turns: Int {
-      if lean.is_tilt_along_c(converter.path.tilt(move))
-          or span.low <= turn + turns * full_turn <= span.high {
-        span.low <= turn <= span.high
-      }
-    }
-  }
-}
-
-// The slides are worked out, and converted back, for the C that's written.
-pub proof fn slides_follow_turn(converter: Converter, way: Way, move: Int) {
-  require 0 <= move < converter.path.size
-
-  spec facing = i32((converter.turn(way, move) - way.turn_offset).floor_mod(full_turn))
-  claim identical(converter.frame(way, move).heading, trig.sine_and_cosine(facing))
-
-  batch = converter.path.batches[converter.path.batch_of(move)]
-  aside = converter.windings[Int(way)].parking.aside_at(move)
-  toolpath.has_moves(converter.path, converter.path.batch_of(move))
-  trig.turns_are_ignored(
-    batch.turn(converter.path.lane_of(move)) + aside + batch.first_heading,
-    facing,
-  )
 }
 
 pub fn Converter.placement(self, setup: Setup) -> Placement {
