@@ -81,7 +81,7 @@ pub fn Motion.follow(edit self, job: Job, record: Record, line: Int) -> Effect {
   @carry_out(job, known, record.values, line)
 }
 
-fn Motion.refuse_if_out_of_place(self, kind: Kind?, word: [u8], line: Int) {
+inline fn Motion.refuse_if_out_of_place(self, kind: Kind?, word: [u8], line: Int) {
   if @arc is some(waiting) and kind is not some(:goto | :multax) {
     message = "the arc has {quoted(word)} on line {line}, before its GOTO"
     fail Mistake { line: waiting.line, message }
@@ -93,7 +93,7 @@ fn Motion.refuse_if_out_of_place(self, kind: Kind?, word: [u8], line: Int) {
 }
 
 // Reads a record's values, and does what they say.
-fn Motion.carry_out(edit self, job: Job, kind: Kind, values: [u8], line: Int) -> Effect {
+inline fn Motion.carry_out(edit self, job: Job, kind: Kind, values: [u8], line: Int) -> Effect {
   match kind {
     :goto => {
       @go_to(values)

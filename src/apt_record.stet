@@ -54,7 +54,7 @@ fn may_hide_record(values: [u8]) -> Bool {
 
 // A stray `$` or a lost line break leaves one record among another's values, where it would be
 // passed over.
-pub fn Record.refuse_if_hiding_another(self) {
+pub inline fn Record.refuse_if_hiding_another(self) {
   claim if succeeds { @is_free_text or not holds_record(@values) }
 
   if @is_free_text or not may_hide_record(@values) { return }
@@ -74,8 +74,9 @@ pub fn Kind.of(word: [u8]) -> Kind? {
 // Takes a word's kind, if it has one. Of the records that are read, only MULTAX may be ignored.
 pub fn can_be_skipped(kind: Kind?) -> Bool { kind is none | some(:multax) }
 
+// They're tried in order, so the commonest come first.
 const skipped_words = [
-  "PARTNO", "PPRINT", "MACHIN", "CUTTER", "FEDRAT", "RAPID", "SPINDL", "COOLNT", "END",
+  "RAPID", "FEDRAT", "PPRINT", "SPINDL", "COOLNT", "CUTTER", "PARTNO", "MACHIN", "END",
 ]
 
 // `ignored` has the words that the job adds.
