@@ -15,10 +15,9 @@
 ## Other rules
 - A control that counts an axis against ISO 841 needs that axis's limits negated and swapped, and
   its positions negated.
-- A setup is one spot and one way of tilting for the whole path, so a path that only fits by changing
-  ways is rejected. A spot only shifts the part, and never turns it.
-- Room is the least distance between any slide and an end of its travel, over the whole path. The two
-  angles must fit, but don't count.
+- A path that only fits by changing its way of tilting is rejected. A spot only shifts the part, and
+  never turns it.
+- A setup's room is the least of its three slides' rooms. The two angles must fit, but don't count.
 - A swing is judged by one move, however long that is, and even across a tool change. It's a warning,
   and rejects nothing.
 - A position exactly on a limit is within it. What's judged is the position as it's written, rounded
@@ -34,8 +33,6 @@
   Exactly half a turn is as short either way, so it also goes the way that lasts longest. It never
   unwinds early, so it may do so in the middle of a smooth cut.
 - If no winding of a move's C is in travel, the one nearest to the travel is reported.
-- `--wrap` never changes which setup is chosen. If that one's C can't be wrapped, no CSV is saved,
-  even if the other way of tilting could be.
 - Lines end with LF or CR LF. A lone CR counts as a blank, but a comment that goes on after one is
   refused, since it could hide other lines.
 - A plain path has no end mark, so one that was cut short passes if its last line can be read.
@@ -51,7 +48,7 @@
 - A cycle stays on across a tool change, and may still be on at `FINI`. An arc after a hole starts
   from the hole's last move, which is above its top.
 - An end at the same angle as the arc's start, but over 0.002 from it, makes one step and no turn.
-- An arc is blamed for any record before its `GOTO` that isn't skipped, and for a step beyond 10,000.
+- An arc is blamed for any record that may not come before its `GOTO`, and for a step beyond 10,000.
   A `GOTO` that can't be read is blamed itself, and so is a record that may hide another.
 - A direction that counts as along C is still taken as it's given for a hole's tips, and for whether
   an arc changes the cutter's direction. So an arc from `0,0,1` to `.000001,0,1` is refused.

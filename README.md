@@ -1,11 +1,65 @@
 # tiltcheck
 
-Converts a cutting path into the five axis positions of a mill with a tilting rotary table, for each
-clamping spot and both ways of tilting. It recommends the setup with the most room, names the first
-offending move of each one that doesn't fit, and lists the moves where the table swings abruptly.
+tiltcheck tells you where to clamp a part on a five-axis mill with a tilting rotary table, so that
+the cut stays within the machine's travel. You give it a job file, which describes the machine, its
+tools and the spots where the part could go, and a path file, which lists the cutter's moves. It
+works out all five axis positions for every move, and recommends the setup with the most room. It can
+save that setup's positions as CSV.
 
-    stet release -o out/tiltcheck
-    out/tiltcheck example/bracket.job example/bracket.path
+**It only checks travel at the path's points.** It knows nothing of collisions, or of the motion in
+between. [How sure it is](#how-sure-it-is) says what is proved and what is only tested.
+
+## An example
+The job file example/bracket.job gives each axis's limits, the table's pivots, two tools with their
+lengths, and three spots to try.
+
+```text
+# A small trunnion mill, in millimeters.
+travel X -250 250
+travel Y -200 200
+travel Z -400 0
+travel A -120 35
+travel C -360 360
+pivot A 0 0 -330
+pivot C 0 0.05 -380
+
+tool face 95
+tool drill 180
+
+spot center 0 0 60
+spot riser 0 0 140
+spot vise 110 0 75
+```
+
+The path file example/bracket.path has a line for each move, with the cutter's tip and its direction.
+
+```text
+# X Y Z  I J K
+tool face
+# The top.
+-60 -40 50   0 0 1
+ 60 -40 50   0 0 1
+ 60  40 50   0 0 1
+-60  40 50   0 0 1
+# A bevel along the front edge, at 30 degrees.
+-60 -40 45   0 -0.5 0.866025
+ 60 -40 45   0 -0.5 0.866025
+
+tool drill
+# A hole in the right side.
+ 70 0 20   1 0 0
+ 45 0 20   1 0 0
+ 70 0 20   1 0 0
+```
+
+From the top of this project, build the program and run it on those two files.
+
+```sh
+stet release -o out/tiltcheck
+out/tiltcheck example/bracket.job example/bracket.path --out out/bracket.csv
+```
+
+It prints this report.
 
 ```text
 Clamp the part at center, and use negative tilt.
@@ -25,37 +79,25 @@ Swings of more than 30.0000 degrees in one move: 1
   move 7 (line 14): A -30.0000 to -90.0000, C 180.0000 to 270.0000
 ```
 
-`--out FILE` saves the recommended setup's positions as CSV, with a row for each move. If nothing
-fits, the file is left as it was. `--spot NAME` and `--tilt positive|negative` narrow the choice:
+The report has a row for each *setup*, which is one spot and one way of tilting for the whole path.
+The table can reach a direction by tilting either way, so each spot makes two setups. The *slides*
+are X, Y and Z. A slide's *room* is the closest that it comes to an end of its travel, and is negative
+if it passes one. A rejected setup names the first move that's beyond a limit. The *swings* are the
+moves where the recommended setup turns the table abruptly.
 
-    out/tiltcheck example/bracket.job example/bracket.path --spot riser --out riser.csv
+The file out/bracket.csv has the recommended setup's positions, with a row for each move. It begins
+like this.
 
-`--apt` reads the path as [APT](#apt-paths), and works with every other option.
+```text
+move,line,X,Y,Z,A,C
+1,4,60.0000,40.0500,-175.0000,0.0000,180.0000
+2,5,-60.0000,40.0500,-175.0000,0.0000,180.0000
+3,6,-60.0000,-39.9500,-175.0000,0.0000,180.0000
+4,7,60.0000,-39.9500,-175.0000,0.0000,180.0000
+5,9,60.0000,7.1843,-167.3436,-30.0000,180.0000
+```
 
-`--wrap` is for a control that wants C from 0 up to 360, and finds the short way round by itself. It
-adds or takes away whole turns, so that each C in the CSV and in the list of swings is from 0.0000 to
-359.9999. So -90 is written as 270.0000, and 725.5 as 5.5000. The other columns and the rest of the
-report don't change, including which moves are swings and the C that a rejection names. It works
-with every other option, and without `--out`.
-
-**If C has limits, not every path can be wrapped.** The control is taken to start at the first C as
-it's written, and to take the short way to each next one. For exactly half a turn, it goes up if the
-next written C is higher, and else down. A move can fail in three ways:
-- Its wrapped C is beyond a limit, as 270 is with `travel C -200 200`.
-- C has to unwind there, and the control wouldn't.
-- The control would pass a limit. With `travel C -360 360`, C -1 and then 1 is written as 359 and 1,
-  which takes it to 361. Exactly on a limit is within it.
-
-`--wrap` names the first move that fails in any of them, on standard error. With `--out` it exits
-with 2, and leaves the file as it was. Without `--out` it's a warning, and you still get the report.
-**Another control may take half a turn the other way,** or start in another winding, as it would by
-taking the short way to the first C. The check says nothing about such a control.
-
-The exit code is 0 if a setup fits, 1 if none does, 2 for bad input and 3 if output was lost.
-It's 141 if the report's reader stops early, as `head` does.
-It checks travel at the path's points. It knows nothing of collisions, or of the motion in between.
-
-## The two files
+## The job file and the path file
 Both are lines of words, and `#` starts a comment. Use one unit of length throughout, such as
 millimeters or inches. Angles are in degrees. A coordinate or a tool's length may be up to 10,000.
 
@@ -68,14 +110,51 @@ millimeters or inches. Angles are in degrees. A coordinate or a tool's length ma
 | `spot NAME X Y Z` | Where the part's zero could be, measured from the C pivot with both angles at 0. |
 | `swing DEGREES` | The most that a table angle may change in one move without being listed. It's 30 if left out. |
 | `units mm` or `units inch` | The job's unit. It's only needed for an APT path that has `UNITS`. |
-| `ignore WORD` | One more APT record to skip. It's refused for a record that's read, such as `GOTO`. |
+| `ignore WORD` | One more APT record to skip. It's refused for a record that's read, such as `GOTO`, apart from `MULTAX`. |
 
 | In the path file | Means |
 |-|-|
 | `tool NAME` | The tool for the moves that follow. It can be left out if the job has only one. |
 | `X Y Z I J K` | A move: the cutter's tip in the part's coordinates, and the direction from the tip toward the spindle. That needn't be a unit vector, but one of its numbers has to reach 1e-310. |
 
+A path file whose size or modification time changes while it's read is refused as bad input.
+
+## Options and exit codes
+    tiltcheck JOB PATH [--out FILE] [--spot NAME] [--tilt WAY] [--apt] [--wrap]
+
+| Option | What it does |
+|-|-|
+| `--out FILE` | It saves the recommended setup's positions as CSV. If nothing fits, the file is left as it was. |
+| `--spot NAME` | It tries only that spot. |
+| `--tilt positive`, `--tilt negative` | It tries only that way of tilting. |
+| `--apt` | It reads the path as [APT](#apt-paths), as a CAM program writes it. |
+| `--wrap` | It [writes C from 0 up to 360](#wrapping-c). |
+
+Any of the options can be used together, but take care with these two cases:
+- **Only the last of a repeated option counts.** So `--spot center --spot riser` tries only riser.
+- **`--out FILE > FILE` loses the report.** The file gets the CSV, and nothing warns you.
+
+The exit code is 0 if a setup fits, 1 if none does, 2 for bad input and 3 if output was lost.
+It's 141 if the report's reader stops early, as `head` does.
+
+## The machine
+The spindle points down, and X, Y and Z are the position of its nose. The table tilts about X (A) or
+Y (B), and carries the rotary axis C. Signs follow ISO 841: an angle is the right-handed turn of the
+cutter as the part sees it. So at C 0, a positive A leans the cutter toward the part's -Y, and a
+positive B toward its +X. **Check that your control agrees.** Negative tilt reaches the same
+direction with C half a turn round. [NOTES.md](NOTES.md) has the finer rules.
+
+In either kind of path, **a direction within 0.00009 degrees of straight up or down counts as along
+the C axis.** It gets the tilt and the C of a move that's exactly along it, so C stays put. That
+covers `-0.000001 0.000001 1`, but `0.000002 0 1` stays tilted, and may turn the table. The report's
+"within" figures are still measured against the direction that you gave.
+
+Positions have four decimal places. Converting them back gives the path to within **0.0001** in
+length and **0.0001 degrees**.
+
 ## APT paths
+With `--apt`, the path file is read as APT records.
+
     out/tiltcheck mill.job part.apt --apt
 
 A record is a word, then perhaps `/` and values between commas. Blanks around these don't matter,
@@ -142,22 +221,33 @@ Moves are numbered in order, including steps and holes. In the report and the CS
 where its `GOTO` starts. A refusal exits with 2, and names the file and the line where the record
 starts. For a bad arc, that's its `CIRCLE`.
 
-## The machine
-The spindle points down, and X, Y and Z are the position of its nose. The table tilts about X (A) or
-Y (B), and carries the rotary axis C. Signs follow ISO 841: an angle is the right-handed turn of the
-cutter as the part sees it. So at C 0, a positive A leans the cutter toward the part's -Y, and a
-positive B toward its +X. **Check that your control agrees.** Negative tilt reaches the same
-direction with C half a turn round. [NOTES.md](NOTES.md) has the finer rules.
+## Wrapping C
+`--wrap` is for a control that wants C from 0 up to 360, and finds the short way round by itself. It
+adds or takes away whole turns, so that each C in the CSV and in the list of swings is from 0.0000 to
+359.9999. So -90 is written as 270.0000, and 725.5 as 5.5000. The other columns and the rest of the
+report don't change, including which moves are swings and the C that a rejection names. It also
+works without `--out`.
 
-In either kind of path, **a direction within 0.00009 degrees of straight up or down counts as along
-the C axis.** It gets the tilt and the C of a move that's exactly along it, so C stays put. That
-covers `-0.000001 0.000001 1`, but `0.000002 0 1` stays tilted, and may turn the table. The report's
-"within" figures are still measured against the direction that you gave.
+**If C has limits, not every path can be wrapped.** The control is taken to start at the first C as
+it's written, and to take the short way to each next one. For exactly half a turn, it goes up if the
+next written C is higher, and else down. A move can fail in three ways:
+- Its wrapped C is beyond a limit, as 270 is with `travel C -200 200`.
+- C has to unwind there, and the control wouldn't.
+- The control would pass a limit. With `travel C -360 360`, C -1 and then 1 is written as 359 and 1,
+  which takes it to 361. Exactly on a limit is within it.
 
-Positions have four decimal places. Converting them back gives the path to within **0.0001** in
-length and **0.0001 degrees**.
+`--wrap` names the first move that fails in any of them, on standard error. With `--out` it exits
+with 2, and leaves the file as it was. Without `--out` it's a warning, and you still get the report.
+**Another control may take half a turn the other way,** or start in another winding, as it would by
+taking the short way to the first C. The check says nothing about such a control.
+
+**If `--wrap` refuses the chosen setup, the other `--tilt` may still work.** `--wrap` never changes
+which setup is chosen, so you have to try that yourself.
 
 ## How sure it is
+A rule that's proved holds for every input, and `stet prove` checks the proof. Some other rules are
+checked each time that the program runs, and the rest are only tested on samples.
+
 The proofs and checks are about the numbers inside the program. That those are what your files say,
 and what the report and the CSV then show, is [only tested](#only-tested).
 
@@ -168,14 +258,15 @@ and what the report and the CSV then show, is [only tested](#only-tested).
 - **APT records.** A record is refused unless its word is one of those above, or the job ignores it.
   It's also refused if its values have a letter and then `/`. Telling values from free text is only
   tested.
-  A `GOTO` that isn't refused adds at least one move to the path, and each is within the limit of
-  10,000. No path is accepted without `FINI`, or with a record after it. A hole is three moves, an arc
-  is from 1 to 360, and no arc is left waiting for its `GOTO`. That a `CYCLE` makes holes and a
-  `CIRCLE` makes an arc is only tested.
+- **APT moves.** A `GOTO` that isn't refused adds at least one move to the path, and each is within
+  the limit of 10,000. No path is accepted without `FINI`, or with a record after it. A hole is three
+  moves, an arc is from 1 to 360, and no arc is left waiting for its `GOTO`. That a `CYCLE` makes
+  holes and a `CIRCLE` makes an arc is only tested.
 - **Stored moves.** The path is compressed in memory, and that changes no tip and no angle.
 - **C.** At each tilted move, C is the angle that was worked out from the cutter's direction, give or
   take whole turns. The slides are worked out for the C that each move gets. C stays within its
-  travel up to the first move that needs an angle which no whole turns can bring within it.
+  travel up to the first move that needs an angle which no whole turns can bring within it. These are
+  the lemmas `winds_well` and `slides_follow_turn`, in src/proofs/c_axis.stet.
 - **Angles.** Neither table angle is beyond its travel in a setup that's said to fit, or before the
   move that a rejection names.
 - **Swings.** The list has each move that changes a table angle by more than the limit, once and in
@@ -205,23 +296,24 @@ has passed them.
   400,000 moves. To check any one setup of a larger job, name it with `--spot` and `--tilt`.
 
 A plain file is read in parts, on several cores. That the parts meet at the ends of lines and cover
-all of it is checked on each run too. A file whose size or time changes meanwhile is bad input.
+all of it is checked on each run too.
 
 ### Only tested
-- **In a larger job,** for the setups that aren't recommended: that no slide passes a limit before
-  the named move, or at all in one that "fits", and that no move leaves less room than is shown.
-- **Reading.** What the job file, the options and each line of the path say. That a path from a pipe
-  is read whole. How APT lines are joined into records, and what their values mean: points,
-  directions, tools, units, and where steps and holes lie. Which `GOTO`s are refused after
-  `MULTAX/OFF`.
-- **Geometry.** That the angles, sines and formulas are those of a real table, and that the slides
-  are rounded to the nearest 0.0001. Which directions count as along the C axis.
-- **C's route.** Where it starts, and that it takes the short way, stays put when it can and unwinds
+These hold in every test, but aren't proved.
+- **Large jobs.** In a job that isn't small, the setups that aren't recommended don't get the whole
+  check. Tests show that no slide passes a limit before the named move, or at all in one that "fits",
+  and that no move leaves less room than is shown.
+- **Reading.** The job file, the options and each line of the path are read as described above, and a
+  path from a pipe is read whole. APT lines are joined into the right records, which give the right
+  points, directions, tools, units, steps and holes. The right `GOTO`s are refused after `MULTAX/OFF`.
+- **Geometry.** The angles, sines and formulas are those of a real table, and the slides are rounded
+  to the nearest 0.0001. A direction counts as along the C axis just if it's within 0.00009 degrees.
+- **C's route.** C starts where NOTES.md says, takes the short way, stays put when it can and unwinds
   as seldom as possible.
-- **Setups.** That every spot is tried with both ways of tilting, and how ties are broken.
-- **Writing.** That the report and the CSV show the positions that were checked, wrapped or not.
-- That good input is never refused, never panics, and never gives a result that isn't a number.
-- That an APT path gets the answer of a plain path with the same moves.
+- **Setups.** Every spot is tried with both ways of tilting, and ties are broken as NOTES.md says.
+- **Writing.** The report and the CSV show the positions that were checked, wrapped or not.
+- **Good input** is never refused, never panics, and never gives a result that isn't a number.
+- **An APT path** gets the answer of a plain path with the same moves.
 
 The tests compare the program with a plain version of the whole job in src/plain.tests, with cases
 that were worked by hand, and with separate models in test/model.py and test/apt_model.py.
@@ -246,8 +338,15 @@ An APT path is read on one core. Five million `GOTO`s take 0.7 s, and three mill
 step of an arc takes about 45 bytes, so a million quarter circles, which are 90 million moves, take
 5 s and 4 GB.
 
-| In src/ | Does |
+## Where the code is
+`stet test --scripts` runs the tests, and `stet prove` checks the proofs. A module's tests are in the
+.tests file beside it. Those of the whole command are in src/main.tests, src/main_apt.tests and
+src/main_wrap.tests, and the scripts in test/ run the built program.
+
+| In src/ | What they do |
 |-|-|
+| main, study | Read the options, and put the steps together |
+| job, words | Read the job file, and the words and lengths that the files share |
 | path_file, extent, lines | Read the path file in chunks, a plain one on all cores, and cut those into lines |
 | plain_reader, layout | Read a plain file's lines, most of them in vector lanes |
 | apt, apt_record | Join an APT file's lines into records, and take those apart |
@@ -260,4 +359,4 @@ step of an arc takes about 45 bytes, so a million quarter circles, which are 90 
 | audit | Say what makes a verdict true, and check each against its positions |
 | choice, round_trip | Choose a setup, and check all of its positions |
 | report, positions, csv_rows, notation | Write the report and the CSV |
-| transcript, proofs/ | Hold definitions and lemmas that only the proofs use |
+| transcript, proofs/ | Hold the definitions and lemmas that are only for proofs |

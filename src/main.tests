@@ -97,6 +97,18 @@ pub fn runs_with_change(before: Str, after: Str, command: Str = "job path") -> L
 // It's longer than a chunk, so the lines on either side of it are read at different times.
 pub const long_comment = "{"#".repeat(270_000)}\n"
 
+const readme: [u8] = embed "../README.md"
+
+test "README.md's example runs as it's shown" with scenarios {
+  with_tool(() => {
+    report = run_command("job path --out o.csv").stdout
+    first_rows = (read_file("o.csv") else "").lines()[..6].join("\n") + "\n"
+    for shown in [bracket_job, bracket_path, report.bytes, first_rows.bytes] {
+      expect readme.contains(concat(["```text\n", shown, "```\n"]))
+    }
+  })
+}
+
 test "the bracket's report" with scenarios {
   with_tool(() => {
     expect run_command("job path") == CommandResult { stdout: bracket_report.utf8_lossy() }
