@@ -277,7 +277,6 @@ fn check_part(converter: Converter, verdict: Verdict, depth: Depth, part: Part) 
       if drift.is_tolerable() { comes_back(converter, verdict.setup, move) }
     } by {
       at = move - batch.start
-      prove converter.path.batch_of(move) == n and converter.path.lane_of(move) == at
       prove poses.slides(at) == converter.slides(placement, move)
     }
   }

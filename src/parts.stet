@@ -34,7 +34,6 @@ fn part_of(path: Toolpath, first_batch: Int, end_batch: Int) -> Part {
   claim result.is_in(path) and result.first_batch == first_batch and result.end_batch == end_batch
 
   proof toolpath.has_moves(path, end_batch - 1)
-  proof toolpath.starts_rise(path, first_batch, end_batch)
   (from, to) = (path.batches[first_batch].start, path.batches[end_batch - 1].end())
   Part { first_batch, end_batch, from, to }
 }
